@@ -1,0 +1,51 @@
+fn label(stage: Stage, numbers: Teeth) -> Naming { :labeled(Label { stage, teeth: numbers }) }
+
+test "each stage is recognized" {
+  expect read("scan-14.stl", :fdi) == label(:scan, [14])
+  expect read("design-14.stl", :fdi) == label(:design, [14])
+  expect read(each("mill-14.nc", "milling-14.nc"), :fdi) == label(:milling, [14])
+}
+
+test "the ways that people name one tooth's scan" {
+  path = each(
+    "Scan_14.STL",
+    "scan14.3mf",
+    "1042 Müller rescan #14.ply",
+    "scan-upper-tooth14.stl",
+    "scan-14-v2.stl",
+    "scan-14 (2).stl",
+    "scan-14 copy 2.stl",
+    "scan-14-2027-01-15.stl",
+    "scan (14).stl",
+    "scans/14.stl",
+    "scans/14/upper.stl",
+    "design/scan-14.stl",
+  )
+
+  expect read(path, :fdi) == label(:scan, [14])
+}
+
+test "a dash between teeth includes those in between" {
+  path = each("mill-14-16.nc", "mill-16-14.nc", "mill-14-15-16.nc", "mill 14 to 16", "mill 14–16")
+  expect read(path, :fdi) == label(:milling, [14, 15, 16])
+  expect read("mill-12-22.nc", :fdi) == label(:milling, [11, 12, 21, 22])
+  expect read("mill-3-5.nc", :universal) == label(:milling, [3, 4, 5])
+}
+
+test "other separators list teeth" {
+  path = each("scan-14+16.stl", "scan_16_14.stl", "scan 14, 16.stl", "scan-14-and-16.stl")
+  expect read(path, :fdi) == label(:scan, [14, 16])
+}
+
+test "a stage without proper teeth is unclear, and not passed over" {
+  path = each("scan.stl", "scan-3.stl", "scan-14-44.stl", "14-scan.stl", "scan1415", "scans/a.stl")
+  expect read(path, :fdi) == :unclear
+}
+
+test "a file that names no stage is unrelated" {
+  expect read(each("", "notes.txt", "photos/14.jpg", "miller-14.pdf"), :fdi) == :unrelated
+}
+
+test "any name can be read" (path: Text, numbering: Numbering) {
+  if read("scan{path}", numbering) is :labeled(found) { expect found.teeth.is_sorted() }
+}
