@@ -1,0 +1,151 @@
+// Reads the job folders. Other people may be writing to them meanwhile, and no link is followed.
+import cores
+import file_details
+import io
+import sha256
+import system
+import ./dates { Stamp }
+import ./labels { Label }
+import ./listing { Gap, Listing, Sighting }
+import ./teeth { Numbering }
+
+pub data Survey {
+  jobs: Map<Text, Listing>,
+  loose_files: List<Text>,  // These are beside the job folders, and so belong to no job.
+}
+
+// Fails only if the top folder can't be listed. Other trouble becomes a gap in its job.
+pub fn survey(top: io.Folder, numbering: Numbering) -> Survey uses files.read, Clock, tasks {
+  var names = List<Text>(), loose_files = List<Text>()
+  for entry in top.list() {
+    if is_housekeeping(entry.name) { continue }
+    if entry.stat.kind is :file { loose_files.push(entry.name) } else { names.push(entry.name) }
+  }
+
+  Survey {
+    jobs: Map.of_pairs(cores.map(names, name => (copy name, read_job(top, name, numbering)))),
+    loose_files,
+  }
+}
+
+fn is_housekeeping(name: Str) -> Bool {
+  name.starts_with(".") or name is "Thumbs.db" | "desktop.ini" | "lost+found"
+}
+
+fn read_job(top: io.Folder, name: Str, numbering: Numbering) -> Listing {
+  read_folder(top.subfolder(name), numbering) catch e {
+    Listing { gaps: [Gap { path: "", label: none, problem: problem_of(e) }] }
+  }
+}
+
+// The folder is listed before and after its files are read. Whatever is the same in both lists was
+// there at one moment, which later surveys rely on to tell what came first.
+fn read_folder(job: io.Folder, numbering: Numbering) -> Listing {
+  before = inventory(job)
+  var readings = Map<Text, Reading>()
+  for path, item in before { readings[path] = read_item(job, path, item, numbering) }
+
+  after = inventory(job)
+  for path in Set.of(before.keys() + after.keys()) {
+    if before.get(path) != after.get(path) {
+      item = after.get(path) else before.get(path) else panic("the path is from one of them")
+      readings[path] = unread(path, item, numbering, "changed during the survey")
+    }
+  }
+
+  var found = Listing {}
+  for path, reading in readings {
+    match reading {
+      :read(sighting) => found.sightings.push(sighting)
+      :gap(gap) => found.gaps.push(gap)
+      :unrelated => found.unrelated.push(path)
+    }
+  }
+
+  found
+}
+
+type Item = file(FileState) | link | special | closed(problem: Text)
+
+data FileState { size: Int, inode: Int, modified: system.FileTime, changed: system.FileTime }
+
+// Lists all that's below the folder, apart from the subfolders that could be entered.
+fn inventory(job: io.Folder) -> Map<Text, Item> {
+  var items = Map<Text, Item>()
+  entries = job.walk(
+    enter: path => not is_housekeeping(name_of(path)),
+    on_failure: (path, e) => items[path] = :closed(problem_of(e)),
+  )
+
+  for entry in entries {
+    if entry.stat.kind is :folder or is_housekeeping(name_of(entry.name)) { continue }
+    found = file_details.metadata_in(job, entry.name) else continue
+    items[entry.name] = match found.kind {
+      :file => :file(FileState {
+        size: found.size,
+        inode: found.inode,
+        modified: found.modified,
+        changed: found.changed,
+      })
+      :link => :link
+      else => :special
+    }
+  }
+
+  items
+}
+
+fn name_of(path: Str) -> Str { path.cut_last('/').1 else path }
+
+type Reading = read(Sighting) | gap(Gap) | unrelated
+
+fn read_item(job: io.Folder, path: Str, item: Item, numbering: Numbering) -> Reading {
+  problem: Text = match (item, labels.read(path, numbering)) {
+    (:closed(why), _) => why
+    (:link, _) => link_problem
+    (:special, _) => "isn't a regular file"
+    (:file(state), :labeled(label)) => {
+      return read_file(job, path, label, state) catch e {
+        :gap(Gap { path, label, problem: problem_of(e) })
+      }
+    }
+    (:file(_), :unclear | :unrelated) => "has no clear tooth numbers after its stage"
+  }
+
+  unread(path, item, numbering, problem)
+}
+
+// A closed folder can hide any file, whatever its own name, and a link may lead to such a folder.
+fn unread(path: Str, item: Item, numbering: Numbering, problem: Str) -> Reading {
+  match (item, labels.read(path, numbering)) {
+    (:file(_) | :special, :unrelated) => :unrelated
+    (:file(_) | :special | :link, :labeled(label)) => :gap(Gap { path, label, problem })
+    else => :gap(Gap { path, label: none, problem })
+  }
+}
+
+// Every file is read at every survey, since an unchanged size and date prove nothing.
+fn read_file(job: io.Folder, path: Str, label: Label, state: FileState) -> Reading {
+  is_partial = [".part", ".partial", ".crdownload"].any(ending => path.ends_with(ending))
+  if is_partial or job.is_open_for_writing(path) is some(true) {
+    return :gap(Gap { path, label, problem: "is still being written" })
+  }
+
+  if state.size == 0 { return :gap(Gap { path, label, problem: "is empty" }) }
+
+  var hash = sha256.Sha256.new()
+  job.open(path).read_with(chunk => hash.add(chunk))
+  stamp = Stamp {
+    modified: state.modified.moment(),
+    landed: state.changed.moment(),
+    read_at: Clock.now(),
+  }
+
+  :read(Sighting { path, label, digest: hash.digest(), stamp })
+}
+
+const link_problem = "is a link, and links aren't followed"
+
+fn problem_of(error: io.Error) -> Text {
+  if error.reason is :link { link_problem } else { "can't be read: {error.reason}" }
+}

@@ -1,0 +1,72 @@
+import system { FakeDisk }
+
+with Fs, Disk, FileInfo, FileControl = FakeDisk.new()
+
+fn put(path: Str, contents: Str) { Fs.files["jobs/{path}"] = copy contents.bytes }
+
+fn surveyed() -> Survey { survey(io.Folder.open_to_read("jobs"), :fdi) }
+
+fn job(name: Str) -> Listing { surveyed().jobs.get(name) else panic("no such job") }
+
+fn problems(found: Listing) -> List<Text> { found.gaps.map(gap => "{gap.path} {gap.problem}") }
+
+test "each folder is a job, whose files are read at any depth" {
+  put("a/scans/14.stl", "one")
+  put("a/notes.txt", "call first")
+  put("b/mill-21.nc", "two")
+  put("scan-11.stl", "three")
+  expect surveyed().jobs.keys() == ["a", "b"]
+  expect surveyed().loose_files == ["scan-11.stl"]
+  expect job("a").unrelated == ["notes.txt"]
+
+  [scan] = job("a").sightings else panic("one file")
+  expect scan.path == "scans/14.stl"
+  expect scan.label == Label { stage: :scan, teeth: [14] }
+  expect scan.digest == sha256.sha256("one")
+}
+
+test "hidden files and thumbnails are passed over" {
+  put("a/.scan-14.stl.x1Yz", "one")
+  put("a/.old/scan-14.stl", "one")
+  put("a/scans/Thumbs.db", "one")
+  put(".trash/scan-14.stl", "one")
+  expect surveyed().jobs == Map.of_pairs([("a", Listing {})])
+}
+
+test "a file that can't be vouched for is a gap" {
+  put("a/design-14.stl", "")
+  put("a/mill-14.nc", "one")
+  put("a/scan-14.stl.part", "one")
+  put("a/scan-upper.stl", "one")
+  file_details.chmod("jobs/a/mill-14.nc", 0)
+  expect job("a").sightings == []
+  expect problems(job("a")) == [
+    "design-14.stl is empty",
+    "mill-14.nc can't be read: access is denied",
+    "scan-14.stl.part is still being written",
+    "scan-upper.stl has no clear tooth numbers after its stage",
+  ]
+}
+
+test "links aren't followed" {
+  put("a/scan-14.stl", "one")
+  file_details.make_symlink("a", "jobs/b")
+  file_details.make_symlink("scan-14.stl", "jobs/a/latest")
+  expect job("a").gaps == [Gap { path: "latest", label: none, problem: link_problem }]
+  expect job("b").gaps == [Gap { path: "", label: none, problem: link_problem }]
+}
+
+test "a closed folder is a gap, and the rest is still read" {
+  put("a/inbox/scan-14.stl", "one")
+  put("a/design-14.stl", "two")
+  file_details.chmod("jobs/a/inbox", 0)
+  expect problems(job("a")) == ["inbox can't be read: access is denied"]
+  expect job("a").sightings.size == 1
+}
+
+test "a job whose listing fails is one gap" {
+  put("a/scan-14.stl", "one")
+  Fs.denied = ["jobs/a/scan-14.stl"]  // This denies even its size and times.
+  expect job("a")
+    == Listing { gaps: [Gap { path: "", label: none, problem: "can't be read: access is denied" }] }
+}

@@ -1,0 +1,26 @@
+// What one survey found in one job's folder. Paths are relative to that folder.
+import ./dates { Stamp }
+import ./labels { Label }
+
+pub type Digest = [u8; 32]
+
+// A file whose contents were read whole.
+pub data Sighting { path: Text, label: Label, digest: Digest, stamp: Stamp }
+
+// A file or a folder that may matter, but whose contents aren't known. With no label, it may hold
+// any stage of any tooth.
+pub data Gap { path: Text, label: Label?, problem: Text }
+
+pub data Listing {
+  sightings: List<Sighting> = [],
+  gaps: List<Gap> = [],
+  unrelated: List<Text> = [],
+}
+
+// Whether `path` is `place` or lies below it. The job's own folder is "".
+pub fn is_within(path: Str, place: Str) -> Bool {
+  place == "" or path == place or path.starts_with("{place}/")
+}
+
+expect is_within("scans/14.stl", each("", "scans", "scans/14.stl"))
+expect not is_within("scans/14.stl", each("scan", "scans/14", "14.stl"))
