@@ -1,0 +1,94 @@
+// What the surveys of one job have seen. It holds only facts, and crowns are judged from it afresh
+// each time.
+import ./dates { Stamp }
+import ./labels { Label, Stage }
+import ./listing { Digest, Listing, Sighting }
+import ./teeth { Tooth }
+
+// Where and when some contents were first seen. `view` is a position in the history.
+pub data Origin { view: Size, path: Text, stamp: Stamp }
+
+// It has no date but its origin's, so copying or touching a file can't change what's known of it.
+pub data Version { path: Text, label: Label, digest: Digest, origin: Origin }
+
+// A job's folder as one survey saw it. `unread` has the paths of its gaps.
+pub data View { files: List<Version> = [], unread: List<Text> = [] }
+
+pub fn View.holds(self, stage: Stage, tooth: Tooth, digest: Digest) -> Bool {
+  claim result == any file in @files { file.label.covers(stage, tooth) and file.digest == digest }
+
+  @files.any(file => file.label.covers(stage, tooth) and file.digest == digest)
+}
+
+pub fn View.has_stage(self, stage: Stage, tooth: Tooth) -> Bool {
+  claim result == any file in @files { file.label.covers(stage, tooth) }
+
+  @files.any(file => file.label.covers(stage, tooth))
+}
+
+// Whether a file could have been at this path without being read.
+pub fn View.hides(self, path: Str) -> Bool { @unread.any(place => listing.is_within(path, place)) }
+
+// The views are oldest first. A survey that finds nothing different adds none.
+pub type History { pub readonly views: List<View> = [View {}] }
+  claim @views.size > 0
+  claim every at, view in @views {
+    every file in view.files { file.origin.view <= at }
+  }
+
+pub fn History.new() -> History { History {} }
+
+pub fn History.latest(self) -> read View { @views[@views.size - 1] }
+
+// Looks for the same label first, so that a file's origin stays the same from survey to survey. A
+// file whose name has gained or lost a tooth is still the same work.
+fn History.origin_of(self, label: Label, digest: Digest) -> Origin? {
+  @first_origin(digest, other => other == label) else @first_origin(
+    digest,
+    other => other.stage == label.stage and teeth.overlap(other.teeth, label.teeth),
+  )
+}
+
+fn History.first_origin(self, digest: Digest, matches: fn(Label) -> Bool) -> Origin? {
+  for view in @views {
+    for file in view.files {
+      if file.digest == digest and matches(file.label) { return file.origin }
+    }
+  }
+
+  none
+}
+
+// Of several copies that are first seen together, the oldest says when the work was made.
+fn History.new_origin(self, sighting: Sighting, found: Listing) -> Origin {
+  copies = found.sightings.filter(
+    other => other.digest == sighting.digest and other.label == sighting.label
+  )
+  oldest = copies.min_by(other => other.stamp.modified) else sighting
+  Origin { view: @views.size, path: oldest.path, stamp: oldest.stamp }
+}
+
+fn History.version_of(self, sighting: Sighting, found: Listing) -> Version {
+  Version {
+    path: sighting.path,
+    label: sighting.label,
+    digest: sighting.digest,
+    origin: @origin_of(sighting.label, sighting.digest) else @new_origin(sighting, found),
+  }
+}
+
+fn History.view_of(self, found: Listing) -> View {
+  View {
+    files: found.sightings.map(sighting => @version_of(sighting, found)),
+    unread: found.gaps.map(gap => copy gap.path),
+  }
+}
+
+pub fn History.record(edit self, found: Listing) {
+  // Nothing that an earlier survey saw is lost or altered.
+  claim @views == old @views or @views == old @views + [@latest()]
+  claim @latest() == (old self).view_of(found)
+
+  view = @view_of(found)
+  if view != @latest() { @views.push(view) }
+}

@@ -1,0 +1,30 @@
+import ./samples { file, found, history_of, now }
+
+fn dates(seen: History) -> List<Moment> { seen.latest().files.map(f => f.origin.stamp.modified) }
+
+test "a new date on unchanged contents leaves the history as it was" {
+  first = found([file("scan-14", "a", 5h)])
+  touched = found([file("scan-14", "a", each(0s, 9h, -9h))])
+  expect history_of([first, touched]) == history_of([first])
+}
+
+test "changed contents have a date of their own" {
+  seen = history_of([found([file("scan-14", "a", 5h)]), found([file("scan-14", "b", 1h)])])
+  expect dates(seen) == [now - 1h]
+}
+
+test "contents keep their first date through a rename, an absence or a replacement" {
+  meanwhile = each(found([]), found([], ["scan-14"]), found([file("scan-14", "b", 2h)]))
+  again = found([file(each("scan-14", "old/scan-14-v1", "scan-14-16"), "a", 0s)])
+  expect dates(history_of([found([file("scan-14", "a", 5h)]), meanwhile, again])) == [now - 5h]
+}
+
+test "the same contents for another tooth or stage are new" {
+  other = found([file(each("scan-15", "design-14"), "a", 1h)])
+  expect dates(history_of([found([file("scan-14", "a", 5h)]), other])) == [now - 1h]
+}
+
+test "copies that are first seen together share the oldest date" {
+  seen = history_of([found([file("scan-14 (2)", "a", 1h), file("scan-14", "a", 5h)])])
+  expect dates(seen) == [now - 5h, now - 5h]
+}
