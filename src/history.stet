@@ -29,7 +29,7 @@ pub fn View.has_stage(self, stage: Stage, tooth: Tooth) -> Bool {
 // Whether a file could have been at this path without being read.
 pub fn View.hides(self, path: Str) -> Bool { @unread.any(place => listing.is_within(path, place)) }
 
-// The views are oldest first. A survey that finds nothing different adds none.
+// The views are oldest first, after an empty one. A survey that finds nothing different adds none.
 pub type History { pub readonly views: List<View> = [View {}] }
   claim @views.size > 0
   claim every at, view in @views {

@@ -1,0 +1,104 @@
+// Decides whether an output, such as a design, was made after one of its inputs, such as a scan.
+import ./dates { DateOrder, Tolerance }
+import ./history { Version, View }
+import ./teeth { Tooth }
+
+pub type Status = ready | uncertain | stale
+
+pub table Order  | status: Status {
+  seen_first     | :ready  // A survey saw the input while the output wasn't there yet.
+  dated_first    | :ready
+  replaced       | :stale  // A survey saw the output beside another input, and not this one.
+  dated_later    | :stale
+  future         | :uncertain
+  too_close      | :uncertain
+  dates_disagree | :uncertain  // The input was seen first, but the output is dated before it.
+  arrived_late   | :uncertain  // The output was seen first, with no input of this stage at all.
+  put_back       | :uncertain  // An old input came back between the same two surveys as the output.
+  landed_later   | :uncertain  // A fresh input is dated first, but reached the disk last.
+}
+
+// What one survey says about an input, for one tooth.
+type Presence = present | hidden | displaced | absent
+
+fn presence(view: View, input: Version, tooth: Tooth) -> Presence {
+  if view.holds(input.label.stage, tooth, input.digest) { return :present }
+  if view.hides(input.origin.path) { return :hidden }
+  if view.has_stage(input.label.stage, tooth) { :displaced } else { :absent }
+}
+
+// What all the surveys say about the order in which the two arrived.
+type Arrival =
+  | input_first
+  | replacement  // The input came after the output, in place of another or beside it.
+  | late         // The input came after the output, and is the first of its stage.
+  | returned     // The input had been replaced, and came back together with the output.
+  | fresh        // They came together, and the input follows an older one.
+  | together
+
+fn arrival(views: [View], input: Version, output: Version, tooth: Tooth) -> Arrival {
+  require output.origin.view < views.size
+
+  // From the survey that first saw the output, until one saw the input too.
+  born = output.origin.view
+  var was_absent = false
+  for at in born..views.size {
+    match presence(views[at], input, tooth) {
+      :present => break
+      :displaced => return :replacement
+      :absent => was_absent = true
+      :hidden => {}
+    }
+  }
+
+  if was_absent { return :late }
+
+  // Back from there, until a survey saw the input or another in its place.
+  for at in reverse 0..born {
+    match presence(views[at], input, tooth) {
+      :present => if not views[at].hides(output.origin.path) { return :input_first }
+      :displaced => return if input.origin.view < at { :returned } else { :fresh }
+      :absent | :hidden => {}
+    }
+  }
+
+  :together
+}
+
+table decide(arrival: Arrival, dated: DateOrder, input_landed_last: Bool) -> Order {
+  :replacement | _          | _    => :replaced
+  :input_first | :after     | _    => :dates_disagree
+  :input_first | _          | _    => :seen_first
+  _            | :after     | _    => :dated_later
+  :late        | _          | _    => :arrived_late
+  :returned    | _          | _    => :put_back
+  _            | :future    | _    => :future
+  _            | :too_close | _    => :too_close
+  :fresh       | :before    | true => :landed_later
+  _            | :before    | _    => :dated_first
+}
+
+// `views` is a job's history, whose latest view holds both files.
+pub fn of(
+  views: [View],
+  input: Version,
+  output: Version,
+  tooth: Tooth,
+  tolerance: Tolerance,
+) -> Order {
+  require output.origin.view < views.size
+
+  (first, second) = (input.origin.stamp, output.origin.stamp)
+  decide(
+    arrival(views, input, output, tooth),
+    dates.compare(first, second, tolerance),
+    first.landed - second.landed > tolerance,
+  )
+}
+
+// Whether `newer` is surely the later of two files of one stage. No chain of these is a circle.
+pub fn supersedes(newer: Version, older: Version, tolerance: Tolerance) -> Bool {
+  dated = dates.compare(older.origin.stamp, newer.origin.stamp, tolerance)
+  if older.origin.view == newer.origin.view { return dated is :before }
+  older.origin.view < newer.origin.view and dated is not :after
+}
