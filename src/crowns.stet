@@ -1,0 +1,146 @@
+// Pairs a job's stages by tooth, and marks each crown. A bridge is a crown with several teeth.
+import ./dates { Tolerance }
+import ./history { History, Version }
+import ./labels { Label, Stage }
+import ./listing { Gap }
+import ./order { Order, Status }
+import ./teeth { Teeth, Tooth }
+
+pub type Reason =
+  | out_of_order(Order, input: Version, output: Version)
+  | withdrawn(input: Version, output: Version)  // The output may be from an input that's now gone.
+  | missing(Tooth)
+  | unread(Gap)
+
+// Something that keeps a crown from being ready, and the step that it casts doubt on.
+pub data Finding { step: Stage, reason: Reason }
+
+pub fn Finding.is_certain(self) -> Bool {
+  @reason is :out_of_order(how, _, _) and how.status is :stale
+}
+
+pub data Crown { teeth: Teeth, findings: List<Finding> }
+
+pub fn Crown.status(self) -> Status {
+  claim (result is :ready) == @findings.is_empty()
+  claim (result is :stale) == any finding in @findings { finding.is_certain() }
+
+  if @findings.any(finding => finding.is_certain()) { return :stale }
+  if @findings.is_empty() { :ready } else { :uncertain }
+}
+
+// The earliest step that has to be redone, or for an uncertain crown, to be checked.
+pub fn Crown.step(self) -> Stage? {
+  is_stale = @status() is :stale
+  deciding = @findings.filter(finding => finding.is_certain() == is_stale)
+  deciding.min_by(finding => Int(finding.step))?.step
+}
+
+// All that's known of a job. `gaps` are those of the latest survey.
+pub data Evidence { history: History, gaps: List<Gap>, tolerance: Tolerance }
+
+pub fn Evidence.crowns(self) -> List<Crown> {
+  @crown_teeth().map(numbers => Crown { teeth: numbers, findings: @findings(numbers) })
+}
+
+// Each milling file is a crown, and so is a design or a scan that hasn't got that far. A scan may
+// show more teeth than are worked on, so one later file for any of them is enough.
+fn Evidence.crown_teeth(self) -> List<Teeth> {
+  known = @labels()
+  crowns = known.filter(label => match label.stage {
+    :milling => true
+    :design => not label.teeth.all(tooth => known.any(other => other.covers(:milling, tooth)))
+    :scan =>
+      not known.any(other => other.stage is not :scan and teeth.overlap(other.teeth, label.teeth))
+  })
+
+  Set.of(crowns.map(label => copy label.teeth)).keys().sorted()
+}
+
+// A crown doesn't drop out of the report because its files can't be read.
+fn Evidence.labels(self) -> List<Label> {
+  latest = @history.latest()
+  hidden = @history.views.flat_map(view => view.files.filter(file => latest.hides(file.path)))
+  (latest.files + hidden).map(file => copy file.label) + @gaps.filter_map(gap => copy gap.label)
+}
+
+fn Evidence.findings(self, numbers: Teeth) -> List<Finding> {
+  designs = @current_designs(numbers)
+  millings =
+    @history.latest().files.filter(file => file.label == Label { stage: :milling, teeth: numbers })
+
+  // A design may be for more teeth than were milled from it, and it depends on all their scans.
+  reach = numbers + designs.flat_map(design => copy design.label.teeth)
+  @unread(reach)
+    + numbers.flat_map(tooth => @missing(tooth))
+    + (designs + millings).flat_map(output => @output_findings(output))
+}
+
+// Older designs may be kept beside the newest. An old milling file isn't passed over like this,
+// since someone could still mill it.
+fn Evidence.current_designs(self, numbers: Teeth) -> List<Version> {
+  files = @history.latest().files
+  files.filter(design => numbers.any(tooth => {
+    design.label.covers(:design, tooth) and not @is_superseded(design, tooth)
+  }))
+}
+
+fn Evidence.is_superseded(self, file: Version, tooth: Tooth) -> Bool {
+  @history.latest().files.any(other => {
+    other.label.covers(file.label.stage, tooth) and order.supersedes(other, file, @tolerance)
+  })
+}
+
+fn Evidence.unread(self, reach: [Tooth]) -> List<Finding> {
+  @gaps
+    .filter(gap => gap.label.map(label => teeth.overlap(label.teeth, reach)) else true)
+    .map(gap => Finding { step: gap.label?.stage else :scan, reason: :unread(gap) })
+}
+
+fn Evidence.missing(self, tooth: Tooth) -> List<Finding> {
+  Stage.all
+    .filter(stage => not @history.latest().has_stage(stage, tooth) and not @may_hide(stage, tooth))
+    .map(stage => Finding { step: stage, reason: :missing(tooth) })
+}
+
+fn Evidence.may_hide(self, stage: Stage, tooth: Tooth) -> Bool {
+  @gaps.any(gap => gap.label.map(label => label.covers(stage, tooth)) else true)
+}
+
+// A milling file is compared with the scans too, since its own design may be gone.
+fn feeds(input: Version, output: Version, tooth: Tooth) -> Bool {
+  Int(input.label.stage) < Int(output.label.stage) and input.label.teeth.has(tooth)
+}
+
+fn Evidence.output_findings(self, output: Version) -> List<Finding> {
+  output.label.teeth.flat_map(tooth => @out_of_order(output, tooth) + @withdrawn(output, tooth))
+}
+
+fn Evidence.out_of_order(self, output: Version, tooth: Tooth) -> List<Finding> {
+  latest = @history.latest()
+  var findings = List<Finding>()
+  for input in latest.files {
+    if not feeds(input, output, tooth) { continue }
+    how = order.of(@history.views, input, output, tooth, @tolerance)
+    if how.status is :ready { continue }
+
+    // With no design to mill again from, a newer scan sends the work back to the design.
+    step: Stage = if latest.has_stage(:design, tooth) { output.label.stage } else { :design }
+    findings.push(Finding { step, reason: :out_of_order(how, input, output) })
+  }
+
+  findings
+}
+
+// Clearing away an older input is harmless, but removing the newest isn't.
+fn Evidence.withdrawn(self, output: Version, tooth: Tooth) -> List<Finding> {
+  latest = @history.latest()
+  @history.views[output.origin.view].files
+    .filter(input => {
+      feeds(input, output, tooth)
+        and not latest.holds(input.label.stage, tooth, input.digest)
+        and not @may_hide(input.label.stage, tooth)
+        and not @is_superseded(input, tooth)
+    })
+    .map(input => Finding { step: output.label.stage, reason: :withdrawn(input, output) })
+}

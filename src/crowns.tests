@@ -1,0 +1,108 @@
+import ./listing { Listing, Sighting }
+import ./samples { file, found, history_of }
+
+// Each crown's teeth, mark and step, after these surveys.
+fn marks(surveys: [Listing]) -> Text {
+  gaps = surveys.last()?.gaps else panic("no survey")
+  crowns = Evidence { history: history_of(surveys), gaps, tolerance: 2s }.crowns()
+  lines = crowns.map(crown => {
+    numbers = crown.teeth.map(tooth => "{tooth}").join("+")
+    if crown.step() is some(step) { "{numbers} {crown.status()} {step}" } else { "{numbers} ready" }
+  })
+
+  lines.join(", ")
+}
+
+fn scan() -> Sighting { file("scan-14", "s", 9h) }
+
+fn design() -> Sighting { file("design-14", "d", 8h) }
+
+fn mill() -> Sighting { file("mill-14", "m", 7h) }
+
+fn finished() -> Listing { found([scan(), design(), mill()]) }
+
+test "a fresh scan is worked through, step by step" {
+  (scan2, design2) = (file("scan-14", "s2", 3h), file("design-14", "d2", 2h))
+  var surveys: List<Listing> = [finished()]
+  expect marks(surveys) == "14 ready"
+  surveys.push(found([scan2, design(), mill()]))
+  expect marks(surveys) == "14 stale design"
+  surveys.push(found([scan2, design2, mill()]))
+  expect marks(surveys) == "14 stale milling"
+  surveys.push(found([scan2, design2, file("mill-14", "m2", 1h)]))
+  expect marks(surveys) == "14 ready"
+}
+
+test "milling again from the old design doesn't help" {
+  redone = found([file("scan-14", "s2", 3h), design(), file("mill-14", "m2", 1h)])
+  expect marks([finished(), redone]) == "14 stale design"
+}
+
+test "a bridge is stale if any of its scans is replaced, and its neighbor isn't" {
+  var files: List<Sighting> = [
+    file("scan-14", "a", 9h),
+    file("scan-15", "b", 9h),
+    file("scan-16", "c", 9h),
+    file("design-14-16", "d", 8h),
+    file("mill-14-16", "m", 7h),
+    file("scan-17", "a", 9h),
+    file("design-17", "d", 8h),
+    file("mill-17", "m", 7h),
+  ]
+
+  first = found(files)
+  expect marks([first]) == "14+15+16 ready, 17 ready"
+  at = each(0..3)
+  files[at] = file(files[at].path, "fresh", each(99h, 9h, -9h))
+  expect marks([first, found(files)]) == "14+15+16 stale design, 17 ready"
+}
+
+test "a crown depends on every scan of the design that it was milled from" {
+  rest = [scan(), file("design-14+15", "d", 8h), mill(), file("mill-15", "m", 7h)]
+  expect marks([found(rest + [file("scan-15", "b", 1h)])]) == "14 stale design, 15 stale design"
+  expect marks([found(rest, ["scan-15"])]) == "14 uncertain scan, 15 uncertain scan"
+}
+
+test "a scan of a whole arch makes no crowns of the other teeth" {
+  expect marks([found([file("scan-18-28", "s", 9h), design(), mill()])]) == "14 ready"
+}
+
+test "a crown that lacks a step is uncertain there, unless it's stale" {
+  expect marks([found([])]) == ""
+  expect marks([found([scan()])]) == "14 uncertain design"
+  expect marks([found([scan(), design()])]) == "14 uncertain milling"
+  expect marks([found([design(), mill()])]) == "14 uncertain scan"
+  expect marks([found([file("scan-14", "s", 1h), each(design(), mill())])]) == "14 stale design"
+}
+
+test "a step that's surely stale is named before an earlier one that's only in doubt" {
+  close = found([scan(), file("design-14", "d", 9h), file("mill-14", "m", 10h)])
+  expect marks([close]) == "14 stale milling"
+}
+
+test "old scans and designs may be kept or cleared away, but an old milling file is reported" {
+  redone = [
+    file("scan-14-v2", "s2", 3h),
+    file("design-14-v2", "d2", 2h),
+    file("mill-14-v2", "m2", 1h),
+  ]
+  kept = found(redone + [scan(), design()])
+  expect marks([finished(), kept]) == "14 ready"
+  expect marks([finished(), kept, found(redone)]) == "14 ready"
+  expect marks([finished(), found(redone + [mill()])]) == "14 stale milling"
+}
+
+test "work is in doubt once the newest scan that it may be from is removed" {
+  both = found([file("scan-14-v0", "old", 20h), scan(), design(), mill()])
+  expect marks([both, found([file("scan-14-v0", "old", 20h), design(), mill()])])
+    == "14 uncertain design"
+}
+
+test "a gap makes its own crowns uncertain, and hides no staleness" {
+  expect marks([finished(), found([scan(), mill()], ["design-14"])]) == "14 uncertain design"
+  expect marks([finished(), found([], [""])]) == "14 uncertain scan"
+  expect marks([found([scan(), design(), mill()], ["scan-21"])]) == "14 ready, 21 uncertain scan"
+
+  fresh = found([file("scan-14", "s2", 99h), design(), mill()], ["scan-14-bite"])
+  expect marks([finished(), fresh]) == "14 stale design"
+}
