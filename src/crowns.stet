@@ -66,8 +66,8 @@ fn Evidence.labels(self) -> List<Label> {
 
 fn Evidence.findings(self, numbers: Teeth) -> List<Finding> {
   designs = @current_designs(numbers)
-  millings =
-    @history.latest().files.filter(file => file.label == Label { stage: :milling, teeth: numbers })
+  millings = @history.latest().files
+    .filter(file => { file.label.stage is :milling and file.label.teeth == numbers })
 
   // A design may be for more teeth than were milled from it, and it depends on all their scans.
   reach = numbers + designs.flat_map(design => copy design.label.teeth)

@@ -1,0 +1,100 @@
+// The report that designers read.
+import printf
+import unicode
+import ./crowns { Crown, Finding }
+import ./history { Version }
+import ./listing { Gap }
+import ./order { Order, Status }
+
+pub data JobReport { name: Text, crowns: List<Crown>, gaps: List<Gap>, unrelated: List<Text> }
+
+pub data Report { jobs: List<JobReport>, loose_files: List<Text> }
+
+pub fn Report.is_all_ready(self) -> Bool {
+  @jobs.all(job => job.gaps.is_empty() and job.crowns.all(crown => crown.status() is :ready))
+}
+
+pub fn Report.render(self) -> Text {
+  unread = @jobs.flat_map(job => job.gaps.map(gap => "{job.path(gap.path)} {gap.problem}"))
+  unrelated = @jobs.flat_map(job => job.unrelated.map(path => "{job.path(path)} names no stage"))
+  loose = @loose_files.map(name => "{name} is in no job's folder")
+  parts: List<Text> = [
+    @crown_table(),
+    section("Not read:", unread),
+    section("Skipped:", unrelated + loose),
+    @totals(),
+  ]
+
+  parts.filter(part => part != "").join("\n")
+}
+
+fn JobReport.path(self, below: Str) -> Text {
+  if below == "" { @name } else { "{@name}/{below}" }
+}
+
+// File names come from other people, and mustn't be able to forge a line.
+fn section(title: Str, lines: [Text]) -> Text {
+  if lines.is_empty() { return "" }
+  "{title}\n" + lines.map(line => "  {printf.replace_control_chars(line)}\n").join("")
+}
+
+fn Report.totals(self) -> Text {
+  counts = [Status.ready, :stale, :uncertain].map(status => {
+    "{@jobs.sum(job => job.crowns.count(crown => crown.status() == status))} {status.name}"
+  })
+
+  "{counts.join(", ")}\n"
+}
+
+fn Report.crown_table(self) -> Text {
+  rows = @jobs.flat_map(job => job.crowns.flat_map(crown => crown_rows(job.name, crown)))
+  if rows.is_empty() { return "" }
+  heading: List<List<Text>> = [["JOB", "TEETH", "MARK", "NEXT", "WHY"]]
+  unicode.format_table(heading + rows, [])
+}
+
+fn crown_rows(job: Str, crown: Crown) -> List<List<Text>> {
+  numbers = crown.teeth.map(tooth => "{tooth}").join("+")
+  status = crown.status()
+  step = crown.step() else return [[job, numbers, status.name]]
+  next = if status is :stale { "redo {step.name}" } else { "check {step.name}" }
+
+  // Later steps follow from this one, but a doubt about an earlier one is worth settling first.
+  deciding = crown.findings.filter(f => f.step == step and f.is_certain() == (status is :stale))
+  earlier = crown.findings.filter(finding => Int(finding.step) < Int(step))
+  reasons = Set.of(deciding.map(explain) + earlier.map(f => "check first: {explain(f)}")).keys()
+
+  var rows = List<List<Text>>()
+  for at, reason in reasons {
+    rows.push(
+      if at == 0 { [job, numbers, status.name, next, reason] } else { ["", "", "", "", reason] }
+    )
+  }
+
+  rows
+}
+
+fn explain(finding: Finding) -> Text {
+  match finding.reason {
+    :out_of_order(how, input, output) => explain_order(how, input, output)
+    :withdrawn(input, output) => "{output.path} may be from {input.path}, which is gone"
+    :missing(tooth) => "tooth {tooth} has no {finding.step.name} file"
+    :unread(gap) => "{if gap.path == "" { "the job's folder" } else { gap.path }} {gap.problem}"
+  }
+}
+
+fn explain_order(how: Order, input: Version, output: Version) -> Text {
+  (first, second) = (input.path, output.path)
+  match how {
+    :seen_first | :dated_first => "{first} came before {second}"
+    :replaced => "{first} has contents that arrived after {second}"
+    :dated_later => "{second} is older than {first}"
+    :future =>
+      "{if input.origin.stamp.is_future() { first } else { second }} came with a future date"
+    :too_close => "{first} and {second} are too close in time to order"
+    :dates_disagree => "{second} arrived after {first}, but is dated before it"
+    :arrived_late => "{first} wasn't there when {second} was first seen"
+    :put_back => "{first} was put back, perhaps after {second} was made"
+    :landed_later => "{first} reached this disk after {second}, but is dated before it"
+  }
+}
