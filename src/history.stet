@@ -1,5 +1,6 @@
 // What the surveys of one job have seen. It holds only facts, and crowns are judged from it afresh
 // each time.
+import bytes { Bytes }
 import ./dates { Stamp }
 import ./labels { Label, Stage }
 import ./listing { Digest, Listing, Sighting }
@@ -35,6 +36,8 @@ pub type History { pub readonly views: List<View> = [View {}] }
   claim every at, view in @views {
     every file in view.files { file.origin.view <= at }
   }
+
+pub History is Bytes
 
 pub fn History.new() -> History { History {} }
 

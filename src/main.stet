@@ -1,10 +1,11 @@
-// crown-survey JOBS
+// crown-survey JOBS MEMORY
 import cli
+import error
 import io
 import ./crowns { Evidence }
 import ./dates { Tolerance }
 import ./folders
-import ./history { History }
+import ./memory
 import ./report { JobReport, Report }
 import ./teeth { Numbering }
 
@@ -12,24 +13,38 @@ import ./teeth { Numbering }
 //
 // Exits with 0 if every crown is ready, 1 if something needs attention, and 2 if the survey failed.
 data Options {
-  jobs: cli.File,                              // the folder that has a folder for each job
-  numbering: Numbering = :fdi,                 // how file names number the teeth
+  jobs: cli.File,  // the folder that has a folder for each job
+  memory: cli.File,  // a folder for what the surveys have seen, made if it's missing
+  numbering: Numbering = :fdi,  // how file names number the teeth
   tolerance: Tolerance = dates.coarsest_tick,  // dates this close can't be ordered
 }
 
 Options is cli.Cli {
-  jobs as "JOBS", numbering as "--numbering", tolerance as "--tolerance TIME"
+  jobs as "JOBS", memory as "MEMORY", numbering as "--numbering", tolerance as "--tolerance TIME"
 }
 
 fn survey(options: Options) -> Report {
-  found = folders.survey(io.Folder.open_to_read(options.jobs.path()), options.numbering)
-  jobs = found.jobs.map((name, listing) => {
-    var history = History.new()
-    history.record(listing)
-    crowns = Evidence { history, gaps: listing.gaps, tolerance: options.tolerance }.crowns()
-    JobReport { name, crowns, gaps: listing.gaps, unrelated: listing.unrelated }
-  })
+  // What a report says has been saved, so the next survey can't go back on it.
+  claim if succeeds { memory.save returned _ }
 
+  (jobs_path, memory_path) = (options.jobs.path(), options.memory.path())
+  top = io.Folder.open_to_read(jobs_path)
+  if io.is_within(memory_path, jobs_path) { fail error.other("MEMORY has to be outside JOBS") }
+
+  // The lock covers the reading too, so that surveys are remembered in the order that they looked.
+  io.make_folders(memory_path)
+  _lock = io.lock("{memory_path}/")
+  var known = memory.load(memory_path)
+  found = folders.survey(top, options.numbering)
+
+  var jobs = List<JobReport>()
+  for name, listing in found.jobs {
+    history = known.record(name, listing)
+    crowns = Evidence { history, gaps: listing.gaps, tolerance: options.tolerance }.crowns()
+    jobs.push(JobReport { name, crowns, gaps: listing.gaps, unrelated: listing.unrelated })
+  }
+
+  memory.save(memory_path, known)
   Report { jobs, loose_files: found.loose_files }
 }
 

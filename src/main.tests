@@ -1,7 +1,10 @@
 // These tests run the real main on a simulated machine.
 import file_details
 import system { FileTime }
-import server/scenarios { CommandResult, main_host, run_command, write_file }
+import server/scenarios {
+  CommandResult, check_all_or_nothing, check_concurrent, main_host, read_file, run_command,
+  write_file,
+}
 
 fn in_lab(scene: fn()) { scenarios.run(main, autostart: false, scene) }
 
@@ -20,7 +23,7 @@ fn put_crown(job: Str, teeth: Str, scan: Duration, design: Duration, mill: Durat
   put("{job}/mill-{teeth}.nc", "milling of {job}", mill)
 }
 
-fn surveyed(options: Str = "") -> CommandResult { run_command("jobs{options}") }
+fn surveyed(options: Str = "") -> CommandResult { run_command("jobs memory{options}") }
 
 fn has_line(result: CommandResult, words: Str) -> Bool {
   result.stdout.lines().any(line => line.words().list().join(" ") == words)
@@ -95,5 +98,64 @@ test "a missing folder is a failure" with scenarios {
   in_lab(() => {
     expect surveyed()
       == CommandResult { exit_code: 2, stderr: "crown-survey: \"jobs\": no such file or folder\n" }
+  })
+}
+
+test "a later survey goes by contents" with scenarios {
+  in_lab(() => {
+    put_crown("1", "14", 3h, 2h, 1h)
+    expect has_line(surveyed(), "1 14 ready")
+    put("1/scan-14.stl", "scan of 1", each(0s, -9h))
+    expect has_line(surveyed(), "1 14 ready")
+
+    stale = "1 14 stale redo design scan-14.stl has contents that arrived after design-14.stl"
+    put("1/scan-14.stl", "scan of 2", 3h)
+    expect has_line(surveyed(), stale)
+    put("1/design-14.stl", "design of 1", 1m)
+    put("1/mill-14.nc", "milling of 1", 0s)
+    expect has_line(surveyed(), stale)
+  })
+}
+
+test "a damaged memory is refused and left alone" with scenarios {
+  in_lab(() => {
+    put_crown("1", "14", 3h, 2h, 1h)
+    write_file("memory/surveys", "junk")
+    expect surveyed() == CommandResult {
+      exit_code: 2,
+      stderr: "crown-survey: the memory of earlier surveys is damaged, or is from a newer version\n",
+    }
+
+    expect read_file("memory/surveys") == "junk"
+  })
+}
+
+test "the memory can't be kept among the jobs" with scenarios {
+  in_lab(() => {
+    put_crown("1", "14", 3h, 2h, 1h)
+    expect run_command("jobs jobs/memory")
+      == CommandResult { exit_code: 2, stderr: "crown-survey: MEMORY has to be outside JOBS\n" }
+  })
+}
+
+// Only the memory shows that this crown is ready, since the scan's new date says otherwise.
+fn survey_and_touch_scan() {
+  put_crown("1", "14", 3h, 2h, 1h)
+  expect surveyed().exit_code == 0
+  put("1/scan-14.stl", "scan of 1", 0s)
+  put_crown("2", "21", 3h, 2h, 1h)
+}
+
+test "a kill, a power cut or a failing disk loses no earlier survey" with scenarios {
+  in_lab(() => {
+    survey_and_touch_scan()
+    check_all_or_nothing("jobs memory", reads: ["jobs memory"])
+  })
+}
+
+test "two surveys at once act as if one ran after the other" with scenarios {
+  in_lab(() => {
+    survey_and_touch_scan()
+    check_concurrent("jobs memory", "jobs memory", reads: ["jobs memory"])
   })
 }
