@@ -45,7 +45,7 @@ pub fn History.latest(self) -> read View { @views[@views.size - 1] }
 
 // Looks for the same label first, so that a file's origin stays the same from survey to survey. A
 // file whose name has gained or lost a tooth is still the same work.
-fn History.origin_of(self, label: Label, digest: Digest) -> Origin? {
+pub fn History.origin_of(self, label: Label, digest: Digest) -> Origin? {
   @first_origin(digest, other => other == label) else @first_origin(
     digest,
     other => other.stage == label.stage and teeth.overlap(other.teeth, label.teeth),

@@ -4,8 +4,9 @@ import error
 import io
 import ./crowns { Evidence }
 import ./dates { Tolerance }
-import ./folders
-import ./memory
+import ./folders { Survey }
+import ./listing { Listing }
+import ./memory { Memory }
 import ./report { JobReport, Report }
 import ./teeth { Numbering }
 
@@ -23,6 +24,22 @@ Options is cli.Cli {
   jobs as "JOBS", memory as "MEMORY", numbering as "--numbering", tolerance as "--tolerance TIME"
 }
 
+// Adds a survey to the memory, and judges each job by all that's now known of it.
+fn take_in(edit known: Memory, take found: Survey, tolerance: Tolerance) -> Report {
+  is_first = known.jobs.is_empty()
+  for name in known.departed(found.jobs) { found.jobs[name] = Listing {} }
+
+  var jobs = List<JobReport>()
+  for name, listing in found.jobs {
+    changes = known.record(name, listing)
+    job = known.jobs.get(name) else panic("it was just recorded")
+    crowns = Evidence { history: job.history, gaps: listing.gaps, tolerance }.crowns()
+    jobs.push(JobReport { name, crowns, changes, gaps: listing.gaps, unrelated: listing.unrelated })
+  }
+
+  Report { is_first, jobs, loose_files: found.loose_files }
+}
+
 fn survey(options: Options) -> Report {
   // What a report says has been saved, so the next survey can't go back on it.
   claim if succeeds { memory.save returned _ }
@@ -36,16 +53,9 @@ fn survey(options: Options) -> Report {
   _lock = io.lock("{memory_path}/")
   var known = memory.load(memory_path)
   found = folders.survey(top, options.numbering)
-
-  var jobs = List<JobReport>()
-  for name, listing in found.jobs {
-    history = known.record(name, listing)
-    crowns = Evidence { history, gaps: listing.gaps, tolerance: options.tolerance }.crowns()
-    jobs.push(JobReport { name, crowns, gaps: listing.gaps, unrelated: listing.unrelated })
-  }
-
+  outcome = take_in(edit known, found, options.tolerance)
   memory.save(memory_path, known)
-  Report { jobs, loose_files: found.loose_files }
+  outcome
 }
 
 fn main() -> u8 {

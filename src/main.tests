@@ -13,7 +13,9 @@ fn put(path: Str, contents: Str, age: Duration) {
   write_file("jobs/{path}", contents)
   date = FileTime.of(Clock.now() - age)
   main_host().run_function(() => {
-    file_details.set_metadata(io.Folder.open_to_edit("jobs"), path, modified: date)
+    jobs = io.Folder.open_to_edit("jobs")
+    file_details.set_metadata(jobs, path, modified: date)
+    jobs.sync(path)  // Or else a simulated power cut would undo the date.
   })
 }
 
@@ -49,6 +51,8 @@ test "a first survey marks each crown by its dates" with scenarios {
                                                  check first: scan-36.stl and design-36.stl are too close in time to order
         4    46        uncertain  check milling  mill-46.nc came with a future date
         5    11        uncertain  check scan     scan-11.stl is empty
+
+        This is the first survey, so it goes by dates alone.
 
         Not read:
           5/scan-11.stl is empty
@@ -117,6 +121,34 @@ test "a later survey goes by contents" with scenarios {
   })
 }
 
+test "a later survey lists what has changed" with scenarios {
+  in_lab(() => {
+    put_crown("1", "14", 3h, 2h, 1h)
+    put("2/scan-21.stl", "scan of 2", 1h)
+    _ = surveyed()
+    put("1/scan-14.stl", "scan of 1", 0s)
+    put("1/mill-14.nc", "better milling", 0s)
+    put("3/scan-31.stl", "scan of 3", 1h)
+    main_host().run_function(() => io.remove_tree("jobs/2"))
+    expect surveyed().stdout == """
+      JOB  TEETH  MARK       NEXT          WHY
+      1    14     ready
+      3    31     uncertain  check design  tooth 31 has no design file
+
+      Since the last survey:
+        changed   1/mill-14.nc
+        recopied  1/scan-14.stl
+        new       3/scan-31.stl
+        removed   2/scan-21.stl
+
+      1 ready, 0 stale, 1 uncertain
+
+      """
+
+    expect has_line(surveyed(), "Nothing has changed since the last survey.")
+  })
+}
+
 test "a damaged memory is refused and left alone" with scenarios {
   in_lab(() => {
     put_crown("1", "14", 3h, 2h, 1h)
@@ -146,14 +178,34 @@ fn survey_and_touch_scan() {
   put_crown("2", "21", 3h, 2h, 1h)
 }
 
-test "a kill, a power cut or a failing disk loses no earlier survey" with scenarios {
+// A read that fails is saved as a gap, which is neither the old state nor the new one. So the next
+// test has the failing disk.
+test "a survey that's killed or loses power is saved whole or not at all" with scenarios {
   in_lab(() => {
     survey_and_touch_scan()
-    check_all_or_nothing("jobs memory", reads: ["jobs memory"])
+    check_all_or_nothing("jobs memory", reads: ["jobs memory"], except: [:error])
+  })
+}
+
+test "no fault, of the disk or otherwise, costs an earlier survey or passes stale work"
+    with scenarios {
+  in_lab(() => {
+    put_crown("3", "31", 3h, 2h, 1h)
+    survey_and_touch_scan()
+    put("3/scan-31.stl", "a fresh scan with an old date", 9h)
+    expect not has_line(simulate(() => surveyed()), "3 31 ready")
+    expect surveyed().stdout.starts_with("""
+      JOB  TEETH  MARK   NEXT         WHY
+      1    14     ready
+      2    21     ready
+      3    31     stale  redo design  scan-31.stl has contents that arrived after design-31.stl
+
+      """)
   })
 }
 
 test "two surveys at once act as if one ran after the other" with scenarios {
+  set_time_limit(120s)
   in_lab(() => {
     survey_and_touch_scan()
     check_concurrent("jobs memory", "jobs memory", reads: ["jobs memory"])

@@ -2,20 +2,32 @@
 import bytes { Bytes }
 import io
 import sha256
+import ./changes { Change }
 import ./history { History }
-import ./listing { Listing }
+import ./listing { Listing, Sighting }
 
-pub data Job { history: History }
+pub data Job { history: History, last_read: Map<Text, Sighting> = Map() }
 
 // A job is remembered after its folder is gone, since it may come back.
 pub data Memory { jobs: Map<Text, Job> = Map() }
 
 pub Memory is Bytes { is_saved = true }
 
-pub fn Memory.record(edit self, name: Str, found: Listing) -> History {
+// Returns what has changed in the job since the last survey.
+pub fn Memory.record(edit self, name: Str, found: Listing) -> List<Change> {
   edit job = @jobs.get_or_insert(name, Job { history: History.new() })
+  news = changes.take_in(edit job.last_read, job.history, found)
   job.history.record(found)
-  job.history
+  news
+}
+
+// The jobs that had files at the last survey, and whose folders aren't among those found now.
+pub fn Memory.departed(self, found: Map<Text, Listing>) -> List<Text> {
+  @jobs.filter_map((name, job) => if found.has(name) or job.last_read.is_empty() {
+    none
+  } else {
+    copy name
+  })
 }
 
 pub data Damaged {}

@@ -1,14 +1,21 @@
 // The report that designers read.
 import printf
 import unicode
+import ./changes { Change }
 import ./crowns { Crown, Finding }
 import ./history { Version }
 import ./listing { Gap }
 import ./order { Order, Status }
 
-pub data JobReport { name: Text, crowns: List<Crown>, gaps: List<Gap>, unrelated: List<Text> }
+pub data JobReport {
+  name: Text,
+  crowns: List<Crown>,
+  changes: List<Change>,
+  gaps: List<Gap>,
+  unrelated: List<Text>,
+}
 
-pub data Report { jobs: List<JobReport>, loose_files: List<Text> }
+pub data Report { is_first: Bool, jobs: List<JobReport>, loose_files: List<Text> }
 
 pub fn Report.is_all_ready(self) -> Bool {
   @jobs.all(job => job.gaps.is_empty() and job.crowns.all(crown => crown.status() is :ready))
@@ -20,6 +27,7 @@ pub fn Report.render(self) -> Text {
   loose = @loose_files.map(name => "{name} is in no job's folder")
   parts: List<Text> = [
     @crown_table(),
+    @change_list(),
     section("Not read:", unread),
     section("Skipped:", unrelated + loose),
     @totals(),
@@ -36,6 +44,19 @@ fn JobReport.path(self, below: Str) -> Text {
 fn section(title: Str, lines: [Text]) -> Text {
   if lines.is_empty() { return "" }
   "{title}\n" + lines.map(line => "  {printf.replace_control_chars(line)}\n").join("")
+}
+
+fn Report.change_list(self) -> Text {
+  if @is_first {
+    return "This is the first survey, so it goes by dates alone.\n"
+  }
+
+  lines = @jobs.flat_map(job => job.changes.map(change => {
+    "{change.kind.name.pad_end(8)}  {job.path(change.path)}"
+  }))
+
+  if lines.is_empty() { return "Nothing has changed since the last survey.\n" }
+  section("Since the last survey:", lines)
 }
 
 fn Report.totals(self) -> Text {
