@@ -149,6 +149,20 @@ test "a later survey lists what has changed" with scenarios {
   })
 }
 
+test "stale work stays stale when its job's folder is renamed" with scenarios {
+  in_lab(() => {
+    put_crown("1", "14", 3h, 2h, 1h)
+    _ = surveyed()
+    put("1/scan-14.stl", "a fresh scan with an old date", 9h)
+    _ = surveyed()
+    main_host().run_function(() => io.rename("jobs/1", "jobs/1-rush"))
+    expect has_line(
+      surveyed(),
+      "1-rush 14 stale redo design scan-14.stl has contents that arrived after design-14.stl",
+    )
+  })
+}
+
 test "a damaged memory is refused and left alone" with scenarios {
   in_lab(() => {
     put_crown("1", "14", 3h, 2h, 1h)

@@ -4,7 +4,7 @@ import io
 import sha256
 import ./changes { Change }
 import ./history { History }
-import ./listing { Listing, Sighting }
+import ./listing { Digest, Listing, Sighting }
 
 pub data Job { history: History, last_read: Map<Text, Sighting> = Map() }
 
@@ -28,6 +28,35 @@ pub fn Memory.departed(self, found: Map<Text, Listing>) -> List<Text> {
   } else {
     copy name
   })
+}
+
+// A new folder takes over the history of one that has just gone, if it has a scan of that job's and
+// of no other. A scan is of one patient's mouth, where a design could be a stock shape.
+pub fn Memory.follow_renames(edit self, found: Map<Text, Listing>) {
+  var owners = Map<Digest, Set<Text>>()
+  for name in @departed(found) {
+    job = @jobs.get(name) else panic("a departed job is remembered")
+    for digest in scans(job.last_read.values()) {
+      _ = owners.get_or_insert(digest, Set()).add(name)
+    }
+  }
+
+  var old_names = Set<Text>()
+  for name, listing in found {
+    if @jobs.has(name) { continue }
+    candidates =
+      Set.of(scans(listing.sightings).flat_map(digest => owners.get(digest)?.keys() else []))
+    [old_name] = candidates.keys() else continue
+    @jobs[name] = @jobs.get(old_name) else panic("a departed job is remembered")
+    _ = old_names.add(old_name)
+  }
+
+  // This comes last, since one job may have been split into several folders.
+  @jobs.retain((name, _) => not old_names.has(name))
+}
+
+fn scans(files: [Sighting]) -> List<Digest> {
+  files.filter_map(file => if file.label.stage is :scan { file.digest } else { none })
 }
 
 pub data Damaged {}
