@@ -1,0 +1,122 @@
+// A model of a lab that works on one bridge. It knows what each file was really made from, which
+// the survey has to work out.
+import arrays
+import ./crowns { Evidence }
+import ./dates { Stamp }
+import ./history { History }
+import ./listing { Listing }
+import ./samples
+
+type Part = scan_14 | scan_15 | design | milling
+
+// What the clock of the machine that writes a file says.
+table Timing | error: Duration {
+  right      | 0s
+  ahead      | 100_000h
+  behind     | -100_000h
+}
+
+type Step = make(Part, Timing) | copy_again(Part, Timing) | survey
+
+// `made` counts the steps, so it's the true order of the files and also stands for their contents.
+data File { made: Int, date: Moment, landed: Moment }
+
+data Lab { files: [File; 4], steps: Int = 4, history: History, surveyed: Int = 0 }
+
+const paths = ["scan-14", "scan-15", "design-14-15", "mill-14-15"]
+
+fn time_of(step: Int) -> Moment { samples.now + 1m * step }
+
+fn Lab.new() -> Lab {
+  files =
+    arrays.map([1, 2, 3, 4], made => File { made, date: time_of(made), landed: time_of(made) })
+  var lab = Lab { files, history: History.new() }
+  lab.take_step(:survey)
+  lab
+}
+
+fn Lab.take_step(edit self, step: Step) {
+  @steps += 1
+  now = time_of(@steps)
+  match step {
+    :make(part, timing) => @files[Int(part)] = File {
+      made: @steps,
+      date: now + timing.error,
+      landed: now,
+    }
+    :copy_again(part, timing) => {
+      @files[Int(part)].date = now + timing.error
+      @files[Int(part)].landed = now
+    }
+    :survey => {
+      var found = Listing {}
+      for at, file in @files {
+        var sighting = samples.file(paths[at], "{file.made}", 0s)
+        sighting.stamp = Stamp { modified: file.date, landed: file.landed, read_at: now }
+        found.sightings.push(sighting)
+      }
+
+      @history.record(found)
+      @surveyed = @steps
+    }
+  }
+}
+
+fn Lab.truth(self) -> Text {
+  [scan_14, scan_15, design, milling] = arrays.map(@files, file => file.made)
+  if design < scan_14 or design < scan_15 { return "stale design" }
+  if milling < design { "stale milling" } else { "ready" }
+}
+
+fn Lab.mark(self) -> Text {
+  [crown] = Evidence { history: @history, gaps: [], tolerance: 2s }.crowns() else panic("one crown")
+  if crown.step() is some(step) { "{crown.status()} {step}" } else { "{crown.status()}" }
+}
+
+// Copying a file that no survey has seen destroys the only record of when it was made.
+fn Lab.is_unseen_copy(self, step: Step) -> Bool {
+  step is :copy_again(part, _) and @files[Int(part)].made > @surveyed
+}
+
+test "with a survey after each step, no clock can give a wrong mark" (steps: List<Step>) {
+  var lab = Lab(), has_slow_clock = false
+  for step in steps {
+    lab.take_step(step)
+    lab.take_step(:survey)
+    has_slow_clock = has_slow_clock or step is :make(_, :behind)
+
+    // Work that's dated before its input is the one thing that the surveys don't settle.
+    is_doubt_allowed = has_slow_clock and lab.truth() == "ready"
+    expect lab.mark() == lab.truth() or (is_doubt_allowed and lab.mark().starts_with("uncertain"))
+  }
+}
+
+test "with true dates on new work, occasional surveys give the true mark" (steps: List<Step>) {
+  var lab = Lab()
+  for step in steps + [:survey] {
+    if lab.is_unseen_copy(step) { continue }
+    lab.take_step(if step is :make(part, _) { :make(part, :right) } else { step })
+    if step is :survey { expect lab.mark() == lab.truth() }
+  }
+}
+
+test "with future dates too, stale work is never ready, nor good work stale" (steps: List<Step>) {
+  var lab = Lab()
+  for step in steps + [:survey] {
+    if lab.is_unseen_copy(step) or step is :make(_, :behind) { continue }
+    lab.take_step(step)
+    if step is not :survey { continue }
+    if lab.mark() == "ready" { expect lab.truth() == "ready" }
+    if lab.mark().starts_with("stale") { expect lab.truth() != "ready" }
+  }
+}
+
+test "copying surveyed files again never changes a mark" (steps: List<Step>) {
+  var lab = Lab(), undisturbed = Lab()
+  for step in steps + [:survey] {
+    if lab.is_unseen_copy(step) { continue }
+    lab.take_step(step)
+    if step is :copy_again(_, _) { undisturbed.steps += 1 } else { undisturbed.take_step(step) }
+    expect lab.mark() == undisturbed.mark()
+  }
+}
