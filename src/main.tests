@@ -1,5 +1,6 @@
 // These tests run the real main on a simulated machine.
 import file_details
+import sim
 import system { FileTime }
 import server/scenarios {
   CommandResult, check_all_or_nothing, check_concurrent, main_host, read_file, run_command,
@@ -223,5 +224,27 @@ test "two surveys at once act as if one ran after the other" with scenarios {
   in_lab(() => {
     survey_and_touch_scan()
     check_concurrent("jobs memory", "jobs memory", reads: ["jobs memory"])
+  })
+}
+
+test "a crown that's redone in the middle of a survey isn't remembered as stale" with scenarios {
+  in_lab(() => {
+    // These are read in this order, so the survey may get the old scan and then the new design.
+    paths = ["1/a-scan-14", "1/b-design-14", "1/c-mill-14"]
+    for at, path in paths { put(path, "old {path}", 9h - 1h * at) }
+    expect surveyed().exit_code == 0
+
+    operation = each(1..=100)
+    (_, redone) = sim.pause_at_file_operation(
+      operation,
+      1m,
+      () => surveyed(),
+      _ => {
+        for at, path in paths { put(path, "new {path}", 3h - 1h * at) }
+      },
+    )
+
+    if operation == 100 { expect redone is none }  // So no operation was left out.
+    expect has_line(surveyed(), "1 14 ready")
   })
 }

@@ -1,0 +1,38 @@
+#!/bin/sh
+# Surveys 5,000 jobs, a full mouth with many versions, and a 1 GiB scan.
+set -eu
+
+python3 - <<'PYTHON'
+import os, time
+
+def put(path, hours_ago):
+    os.makedirs(os.path.dirname(path), exist_ok=True)
+    with open(path, "w") as file:
+        file.write(path)
+    date = time.time() - hours_ago * 3600
+    os.utime(path, (date, date))
+
+for job in range(5000):
+    for name, hours_ago in [("scan-14.stl", 3), ("design-14.stl", 2), ("mill-14.nc", 1)]:
+        put(f"jobs/{job}/{name}", hours_ago)
+
+for tooth in [quadrant * 10 + place for quadrant in range(1, 5) for place in range(1, 9)]:
+    for version in range(10):
+        put(f"jobs/mouth/scan-{tooth}-v{version}.stl", 90 - version)
+        put(f"jobs/mouth/design-{tooth}-v{version}.stl", 60 - version)
+    put(f"jobs/mouth/mill-{tooth}.nc", 1)
+PYTHON
+
+truncate -s 1G jobs/0/scan-14.stl
+touch -d '3 hours ago' jobs/0/scan-14.stl
+"$PROGRAM" jobs memory > out
+[ "$(tail -n 1 out)" = '5032 ready, 0 stale, 0 uncertain' ]
+
+# Only the last byte of the large scan changes, and it keeps its date.
+touch -r jobs/0/scan-14.stl date
+printf x | dd of=jobs/0/scan-14.stl bs=1 seek=1073741823 conv=notrunc status=none
+touch -r date jobs/0/scan-14.stl
+code=0
+"$PROGRAM" jobs memory > out || code=$?
+[ "$code" = 1 ]
+[ "$(tail -n 1 out)" = '5031 ready, 1 stale, 0 uncertain' ]
