@@ -31,6 +31,14 @@ pub fn Crown.status(self) -> Status {
 
 // The earliest step that has to be redone, or for an uncertain crown, to be checked.
 pub fn Crown.step(self) -> Stage? {
+  claim (result is none) == @findings.is_empty()
+  claim if result is some(step) and @status() is :stale {
+    (any finding in @findings { finding.is_certain() and finding.step == step })
+      and every finding in @findings {
+        if finding.is_certain() { Int(step) <= Int(finding.step) }
+      }
+  }
+
   is_stale = @status() is :stale
   deciding = @findings.filter(finding => finding.is_certain() == is_stale)
   deciding.min_by(finding => Int(finding.step))?.step
@@ -40,12 +48,25 @@ pub fn Crown.step(self) -> Stage? {
 pub data Evidence { history: History, gaps: List<Gap>, tolerance: Tolerance }
 
 pub fn Evidence.crowns(self) -> List<Crown> {
+  // No milling file is left out.
+  claim every file in @history.latest().files {
+    if file.label.stage is :milling {
+      any crown in result { crown.teeth == file.label.teeth }
+    }
+  }
+
+  claim every crown in result { crown.findings == @findings(crown.teeth) }
+
   @crown_teeth().map(numbers => Crown { teeth: numbers, findings: @findings(numbers) })
 }
 
 // Each milling file is a crown, and so is a design or a scan that hasn't got that far. A scan may
 // show more teeth than are worked on, so one later file for any of them is enough.
 fn Evidence.crown_teeth(self) -> List<Teeth> {
+  claim every file in @history.latest().files {
+    if file.label.stage is :milling { result.has(file.label.teeth) }
+  }
+
   known = @labels()
   crowns = known.filter(label => match label.stage {
     :milling => true
@@ -59,21 +80,42 @@ fn Evidence.crown_teeth(self) -> List<Teeth> {
 
 // A crown doesn't drop out of the report because its files can't be read.
 fn Evidence.labels(self) -> List<Label> {
+  claim every file in @history.latest().files { result.has(file.label) }
+
   latest = @history.latest()
   hidden = @history.views.flat_map(view => view.files.filter(file => latest.hides(file.path)))
   (latest.files + hidden).map(file => copy file.label) + @gaps.filter_map(gap => copy gap.label)
 }
 
 fn Evidence.findings(self, numbers: Teeth) -> List<Finding> {
+  // A crown is no better than the order of its milling files and any scan or design of any tooth.
+  claim every milling in @history.latest().files {
+    if milling.label.stage is :milling and milling.label.teeth == numbers {
+      every tooth in numbers { @accounts_for(result, milling, tooth) }
+    }
+  }
+
+  // A ready crown has every stage for every tooth, and nothing that may be its own went unread.
+  claim if result.is_empty() {
+    every tooth in numbers {
+      (every stage: Stage { @history.latest().has_stage(stage, tooth) })
+        and every gap in @gaps { gap.label is some(label) and not label.teeth.has(tooth) }
+    }
+  }
+
   designs = @current_designs(numbers)
   millings = @history.latest().files
     .filter(file => { file.label.stage is :milling and file.label.teeth == numbers })
 
   // A design may be for more teeth than were milled from it, and it depends on all their scans.
   reach = numbers + designs.flat_map(design => copy design.label.teeth)
-  @unread(reach)
-    + numbers.flat_map(tooth => @missing(tooth))
-    + (designs + millings).flat_map(output => @output_findings(output))
+  of_designs = designs.flat_map(design => @output_findings(design))
+  of_millings = millings.flat_map(milling => @output_findings(milling))
+  prove every milling in millings {
+    every tooth in numbers { @accounts_for(of_millings, milling, tooth) }
+  }
+
+  @unread(reach) + numbers.flat_map(tooth => @missing(tooth)) + of_designs + of_millings
 }
 
 // Older designs may be kept beside the newest. An old milling file isn't passed over like this,
@@ -92,12 +134,24 @@ fn Evidence.is_superseded(self, file: Version, tooth: Tooth) -> Bool {
 }
 
 fn Evidence.unread(self, reach: [Tooth]) -> List<Finding> {
+  claim if result.is_empty() {
+    every gap in @gaps {
+      gap.label is some(label) and every tooth in reach { not label.teeth.has(tooth) }
+    }
+  }
+
   @gaps
     .filter(gap => gap.label.map(label => teeth.overlap(label.teeth, reach)) else true)
     .map(gap => Finding { step: gap.label?.stage else :scan, reason: :unread(gap) })
 }
 
 fn Evidence.missing(self, tooth: Tooth) -> List<Finding> {
+  claim if result.is_empty() {
+    every stage: Stage {
+      @history.latest().has_stage(stage, tooth) or @may_hide(stage, tooth)
+    }
+  }
+
   Stage.all
     .filter(stage => not @history.latest().has_stage(stage, tooth) and not @may_hide(stage, tooth))
     .map(stage => Finding { step: stage, reason: :missing(tooth) })
@@ -113,10 +167,16 @@ fn feeds(input: Version, output: Version, tooth: Tooth) -> Bool {
 }
 
 fn Evidence.output_findings(self, output: Version) -> List<Finding> {
+  require output.origin.view < @history.views.size
+  claim every tooth in output.label.teeth { @accounts_for(result, output, tooth) }
+
   output.label.teeth.flat_map(tooth => @out_of_order(output, tooth) + @withdrawn(output, tooth))
 }
 
 fn Evidence.out_of_order(self, output: Version, tooth: Tooth) -> List<Finding> {
+  require output.origin.view < @history.views.size
+  claim @accounts_for(result, output, tooth)
+
   latest = @history.latest()
   var findings = List<Finding>()
   for input in latest.files {
@@ -143,4 +203,35 @@ fn Evidence.withdrawn(self, output: Version, tooth: Tooth) -> List<Finding> {
         and not @is_superseded(input, tooth)
     })
     .map(input => Finding { step: output.label.stage, reason: :withdrawn(input, output) })
+}
+
+// The findings are at least as bad as the order of the output and each input, for this tooth.
+spec fn Evidence.accounts_for(self, findings: [Finding], output: Version, tooth: Tooth) -> Bool {
+  every input in @history.latest().files {
+    if Int(input.label.stage) < Int(output.label.stage) and input.label.teeth.has(tooth) {
+      match order.of(@history.views, input, output, tooth, @tolerance).status {
+        :ready => true
+        :uncertain => findings.size > 0
+        :stale => any finding in findings { finding.is_certain() }
+      }
+    }
+  }
+}
+
+// The harm that must never happen: a milling file was seen beside other contents than today's for
+// one of its teeth, and yet its crown or bridge isn't reported as stale.
+pub proof fn replaced_input_is_reported(
+  evidence: Evidence,
+  milling: Version,
+  input: Version,
+  tooth: Tooth,
+) {
+  require evidence.history.latest().files.has(milling) and milling.label.stage is :milling
+  require evidence.history.latest().files.has(input) and input.label.stage is :scan | :design
+  require milling.label.teeth.has(tooth) and input.label.teeth.has(tooth)
+  require order.is_replaced(evidence.history.views[milling.origin.view], input, tooth)
+
+  claim any crown in evidence.crowns() {
+    crown.teeth == milling.label.teeth and crown.status() is :stale
+  }
 }

@@ -46,6 +46,8 @@ pub fn History.latest(self) -> read View { @views[@views.size - 1] }
 // Looks for the same label first, so that a file's origin stays the same from survey to survey. A
 // file whose name has gained or lost a tooth is still the same work.
 pub fn History.origin_of(self, label: Label, digest: Digest) -> Origin? {
+  claim if @has_seen(label, digest) { result is not none }
+
   @first_origin(digest, other => other == label) else @first_origin(
     digest,
     other => other.stage == label.stage and teeth.overlap(other.teeth, label.teeth),
@@ -81,6 +83,11 @@ fn History.version_of(self, sighting: Sighting, found: Listing) -> Version {
 }
 
 fn History.view_of(self, found: Listing) -> View {
+  claim result.files.size == found.sightings.size
+  claim every at, file in result.files {
+    file.label == found.sightings[at].label and file.digest == found.sightings[at].digest
+  }
+
   View {
     files: found.sightings.map(sighting => @version_of(sighting, found)),
     unread: found.gaps.map(gap => copy gap.path),
@@ -94,4 +101,26 @@ pub fn History.record(edit self, found: Listing) {
 
   view = @view_of(found)
   if view != @latest() { @views.push(view) }
+}
+
+// Two surveys that differ only in the dates of contents that were seen before are recorded alike.
+// Crowns are judged from the history, so such dates can't change a mark.
+pub proof fn new_dates_are_ignored(history: History, one: Listing, other: Listing) {
+  require one.gaps == other.gaps and one.sightings.size == other.sightings.size
+  require every at, file in one.sightings {
+    other.sightings[at] == Sighting { ..file, stamp: other.sightings[at].stamp }
+      and (other.sightings[at].stamp == file.stamp or history.has_seen(file.label, file.digest))
+  }
+
+  claim history.view_of(one) == history.view_of(other)
+
+  prove every at in 0..one.sightings.size {
+    history.version_of(one.sightings[at], one) == history.version_of(other.sightings[at], other)
+  }
+}
+
+spec fn History.has_seen(self, label: Label, digest: Digest) -> Bool {
+  any view in @views {
+    any file in view.files { file.label == label and file.digest == digest }
+  }
 }

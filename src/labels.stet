@@ -7,8 +7,6 @@ pub type Stage = scan | design | milling
 pub data Label { stage: Stage, teeth: Teeth }
 
 pub fn Label.covers(self, stage: Stage, tooth: Tooth) -> Bool {
-  claim result == (@stage == stage and @teeth.has(tooth))
-
   @stage == stage and @teeth.has(tooth)
 }
 

@@ -19,7 +19,8 @@ pub data Listing {
 
 // Whether `path` is `place` or lies below it. The job's own folder is "".
 pub fn is_within(path: Str, place: Str) -> Bool {
-  place == "" or path == place or path.starts_with("{place}/")
+  rest = path.strip_prefix(place) else return false
+  place == "" or rest == "" or rest.starts_with("/")
 }
 
 expect is_within("scans/14.stl", each("", "scans", "scans/14.stl"))

@@ -78,6 +78,14 @@ table decide(arrival: Arrival, dated: DateOrder, input_landed_last: Bool) -> Ord
   _            | :before    | _    => :dated_first
 }
 
+// The survey saw other contents for the input's stage and tooth, and saw that the input wasn't
+// there.
+pub spec fn is_replaced(view: View, input: Version, tooth: Tooth) -> Bool {
+  view.has_stage(input.label.stage, tooth)
+    and not view.holds(input.label.stage, tooth, input.digest)
+    and not view.hides(input.origin.path)
+}
+
 // `views` is a job's history, whose latest view holds both files.
 pub fn of(
   views: [View],
@@ -87,6 +95,34 @@ pub fn of(
   tolerance: Tolerance,
 ) -> Order {
   require output.origin.view < views.size
+
+  spec born = output.origin.view
+  spec stage = input.label.stage
+  spec dated = dates.compare(input.origin.stamp, output.origin.stamp, tolerance)
+
+  // No date can save work whose input was replaced.
+  claim if is_replaced(views[born], input, tooth) { result.status is :stale }
+
+  // Without usable dates, only a survey that saw the input and not the output makes work ready,
+  claim if result.status is :ready and dated is not :before {
+    any at in 0..born {
+      views[at].holds(stage, tooth, input.digest) and not views[at].hides(output.origin.path)
+    }
+  }
+
+  // and only one that saw the output and not the input makes it stale.
+  claim if result.status is :stale and dated is not :after {
+    any at in born..views.size { is_replaced(views[at], input, tooth) }
+  }
+
+  // An earlier survey does settle future and close dates.
+  claim if born > 0
+      and (dated is :future | :too_close)
+      and not views[born - 1].hides(output.origin.path)
+      and views[born - 1].holds(stage, tooth, input.digest)
+      and views[born].holds(stage, tooth, input.digest) {
+    result.status is :ready
+  }
 
   (first, second) = (input.origin.stamp, output.origin.stamp)
   decide(
