@@ -127,11 +127,16 @@ fn Evidence.current_designs(self, numbers: Teeth) -> List<Version> {
   }))
 }
 
+// Only a file of the same type is a newer version. A note or a picture about a design isn't.
 fn Evidence.is_superseded(self, file: Version, tooth: Tooth) -> Bool {
   @history.latest().files.any(other => {
-    other.label.covers(file.label.stage, tooth) and order.supersedes(other, file, @tolerance)
+    other.label.covers(file.label.stage, tooth)
+      and order.supersedes(other, file, @tolerance)
+      and extension(other) == extension(file)
   })
 }
+
+fn extension(file: Version) -> Text { (file.origin.path.cut_last('.').1 else "").lower_ascii() }
 
 fn Evidence.unread(self, reach: [Tooth]) -> List<Finding> {
   claim if result.is_empty() {

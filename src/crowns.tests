@@ -92,6 +92,16 @@ test "old scans and designs may be kept or cleared away, but an old milling file
   expect marks([finished(), found(redone + [mill()])]) == "14 stale milling"
 }
 
+test "a note about a stale design doesn't pass for a new design" {
+  old_design = file("design-14.stl", "d", 8h)
+  later = [
+    file("scan-14", "s2", 3h),
+    file("design-14-notes.txt", "n", 2h),
+    file("mill-14", "m2", 1h),
+  ]
+  expect marks([found([scan(), old_design]), found(later + [old_design])]) == "14 stale design"
+}
+
 test "work is in doubt once the newest scan that it may be from is removed" {
   both = found([file("scan-14-v0", "old", 20h), scan(), design(), mill()])
   expect marks([both, found([file("scan-14-v0", "old", 20h), design(), mill()])])
