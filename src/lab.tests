@@ -1,6 +1,5 @@
 // A model of a lab that works on one bridge. It knows what each file was really made from, which
 // the survey has to work out.
-import arrays
 import ./crowns { Evidence }
 import ./dates { Stamp }
 import ./history { History }
@@ -21,15 +20,14 @@ type Step = make(Part, Timing) | copy_again(Part, Timing) | survey
 // `made` counts the steps, so it's the true order of the files and also stands for their contents.
 data File { made: Int, date: Moment, landed: Moment }
 
-data Lab { files: [File; 4], steps: Int = 4, history: History, surveyed: Int = 0 }
+data Lab { files: List<File>, steps: Int = 4, history: History, surveyed: Int = 0 }
 
 const paths = ["scan-14", "scan-15", "design-14-15", "mill-14-15"]
 
 fn time_of(step: Int) -> Moment { samples.now + 1m * step }
 
 fn Lab.new() -> Lab {
-  files =
-    arrays.map([1, 2, 3, 4], made => File { made, date: time_of(made), landed: time_of(made) })
+  files = [1, 2, 3, 4].map(made => File { made, date: time_of(made), landed: time_of(made) })
   var lab = Lab { files, history: History.new() }
   lab.take_step(:survey)
   lab
@@ -63,7 +61,7 @@ fn Lab.take_step(edit self, step: Step) {
 }
 
 fn Lab.truth(self) -> Text {
-  [scan_14, scan_15, design, milling] = arrays.map(@files, file => file.made)
+  [scan_14, scan_15, design, milling] = @files.map(file => file.made) else panic("four files")
   if design < scan_14 or design < scan_15 { return "stale design" }
   if milling < design { "stale milling" } else { "ready" }
 }
