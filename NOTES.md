@@ -21,3 +21,35 @@
 6. A crown is never marked ready if one of its files is missing or couldn't be read.
 7. A survey never changes my job folders, and never loses what earlier surveys saw, even if it's
    killed or runs beside another.
+
+## Other rules
+- Every scan of a tooth counts, so one that's added beside the old one outdates the design too.
+- A tooth in the middle of a bridge needs a scan like any other. One scan may cover many teeth, as
+  `scan-14-16.stl` does, and makes no crowns of the teeth that aren't worked on.
+- A design is passed over if there's a surely newer one with the same extension, and new milling
+  files are taken to be from that one. An outdated milling file keeps its crown stale until it's
+  removed, since someone could still mill it.
+- If a replaced scan is put back, work that was made from it is good again, and work that was made
+  from its replacement is stale.
+- Removing a scan or design that later work may be from makes the crown uncertain, unless a newer
+  file with the same extension is there.
+- A date is in the future if it's over 2 seconds later than the survey, or than the file's arrival
+  on the disk (its ctime). It isn't trusted later either, once the clock has caught up.
+- Work is uncertain if it arrived after its input but is dated before it, if a tooth's first scan
+  or design arrived after it with an older date, or if a fresh input with an older date reached
+  the disk after it.
+- A file isn't read if it's empty, a link, a pipe or a device, changes during the survey, ends in
+  .part, .partial or .crdownload, or is open for writing. Linux tells the last only on a local
+  disk, to the file's owner or root.
+- A folder that can't be read, or a link whose name gives no teeth, makes the whole job uncertain.
+- Hidden files and folders, Thumbs.db, desktop.ini and lost+found are passed over silently.
+- In a name, the teeth end at a number of three or more digits, such as a year, or at a copy's
+  number. Any other small number after the stage is taken for a tooth, so write a version as `v2`.
+- "Recopied" covers anything that touched a file and left its contents, such as a change of owner,
+  and known contents under a new name.
+- A job is remembered after its folder is gone. A new folder takes over the history of a job that
+  has just gone if it has one of that job's scans, and none of another departed job's.
+- Every scan, design and milling file is read in full at every survey. A second survey with the
+  same MEMORY waits for the first.
+- A survey that can't be saved prints no report. To recover from a damaged memory, restore
+  MEMORY/surveys, or remove it and start again from dates alone.
