@@ -1,15 +1,7 @@
 # Notes
 
 ## Open questions about the spec
-- **How are files named?** The spec doesn't say. README.md gives the names that are understood.
-  FDI tooth numbers are the default, and `14-16` includes tooth 15.
-- **What is a crown that lacks a step?** There are only three marks, so it's uncertain, at the
-  missing step, unless something that is there makes it stale.
-- **How close is too close to order?** 2 seconds, the coarsest tick of a common disk, unless
-  `--tolerance` says otherwise.
-- **May a designer vouch for a crown?** The spec has no such thing, so a mark changes only when
-  contents do. A step that's redone and gives exactly the same bytes looks like a copy, and leaves
-  the mark as it was.
+None.
 
 ## Rules that must always hold
 1. A crown is never marked ready if its scan or design was replaced after its milling file was
@@ -23,6 +15,14 @@
    killed or runs beside another.
 
 ## Other rules
+- README.md gives the file names that are understood. FDI tooth numbers are the default, and `14-16`
+  includes tooth 15.
+- A crown that lacks a step is uncertain, at the missing step, unless something that is there makes
+  it stale.
+- Dates within 2 seconds, the coarsest tick of a common disk, are too close to order, unless
+  `--tolerance` says otherwise.
+- A designer can't vouch for a crown, so a mark changes only when contents do. A step that's redone
+  and gives exactly the same bytes looks like a copy, and leaves the mark as it was.
 - Every scan of a tooth counts, so one that's added beside the old one outdates the design too.
 - A tooth in the middle of a bridge needs a scan like any other. One scan may cover many teeth, as
   `scan-14-16.stl` does, and makes no crowns of the teeth that aren't worked on.
