@@ -164,6 +164,35 @@ test "stale work stays stale when its job's folder is renamed" with scenarios {
   })
 }
 
+fn rename(from: Str, to: Str) {
+  main_host().run_function(() => io.Folder.open_to_edit(".").rename(from, to))
+}
+
+const outdated = "stale redo design scan-14.stl has contents that arrived after design-14.stl"
+
+test "a fresh scan is noticed though its job's folder is renamed too" with scenarios {
+  in_lab(() => {
+    put_crown("1042", "14", 3h, 2h, 1h)
+    expect has_line(surveyed(), "1042 14 ready")
+    put("1042/scan-14.stl", "a fresh scan", 150m)
+    rename("jobs/1042", "jobs/1042-rush")
+    expect has_line(surveyed(), "1042-rush 14 {outdated}")
+  })
+}
+
+test "a stale job that's put on hold is stale when it comes back by another name" with scenarios {
+  in_lab(() => {
+    put_crown("1042", "14", 3h, 2h, 1h)
+    _ = surveyed()
+    put("1042/scan-14.stl", "a fresh scan", 150m)
+    _ = surveyed()
+    rename("jobs/1042", "on-hold")
+    _ = surveyed()
+    rename("on-hold", "jobs/1042-redo")
+    expect has_line(surveyed(), "1042-redo 14 {outdated}")
+  })
+}
+
 test "a damaged memory is refused and left alone" with scenarios {
   in_lab(() => {
     put_crown("1", "14", 3h, 2h, 1h)
