@@ -4,6 +4,8 @@ import ./crowns { Evidence }
 import ./dates { Stamp }
 import ./history { History }
 import ./listing { Listing }
+import ./memory { Memory }
+import ./report { JobReport, Report }
 import ./samples
 
 type Part = scan_14 | scan_15 | design | milling
@@ -47,17 +49,21 @@ fn Lab.take_step(edit self, step: Step) {
       @files[Int(part)].landed = now
     }
     :survey => {
-      var found = Listing {}
-      for at, file in @files {
-        var sighting = samples.file(paths[at], "{file.made}", 0s)
-        sighting.stamp = Stamp { modified: file.date, landed: file.landed, read_at: now }
-        found.sightings.push(sighting)
-      }
-
-      @history.record(found)
+      @history.record(@listing())
       @surveyed = @steps
     }
   }
+}
+
+fn Lab.listing(self) -> Listing {
+  var found = Listing {}
+  for at, file in @files {
+    var sighting = samples.file(paths[at], "{file.made}", 0s)
+    sighting.stamp = Stamp { modified: file.date, landed: file.landed, read_at: time_of(@steps) }
+    found.sightings.push(sighting)
+  }
+
+  found
 }
 
 fn Lab.truth(self) -> Text {
@@ -116,5 +122,85 @@ test "copying surveyed files again never changes a mark" (steps: List<Step>) {
     lab.take_step(step)
     if step is :copy_again(_, _) { undisturbed.steps += 1 } else { undisturbed.take_step(step) }
     expect lab.mark() == undisturbed.mark()
+  }
+}
+
+// `hold` takes the folder away for one survey.
+type Move = work(Step) | hold | rename(Name)
+
+type Name = unused | first | second
+
+// Surveys the lab twice over: in a folder that's renamed, and in one that isn't.
+data Twins {
+  lab: Lab,
+  name: Text = "first",
+  renamed: Memory = Memory {},
+  unrenamed: Memory = Memory {},
+}
+
+// Returns the two reports, if the move is a survey.
+fn Twins.make(edit self, move: Move) -> (Report, Report)? {
+  match move {
+    :work(:survey) => {
+      @lab.take_step(:survey)
+      return (
+        samples.survey(edit @renamed, [(@name, @lab.listing())]),
+        samples.survey(edit @unrenamed, [("first", @lab.listing())]),
+      )
+    }
+    :work(step) => if not @would_lose_track(step) { @lab.take_step(step) }
+    :hold => {
+      _ = samples.survey(edit @renamed, [])
+      _ = samples.survey(edit @unrenamed, [])
+    }
+    :rename(name) => @name = if name is :unused { "name {@lab.steps}" } else { name.name }
+  }
+
+  none
+}
+
+// A job can't be followed if all its scans and milling files change between two surveys.
+fn Twins.would_lose_track(self, step: Step) -> Bool {
+  :make(made, _) = step else return false
+  Part.all.all(
+    part => part is :design or part == made or @lab.files[Int(part)].made > @lab.surveyed
+  )
+}
+
+fn Twins.new() -> Twins {
+  var twins = Twins { lab: Lab() }
+  _ = twins.make(:work(:survey))
+  twins
+}
+
+test "new names for a job's folder change nothing else in any report" (moves: List<Move>) {
+  var twins = Twins()
+  for move in moves + [:work(:survey)] {
+    renamed_afresh: Move = if move is :rename(_) { :rename(:unused) } else { move }
+    (renamed, unrenamed) = twins.make(renamed_afresh) else continue
+    expect renamed.jobs.map(job => JobReport { ..job, name: "first" }) == unrenamed.jobs
+  }
+}
+
+fn is_stale(report: Report) -> Bool {
+  report.jobs.any(job => job.crowns.any(crown => crown.status() is :stale))
+}
+
+test "stale work stays stale when its folder gets any name, even one it had" (
+  moves: List<Move>,
+  is_held: Bool,
+) {
+  var twins = Twins()
+  for move in moves {
+    if move is not :rename(_) {
+      _ = twins.make(move)
+      continue
+    }
+
+    (before, _) = twins.make(:work(:survey)) else panic("it's a survey")
+    _ = twins.make(move)
+    if is_held { _ = twins.make(:hold) }
+    (after, _) = twins.make(:work(:survey)) else panic("it's a survey")
+    if is_stale(before) { expect is_stale(after) }
   }
 }

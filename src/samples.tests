@@ -1,9 +1,13 @@
 // Builds listings and histories for tests.
 import sha256
 import ./dates { Stamp }
+import ./folders { Survey }
 import ./history { History }
 import ./labels
 import ./listing { Gap, Listing, Sighting }
+import ./main
+import ./memory { Memory }
+import ./report { Report }
 
 pub const now = Moment.from_seconds(1_800_000_000)
 
@@ -27,4 +31,8 @@ pub fn history_of(surveys: [Listing]) -> History {
   var seen = History.new()
   for survey in surveys { seen.record(survey) }
   seen
+}
+
+pub fn survey(edit known: Memory, jobs: [(Text, Listing)]) -> Report {
+  main.take_in(edit known, Survey { jobs: Map.of_pairs(copy jobs), loose_files: [] }, 2s)
 }
