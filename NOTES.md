@@ -1,7 +1,9 @@
 # Notes
 
 ## Open questions about the spec
-None.
+- **What if a folder is renamed, and then renamed back?** A job that comes back under its own name
+  has its own history, but that lacks what was seen under the other name. Where it would miss a stale
+  crown, rules 1 and 2 come first, and the job goes on from the other name's history in its place.
 
 ## Rules that must always hold
 1. A crown is never marked ready if its scan or design was replaced after its milling file was
@@ -13,6 +15,8 @@ None.
 6. A crown is never marked ready if one of its files is missing or couldn't be read.
 7. A survey never changes my job folders, and never loses what earlier surveys saw, even if it's
    killed or runs beside another.
+8. Renaming a job's folder, with or without a spell away, never turns a stale crown ready, within
+   the limits that README.md gives.
 
 ## Other rules
 - README.md gives the file names that are understood. FDI tooth numbers are the default, and `14-16`
@@ -47,8 +51,8 @@ None.
   number. Any other small number after the stage is taken for a tooth, so write a version as `v2`.
 - "Recopied" covers anything that touched a file and left its contents, such as a change of owner,
   and known contents under a new name.
-- A job is remembered after its folder is gone. A new folder takes over the history of a job that
-  has just gone if it has one of that job's scans, and none of another departed job's.
+- A job that has had several names doesn't tie with itself: the latest of them is taken.
+- Several new folders may go on from the same job, as when it's split.
 - Every scan, design and milling file is read in full at every survey. A second survey with the
   same MEMORY waits for the first.
 - A survey that can't be saved prints no report. To recover from a damaged memory, restore

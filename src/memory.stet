@@ -4,21 +4,28 @@ import io
 import sha256
 import ./changes { Change }
 import ./history { History }
-import ./listing { Digest, Listing, Sighting }
+import ./listing { Listing, Sighting }
 
-pub data Job { history: History, last_read: Map<Text, Sighting> = Map() }
+pub data Job {
+  history: History,
+  last_read: Map<Text, Sighting> = Map(),
+  other_names: Set<Text> = Set(),  // Its folder had these, and no survey has found them since.
+}
+
+// Returns what has changed in the job since the last survey.
+pub fn Job.record(edit self, found: Listing) -> List<Change> {
+  news = changes.take_in(edit @last_read, @history, found)
+  @history.record(found)
+  news
+}
 
 // A job is remembered after its folder is gone, since it may come back.
 pub data Memory { jobs: Map<Text, Job> = Map() }
 
 pub Memory is Bytes { is_saved = true }
 
-// Returns what has changed in the job since the last survey.
 pub fn Memory.record(edit self, name: Str, found: Listing) -> List<Change> {
-  edit job = @jobs.get_or_insert(name, Job { history: History.new() })
-  news = changes.take_in(edit job.last_read, job.history, found)
-  job.history.record(found)
-  news
+  @jobs.get_or_insert(name, Job { history: History.new() }).record(found)
 }
 
 // The jobs that had files at the last survey, and whose folders aren't among those found now.
@@ -28,35 +35,6 @@ pub fn Memory.departed(self, found: Map<Text, Listing>) -> List<Text> {
   } else {
     copy name
   })
-}
-
-// A new folder takes over the history of one that has just gone, if it has a scan of that job's and
-// of no other. A scan is of one patient's mouth, where a design could be a stock shape.
-pub fn Memory.follow_renames(edit self, found: Map<Text, Listing>) {
-  var owners = Map<Digest, Set<Text>>()
-  for name in @departed(found) {
-    job = @jobs.get(name) else panic("a departed job is remembered")
-    for digest in scans(job.last_read.values()) {
-      _ = owners.get_or_insert(digest, Set()).add(name)
-    }
-  }
-
-  var old_names = Set<Text>()
-  for name, listing in found {
-    if @jobs.has(name) { continue }
-    candidates =
-      Set.of(scans(listing.sightings).flat_map(digest => owners.get(digest)?.keys() else []))
-    [old_name] = candidates.keys() else continue
-    @jobs[name] = @jobs.get(old_name) else panic("a departed job is remembered")
-    _ = old_names.add(old_name)
-  }
-
-  // This comes last, since one job may have been split into several folders.
-  @jobs.retain((name, _) => not old_names.has(name))
-}
-
-fn scans(files: [Sighting]) -> List<Digest> {
-  files.filter_map(file => if file.label.stage is :scan { file.digest } else { none })
 }
 
 pub data Damaged {}

@@ -1,0 +1,76 @@
+import ./listing { Sighting }
+import ./samples { file, found }
+
+fn scan(contents: Str) -> Sighting { file("scan-14", contents, 3h) }
+
+fn design(contents: Str) -> Sighting { file("design-14", contents, 2h) }
+
+fn mill(contents: Str) -> Sighting { file("mill-14", contents, 1h) }
+
+type Folders = List<(Text, List<Sighting>)>
+
+fn after(surveys: [Folders]) -> Memory {
+  var known = Memory {}
+  for folders in surveys {
+    _ = samples.survey(edit known, folders.map(((name, files)) => (copy name, found(files))))
+  }
+
+  known
+}
+
+// The job that a new folder with these files goes on from.
+fn fit(surveys: [Folders], files: [Sighting]) -> Text? {
+  best_fits(after(surveys), Map.of_pairs([("new", found(files))])).get("new")
+}
+
+test "a job is known by any scan or milling file that it ever had, and not by a design" {
+  surveys: List<Folders> = [
+    [("1", [scan("a"), design("d"), mill("m")])],
+    [("1", [scan("b")])],
+    [],
+    [],
+  ]
+  expect fit(surveys, [each(scan("a"), scan("b"), mill("m"))]) == "1"
+  expect fit(surveys, [each(design("d"), design("a"), mill("d"), scan("c"))]) is none
+}
+
+test "the job that shares the most contents is taken, and none on a tie" {
+  jobs: Folders = [("1", [scan("a"), design("d"), mill("m")]), ("2", [scan("a"), mill("n")])]
+  expect fit([jobs], [scan("a"), design("d"), mill("n")]) == "2"
+  expect fit([jobs], [scan("a"), design("d")]) is none
+  expect fit([jobs], [mill("m"), file("mill-14 (2)", "m", 1h), file("mill-14-v2", "n", 1h)]) is none
+}
+
+test "a job doesn't tie with its own earlier names" {
+  (one, two): (Folders, Folders) = ([("1", [scan("a")])], [("2", [scan("a")])])
+  expect fit([one, two], [scan("a")]) == "2"
+  expect fit([one, two, one], [scan("a")]) == "1"
+  expect fit([one, two, one + two], [scan("a")]) is none
+}
+
+// The jobs whose histories have a design, after job 1 had one and job 2 didn't.
+fn heirs(now: Folders) -> List<Text> {
+  known = after([[("1", [scan("a"), design("d")]), ("2", [scan("b")])], now])
+  known.jobs.keys().filter(name => {
+    known.jobs[name].history.views.any(view => view.has_stage(:design, 14))
+  })
+}
+
+test "only a new name goes on from a job, whose folder has to be gone, and which is kept" {
+  expect heirs([("new", [scan("a")])]) == ["1", "new"]
+  expect heirs([("x", [scan("a")]), ("y", [scan("a")])]) == ["1", "x", "y"]
+  expect heirs([("new", [scan("a")]), ("1", [scan("a")])]) == ["1"]
+  expect heirs([("2", [scan("a")])]) == ["1"]
+}
+
+test "a job that comes back has its own history, unless that would miss stale work" {
+  finished = [scan("a"), design("d"), mill("m")]
+  away: List<Folders> = [[("1", [scan("a")])], [("2", copy finished)]]
+  own = after([[("1", [scan("a")])], [], [("1", copy finished)]])
+  expect after(away + [[("1", copy finished)]]).jobs["1"].history == own.jobs["1"].history
+
+  // Only the other name saw the design before the fresh scan, which is dated first.
+  var known = after(away)
+  report = samples.survey(edit known, [("1", found([scan("b"), design("d"), mill("m")]))])
+  expect report.jobs.flat_map(job => job.crowns.map(crown => crown.status())) == [:stale]
+}
