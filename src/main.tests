@@ -193,6 +193,29 @@ test "a stale job that's put on hold is stale when it comes back by another name
   })
 }
 
+test "a scan that gets its proper name was there all along" with scenarios {
+  in_lab(() => {
+    name = each("scan-upper.stl", "UpperJaw.stl")
+    put("1/{name}", "scan", 3h)
+    put("1/design-14.stl", "design", 2h)
+    put("1/mill-14.nc", "milling", 1h)
+    expect surveyed().exit_code == 1
+    rename("jobs/1/{name}", "jobs/1/scan-14.stl")
+    expect has_line(surveyed(), "recopied 1/scan-14.stl")
+    expect has_line(surveyed(), "1 14 ready")
+  })
+}
+
+test "a second scan that gets its proper name outdates nothing" with scenarios {
+  in_lab(() => {
+    put_crown("1", "14", 3h, 2h, 1h)
+    put("1/scan-upper.stl", "the whole arch", 3h)
+    _ = surveyed()
+    rename("jobs/1/scan-upper.stl", "jobs/1/scan-17-27.stl")
+    expect has_line(surveyed(), "1 14 ready")
+  })
+}
+
 test "a damaged memory is refused and left alone" with scenarios {
   in_lab(() => {
     put_crown("1", "14", 3h, 2h, 1h)
