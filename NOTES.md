@@ -17,6 +17,8 @@
    killed or runs beside another.
 8. Renaming a job's folder, with or without a spell away, never turns a stale crown ready, within
    the limits that README.md gives.
+9. A file that only gets its proper name, and replaces nothing, gives the marks that it would have
+   given with that name from the start.
 
 ## Other rules
 - README.md gives the file names that are understood. FDI tooth numbers are the default, and `14-16`
@@ -53,7 +55,15 @@
   and known contents under a new name.
 - A job that has had several names doesn't tie with itself: the latest of them is taken.
 - Several new folders may go on from the same job, as when it's split.
-- Every scan, design and milling file is read in full at every survey. A second survey with the
-  same MEMORY waits for the first.
+- A properly named copy of a file counts as that file getting its proper name, even if the original
+  stays.
+- What a file held before it was overwritten under its improper name counts under its proper name
+  too, unless those contents have had a proper name of their own.
+- A file that gets the very name that other contents had is a replacement, even if those are kept
+  under another name. Under any other name, it doesn't replace a file that's only been changed, moved
+  or left unread, or that no survey could ever read.
+- A replacement is still one if the job was away, or either file couldn't be read, in between.
+- Every file in a job is read in full at every survey, even one that's listed as skipped, since it
+  may get a proper name later. A second survey with the same MEMORY waits for the first.
 - A survey that can't be saved prints no report. To recover from a damaged memory, restore
   MEMORY/surveys, or remove it and start again from dates alone.

@@ -51,6 +51,13 @@ A name gives the stage (`scan`, `design`, or `mill` or `milling`), and then the 
 | `scan-upper.stl` | no teeth, so the job's crowns are uncertain until it's renamed |
 | `notes.txt` | no stage, so it's listed as skipped |
 
+When a file like the last two gets a proper name, it's listed as recopied, and judged as if the
+earlier surveys had seen it under that name, with the date that it first had. So it spoils no work
+that came after it, and still outdates work that came before it. But if it takes the place of a
+properly named file of the same stage and tooth, which is gone at that same survey, it's a
+replacement. Hidden files and unfinished downloads aren't remembered, and nor is anything that a
+survey didn't read: an older version of this program read only properly named files.
+
 ## Renaming a job's folder
 A job is remembered after its folder is gone. A folder whose name no survey has seen goes on from
 the history of a gone job, however long ago it went, if it holds a scan or a milling file whose
@@ -79,12 +86,14 @@ that they were first seen with, so a file that's copied again *before* any surve
 judged by the copy's date.
 
 ## How sure it is
-**Proved,** for any history of surveys:
+**Proved,** for any history of surveys, in which a file that has since got its proper name counts as
+seen under that name:
 - A crown or bridge is marked stale, whatever the dates, if the survey that first saw its milling
   file found a scan for any one of its teeth, and found that one of today's scans of that tooth
   wasn't there yet. The same holds for designs.
-- New dates on contents that were seen before leave no trace in the history that marks come from,
-  and recording a survey never alters the earlier ones.
+- New dates on contents that were seen before under the same stage and teeth leave no trace in the
+  history that marks come from, and contents without a proper name keep their first date.
+- Recording a survey never alters the earlier ones, and a file's proper name only adds to them.
 - With future or close dates, a file counts as made before or after another only if a survey saw
   one without the other. A survey that saw the input just before the output appeared settles it.
 - Every milling file that was read has a crown. That crown is ready only if it follows every scan
@@ -93,7 +102,8 @@ judged by the copy's date.
 
 **Only tested:** finding which survey first saw a file, comparing designs with scans, and choosing
 the step that a finding belongs to (all three also against a model of a lab that knows the truth);
-reading names and folders; the list of changes; renamed jobs; the report's text; and saving through
-kills, power cuts, disk errors and surveys that run at once.
+following renamed jobs, and files that get their proper names (both also against a twin job that
+needed no renaming); reading names and folders; the list of changes; the report's text; opening an
+older memory; and saving through kills, power cuts, disk errors and surveys that run at once.
 
 **Checked at run time:** nothing outside MEMORY can be written, and a damaged memory is refused.

@@ -5,8 +5,8 @@ import io
 import sha256
 import system
 import ./dates { Stamp }
-import ./labels { Label }
-import ./listing { Gap, Listing, Sighting }
+import ./labels
+import ./listing { Contents, Gap, Listing, Sighting }
 import ./teeth { Numbering }
 
 pub data Survey {
@@ -42,18 +42,25 @@ fn read_job(top: io.Folder, name: Str, numbering: Numbering) -> Listing {
 // there at one moment, which later surveys rely on to tell what came first.
 fn read_folder(job: io.Folder, numbering: Numbering) -> Listing {
   before = inventory(job)
-  var readings = Map<Text, Reading>()
-  for path, item in before { readings[path] = read_item(job, path, item, numbering) }
+  var readings = Map<Text, Reading>(), found = Listing {}
+  for path, item in before {
+    readings[path] = read_item(job, path, item, numbering)
+
+    // A file without a proper name may get one later. Until then, trouble with it isn't reported.
+    if item is :file(state) and labels.read(path, numbering) is not :labeled(_) {
+      found.unnamed[path] = some(read_file(job, path, state)) catch _ { none }
+    }
+  }
 
   after = inventory(job)
   for path in Set.of(before.keys() + after.keys()) {
     if before.get(path) != after.get(path) {
       item = after.get(path) else before.get(path) else panic("the path is from one of them")
       readings[path] = unread(path, item, numbering, "changed during the survey")
+      if labels.read(path, numbering) is not :labeled(_) { found.unnamed[path] = none }
     }
   }
 
-  var found = Listing {}
   for path, reading in readings {
     match reading {
       :read(sighting) => found.sightings.push(sighting)
@@ -105,9 +112,16 @@ fn read_item(job: io.Folder, path: Str, item: Item, numbering: Numbering) -> Rea
     (:link, _) => link_problem
     (:special, _) => "isn't a regular file"
     (:file(state), :labeled(label)) => {
-      return read_file(job, path, label, state) catch e {
-        :gap(Gap { path, label, problem: problem_of(e) })
+      contents = read_file(job, path, state) catch e {
+        problem: Text = match e {
+          Unfinished(why) => why.problem
+          io.Error(error) => problem_of(error)
+        }
+
+        return :gap(Gap { path, label, problem })
       }
+
+      return :read(Sighting { path, label, digest: contents.digest, stamp: contents.stamp })
     }
     (:file(_), :unclear | :unrelated) => "has no clear tooth numbers after its stage"
   }
@@ -124,14 +138,16 @@ fn unread(path: Str, item: Item, numbering: Numbering, problem: Str) -> Reading 
   }
 }
 
+data Unfinished { problem: Text }
+
 // Every file is read at every survey, since an unchanged size and date prove nothing.
-fn read_file(job: io.Folder, path: Str, label: Label, state: FileState) -> Reading {
+fn read_file(job: io.Folder, path: Str, state: FileState) -> Contents {
   is_partial = [".part", ".partial", ".crdownload"].any(ending => path.ends_with(ending))
   if is_partial or job.is_open_for_writing(path) is some(true) {
-    return :gap(Gap { path, label, problem: "is still being written" })
+    fail Unfinished { problem: "is still being written" }
   }
 
-  if state.size == 0 { return :gap(Gap { path, label, problem: "is empty" }) }
+  if state.size == 0 { fail Unfinished { problem: "is empty" } }
 
   var hash = sha256.Sha256.new()
   job.open(path).read_with(chunk => hash.add(chunk))
@@ -141,7 +157,7 @@ fn read_file(job: io.Folder, path: Str, label: Label, state: FileState) -> Readi
     read_at: Clock.now(),
   }
 
-  :read(Sighting { path, label, digest: hash.digest(), stamp })
+  Contents { digest: hash.digest(), stamp }
 }
 
 const link_problem = "is a link, and links aren't followed"

@@ -1,4 +1,5 @@
 import system { FakeDisk }
+import ./labels { Label }
 
 with Fs, Disk, FileInfo, FileControl = FakeDisk.new()
 
@@ -46,6 +47,18 @@ test "a file that can't be vouched for is a gap" {
     "scan-14.stl.part is still being written",
     "scan-upper.stl has no clear tooth numbers after its stage",
   ]
+}
+
+test "a file without a proper name is read too, and trouble with it isn't reported" {
+  for name in ["scan-upper.stl", "UpperJaw.stl", "UpperJaw.stl.part", "locked.stl", ".hidden"] {
+    put("a/{name}", "one")
+  }
+
+  file_details.chmod("jobs/a/locked.stl", 0)
+  read = job("a").unnamed.filter((_, contents) => contents?.digest == sha256.sha256("one"))
+  expect read.keys().sorted() == ["UpperJaw.stl", "scan-upper.stl"]
+  expect problems(job("a")) == ["scan-upper.stl has no clear tooth numbers after its stage"]
+  expect job("a").unrelated.sorted() == ["UpperJaw.stl", "UpperJaw.stl.part", "locked.stl"]
 }
 
 test "links aren't followed" {

@@ -12,8 +12,12 @@ pub data Origin { view: Size, path: Text, stamp: Stamp }
 // It has no date but its origin's, so copying or touching a file can't change what's known of it.
 pub data Version { path: Text, label: Label, digest: Digest, origin: Origin }
 
-// A job's folder as one survey saw it. `unread` has the paths of its gaps.
-pub data View { files: List<Version> = [], unread: List<Text> = [] }
+// A file that had no proper name. It has no digest if it couldn't be read.
+pub data Unnamed { path: Text, digest: Digest? }
+
+// A job's folder as one survey saw it. `unread` has the paths of its gaps. No mark depends on
+// `unnamed`, whose files are added to `files` or `unread` once they've got their proper names.
+pub data View { files: List<Version> = [], unread: List<Text> = [], unnamed: List<Unnamed> = [] }
 
 pub fn View.holds(self, stage: Stage, tooth: Tooth, digest: Digest) -> Bool {
   claim result == any file in @files { file.label.covers(stage, tooth) and file.digest == digest }
@@ -31,7 +35,10 @@ pub fn View.has_stage(self, stage: Stage, tooth: Tooth) -> Bool {
 pub fn View.hides(self, path: Str) -> Bool { @unread.any(place => listing.is_within(path, place)) }
 
 // The views are oldest first, after an empty one. A survey that finds nothing different adds none.
-pub type History { pub readonly views: List<View> = [View {}] }
+pub type History {
+  pub readonly views: List<View> = [View {}],
+  pub readonly unnamed_stamps: Map<Digest, Stamp> = Map(),  // The first that such contents had.
+}
   claim @views.size > 0
   claim every at, view in @views {
     every file in view.files { file.origin.view <= at }
@@ -91,22 +98,61 @@ fn History.view_of(self, found: Listing) -> View {
   View {
     files: found.sightings.map(sighting => @version_of(sighting, found)),
     unread: found.gaps.map(gap => copy gap.path),
+    unnamed: unnamed_in(found),
   }
+}
+
+fn unnamed_in(found: Listing) -> List<Unnamed> {
+  found.unnamed.map((path, contents) => Unnamed { path, digest: contents?.digest })
 }
 
 pub fn History.record(edit self, found: Listing) {
   // Nothing that an earlier survey saw is lost or altered.
   claim @views == old @views or @views == old @views + [@latest()]
   claim @latest() == (old self).view_of(found)
+  claim every digest, stamp in old @unnamed_stamps { @unnamed_stamps.get(digest) == stamp }
 
   view = @view_of(found)
   if view != @latest() { @views.push(view) }
+
+  // Here too, the oldest of several copies gives the date.
+  readable = found.unnamed.filter_map((_, contents) => contents)
+  for contents in readable.sorted_by(contents => contents.stamp.modified) {
+    if not @unnamed_stamps.has(contents.digest) {
+      @unnamed_stamps[contents.digest] = contents.stamp
+    }
+  }
+}
+
+// What an earlier survey would have recorded of a file, if that had had its proper name.
+pub data Hindsight { view: Size, path: Text, version: Version? }
+
+pub fn History.amend(edit self, hindsight: Hindsight) {
+  require hindsight.view < @views.size
+  require if hindsight.version is some(file) { file.origin.view <= hindsight.view }
+
+  // It only adds to what the survey saw.
+  claim @views.size == (old @views).size
+  claim every at, view in old @views {
+    @views[at].files[..view.files.size] == view.files
+      and @views[at].unread[..view.unread.size] == view.unread
+      and @views[at].unnamed == view.unnamed
+  }
+
+  edit view = @views[hindsight.view]
+  if hindsight.version is some(file) {
+    view.files.push(file)
+  } else {
+    view.unread.push(hindsight.path)
+  }
 }
 
 // Two surveys that differ only in the dates of contents that were seen before are recorded alike.
 // Crowns are judged from the history, so such dates can't change a mark.
 pub proof fn new_dates_are_ignored(history: History, one: Listing, other: Listing) {
-  require one.gaps == other.gaps and one.sightings.size == other.sightings.size
+  require one.gaps == other.gaps
+    and unnamed_in(one) == unnamed_in(other)
+    and one.sightings.size == other.sightings.size
   require every at, file in one.sightings {
     other.sightings[at] == Sighting { ..file, stamp: other.sightings[at].stamp }
       and (other.sightings[at].stamp == file.stamp or history.has_seen(file.label, file.digest))

@@ -11,10 +11,16 @@ pub data Sighting { path: Text, label: Label, digest: Digest, stamp: Stamp }
 // any stage of any tooth.
 pub data Gap { path: Text, label: Label?, problem: Text }
 
+pub data Contents { digest: Digest, stamp: Stamp }
+
 pub data Listing {
   sightings: List<Sighting> = [],
   gaps: List<Gap> = [],
   unrelated: List<Text> = [],
+
+  // The files whose names give no stage or no clear teeth, with their contents if they could be
+  // read. Each is also among the gaps or the unrelated.
+  unnamed: Map<Text, Contents?> = Map(),
 }
 
 // Whether `path` is `place` or lies below it. The job's own folder is "".

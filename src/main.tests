@@ -206,6 +206,19 @@ test "a scan that gets its proper name was there all along" with scenarios {
   })
 }
 
+test "a job's folder and its scan can be renamed together" with scenarios {
+  in_lab(() => {
+    put("1/UpperJaw.stl", "scan", 3h)
+    put("1/design-14.stl", "design", 2h)
+    _ = surveyed()
+    rename("jobs/1", "jobs/2")
+    rename("jobs/2/UpperJaw.stl", "jobs/2/scan-14.stl")
+    put("2/scan-14.stl", "scan", 0s)
+    put("2/mill-14.nc", "milling", 1s)
+    expect has_line(surveyed(), "2 14 ready")
+  })
+}
+
 test "a second scan that gets its proper name outdates nothing" with scenarios {
   in_lab(() => {
     put_crown("1", "14", 3h, 2h, 1h)
@@ -213,6 +226,19 @@ test "a second scan that gets its proper name outdates nothing" with scenarios {
     _ = surveyed()
     rename("jobs/1/scan-upper.stl", "jobs/1/scan-17-27.stl")
     expect has_line(surveyed(), "1 14 ready")
+  })
+}
+
+// The first release saved this of job 1, which had these files and a scan-upper.stl.
+const first_layout: [u8] = embed "golden/first-layout.surveys"
+
+test "a memory from before files without proper names were read still opens" with scenarios {
+  in_lab(() => {
+    write_file("memory/surveys", first_layout)
+    put("1-rush/scan-14.stl", "a fresh scan", 3h)
+    put("1-rush/design-14.stl", "design", 2h)
+    put("1-rush/mill-14.nc", "milling", 1h)
+    expect has_line(surveyed(), "1-rush 14 {outdated}")
   })
 }
 

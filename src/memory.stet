@@ -5,6 +5,7 @@ import sha256
 import ./changes { Change }
 import ./history { History }
 import ./listing { Listing, Sighting }
+import ./proper_names
 
 pub data Job {
   history: History,
@@ -14,6 +15,7 @@ pub data Job {
 
 // Returns what has changed in the job since the last survey.
 pub fn Job.record(edit self, found: Listing) -> List<Change> {
+  proper_names.recognize(edit @history, found)
   news = changes.take_in(edit @last_read, @history, found)
   @history.record(found)
   news
@@ -30,10 +32,9 @@ pub fn Memory.record(edit self, name: Str, found: Listing) -> List<Change> {
 
 // The jobs that had files at the last survey, and whose folders aren't among those found now.
 pub fn Memory.departed(self, found: Map<Text, Listing>) -> List<Text> {
-  @jobs.filter_map((name, job) => if found.has(name) or job.last_read.is_empty() {
-    none
-  } else {
-    copy name
+  @jobs.filter_map((name, job) => {
+    had_files = not job.last_read.is_empty() or not job.history.latest().unnamed.is_empty()
+    if had_files and not found.has(name) { copy name } else { none }
   })
 }
 

@@ -1,5 +1,3 @@
-// Two jobs go through the same steps on one disk. The files of "proper" have their proper names
-// from the start, and those of "late" get them along the way.
 import file_details
 import io
 import system { FakeDisk, FileTime }
@@ -29,6 +27,8 @@ table Date | age: Duration {
 
 type Step = write(Part, Contents, Date) | remove(Part) | rename(Part) | survey | hold
 
+// Two jobs go through the same steps on one disk. The files of "proper" have their proper names
+// from the start, and those of "late" get them along the way.
 data Lab { unnamed: List<Part>, known: Memory = Memory {} }
 
 fn Lab.paths(self, part: Part) -> List<Text> {
@@ -103,4 +103,84 @@ test "files that get their proper names give the marks that those names would ha
     marks = lab.survey()
     expect marks["late"] == marks["proper"]
   }
+}
+
+// The crowns and the changes after the last of these surveys, each of which finds one job with
+// files such as "scan-14=a". "scan-14=" is empty, and "" is a survey without the job. Scans are
+// dated first and milling files last, so any doubt comes from what the surveys saw.
+fn after(surveys: [Str]) -> (Text, Text) {
+  var known = Memory {}, outcome: (Text, Text) = ("", "")
+  for files in surveys {
+    io.remove_tree("jobs")
+    io.make_folders("jobs")
+    jobs = io.Folder.open_to_edit("jobs")
+    for file in files.words() {
+      (name, some(contents)) = file.cut('=') else panic("{file} has no contents")
+      jobs.make_folders("job")
+      jobs.save("job/{name}", contents)
+      age = if contents.starts_with("m") { 1h } else if contents.starts_with("d") { 2h } else { 3h }
+      file_details.set_metadata(jobs, "job/{name}", modified: FileTime.of(Clock.now() - age))
+    }
+
+    [job] = main.take_in(edit known, folders.survey(jobs, :fdi), 2s).jobs else continue
+    changes = job.changes.filter(change => change.path.starts_with("scan"))
+    outcome = (
+      job.crowns.map(crown => "{crown.status()}").join(", "),
+      changes.map(change => "{change.kind} {change.path}").join(", "),
+    )
+  }
+
+  outcome
+}
+
+const work = "design-14=d mill-14=m"
+
+test "a file that takes the place of a properly named one is a replacement" {
+  first = "scan-14=a incoming=b {work}"
+  expect after([first, "scan-14=b {work}"]) == ("stale", "changed scan-14")
+  expect after([first, "scan-14-v2=b {work}"]) == ("stale", "removed scan-14, new scan-14-v2")
+  expect after([first, "scan-14=b scan-14-old=a {work}"]).0 == "stale"
+  expect after([first, "scan-14=b old=a {work}"]).0 == "stale"
+
+  // Surveys that couldn't tell make no difference.
+  blind = each("", "scan-14= incoming=b {work}", "scan-14-v2= {work}")
+  expect after([first, blind, "scan-14-v2=b {work}"]).0 == "stale"
+}
+
+test "a replacement stays one, wherever it goes next" {
+  replaced = ["scan-14=a incoming=b {work}", "scan-14=b {work}"]
+  meanwhile = each("", work, "incoming=b {work}", "scan-14=b incoming=b {work}")
+  again = "{each("scan-14", "scan-14-v2", "scan-17-27")}=b {work}"
+  expect after([replaced[0], replaced[1], meanwhile, again]).0 == "stale"
+}
+
+test "a file replaces nothing that's still there, or is for another tooth, or went earlier" {
+  first = "scan-14=a scan-upper=b {work}"
+  expect after([first, "scan-14-prep=a scan-17-27=b {work}"]).0 == "ready"
+  expect after([first, "scan-14= scan-17-27=b {work}"]) == ("uncertain", "recopied scan-17-27")
+  expect after([first, "scan-upper=b {work}", "scan-17-27=b {work}"])
+    == ("uncertain", "recopied scan-17-27")
+  expect after(["scan-24=a scan-upper=b {work}", "scan-14=b {work}"])
+    == ("ready", "recopied scan-14, removed scan-24")
+}
+
+test "a file that was overwritten before it got its name outdates the work" {
+  expect after(["scan-upper=a {work}", "scan-upper=b {work}", "scan-14=b {work}"]).0 == "stale"
+}
+
+test "a name that was used for another tooth's file brings nothing of that file along" {
+  surveys = ["incoming=a {work}", "scan-24=a incoming=b {work}", "scan-24=a scan-14=b {work}"]
+  expect after(surveys.map(files => files[..])).0 == "uncertain, uncertain"
+}
+
+test "a file may be named more than once, or copied to its names" {
+  both = "{work} design-15=d2 mill-15=m2"
+  expect after(["jaw=a {both}", "jaw=a scan-14=a scan-14-15=a {both}"]).0 == "ready, ready"
+  expect after(["jaw=a scan-14=a {both}", "scan-17-27=a scan-14=a {both}"]).0 == "ready, ready"
+  expect after(["scan-14=a", "jaw=a {work}", "scan-14=a {work}"]).0 == "ready"
+}
+
+test "an unfinished download or a hidden file wasn't there yet" {
+  name = each("scan-upper.stl.part", "jaw.crdownload", ".jaw")
+  expect after(["{name}=a {work}", "scan-14=a {work}"]) == ("uncertain", "new scan-14")
 }

@@ -65,9 +65,10 @@ fn best_fits(known: Memory, found: Map<Text, Listing>) -> Map<Text, Text> {
 fn identifies_job(stage: Stage) -> Bool { stage is :scan | :milling }
 
 fn ever_seen(job: Job) -> List<Digest> {
-  job.history.views.flat_map(view => view.files.filter_map(file => {
-    if identifies_job(file.label.stage) { file.digest } else { none }
-  }))
+  job.history.unnamed_stamps.keys()
+    + job.history.views.flat_map(view => view.files.filter_map(file => {
+      if identifies_job(file.label.stage) { file.digest } else { none }
+    }))
 }
 
 // The crowns that would be stale if this survey were added to this job.
