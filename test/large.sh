@@ -1,5 +1,5 @@
 #!/bin/sh
-# Surveys 5,000 jobs, a full mouth with many versions, and a 1 GiB scan.
+# Surveys 5,000 jobs, a full mouth with many versions, and a 1 GiB scan, and then renames them.
 set -eu
 
 python3 - <<'PYTHON'
@@ -36,3 +36,35 @@ code=0
 "$PROGRAM" jobs memory > out || code=$?
 [ "$code" = 1 ]
 [ "$(tail -n 1 out)" = '5031 ready, 1 stale, 0 uncertain' ]
+
+# Every folder is renamed, and 2,000 scans that were seen in one job get their proper names.
+python3 - <<'PYTHON'
+import os, time
+
+date = time.time() - 100 * 3600
+for number in range(2000):
+    with open(f"jobs/1/jaw{number}.stl", "w") as file:
+        file.write(f"jaw {number}")
+    os.utime(file.name, (date, date))
+PYTHON
+
+code=0
+"$PROGRAM" jobs memory > out || code=$?
+[ "$code" = 1 ]
+[ "$(grep -c 'names no stage' out)" = 2000 ]
+
+python3 - <<'PYTHON'
+import os
+
+for number in range(2000):
+    os.rename(f"jobs/1/jaw{number}.stl", f"jobs/1/scan-24-v{number}.stl")
+for job in os.listdir("jobs"):
+    os.rename(f"jobs/{job}", f"jobs/{job}-rush")
+PYTHON
+
+code=0
+"$PROGRAM" jobs memory > out || code=$?
+[ "$code" = 1 ]
+[ "$(grep -c '^  recopied  1-rush/scan-24' out)" = 2000 ]
+[ "$(grep -cE '^  (new|changed|removed) ' out)" = 0 ]
+[ "$(tail -n 1 out)" = '5031 ready, 1 stale, 1 uncertain' ]
