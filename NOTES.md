@@ -2,8 +2,9 @@
 
 ## Open questions about the spec
 - **What if a folder is renamed, and then renamed back?** A job that comes back under its own name
-  has its own history, but that lacks what was seen under the other name. Where it would miss a stale
-  crown, rules 1 and 2 come first, and the job goes on from the other name's history in its place.
+  has its own history, but that lacks what was seen under the other name. Where it would miss a
+  stale crown, rules 1 and 2 come first, and the job goes on from the other name's history in its
+  place.
 
 ## Rules that must always hold
 1. A crown is never marked ready if its scan or design was replaced after its milling file was
@@ -27,8 +28,8 @@
   it stale.
 - Dates within 2 seconds, the coarsest tick of a common disk, are too close to order, unless
   `--tolerance` says otherwise.
-- A designer can't vouch for a crown, so a mark changes only when contents do. A step that's redone
-  and gives exactly the same bytes looks like a copy, and leaves the mark as it was.
+- A designer can't vouch for a crown, so a mark changes only when contents or names do. A step
+  that's redone and gives exactly the same bytes looks like a copy, and leaves the mark as it was.
 - Every scan of a tooth counts, so one that's added beside the old one outdates the design too.
 - A tooth in the middle of a bridge needs a scan like any other. One scan may cover many teeth, as
   `scan-14-16.stl` does, and makes no crowns of the teeth that aren't worked on.
@@ -60,8 +61,8 @@
 - What a file held before it was overwritten under its improper name counts under its proper name
   too, unless those contents have had a proper name of their own.
 - A file that gets the very name that other contents had is a replacement, even if those are kept
-  under another name. Under any other name, it doesn't replace a file that's only been changed, moved
-  or left unread, or that no survey could ever read.
+  under another name. Under any other name, it doesn't replace a file that's only been changed,
+  moved or left unread, or that no survey could ever read.
 - A replacement is still one if the job was away, or either file couldn't be read, in between.
 - Every file in a job is read in full at every survey, even one that's listed as skipped, since it
   may get a proper name later. A second survey with the same MEMORY waits for the first.

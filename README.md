@@ -62,12 +62,13 @@ survey didn't read: an older version of this program read only properly named fi
 A job is remembered after its folder is gone. A folder whose name no survey has seen goes on from
 the history of a gone job, however long ago it went, if it holds a scan or a milling file whose
 contents were ever seen in that job. Designs don't count. If several jobs fit, the one that shares
-the most such contents is taken. Changes are listed as if the folder had kept its old name, and a job
-that comes back under its own name still has its own history.
+the most such contents is taken. Changes are listed as if the folder had kept its old name, and a
+job that comes back under its own name still has its own history.
 
 A renamed job is **not** followed, so a stale crown may be marked ready by its dates, if:
 - none of its scans and milling files is both known and readable at the first survey of the new
-  name. A file that still lacks its proper name doesn't count. So survey before you replace them all.
+  name. A file that still lacks its proper name doesn't count. So survey before you replace them
+  all.
 - a survey has already seen the new name, even as an empty folder, unless the job was the last to
   have it.
 - a folder with the old name is still there, as after a copy.
