@@ -22,12 +22,21 @@ pub fn Job.record(edit self, found: Listing) -> List<Change> {
 }
 
 // A job is remembered after its folder is gone, since it may come back.
-pub data Memory { jobs: Map<Text, Job> = Map() }
+pub data Memory {
+  jobs: Map<Text, Job> = Map(),
+  set_aside: List<History> = [],  // Each was a name's own, until a renamed job got that name back.
+}
 
 pub Memory is Bytes { is_saved = true }
 
 pub fn Memory.record(edit self, name: Str, found: Listing) -> List<Change> {
   @jobs.get_or_insert(name, Job { history: History.new() }).record(found)
+}
+
+// The history that the name had is set aside. As a rule the job has all of it, but an earlier
+// version of this program let the histories of two names drift apart.
+pub fn Memory.put(edit self, name: Str, take job: Job) {
+  if @jobs.put(name, job) is some(own) { @set_aside.push(own.history) }
 }
 
 // The jobs that had files at the last survey, and whose folders aren't among those found now.

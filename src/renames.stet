@@ -20,7 +20,7 @@ pub fn follow(edit known: Memory, found: Map<Text, Listing>, tolerance: Toleranc
       if stale(own, found[name], tolerance).has_all(stale(job, found[name], tolerance)) { continue }
     }
 
-    known.jobs[name] = job
+    known.put(name, job)
     _ = old_names.add(old_name)
   }
 

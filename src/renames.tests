@@ -1,3 +1,4 @@
+import ./history { View }
 import ./listing { Sighting }
 import ./samples { file, found }
 
@@ -73,4 +74,49 @@ test "a job that comes back has its own history, unless that would miss stale wo
   var known = after(away)
   report = samples.survey(edit known, [("1", found([scan("b"), design("d"), mill("m")]))])
   expect report.jobs.flat_map(job => job.crowns.map(crown => crown.status())) == [:stale]
+}
+
+// Whether some history in the memory still begins with all of these views.
+fn Memory.has_views(self, views: [View]) -> Bool {
+  histories = @jobs.values().map(job => copy job.history) + @set_aside
+  histories.any(history => history.views.first_items(views.size) == views)
+}
+
+test "renaming a folder back and forth drops no survey" {
+  surveys: List<Folders> = [
+    [("1", [scan("a")])],
+    [("2", [scan("a"), design("c")])],
+    [("1", [scan("a"), design("d"), mill("m")])],
+    [("2", [scan("b"), design("d"), mill("m")])],
+  ]
+  expect after(surveys).has_views(after(surveys[..3]).jobs["2"].history.views)
+}
+
+// With so few of each, names come back and jobs share contents.
+type Name = x | y | z
+
+type Contents = a | b
+
+data Folder { name: Name, scan: Contents?, design: Contents?, mill: Contents? }
+
+fn Folder.files(self) -> List<Sighting> {
+  [
+    @scan.map(c => scan(c.name)),
+    @design.map(c => design(c.name)),
+    @mill.map(c => mill(c.name)),
+  ].filter_map(sighting => sighting)
+}
+
+type Present = List<Folder> where it.size <= 2
+
+type Surveys = List<Present> where it.size <= 12
+
+test "whatever folders come and go, every history stays in the memory" (surveys: Surveys) {
+  var known = Memory {}, seen = List<List<View>>()
+  for folders in surveys {
+    jobs = folders.map(folder => (copy folder.name.name, found(folder.files())))
+    _ = samples.survey(edit known, jobs)
+    expect seen.all(views => known.has_views(views))
+    for _, job in known.jobs { seen.push_unique(job.history.views) }
+  }
 }
