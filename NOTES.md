@@ -1,10 +1,11 @@
 # Notes
 
 ## Open questions about the spec
-- **What if a folder is renamed, and then renamed back?** A job that comes back under its own name
-  has its own history, but that lacks what was seen under the other name. Where it would miss a
-  stale crown, rules 1 and 2 come first, and the job goes on from the other name's history in its
-  place.
+- **Should a job be followed back to a name that another folder has had since?** Say that 1042 is
+  renamed 1042-rush, a second 1042 is surveyed and deleted, and the first is renamed back. It can't
+  be told from the second one coming back, so it has only that name's own history. Rules 1 to 3
+  then can't draw on what was seen as 1042-rush, as with any rename that README.md says isn't
+  followed.
 
 ## Rules that must always hold
 1. A crown is never marked ready if its scan or design was replaced after its milling file was
@@ -55,6 +56,8 @@
 - "Recopied" covers anything that touched a file and left its contents, such as a change of owner,
   and known contents under a new name.
 - A job that has had several names doesn't tie with itself: the latest of them is taken.
+- A folder that gets back a name goes on only from a job that had that name. The history that the
+  name had stays in the memory, though no mark comes from it any more.
 - Several new folders may go on from the same job, as when it's split.
 - A properly named copy of a file counts as that file getting its proper name, even if the original
   stays.

@@ -62,10 +62,12 @@ survey didn't read: an older version of this program read only properly named fi
 A job is remembered after its folder is gone. A folder whose name no survey has seen goes on from
 the history of a gone job, however long ago it went, if it holds a scan or a milling file whose
 contents were ever seen in that job. Designs don't count. If several jobs fit, the one that shares
-the most such contents is taken. Changes are listed as if the folder had kept its old name, and a
-job that comes back under its own name still has its own history.
+the most such contents is taken. Changes are listed as if the folder had kept its old name.
 
-A renamed job is **not** followed, so a stale crown may be marked ready by its dates, if:
+A job that comes back under its own name still has its own history. If it was renamed in between,
+it's followed back in the same way, so that history includes what was seen under the other names.
+
+A renamed job is **not** followed, so its dates may make a stale crown ready or a good one stale, if:
 - none of its scans and milling files is both known and readable at the first survey of the new
   name. A file that still lacks its proper name doesn't count. So survey before you replace them
   all.

@@ -173,12 +173,14 @@ fn Twins.new() -> Twins {
   twins
 }
 
-test "new names for a job's folder change nothing else in any report" (moves: List<Move>) {
+test "a folder's names, even ones that it had before, change nothing else in any report" (
+  moves: List<Move>,
+) {
   var twins = Twins()
   for move in moves + [:work(:survey)] {
-    renamed_afresh: Move = if move is :rename(_) { :rename(:unused) } else { move }
-    (renamed, unrenamed) = twins.make(renamed_afresh) else continue
+    (renamed, unrenamed) = twins.make(move) else continue
     expect renamed.jobs.map(job => JobReport { ..job, name: "first" }) == unrenamed.jobs
+    expect twins.renamed.jobs[twins.name].history == twins.unrenamed.jobs["first"].history
   }
 }
 

@@ -28,7 +28,7 @@ Options is cli.Cli {
 // Adds a survey to the memory, and judges each job by all that's now known of it.
 pub fn take_in(edit known: Memory, take found: Survey, tolerance: Tolerance) -> Report {
   is_first = known.jobs.is_empty()
-  renames.follow(edit known, found.jobs, tolerance)
+  renames.follow(edit known, found.jobs)
   for name in known.departed(found.jobs) { found.jobs[name] = Listing {} }
 
   var jobs = List<JobReport>()

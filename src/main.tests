@@ -193,6 +193,32 @@ test "a stale job that's put on hold is stale when it comes back by another name
   })
 }
 
+test "a new date makes nothing stale when a folder gets back a name that it had" with scenarios {
+  in_lab(() => {
+    put("1042/scan-14.stl", "scan", 7h)
+    _ = surveyed()
+    rename("jobs/1042", "jobs/1042-rush")
+    put("1042-rush/design-14.stl", "design", 6h)
+    put("1042-rush/mill-14.nc", "milling", 5h)
+    expect has_line(surveyed(), "1042-rush 14 ready")
+    put("1042-rush/design-14.stl", "design", 1h)
+    expect has_line(surveyed(), "1042-rush 14 ready")
+    rename("jobs/1042-rush", "jobs/1042")
+    expect surveyed() == CommandResult {
+      exit_code: 0,
+      stdout: """
+        JOB   TEETH  MARK   NEXT  WHY
+        1042  14     ready
+
+        Nothing has changed since the last survey.
+
+        1 ready, 0 stale, 0 uncertain
+
+        """,
+    }
+  })
+}
+
 test "a scan that gets its proper name was there all along" with scenarios {
   in_lab(() => {
     name = each("scan-upper.stl", "UpperJaw.stl")

@@ -64,16 +64,29 @@ test "only a new name goes on from a job, whose folder has to be gone, and which
   expect heirs([("2", [scan("a")])]) == ["1"]
 }
 
-test "a job that comes back has its own history, unless that would miss stale work" {
+test "a job that gets a name back has that name's history, and all that was seen since" {
   finished = [scan("a"), design("d"), mill("m")]
   away: List<Folders> = [[("1", [scan("a")])], [("2", copy finished)]]
-  own = after([[("1", [scan("a")])], [], [("1", copy finished)]])
-  expect after(away + [[("1", copy finished)]]).jobs["1"].history == own.jobs["1"].history
+  unrenamed = after([[("1", [scan("a")])], [("1", copy finished)]])
+  expect after(away + [[("1", copy finished)]]).jobs["1"].history == unrenamed.jobs["1"].history
 
   // Only the other name saw the design before the fresh scan, which is dated first.
   var known = after(away)
   report = samples.survey(edit known, [("1", found([scan("b"), design("d"), mill("m")]))])
   expect report.jobs.flat_map(job => job.crowns.map(crown => crown.status())) == [:stale]
+}
+
+test "a name has only its own history while the renamed job is there, or has been beside it" {
+  (one, two): (Folders, Folders) = ([("1", [scan("a")])], [("2", [scan("a"), design("d")])])
+  own = after([one, [], one])
+  expect after([one, two, one + two]).jobs["1"].history == own.jobs["1"].history
+  expect after([one, two, one + two, one]).jobs["1"].history == own.jobs["1"].history
+}
+
+test "a deleted copy doesn't keep a job from getting its name back" {
+  (one, copied): (Folders, Folders) = ([("1", [scan("a")])], [("copy", [scan("a")])])
+  known = after([one + copied, copied + [("2", [scan("a")])]])
+  expect best_fits(known, Map.of_pairs([("1", found([scan("a")]))])).get("1") == "2"
 }
 
 // Whether some history in the memory still begins with all of these views.
@@ -90,6 +103,15 @@ test "renaming a folder back and forth drops no survey" {
     [("2", [scan("b"), design("d"), mill("m")])],
   ]
   expect after(surveys).has_views(after(surveys[..3]).jobs["2"].history.views)
+}
+
+test "of two histories that an earlier version let drift apart, the latest goes on and both stay" {
+  var known = after([[("1", [scan("a"), design("d"), mill("m")])], [("2", [scan("a")])]])
+  known.jobs["2"].history = samples.history_of([found([scan("b"), design("d"), mill("n")])])
+  drifted = copy known.jobs["1"].history.views
+  report = samples.survey(edit known, [("1", found([scan("a"), design("d"), mill("n")]))])
+  expect report.jobs.flat_map(job => job.crowns.map(crown => crown.status())) == [:stale]
+  expect known.has_views(drifted)
 }
 
 // With so few of each, names come back and jobs share contents.
