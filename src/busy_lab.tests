@@ -1,0 +1,218 @@
+// A model of a lab whose one job has a bridge, and two crowns that are milled from one design. It
+// keeps old files beside new ones and removes others, and knows what each was really made from.
+import ./dates { Stamp }
+import ./labels { Stage }
+import ./listing { Listing }
+import ./memory { Memory }
+import ./samples
+
+table Part       | stage: Stage | teeth: List<Int> {
+  scan_14        | :scan        | [14]
+  scan_15        | :scan        | [15]
+  scan_24        | :scan        | [24]
+  scan_25        | :scan        | [25]
+  wide_scan      | :scan        | [15, 24]
+  bridge_design  | :design      | [14, 15]
+  crowns_design  | :design      | [24, 25]
+  bridge_milling | :milling     | [14, 15]
+  milling_24     | :milling     | [24]
+  milling_25     | :milling     | [25]
+}
+
+fn Part.feeds(self, output: Part) -> Bool {
+  Int(@stage) < Int(output.stage) and @teeth.any(tooth => output.teeth.has(tooth))
+}
+
+// A new file overwrites the one with the same name, and lies beside the one with the other.
+data Name { part: Part, is_second: Bool }
+
+fn Name.path(self) -> Text {
+  "{@part.stage}-{joined(@part.teeth)}{if @is_second { "-v2" } else { "" }}.stl"
+}
+
+fn joined(teeth: [Int]) -> Text { teeth.map(tooth => "{tooth}").join("+") }
+
+// What the clock of the machine that writes a file says.
+table Timing | error: Duration {
+  right      | 0s
+  ahead      | 100_000h
+  behind     | -100_000h
+}
+
+// One of the files that are there, counting from the newest, which matter most.
+type Pick = Int where 0 <= it <= 9
+
+type Step =
+  | make(Name, Timing)
+  | rework(Name)  // Makes all that follows from this part anew, so that crowns are often ready.
+  | copy_again(Pick, Timing)
+  | remove(Pick)
+  | survey
+
+type Steps = List<Step> where it.size <= 40
+
+// `made` counts the steps, so it's the true order of the files and also stands for their contents.
+data Work { part: Part, made: Int }
+
+// `inputs` are the files that were there to make it from.
+data File { work: Work, inputs: List<Work>, date: Moment, landed: Moment }
+
+data Lab {
+  files: Map<Name, File> = Map(),
+  steps: Int = 0,
+  known: Memory = Memory {},
+  marks: Map<Text, Text> = Map(),  // What the last survey said of each crown.
+}
+
+// All three are finished, and have been surveyed.
+fn Lab.new() -> Lab {
+  var lab = Lab {}
+  for part in Part.all {
+    if part is not :wide_scan {
+      lab.take_step(:make(Name { part, is_second: false }, :right))
+    }
+  }
+
+  lab.take_step(:survey)
+  lab
+}
+
+fn Lab.now(self) -> Moment { samples.now + 1m * @steps }
+
+fn Lab.work(self) -> List<Work> { @files.map((_, file) => file.work) }
+
+fn Lab.name_of(self, pick: Pick) -> Name? {
+  @files.keys().sorted_by(name => -@files[name].work.made).get(pick)
+}
+
+fn Lab.take_step(edit self, step: Step) {
+  @steps += 1
+  now = @now()
+  match step {
+    :make(name, timing) => @files[name] = File {
+      work: Work { part: name.part, made: @steps },
+      inputs: @work().filter(input => input.part.feeds(name.part)),
+      date: now + timing.error,
+      landed: now,
+    }
+    :rework(input) => for part in Part.all.filter(part => input.part.feeds(part)) {
+      @take_step(:make(Name { part, is_second: input.is_second and part.stage is :design }, :right))
+    }
+    :copy_again(pick, timing) => if @name_of(pick) is some(name) {
+      @files[name].date = now + timing.error
+      @files[name].landed = now
+    }
+    :remove(pick) => if @name_of(pick) is some(name) { _ = @files.swap_remove(name) }
+    :survey => {
+      found = @listing()
+      crowns = samples.survey(edit @known, [("job", found)]).jobs[0].crowns
+      @marks = Map.of(crowns, crown => {
+        mark = "{crown.status()} {crown.step()?.name else ""}"
+        (joined(crown.teeth.map(tooth => Int(tooth))), copy mark.trim())
+      })
+    }
+  }
+}
+
+fn Lab.listing(self) -> Listing {
+  var found = Listing {}
+  for name, file in @files {
+    var sighting = samples.file(name.path(), "{file.work.made}", 0s)
+    sighting.stamp = Stamp { modified: file.date, landed: file.landed, read_at: @now() }
+    found.sightings.push(sighting)
+  }
+
+  found
+}
+
+// Whether something has arrived that the file should have been made from.
+fn Lab.is_outdated(self, file: File) -> Bool {
+  @work().any(input => input.part.feeds(file.work.part) and not file.inputs.has(input))
+}
+
+// Whether it may be from something that's gone, with nothing newer in its place.
+fn Lab.has_lost_input(self, file: File) -> Bool {
+  file.inputs.any(input => input.part.teeth.any(tooth => {
+    file.work.part.teeth.has(tooth) and not @has(input.part.stage, tooth, since: input.made)
+  }))
+}
+
+fn Lab.has(self, stage: Stage, tooth: Int, since: Int = 0) -> Bool {
+  @work()
+    .any(work => work.part.stage == stage and work.part.teeth.has(tooth) and work.made >= since)
+}
+
+// The mark that a survey would give if it had watched every step.
+fn Lab.truth(self, crown: Part) -> Text {
+  files = @files.values()
+  millings = files.filter(file => file.work.part == crown)
+  designs = files.filter(file => file.work.part.stage is :design and file.work.part.feeds(crown))
+  is_milling_outdated = millings.any(milling => @is_outdated(milling))
+  design = designs.max_by(file => file.work.made)
+    else return if is_milling_outdated { "stale design" } else { "uncertain" }
+
+  if @is_outdated(design) { return "stale design" }
+  if is_milling_outdated { return "stale milling" }
+
+  is_complete = crown.teeth.all(tooth => @has(:scan, tooth))
+  is_sound = not @has_lost_input(design) and not millings.any(file => @has_lost_input(file))
+  if is_complete and is_sound { "ready" } else { "uncertain" }
+}
+
+// The last survey's mark and the true one, for each crown that has a milling file.
+data Verdict { mark: Text, truth: Text }
+
+fn Lab.verdicts(self) -> List<Verdict> {
+  milled = Part.all.filter(part => {
+    part.stage is :milling and @work().any(work => work.part == part)
+  })
+
+  milled.map(crown => {
+    mark = @marks.get(joined(crown.teeth)) else "unlisted"
+    Verdict {
+      mark: if mark.starts_with("uncertain") { "uncertain" } else { mark },
+      truth: @truth(crown),
+    }
+  })
+}
+
+fn with_true_date(step: Step) -> Step {
+  if step is :make(name, _) { :make(name, :right) } else { step }
+}
+
+test "with true dates and a survey after each step, every crown gets its true mark" (steps: Steps) {
+  var lab = Lab()
+  for step in steps {
+    lab.take_step(with_true_date(step))
+    lab.take_step(:survey)
+    for verdict in lab.verdicts() { expect verdict.mark == verdict.truth }
+  }
+}
+
+test "so it does with occasional surveys, until a removal leaves a doubt" (steps: Steps) {
+  var lab = Lab(), has_removed = false
+  for step in steps + [:survey] {
+    // These would destroy the only record of a file that no survey has seen.
+    if step is :copy_again(_, _) | :remove(_) { lab.take_step(:survey) }
+    lab.take_step(with_true_date(step))
+    has_removed = has_removed or step is :remove(_)
+    if step is not :survey { continue }
+
+    // Work may be from any file that it was first seen with, even one that came after it.
+    for verdict in lab.verdicts() {
+      is_doubt_allowed = has_removed and verdict.truth == "ready"
+      expect verdict.mark == verdict.truth or (is_doubt_allowed and verdict.mark == "uncertain")
+    }
+  }
+}
+
+test "with a survey after each step, no clock passes bad work" (steps: Steps) {
+  var lab = Lab()
+  for step in steps {
+    lab.take_step(step)
+    lab.take_step(:survey)
+    for verdict in lab.verdicts() {
+      if verdict.mark == "ready" { expect verdict.truth == "ready" }
+    }
+  }
+}
