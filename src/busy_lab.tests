@@ -1,5 +1,6 @@
 // A model of a lab whose one job has a bridge, and two crowns that are milled from one design. It
-// keeps old files beside new ones and removes others, and knows what each was really made from.
+// keeps old files beside new ones, removes some and locks others, and knows what each was made
+// from.
 import ./dates { Stamp }
 import ./labels { Stage }
 import ./listing { Listing }
@@ -47,6 +48,9 @@ type Step =
   | rework(Name)  // Makes all that follows from this part anew, so that crowns are often ready.
   | copy_again(Pick, Timing)
   | remove(Pick)
+  | lock(Pick)  // Whatever has this file's name can't be read,
+  | lock_folder
+  | unlock  // until this step.
   | survey
 
 type Steps = List<Step> where it.size <= 40
@@ -59,7 +63,10 @@ data File { work: Work, inputs: List<Work>, date: Moment, landed: Moment }
 
 data Lab {
   files: Map<Name, File> = Map(),
+  locked: Set<Name> = Set(),
+  is_folder_locked: Bool = false,
   steps: Int = 0,
+  first_read: Map<Work, Int> = Map(),  // The step at which a survey first read it.
   known: Memory = Memory {},
   marks: Map<Text, Text> = Map(),  // What the last survey said of each crown.
 }
@@ -80,6 +87,8 @@ fn Lab.new() -> Lab {
 fn Lab.now(self) -> Moment { samples.now + 1m * @steps }
 
 fn Lab.work(self) -> List<Work> { @files.map((_, file) => file.work) }
+
+fn Lab.is_locked(self, name: Name) -> Bool { @is_folder_locked or @locked.has(name) }
 
 fn Lab.name_of(self, pick: Pick) -> Name? {
   @files.keys().sorted_by(name => -@files[name].work.made).get(pick)
@@ -103,7 +112,14 @@ fn Lab.take_step(edit self, step: Step) {
       @files[name].landed = now
     }
     :remove(pick) => if @name_of(pick) is some(name) { _ = @files.swap_remove(name) }
+    :lock(pick) => if @name_of(pick) is some(name) { _ = @locked.add(name) }
+    :lock_folder => @is_folder_locked = true
+    :unlock => (@locked, @is_folder_locked) = (Set(), false)
     :survey => {
+      for name, file in @files {
+        if not @is_locked(name) { _ = @first_read.get_or_insert(file.work, @steps) }
+      }
+
       found = @listing()
       crowns = samples.survey(edit @known, [("job", found)]).jobs[0].crowns
       @marks = Map.of(crowns, crown => {
@@ -115,11 +131,17 @@ fn Lab.take_step(edit self, step: Step) {
 }
 
 fn Lab.listing(self) -> Listing {
+  if @is_folder_locked { return samples.found([], [""]) }
+
   var found = Listing {}
   for name, file in @files {
-    var sighting = samples.file(name.path(), "{file.work.made}", 0s)
-    sighting.stamp = Stamp { modified: file.date, landed: file.landed, read_at: @now() }
-    found.sightings.push(sighting)
+    if @locked.has(name) {
+      found.gaps.append(samples.found([], [name.path()]).gaps)
+    } else {
+      var sighting = samples.file(name.path(), "{file.work.made}", 0s)
+      sighting.stamp = Stamp { modified: file.date, landed: file.landed, read_at: @now() }
+      found.sightings.push(sighting)
+    }
   }
 
   found
@@ -159,8 +181,20 @@ fn Lab.truth(self, crown: Part) -> Text {
   if is_complete and is_sound { "ready" } else { "uncertain" }
 }
 
+fn Lab.is_readable(self, crown: Part) -> Bool {
+  not @files.any((name, _) => @is_locked(name) and (name.part == crown or name.part.feeds(crown)))
+}
+
+// An old design is only passed over if the surveys have read the newer one, and not before it.
+fn Lab.has_unordered_designs(self, crown: Part) -> Bool {
+  designs = @work().filter(work => work.part.stage is :design and work.part.feeds(crown))
+  [older, newer] = designs.sorted_by(work => work.made) else return false
+  newer_read = @first_read.get(newer) else return true
+  @first_read.get(older) is some(older_read) and newer_read < older_read
+}
+
 // The last survey's mark and the true one, for each crown that has a milling file.
-data Verdict { mark: Text, truth: Text }
+data Verdict { crown: Part, mark: Text, truth: Text }
 
 fn Lab.verdicts(self) -> List<Verdict> {
   milled = Part.all.filter(part => {
@@ -170,6 +204,7 @@ fn Lab.verdicts(self) -> List<Verdict> {
   milled.map(crown => {
     mark = @marks.get(joined(crown.teeth)) else "unlisted"
     Verdict {
+      crown,
       mark: if mark.starts_with("uncertain") { "uncertain" } else { mark },
       truth: @truth(crown),
     }
@@ -183,6 +218,7 @@ fn with_true_date(step: Step) -> Step {
 test "with true dates and a survey after each step, every crown gets its true mark" (steps: Steps) {
   var lab = Lab()
   for step in steps {
+    if step is :lock(_) | :lock_folder { continue }
     lab.take_step(with_true_date(step))
     lab.take_step(:survey)
     for verdict in lab.verdicts() { expect verdict.mark == verdict.truth }
@@ -192,6 +228,8 @@ test "with true dates and a survey after each step, every crown gets its true ma
 test "so it does with occasional surveys, until a removal leaves a doubt" (steps: Steps) {
   var lab = Lab(), has_removed = false
   for step in steps + [:survey] {
+    if step is :lock(_) | :lock_folder { continue }
+
     // These would destroy the only record of a file that no survey has seen.
     if step is :copy_again(_, _) | :remove(_) { lab.take_step(:survey) }
     lab.take_step(with_true_date(step))
@@ -209,10 +247,53 @@ test "so it does with occasional surveys, until a removal leaves a doubt" (steps
 test "with a survey after each step, no clock passes bad work" (steps: Steps) {
   var lab = Lab()
   for step in steps {
+    if step is :lock(_) | :lock_folder { continue }
     lab.take_step(step)
     lab.take_step(:survey)
     for verdict in lab.verdicts() {
       if verdict.mark == "ready" { expect verdict.truth == "ready" }
     }
   }
+}
+
+// Takes a step and surveys. Copying a file that no survey could read would destroy its only date.
+fn Lab.check_unread(edit self, step: Step) {
+  if step is :copy_again(pick, _) and @name_of(pick) is some(name) {
+    if not @first_read.has(@files[name].work) { return }
+  }
+
+  @take_step(with_true_date(step))
+  @take_step(:survey)
+  for verdict in @verdicts() {
+    if verdict.mark == "ready" { expect @is_readable(verdict.crown) }
+    if verdict.mark.starts_with("stale") {
+      expect verdict.truth != "ready" or @has_unordered_designs(verdict.crown)
+    }
+  }
+}
+
+test "unread files make no crown ready, and no good one stale" (steps: Steps) {
+  var lab = Lab()
+  for step in steps { lab.check_unread(step) }
+}
+
+// Drawn steps seldom fall on the same few files.
+const bridge_steps: List<Step> = [
+  :make(Name { part: :scan_14, is_second: false }, :right),
+  :make(Name { part: :scan_14, is_second: true }, :right),
+  :make(Name { part: :bridge_design, is_second: true }, :right),
+  :rework(Name { part: :scan_14, is_second: false }),
+  :rework(Name { part: :scan_14, is_second: true }),
+  :lock(0),
+  :lock(1),
+  :lock_folder,
+  :unlock,
+  :remove(0),
+  :remove(2),
+]
+
+test "nor do they in any four steps on the bridge" {
+  set_time_limit(120s)
+  var lab = Lab()
+  for _ in 0..4 { lab.check_unread(each(bridge_steps)) }
 }

@@ -118,18 +118,21 @@ fn Evidence.findings(self, numbers: Teeth) -> List<Finding> {
   @unread(reach) + numbers.flat_map(tooth => @missing(tooth)) + of_designs + of_millings
 }
 
-// Older designs may be kept beside the newest. An old milling file isn't passed over like this,
-// since someone could still mill it.
+// Older designs may be kept beside the newest, even while that can't be read. An old milling file
+// isn't passed over like this, since someone could still mill it.
 fn Evidence.current_designs(self, numbers: Teeth) -> List<Version> {
   files = @history.latest().files
+  unread = @history.unread_at(@history.views.size - 1)
   files.filter(design => numbers.any(tooth => {
-    design.label.covers(:design, tooth) and not @is_superseded(design, tooth)
+    design.label.covers(:design, tooth)
+      and not @is_superseded(design, tooth, files)
+      and not @is_superseded(design, tooth, unread)
   }))
 }
 
 // Only a file of the same type is a newer version. A note or a picture about a design isn't.
-fn Evidence.is_superseded(self, file: Version, tooth: Tooth) -> Bool {
-  @history.latest().files.any(other => {
+fn Evidence.is_superseded(self, file: Version, tooth: Tooth, others: [Version]) -> Bool {
+  others.any(other => {
     other.label.covers(file.label.stage, tooth)
       and order.supersedes(other, file, @tolerance)
       and extension(other) == extension(file)
@@ -205,7 +208,7 @@ fn Evidence.withdrawn(self, output: Version, tooth: Tooth) -> List<Finding> {
       feeds(input, output, tooth)
         and not latest.holds(input.label.stage, tooth, input.digest)
         and not @may_hide(input.label.stage, tooth)
-        and not @is_superseded(input, tooth)
+        and not @is_superseded(input, tooth, latest.files)
     })
     .map(input => Finding { step: output.label.stage, reason: :withdrawn(input, output) })
 }

@@ -92,6 +92,17 @@ test "old scans and designs may be kept or cleared away, but an old milling file
   expect marks([finished(), found(redone + [mill()])]) == "14 stale milling"
 }
 
+test "an old design stays passed over while the newest can't be read" {
+  rest = [file("scan-14", "s2", 3h), design(), file("mill-14", "m2", 1h)]
+  redone: List<Listing> = [finished(), found(rest + [file("design-14-v2", "d2", 2h)])]
+  locked = found(rest, ["design-14-v2"])
+  expect marks(redone) == "14 ready"
+  expect marks(redone + [locked]) == "14 uncertain design"
+
+  // Once the newest has been removed, another file of its name doesn't stand in for it.
+  expect marks(redone + [found(rest), locked]) == "14 stale design"
+}
+
 test "a note about a stale design doesn't pass for a new design" {
   old_design = file("design-14.stl", "d", 8h)
   later = [

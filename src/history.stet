@@ -50,6 +50,21 @@ pub fn History.new() -> History { History {} }
 
 pub fn History.latest(self) -> read View { @views[@views.size - 1] }
 
+// The files that the survey at this position couldn't read, as an earlier one last read them.
+pub fn History.unread_at(self, position: Size) -> List<Version> {
+  require position < @views.size
+
+  var files = List<Version>()
+  if @views[position].unread.is_empty() { return files }
+
+  for at, view in @views[..position] {
+    since = @views[at + 1..position + 1]
+    files.append(view.files.filter(file => since.all(later => later.hides(file.path))))
+  }
+
+  files
+}
+
 // Looks for the same label first, so that a file's origin stays the same from survey to survey. A
 // file whose name has gained or lost a tooth is still the same work.
 pub fn History.origin_of(self, label: Label, digest: Digest) -> Origin? {
