@@ -42,7 +42,8 @@
 - If a replaced scan is put back, work that was made from it is good again, and work that was made
   from its replacement is stale.
 - Removing a scan or design that later work may be from makes the crown uncertain, unless a newer
-  file with the same extension is there.
+  file with the same extension is there, or no survey could ever read the one that's removed. Work
+  may be from whatever was there when it was first seen, or while it couldn't be read yet.
 - A date is in the future if it's over 2 seconds later than the survey, or than the file's arrival
   on the disk (its ctime). It isn't trusted later either, once the clock has caught up.
 - Work is uncertain if it arrived after its input but is dated before it, if a tooth's first scan

@@ -256,23 +256,29 @@ test "with a survey after each step, no clock passes bad work" (steps: Steps) {
   }
 }
 
-// Takes a step and surveys. Copying a file that no survey could read would destroy its only date.
+// Whether the step would destroy the only record of a file that no survey could read, or its date.
+fn Lab.would_erase(self, step: Step) -> Bool {
+  (:copy_again(pick, _) | :remove(pick)) = step else return false
+  @name_of(pick) is some(name) and not @first_read.has(@files[name].work)
+}
+
 fn Lab.check_unread(edit self, step: Step) {
-  if step is :copy_again(pick, _) and @name_of(pick) is some(name) {
-    if not @first_read.has(@files[name].work) { return }
-  }
+  if @would_erase(step) { return }
 
   @take_step(with_true_date(step))
   @take_step(:survey)
   for verdict in @verdicts() {
-    if verdict.mark == "ready" { expect @is_readable(verdict.crown) }
+    if verdict.mark == "ready" {
+      expect verdict.truth == "ready" and @is_readable(verdict.crown)
+    }
+
     if verdict.mark.starts_with("stale") {
       expect verdict.truth != "ready" or @has_unordered_designs(verdict.crown)
     }
   }
 }
 
-test "unread files make no crown ready, and no good one stale" (steps: Steps) {
+test "unread files neither pass bad work nor spoil good work" (steps: Steps) {
   var lab = Lab()
   for step in steps { lab.check_unread(step) }
 }

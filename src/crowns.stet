@@ -121,12 +121,13 @@ fn Evidence.findings(self, numbers: Teeth) -> List<Finding> {
 // Older designs may be kept beside the newest, even while that can't be read. An old milling file
 // isn't passed over like this, since someone could still mill it.
 fn Evidence.current_designs(self, numbers: Teeth) -> List<Version> {
-  files = @history.latest().files
-  unread = @history.unread_at(@history.views.size - 1)
-  files.filter(design => numbers.any(tooth => {
-    design.label.covers(:design, tooth)
-      and not @is_superseded(design, tooth, files)
-      and not @is_superseded(design, tooth, unread)
+  now = @history.views.size - 1
+  rivals = @history.files_during(now, now, file => {
+    file.label.stage is :design and teeth.overlap(file.label.teeth, numbers)
+  })
+
+  @history.latest().files.filter(design => numbers.any(tooth => {
+    design.label.covers(:design, tooth) and not @is_superseded(design, tooth, rivals)
   }))
 }
 
@@ -203,13 +204,17 @@ fn Evidence.out_of_order(self, output: Version, tooth: Tooth) -> List<Finding> {
 // Clearing away an older input is harmless, but removing the newest isn't.
 fn Evidence.withdrawn(self, output: Version, tooth: Tooth) -> List<Finding> {
   latest = @history.latest()
-  @history.views[output.origin.view].files
-    .filter(input => {
-      feeds(input, output, tooth)
-        and not latest.holds(input.label.stage, tooth, input.digest)
-        and not @may_hide(input.label.stage, tooth)
-        and not @is_superseded(input, tooth, latest.files)
-    })
+  first = @history.earliest_view(output.origin)
+  gone = @history.files_during(first, output.origin.view, input => {
+    feeds(input, output, tooth)
+      and not latest.holds(input.label.stage, tooth, input.digest)
+      and not @may_hide(input.label.stage, tooth)
+      and not @is_superseded(input, tooth, latest.files)
+  })
+
+  // Several surveys may have seen the same one.
+  Set.of(gone)
+    .keys()
     .map(input => Finding { step: output.label.stage, reason: :withdrawn(input, output) })
 }
 

@@ -119,6 +119,21 @@ test "work is in doubt once the newest scan that it may be from is removed" {
     == "14 uncertain design"
 }
 
+test "so it is if a survey in between couldn't read that scan, or the work" {
+  old_scan = file("scan-14-v0", "old", 20h)
+  rest = [old_scan, design(), mill()]
+  locked = found(rest, ["scan-14"])
+  expect marks([found([old_scan, scan()]), locked, found(rest)]) == "14 uncertain design"
+  expect marks([locked, found(rest + [scan()]), found(rest)]) == "14 uncertain design"
+
+  // Work that couldn't be read yet may be from any scan that was there meanwhile.
+  unfinished = found([old_scan, scan()], ["design-14"])
+  expect marks([unfinished, found(rest)]) == "14 uncertain design"
+
+  // A file that could never be read, such as an abandoned download, leaves no doubt behind.
+  expect marks([found([old_scan]), locked, found(rest)]) == "14 ready"
+}
+
 test "a gap makes its own crowns uncertain, and hides no staleness" {
   expect marks([finished(), found([scan(), mill()], ["design-14"])]) == "14 uncertain design"
   expect marks([finished(), found([], [""])]) == "14 uncertain scan"

@@ -50,19 +50,35 @@ pub fn History.new() -> History { History {} }
 
 pub fn History.latest(self) -> read View { @views[@views.size - 1] }
 
-// The files that the survey at this position couldn't read, as an earlier one last read them.
-pub fn History.unread_at(self, position: Size) -> List<Version> {
-  require position < @views.size
+// The files that may have been there at the surveys from `first` to `last`. One that they couldn't
+// read is taken as it was last read before them, and as it was first read after them.
+pub fn History.files_during(
+  self,
+  first: Size,
+  last: Size,
+  matches: fn(Version) -> Bool,
+) -> List<Version> {
+  require first <= last < @views.size
 
   var files = List<Version>()
-  if @views[position].unread.is_empty() { return files }
-
-  for at, view in @views[..position] {
-    since = @views[at + 1..position + 1]
-    files.append(view.files.filter(file => since.all(later => later.hides(file.path))))
+  for at, view in @views {
+    between = if at < first { @views[at + 1..first + 1] } else { @views[min(last, at)..at] }
+    if between.any(other => other.unread.is_empty()) { continue }
+    files.append(view.files.filter(file => {
+      matches(file) and between.all(other => other.hides(file.path))
+    }))
   }
 
   files
+}
+
+// The first survey at which the contents may have been there, though they couldn't be read yet.
+pub fn History.earliest_view(self, origin: Origin) -> Size {
+  require origin.view < @views.size
+  claim result <= origin.view
+
+  @views[..origin.view].find_last_where(view => not view.hides(origin.path)).map(at => at + 1)
+    else 0
 }
 
 // Looks for the same label first, so that a file's origin stays the same from survey to survey. A

@@ -3,7 +3,7 @@ import bytes { Bytes }
 import io
 import sha256
 import ./changes { Change }
-import ./history { History }
+import ./history { History, View }
 import ./listing { Listing, Sighting }
 import ./proper_names
 
@@ -39,10 +39,10 @@ pub fn Memory.put(edit self, name: Str, take job: Job) {
   if @jobs.put(name, job) is some(own) { @set_aside.push(own.history) }
 }
 
-// The jobs that had files at the last survey, and whose folders aren't among those found now.
+// The jobs that had files at the last survey, read or not, and whose folders aren't found now.
 pub fn Memory.departed(self, found: Map<Text, Listing>) -> List<Text> {
   @jobs.filter_map((name, job) => {
-    had_files = not job.last_read.is_empty() or not job.history.latest().unnamed.is_empty()
+    had_files = not job.last_read.is_empty() or job.history.latest() != View {}
     if had_files and not found.has(name) { copy name } else { none }
   })
 }

@@ -6,6 +6,13 @@ fn sample() -> Memory {
   memory
 }
 
+test "a job departs even if none of its files could be read" {
+  var memory = Memory {}
+  _ = memory.record("unread", found([], ["scan-14"]))
+  _ = memory.record("empty", found([]))
+  expect memory.departed(Map()) == ["unread"]
+}
+
 test "a memory reads back, whatever its dates" {
   var scan = file("scan-14", "a", 0s), memory = sample()
   scan.stamp.modified = Moment.from_seconds(each(-576_460_752_303, -1, 576_460_752_303))
