@@ -95,6 +95,22 @@ fn Evidence.findings(self, numbers: Teeth) -> List<Finding> {
     }
   }
 
+  // Nor is it better than the order of its newest designs and any scan of any of their teeth.
+  claim every design in @history.latest().files {
+    if any tooth in numbers { @is_newest_design(design, tooth) } {
+      every tooth in design.label.teeth { @accounts_for(result, design, tooth) }
+    }
+  }
+
+  // It's stale only because of one of its own files.
+  claim every finding in result {
+    if finding.is_certain() {
+      any output in @history.latest().files {
+        @belongs_to(output, numbers) and @is_explained(finding, output)
+      }
+    }
+  }
+
   // A ready crown has every stage for every tooth, and nothing that may be its own went unread.
   claim if result.is_empty() {
     every tooth in numbers {
@@ -115,12 +131,52 @@ fn Evidence.findings(self, numbers: Teeth) -> List<Finding> {
     every tooth in numbers { @accounts_for(of_millings, milling, tooth) }
   }
 
-  @unread(reach) + numbers.flat_map(tooth => @missing(tooth)) + of_designs + of_millings
+  prove every design in designs {
+    every tooth in design.label.teeth { @accounts_for(of_designs, design, tooth) }
+  }
+
+  prove every finding in of_designs {
+    if finding.is_certain() {
+      any design in designs { @is_explained(finding, design) }
+    }
+  }
+
+  prove every finding in of_millings {
+    if finding.is_certain() {
+      any milling in millings { @is_explained(finding, milling) }
+    }
+  }
+
+  prove every milling in millings {
+    @history.latest().files.has(milling) and @belongs_to(milling, numbers)
+  }
+
+  doubts = @unread(reach) + numbers.flat_map(tooth => @missing(tooth))
+  prove every finding in doubts { not finding.is_certain() }
+  spec findings = doubts + of_designs + of_millings
+  prove every finding in findings {
+    doubts.has(finding) or of_designs.has(finding) or of_millings.has(finding)
+  }
+
+  prove every finding in of_designs { findings.has(finding) }
+  prove every design in designs {
+    every tooth in design.label.teeth { @accounts_for(findings, design, tooth) }
+  }
+
+  doubts + of_designs + of_millings
 }
 
 // Older designs may be kept beside the newest, even while that can't be read. An old milling file
 // isn't passed over like this, since someone could still mill it.
 fn Evidence.current_designs(self, numbers: Teeth) -> List<Version> {
+  claim every design in @history.latest().files {
+    if any tooth in numbers { @is_newest_design(design, tooth) } { result.has(design) }
+  }
+
+  claim every design in result {
+    @history.latest().files.has(design) and @belongs_to(design, numbers)
+  }
+
   now = @history.views.size - 1
   rivals = @history.files_during(now, now, file => {
     file.label.stage is :design and teeth.overlap(file.label.teeth, numbers)
@@ -178,6 +234,9 @@ fn feeds(input: Version, output: Version, tooth: Tooth) -> Bool {
 fn Evidence.output_findings(self, output: Version) -> List<Finding> {
   require output.origin.view < @history.views.size
   claim every tooth in output.label.teeth { @accounts_for(result, output, tooth) }
+  claim every finding in result {
+    if finding.is_certain() { @is_explained(finding, output) }
+  }
 
   output.label.teeth.flat_map(tooth => @out_of_order(output, tooth) + @withdrawn(output, tooth))
 }
@@ -185,6 +244,10 @@ fn Evidence.output_findings(self, output: Version) -> List<Finding> {
 fn Evidence.out_of_order(self, output: Version, tooth: Tooth) -> List<Finding> {
   require output.origin.view < @history.views.size
   claim @accounts_for(result, output, tooth)
+  claim every finding in result {
+    finding.step == @step_for(output, tooth)
+      and if finding.is_certain() { @is_outdated(output, tooth) }
+  }
 
   latest = @history.latest()
   var findings = List<Finding>()
@@ -225,10 +288,61 @@ spec fn Evidence.accounts_for(self, findings: [Finding], output: Version, tooth:
       match order.of(@history.views, input, output, tooth, @tolerance).status {
         :ready => true
         :uncertain => findings.size > 0
-        :stale => any finding in findings { finding.is_certain() }
+        :stale => any finding in findings {
+          finding.is_certain() and finding.step == @step_for(output, tooth)
+        }
       }
     }
   }
+}
+
+// Some file of an earlier stage, for this tooth, surely came after the output.
+pub spec fn Evidence.is_outdated(self, output: Version, tooth: Tooth) -> Bool {
+  any input in @history.latest().files {
+    Int(input.label.stage) < Int(output.label.stage)
+      and input.label.teeth.has(tooth)
+      and order.of(@history.views, input, output, tooth, @tolerance).status is :stale
+  }
+}
+
+spec fn Evidence.step_for(self, output: Version, tooth: Tooth) -> Stage {
+  if @history.latest().has_stage(:design, tooth) { output.label.stage } else { :design }
+}
+
+spec fn Evidence.is_explained(self, finding: Finding, output: Version) -> Bool {
+  any tooth in output.label.teeth {
+    @is_outdated(output, tooth) and finding.step == @step_for(output, tooth)
+  }
+}
+
+// One of the crown's milling files, or a design that no newer one lies beside.
+spec fn Evidence.belongs_to(self, output: Version, numbers: Teeth) -> Bool {
+  match output.label.stage {
+    :scan => false
+    :design => any tooth in numbers {
+      output.label.teeth.has(tooth)
+        and every other in @history.latest().files { not @is_newer_design(other, output, tooth) }
+    }
+    :milling => output.label.teeth == numbers
+  }
+}
+
+// No newer design is there, and none was seen where the latest survey couldn't read.
+pub spec fn Evidence.is_newest_design(self, design: Version, tooth: Tooth) -> Bool {
+  latest = @history.latest()
+  design.label.covers(:design, tooth) and every view in @history.views {
+    every other in view.files {
+      if latest.files.has(other) or latest.hides(other.path) {
+        not @is_newer_design(other, design, tooth)
+      }
+    }
+  }
+}
+
+spec fn Evidence.is_newer_design(self, other: Version, design: Version, tooth: Tooth) -> Bool {
+  other.label.covers(:design, tooth)
+    and order.supersedes(other, design, @tolerance)
+    and extension(other) == extension(design)
 }
 
 // The harm that must never happen: a milling file was seen beside other contents than today's for
@@ -246,5 +360,29 @@ pub proof fn replaced_input_is_reported(
 
   claim any crown in evidence.crowns() {
     crown.teeth == milling.label.teeth and crown.status() is :stale
+  }
+}
+
+// Nobody is told to mill again, or that all is well, while the design has to be redone.
+pub proof fn outdated_design_is_named(evidence: Evidence, crown: Crown, design: Version) {
+  require evidence.crowns().has(crown) and evidence.history.latest().files.has(design)
+  require any tooth in crown.teeth { evidence.is_newest_design(design, tooth) }
+  require any tooth in design.label.teeth { evidence.is_outdated(design, tooth) }
+
+  claim crown.status() is :stale and crown.step() == :design
+}
+
+// Nobody is told to redo good work. The step is that of one of the crown's outdated files, or else
+// the design, if there's none to mill again from.
+pub proof fn named_step_is_outdated(evidence: Evidence, crown: Crown) {
+  require evidence.crowns().has(crown) and crown.status() is :stale
+
+  spec latest = evidence.history.latest()
+  claim any output in latest.files {
+    evidence.belongs_to(output, crown.teeth) and any tooth in output.label.teeth {
+      evidence.is_outdated(output, tooth)
+        and crown.step()
+          == if latest.has_stage(:design, tooth) { output.label.stage } else { :design }
+    }
   }
 }

@@ -59,6 +59,17 @@ pub fn History.files_during(
   matches: fn(Version) -> Bool,
 ) -> List<Version> {
   require first <= last < @views.size
+  claim every file in @views[last].files {
+    if matches(file) { result.has(file) }
+  }
+
+  claim every file in result {
+    matches(file)
+      and (any view in @views { view.files.has(file) })
+      and if first == last {
+        @views[last].files.has(file) or @views[last].hides(file.path)
+      }
+  }
 
   var files = List<Version>()
   for at, view in @views {

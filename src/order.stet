@@ -134,6 +134,13 @@ pub fn of(
 
 // Whether `newer` is surely the later of two files of one stage. No chain of these is a circle.
 pub fn supersedes(newer: Version, older: Version, tolerance: Tolerance) -> Bool {
+  // Neither the surveys nor the dates say otherwise, and one of them says so.
+  spec by_date = dates.compare(older.origin.stamp, newer.origin.stamp, tolerance)
+  claim result
+    == (older.origin.view <= newer.origin.view
+      and by_date is not :after
+      and (older.origin.view < newer.origin.view or by_date is :before))
+
   dated = dates.compare(older.origin.stamp, newer.origin.stamp, tolerance)
   if older.origin.view == newer.origin.view { return dated is :before }
   older.origin.view < newer.origin.view and dated is not :after
