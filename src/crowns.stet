@@ -363,6 +363,34 @@ pub proof fn replaced_input_is_reported(
   }
 }
 
+// The same, with no origin taken on trust: any survey that saw the milling file will do, unless
+// today's input had been seen since the milling file first was.
+pub proof fn any_survey_shows_replacement(
+  evidence: Evidence,
+  milling: Version,
+  input: Version,
+  tooth: Tooth,
+  witness: Size,
+) {
+  spec views = evidence.history.views
+
+  require evidence.history.has_true_origins() and evidence.history.has_earliest_origins()
+  require evidence.history.latest().files.has(milling) and milling.label.stage is :milling
+  require evidence.history.latest().files.has(input) and input.label.stage is :scan | :design
+  require milling.label.teeth.has(tooth) and input.label.teeth.has(tooth)
+  require witness < views.size and views[witness].shows(milling.label, milling.digest)
+  require order.is_replaced(views[witness], input, tooth)
+  require every first in 0..witness {
+    if evidence.history.saw(first, :milling, milling.digest) {
+      every at in first..witness { not views[at].holds(input.label.stage, tooth, input.digest) }
+    }
+  }
+
+  claim any crown in evidence.crowns() {
+    crown.teeth == milling.label.teeth and crown.status() is :stale
+  }
+}
+
 // Nobody is told to mill again, or that all is well, while the design has to be redone.
 pub proof fn outdated_design_is_named(evidence: Evidence, crown: Crown, design: Version) {
   require evidence.crowns().has(crown) and evidence.history.latest().files.has(design)

@@ -46,7 +46,11 @@ pub type History {
 
 pub History is Bytes
 
-pub fn History.new() -> History { History {} }
+pub fn History.new() -> History {
+  claim result.has_true_origins()
+
+  History {}
+}
 
 pub fn History.latest(self) -> read View { @views[@views.size - 1] }
 
@@ -95,7 +99,11 @@ pub fn History.earliest_view(self, origin: Origin) -> Size {
 // Looks for the same label first, so that a file's origin stays the same from survey to survey. A
 // file whose name has gained or lost a tooth is still the same work.
 pub fn History.origin_of(self, label: Label, digest: Digest) -> Origin? {
-  claim if @has_seen(label, digest) { result is not none }
+  claim every at, view in @views {
+    if view.shows(label, digest) { result is some(origin) and origin.view <= at }
+  }
+
+  claim if result is some(origin) and @has_true_origins() { @saw(origin.view, label.stage, digest) }
 
   @first_origin(digest, other => other == label) else @first_origin(
     digest,
@@ -154,6 +162,10 @@ pub fn History.record(edit self, found: Listing) {
   claim @latest() == (old self).view_of(found)
   claim every digest, stamp in old @unnamed_stamps { @unnamed_stamps.get(digest) == stamp }
 
+  // Each file's origin is the survey that first saw it.
+  claim if (old self).has_true_origins() { @has_true_origins() }
+  claim @has_earliest_origins()
+
   view = @view_of(found)
   if view != @latest() { @views.push(view) }
 
@@ -169,7 +181,33 @@ pub fn History.record(edit self, found: Listing) {
 // What an earlier survey would have recorded of a file, if that had had its proper name.
 pub data Hindsight { view: Size, path: Text, version: Version? }
 
-pub fn History.amend(edit self, hindsight: Hindsight) {
+pub fn History.amend_all(edit self, hindsights: [Hindsight]) {
+  claim if (old self).has_true_origins() and (old self).backs(hindsights) { @has_true_origins() }
+
+  spec before = self
+  for done, hindsight in hindsights {
+    invariant @views.size == before.views.size
+    invariant every at, view in before.views {
+      every file in view.files { @views[at].files.has(file) }
+    }
+
+    invariant every added in hindsights[..done] {
+      if added.version is some(file) {
+        added.view < @views.size and @views[added.view].files.has(file)
+      }
+    }
+
+    invariant every at, view in @views {
+      every file in view.files {
+        before.views[at].files.has(file) or any added in hindsights { added.version == file }
+      }
+    }
+
+    @amend(hindsight)
+  }
+}
+
+fn History.amend(edit self, hindsight: Hindsight) {
   require hindsight.view < @views.size
   require if hindsight.version is some(file) { file.origin.view <= hindsight.view }
 
@@ -179,6 +217,16 @@ pub fn History.amend(edit self, hindsight: Hindsight) {
     @views[at].files[..view.files.size] == view.files
       and @views[at].unread[..view.unread.size] == view.unread
       and @views[at].unnamed == view.unnamed
+  }
+
+  claim identical(@unnamed_stamps, old @unnamed_stamps)
+  claim every at, view in old @views {
+    @views[at].files
+      == if at == hindsight.view and hindsight.version is some(file) {
+        view.files + [file]
+      } else {
+        view.files
+      }
   }
 
   edit view = @views[hindsight.view]
@@ -207,8 +255,47 @@ pub proof fn new_dates_are_ignored(history: History, one: Listing, other: Listin
   }
 }
 
-spec fn History.has_seen(self, label: Label, digest: Digest) -> Bool {
-  any view in @views {
-    any file in view.files { file.label == label and file.digest == digest }
+pub spec fn History.has_seen(self, label: Label, digest: Digest) -> Bool {
+  any view in @views { view.shows(label, digest) }
+}
+
+pub spec fn View.shows(self, label: Label, digest: Digest) -> Bool {
+  any file in @files { file.label == label and file.digest == digest }
+}
+
+// Whether the survey at this position saw these contents, for any teeth.
+pub spec fn History.saw(self, at: Size, stage: Stage, digest: Digest) -> Bool {
+  at < @views.size
+    and any file in @views[at].files { file.label.stage == stage and file.digest == digest }
+}
+
+// The survey that a file's origin names did see its contents. This isn't a claim on the type, since
+// that would be tested for every file of every view, each time that the memory is read.
+pub spec fn History.has_true_origins(self) -> Bool {
+  every view in @views {
+    every file in view.files { @saw(file.origin.view, file.label.stage, file.digest) }
+  }
+}
+
+// The origins of these files will be true too, once they've all been added.
+pub spec fn History.backs(self, hindsights: [Hindsight]) -> Bool {
+  every hindsight in hindsights {
+    if hindsight.version is some(file) {
+      @saw(file.origin.view, file.label.stage, file.digest)
+        or any other in hindsights { other.adds(file.origin.view, file.label.stage, file.digest) }
+    }
+  }
+}
+
+pub spec fn Hindsight.adds(self, at: Size, stage: Stage, digest: Digest) -> Bool {
+  @view == at and @version is some(file) and file.label.stage == stage and file.digest == digest
+}
+
+// No survey saw one of today's files, under the same stage and teeth, before its origin.
+pub spec fn History.has_earliest_origins(self) -> Bool {
+  every file in @latest().files {
+    every at, view in @views {
+      if view.shows(file.label, file.digest) { file.origin.view <= at }
+    }
   }
 }

@@ -103,6 +103,14 @@ pub fn of(
   // No date can save work whose input was replaced.
   claim if is_replaced(views[born], input, tooth) { result.status is :stale }
 
+  // Nor if the survey that first saw the work couldn't tell, and a later one could.
+  claim every at in born..views.size {
+    if is_replaced(views[at], input, tooth)
+        and every earlier in born..at { not views[earlier].holds(stage, tooth, input.digest) } {
+      result.status is :stale
+    }
+  }
+
   // Without usable dates, only a survey that saw the input and not the output makes work ready,
   claim if result.status is :ready and dated is not :before {
     any at in 0..born {

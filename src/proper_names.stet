@@ -6,6 +6,8 @@ import ./teeth { Teeth }
 
 // `history` doesn't have this survey yet.
 pub fn recognize(edit history: History, found: Listing) {
+  claim if (old history).has_true_origins() { history.has_true_origins() }
+
   renamed = found.sightings.filter(file => {
     history.unnamed_stamps.has(file.digest)
       and not file.label.teeth.all(
@@ -16,7 +18,7 @@ pub fn recognize(edit history: History, found: Listing) {
 
   // All are traced before any is added, since several may be copies of one file.
   hindsights = renamed.flat_map(file => hindsights_of(history, file, found))
-  for hindsight in hindsights { history.amend(hindsight) }
+  history.amend_all(hindsights)
 }
 
 // Whether the file takes the place of a properly named one that was there until this survey. A
@@ -58,6 +60,10 @@ data Trace { view: Size, label: Label, digest: Digest? }
 // oldest trace first. Each tooth stops at a survey that saw these contents properly named for it,
 // since what came before that has been settled, perhaps as a replacement.
 fn traces_of(views: [View], file: Sighting, found: Listing) -> List<Trace> {
+  claim every trace in result {
+    trace.view < views.size and trace.label.stage == file.label.stage
+  }
+
   var names = Set<Text>(), traces = List<Trace>(), label = copy file.label
   for view in views {
     for other in view.unnamed {
@@ -93,16 +99,40 @@ fn was_named(views: [View], found: Listing, digest: Digest) -> Bool {
 }
 
 fn hindsights_of(history: History, file: Sighting, found: Listing) -> List<Hindsight> {
-  traces = traces_of(history.views, file, found)
-  traces.map(trace => {
-    version = trace.digest.map(digest => {
-      first = traces.first_where(other => other.digest == digest) else trace
-      origin = origin_of(history, file, digest, first.view)
-      Version { path: file.path, label: trace.label, digest, origin }
-    })
+  claim if history.has_true_origins() { history.backs(result) }
 
-    Hindsight { view: trace.view, path: file.path, version }
+  traces = traces_of(history.views, file, found)
+  hindsights = traces.map(trace => hindsight_of(history, file, trace, traces))
+  prove every trace in traces {
+    if trace.digest is some(digest) {
+      any hindsight in hindsights { hindsight.adds(trace.view, file.label.stage, digest) }
+    }
+  }
+
+  hindsights
+}
+
+fn hindsight_of(history: History, file: Sighting, trace: Trace, traces: [Trace]) -> Hindsight {
+  claim result.view == trace.view
+  claim if trace.digest is some(digest) {
+    result.version is some(version) and version.label == trace.label and version.digest == digest
+  } else {
+    result.version is none
+  }
+
+  claim if result.version is some(version) and history.has_true_origins() and traces.has(trace) {
+    history.saw(version.origin.view, file.label.stage, version.digest) or any first in traces {
+      first.view == version.origin.view and first.digest == version.digest
+    }
+  }
+
+  version = trace.digest.map(digest => {
+    first = traces.first_where(other => other.digest == digest) else trace
+    origin = origin_of(history, file, digest, first.view)
+    Version { path: file.path, label: trace.label, digest, origin }
   })
+
+  Hindsight { view: trace.view, path: file.path, version }
 }
 
 // The contents may have had a proper name before `view`, which is the first to see them without.
