@@ -182,11 +182,12 @@ pub fn History.record(edit self, found: Listing) {
 pub data Hindsight { view: Size, path: Text, version: Version? }
 
 pub fn History.amend_all(edit self, hindsights: [Hindsight]) {
+  claim @includes(old self)
   claim if (old self).has_true_origins() and (old self).backs(hindsights) { @has_true_origins() }
 
   spec before = self
   for done, hindsight in hindsights {
-    invariant @views.size == before.views.size
+    invariant @views.size == before.views.size and @includes(before)
     invariant every at, view in before.views {
       every file in view.files { @views[at].files.has(file) }
     }
@@ -253,6 +254,17 @@ pub proof fn new_dates_are_ignored(history: History, one: Listing, other: Listin
   prove every at in 0..one.sightings.size {
     history.version_of(one.sightings[at], one) == history.version_of(other.sightings[at], other)
   }
+}
+
+// Each of the earlier history's surveys is in its place with all that it saw, and no date is lost.
+pub spec fn History.includes(self, earlier: History) -> Bool {
+  earlier.views.size <= @views.size
+    and (every at, view in earlier.views {
+      view.files.is_prefix_of(@views[at].files)
+        and view.unread.is_prefix_of(@views[at].unread)
+        and view.unnamed == @views[at].unnamed
+    })
+    and every digest, stamp in earlier.unnamed_stamps { @unnamed_stamps.get(digest) == stamp }
 }
 
 pub spec fn History.has_seen(self, label: Label, digest: Digest) -> Bool {

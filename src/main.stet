@@ -25,14 +25,25 @@ Options is cli.Cli {
   jobs as "JOBS", memory as "MEMORY", numbering as "--numbering", tolerance as "--tolerance TIME"
 }
 
+// What's saved has all that the memory had when it was loaded, and there's no other way to write.
+claim before memory.save(folder, now) {
+  last memory.load(from) returned loaded and from == folder and now.keeps(loaded)
+}
+
+claim never uses files except [files.read, io.make_folders, io.lock, memory.save]
+
 // Adds a survey to the memory, and judges each job by all that's now known of it.
 pub fn take_in(edit known: Memory, take found: Survey, tolerance: Tolerance) -> Report {
+  claim known.keeps(old known)
+
   is_first = known.jobs.is_empty()
   renames.follow(edit known, found.jobs)
   for name in known.departed(found.jobs) { found.jobs[name] = Listing {} }
 
   var jobs = List<JobReport>()
   for name, listing in found.jobs {
+    invariant known.keeps(old known)
+
     changes = known.record(name, listing)
     job = known.jobs.get(name) else panic("it was just recorded")
     crowns = Evidence { history: job.history, gaps: listing.gaps, tolerance }.crowns()

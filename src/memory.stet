@@ -15,6 +15,8 @@ pub data Job {
 
 // Returns what has changed in the job since the last survey.
 pub fn Job.record(edit self, found: Listing) -> List<Change> {
+  claim @history.includes(old @history)
+
   proper_names.recognize(edit @history, found)
   news = changes.take_in(edit @last_read, @history, found)
   @history.record(found)
@@ -30,13 +32,24 @@ pub data Memory {
 pub Memory is Bytes { is_saved = true }
 
 pub fn Memory.record(edit self, name: Str, found: Listing) -> List<Change> {
+  claim @keeps(old self)
+
   @jobs.get_or_insert(name, Job { history: History.new() }).record(found)
 }
 
 // The history that the name had is set aside. As a rule the job has all of it, but an earlier
 // version of this program let the histories of two names drift apart.
 pub fn Memory.put(edit self, name: Str, take job: Job) {
+  claim @keeps(old self)
+
   if @jobs.put(name, job) is some(own) { @set_aside.push(own.history) }
+}
+
+// A name that's found is no longer another job's to get back.
+pub fn Memory.note_names(edit self, found: Map<Text, Listing>) {
+  claim @keeps(old self)
+
+  for _, edit job in @jobs { job.other_names.retain(name => not found.has(name)) }
 }
 
 // The jobs that had files at the last survey, read or not, and whose folders aren't found now.
@@ -45,6 +58,20 @@ pub fn Memory.departed(self, found: Map<Text, Listing>) -> List<Text> {
     had_files = not job.last_read.is_empty() or job.history.latest() != View {}
     if had_files and not found.has(name) { copy name } else { none }
   })
+}
+
+// Each history of the earlier memory is still under its name or has been set aside, and has only
+// been added to.
+pub spec fn Memory.keeps(self, earlier: Memory) -> Bool {
+  earlier.set_aside.is_prefix_of(@set_aside) and every name, job in earlier.jobs {
+    (@jobs.get(name) is some(now) and now.history.includes(job.history))
+      or any aside in @set_aside { aside.includes(job.history) }
+  }
+}
+
+pub proof fn keeping_carries_over(first: Memory, second: Memory, third: Memory) {
+  require second.keeps(first) and third.keeps(second)
+  claim third.keeps(first)
 }
 
 pub data Damaged {}

@@ -6,6 +6,7 @@ import ./teeth { Teeth }
 
 // `history` doesn't have this survey yet.
 pub fn recognize(edit history: History, found: Listing) {
+  claim history.includes(old history)
   claim if (old history).has_true_origins() { history.has_true_origins() }
 
   renamed = found.sightings.filter(file => {

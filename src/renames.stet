@@ -5,8 +5,12 @@ import ./memory { Job, Memory }
 
 // Lets each renamed folder go on from the history of the gone job that fits it best.
 pub fn follow(edit known: Memory, found: Map<Text, Listing>) {
+  claim known.keeps(old known)
+
   fits = best_fits(known, found)
   for name, old_name in fits {
+    invariant known.keeps(old known)
+
     var job = copy known.jobs[old_name]
     _ = job.other_names.add(old_name)
     known.put(name, job)
@@ -14,8 +18,13 @@ pub fn follow(edit known: Memory, found: Map<Text, Listing>) {
 
   // These come last, since one job may have been split into several folders. An old name keeps its
   // history, but its files have moved, and so aren't reported as removed.
-  for _, old_name in fits { _ = known.record(old_name, Listing {}) }
-  for _, edit job in known.jobs { job.other_names.retain(name => not found.has(name)) }
+  for _, old_name in fits {
+    invariant known.keeps(old known)
+
+    _ = known.record(old_name, Listing {})
+  }
+
+  known.note_names(found)
 }
 
 // For each folder that may have been renamed, the name of the gone job that fits it best, if any.
