@@ -37,7 +37,7 @@ pub fn take_in(edit known: Memory, take found: Survey, tolerance: Tolerance) -> 
   claim known.keeps(old known)
 
   is_first = known.jobs.is_empty()
-  renames.follow(edit known, found.jobs)
+  renames.follow(edit known, renames.clues_in(found.jobs))
   for name in known.departed(found.jobs) { found.jobs[name] = Listing {} }
 
   var jobs = List<JobReport>()

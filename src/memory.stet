@@ -33,6 +33,9 @@ pub Memory is Bytes { is_saved = true }
 
 pub fn Memory.record(edit self, name: Str, found: Listing) -> List<Change> {
   claim @keeps(old self)
+  claim every other: Text {
+    other == name or identical(@jobs.get(other), (old @jobs).get(other))
+  }
 
   @jobs.get_or_insert(name, Job { history: History.new() }).record(found)
 }
@@ -41,13 +44,18 @@ pub fn Memory.record(edit self, name: Str, found: Listing) -> List<Change> {
 // version of this program let the histories of two names drift apart.
 pub fn Memory.put(edit self, name: Str, take job: Job) {
   claim @keeps(old self)
+  claim identical(@jobs.get(name), some(job))
+  claim every other: Text {
+    other == name or identical(@jobs.get(other), (old @jobs).get(other))
+  }
 
   if @jobs.put(name, job) is some(own) { @set_aside.push(own.history) }
 }
 
 // A name that's found is no longer another job's to get back.
-pub fn Memory.note_names(edit self, found: Map<Text, Listing>) {
+pub fn Memory.note_names(edit self, found: Set<Text>) {
   claim @keeps(old self)
+  claim every name: Text { identical(@history_of(name), (old self).history_of(name)) }
 
   for _, edit job in @jobs { job.other_names.retain(name => not found.has(name)) }
 }
@@ -58,6 +66,10 @@ pub fn Memory.departed(self, found: Map<Text, Listing>) -> List<Text> {
     had_files = not job.last_read.is_empty() or job.history.latest() != View {}
     if had_files and not found.has(name) { copy name } else { none }
   })
+}
+
+pub spec fn Memory.history_of(self, name: Text) -> History {
+  if @jobs.get(name) is some(job) { job.history } else { History.new() }
 }
 
 // Each history of the earlier memory is still under its name or has been set aside, and has only

@@ -3,13 +3,53 @@ import ./labels { Stage }
 import ./listing { Digest, Listing }
 import ./memory { Job, Memory }
 
+// For each folder that a survey found, the different contents of its scans and milling files. This
+// is all that a job is followed by, so no date has a say in it.
+pub type Clues = Map<Text, List<Digest>>
+
+pub fn clues_in(found: Map<Text, Listing>) -> Clues {
+  claim every name: Text { result.has(name) == found.has(name) }
+
+  Map.of_pairs(found.map((name, listing) => (copy name, clues_of(listing))))
+}
+
+fn clues_of(found: Listing) -> List<Digest> {
+  claim every digest: Digest {
+    result.has(digest) == any file in found.sightings {
+      file.digest == digest and file.label.stage is :scan | :milling
+    }
+  }
+
+  files = found.sightings.filter(file => identifies_job(file.label.stage))
+  Set.of(files.map(file => file.digest)).keys()
+}
+
+// A scan or a milling file is for one patient's mouth, where a design could be a stock shape.
+fn identifies_job(stage: Stage) -> Bool { stage is :scan | :milling }
+
 // Lets each renamed folder go on from the history of the gone job that fits it best.
-pub fn follow(edit known: Memory, found: Map<Text, Listing>) {
+pub fn follow(edit known: Memory, found: Clues) {
   claim known.keeps(old known)
+
+  // Any other folder has the history of its own name, if there is one.
+  claim every name, _ in found {
+    identical(
+      known.history_of(name),
+      (old known).history_of(best_fits(old known, found).get(name) else name),
+    )
+  }
 
   fits = best_fits(known, found)
   for name, old_name in fits {
     invariant known.keeps(old known)
+    invariant every other: Text {
+      identical(
+        known.history_of(other),
+        (old known).history_of(if _rest.has(other) { other } else { fits.get(other) else other }),
+      )
+    }
+
+    invariant every _, other in fits { known.jobs.has(other) }
 
     var job = copy known.jobs[old_name]
     _ = job.other_names.add(old_name)
@@ -18,46 +58,181 @@ pub fn follow(edit known: Memory, found: Map<Text, Listing>) {
 
   // These come last, since one job may have been split into several folders. An old name keeps its
   // history, but its files have moved, and so aren't reported as removed.
+  spec moved = known
   for _, old_name in fits {
     invariant known.keeps(old known)
+    invariant every name, _ in found { identical(known.history_of(name), moved.history_of(name)) }
 
     _ = known.record(old_name, Listing {})
   }
 
-  known.note_names(found)
+  known.note_names(Set.of(found.keys()))
 }
 
 // For each folder that may have been renamed, the name of the gone job that fits it best, if any.
-fn best_fits(known: Memory, found: Map<Text, Listing>) -> Map<Text, Text> {
-  gone = known.jobs.keys().filter(name => not found.has(name))
-  former_names = Set.of(gone.flat_map(name => known.jobs[name].other_names.keys()))
-  arrived = found.keys().filter(name => not known.jobs.has(name) or former_names.has(name))
-  var fits = Map<Text, Text>(), owners = Map<Digest, Set<Text>>()
-  if arrived.is_empty() { return fits }
-
-  for name in gone {
-    for digest in ever_seen(known.jobs[name]) { _ = owners.get_or_insert(digest, Set()).add(name) }
+fn best_fits(known: Memory, found: Clues) -> Map<Text, Text> {
+  claim every name, old_name in result {
+    found.has(name) and fits_best(known, found, name, old_name)
   }
 
-  for name in arrived {
-    var shared = Map<Text, Int>()
-    files = found[name].sightings.filter(file => identifies_job(file.label.stage))
-    for digest in Set.of(files.map(file => file.digest)) {
-      for owner in owners.get(digest) else continue {
-        if may_follow(known, name, owner) { shared.increment(owner) }
+  claim every name, _ in found {
+    every old_name, _ in known.jobs {
+      if fits_best(known, found, name, old_name) { result.has(name) }
+    }
+  }
+
+  gone = known.jobs.keys().filter(name => not found.has(name))
+  arrived = arrivals(known, found, gone)
+  var fits = Map<Text, Text>()
+  if arrived.is_empty() { return fits }
+
+  owners = owners_among(known, gone)
+  for at, name in arrived {
+    invariant every other, old_name in fits {
+      found.has(other) and fits_best(known, found, other, old_name)
+    }
+
+    invariant every other in arrived[..at] {
+      every old_name, _ in known.jobs {
+        if fits_best(known, found, other, old_name) { fits.has(other) }
       }
     }
 
-    most = shared.values().max() else continue
-    tied = shared.keys().filter(owner => shared[owner] == most)
-
-    // A job doesn't tie with itself under its other names.
-    fits[name] = tied.first_where(owner => {
-      tied.all(other => other == owner or known.jobs[owner].other_names.has(other))
-    }) else continue
+    if best_fit(known, found, owners, name) is some(owner) { fits[name] = owner }
   }
 
   fits
+}
+
+// The folders whose names are new, or were last those of jobs that are gone.
+fn arrivals(known: Memory, found: Clues, gone: [Text]) -> List<Text> {
+  proved require every name, _ in known.jobs { found.has(name) or gone.has(name) }
+  claim every name in result { found.has(name) }
+  claim every name, _ in found {
+    every old_name, _ in known.jobs {
+      if fits_best(known, found, name, old_name) { result.has(name) }
+    }
+  }
+
+  former_names = Set.of(gone.flat_map(name => known.jobs[name].other_names.keys()))
+  found.keys().filter(name => not known.jobs.has(name) or former_names.has(name))
+}
+
+fn best_fit(known: Memory, found: Clues, owners: Owners, name: Text) -> Text? {
+  proved require every digest: Digest {
+    every owner: Text {
+      is_owner(owners, digest, owner)
+        == (not found.has(owner) and known.jobs.get(owner) is some(job) and has_had(job, digest))
+    }
+  }
+
+  claim if result is some(old_name) {
+    fits_best(known, found, name, old_name)
+  } else {
+    every old_name, _ in known.jobs { not fits_best(known, found, name, old_name) }
+  }
+
+  clues = found[name]
+  counts = count_shared(owners, clues)
+  prove every owner: Text {
+    (counts.get(owner) else 0)
+      == if known.jobs.get(owner) is some(job) and not found.has(owner) {
+        clues.count(digest => has_had(job, digest))
+      } else {
+        0
+      }
+  } by {
+    if known.jobs.get(owner) is some(job) and not found.has(owner) {
+      prove every digest in clues { is_owner(owners, digest, owner) == has_had(job, digest) }
+    } else {
+      prove every digest in clues { not is_owner(owners, digest, owner) }
+    }
+  }
+
+  shared = counts.filter((owner, _) => may_follow(known, name, owner))
+  prove every owner: Text {
+    (shared.get(owner) else 0) == score(known, found, name, owner)
+  }
+
+  prove every _, count in shared { count > 0 }
+  prove every owner: Text {
+    wins(known, shared, owner) == fits_best(known, found, name, owner)
+  }
+
+  winner(known, shared)
+}
+
+// The jobs that have ever had each contents.
+type Owners = Map<Digest, Set<Text>>
+
+fn owners_among(known: Memory, names: [Text]) -> Owners {
+  claim every digest: Digest {
+    every name: Text {
+      is_owner(result, digest, name)
+        == (names.has(name) and known.jobs.get(name) is some(job) and has_had(job, digest))
+    }
+  }
+
+  var owners = Owners()
+  for at, name in names {
+    invariant every digest: Digest {
+      every other: Text {
+        is_owner(owners, digest, other)
+          == (names[..at].has(other)
+            and known.jobs.get(other) is some(job)
+            and has_had(job, digest))
+      }
+    }
+
+    add_owner(edit owners, name, ever_seen(known.jobs[name]))
+  }
+
+  owners
+}
+
+fn add_owner(edit owners: Owners, name: Text, digests: [Digest]) {
+  claim every digest: Digest {
+    every other: Text {
+      is_owner(owners, digest, other)
+        == (is_owner(old owners, digest, other) or (other == name and digests.has(digest)))
+    }
+  }
+
+  for at, seen in digests {
+    invariant every digest: Digest {
+      every other: Text {
+        is_owner(owners, digest, other)
+          == (is_owner(old owners, digest, other) or (other == name and digests[..at].has(digest)))
+      }
+    }
+
+    _ = owners.get_or_insert(seen, Set()).add(name)
+  }
+}
+
+fn ever_seen(job: Job) -> List<Digest> {
+  claim every digest: Digest { result.has(digest) == has_had(job, digest) }
+
+  job.history.unnamed_stamps.keys()
+    + job.history.views.flat_map(view => view.files.filter_map(file => {
+      if identifies_job(file.label.stage) { file.digest } else { none }
+    }))
+}
+
+// How many of these contents each job has had, if any.
+fn count_shared(owners: Owners, clues: [Digest]) -> Map<Text, Int> {
+  claim every name: Text {
+    (result.get(name) else 0) == clues.count(digest => is_owner(owners, digest, name))
+  }
+
+  claim every _, count in result { count > 0 }
+
+  var shared = Map<Text, Int>()
+  for digest in clues {
+    for owner in owners.get(digest) else continue { shared.increment(owner) }
+  }
+
+  shared
 }
 
 // A name that a survey has seen keeps its own history. So it goes on only from the job that was the
@@ -66,12 +241,58 @@ fn may_follow(known: Memory, name: Str, old_name: Str) -> Bool {
   not known.jobs.has(name) or known.jobs[old_name].other_names.has(name)
 }
 
-// A scan or a milling file is for one patient's mouth, where a design could be a stock shape.
-fn identifies_job(stage: Stage) -> Bool { stage is :scan | :milling }
+// A job doesn't tie with itself under its other names.
+fn winner(known: Memory, shared: Map<Text, Int>) -> Text? {
+  proved require every name, _ in shared { known.jobs.has(name) }
+  claim if result is some(name) {
+    wins(known, shared, name)
+  } else {
+    every name, _ in shared { not wins(known, shared, name) }
+  }
 
-fn ever_seen(job: Job) -> List<Digest> {
-  job.history.unnamed_stamps.keys()
-    + job.history.views.flat_map(view => view.files.filter_map(file => {
-      if identifies_job(file.label.stage) { file.digest } else { none }
-    }))
+  most = try shared.values().max()
+  tied = shared.keys().filter(owner => shared[owner] == most)
+  tied.first_where(owner => {
+    tied.all(other => other == owner or known.jobs[owner].other_names.has(other))
+  })
+}
+
+// The job shares something with the folder, and more than any other job does.
+spec fn fits_best(known: Memory, found: Clues, name: Text, old_name: Text) -> Bool {
+  job = known.jobs.get(old_name) else return false
+  best = score(known, found, name, old_name)
+  best > 0 and every other, _ in known.jobs {
+    score(known, found, name, other) < best
+      or (score(known, found, name, other) == best
+        and (other == old_name or job.other_names.has(other)))
+  }
+}
+
+// How many of the folder's scans and milling files the job has had. It's 0 unless the job's folder
+// is gone, and the name is new or was last that job's.
+spec fn score(known: Memory, found: Clues, name: Text, old_name: Text) -> Int {
+  job = known.jobs.get(old_name) else return 0
+  clues = found.get(name) else return 0
+  if found.has(old_name) or (known.jobs.has(name) and not job.other_names.has(name)) { return 0 }
+  clues.count(digest => has_had(job, digest))
+}
+
+spec fn has_had(job: Job, digest: Digest) -> Bool {
+  job.history.unnamed_stamps.has(digest) or any view in job.history.views {
+    any file in view.files {
+      file.digest == digest and file.label.stage is :scan | :milling
+    }
+  }
+}
+
+spec fn is_owner(owners: Owners, digest: Digest, name: Text) -> Bool {
+  owners.get(digest) is some(names) and names.has(name)
+}
+
+spec fn wins(known: Memory, shared: Map<Text, Int>, name: Text) -> Bool {
+  job = known.jobs.get(name) else return false
+  best = shared.get(name) else return false
+  every other, count in shared {
+    count < best or (count == best and (other == name or job.other_names.has(other)))
+  }
 }
