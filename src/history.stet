@@ -165,6 +165,7 @@ pub fn History.record(edit self, found: Listing) {
   // Each file's origin is the survey that first saw it.
   claim if (old self).has_true_origins() { @has_true_origins() }
   claim @has_earliest_origins()
+  claim @ends_with(found)
 
   view = @view_of(found)
   if view != @latest() { @views.push(view) }
@@ -265,6 +266,19 @@ pub spec fn History.includes(self, earlier: History) -> Bool {
         and view.unnamed == @views[at].unnamed
     })
     and every digest, stamp in earlier.unnamed_stamps { @unnamed_stamps.get(digest) == stamp }
+}
+
+// The latest view has the files and the gaps that the survey found, and no others.
+pub spec fn History.ends_with(self, found: Listing) -> Bool {
+  latest = @latest()
+  latest.files.size == found.sightings.size
+    and latest.unread.size == found.gaps.size
+    and (every at, file in found.sightings {
+      latest.files[at].path == file.path
+        and latest.files[at].label == file.label
+        and latest.files[at].digest == file.digest
+    })
+    and every at, gap in found.gaps { latest.unread[at] == gap.path }
 }
 
 pub spec fn History.has_seen(self, label: Label, digest: Digest) -> Bool {

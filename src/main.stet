@@ -5,6 +5,7 @@ import io
 import ./crowns { Evidence }
 import ./dates { Tolerance }
 import ./folders { Survey }
+import ./history { History }
 import ./listing { Listing }
 import ./memory { Memory }
 import ./renames
@@ -33,24 +34,74 @@ claim before memory.save(folder, now) {
 claim never uses files except [files.read, io.make_folders, io.lock, memory.save]
 
 // Adds a survey to the memory, and judges each job by all that's now known of it.
-pub fn take_in(edit known: Memory, take found: Survey, tolerance: Tolerance) -> Report {
+pub fn take_in(edit known: Memory, found: Survey, tolerance: Tolerance) -> Report {
   claim known.keeps(old known)
+  claim if (old known).has_true_origins() { known.has_true_origins() }
+
+  // Every folder is reported, from a history that ends with what was found in it.
+  claim every name, listing in found.jobs {
+    any job in result.jobs {
+      job.name == name and is_report_of(job, known.history_of(name), listing, tolerance)
+    }
+  }
 
   is_first = known.jobs.is_empty()
   renames.follow(edit known, renames.clues_in(found.jobs))
-  for name in known.departed(found.jobs) { found.jobs[name] = Listing {} }
+  departed = known.departed(found.jobs)
 
   var jobs = List<JobReport>()
   for name, listing in found.jobs {
     invariant known.keeps(old known)
+    invariant if (old known).has_true_origins() { known.has_true_origins() }
+    invariant every other, files in found.jobs {
+      _rest.has(other) or any job in jobs {
+        job.name == other and is_report_of(job, known.history_of(other), files, tolerance)
+      }
+    }
 
-    changes = known.record(name, listing)
-    job = known.jobs.get(name) else panic("it was just recorded")
-    crowns = Evidence { history: job.history, gaps: listing.gaps, tolerance }.crowns()
-    jobs.push(JobReport { name, crowns, changes, gaps: listing.gaps, unrelated: listing.unrelated })
+    jobs.push(take_in_job(edit known, name, listing, tolerance))
+  }
+
+  for name in departed {
+    invariant known.keeps(old known)
+    invariant if (old known).has_true_origins() { known.has_true_origins() }
+    invariant every other, files in found.jobs {
+      any job in jobs {
+        job.name == other and is_report_of(job, known.history_of(other), files, tolerance)
+      }
+    }
+
+    jobs.push(take_in_job(edit known, name, Listing {}, tolerance))
   }
 
   Report { is_first, jobs, loose_files: found.loose_files }
+}
+
+fn take_in_job(edit known: Memory, name: Text, found: Listing, tolerance: Tolerance) -> JobReport {
+  claim known.keeps(old known)
+  claim if (old known).has_true_origins() { known.has_true_origins() }
+  claim every other: Text {
+    other == name or identical(known.history_of(other), (old known).history_of(other))
+  }
+
+  claim result.name == name and is_report_of(result, known.history_of(name), found, tolerance)
+
+  changes = known.record(name, found)
+  job = known.jobs.get(name) else panic("it was just recorded")
+  crowns = Evidence { history: job.history, gaps: found.gaps, tolerance }.crowns()
+  JobReport { name, crowns, changes, gaps: found.gaps, unrelated: found.unrelated }
+}
+
+spec fn is_report_of(
+  job: JobReport,
+  history: History,
+  found: Listing,
+  tolerance: Tolerance,
+) -> Bool {
+  history.ends_with(found)
+    and history.has_earliest_origins()
+    and job.gaps == found.gaps
+    and job.crowns == Evidence { history, gaps: found.gaps, tolerance }.crowns()
 }
 
 fn survey(options: Options) -> Report {
@@ -72,6 +123,11 @@ fn survey(options: Options) -> Report {
 }
 
 fn main() -> u8 {
+  // Unless the code is 2, the survey's report was printed, and the code is 0 just if all is ready.
+  claim result == 2 or any survey(_) returned outcome {
+    io.printed() == outcome.render().bytes and result == if outcome.is_all_ready() { 0 } else { 1 }
+  }
+
   options = cli.read<Options>("crown-survey") catch e { return cli.report(e) }
   outcome = survey(options) catch e { return io.report(2, "crown-survey: {e}") }
   io.write_stdout(outcome.render()) catch e {

@@ -16,6 +16,8 @@ pub data Job {
 // Returns what has changed in the job since the last survey.
 pub fn Job.record(edit self, found: Listing) -> List<Change> {
   claim @history.includes(old @history)
+  claim @history.ends_with(found) and @history.has_earliest_origins()
+  claim if (old @history).has_true_origins() { @history.has_true_origins() }
 
   proper_names.recognize(edit @history, found)
   news = changes.take_in(edit @last_read, @history, found)
@@ -36,6 +38,9 @@ pub fn Memory.record(edit self, name: Str, found: Listing) -> List<Change> {
   claim every other: Text {
     other == name or identical(@jobs.get(other), (old @jobs).get(other))
   }
+
+  claim @history_of(name).ends_with(found) and @history_of(name).has_earliest_origins()
+  claim if (old self).has_true_origins() { @has_true_origins() }
 
   @jobs.get_or_insert(name, Job { history: History.new() }).record(found)
 }
@@ -62,6 +67,8 @@ pub fn Memory.note_names(edit self, found: Set<Text>) {
 
 // The jobs that had files at the last survey, read or not, and whose folders aren't found now.
 pub fn Memory.departed(self, found: Map<Text, Listing>) -> List<Text> {
+  claim every name in result { not found.has(name) }
+
   @jobs.filter_map((name, job) => {
     had_files = not job.last_read.is_empty() or job.history.latest() != View {}
     if had_files and not found.has(name) { copy name } else { none }
@@ -70,6 +77,10 @@ pub fn Memory.departed(self, found: Map<Text, Listing>) -> List<Text> {
 
 pub spec fn Memory.history_of(self, name: Text) -> History {
   if @jobs.get(name) is some(job) { job.history } else { History.new() }
+}
+
+pub spec fn Memory.has_true_origins(self) -> Bool {
+  every _, job in @jobs { job.history.has_true_origins() }
 }
 
 // Each history of the earlier memory is still under its name or has been set aside, and has only

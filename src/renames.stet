@@ -30,6 +30,7 @@ fn identifies_job(stage: Stage) -> Bool { stage is :scan | :milling }
 // Lets each renamed folder go on from the history of the gone job that fits it best.
 pub fn follow(edit known: Memory, found: Clues) {
   claim known.keeps(old known)
+  claim if (old known).has_true_origins() { known.has_true_origins() }
 
   // Any other folder has the history of its own name, if there is one.
   claim every name, _ in found {
@@ -42,6 +43,7 @@ pub fn follow(edit known: Memory, found: Clues) {
   fits = best_fits(known, found)
   for name, old_name in fits {
     invariant known.keeps(old known)
+    invariant if (old known).has_true_origins() { known.has_true_origins() }
     invariant every other: Text {
       identical(
         known.history_of(other),
@@ -61,6 +63,7 @@ pub fn follow(edit known: Memory, found: Clues) {
   spec moved = known
   for _, old_name in fits {
     invariant known.keeps(old known)
+    invariant if (old known).has_true_origins() { known.has_true_origins() }
     invariant every name, _ in found { identical(known.history_of(name), moved.history_of(name)) }
 
     _ = known.record(old_name, Listing {})

@@ -18,6 +18,10 @@ pub data JobReport {
 pub data Report { is_first: Bool, jobs: List<JobReport>, loose_files: List<Text> }
 
 pub fn Report.is_all_ready(self) -> Bool {
+  claim result == every job in @jobs {
+    job.gaps.is_empty() and every crown in job.crowns { crown.findings.is_empty() }
+  }
+
   @jobs.all(job => job.gaps.is_empty() and job.crowns.all(crown => crown.status() is :ready))
 }
 
@@ -75,6 +79,12 @@ fn Report.crown_table(self) -> Text {
 }
 
 fn crown_rows(job: Str, crown: Crown) -> List<List<Text>> {
+  // Every crown has a row, with its job and its mark.
+  claim result.size > 0
+    and result[0].size > 2
+    and result[0][0] == job
+    and result[0][2] == crown.status().name
+
   numbers = crown.teeth.map(tooth => "{tooth}").join("+")
   status = crown.status()
   step = crown.step() else return [[job, numbers, status.name]]
