@@ -3,7 +3,7 @@
 import bytes { Bytes }
 import ./dates { Stamp }
 import ./labels { Label, Stage }
-import ./listing { Digest, Listing, Sighting }
+import ./listing { Contents, Digest, Listing, Sighting }
 import ./teeth { Tooth }
 
 // Where and when some contents were first seen. `view` is a position in the history.
@@ -167,12 +167,22 @@ pub fn History.record(edit self, found: Listing) {
   claim @has_earliest_origins()
   claim @ends_with(found)
 
-  view = @view_of(found)
+  @add(@view_of(found), @newly_unnamed(found))
+}
+
+fn History.newly_unnamed(self, found: Listing) -> List<Contents> {
+  found.unnamed.filter_map((_, contents) => {
+    if @unnamed_stamps.has((try contents).digest) { none } else { contents }
+  })
+}
+
+fn History.add(edit self, take view: View, unnamed: [Contents]) {
+  proved require every file in view.files { file.origin.view <= @views.size }
+
   if view != @latest() { @views.push(view) }
 
   // Here too, the oldest of several copies gives the date.
-  readable = found.unnamed.filter_map((_, contents) => contents)
-  for contents in readable.sorted_by(contents => contents.stamp.modified) {
+  for contents in unnamed.sorted_by(contents => contents.stamp.modified) {
     if not @unnamed_stamps.has(contents.digest) {
       @unnamed_stamps[contents.digest] = contents.stamp
     }
@@ -255,6 +265,35 @@ pub proof fn new_dates_are_ignored(history: History, one: Listing, other: Listin
   prove every at in 0..one.sightings.size {
     history.version_of(one.sightings[at], one) == history.version_of(other.sightings[at], other)
   }
+}
+
+// The two listings are the same, but for the dates of contents that were seen before.
+pub spec fn History.differs_in_known_dates(self, one: Listing, other: Listing) -> Bool {
+  (unnamed, others) = (one.unnamed.entry_list(), other.unnamed.entry_list())
+  one.gaps == other.gaps
+    and one.sightings.size == other.sightings.size
+    and (every at, file in one.sightings {
+      other.sightings[at] == Sighting { ..file, stamp: other.sightings[at].stamp }
+        and (other.sightings[at].stamp == file.stamp or @has_seen(file.label, file.digest))
+    })
+    and unnamed.size == others.size
+    and every at, file in unnamed {
+      others[at].key == file.key
+        and others[at].value?.digest == file.value?.digest
+        and if file.value is some(contents) {
+          others[at].value == contents or @unnamed_stamps.has(contents.digest)
+        }
+    }
+}
+
+pub proof fn known_dates_add_nothing(history: History, one: Listing, other: Listing) {
+  require history.differs_in_known_dates(one, other)
+  claim history.view_of(one) == history.view_of(other)
+  claim history.newly_unnamed(one) == history.newly_unnamed(other)
+
+  prove unnamed_in(one) == unnamed_in(other)
+
+  new_dates_are_ignored(history, one, other)
 }
 
 // Each of the earlier history's surveys is in its place with all that it saw, and no date is lost.

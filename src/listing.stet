@@ -23,6 +23,22 @@ pub data Listing {
   unnamed: Map<Text, Contents?> = Map(),
 }
 
+pub data UndatedFile { path: Text, label: Label, digest: Digest }
+
+// What a listing says of the properly named files and the gaps, for code that no date may sway.
+pub data Undated { files: List<UndatedFile>, gaps: List<Gap> }
+
+pub fn Listing.undated(self) -> Undated {
+  Undated {
+    files: @sightings.map(file => UndatedFile {
+      path: file.path,
+      label: file.label,
+      digest: file.digest,
+    }),
+    gaps: @gaps,
+  }
+}
+
 // Whether `path` is `place` or lies below it. The job's own folder is "".
 pub fn is_within(path: Str, place: Str) -> Bool {
   rest = path.strip_prefix(place) else return false

@@ -2,6 +2,7 @@
 import cli
 import error
 import io
+import ./changes { Change }
 import ./crowns { Evidence }
 import ./dates { Tolerance }
 import ./folders { Survey }
@@ -34,12 +35,16 @@ claim before memory.save(folder, now) {
 claim never uses files except [files.read, io.make_folders, io.lock, memory.save]
 
 // Adds a survey to the memory, and judges each job by all that's now known of it.
-pub fn take_in(edit known: Memory, found: Survey, tolerance: Tolerance) -> Report {
+pub fn take_in(edit known: Memory, take found: Survey, tolerance: Tolerance) -> Report {
   claim known.keeps(old known)
   claim if (old known).has_true_origins() { known.has_true_origins() }
 
-  // Every folder is reported, from a history that ends with what was found in it.
-  claim every name, listing in found.jobs {
+  // Every folder is reported, from the history that it goes on from and what was found in it.
+  claim every name, listing in old found.jobs {
+    memory.is_recorded(inherited(old known, old found, name), listing, known.history_of(name))
+  }
+
+  claim every name, listing in old found.jobs {
     any job in result.jobs {
       job.name == name and is_report_of(job, known.history_of(name), listing, tolerance)
     }
@@ -47,49 +52,41 @@ pub fn take_in(edit known: Memory, found: Survey, tolerance: Tolerance) -> Repor
 
   is_first = known.jobs.is_empty()
   renames.follow(edit known, renames.clues_in(found.jobs))
-  departed = known.departed(found.jobs)
-
-  var jobs = List<JobReport>()
-  for name, listing in found.jobs {
-    invariant known.keeps(old known)
-    invariant if (old known).has_true_origins() { known.has_true_origins() }
-    invariant every other, files in found.jobs {
-      _rest.has(other) or any job in jobs {
-        job.name == other and is_report_of(job, known.history_of(other), files, tolerance)
-      }
-    }
-
-    jobs.push(take_in_job(edit known, name, listing, tolerance))
+  spec followed = known
+  prove every name, _ in found.jobs {
+    identical(followed.history_of(name), inherited(old known, found, name))
   }
 
-  for name in departed {
-    invariant known.keeps(old known)
-    invariant if (old known).has_true_origins() { known.has_true_origins() }
-    invariant every other, files in found.jobs {
-      any job in jobs {
-        job.name == other and is_report_of(job, known.history_of(other), files, tolerance)
-      }
+  for name in known.departed(found.jobs) {
+    invariant every other, listing in old found.jobs {
+      identical(found.jobs.get(other), some(listing))
     }
 
-    jobs.push(take_in_job(edit known, name, Listing {}, tolerance))
+    found.jobs[name] = Listing {}
   }
 
+  changes = known.record_all(found.jobs)
+  proof memory.keeping_carries_over(old known, followed, known)
+
+  jobs =
+    found.jobs.map((name, listing) => job_report(known, name, listing, changes[name], tolerance))
   Report { is_first, jobs, loose_files: found.loose_files }
 }
 
-fn take_in_job(edit known: Memory, name: Text, found: Listing, tolerance: Tolerance) -> JobReport {
-  claim known.keeps(old known)
-  claim if (old known).has_true_origins() { known.has_true_origins() }
-  claim every other: Text {
-    other == name or identical(known.history_of(other), (old known).history_of(other))
-  }
+fn job_report(
+  known: Memory,
+  name: Text,
+  found: Listing,
+  changes: [Change],
+  tolerance: Tolerance,
+) -> JobReport {
+  claim result.name == name and result.gaps == found.gaps
+  claim result.crowns
+    == Evidence { history: known.history_of(name), gaps: found.gaps, tolerance }.crowns()
 
-  claim result.name == name and is_report_of(result, known.history_of(name), found, tolerance)
-
-  changes = known.record(name, found)
   job = known.jobs.get(name) else panic("it was just recorded")
   crowns = Evidence { history: job.history, gaps: found.gaps, tolerance }.crowns()
-  JobReport { name, crowns, changes, gaps: found.gaps, unrelated: found.unrelated }
+  JobReport { name, crowns, changes: copy changes, gaps: found.gaps, unrelated: found.unrelated }
 }
 
 spec fn is_report_of(
@@ -102,6 +99,53 @@ spec fn is_report_of(
     and history.has_earliest_origins()
     and job.gaps == found.gaps
     and job.crowns == Evidence { history, gaps: found.gaps, tolerance }.crowns()
+}
+
+spec fn inherited(known: Memory, found: Survey, name: Text) -> History {
+  known.history_of(renames.source_of(known, renames.clues_in(found.jobs), name))
+}
+
+// Two surveys that differ only in the dates of known contents, in any folders, renamed or not, give
+// each folder the same crowns with the same findings, and leave it the same history. Nothing calls
+// this, but a lemma can't use `take_in`, which edits its argument.
+pub fn new_dates_change_no_mark(
+  known: Memory,
+  one: Survey,
+  other: Survey,
+  tolerance: Tolerance,
+) -> ProofOnly<Bool> {
+  proved require one.jobs.keys() == other.jobs.keys()
+  proved require every name, listing in one.jobs {
+    other.jobs.get(name) is some(redated)
+      and inherited(known, one, name).differs_in_known_dates(listing, redated)
+  }
+
+  claim result
+
+  var first = copy known, second = copy known
+  (outcome, redated) = (take_in(edit first, one, tolerance), take_in(edit second, other, tolerance))
+  prove every name, listing in one.jobs { listing.undated() == other.jobs[name].undated() }
+  proof renames.dates_give_no_clues(one.jobs, other.jobs)
+  prove every name, _ in one.jobs {
+    identical(inherited(known, one, name), inherited(known, other, name))
+  }
+
+  prove every name, listing in one.jobs {
+    identical(first.history_of(name), second.history_of(name))
+  } by {
+    memory.new_dates_leave_no_trace(inherited(known, one, name), listing, other.jobs[name])
+  }
+
+  proof_only(
+    every name,
+    _ in one.jobs {
+      identical(first.history_of(name), second.history_of(name)) and any job in outcome.jobs {
+        any twin in redated.jobs {
+          job.name == name and twin.name == name and job.crowns == twin.crowns
+        }
+      }
+    },
+  )
 }
 
 fn survey(options: Options) -> Report {

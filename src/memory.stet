@@ -4,7 +4,7 @@ import io
 import sha256
 import ./changes { Change }
 import ./history { History, View }
-import ./listing { Listing, Sighting }
+import ./listing { Listing, Sighting, Undated }
 import ./proper_names
 
 pub data Job {
@@ -15,14 +15,29 @@ pub data Job {
 
 // Returns what has changed in the job since the last survey.
 pub fn Job.record(edit self, found: Listing) -> List<Change> {
+  claim is_recorded(old @history, found, @history)
   claim @history.includes(old @history)
   claim @history.ends_with(found) and @history.has_earliest_origins()
   claim if (old @history).has_true_origins() { @history.has_true_origins() }
 
-  proper_names.recognize(edit @history, found)
+  proper_names.recognize(edit @history, found.undated())
   news = changes.take_in(edit @last_read, @history, found)
   @history.record(found)
   news
+}
+
+// What `Job.record` makes of a history, for claims that compare two surveys.
+fn recorded(take history: History, found: Listing) -> History {
+  var next = recognized(history, found.undated())
+  next.record(found)
+  next
+}
+
+fn recognized(take history: History, found: Undated) -> History {
+  claim result.includes(old history)
+
+  proper_names.recognize(edit history, found)
+  history
 }
 
 // A job is remembered after its folder is gone, since it may come back.
@@ -39,10 +54,43 @@ pub fn Memory.record(edit self, name: Str, found: Listing) -> List<Change> {
     other == name or identical(@jobs.get(other), (old @jobs).get(other))
   }
 
+  claim is_recorded((old self).history_of(name), found, @history_of(name))
   claim @history_of(name).ends_with(found) and @history_of(name).has_earliest_origins()
   claim if (old self).has_true_origins() { @has_true_origins() }
 
   @jobs.get_or_insert(name, Job { history: History.new() }).record(found)
+}
+
+// Returns each job's changes.
+pub fn Memory.record_all(edit self, found: Map<Text, Listing>) -> Map<Text, List<Change>> {
+  claim @keeps(old self)
+  claim if (old self).has_true_origins() { @has_true_origins() }
+  claim every name, listing in found {
+    is_recorded((old self).history_of(name), listing, @history_of(name))
+      and @history_of(name).ends_with(listing)
+      and @history_of(name).has_earliest_origins()
+  }
+
+  var news = Map<Text, List<Change>>()
+  for name, listing in found {
+    invariant @keeps(old self)
+    invariant if (old self).has_true_origins() { @has_true_origins() }
+    invariant every other, files in found {
+      if _rest.has(other) {
+        identical(@history_of(other), (old self).history_of(other))
+      } else {
+        is_recorded((old self).history_of(other), files, @history_of(other))
+          and @history_of(other).ends_with(files)
+          and @history_of(other).has_earliest_origins()
+      }
+    }
+
+    spec before = self
+    news[name] = @record(name, listing)
+    proof keeping_carries_over(old self, before, self)
+  }
+
+  news
 }
 
 // The history that the name had is set aside. As a rule the job has all of it, but an earlier
@@ -73,6 +121,27 @@ pub fn Memory.departed(self, found: Map<Text, Listing>) -> List<Text> {
     had_files = not job.last_read.is_empty() or job.history.latest() != View {}
     if had_files and not found.has(name) { copy name } else { none }
   })
+}
+
+pub spec fn is_recorded(before: History, found: Listing, after: History) -> Bool {
+  recorded(before, found) returns _ and identical(recorded(before, found), after)
+}
+
+pub proof fn new_dates_leave_no_trace(before: History, one: Listing, other: Listing) {
+  require before.differs_in_known_dates(one, other)
+  claim if recorded(before, one) returns first and recorded(before, other) returns second {
+    identical(first, second)
+  }
+
+  prove one.undated() == other.undated()
+
+  if recognized(before, one.undated()) returns named {
+    prove every file in one.sightings {
+      if before.has_seen(file.label, file.digest) { named.has_seen(file.label, file.digest) }
+    }
+
+    history.known_dates_add_nothing(named, one, other)
+  }
 }
 
 pub spec fn Memory.history_of(self, name: Text) -> History {

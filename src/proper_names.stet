@@ -1,15 +1,15 @@
 // Tells the earlier surveys about a file that they saw before it had its proper name.
 import ./history { Hindsight, History, Origin, Version, View }
 import ./labels { Label }
-import ./listing { Digest, Listing, Sighting }
+import ./listing { Digest, Undated, UndatedFile }
 import ./teeth { Teeth }
 
 // `history` doesn't have this survey yet.
-pub fn recognize(edit history: History, found: Listing) {
+pub fn recognize(edit history: History, found: Undated) {
   claim history.includes(old history)
   claim if (old history).has_true_origins() { history.has_true_origins() }
 
-  renamed = found.sightings.filter(file => {
+  renamed = found.files.filter(file => {
     history.unnamed_stamps.has(file.digest)
       and not file.label.teeth.all(
         tooth => history.latest().holds(file.label.stage, tooth, file.digest)
@@ -24,7 +24,7 @@ pub fn recognize(edit history: History, found: Listing) {
 
 // Whether the file takes the place of a properly named one that was there until this survey. A
 // survey that found no job, or couldn't read one of the two, doesn't count as coming between them.
-fn is_replacement(views: [View], file: Sighting, found: Listing) -> Bool {
+fn is_replacement(views: [View], file: UndatedFile, found: Undated) -> Bool {
   for at, view in views {
     for earlier in view.files {
       if not displaces(file, earlier, found) { continue }
@@ -39,7 +39,7 @@ fn is_replacement(views: [View], file: Sighting, found: Listing) -> Bool {
   false
 }
 
-fn displaces(file: Sighting, earlier: Version, found: Listing) -> Bool {
+fn displaces(file: UndatedFile, earlier: Version, found: Undated) -> Bool {
   if earlier.path == file.path { return earlier.digest != file.digest }
 
   // The earlier file isn't gone if it has only been changed, moved or left unread.
@@ -47,7 +47,7 @@ fn displaces(file: Sighting, earlier: Version, found: Listing) -> Bool {
   file.label.teeth.any(tooth => {
     earlier.label.covers(stage, tooth)
       and not found.gaps.any(gap => listing.is_within(earlier.path, gap.path))
-      and not found.sightings.any(now => {
+      and not found.files.any(now => {
         now.path == earlier.path
           or (now.digest == earlier.digest and now.label.covers(stage, tooth))
       })
@@ -60,7 +60,7 @@ data Trace { view: Size, label: Label, digest: Digest? }
 // Follows the file back, by its contents and then by the names that those had, and returns the
 // oldest trace first. Each tooth stops at a survey that saw these contents properly named for it,
 // since what came before that has been settled, perhaps as a replacement.
-fn traces_of(views: [View], file: Sighting, found: Listing) -> List<Trace> {
+fn traces_of(views: [View], file: UndatedFile, found: Undated) -> List<Trace> {
   claim every trace in result {
     trace.view < views.size and trace.label.stage == file.label.stage
   }
@@ -94,12 +94,12 @@ fn traces_of(views: [View], file: Sighting, found: Listing) -> List<Trace> {
   if is_found { traces.reversed() } else { [] }
 }
 
-fn was_named(views: [View], found: Listing, digest: Digest) -> Bool {
-  found.sightings.any(file => file.digest == digest)
+fn was_named(views: [View], found: Undated, digest: Digest) -> Bool {
+  found.files.any(file => file.digest == digest)
     or views.any(view => view.files.any(file => file.digest == digest))
 }
 
-fn hindsights_of(history: History, file: Sighting, found: Listing) -> List<Hindsight> {
+fn hindsights_of(history: History, file: UndatedFile, found: Undated) -> List<Hindsight> {
   claim if history.has_true_origins() { history.backs(result) }
 
   traces = traces_of(history.views, file, found)
@@ -113,7 +113,7 @@ fn hindsights_of(history: History, file: Sighting, found: Listing) -> List<Hinds
   hindsights
 }
 
-fn hindsight_of(history: History, file: Sighting, trace: Trace, traces: [Trace]) -> Hindsight {
+fn hindsight_of(history: History, file: UndatedFile, trace: Trace, traces: [Trace]) -> Hindsight {
   claim result.view == trace.view
   claim if trace.digest is some(digest) {
     result.version is some(version) and version.label == trace.label and version.digest == digest
@@ -137,7 +137,7 @@ fn hindsight_of(history: History, file: Sighting, trace: Trace, traces: [Trace])
 }
 
 // The contents may have had a proper name before `view`, which is the first to see them without.
-fn origin_of(history: History, file: Sighting, digest: Digest, view: Size) -> Origin {
+fn origin_of(history: History, file: UndatedFile, digest: Digest, view: Size) -> Origin {
   if history.origin_of(file.label, digest) is some(origin) and origin.view <= view { return origin }
   stamp = history.unnamed_stamps.get(digest) else panic("all unnamed contents have a stamp")
   Origin { view, path: file.path, stamp }

@@ -1,6 +1,6 @@
 // Follows a job whose folder has been renamed.
 import ./labels { Stage }
-import ./listing { Digest, Listing }
+import ./listing { Digest, Listing, Undated }
 import ./memory { Job, Memory }
 
 // For each folder that a survey found, the different contents of its scans and milling files. This
@@ -10,17 +10,17 @@ pub type Clues = Map<Text, List<Digest>>
 pub fn clues_in(found: Map<Text, Listing>) -> Clues {
   claim every name: Text { result.has(name) == found.has(name) }
 
-  Map.of_pairs(found.map((name, listing) => (copy name, clues_of(listing))))
+  Map.of_pairs(found.map((name, listing) => (copy name, clues_of(listing.undated()))))
 }
 
-fn clues_of(found: Listing) -> List<Digest> {
+fn clues_of(found: Undated) -> List<Digest> {
   claim every digest: Digest {
-    result.has(digest) == any file in found.sightings {
+    result.has(digest) == any file in found.files {
       file.digest == digest and file.label.stage is :scan | :milling
     }
   }
 
-  files = found.sightings.filter(file => identifies_job(file.label.stage))
+  files = found.files.filter(file => identifies_job(file.label.stage))
   Set.of(files.map(file => file.digest)).keys()
 }
 
@@ -32,12 +32,8 @@ pub fn follow(edit known: Memory, found: Clues) {
   claim known.keeps(old known)
   claim if (old known).has_true_origins() { known.has_true_origins() }
 
-  // Any other folder has the history of its own name, if there is one.
   claim every name, _ in found {
-    identical(
-      known.history_of(name),
-      (old known).history_of(best_fits(old known, found).get(name) else name),
-    )
+    identical(known.history_of(name), (old known).history_of(source_of(old known, found, name)))
   }
 
   fits = best_fits(known, found)
@@ -70,6 +66,11 @@ pub fn follow(edit known: Memory, found: Clues) {
   }
 
   known.note_names(Set.of(found.keys()))
+}
+
+// The name whose history a folder goes on from, which is its own unless it has been renamed.
+pub fn source_of(known: Memory, found: Clues, name: Text) -> Text {
+  best_fits(known, found).get(name) else name
 }
 
 // For each folder that may have been renamed, the name of the gone job that fits it best, if any.
@@ -258,6 +259,15 @@ fn winner(known: Memory, shared: Map<Text, Int>) -> Text? {
   tied.first_where(owner => {
     tied.all(other => other == owner or known.jobs[owner].other_names.has(other))
   })
+}
+
+pub proof fn dates_give_no_clues(one: Map<Text, Listing>, other: Map<Text, Listing>) {
+  require one.keys() == other.keys()
+  require every name, listing in one {
+    other.get(name) is some(twin) and listing.undated() == twin.undated()
+  }
+
+  claim identical(clues_in(one), clues_in(other))
 }
 
 // The job shares something with the folder, and more than any other job does.
