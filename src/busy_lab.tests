@@ -55,6 +55,8 @@ type Step =
 
 type Steps = List<Step> where it.size <= 40
 
+type Folder = first | second | third
+
 // `made` counts the steps, so it's the true order of the files and also stands for their contents.
 data Work { part: Part, made: Int }
 
@@ -62,6 +64,7 @@ data Work { part: Part, made: Int }
 data File { work: Work, inputs: List<Work>, date: Moment, landed: Moment }
 
 data Lab {
+  folder: Folder = :first,
   files: Map<Name, File> = Map(),
   locked: Set<Name> = Set(),
   is_folder_locked: Bool = false,
@@ -121,7 +124,7 @@ fn Lab.take_step(edit self, step: Step) {
       }
 
       found = @listing()
-      crowns = samples.survey(edit @known, [("job", found)]).jobs[0].crowns
+      crowns = samples.survey(edit @known, [(copy @folder.name, found)]).jobs[0].crowns
       @marks = Map.of(crowns, crown => {
         mark = "{crown.status()} {crown.step()?.name else ""}"
         (joined(crown.teeth.map(tooth => Int(tooth))), copy mark.trim())
@@ -253,6 +256,24 @@ test "with a survey after each step, no clock passes bad work" (steps: Steps) {
     for verdict in lab.verdicts() {
       if verdict.mark == "ready" { expect verdict.truth == "ready" }
     }
+  }
+}
+
+test "renaming the folder and copying every file again changes no mark" (
+  rounds: List<(Steps, Folder, Timing)>,
+) {
+  var lab = Lab()
+  for (steps, folder, timing) in rounds.first_items(4) {
+    for step in steps + [:survey] { lab.take_step(step) }
+
+    // A job is only followed by a scan or a milling file that can be read.
+    before = copy lab.marks
+    if lab.listing().sightings.any(file => file.label.stage is not :design) { lab.folder = folder }
+    lab.steps += 1
+    now = lab.now()
+    for _, edit file in lab.files { (file.date, file.landed) = (now + timing.error, now) }
+    lab.take_step(:survey)
+    expect lab.marks == before
   }
 }
 
