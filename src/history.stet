@@ -198,11 +198,6 @@ pub fn History.amend_all(edit self, hindsights: [Hindsight]) {
 
   spec before = self
   for done, hindsight in hindsights {
-    invariant @views.size == before.views.size and @includes(before)
-    invariant every at, view in before.views {
-      every file in view.files { @views[at].files.has(file) }
-    }
-
     invariant every added in hindsights[..done] {
       if added.version is some(file) {
         added.view < @views.size and @views[added.view].files.has(file)

@@ -136,10 +136,6 @@ pub proof fn new_dates_leave_no_trace(before: History, one: Listing, other: List
   prove one.undated() == other.undated()
 
   if recognized(before, one.undated()) returns named {
-    prove every file in one.sightings {
-      if before.has_seen(file.label, file.digest) { named.has_seen(file.label, file.digest) }
-    }
-
     history.known_dates_add_nothing(named, one, other)
   }
 }

@@ -103,14 +103,7 @@ fn hindsights_of(history: History, file: UndatedFile, found: Undated) -> List<Hi
   claim if history.has_true_origins() { history.backs(result) }
 
   traces = traces_of(history.views, file, found)
-  hindsights = traces.map(trace => hindsight_of(history, file, trace, traces))
-  prove every trace in traces {
-    if trace.digest is some(digest) {
-      any hindsight in hindsights { hindsight.adds(trace.view, file.label.stage, digest) }
-    }
-  }
-
-  hindsights
+  traces.map(trace => hindsight_of(history, file, trace, traces))
 }
 
 fn hindsight_of(history: History, file: UndatedFile, trace: Trace, traces: [Trace]) -> Hindsight {

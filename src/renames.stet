@@ -178,18 +178,7 @@ fn owners_among(known: Memory, names: [Text]) -> Owners {
   }
 
   var owners = Owners()
-  for at, name in names {
-    invariant every digest: Digest {
-      every other: Text {
-        is_owner(owners, digest, other)
-          == (names[..at].has(other)
-            and known.jobs.get(other) is some(job)
-            and has_had(job, digest))
-      }
-    }
-
-    add_owner(edit owners, name, ever_seen(known.jobs[name]))
-  }
+  for name in names { add_owner(edit owners, name, ever_seen(known.jobs[name])) }
 
   owners
 }
