@@ -77,8 +77,11 @@ pub fn History.files_during(
 
   var files = List<Version>()
   for at, view in @views {
+    // A survey that had the same gaps as this one can't have missed a file that this one read.
+    if at < first and @views[at + 1].unread == view.unread { continue }
+    if at > last and @views[at - 1].unread == view.unread { continue }
+
     between = if at < first { @views[at + 1..first + 1] } else { @views[min(last, at)..at] }
-    if between.any(other => other.unread.is_empty()) { continue }
     files.append(view.files.filter(file => {
       matches(file) and between.all(other => other.hides(file.path))
     }))
