@@ -1,5 +1,7 @@
 // What the surveys of one job have seen. It holds only facts, and crowns are judged from it afresh
 // each time.
+part proofs/history
+
 import bytes { Bytes }
 import ./dates { Stamp }
 import ./labels { Label, Stage }
@@ -247,24 +249,6 @@ fn History.amend(edit self, hindsight: Hindsight) {
   }
 }
 
-// Two surveys that differ only in the dates of contents that were seen before are recorded alike.
-// Crowns are judged from the history, so such dates can't change a mark.
-pub proof fn new_dates_are_ignored(history: History, one: Listing, other: Listing) {
-  require one.gaps == other.gaps
-    and unnamed_in(one) == unnamed_in(other)
-    and one.sightings.size == other.sightings.size
-  require every at, file in one.sightings {
-    other.sightings[at] == Sighting { ..file, stamp: other.sightings[at].stamp }
-      and (other.sightings[at].stamp == file.stamp or history.has_seen(file.label, file.digest))
-  }
-
-  claim history.view_of(one) == history.view_of(other)
-
-  prove every at in 0..one.sightings.size {
-    history.version_of(one.sightings[at], one) == history.version_of(other.sightings[at], other)
-  }
-}
-
 // The two listings are the same, but for the dates of contents that were seen before.
 pub spec fn History.differs_in_known_dates(self, one: Listing, other: Listing) -> Bool {
   (unnamed, others) = (one.unnamed.entry_list(), other.unnamed.entry_list())
@@ -282,16 +266,6 @@ pub spec fn History.differs_in_known_dates(self, one: Listing, other: Listing) -
           others[at].value == contents or @unnamed_stamps.has(contents.digest)
         }
     }
-}
-
-pub proof fn known_dates_add_nothing(history: History, one: Listing, other: Listing) {
-  require history.differs_in_known_dates(one, other)
-  claim history.view_of(one) == history.view_of(other)
-  claim history.newly_unnamed(one) == history.newly_unnamed(other)
-
-  prove unnamed_in(one) == unnamed_in(other)
-
-  new_dates_are_ignored(history, one, other)
 }
 
 // Each of the earlier history's surveys is in its place with all that it saw, and no date is lost.

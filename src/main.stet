@@ -1,4 +1,6 @@
 // crown-survey JOBS MEMORY
+part proofs/main
+
 import cli
 import error
 import io
@@ -103,49 +105,6 @@ spec fn is_report_of(
 
 spec fn inherited(known: Memory, found: Survey, name: Text) -> History {
   known.history_of(renames.source_of(known, renames.clues_in(found.jobs), name))
-}
-
-// Two surveys that differ only in the dates of known contents, in any folders, renamed or not, give
-// each folder the same crowns with the same findings, and leave it the same history. Nothing calls
-// this, but a lemma can't use `take_in`, which edits its argument.
-pub fn new_dates_change_no_mark(
-  known: Memory,
-  one: Survey,
-  other: Survey,
-  tolerance: Tolerance,
-) -> ProofOnly<Bool> {
-  proved require one.jobs.keys() == other.jobs.keys()
-  proved require every name, listing in one.jobs {
-    other.jobs.get(name) is some(redated)
-      and inherited(known, one, name).differs_in_known_dates(listing, redated)
-  }
-
-  claim result
-
-  var first = copy known, second = copy known
-  (outcome, redated) = (take_in(edit first, one, tolerance), take_in(edit second, other, tolerance))
-  prove every name, listing in one.jobs { listing.undated() == other.jobs[name].undated() }
-  proof renames.dates_give_no_clues(one.jobs, other.jobs)
-  prove every name, _ in one.jobs {
-    identical(inherited(known, one, name), inherited(known, other, name))
-  }
-
-  prove every name, listing in one.jobs {
-    identical(first.history_of(name), second.history_of(name))
-  } by {
-    memory.new_dates_leave_no_trace(inherited(known, one, name), listing, other.jobs[name])
-  }
-
-  proof_only(
-    every name,
-    _ in one.jobs {
-      identical(first.history_of(name), second.history_of(name)) and any job in outcome.jobs {
-        any twin in redated.jobs {
-          job.name == name and twin.name == name and job.crowns == twin.crowns
-        }
-      }
-    },
-  )
 }
 
 fn survey(options: Options) -> Report {

@@ -1,4 +1,6 @@
 // What earlier surveys saw, and the file that keeps it.
+part proofs/memory
+
 import bytes { Bytes }
 import io
 import sha256
@@ -24,20 +26,6 @@ pub fn Job.record(edit self, found: Listing) -> List<Change> {
   news = changes.take_in(edit @last_read, @history, found)
   @history.record(found)
   news
-}
-
-// What `Job.record` makes of a history, for claims that compare two surveys.
-fn recorded(take history: History, found: Listing) -> History {
-  var next = recognized(history, found.undated())
-  next.record(found)
-  next
-}
-
-fn recognized(take history: History, found: Undated) -> History {
-  claim result.includes(old history)
-
-  proper_names.recognize(edit history, found)
-  history
 }
 
 // A job is remembered after its folder is gone, since it may come back.
@@ -127,19 +115,6 @@ pub spec fn is_recorded(before: History, found: Listing, after: History) -> Bool
   recorded(before, found) returns _ and identical(recorded(before, found), after)
 }
 
-pub proof fn new_dates_leave_no_trace(before: History, one: Listing, other: Listing) {
-  require before.differs_in_known_dates(one, other)
-  claim if recorded(before, one) returns first and recorded(before, other) returns second {
-    identical(first, second)
-  }
-
-  prove one.undated() == other.undated()
-
-  if recognized(before, one.undated()) returns named {
-    history.known_dates_add_nothing(named, one, other)
-  }
-}
-
 pub spec fn Memory.history_of(self, name: Text) -> History {
   if @jobs.get(name) is some(job) { job.history } else { History.new() }
 }
@@ -155,11 +130,6 @@ pub spec fn Memory.keeps(self, earlier: Memory) -> Bool {
     (@jobs.get(name) is some(now) and now.history.includes(job.history))
       or any aside in @set_aside { aside.includes(job.history) }
   }
-}
-
-pub proof fn keeping_carries_over(first: Memory, second: Memory, third: Memory) {
-  require second.keeps(first) and third.keeps(second)
-  claim third.keeps(first)
 }
 
 pub data Damaged {}

@@ -1,4 +1,6 @@
 // Follows a job whose folder has been renamed.
+part proofs/renames
+
 import ./labels { Stage }
 import ./listing { Digest, Listing, Undated }
 import ./memory { Job, Memory }
@@ -248,15 +250,6 @@ fn winner(known: Memory, shared: Map<Text, Int>) -> Text? {
   tied.first_where(owner => {
     tied.all(other => other == owner or known.jobs[owner].other_names.has(other))
   })
-}
-
-pub proof fn dates_give_no_clues(one: Map<Text, Listing>, other: Map<Text, Listing>) {
-  require one.keys() == other.keys()
-  require every name, listing in one {
-    other.get(name) is some(twin) and listing.undated() == twin.undated()
-  }
-
-  claim identical(clues_in(one), clues_in(other))
 }
 
 // The job shares something with the folder, and more than any other job does.

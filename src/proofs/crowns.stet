@@ -1,0 +1,71 @@
+part of crowns
+
+// The harm that must never happen: a milling file was seen beside other contents than today's for
+// one of its teeth, and yet its crown or bridge isn't reported as stale.
+pub proof fn replaced_input_is_reported(
+  evidence: Evidence,
+  milling: Version,
+  input: Version,
+  tooth: Tooth,
+) {
+  require evidence.history.latest().files.has(milling) and milling.label.stage is :milling
+  require evidence.history.latest().files.has(input) and input.label.stage is :scan | :design
+  require milling.label.teeth.has(tooth) and input.label.teeth.has(tooth)
+  require order.is_replaced(evidence.history.views[milling.origin.view], input, tooth)
+
+  claim any crown in evidence.crowns() {
+    crown.teeth == milling.label.teeth and crown.status() is :stale
+  }
+}
+
+// The same, with no origin taken on trust: any survey that saw the milling file will do, unless
+// today's input had been seen since the milling file first was.
+pub proof fn any_survey_shows_replacement(
+  evidence: Evidence,
+  milling: Version,
+  input: Version,
+  tooth: Tooth,
+  witness: Size,
+) {
+  spec views = evidence.history.views
+
+  require evidence.history.has_true_origins() and evidence.history.has_earliest_origins()
+  require evidence.history.latest().files.has(milling) and milling.label.stage is :milling
+  require evidence.history.latest().files.has(input) and input.label.stage is :scan | :design
+  require milling.label.teeth.has(tooth) and input.label.teeth.has(tooth)
+  require witness < views.size and views[witness].shows(milling.label, milling.digest)
+  require order.is_replaced(views[witness], input, tooth)
+  require every first in 0..witness {
+    if evidence.history.saw(first, :milling, milling.digest) {
+      every at in first..witness { not views[at].holds(input.label.stage, tooth, input.digest) }
+    }
+  }
+
+  claim any crown in evidence.crowns() {
+    crown.teeth == milling.label.teeth and crown.status() is :stale
+  }
+}
+
+// Nobody is told to mill again, or that all is well, while the design has to be redone.
+pub proof fn outdated_design_is_named(evidence: Evidence, crown: Crown, design: Version) {
+  require evidence.crowns().has(crown) and evidence.history.latest().files.has(design)
+  require any tooth in crown.teeth { evidence.is_newest_design(design, tooth) }
+  require any tooth in design.label.teeth { evidence.is_outdated(design, tooth) }
+
+  claim crown.status() is :stale and crown.step() == :design
+}
+
+// Nobody is told to redo good work. The step is that of one of the crown's outdated files, or else
+// the design, if there's none to mill again from.
+pub proof fn named_step_is_outdated(evidence: Evidence, crown: Crown) {
+  require evidence.crowns().has(crown) and crown.status() is :stale
+
+  spec latest = evidence.history.latest()
+  claim any output in latest.files {
+    evidence.belongs_to(output, crown.teeth) and any tooth in output.label.teeth {
+      evidence.is_outdated(output, tooth)
+        and crown.step()
+          == if latest.has_stage(:design, tooth) { output.label.stage } else { :design }
+    }
+  }
+}
