@@ -110,6 +110,7 @@ spec fn inherited(known: Memory, found: Survey, name: Text) -> History {
 fn survey(options: Options) -> Report {
   // What a report says has been saved, so the next survey can't go back on it.
   claim if succeeds { memory.save returned _ }
+  claim if succeeds { last take_in returned report and identical(report, result) }
 
   (jobs_path, memory_path) = (options.jobs.path(), options.memory.path())
   top = io.Folder.open_to_read(jobs_path)

@@ -71,19 +71,30 @@ fn Report.totals(self) -> Text {
   "{counts.join(", ")}\n"
 }
 
+fn Report.rows(self) -> List<List<Text>> {
+  // Every crown has a row, with its job and its mark.
+  claim every job in @jobs {
+    every crown in job.crowns {
+      any row in result { is_row_of(row, job.name, crown) }
+    }
+  }
+
+  @jobs.flat_map(job => job.crowns.flat_map(crown => crown_rows(job.name, crown)))
+}
+
+spec fn is_row_of(row: [Text], job: Str, crown: Crown) -> Bool {
+  row.size > 2 and row[0] == job and row[2] == crown.status().name
+}
+
 fn Report.crown_table(self) -> Text {
-  rows = @jobs.flat_map(job => job.crowns.flat_map(crown => crown_rows(job.name, crown)))
+  rows = @rows()
   if rows.is_empty() { return "" }
   heading: List<List<Text>> = [["JOB", "TEETH", "MARK", "NEXT", "WHY"]]
   unicode.format_table(heading + rows, [])
 }
 
 fn crown_rows(job: Str, crown: Crown) -> List<List<Text>> {
-  // Every crown has a row, with its job and its mark.
-  claim result.size > 0
-    and result[0].size > 2
-    and result[0][0] == job
-    and result[0][2] == crown.status().name
+  claim result.size > 0 and is_row_of(result[0], job, crown)
 
   numbers = crown.teeth.map(tooth => "{tooth}").join("+")
   status = crown.status()
