@@ -89,24 +89,49 @@ that they were first seen with, so a file that's copied again *before* any surve
 judged by the copy's date.
 
 ## How sure it is
-**Proved,** for any history of surveys, in which a file that has since got its proper name counts as
-seen under that name:
-- A crown or bridge is marked stale, whatever the dates, if the survey that first saw its milling
-  file found a scan for any one of its teeth, and found that one of today's scans of that tooth
-  wasn't there yet. The same holds for designs.
-- New dates on contents that were seen before under the same stage and teeth leave no trace in the
-  history that marks come from, and contents without a proper name keep their first date.
-- Recording a survey never alters the earlier ones, and a file's proper name only adds to them.
-- With future or close dates, a file counts as made before or after another only if a survey saw
-  one without the other. A survey that saw the input just before the output appeared settles it.
-- Every milling file that was read has a crown. That crown is ready only if it follows every scan
-  and design of its teeth, no stage is missing, and no file that may be its own went unread.
-- Of the steps that were found stale, the earliest is named.
+The proofs begin with the files that a survey found, and end with the rows of its report and its
+exit code. They're about calls that return. A job's history is that of its folder, as far as renames
+are followed, and a file that has since got its proper name counts as seen under that name.
 
-**Only tested:** finding which survey first saw a file, comparing designs with scans, and choosing
-the step that a finding belongs to (all three also against a model of a lab that knows the truth);
-following renamed jobs, and files that get their proper names (both also against a twin job that
-needed no renaming); reading names and folders; the list of changes; the report's text; opening an
-older memory; and saving through kills, power cuts, disk errors and surveys that run at once.
+**Proved,** with the rules numbered as in NOTES.md:
+- **Replaced inputs (1, 2).** A crown or bridge is stale, whatever the dates, if any survey saw its
+  milling file beside a scan for any one of its teeth, and saw that one of today's scans of that
+  tooth wasn't there. That's unless today's scan had already been seen with or after the milling
+  file. The same holds for designs. Each survey is proved to keep a true record of when contents
+  were first seen, and a memory that's loaded is taken to have one.
+- **New dates (3).** A survey gives every folder the same marks and steps, and leaves it the
+  same history, whatever the dates on contents that its history has seen under the same stage and
+  teeth, or without a proper name. That includes folders that have been renamed, or renamed back.
+- **Unusable dates (4).** With future or close dates, a file counts as made before or after another
+  only if a survey saw one without the other. A survey that saw the input just before the output
+  appeared settles it.
+- **The step (5).** If a crown's newest design is outdated by a scan of any of its teeth, the step is
+  the design. Of the steps that were found stale, the earliest is named. A crown is stale only if
+  one of its milling files or newest designs is outdated, and the step is that file's, or the design
+  if the tooth has none that can be read.
+- **Ready (6).** Every milling file that was read has a crown, and every crown has a row with its
+  mark. It's ready only if its milling files follow every scan and design of their teeth, its newest
+  designs follow every scan of theirs, no stage is missing, and no file that may be its own went
+  unread.
+- **The memory (7).** What a survey saves has every history that it loaded, with at most something
+  added. One that a renamed job takes the place of is set aside whole. A report is printed only once
+  it has been saved.
+- **Renamed folders (8).** A folder goes on from the gone job that shares the most scans and milling
+  files with it, if there's one such job, and the name is new or was last that job's. Any other
+  folder has its own name's history.
+- **The exit code.** Unless it's 2, the whole report was printed, and the code is 0 just if every
+  crown is ready and nothing is listed as not read.
+
+**Only tested:**
+- That a good crown is marked ready, that removing an input leaves a doubt, and that the marks
+  match what files were really made from. Two models of a lab know the truth: one bridge under any
+  clocks, and a job of three crowns whose files are kept, removed and locked.
+- That a survey repeats the last one's marks when files were only copied or the folder renamed, and
+  that a job keeps track of the names that it had (3, 8), against a twin that's never renamed.
+- That a file which gets its proper name is added to the right surveys (9), also against a twin.
+- Reading names and folders, the list of changes, and the report's text beyond each crown's job and
+  mark.
+- Writing and reading the memory's file, opening an older one, and saving through kills, power cuts,
+  disk errors and surveys that run at once.
 
 **Checked at run time:** nothing outside MEMORY can be written, and a damaged memory is refused.
