@@ -67,14 +67,15 @@ the most such contents is taken. Changes are listed as if the folder had kept it
 A job that comes back under its own name still has its own history. If it was renamed in between,
 it's followed back in the same way, so that history includes what was seen under the other names.
 
-A renamed job is **not** followed, so its dates may make a stale crown ready or a good one stale, if:
-- none of its scans and milling files is both known and readable at the first survey of the new
+A renamed job is **not** followed in these cases, so its dates may then make a stale crown ready, or
+a good one stale:
+- None of its scans and milling files is both known and readable at the first survey of the new
   name. A file that still lacks its proper name doesn't count. So survey before you replace them
   all.
-- a survey has already seen the new name, even as an empty folder, unless the job was the last to
+- A survey has already seen the new name, even as an empty folder, unless the job was the last to
   have it.
-- a folder with the old name is still there, as after a copy.
-- another gone job shares as many contents, when neither is taken, or more, when that one is. This
+- A folder with the old name is still there, as after a copy.
+- Another gone job shares as many contents, when neither is taken, or more, when that one is. This
   can happen with a deleted copy of the folder, or with the other half of a job that was split.
 
 ## The marks
@@ -99,14 +100,14 @@ are followed, and a file that has since got its proper name counts as seen under
   tooth wasn't there. That's unless today's scan had already been seen with or after the milling
   file. The same holds for designs. Each survey is proved to keep a true record of when contents
   were first seen, and a memory that's loaded is taken to have one.
-- **New dates (3).** A survey gives every folder the same marks and steps, and leaves it the
-  same history, whatever the dates on contents that its history has seen under the same stage and
-  teeth, or without a proper name. That includes folders that have been renamed, or renamed back.
+- **New dates (3).** A survey gives every folder the same marks and steps, and leaves it the same
+  history, whatever the dates on contents that its history has seen under the same stage and teeth,
+  or without a proper name. That includes folders that have been renamed, or renamed back.
 - **Unusable dates (4).** With future or close dates, a file counts as made before or after another
   only if a survey saw one without the other. A survey that saw the input just before the output
   appeared settles it.
-- **The step (5).** If a crown's newest design is outdated by a scan of any of its teeth, the step is
-  the design. Of the steps that were found stale, the earliest is named. A crown is stale only if
+- **The step (5).** If a crown's newest design is outdated by a scan of any of its teeth, the step
+  is the design. Of the steps that were found stale, the earliest is named. A crown is stale only if
   one of its milling files or newest designs is outdated, and the step is that file's, or the design
   if the tooth has none that can be read.
 - **Ready (6).** Every milling file that was read has a crown, and every crown has a row with its
@@ -114,18 +115,17 @@ are followed, and a file that has since got its proper name counts as seen under
   designs follow every scan of theirs, no stage is missing, and no file that may be its own went
   unread.
 - **The memory (7).** What a survey saves has every history that it loaded, with at most something
-  added. One that a renamed job takes the place of is set aside whole. A report is printed only once
-  it has been saved.
+  added. One that a renamed job takes the place of is set aside whole.
 - **Renamed folders (8).** A folder goes on from the gone job that shares the most scans and milling
   files with it, if there's one such job, and the name is new or was last that job's. Any other
   folder has its own name's history.
-- **The exit code.** Unless it's 2, the whole report was printed, and the code is 0 just if every
-  crown is ready and nothing is listed as not read.
+- **The exit code.** Unless it's 2, the survey was saved and its whole report printed, and the code
+  is 0 just if every crown is ready and nothing is listed as not read.
 
 **Only tested:**
-- That a good crown is marked ready, that removing an input leaves a doubt, and that the marks
-  match what files were really made from. Two models of a lab know the truth: one bridge under any
-  clocks, and a job of three crowns whose files are kept, removed and locked.
+- That a good crown is marked ready, that removing an input leaves a doubt, and that the marks match
+  what files were really made from. Two models of a lab know the truth: one bridge under any clocks,
+  and a job of three crowns whose files are kept, removed and locked.
 - That a survey repeats the last one's marks when files were only copied or the folder renamed, and
   that a job keeps track of the names that it had (3, 8), against a twin that's never renamed.
 - That a file which gets its proper name is added to the right surveys (9), also against a twin.

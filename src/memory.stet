@@ -61,8 +61,8 @@ pub fn Memory.record_all(edit self, found: Map<Text, Listing>) -> Map<Text, List
 
   var news = Map<Text, List<Change>>()
   for name, listing in found {
-    invariant @keeps(old self)
-    invariant if (old self).has_true_origins() { @has_true_origins() }
+    // Each job's record keeps these, and leaves the other jobs alone.
+    invariant @keeps(old self) and if (old self).has_true_origins() { @has_true_origins() }
     invariant every other, files in found {
       if _rest.has(other) {
         identical(@history_of(other), (old self).history_of(other))

@@ -94,6 +94,7 @@ fn best_fits(known: Memory, found: Clues) -> Map<Text, Text> {
 
   owners = owners_among(known, gone)
   for at, name in arrived {
+    // The two claims hold of the folders so far.
     invariant every other, old_name in fits {
       found.has(other) and fits_best(known, found, other, old_name)
     }
