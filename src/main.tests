@@ -122,6 +122,17 @@ test "a later survey goes by contents" with scenarios {
   })
 }
 
+test "a bridge named #3-#5 is stale if its middle tooth's scan is replaced" with scenarios {
+  in_lab(() => {
+    for tooth in 3..=5 { put("1/scan #{tooth}.stl", "scan of {tooth}", 3h) }
+    put("1/design #3-#5.stl", "design", 2h)
+    put("1/mill #3-#5.nc", "milling", 1h)
+    _ = surveyed(" --numbering universal")
+    put("1/scan #4.stl", "a fresh scan", 0s)
+    expect has_line(surveyed(" --numbering universal"), "0 ready, 1 stale, 0 uncertain")
+  })
+}
+
 test "a later survey lists what has changed" with scenarios {
   in_lab(() => {
     put_crown("1", "14", 3h, 2h, 1h)
