@@ -49,3 +49,44 @@ test "a file that names no stage is unrelated" {
 test "any name can be read" (path: Text, numbering: Numbering) {
   if read("scan{path}", numbering) is :labeled(found) { expect found.teeth.is_sorted() }
 }
+
+// The ways to write a bridge, from tooth 14 to 16 or from tooth 3 to 5.
+fn bridge_ends(numbering: Numbering) -> (Int, Int) {
+  if numbering is :fdi { (14, 16) } else { (3, 5) }
+}
+
+test "however a range's ends and its dash are written, it has the teeth in between" {
+  numbering = each(Numbering.all)
+  (first, last) = bridge_ends(numbering)
+  prefix = each("", "#", "# ", "t", "tooth ", "tooth_", "tooth-", "Tooth #")
+  dash = each("-", " - ", " -", "- ", "--", "_-_", "–", " — ", "‑", " to ", "-to-", " thru ")
+  ending = each(".nc", "-v2.nc", " (2).nc", " - Copy (2).nc", "-12mm.nc", "-3shape.3mf")
+  expect read("mill {prefix}{first}{dash}{prefix}{last}{ending}", numbering)
+    == label(:milling, [first, first + 1, last])
+}
+
+test "however a list is written, it has just the teeth that it gives" {
+  prefix = each("", "#", "t", "tooth ", "tooth-")
+  comma = each("+", "_", " ", ", ", "-and-", "-&-", " + ", "/")
+  expect read("scan {prefix}14{comma}{prefix}16.stl", :fdi) == label(:scan, [14, 16])
+}
+
+test "a name that can't be made out is unclear, and never short of a tooth" {
+  numbering = each(Numbering.all)
+  (first, last) = bridge_ends(numbering)
+  middle = first + 1
+  numbers = each(
+    "{first}-{last}v2",
+    "{first}+{middle}+{last}V2",
+    "{first} ({middle}) {last}",
+    "{first} ({middle}, {last})",
+    "{first} (#{middle}) #{last}",
+    "{first} (pontic {middle}) {last}",
+    "{first} ({first}-{last})",
+    "{first} copy {middle}-{last}",
+  )
+
+  naming = read("mill-{numbers}.nc", numbering)
+  expect naming == :unclear or naming == label(:milling, [first, middle, last])
+  expect read("mill-14-16{each("b", "final", "é")}.nc", :fdi) == :unclear
+}
