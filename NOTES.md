@@ -54,8 +54,12 @@
   disk, to the file's owner or root.
 - A folder that can't be read, or a link whose name gives no teeth, makes the whole job uncertain.
 - Hidden files and folders, Thumbs.db, desktop.ini and lost+found are passed over silently.
-- In a name, the teeth end at a number of three or more digits, such as a year, or at a copy's
-  number. Any other small number after the stage is taken for a tooth, so write a version as `v2`.
+- In a name, the teeth end at a number of three or more digits, such as a year, at "copy", or at a
+  space and a bracket. Any small number between the stage and that end is taken for a tooth, so
+  write a version as `-v2`.
+- A name has no clear teeth if another tooth follows a bracket or "copy", as in `14 (15) 16`, other
+  than as the copy's number, or has letters stuck to it, as in `14-16b` or `3-5v2`. `12mm` is no
+  tooth, and nor is one digit with any letters but `v`, as in `3mf`.
 - "Recopied" covers anything that touched a file and left its contents, such as a change of owner,
   and known contents under a new name.
 - A job that has had several names doesn't tie with itself: the latest of them is taken.

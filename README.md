@@ -46,7 +46,7 @@ A name gives the stage (`scan`, `design`, or `mill` or `milling`), and then the 
 | Name | Means |
 |-|-|
 | `scan-14.stl`, `1042 Rescan #14 (2).ply`, `scans/14.stl` | a scan of tooth 14 |
-| `design-14-16.stl` | a design for 14, 15 and 16 |
+| `design-14-16.stl`, `design #14 to #16.stl` | a design for 14, 15 and 16 |
 | `mill-14+16.nc`, `mill_14_16.nc` | a milling file for 14 and 16 only |
 | `scan-upper.stl` | no teeth, so the job's crowns are uncertain until it's renamed |
 | `notes.txt` | no stage, so it's listed as skipped |

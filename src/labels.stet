@@ -27,38 +27,66 @@ data Word { letters: Text, digits: Text, follows_dash: Bool }
 
 const separators = ascii_set_where(c => not (c is 'a'..='z' | '0'..='9' | '-'))
 
+const dashes = ["‐", "‑", "–", "—", "−", " to ", "-to-", "_to_", " thru ", " through "]
+
 fn words_of(name: Str) -> List<Word> {
   var plain = name.lower_ascii()
-  for dash in ["–", " - ", " to ", "-to-", "_to_"] { plain = plain.replace(dash, "-") }
+  for dash in dashes { plain = plain.replace(dash, "-") }
+  for comma in ["+", "&", ","] { plain = plain.replace(comma, " and ") }
 
-  // File managers number their copies, as in "scan-14 (2).stl", and that number isn't a tooth.
-  plain = plain.replace(" (", " copy ")
-  var words = List<Word>()
+  // File managers number their copies, as in "scan-14 (2).stl", and that number isn't a tooth. One
+  // in "(#2)" is.
+  plain = plain.replace(" (#", " (number ").replace(" (", " copy ")
+
+  // A dash reaches across to the next number, as in "#3-#5", but the one in "tooth-5" is no
+  // range's.
+  var words = List<Word>(), follows_dash = false, follows_prefix = false
   for group in plain.split_in(separators) {
     for at, word in group.split('-').list() {
+      if at > 0 and not follows_prefix { follows_dash = true }
+      if is_tooth_prefix(word) { follows_prefix = true }
+      if word == "" or is_tooth_prefix(word) { continue }
+
       letters =
         word.first_bytes(word.bytes.find_last_where(c => not c.is_digit()).map(i => i + 1) else 0)
-      words.push(Word { letters, digits: word[letters.size..], follows_dash: at > 0 })
+      words.push(Word { letters, digits: word[letters.size..], follows_dash })
+      (follows_dash, follows_prefix) = (false, false)
     }
   }
 
   words
 }
 
+fn is_tooth_prefix(letters: Str) -> Bool { letters is "t" | "tooth" | "teeth" }
+
 fn Word.tooth_number(self) -> Int? {
-  is_prefix = @letters is "" | "t" | "tooth" | "teeth" or stage_named(@letters) is not none
+  is_prefix = @letters == "" or is_tooth_prefix(@letters) or stage_named(@letters) is not none
   if is_prefix { @digits.to_int() } else { none }
 }
 
-// Returns none if there are no teeth, or if a number in their place isn't a tooth.
+// A number with letters stuck to it, as in "16b" or "5v2". Those of "12mm" and "3mf" are no teeth.
+fn Word.stuck_number(self) -> Int? {
+  size = try @letters.bytes.find_where(c => not c.is_digit())
+  rest = @letters[size..]
+  if (size == 2 and rest != "mm") or rest == "v" { @letters[..size].to_int() } else { none }
+}
+
+// Returns none if there are no teeth, if a number in their place isn't a tooth, or if a tooth may
+// be meant where none is read. A crown that was short of a tooth would miss that tooth's fresh
+// scan.
 fn teeth_in(words: [Word], numbering: Numbering) -> Teeth? {
-  var found = List<Tooth>(), previous: Int? = none
-  for word in words {
+  var found = List<Tooth>(), previous: Int? = none, has_ended = false
+  for at, word in words {
     is_date_or_order = word.letters == "" and word.digits.size > 2
-    if is_date_or_order or (word.letters == "copy" and found.size > 0) { break }
+    if is_date_or_order { break }
+    if word.letters == "copy" and found.size > 0 { has_ended = true }
+    if is_left_out(word.stuck_number(), found, numbering) { return none }
 
     number = word.tooth_number()
-    if number is some(to) {
+    if has_ended {
+      is_copy_number = word.letters == "" and words[at - 1].letters == "copy"
+      if not is_copy_number and is_left_out(number, found, numbering) { return none }
+    } else if number is some(to) {
       from = if word.follows_dash { previous else to } else { to }
       found.append(try teeth.span(numbering, from, to))
     }
@@ -69,6 +97,10 @@ fn teeth_in(words: [Word], numbering: Numbering) -> Teeth? {
   found.sort()
   found.dedup()
   Teeth.of(found)
+}
+
+fn is_left_out(number: Int?, found: [Tooth], numbering: Numbering) -> Bool {
+  number is some(n) and teeth.span(numbering, n, n) is some([tooth]) and not found.has(tooth)
 }
 
 // The stage comes from the file's name, or else from the nearest folder that names one. The teeth
