@@ -6,9 +6,9 @@ fn scan(contents: Str, age: Duration) -> Sighting { file("scan-14", contents, ag
 fn design(age: Duration) -> Sighting { file("design-14", "d", age) }
 
 // Orders the first two files of the last survey.
-fn after(surveys: [Listing]) -> Order {
+fn after(surveys: [Listing], tolerance: Tolerance = 2s) -> Order {
   seen = history_of(surveys)
-  of(seen.views, seen.latest().files[0], seen.latest().files[1], 14, 2s)
+  of(seen.views, seen.latest().files[0], seen.latest().files[1], 14, tolerance)
 }
 
 test "a first survey has only the dates to go by" {
@@ -78,4 +78,10 @@ test "a fresh scan that reached the disk after the new design is in doubt" {
 
   // A folder that's copied whole lands in any order.
   expect after([found([fresh, made])]) == :dated_first
+}
+
+test "allowing more for other machines' clocks doesn't lift that doubt" {
+  var made = design(1h)
+  made.stamp.landed -= 5m
+  expect after([found([scan("a", 3h)]), found([scan("b", 2h), made])], 10m) == :landed_later
 }
