@@ -111,6 +111,12 @@ pub fn of(
     }
   }
 
+  // Nor is work ready, at any tolerance, if a fresh input reached the disk after it.
+  spec landed_late = input.origin.stamp.landed - output.origin.stamp.landed > 2s
+  claim if born > 0 and is_replaced(views[born - 1], input, tooth) and landed_late {
+    result.status is not :ready
+  }
+
   // Without usable dates, only a survey that saw the input and not the output makes work ready,
   claim if result.status is :ready and dated is not :before {
     any at in 0..born {
