@@ -138,11 +138,12 @@ pub fn of(
     result.status is :ready
   }
 
+  // The tolerance is for other machines' clocks, and both files landed by this disk's.
   (first, second) = (input.origin.stamp, output.origin.stamp)
   decide(
     arrival(views, input, output, tooth),
     dates.compare(first, second, tolerance),
-    first.landed - second.landed > tolerance,
+    first.landed - second.landed > min(tolerance, dates.coarsest_tick),
   )
 }
 
