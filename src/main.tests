@@ -2,6 +2,7 @@
 import file_details
 import sim
 import system { FileTime }
+import tasks
 import server/scenarios {
   CommandResult, check_all_or_nothing, check_concurrent, main_host, read_file, run_command,
   write_file,
@@ -130,6 +131,20 @@ test "a bridge named #3-#5 is stale if its middle tooth's scan is replaced" with
     _ = surveyed(" --numbering universal")
     put("1/scan #4.stl", "a fresh scan", 0s)
     expect has_line(surveyed(" --numbering universal"), "0 ready, 1 stale, 0 uncertain")
+  })
+}
+
+test "a fresh scan that was still on its way when the work was first seen leaves a doubt"
+    with scenarios {
+  in_lab(() => {
+    put_crown("1", "14", 4h, 2h, 1h)
+    name = each("scan-14.stl", "scan-14-v2.stl")
+    put("1/{name}", "", 0s)
+    _ = surveyed()
+    _ = tasks.sleep(1m)
+    put("1/{name}", "a fresh scan", 3h)
+    why = "{name} reached this disk after design-14.stl, but is dated before it"
+    expect has_line(surveyed(), "1 14 uncertain check design {why}")
   })
 }
 
