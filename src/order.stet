@@ -117,6 +117,12 @@ pub fn of(
     result.status is not :ready
   }
 
+  // Nor if no survey had read the input by then, and it reached the disk after the work.
+  claim if landed_late
+      and every view in views[..born + 1] { not view.holds(stage, tooth, input.digest) } {
+    result.status is not :ready
+  }
+
   // Without usable dates, only a survey that saw the input and not the output makes work ready,
   claim if result.status is :ready and dated is not :before {
     any at in 0..born {
