@@ -47,8 +47,9 @@
 - A date is in the future if it's over 2 seconds later than the survey, or than the file's arrival
   on the disk (its ctime). It isn't trusted later either, once the clock has caught up.
 - Work is uncertain if it arrived after its input but is dated before it, if a tooth's first scan
-  or design arrived after it with an older date, or if a fresh input with an older date reached
-  the disk after it.
+  or design arrived after it with an older date, or if an input with an older date reached the disk
+  after it, and is a fresh one or couldn't be read until after the work was. There, "after" is by
+  over 2 seconds of the disk's clock, however wide `--tolerance` is.
 - A file isn't read if it's empty, a link, a pipe or a device, changes during the survey, ends in
   .part, .partial or .crdownload, or is open for writing. Linux tells the last only on a local
   disk, to the file's owner or root.

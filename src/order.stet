@@ -15,7 +15,7 @@ pub table Order  | status: Status {
   dates_disagree | :uncertain  // The input was seen first, but the output is dated before it.
   arrived_late   | :uncertain  // The output was seen first, with no input of this stage at all.
   put_back       | :uncertain  // An old input came back between the same two surveys as the output.
-  landed_later   | :uncertain  // A fresh input is dated first, but reached the disk last.
+  landed_later   | :uncertain  // A fresh or unread input is dated first, but reached the disk last.
 }
 
 // What one survey says about an input, for one tooth.
@@ -34,6 +34,7 @@ type Arrival =
   | late         // The input came after the output, and is the first of its stage.
   | returned     // The input had been replaced, and came back together with the output.
   | fresh        // They came together, and the input follows an older one.
+  | unseen       // The input couldn't be read until after the output was.
   | together
 
 fn arrival(views: [View], input: Version, output: Version, tooth: Tooth) -> Arrival {
@@ -62,20 +63,20 @@ fn arrival(views: [View], input: Version, output: Version, tooth: Tooth) -> Arri
     }
   }
 
-  :together
+  if presence(views[born], input, tooth) is :hidden { :unseen } else { :together }
 }
 
 table decide(arrival: Arrival, dated: DateOrder, input_landed_last: Bool) -> Order {
-  :replacement | _          | _    => :replaced
-  :input_first | :after     | _    => :dates_disagree
-  :input_first | _          | _    => :seen_first
-  _            | :after     | _    => :dated_later
-  :late        | _          | _    => :arrived_late
-  :returned    | _          | _    => :put_back
-  _            | :future    | _    => :future
-  _            | :too_close | _    => :too_close
-  :fresh       | :before    | true => :landed_later
-  _            | :before    | _    => :dated_first
+  :replacement      | _          | _    => :replaced
+  :input_first      | :after     | _    => :dates_disagree
+  :input_first      | _          | _    => :seen_first
+  _                 | :after     | _    => :dated_later
+  :late             | _          | _    => :arrived_late
+  :returned         | _          | _    => :put_back
+  _                 | :future    | _    => :future
+  _                 | :too_close | _    => :too_close
+  :fresh or :unseen | :before    | true => :landed_later
+  _                 | :before    | _    => :dated_first
 }
 
 // The survey saw other contents for the input's stage and tooth, and saw that the input wasn't
