@@ -71,6 +71,17 @@ test "a scan that was only unreadable didn't arrive late" {
   expect after([blind, found([scan("a", 2h), design(1h)])]) == :dated_first
 }
 
+test "nor did one that was unreadable under a new name" {
+  (bite, moved) = (file("scan-14-bite", "b", 3h), file("scan-14-prep", "a", 2h))
+  blind = found([bite, design(1h)], ["scan-14-prep"])
+  expect after([
+    found([scan("a", 2h), bite]),
+    found([moved, bite]),
+    blind,
+    found([moved, design(1h), bite]),
+  ]) == :seen_first
+}
+
 test "a fresh scan that reached the disk after the new design is in doubt" {
   var fresh = scan("b", 2h), made = design(1h)
   made.stamp.landed -= 1h
