@@ -1,5 +1,5 @@
 // A model of a lab whose one job has a bridge, and two crowns that are milled from one design. It
-// keeps old files beside new ones, removes some and locks others, and knows what each was made
+// keeps old files beside new ones, moves, removes and locks them, and knows what each was made
 // from.
 import ./dates { Stamp }
 import ./labels { Stage }
@@ -51,6 +51,7 @@ type Step =
   | lock(Pick)  // Whatever has this file's name can't be read,
   | lock_folder
   | unlock  // until this step.
+  | move    // Moves all the files into a subfolder, or back, unless some are locked.
   | survey
 
 type Steps = List<Step> where it.size <= 40
@@ -68,6 +69,7 @@ data Lab {
   files: Map<Name, File> = Map(),
   locked: Set<Name> = Set(),
   is_folder_locked: Bool = false,
+  is_moved: Bool = false,
   steps: Int = 0,
   first_read: Map<Work, Int> = Map(),  // The step at which a survey first read it.
   known: Memory = Memory {},
@@ -118,6 +120,7 @@ fn Lab.take_step(edit self, step: Step) {
     :lock(pick) => if @name_of(pick) is some(name) { _ = @locked.add(name) }
     :lock_folder => @is_folder_locked = true
     :unlock => (@locked, @is_folder_locked) = (Set(), false)
+    :move => if @locked.is_empty() and not @is_folder_locked { @is_moved = not @is_moved }
     :survey => {
       for name, file in @files {
         if not @is_locked(name) { _ = @first_read.get_or_insert(file.work, @steps) }
@@ -138,10 +141,11 @@ fn Lab.listing(self) -> Listing {
 
   var found = Listing {}
   for name, file in @files {
+    path = "{if @is_moved { "work/" } else { "" }}{name.path()}"
     if @locked.has(name) {
-      found.gaps.append(samples.found([], [name.path()]).gaps)
+      found.gaps.append(samples.found([], [path]).gaps)
     } else {
-      var sighting = samples.file(name.path(), "{file.work.made}", 0s)
+      var sighting = samples.file(path, "{file.work.made}", 0s)
       sighting.stamp = Stamp { modified: file.date, landed: file.landed, read_at: @now() }
       found.sightings.push(sighting)
     }
@@ -323,4 +327,12 @@ test "nor do they in any four steps on the bridge" {
   set_time_limit(120s)
   var lab = Lab()
   for _ in 0..4 { lab.check_unread(each(bridge_steps)) }
+}
+
+test "nor if the files are moved after the first of those steps" {
+  set_time_limit(120s)
+  var lab = Lab()
+  lab.check_unread(each(bridge_steps))
+  lab.check_unread(:move)
+  for _ in 0..3 { lab.check_unread(each(bridge_steps)) }
 }
