@@ -21,10 +21,20 @@ pub table Order  | status: Status {
 // What one survey says about an input, for one tooth.
 type Presence = present | hidden | displaced | absent
 
-fn presence(view: View, input: Version, tooth: Tooth) -> Presence {
-  if view.holds(input.label.stage, tooth, input.digest) { return :present }
-  if view.hides(input.origin.path) { return :hidden }
-  if view.has_stage(input.label.stage, tooth) { :displaced } else { :absent }
+fn presence(views: [View], at: Size, input: Version, tooth: Tooth) -> Presence {
+  if views[at].holds(input.label.stage, tooth, input.digest) { return :present }
+  if is_hidden(views, at, input) { return :hidden }
+  if views[at].has_stage(input.label.stage, tooth) { :displaced } else { :absent }
+}
+
+// Contents may be unread under their first name, or once they're known, under any that they've had.
+fn is_hidden(views: [View], at: Size, input: Version) -> Bool {
+  blind = views[at]
+  if blind.unread.is_empty() { return false }
+  if blind.hides(input.origin.path) { return true }
+  input.origin.view <= at and views.any(view => {
+    view.files.any(file => file.digest == input.digest and blind.hides(file.path))
+  })
 }
 
 // What all the surveys say about the order in which the two arrived.
@@ -44,7 +54,7 @@ fn arrival(views: [View], input: Version, output: Version, tooth: Tooth) -> Arri
   born = output.origin.view
   var was_absent = false
   for at in born..views.size {
-    match presence(views[at], input, tooth) {
+    match presence(views, at, input, tooth) {
       :present => break
       :displaced => return :replacement
       :absent => was_absent = true
@@ -56,14 +66,14 @@ fn arrival(views: [View], input: Version, output: Version, tooth: Tooth) -> Arri
 
   // Back from there, until a survey saw the input or another in its place.
   for at in reverse 0..born {
-    match presence(views[at], input, tooth) {
+    match presence(views, at, input, tooth) {
       :present => if not views[at].hides(output.origin.path) { return :input_first }
       :displaced => return if input.origin.view < at { :returned } else { :fresh }
       :absent | :hidden => {}
     }
   }
 
-  if presence(views[born], input, tooth) is :hidden { :unseen } else { :together }
+  if presence(views, born, input, tooth) is :hidden { :unseen } else { :together }
 }
 
 table decide(arrival: Arrival, dated: DateOrder, input_landed_last: Bool) -> Order {
@@ -80,11 +90,17 @@ table decide(arrival: Arrival, dated: DateOrder, input_landed_last: Bool) -> Ord
 }
 
 // The survey saw other contents for the input's stage and tooth, and saw that the input wasn't
-// there.
-pub spec fn is_replaced(view: View, input: Version, tooth: Tooth) -> Bool {
+// there, under its first name or, if it had been seen by then, under any other.
+pub spec fn is_replaced(views: [View], at: Size, input: Version, tooth: Tooth) -> Bool {
+  view = views[at]
   view.has_stage(input.label.stage, tooth)
     and not view.holds(input.label.stage, tooth, input.digest)
     and not view.hides(input.origin.path)
+    and every other in views {
+      every file in other.files {
+        if input.origin.view <= at and file.digest == input.digest { not view.hides(file.path) }
+      }
+    }
 }
 
 // `views` is a job's history, whose latest view holds both files.
@@ -102,11 +118,11 @@ pub fn of(
   spec dated = dates.compare(input.origin.stamp, output.origin.stamp, tolerance)
 
   // No date can save work whose input was replaced.
-  claim if is_replaced(views[born], input, tooth) { result.status is :stale }
+  claim if is_replaced(views, born, input, tooth) { result.status is :stale }
 
   // Nor if the survey that first saw the work couldn't tell, and a later one could.
   claim every at in born..views.size {
-    if is_replaced(views[at], input, tooth)
+    if is_replaced(views, at, input, tooth)
         and every earlier in born..at { not views[earlier].holds(stage, tooth, input.digest) } {
       result.status is :stale
     }
@@ -114,7 +130,7 @@ pub fn of(
 
   // Nor is work ready, at any tolerance, if a fresh input reached the disk after it.
   spec landed_late = input.origin.stamp.landed - output.origin.stamp.landed > 2s
-  claim if born > 0 and is_replaced(views[born - 1], input, tooth) and landed_late {
+  claim if born > 0 and is_replaced(views, born - 1, input, tooth) and landed_late {
     result.status is not :ready
   }
 
@@ -133,7 +149,7 @@ pub fn of(
 
   // and only one that saw the output and not the input makes it stale.
   claim if result.status is :stale and dated is not :after {
-    any at in born..views.size { is_replaced(views[at], input, tooth) }
+    any at in born..views.size { is_replaced(views, at, input, tooth) }
   }
 
   // An earlier survey does settle future and close dates.

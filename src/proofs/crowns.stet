@@ -11,7 +11,7 @@ pub proof fn replaced_input_is_reported(
   require evidence.history.latest().files.has(milling) and milling.label.stage is :milling
   require evidence.history.latest().files.has(input) and input.label.stage is :scan | :design
   require milling.label.teeth.has(tooth) and input.label.teeth.has(tooth)
-  require order.is_replaced(evidence.history.views[milling.origin.view], input, tooth)
+  require order.is_replaced(evidence.history.views, milling.origin.view, input, tooth)
 
   claim any crown in evidence.crowns() {
     crown.teeth == milling.label.teeth and crown.status() is :stale
@@ -34,7 +34,7 @@ pub proof fn any_survey_shows_replacement(
   require evidence.history.latest().files.has(input) and input.label.stage is :scan | :design
   require milling.label.teeth.has(tooth) and input.label.teeth.has(tooth)
   require witness < views.size and views[witness].shows(milling.label, milling.digest)
-  require order.is_replaced(views[witness], input, tooth)
+  require order.is_replaced(views, witness, input, tooth)
   require every first in 0..witness {
     if evidence.history.saw(first, :milling, milling.digest) {
       every at in first..witness { not views[at].holds(input.label.stage, tooth, input.digest) }
