@@ -281,6 +281,54 @@ test "a second scan that gets its proper name outdates nothing" with scenarios {
   })
 }
 
+test "a scan that's copied for a second tooth keeps its date" with scenarios {
+  in_lab(() => {
+    put("1/scan-14.stl", "scan", 3h)
+    put("1/design-14-15.stl", "design", 2h)
+    put("1/mill-14-15.nc", "milling", 1h)
+    expect has_line(surveyed(), "1 14+15 uncertain check scan tooth 15 has no scan file")
+    put(each("1/scan-15.stl", "1/scan-14-15.stl"), "scan", 0s)
+    expect has_line(surveyed(), "1 14+15 ready")
+  })
+}
+
+test "a scan that waited under another name keeps its date when it replaces one" with scenarios {
+  in_lab(() => {
+    put("1/scan-14.stl", "first scan", 4h)
+    put("1/incoming.stl", "second scan", 3h)
+    _ = surveyed()
+    put_crown("1", "14", 0s, 2h, 1h)
+    put("1/scan-14.stl", "second scan", 0s)
+    expect has_line(surveyed(), "1 14 ready")
+  })
+}
+
+test "an outdated milling file is still outdated when it's copied into place" with scenarios {
+  in_lab(() => {
+    put_crown("1", "14", 9h, 8h, 7h)
+    put(each("1/crown.nc", "1/mill-41.nc"), "second milling", 6h)
+    _ = surveyed()
+    put("1/scan-14.stl", "a fresh scan", each(3h, 99h))
+    put("1/design-14.stl", "its design", 2h)
+    _ = surveyed()
+    put("1/mill-14.nc", "second milling", 0s)
+    why = "design-14.stl has contents that arrived after mill-14.nc"
+    expect has_line(surveyed(), "1 14 stale redo milling {why}")
+  })
+}
+
+test "drafts that are moved into place together are as good as they were" with scenarios {
+  in_lab(() => {
+    put_crown("1", "14", 9h, 8h, 7h)
+    _ = surveyed()
+    drafts = [("a", "scan-14.stl"), ("b", "design-14.stl"), ("c", "mill-14.nc")]
+    for at, (draft, _) in drafts { put("1/{draft}", draft, 3h - 1h * at) }
+    _ = surveyed()
+    for (draft, name) in drafts { rename("jobs/1/{draft}", "jobs/1/{name}") }
+    expect has_line(surveyed(), "1 14 ready")
+  })
+}
+
 // The first release saved this of job 1, which had these files and a scan-upper.stl.
 const first_layout: [u8] = embed "golden/first-layout.surveys"
 
