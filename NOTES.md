@@ -62,7 +62,7 @@
   than as the copy's number, or has letters stuck to it, as in `14-16b` or `3-5v2`. `12mm` is no
   tooth, and nor is one digit with any letters but `v`, as in `3mf`.
 - "Recopied" covers anything that touched a file and left its contents, such as a change of owner,
-  and known contents under a new name.
+  and known contents under a new name. For wholly other teeth, or another stage, they're "new".
 - A job that has had several names doesn't tie with itself: the latest of them is taken.
 - A folder that gets back a name goes on only from a job that had that name. The history that the
   name had stays in the memory, though no mark comes from it any more.
@@ -74,6 +74,11 @@
 - A file that gets the very name that other contents had is a replacement, even if those are kept
   under another name. Under any other name, it doesn't replace a file that's only been changed,
   moved or left unread, or that no survey could ever read.
+- Contents keep their first date, and count as made when they were first seen, even if they then
+  replace a file or are named for other teeth. So a stock design that's copied for a tooth that was
+  scanned later is stale until it's changed. Under another stage they're new, since a milling file
+  may be a plain copy of its design.
+- A tooth's first scan or design didn't arrive late if its contents were there for other teeth.
 - A replacement is still one if the job was away, or either file couldn't be read, in between.
 - Every file in a job is read in full at every survey, even one that's listed as skipped, since it
   may get a proper name later. A second survey with the same MEMORY waits for the first.

@@ -55,8 +55,9 @@ When a file like the last two gets a proper name, it's listed as recopied, and j
 earlier surveys had seen it under that name, with the date that it first had. So it spoils no work
 that came after it, and still outdates work that came before it. But if it takes the place of a
 properly named file of the same stage and tooth, which is gone at that same survey, it's a
-replacement. Hidden files and unfinished downloads aren't remembered, and nor is anything that a
-survey didn't read: an older version of this program read only properly named files.
+replacement: it outdates the work that was there, though it too keeps its first date. Hidden files
+and unfinished downloads aren't remembered, and nor is anything that a survey didn't read: an older
+version of this program read only properly named files.
 
 ## Renaming a job's folder
 A job is remembered after its folder is gone. A folder whose name no survey has seen goes on from

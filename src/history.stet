@@ -11,8 +11,22 @@ import ./teeth { Tooth }
 // Where and when some contents were first seen. `view` is a position in the history.
 pub data Origin { view: Size, path: Text, stamp: Stamp }
 
-// It has no date but its origin's, so copying or touching a file can't change what's known of it.
-pub data Version { path: Text, label: Label, digest: Digest, origin: Origin }
+// It has only the dates that its contents came with, so copying or touching a file can't change
+// what's known of it.
+pub data Version {
+  path: Text,
+  label: Label,
+  digest: Digest,
+  origin: Origin,            // When the contents took up this stage, for these teeth.
+  misnamed: Origin? = none,  // When they were seen before that, for other teeth or none.
+}
+
+// When the contents were first seen, which is what dates the work.
+pub fn Version.birth(self) -> read Origin {
+  claim result.view <= @origin.view
+
+  if @misnamed is some(earlier) and earlier.view < @origin.view { earlier } else { @origin }
+}
 
 // A file that had no proper name. It has no digest if it couldn't be read.
 pub data Unnamed { path: Text, digest: Digest? }
@@ -35,6 +49,19 @@ pub fn View.has_stage(self, stage: Stage, tooth: Tooth) -> Bool {
 
 // Whether a file could have been at this path without being read.
 pub fn View.hides(self, path: Str) -> Bool { @unread.any(place => listing.is_within(path, place)) }
+
+// Whether the file's contents were in the job, for any teeth or none, or may have been.
+pub fn View.may_have(self, file: Version) -> Bool {
+  first_path = file.birth().path
+  is_unread = match @unnamed.first_where(other => other.path == first_path) {
+    some(other) => other.digest is none
+    none => @hides(first_path)
+  }
+
+  is_unread
+    or @files.any(other => other.label.stage == file.label.stage and other.digest == file.digest)
+    or @unnamed.any(other => other.digest == file.digest)
+}
 
 // The views are oldest first, after an empty one. A survey that finds nothing different adds none.
 pub type History {
@@ -136,12 +163,29 @@ fn History.new_origin(self, sighting: Sighting, found: Listing) -> Origin {
 }
 
 fn History.version_of(self, sighting: Sighting, found: Listing) -> Version {
-  Version {
-    path: sighting.path,
-    label: sighting.label,
-    digest: sighting.digest,
-    origin: @origin_of(sighting.label, sighting.digest) else @new_origin(sighting, found),
+  origin = @origin_of(sighting.label, sighting.digest) else @new_origin(sighting, found)
+  @version(sighting.path, sighting.label, sighting.digest, origin)
+}
+
+pub fn History.version(self, path: Str, label: Label, digest: Digest, origin: Origin) -> Version {
+  Version { path, label, digest, origin, misnamed: @seen_before(origin.view, label.stage, digest) }
+}
+
+// Another stage doesn't count, since a milling file may be a plain copy of its design.
+fn History.seen_before(self, end: Size, stage: Stage, digest: Digest) -> Origin? {
+  unnamed_stamp = @unnamed_stamps.get(digest)
+  for at, view in @views[..end] {
+    for file in view.files {
+      if file.digest == digest and file.label.stage == stage { return file.birth() }
+    }
+
+    stamp = unnamed_stamp else continue
+    for file in view.unnamed {
+      if file.digest == digest { return Origin { view: at, path: file.path, stamp } }
+    }
   }
+
+  none
 }
 
 fn History.view_of(self, found: Listing) -> View {

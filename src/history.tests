@@ -24,6 +24,15 @@ test "the same contents for another tooth or stage are new" {
   expect dates(history_of([found([file("scan-14", "a", 5h)]), other])) == [now - 1h]
 }
 
+test "but for another tooth, they're still dated from when they were first seen" {
+  first = found([file("scan-14", "a", 5h)])
+  for (path, age) in [("scan-15", 5h), ("design-14", 1h)] {
+    [later] =
+      history_of([first, found([file(path, "a", 1h)])]).latest().files else panic("one file")
+    expect later.birth().stamp.modified == now - age
+  }
+}
+
 test "copies that are first seen together share the oldest date" {
   seen = history_of([found([file("scan-14 (2)", "a", 1h), file("scan-14", "a", 5h)])])
   expect dates(seen) == [now - 5h, now - 5h]

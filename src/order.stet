@@ -1,6 +1,6 @@
 // Decides whether an output, such as a design, was made after one of its inputs, such as a scan.
 import ./dates { DateOrder, Tolerance }
-import ./history { Version, View }
+import ./history { Origin, Version, View }
 import ./teeth { Tooth }
 
 pub type Status = ready | uncertain | stale
@@ -50,14 +50,23 @@ type Arrival =
 fn arrival(views: [View], input: Version, output: Version, tooth: Tooth) -> Arrival {
   require output.origin.view < views.size
 
-  // From the survey that first saw the output, until one saw the input too.
-  born = output.origin.view
+  // The output may have been seen under another name, before the input was in the job at all.
+  (born, named) = (output.birth().view, output.origin.view)
   var was_absent = false
-  for at in born..views.size {
+  if born < named and not views[born].may_have(input) {
+    match presence(views, born, input, tooth) {
+      :displaced => return :replacement
+      :absent => was_absent = true
+      :present | :hidden => {}
+    }
+  }
+
+  // From the survey that first saw the output in its place, until one saw the input too.
+  for at in named..views.size {
     match presence(views, at, input, tooth) {
       :present => break
       :displaced => return :replacement
-      :absent => was_absent = true
+      :absent => if not views[at].may_have(input) { was_absent = true }
       :hidden => {}
     }
   }
@@ -65,15 +74,15 @@ fn arrival(views: [View], input: Version, output: Version, tooth: Tooth) -> Arri
   if was_absent { return :late }
 
   // Back from there, until a survey saw the input or another in its place.
-  for at in reverse 0..born {
+  for at in reverse 0..named {
     match presence(views, at, input, tooth) {
-      :present => if not views[at].hides(output.origin.path) { return :input_first }
+      :present => if at < born and not views[at].hides(output.birth().path) { return :input_first }
       :displaced => return if input.origin.view < at { :returned } else { :fresh }
       :absent | :hidden => {}
     }
   }
 
-  if presence(views, born, input, tooth) is :hidden { :unseen } else { :together }
+  if input.birth().view > born { :unseen } else { :together }
 }
 
 table decide(arrival: Arrival, dated: DateOrder, input_landed_last: Bool) -> Order {
@@ -113,37 +122,44 @@ pub fn of(
 ) -> Order {
   require output.origin.view < views.size
 
-  spec born = output.origin.view
+  spec born = output.birth().view
+  spec named = output.origin.view
   spec stage = input.label.stage
-  spec dated = dates.compare(input.origin.stamp, output.origin.stamp, tolerance)
+  spec dated = dates.compare(input.birth().stamp, output.birth().stamp, tolerance)
 
   // No date can save work whose input was replaced.
-  claim if is_replaced(views, born, input, tooth) { result.status is :stale }
+  claim if is_replaced(views, named, input, tooth) { result.status is :stale }
 
   // Nor if the survey that first saw the work couldn't tell, and a later one could.
-  claim every at in born..views.size {
+  claim every at in named..views.size {
     if is_replaced(views, at, input, tooth)
-        and every earlier in born..at { not views[earlier].holds(stage, tooth, input.digest) } {
+        and every earlier in named..at { not views[earlier].holds(stage, tooth, input.digest) } {
       result.status is :stale
     }
   }
 
+  // Nor if the work had another name then, and the input wasn't in the job under any.
+  claim if is_replaced(views, born, input, tooth) and not views[born].may_have(input) {
+    result.status is :stale
+  }
+
   // Nor is work ready, at any tolerance, if a fresh input reached the disk after it.
   spec landed_late = input.origin.stamp.landed - output.origin.stamp.landed > 2s
-  claim if born > 0 and is_replaced(views, born - 1, input, tooth) and landed_late {
+  claim if named > 0 and is_replaced(views, named - 1, input, tooth) and landed_late {
     result.status is not :ready
   }
 
   // Nor if no survey had read the input by then, and it reached the disk after the work.
-  claim if landed_late
-      and every view in views[..born + 1] { not view.holds(stage, tooth, input.digest) } {
+  claim if input.birth().view > born
+      and input.birth().stamp.landed - output.birth().stamp.landed > 2s
+      and every view in views[..born] { not view.holds(stage, tooth, input.digest) } {
     result.status is not :ready
   }
 
   // Without usable dates, only a survey that saw the input and not the output makes work ready,
   claim if result.status is :ready and dated is not :before {
     any at in 0..born {
-      views[at].holds(stage, tooth, input.digest) and not views[at].hides(output.origin.path)
+      views[at].holds(stage, tooth, input.digest) and not views[at].hides(output.birth().path)
     }
   }
 
@@ -155,31 +171,35 @@ pub fn of(
   // An earlier survey does settle future and close dates.
   claim if born > 0
       and (dated is :future | :too_close)
-      and not views[born - 1].hides(output.origin.path)
-      and views[born - 1].holds(stage, tooth, input.digest)
-      and views[born].holds(stage, tooth, input.digest) {
+      and not views[born - 1].hides(output.birth().path)
+      and every at in born - 1..named + 1 { views[at].holds(stage, tooth, input.digest) } {
     result.status is :ready
   }
 
-  // The tolerance is for other machines' clocks, and both files landed by this disk's.
-  (first, second) = (input.origin.stamp, output.origin.stamp)
+  (first, second) = (input.birth(), output.birth())
   decide(
     arrival(views, input, output, tooth),
-    dates.compare(first, second, tolerance),
-    first.landed - second.landed > min(tolerance, dates.coarsest_tick),
+    dates.compare(first.stamp, second.stamp, tolerance),
+    landed_after(input.origin, output.origin, tolerance)
+      or (first.view > second.view and landed_after(first, second, tolerance)),
   )
+}
+
+// The tolerance is for other machines' clocks, and both files landed by this disk's.
+fn landed_after(one: Origin, other: Origin, tolerance: Tolerance) -> Bool {
+  one.stamp.landed - other.stamp.landed > min(tolerance, dates.coarsest_tick)
 }
 
 // Whether `newer` is surely the later of two files of one stage. No chain of these is a circle.
 pub fn supersedes(newer: Version, older: Version, tolerance: Tolerance) -> Bool {
   // Neither the surveys nor the dates say otherwise, and one of them says so.
-  spec by_date = dates.compare(older.origin.stamp, newer.origin.stamp, tolerance)
+  spec by_date = dates.compare(older.birth().stamp, newer.birth().stamp, tolerance)
   claim result
-    == (older.origin.view <= newer.origin.view
+    == (older.birth().view <= newer.birth().view
       and by_date is not :after
-      and (older.origin.view < newer.origin.view or by_date is :before))
+      and (older.birth().view < newer.birth().view or by_date is :before))
 
-  dated = dates.compare(older.origin.stamp, newer.origin.stamp, tolerance)
-  if older.origin.view == newer.origin.view { return dated is :before }
-  older.origin.view < newer.origin.view and dated is not :after
+  dated = dates.compare(older.birth().stamp, newer.birth().stamp, tolerance)
+  if older.birth().view == newer.birth().view { return dated is :before }
+  older.birth().view < newer.birth().view and dated is not :after
 }

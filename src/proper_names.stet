@@ -123,7 +123,7 @@ fn hindsight_of(history: History, file: UndatedFile, trace: Trace, traces: [Trac
   version = trace.digest.map(digest => {
     first = traces.first_where(other => other.digest == digest) else trace
     origin = origin_of(history, file, digest, first.view)
-    Version { path: file.path, label: trace.label, digest, origin }
+    history.version(file.path, trace.label, digest, origin)
   })
 
   Hindsight { view: trace.view, path: file.path, version }
