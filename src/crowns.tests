@@ -113,6 +113,13 @@ test "a note about a stale design doesn't pass for a new design" {
   expect marks([found([scan(), old_design]), found(later + [old_design])]) == "14 stale design"
 }
 
+test "a new design that gets its extension later passes the old one over" {
+  (old_design, fresh) = (file("design-14.stl", "d", 8h), file("scan-14", "s2", 3h))
+  saved = found([fresh, old_design, file("design-14-v2", "d2", 2h)])
+  renamed = [fresh, old_design, file("design-14-v2.stl", "d2", 2h), file("mill-14", "m2", 1h)]
+  expect marks([found([scan(), old_design]), saved, found(renamed)]) == "14 ready"
+}
+
 test "work is in doubt once the newest scan that it may be from is removed" {
   both = found([file("scan-14-v0", "old", 20h), scan(), design(), mill()])
   expect marks([both, found([file("scan-14-v0", "old", 20h), design(), mill()])])
