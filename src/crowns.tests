@@ -120,6 +120,27 @@ test "a new design that gets its extension later passes the old one over" {
   expect marks([found([scan(), old_design]), saved, found(renamed)]) == "14 ready"
 }
 
+test "whatever they were called before, an old design gives way to one of its own extension" {
+  (old_first, new_first) = (each("", ".stl", ".tmp"), each("", ".stl", ".tmp"))
+  (old_now, new_now) = (each("", ".stl", ".bak"), each("", ".STL", ".txt"))
+  (fresh, milled) = (file("scan-14", "s2", 3h), file("mill-14", "m2", 1h))
+  old_design = file("design-14{old_first}", "d", 8h)
+  mark = marks([
+    found([scan(), old_design]),
+    found([fresh, old_design, file("design-14-v2{new_first}", "d2", 2h)]),
+    found([
+      fresh,
+      file("design-14{old_now}", "d", 8h),
+      file("design-14-v2{new_now}", "d2", 2h),
+      milled,
+    ]),
+  ])
+
+  // Nor does renaming bring back a design that has been passed over.
+  is_alike = old_now == new_now.lower_ascii() or old_first == new_first
+  expect mark == if is_alike { "14 ready" } else { "14 stale design" }
+}
+
 test "work is in doubt once the newest scan that it may be from is removed" {
   both = found([file("scan-14-v0", "old", 20h), scan(), design(), mill()])
   expect marks([both, found([file("scan-14-v0", "old", 20h), design(), mill()])])
