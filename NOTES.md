@@ -34,9 +34,10 @@
 - Every scan of a tooth counts, so one that's added beside the old one outdates the design too.
 - A tooth in the middle of a bridge needs a scan like any other. One scan may cover many teeth, as
   `scan-14-16.stl` does, and makes no crowns of the teeth that aren't worked on.
-- A design is passed over if there's a surely newer one with the same extension, and new milling
-  files are taken to be from that one. It stays passed over while the newer one can't be read. One
-  that a survey first read after the other isn't surely older, whatever its date.
+- A design is passed over if there's a surely newer one with the same extension, now or under their
+  first names, and new milling files are taken to be from that one. It stays passed over while the
+  newer one can't be read. One that a survey first read after the other isn't surely older,
+  whatever its date.
 - An outdated milling file keeps its crown stale until it's removed, since someone could still mill
   it. If the tooth has no design that can be read, the step to redo is the design.
 - If a replaced scan is put back, work that was made from it is good again, and work that was made

@@ -194,11 +194,17 @@ fn Evidence.is_superseded(self, file: Version, tooth: Tooth, others: [Version]) 
   others.any(other => {
     other.label.covers(file.label.stage, tooth)
       and order.supersedes(other, file, @tolerance)
-      and extension(other) == extension(file)
+      and is_same_type(other, file)
   })
 }
 
-fn extension(file: Version) -> Text { (file.origin.path.cut_last('.').1 else "").lower_ascii() }
+// The first names count too, so that an old design may be set aside as design-14.bak.
+fn is_same_type(one: Version, other: Version) -> Bool {
+  extension(one.path) == extension(other.path)
+    or extension(one.origin.path) == extension(other.origin.path)
+}
+
+fn extension(path: Str) -> Text { (path.cut_last('.').1 else "").lower_ascii() }
 
 fn Evidence.unread(self, reach: [Tooth]) -> List<Finding> {
   claim if result.is_empty() {
@@ -344,5 +350,5 @@ pub spec fn Evidence.is_newest_design(self, design: Version, tooth: Tooth) -> Bo
 spec fn Evidence.is_newer_design(self, other: Version, design: Version, tooth: Tooth) -> Bool {
   other.label.covers(:design, tooth)
     and order.supersedes(other, design, @tolerance)
-    and extension(other) == extension(design)
+    and is_same_type(other, design)
 }
