@@ -6,6 +6,24 @@
   be told from the second one coming back, so it has only that name's own history. Rules 1 to 3
   then can't draw on what was seen as 1042-rush, as with any rename that README.md says isn't
   followed.
+- **Should more renamed or copied folders be followed?** Today, as you specified, a stale job whose
+  fresh scan has an old date turns ready if it's copied to a new folder, if its files are moved into
+  a folder that a survey has seen empty, or if it's renamed after a surveyed copy was deleted. So it
+  does in the case above. The alternative is to mark such a folder uncertain.
+- **Is it right that a replacement keeps its first date?** You ruled that a file without a proper
+  name which takes another's place is a replacement "as it is today". It still is one. But dating it
+  from the copy broke rules 1 and 3, so it now counts as made when it was first seen.
+- **Should contents be followed to another stage?** An outdated milling file that was misnamed
+  design-14.nc is new work, and may be ready, once it's copied to mill-14.nc. Following it would
+  make every milling file that's a plain copy of its design uncertain.
+- **Should a skipped file that names a tooth leave a doubt?** A fresh PrepScan-14.stl names no
+  stage, so it's listed as skipped, its crown stays ready, and the exit code is 0.
+- **Should every file that names a stage count?** A new design-14-notes.txt makes the milling file
+  stale, and so does renaming scan-14.stl to scan-14-15.stl for a crown that had its own scan-15.stl.
+  The alternatives are a list of extensions, and letting a wider name count from the start.
+- **Should a chmod leave a doubt?** If a scan can't be read until after its design has been, the
+  chmod that mends it looks like a fresh scan with an old date. The crown is uncertain until it's
+  redone. Trusting the date would break rule 1.
 
 ## Rules that must always hold
 1. A crown is never marked ready if its scan or design was replaced after its milling file was

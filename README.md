@@ -101,12 +101,16 @@ are followed, and a file that has since got its proper name counts as seen under
   tooth wasn't there. That's unless today's scan had already been seen with or after the milling
   file. The same holds for designs. Each survey is proved to keep a true record of when contents
   were first seen, and a memory that's loaded is taken to have one.
+- **Late inputs (1).** A survey that couldn't read a file by one of the scan's names doesn't show
+  that the scan wasn't there. But work isn't ready if a scan or design was first read after it, and
+  reached the disk over 2 seconds after it, whatever the tolerance.
 - **New dates (3).** A survey gives every folder the same marks and steps, and leaves it the same
   history, whatever the dates on contents that its history has seen under the same stage and teeth,
-  or without a proper name. That includes folders that have been renamed, or renamed back.
+  or that had no proper name and still have none. That includes folders that have been renamed, or
+  renamed back.
 - **Unusable dates (4).** With future or close dates, a file counts as made before or after another
-  only if a survey saw one without the other. A survey that saw the input just before the output
-  appeared settles it.
+  only if a survey saw one without the other. It's settled if the input was there both just before
+  the output appeared and when it did.
 - **The step (5).** If a crown's newest design is outdated by a scan of any of its teeth, the step
   is the design. Of the steps that were found stale, the earliest is named. A crown is stale only if
   one of its milling files or newest designs is outdated, and the step is that file's, or the design
@@ -126,12 +130,13 @@ are followed, and a file that has since got its proper name counts as seen under
 **Only tested:**
 - That a good crown is marked ready, that removing an input leaves a doubt, and that the marks match
   what files were really made from. Two models of a lab know the truth: one bridge under any clocks,
-  and a job of three crowns whose files are kept, removed and locked.
+  and a job of three crowns whose files are kept, moved, removed and locked.
 - That a survey repeats the last one's marks when files were only copied or the folder renamed, and
   that a job keeps track of the names that it had (3, 8), against a twin that's never renamed.
 - That a file which gets its proper name is added to the right surveys (9), also against a twin.
-- Reading names and folders, the list of changes, and the report's text beyond each crown's job and
-  mark.
+- That contents keep their first date, and outdated work stays so, when they get a proper name or
+  are named for other teeth (1, 3), against a lab that copies files between such names.
+- Reading names and folders, the list of changes, and laying the report's rows out as text.
 - Writing and reading the memory's file, opening an older one, and saving through kills, power cuts,
   disk errors and surveys that run at once.
 
