@@ -19,7 +19,7 @@
 - **Should a skipped file that names a tooth leave a doubt?** A fresh PrepScan-14.stl names no
   stage, so it's listed as skipped, its crown stays ready, and the exit code is 0.
 - **Should every file that names a stage count?** A new design-14-notes.txt makes the milling file
-  stale, and so does renaming scan-14.stl to scan-14-15.stl for a crown that had its own scan-15.stl.
+  stale, and so does renaming scan-14.stl to scan-14-15.stl for a crown that had its own scan.
   The alternatives are a list of extensions, and letting a wider name count from the start.
 - **Should a chmod leave a doubt?** If a scan can't be read until after its design has been, the
   chmod that mends it looks like a fresh scan with an old date. The crown is uncertain until it's
