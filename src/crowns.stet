@@ -259,7 +259,20 @@ fn Evidence.out_of_order(self, output: Version, tooth: Tooth) -> List<Finding> {
 
   latest = @history.latest()
   var findings = List<Finding>()
-  for input in latest.files {
+  for at, input in latest.files {
+    // The first claim holds of the inputs so far. Without this, its proof takes a long search.
+    invariant every done in latest.files[..at] {
+      if feeds(done, output, tooth) {
+        match order.of(@history.views, done, output, tooth, @tolerance).status {
+          :ready => true
+          :uncertain => findings.size > 0
+          :stale => any finding in findings {
+            finding.is_certain() and finding.step == @step_for(output, tooth)
+          }
+        }
+      }
+    }
+
     if not feeds(input, output, tooth) { continue }
     how = order.of(@history.views, input, output, tooth, @tolerance)
     if how.status is :ready { continue }
