@@ -90,3 +90,27 @@ test "a name that can't be made out is unclear, and never short of a tooth" {
   expect naming == :unclear or naming == label(:milling, [first, middle, last])
   expect read("mill-14-16{each("b", "final", "é")}.nc", :fdi) == :unclear
 }
+
+test "before the extension, a letter that's stuck to any tooth leaves the teeth unclear" {
+  tooth = each(2..=32)
+  stuck = "{tooth}{each("a", "B", "z", "é", "b2")}"
+  path = each(
+    "mill-1-{stuck}.nc",
+    "mill-1+{stuck}",
+    "mill-{stuck}-1.7z",
+    "mill-1.{stuck}.nc",
+    "mill-1 (2) {stuck}.nc",
+    "Dr. Lee mill-1-{stuck}",
+    "mill/1-{stuck}.nc",
+    "mill/1.{stuck}/top.nc",
+  )
+
+  expect read(path, :universal) == :unclear
+}
+
+test "an extension, a measure or a word that begins with a digit is no tooth" {
+  ending = each(".7z", ".7Z", ".stl.7z", ".3mf", "-3shape.stl", "-5mm.stl", "-6°.stl")
+  expect read("scan-14{ending}", each(Numbering.all)) == label(:scan, [14])
+  expect read("scan-14-3d.stl", :fdi) == label(:scan, [14])
+  expect read("scan-3-3d.stl", :universal) == label(:scan, [3])
+}
