@@ -78,8 +78,9 @@
   space and a bracket. Any small number between the stage and that end is taken for a tooth, so
   write a version as `-v2`.
 - A name has no clear teeth if another tooth follows a bracket or "copy", as in `14 (15) 16`, other
-  than as the copy's number, or has letters stuck to it, as in `14-16b` or `3-5v2`. `12mm` is no
-  tooth, and nor is one digit with any letters but `v`, as in `3mf`.
+  than as the copy's number, or has letters stuck to it, as in `14-16b`, `3-5b` or `3-5v2`. So with
+  universal numbers, `scan-14-3d.stl` has none. `12mm` is no tooth, and nor is one digit with
+  several letters, as in `3mf`, or the extension `.7z`.
 - "Recopied" covers anything that touched a file and left its contents, such as a change of owner,
   and known contents under a new name. For wholly other teeth, or another stage, they're "new".
 - A job that has had several names doesn't tie with itself: the latest of them is taken.

@@ -1,4 +1,5 @@
 // Reads which stage a file is, and for which teeth, from its path in the job's folder.
+import unicode
 import ./teeth { Numbering, Teeth, Tooth }
 
 // In the order that the work is done.
@@ -23,7 +24,7 @@ table stage_named(word: Str) -> Stage? {
 }
 
 // A run of letters and digits, as "tooth14" is, split where its last digits begin.
-data Word { letters: Text, digits: Text, follows_dash: Bool }
+data Word { letters: Text, digits: Text, follows_dash: Bool, is_extension: Bool = false }
 
 const separators = ascii_set_where(c => not (c is 'a'..='z' | '0'..='9' | '-'))
 
@@ -57,6 +58,16 @@ fn words_of(name: Str) -> List<Word> {
   words
 }
 
+// A file's own name is read like a folder's, but may have an extension.
+fn own_words_of(name: Str) -> List<Word> {
+  var words = words_of(name)
+  if edit words.last() is some(last) {
+    last.is_extension = name.lower_ascii().ends_with(".{last.letters}{last.digits}")
+  }
+
+  words
+}
+
 fn is_tooth_prefix(letters: Str) -> Bool { letters is "t" | "tooth" | "teeth" }
 
 fn Word.tooth_number(self) -> Int? {
@@ -64,11 +75,19 @@ fn Word.tooth_number(self) -> Int? {
   if is_prefix { @digits.to_int() } else { none }
 }
 
-// A number with letters stuck to it, as in "16b" or "5v2". Those of "12mm" and "3mf" are no teeth.
+// A number with letters stuck to it, as in "16b", "5b" or "5v2". Those of "12mm", "3mf" and the
+// extension ".7z" are no teeth.
 fn Word.stuck_number(self) -> Int? {
   size = try @letters.bytes.find_where(c => not c.is_digit())
   rest = @letters[size..]
-  if (size == 2 and rest != "mm") or rest == "v" { @letters[..size].to_int() } else { none }
+  is_stuck = rest == "v"
+    or (size == 2 and rest != "mm")
+    or (size == 1 and is_one_letter(rest) and not @is_extension)
+  if is_stuck { @letters[..size].to_int() } else { none }
+}
+
+fn is_one_letter(text: Str) -> Bool {
+  unicode.grapheme_count(text) == 1 and text.chars.any(unicode.is_letter)
 }
 
 // Returns none if there are no teeth, if a number in their place isn't a tooth, or if a tooth may
@@ -107,8 +126,9 @@ fn is_left_out(number: Int?, found: [Tooth], numbering: Numbering) -> Bool {
 // follow it.
 pub fn read(path: Str, numbering: Numbering) -> Naming {
   var later_words = List<Word>()
-  for name in reverse path.split('/').list() {
-    words = words_of(name)
+  names = path.split('/').list()
+  for depth, name in reverse names {
+    words = if depth == names.size - 1 { own_words_of(name) } else { words_of(name) }
     for at, word in words {
       stage = stage_named(word.letters) else continue
       found = teeth_in(words[at..] + later_words, numbering) else return :unclear
