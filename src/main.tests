@@ -342,6 +342,37 @@ test "a memory from before files without proper names were read still opens" wit
   })
 }
 
+test "a fresh PrepScan-14.stl outdates the design" with scenarios {
+  in_lab(() => {
+    put_crown("1", "14", 3h, 2h, 1h)
+    _ = surveyed()
+    put("1/PrepScan-14.stl", "a fresh scan", 3h)
+    result = surveyed()
+    expect has_line(result, "1 14 {outdated_by_prep}") and result.exit_code == 1
+  })
+}
+
+const outdated_by_prep =
+  "stale redo design PrepScan-14.stl has contents that arrived after design-14.stl"
+
+// An earlier release saved this of these files. Job 2's PrepScan-14.stl came a survey after the
+// rest.
+const skipped_scans: [u8] = embed "golden/skipped-scans.surveys"
+
+test "a scan that an older memory has as skipped has just got its proper name" with scenarios {
+  in_lab(() => {
+    write_file("memory/surveys", skipped_scans)
+    for job in ["1", "2"] {
+      put_crown(job, "14", 3h, 2h, 1h)
+      put("{job}/PrepScan-14.stl", "prep of {job}", 0s)
+    }
+
+    result = surveyed()
+    expect has_line(result, "1 14 ready") and has_line(result, "recopied 1/PrepScan-14.stl")
+    expect has_line(result, "2 14 {outdated_by_prep}")
+  })
+}
+
 test "a damaged memory is refused and left alone" with scenarios {
   in_lab(() => {
     put_crown("1", "14", 3h, 2h, 1h)
