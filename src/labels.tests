@@ -114,3 +114,23 @@ test "an extension, a measure or a word that begins with a digit is no tooth" {
   expect read("scan-14-3d.stl", :fdi) == label(:scan, [14])
   expect read("scan-3-3d.stl", :universal) == label(:scan, [3])
 }
+
+test "in a name with no stage word, any word that ends in scan reads as scan does" {
+  word = each("PrepScan", "UPPERJAWSCAN", "3Dscan", "12scan", "Präpscan", "designscan")
+  start = each("", "1042 Müller ", "14-", "inbox/", "designs/", "scans/15/")
+  rest = each("-14.stl", "14.ply", " #14 to #16 (2).stl", ".stl", "-upper.stl", "-14-16b.stl")
+  numbering = each(Numbering.all)
+  expect read("{start}{word}{rest}", numbering) == read("{start}scan{rest}", numbering)
+}
+
+test "a second such word loses no tooth" {
+  expect read("PrepScan14+BiteScan16.stl", :fdi) == label(:scan, [14, 16])
+  expect read("PrepScan-14-16scan.stl", :fdi) == :unclear
+}
+
+test "such a word is no stage beside a stage word or in a folder's name, and nor is any other" {
+  expect read(each("Primescan design-14.stl", "design-14 Primescan15.stl"), :fdi)
+    == label(:design, [14])
+  expect read(each("Primescan/14.stl", "prep-14.stl", "scanbody-14.stl", "PrepScans-14.stl"), :fdi)
+    == :unrelated
+}
