@@ -16,8 +16,6 @@
 - **Should contents be followed to another stage?** An outdated milling file that was misnamed
   design-14.nc is new work, and may be ready, once it's copied to mill-14.nc. Following it would
   make every milling file that's a plain copy of its design uncertain.
-- **Should a skipped file that names a tooth leave a doubt?** A fresh PrepScan-14.stl names no
-  stage, so it's listed as skipped, its crown stays ready, and the exit code is 0.
 - **Should every file that names a stage count?** A new design-14-notes.txt makes the milling file
   stale, and so does renaming scan-14.stl to scan-14-15.stl for a crown that had its own scan.
   The alternatives are a list of extensions, and letting a wider name count from the start.
@@ -74,6 +72,8 @@
   disk, to the file's owner or root.
 - A folder that can't be read, or a link whose name gives no teeth, makes the whole job uncertain.
 - Hidden files and folders, Thumbs.db, desktop.ini and lost+found are passed over silently.
+- A stage in a file's own name comes before a folder's, so `designs/PrepScan-14.stl` is a scan, and
+  `scans/14/UpperJawScan.stl` has no clear teeth.
 - In a name, the teeth end at a number of three or more digits, such as a year, at "copy", or at a
   space and a bracket. Any small number between the stage and that end is taken for a tooth, so
   write a version as `-v2`.

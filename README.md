@@ -41,15 +41,19 @@ Since the last survey:
 ```
 
 ## Naming files
-A name gives the stage (`scan`, `design`, or `mill` or `milling`), and then the teeth.
+A name gives the stage (`scan`, `design`, or `mill` or `milling`), and then the teeth. In a file's
+own name that has no stage word, a word that ends in "scan" counts as `scan`.
 
 | Name | Means |
 |-|-|
-| `scan-14.stl`, `1042 Rescan #14 (2).ply`, `scans/14.stl` | a scan of tooth 14 |
+| `scan-14.stl`, `1042 Rescan #14 (2).ply`, `scans/14.stl`, `PrepScan-14.stl` | a scan of tooth 14 |
 | `design-14-16.stl`, `design #14 to #16.stl` | a design for 14, 15 and 16 |
 | `mill-14+16.nc`, `mill_14_16.nc` | a milling file for 14 and 16 only |
-| `scan-upper.stl` | no teeth, so the job's crowns are uncertain until it's renamed |
-| `notes.txt` | no stage, so it's listed as skipped |
+| `scan-upper.stl`, `UpperJawScan.stl` | no teeth, so the job's crowns are uncertain until it's renamed |
+| `prep-14.stl`, `notes.txt` | no stage, so it's listed as skipped |
+
+**A skipped file leaves no doubt.** If a fresh scan is named `prep-14.stl`, its crown stays ready
+and the exit code can be 0. So read the list of skipped files.
 
 When a file like the last two gets a proper name, it's listed as recopied, and judged as if the
 earlier surveys had seen it under that name, with the date that it first had. So it spoils no work
@@ -57,7 +61,8 @@ that came after it, and still outdates work that came before it. But if it takes
 properly named file of the same stage and tooth, which is gone at that same survey, it's a
 replacement: it outdates the work that was there, though it too keeps its first date. Hidden files
 and unfinished downloads aren't remembered, and nor is anything that a survey didn't read: an older
-version of this program read only properly named files.
+version of this program read only properly named files. A `PrepScan-14.stl` that an older memory has
+as skipped has just got its proper name.
 
 ## Renaming a job's folder
 A job is remembered after its folder is gone. A folder whose name no survey has seen goes on from

@@ -58,11 +58,19 @@ fn words_of(name: Str) -> List<Word> {
   words
 }
 
-// A file's own name is read like a folder's, but may have an extension.
+// A file's own name is read like a folder's, but may have an extension. And if it has no stage
+// word, one such as "PrepScan" counts as "scan".
 fn own_words_of(name: Str) -> List<Word> {
   var words = words_of(name)
   if edit words.last() is some(last) {
     last.is_extension = name.lower_ascii().ends_with(".{last.letters}{last.digits}")
+  }
+
+  if words.any(word => stage_named(word.letters) is not none) { return words }
+  first = words.find_where(word => word.letters.ends_with("scan")) else return words
+  for at, edit word in words {
+    may_be_tooth = at > first and word.stuck_number() is not none
+    if word.letters.ends_with("scan") and not may_be_tooth { word.letters = "scan" }
   }
 
   words
