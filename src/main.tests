@@ -373,6 +373,32 @@ test "a scan that an older memory has as skipped has just got its proper name" w
   })
 }
 
+test "milling instructions are no milling file" with scenarios {
+  in_lab(() => {
+    put("1/scan-14.stl", "scan", 3h)
+    put("1/design-14.stl", "design", 2h)
+    put("1/mill-14-instructions.txt", "use zirconia", 1h)
+    expect has_line(surveyed(), "1 14 uncertain check milling tooth 14 has no milling file")
+  })
+}
+
+// An earlier release saved this of these files. Job 1 had a scan-14.jpg too, and job 2's second
+// scan was first seen as scan-14-bite.txt.
+const paperwork_as_work: [u8] = embed "golden/paperwork-as-work.surveys"
+
+test "paperwork that an older memory has as work isn't removed, and leaves no doubt"
+    with scenarios {
+  in_lab(() => {
+    write_file("memory/surveys", paperwork_as_work)
+    for job in ["1", "2"] { put_crown(job, "14", 3h, 2h, 1h) }
+    put("1/design-14-notes.txt", "shade A2", 2h)
+    put("2/scan-14-bite.stl", "bite", 0s)
+    result = surveyed()
+    expect result.exit_code == 0 and not result.stdout.contains("removed")
+    expect has_line(surveyed(), "2 ready, 0 stale, 0 uncertain")
+  })
+}
+
 test "a damaged memory is refused and left alone" with scenarios {
   in_lab(() => {
     put_crown("1", "14", 3h, 2h, 1h)
