@@ -16,9 +16,9 @@
 - **Should contents be followed to another stage?** An outdated milling file that was misnamed
   design-14.nc is new work, and may be ready, once it's copied to mill-14.nc. Following it would
   make every milling file that's a plain copy of its design uncertain.
-- **Should every file that names a stage count?** A new design-14-notes.txt makes the milling file
-  stale, and so does renaming scan-14.stl to scan-14-15.stl for a crown that had its own scan.
-  The alternatives are a list of extensions, and letting a wider name count from the start.
+- **Is a note still a note if it has the very contents of a work file?** It's remembered like any
+  skipped file. So mill-14.txt that's renamed mill-14.nc keeps its first date, as rule 9 asks, and
+  to that extent it sways a mark, in spite of rule 10.
 - **Should a chmod leave a doubt?** If a scan can't be read until after its design has been, the
   chmod that mends it looks like a fresh scan with an old date. The crown is uncertain until it's
   redone. Trusting the date would break rule 1.
@@ -37,6 +37,7 @@
    the limits that README.md gives.
 9. A file that only gets its proper name, and replaces nothing, gives the marks that it would have
    given with that name from the start.
+10. Adding, changing or removing a note or a picture never changes a mark or the exit code.
 
 ## Other rules
 - README.md gives the file names that are understood. FDI tooth numbers are the default, and `14-16`
@@ -71,6 +72,8 @@
   .part, .partial or .crdownload, or is open for writing. Linux tells the last only on a local
   disk, to the file's owner or root.
 - A folder that can't be read, or a link whose name gives no teeth, makes the whole job uncertain.
+  But a link that's named as a note or a picture is skipped as one.
+- Only the last extension makes a note or a picture, so `scan-14.jpg.part` is an unfinished scan.
 - Hidden files and folders, Thumbs.db, desktop.ini and lost+found are passed over silently.
 - A stage in a file's own name comes before a folder's, so `designs/PrepScan-14.stl` is a scan, and
   `scans/14/UpperJawScan.stl` has no clear teeth.

@@ -51,11 +51,15 @@ own name that has no stage word, a word that ends in "scan" counts as `scan`.
 | `mill-14+16.nc`, `mill_14_16.nc` | a milling file for 14 and 16 only |
 | `scan-upper.stl`, `UpperJawScan.stl` | no teeth, so the job's crowns are uncertain until it's renamed |
 | `prep-14.stl`, `notes.txt` | no stage, so it's listed as skipped |
+| `design-14-notes.txt`, `scans/14.JPG` | a note or a picture, so it's listed as skipped |
+
+A note or a picture is any file that ends in .txt, .log, .pdf, .doc, .docx, .jpg, .jpeg, .png or
+.heic, in capitals or not. An older memory's record of one counts as that of a skipped file.
 
 **A skipped file leaves no doubt.** If a fresh scan is named `prep-14.stl`, its crown stays ready
 and the exit code can be 0. So read the list of skipped files.
 
-When a file like the last two gets a proper name, it's listed as recopied, and judged as if the
+When a file like the last three gets a proper name, it's listed as recopied, and judged as if the
 earlier surveys had seen it under that name, with the date that it first had. So it spoils no work
 that came after it, and still outdates work that came before it. But if it takes the place of a
 properly named file of the same stage and tooth, which is gone at that same survey, it's a

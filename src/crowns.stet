@@ -189,7 +189,8 @@ fn Evidence.current_designs(self, numbers: Teeth) -> List<Version> {
   }))
 }
 
-// Only a file of the same type is a newer version. A note or a picture about a design isn't.
+// Only a file of the same type is a newer version. One that goes with a design, such as its
+// settings, isn't.
 fn Evidence.is_superseded(self, file: Version, tooth: Tooth, others: [Version]) -> Bool {
   others.any(other => {
     other.label.covers(file.label.stage, tooth)

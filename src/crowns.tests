@@ -107,7 +107,7 @@ test "a note about a stale design doesn't pass for a new design" {
   old_design = file("design-14.stl", "d", 8h)
   later = [
     file("scan-14", "s2", 3h),
-    file("design-14-notes.txt", "n", 2h),
+    file("design-14-notes.xml", "n", 2h),
     file("mill-14", "m2", 1h),
   ]
   expect marks([found([scan(), old_design]), found(later + [old_design])]) == "14 stale design"
@@ -122,7 +122,7 @@ test "a new design that gets its extension later passes the old one over" {
 
 test "whatever they were called before, an old design gives way to one of its own extension" {
   (old_first, new_first) = (each("", ".stl", ".tmp"), each("", ".stl", ".tmp"))
-  (old_now, new_now) = (each("", ".stl", ".bak"), each("", ".STL", ".txt"))
+  (old_now, new_now) = (each("", ".stl", ".bak"), each("", ".STL", ".xml"))
   (fresh, milled) = (file("scan-14", "s2", 3h), file("mill-14", "m2", 1h))
   old_design = file("design-14{old_first}", "d", 8h)
   mark = marks([

@@ -6,7 +6,7 @@ import sha256
 import system
 import ./dates { Stamp }
 import ./labels
-import ./listing { Contents, Gap, Listing, Sighting }
+import ./listing { Contents, Gap, Listing, Sighting, Skipped }
 import ./teeth { Numbering }
 
 pub data Survey {
@@ -19,7 +19,9 @@ pub fn survey(top: io.Folder, numbering: Numbering) -> Survey uses files.read, C
   var names = List<Text>(), loose_files = List<Text>()
   for entry in top.list() {
     if is_housekeeping(entry.name) { continue }
-    if entry.stat.kind is :file { loose_files.push(entry.name) } else { names.push(entry.name) }
+    kind = entry.stat.kind
+    is_loose = kind is :file or (kind is not :folder and labels.is_paperwork(entry.name))
+    if is_loose { loose_files.push(entry.name) } else { names.push(entry.name) }
   }
 
   Survey {
@@ -65,7 +67,7 @@ fn read_folder(job: io.Folder, numbering: Numbering) -> Listing {
     match reading {
       :read(sighting) => found.sightings.push(sighting)
       :gap(gap) => found.gaps.push(gap)
-      :unrelated => found.unrelated.push(path)
+      :skipped(reason) => found.skipped.push(Skipped { path, reason })
     }
   }
 
@@ -104,7 +106,7 @@ fn inventory(job: io.Folder) -> Map<Text, Item> {
 
 fn name_of(path: Str) -> Str { path.cut_last('/').1 else path }
 
-type Reading = read(Sighting) | gap(Gap) | unrelated
+type Reading = read(Sighting) | gap(Gap) | skipped(reason: Text)
 
 fn read_item(job: io.Folder, path: Str, item: Item, numbering: Numbering) -> Reading {
   problem: Text = match (item, labels.read(path, numbering)) {
@@ -123,16 +125,19 @@ fn read_item(job: io.Folder, path: Str, item: Item, numbering: Numbering) -> Rea
 
       return :read(Sighting { path, label, digest: contents.digest, stamp: contents.stamp })
     }
-    (:file(_), :unclear | :unrelated) => "has no clear tooth numbers after its stage"
+    (:file(_), :unclear | :paperwork | :unrelated) => "has no clear tooth numbers after its stage"
   }
 
   unread(path, item, numbering, problem)
 }
 
 // A closed folder can hide any file, whatever its own name, and a link may lead to such a folder.
+// But a link that's named as a note or a picture is taken for one.
 fn unread(path: Str, item: Item, numbering: Numbering, problem: Str) -> Reading {
   match (item, labels.read(path, numbering)) {
-    (:file(_) | :special, :unrelated) => :unrelated
+    (:file(_) | :special | :link, :paperwork) => :skipped("is a note or a picture")
+    (:file(_) | :special, :unrelated) => :skipped("names no stage")
+    (:link, :unrelated) if labels.is_paperwork(path) => :skipped("names no stage")
     (:file(_) | :special | :link, :labeled(label)) => :gap(Gap { path, label, problem })
     else => :gap(Gap { path, label: none, problem })
   }

@@ -18,7 +18,7 @@ test "each folder is a job, whose files are read at any depth" {
   put("scan-11.stl", "three")
   expect surveyed().jobs.keys() == ["a", "b"]
   expect surveyed().loose_files == ["scan-11.stl"]
-  expect job("a").unrelated == ["notes.txt"]
+  expect job("a").skipped == [Skipped { path: "notes.txt", reason: "names no stage" }]
 
   [scan] = job("a").sightings else panic("one file")
   expect scan.path == "scans/14.stl"
@@ -58,7 +58,8 @@ test "a file without a proper name is read too, and trouble with it isn't report
   read = job("a").unnamed.filter((_, contents) => contents?.digest == sha256.sha256("one"))
   expect read.keys().sorted() == ["UpperJaw.stl", "scan-upper.stl"]
   expect problems(job("a")) == ["scan-upper.stl has no clear tooth numbers after its stage"]
-  expect job("a").unrelated.sorted() == ["UpperJaw.stl", "UpperJaw.stl.part", "locked.stl"]
+  expect job("a").skipped.map(file => copy file.path).sorted()
+    == ["UpperJaw.stl", "UpperJaw.stl.part", "locked.stl"]
 }
 
 test "links aren't followed" {

@@ -50,6 +50,13 @@ pub fn View.has_stage(self, stage: Stage, tooth: Tooth) -> Bool {
 // Whether a file could have been at this path without being read.
 pub fn View.hides(self, path: Str) -> Bool { @unread.any(place => listing.is_within(path, place)) }
 
+// Whether the survey found no job, or nothing in it but notes and pictures.
+pub fn View.is_vacant(self) -> Bool {
+  @files.is_empty()
+    and @unread.all(path => labels.is_paperwork(path))
+    and @unnamed.all(file => labels.is_paperwork(file.path))
+}
+
 // Whether the file's contents were in the job, for any teeth or none, or may have been.
 pub fn View.may_have(self, file: Version) -> Bool {
   first_path = file.birth().path

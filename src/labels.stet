@@ -14,6 +14,7 @@ pub fn Label.covers(self, stage: Stage, tooth: Tooth) -> Bool {
 pub type Naming =
   | labeled(Label)
   | unclear    // It names a stage, but its teeth can't be made out, so it may be for any crown.
+  | paperwork  // It names a stage, but is a note or a picture.
   | unrelated  // It names no stage.
 
 table stage_named(word: Str) -> Stage? {
@@ -21,6 +22,13 @@ table stage_named(word: Str) -> Stage? {
   "design" or "designs" or "redesign" => :design
   "mill" or "milling" or "remill"     => :milling
   else                                => none
+}
+
+const paperwork_extensions = ["txt", "log", "pdf", "doc", "docx", "jpg", "jpeg", "png", "heic"]
+
+pub fn is_paperwork(path: Str) -> Bool {
+  extension = path.cut_last('.').1 else return false
+  paperwork_extensions.any(known => extension.equals_no_case_ascii(known))
 }
 
 // A run of letters and digits, as "tooth14" is, split where its last digits begin.
@@ -133,12 +141,15 @@ fn is_left_out(number: Int?, found: [Tooth], numbering: Numbering) -> Bool {
 // The stage comes from the file's name, or else from the nearest folder that names one. The teeth
 // follow it.
 pub fn read(path: Str, numbering: Numbering) -> Naming {
+  claim if is_paperwork(path) { result is :paperwork | :unrelated }
+
   var later_words = List<Word>()
   names = path.split('/').list()
   for depth, name in reverse names {
     words = if depth == names.size - 1 { own_words_of(name) } else { words_of(name) }
     for at, word in words {
       stage = stage_named(word.letters) else continue
+      if is_paperwork(path) { return :paperwork }
       found = teeth_in(words[at..] + later_words, numbering) else return :unclear
       return :labeled(Label { stage, teeth: found })
     }

@@ -134,3 +134,14 @@ test "such a word is no stage beside a stage word or in a folder's name, and nor
   expect read(each("Primescan/14.stl", "prep-14.stl", "scanbody-14.stl", "PrepScans-14.stl"), :fdi)
     == :unrelated
 }
+
+test "a note or a picture is known by its last extension, whatever its name or folder" {
+  lower = each("txt", "log", "pdf", "doc", "docx", "jpg", "jpeg", "png", "heic")
+  extension = each(lower.lower_ascii(), lower.upper_ascii())
+  name = each("mill-14", "mill-14.nc", "design", "scans/upper", "PrepScan-14")
+  expect read("{name}.{extension}", :fdi) == :paperwork
+  expect read("order-14.{extension}", :fdi) == :unrelated
+  for path in ["mill-14.{extension}.nc", "mill-14.{extension}/top", "mill-14-{extension}"] {
+    expect read(path, :fdi) == label(:milling, [14])
+  }
+}

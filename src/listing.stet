@@ -11,15 +11,18 @@ pub data Sighting { path: Text, label: Label, digest: Digest, stamp: Stamp }
 // any stage of any tooth.
 pub data Gap { path: Text, label: Label?, problem: Text }
 
+// A file that's taken to be no part of any crown.
+pub data Skipped { path: Text, reason: Text }
+
 pub data Contents { digest: Digest, stamp: Stamp }
 
 pub data Listing {
   sightings: List<Sighting> = [],
   gaps: List<Gap> = [],
-  unrelated: List<Text> = [],
+  skipped: List<Skipped> = [],
 
-  // The files whose names give no stage or no clear teeth, with their contents if they could be
-  // read. Each is also among the gaps or the unrelated.
+  // The files that are skipped or have no clear teeth, with their contents if they could be read.
+  // Each is also among the gaps or the skipped.
   unnamed: Map<Text, Contents?> = Map(),
 }
 

@@ -88,7 +88,7 @@ fn job_report(
 
   job = known.jobs.get(name) else panic("it was just recorded")
   crowns = Evidence { history: job.history, gaps: found.gaps, tolerance }.crowns()
-  JobReport { name, crowns, changes: copy changes, gaps: found.gaps, unrelated: found.unrelated }
+  JobReport { name, crowns, changes: copy changes, gaps: found.gaps, skipped: found.skipped }
 }
 
 spec fn is_report_of(

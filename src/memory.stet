@@ -7,6 +7,7 @@ import sha256
 import ./changes { Change }
 import ./history { History, View }
 import ./listing { Listing, Sighting, Undated }
+import ./older_memory
 import ./proper_names
 
 pub data Job {
@@ -157,7 +158,9 @@ fn decode(saved: [u8]) -> Memory? {
 // Starting afresh after damage would let stale work pass as ready, so that's left to a person.
 pub fn load(folder: Path) -> Memory {
   saved = io.read("{folder}/surveys") catch io.Error { reason: :missing, .. } { return Memory {} }
-  decode(saved) else fail Damaged {}
+  var memory = decode(saved) else fail Damaged {}
+  for _, edit job in memory.jobs { older_memory.skip_paperwork(edit job) }
+  memory
 }
 
 pub fn save(folder: Path, memory: Memory) { io.save("{folder}/surveys", encode(memory)) }

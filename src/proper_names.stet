@@ -29,7 +29,7 @@ fn is_replacement(views: [View], file: UndatedFile, found: Undated) -> Bool {
     for earlier in view.files {
       if not displaces(file, earlier, found) { continue }
       is_recent = views[at + 1..].all(later => {
-        later == View {} or later.hides(earlier.path) or later.hides(file.path)
+        later.is_vacant() or later.hides(earlier.path) or later.hides(file.path)
       })
 
       if is_recent { return true }

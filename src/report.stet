@@ -4,7 +4,7 @@ import unicode
 import ./changes { Change }
 import ./crowns { Crown, Finding }
 import ./history { Version }
-import ./listing { Gap }
+import ./listing { Gap, Skipped }
 import ./order { Order, Status }
 
 pub data JobReport {
@@ -12,7 +12,7 @@ pub data JobReport {
   crowns: List<Crown>,
   changes: List<Change>,
   gaps: List<Gap>,
-  unrelated: List<Text>,
+  skipped: List<Skipped>,
 }
 
 pub data Report { is_first: Bool, jobs: List<JobReport>, loose_files: List<Text> }
@@ -27,13 +27,13 @@ pub fn Report.is_all_ready(self) -> Bool {
 
 pub fn Report.render(self) -> Text {
   unread = @jobs.flat_map(job => job.gaps.map(gap => "{job.path(gap.path)} {gap.problem}"))
-  unrelated = @jobs.flat_map(job => job.unrelated.map(path => "{job.path(path)} names no stage"))
+  skipped = @jobs.flat_map(job => job.skipped.map(file => "{job.path(file.path)} {file.reason}"))
   loose = @loose_files.map(name => "{name} is in no job's folder")
   parts: List<Text> = [
     @crown_table(),
     @change_list(),
     section("Not read:", unread),
-    section("Skipped:", unrelated + loose),
+    section("Skipped:", skipped + loose),
     @totals(),
   ]
 
