@@ -219,6 +219,44 @@ test "a stale job that's put on hold is stale when it comes back by another name
   })
 }
 
+fn put_rescanned(job: Str) {
+  put("{job}/scan-14.stl", "a fresh scan", 150m)
+  put("{job}/design-14.stl", "design of 1042", 2h)
+  put("{job}/mill-14.nc", "milling of 1042", 1h)
+}
+
+fn remove(path: Str) {
+  main_host().run_function(() => io.Folder.open_to_edit(".").remove_tree(path))
+}
+
+type Route = copied | moved_to_empty | renamed_after_copy | given_used_name
+
+test "a stale job isn't ready in a folder that it can't be followed to" with scenarios {
+  in_lab(() => {
+    route = each(Route.all)
+    put_crown("1042", "14", 3h, 2h, 1h)
+    _ = surveyed()
+    put_rescanned("1042")
+    match route {
+      :copied => {}
+      :moved_to_empty => put("1042-rush/.keep", "", 0s)
+      :renamed_after_copy => put_rescanned("1042-copy")
+      :given_used_name => put_crown("1042-rush", "14", 9h, 8h, 7h)
+    }
+
+    expect has_line(surveyed(), "1042 14 {outdated}")
+    for job in ["1042-copy", "1042-rush"] { remove("jobs/{job}") }
+    if route is :copied {
+      put_rescanned("1042-rush")
+    } else {
+      rename("jobs/1042", "jobs/1042-rush")
+    }
+
+    why = "scan-14.stl wasn't there when design-14.stl was seen in job 1042"
+    expect has_line(surveyed(), "1042-rush 14 uncertain check design {why}")
+  })
+}
+
 test "a new date makes nothing stale when a folder gets back a name that it had" with scenarios {
   in_lab(() => {
     put("1042/scan-14.stl", "scan", 7h)
