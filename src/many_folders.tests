@@ -1,0 +1,204 @@
+// A lab whose files for one crown go back and forth between three job folders.
+import sha256
+import ./crowns { Crown }
+import ./labels { Stage }
+import ./listing { Contents, Listing }
+import ./memory { Memory }
+import ./report { Report }
+import ./samples
+
+type Folder = x | y | z
+
+table Slot      | path: Str      | age: Duration {
+  scan          | "scan-14"      | 9h
+  design        | "design-14"    | 6h
+  milling       | "mill-14"      | 3h
+  second_scan   | "scan-14-v2"   | 8h
+  second_design | "design-14-v2" | 5h
+  incoming      | "incoming"     | 9h
+}
+
+// With so few, old contents are often put back, and turn up in several folders.
+type Data = a | b | c | unreadable
+
+type Files = Map<Slot, Data>
+
+fn finished() -> Files {
+  Map.of([Slot.scan, :design, :milling], slot => (slot, Data.a))
+}
+
+// The dates are always in order, so only the surveys can show that work is stale.
+fn listing_of(files: Files) -> Listing {
+  var found = Listing {}
+  for slot, held in files {
+    path = if slot is :incoming { "scan-14" } else { slot.path }
+    file = samples.file(path, "{path.cut('-').0} {held}", slot.age)
+    if slot is :incoming {
+      contents = Contents { digest: file.digest, stamp: file.stamp }
+      found.unnamed[slot.path] = if held is :unreadable { none } else { some(contents) }
+    } else if held is :unreadable {
+      found.gaps.append(samples.found([], [path]).gaps)
+    } else {
+      found.sightings.push(file)
+    }
+  }
+
+  found
+}
+
+type Step =
+  | write(Folder, Slot, Data)
+  | accept_incoming(Folder)
+  | duplicate(Folder, to: Folder, is_move: Bool)
+  | empty(Folder)
+  | delete(Folder)
+
+type Steps = List<Step> where it.size <= 25
+
+data Lab { folders: Map<Folder, Files>, known: Memory = Memory {}, outdated: List<Files> = [] }
+
+fn Lab.take_step(edit self, step: Step) {
+  match step {
+    :write(folder, slot, held) => @folders.get_or_insert(folder, Map())[slot] = held
+    :accept_incoming(folder) => if edit @folders.get(folder) is some(files) {
+      if files.swap_remove(:incoming) is some(held) { files[:scan] = held }
+    }
+    :duplicate(folder, to, is_move) => if (copy @folders.get(folder)) is some(files) {
+      if is_move { _ = @folders.swap_remove(folder) }
+      @folders[to] = files
+    }
+    :empty(folder) => @folders[folder] = Map()
+    :delete(folder) => _ = @folders.swap_remove(folder)
+  }
+}
+
+fn Lab.survey(edit self) -> Report {
+  samples.survey(
+    edit @known,
+    @folders.map((folder, files) => (copy folder.name, listing_of(files))),
+  )
+}
+
+fn was_replaced(crown: Crown) -> Bool {
+  crown.findings.any(finding => finding.reason is :out_of_order(:replaced, _, _))
+}
+
+fn Lab.check(edit self) {
+  for job in @survey().jobs {
+    files = @folders.get(Folder.from_name(job.name) else continue) else continue
+    if job.crowns.any(was_replaced) { @outdated.push_unique(files) }
+    if @outdated.has(files) { expect job.crowns.all(crown => crown.status() is not :ready) }
+  }
+}
+
+fn check_outdated_files(steps: [Step]) {
+  var lab = Lab { folders: Map.of_pairs([(Folder.x, finished())]) }
+  lab.check()
+  for step in steps {
+    lab.take_step(step)
+    lab.check()
+  }
+
+  // Each set of files that was ever outdated comes back from a backup, in each folder.
+  for files in copy lab.outdated {
+    for folder in Folder.all {
+      lab.folders[folder] = files
+      lab.check()
+    }
+  }
+}
+
+test "files that were outdated by a replacement are never ready, in any folder" (steps: Steps) {
+  check_outdated_files(steps)
+}
+
+// Drawn steps seldom fall on the same few files.
+const steps_in_x: List<Step> = [
+  :write(:x, :scan, :a),
+  :write(:x, :scan, :b),
+  :write(:x, :second_scan, :unreadable),
+  :write(:x, :second_scan, :b),
+  :write(:x, :incoming, :b),
+  :accept_incoming(:x),
+  :write(:x, :design, :b),
+  :write(:x, :second_design, :c),
+  :write(:x, :milling, :b),
+]
+
+test "nor are they after any four steps in one folder" {
+  set_time_limit(120s)
+  check_outdated_files([each(steps_in_x), each(steps_in_x), each(steps_in_x), each(steps_in_x)])
+}
+
+test "nor if the outdated design is the newest, but is dated before another" {
+  check_outdated_files([
+    :write(:x, :second_design, :b),
+    :write(:x, :scan, :b),
+    :write(:x, :design, :c),
+    :write(:x, :scan, :a),
+    :write(:x, :milling, :b),
+  ])
+}
+
+// A plain version of the rule, for folders that keep their names and have one file of each stage.
+type Seen = Map<Folder, List<Files>>
+
+fn saw_apart(surveys: [Files], today: Files, input: Slot, work: Slot) -> Bool {
+  is_related =
+    surveys.any(files => [Slot.scan, :milling].any(slot => files.get(slot) == today[slot]))
+  first = surveys.first_where(files => {
+    files.get(work) == today[work] and files.get(input) is some(:a | :b | :c)
+  })
+
+  is_related and first is some(files) and files[input] != today[input]
+}
+
+// The row of a crown that its own folder's surveys would pass.
+fn expected_row(seen: Seen, folder: Folder, today: Files) -> Text {
+  for (input, work) in [(Slot.scan, Slot.design), (:scan, :milling), (:design, :milling)] {
+    for other in Folder.all {
+      if other == folder or not saw_apart(seen[other], today, input, work) { continue }
+      why = "{input.path} wasn't there when {work.path} was seen in job {other}"
+      return "{folder} 14 uncertain check {work} {why}"
+    }
+  }
+
+  "{folder} 14 ready"
+}
+
+fn mark(report: Report, folder: Folder) -> Text {
+  crowns = report.jobs.filter(job => job.name == folder.name).flat_map(job => copy job.crowns)
+  crowns.map(crown => "{crown.status()}").join("")
+}
+
+data Filling { folder: Folder, scan: Data, design: Data, milling: Data }
+
+type Fillings = List<Filling> where it.size <= 12
+
+test "other jobs only put ready crowns in doubt, just as a plain version says" (
+  fillings: Fillings,
+) {
+  // The folders are in the memory in the opposite order to their names.
+  var lab = Lab { folders: Map.of(Folder.all.reversed(), folder => (folder, Files())) }
+  var seen = Seen(), alone = Map.of(Folder.all, folder => (folder, Memory {}))
+  for filling in fillings {
+    lab.take_step(:write(filling.folder, :scan, filling.scan))
+    lab.take_step(:write(filling.folder, :design, filling.design))
+    lab.take_step(:write(filling.folder, :milling, filling.milling))
+    for folder, files in lab.folders { seen.get_or_insert(folder, []).push(files) }
+
+    report = lab.survey()
+    rows = report.render().lines().map(line => line.words().list().join(" "))
+    for folder, files in lab.folders {
+      own = mark(
+        samples.survey(edit alone[folder], [(copy folder.name, listing_of(files))]),
+        folder,
+      )
+      if own == "ready" {
+        expect rows.has(expected_row(seen, folder, files))
+      } else {
+        expect mark(report, folder) == own
+      }
+    }
+  }
+}
