@@ -1,27 +1,16 @@
 # Notes
 
 ## Open questions about the spec
-- **Should a job be followed back to a name that another folder has had since?** Say that 1042 is
-  renamed 1042-rush, a second 1042 is surveyed and deleted, and the first is renamed back. It can't
-  be told from the second one coming back, so it has only that name's own history. Rules 1 to 3
-  then can't draw on what was seen as 1042-rush, as with any rename that README.md says isn't
-  followed.
-- **Should more renamed or copied folders be followed?** Today, as you specified, a stale job whose
-  fresh scan has an old date turns ready if it's copied to a new folder, if its files are moved into
-  a folder that a survey has seen empty, or if it's renamed after a surveyed copy was deleted. So it
-  does in the case above. The alternative is to mark such a folder uncertain.
-- **Is it right that a replacement keeps its first date?** You ruled that a file without a proper
-  name which takes another's place is a replacement "as it is today". It still is one. But dating it
-  from the copy broke rules 1 and 3, so it now counts as made when it was first seen.
-- **Should contents be followed to another stage?** An outdated milling file that was misnamed
-  design-14.nc is new work, and may be ready, once it's copied to mill-14.nc. Following it would
-  make every milling file that's a plain copy of its design uncertain.
-- **Is a note still a note if it has the very contents of a work file?** It's remembered like any
-  skipped file. So mill-14.txt that's renamed mill-14.nc keeps its first date, as rule 9 asks, and
-  to that extent it sways a mark, in spite of rule 10.
-- **Should a chmod leave a doubt?** If a scan can't be read until after its design has been, the
-  chmod that mends it looks like a fresh scan with an old date. The crown is uncertain until it's
-  redone. Trusting the date would break rule 1.
+- **Should a copy be doubted if its fresh scan once waited beside the work?** Say that incoming.stl
+  or scan-41.stl lies beside the design, and then takes scan-14.stl's place, so the job is stale.
+  "Under any name" would let a copy be ready, against rule 11. So it's uncertain. So is the copy of
+  a job that's stale because a scan was renamed to cover another tooth.
+- **Is a note still a note if it has the very contents of a work file?** For rule 10, it relates no
+  two jobs, and doesn't show that a related job had the work. Otherwise it's remembered like any
+  skipped file, and can sway a later mark: mill-14.txt that's renamed mill-14.nc keeps its first
+  date, as rule 9 asks.
+- **Which name should WHY give for a related job that was renamed?** Today it's the first in name
+  order of those that have the sighting, which may be a former one.
 
 ## Rules that must always hold
 1. A crown is never marked ready if its scan or design was replaced after its milling file was
@@ -38,6 +27,8 @@
 9. A file that only gets its proper name, and replaces nothing, gives the marks that it would have
    given with that name from the start.
 10. Adding, changing or removing a note or a picture never changes a mark or the exit code.
+11. A crown that went stale because surveys saw its scan or design replaced is never ready with
+    those same files, whichever job folder they're copied or moved to.
 
 ## Other rules
 - README.md gives the file names that are understood. FDI tooth numbers are the default, and `14-16`
@@ -90,6 +81,12 @@
 - A folder that gets back a name goes on only from a job that had that name. The history that the
   name had stays in the memory, though no mark comes from it any more.
 - Several new folders may go on from the same job, as when it's split.
+- A related job counts as having held a file, or seen the work, if it had those contents for any
+  teeth or with no proper name, but not as another stage.
+- A related job's survey couldn't read an input if it couldn't read a file by any name that the
+  input has had in either job.
+- A design that's passed over still leaves a doubt if a related job had all the same designs, by the
+  same names, and found that one the newest and its scan replaced.
 - A properly named copy of a file counts as that file getting its proper name, even if the original
   stays.
 - What a file held before it was overwritten under its improper name counts under its proper name

@@ -77,8 +77,8 @@ the most such contents is taken. Changes are listed as if the folder had kept it
 A job that comes back under its own name still has its own history. If it was renamed in between,
 it's followed back in the same way, so that history includes what was seen under the other names.
 
-A renamed job is **not** followed in these cases, so its dates may then make a stale crown ready, or
-a good one stale:
+A renamed job is **not** followed in these cases. Its dates may then make a good crown stale, and
+only the next section's rule keeps a stale one from being ready:
 - None of its scans and milling files is both known and readable at the first survey of the new
   name. A file that still lacks its proper name doesn't count. So survey before you replace them
   all.
@@ -88,16 +88,44 @@ a good one stale:
 - Another gone job shares as many contents, when neither is taken, or more, when that one is. This
   can happen with a deleted copy of the folder, or with the other half of a job that was split.
 
+## Copying or moving a job's files
+Another job, present or gone, is *related* to this one if it ever held one of this one's present
+scans or milling files. A scan or design and the work that follows it may seem to be in order, and
+yet a related job's surveys saw that work beside another input of the same stage and tooth, before
+ever seeing it beside this one under any name. Or they saw this very input outdate it. Then the
+crown is uncertain, NEXT is to check the work's step, and WHY gives the first such job by name:
+
+    scan-14.stl wasn't there when design-14.stl was seen in job 1042
+
+A job that's only renamed, and followed, isn't doubted by its own former names. The rule has limits:
+- It needs a survey, with the same MEMORY, that read the work and the other input together. One
+  that couldn't read a file by this input's name doesn't show that it was absent.
+- It carries no dates. A crown that's stale only by its dates, or is only uncertain, may be ready in
+  a copy.
+- A shared design relates no jobs, since it may be a stock shape. So an outdated design can pass in
+  a folder whose scans and milling files are all new, and a relative's relatives don't count.
+- It can't tell the copy from the original, or which input the work was really made from. If a fresh
+  scan goes only into a copy, before any survey of that copy, the original is doubted too.
+- Deleting the other job doesn't lift the doubt. Redoing the work does.
+- Jobs that share a scan are all compared with each other, which takes seconds if thousands do.
+
 ## The marks
 - **Stale:** a scan or design arrived after the work that should follow from it, or is clearly
   dated after it. NEXT is the earliest step that surely needs redoing.
 - **Uncertain:** dates are in the future or too close, and no earlier survey settles the order; or
-  the dates and the surveys disagree; or a file is missing or can't be read.
+  the dates and the surveys disagree; or a related job casts doubt; or a file is missing or can't be
+  read.
 - **Ready:** every tooth has a scan, a design and a milling file, in that order.
 
 The survey sees when contents appeared, and not what a designer had open. Contents keep the date
 that they were first seen with, so a file that's copied again *before* any survey has seen it is
-judged by the copy's date.
+judged by the copy's date. There are three more limits:
+- Contents aren't followed to another stage. An outdated milling file that was misnamed
+  `design-14.nc` is new work, and may be ready, once it's `mill-14.nc`.
+- A scan that's renamed to cover another tooth, as from `scan-14.stl` to `scan-14-15.stl`, can
+  outdate that tooth's work.
+- A chmod can leave a doubt. If a scan can't be read until after its design has been, the chmod that
+  mends it looks like a fresh scan with an old date, and the crown is uncertain until it's redone.
 
 ## How sure it is
 The proofs begin with the files that a survey found, and end with the rows of its report and its

@@ -2,15 +2,17 @@
 part proofs/crowns
 
 import ./dates { Tolerance }
-import ./history { History, Version }
+import ./history { History, Version, View }
 import ./labels { Label, Stage }
 import ./listing { Gap }
 import ./order { Order, Status }
+import ./related { Relative }
 import ./teeth { Teeth, Tooth }
 
 pub type Reason =
   | out_of_order(Order, input: Version, output: Version)
   | withdrawn(input: Version, output: Version)  // The output may be from an input that's now gone.
+  | seen_apart(input: Version, output: Version, job: Text)  // That job had the output first.
   | missing(Tooth)
   | unread(Gap)
 
@@ -47,7 +49,12 @@ pub fn Crown.step(self) -> Stage? {
 }
 
 // All that's known of a job. `gaps` are those of the latest survey.
-pub data Evidence { history: History, gaps: List<Gap>, tolerance: Tolerance }
+pub data Evidence {
+  history: History,
+  gaps: List<Gap>,
+  tolerance: Tolerance,
+  relatives: List<Relative> = [],
+}
 
 pub fn Evidence.crowns(self) -> List<Crown> {
   // No milling file is left out.
@@ -153,7 +160,9 @@ fn Evidence.findings(self, numbers: Teeth) -> List<Finding> {
     @history.latest().files.has(milling) and @belongs_to(milling, numbers)
   }
 
-  doubts = @unread(reach) + numbers.flat_map(tooth => @missing(tooth))
+  doubts = @unread(reach)
+    + numbers.flat_map(tooth => @missing(tooth))
+    + @wrongly_passed_over(numbers, designs)
   prove every finding in doubts { not finding.is_certain() }
   spec findings = doubts + of_designs + of_millings
   prove every finding in findings {
@@ -184,9 +193,54 @@ fn Evidence.current_designs(self, numbers: Teeth) -> List<Version> {
     file.label.stage is :design and teeth.overlap(file.label.teeth, numbers)
   })
 
-  @history.latest().files.filter(design => numbers.any(tooth => {
-    design.label.covers(:design, tooth) and not @is_superseded(design, tooth, rivals)
-  }))
+  @history.latest().files.filter(design => @is_newest(design, numbers, rivals))
+}
+
+// A copy has only dates to tell its newest design by, where the original had its surveys.
+fn Evidence.wrongly_passed_over(self, numbers: Teeth, current: [Version]) -> List<Finding> {
+  claim every finding in result { not finding.is_certain() }
+
+  if @relatives.is_empty() { return [] }
+  files = @history.latest().files
+  designs = files.filter(file => numbers.any(tooth => file.label.covers(:design, tooth)))
+  var findings = List<Finding>()
+  for design in designs {
+    if current.has(design) or @is_newest(design, numbers, designs) { continue }
+    for input in files {
+      if not design.label.teeth.any(tooth => feeds(input, design, tooth)) { continue }
+      witness = @relatives.first_where(relative => relative.history.views.any(view => {
+        @was_newest(view, design, numbers, designs) and design.label.teeth.any(tooth => {
+          feeds(input, design, tooth)
+            and relative.found_outdated(view, input, design, tooth, @tolerance)
+        })
+      })) else continue
+
+      findings.push(Finding { step: :design, reason: :seen_apart(input, design, witness.name) })
+    }
+  }
+
+  findings
+}
+
+// Whether another job's survey had all these designs by the same names, and didn't pass this one
+// over.
+fn Evidence.was_newest(
+  self,
+  view: View,
+  design: Version,
+  numbers: Teeth,
+  designs: [Version],
+) -> Bool {
+  designs.all(own => view.files.any(file => file.path == own.path and file.digest == own.digest))
+    and view.files.any(
+      file => file.digest == design.digest and @is_newest(file, numbers, view.files)
+    )
+}
+
+fn Evidence.is_newest(self, design: Version, numbers: Teeth, others: [Version]) -> Bool {
+  numbers.any(
+    tooth => design.label.covers(:design, tooth) and not @is_superseded(design, tooth, others)
+  )
 }
 
 // Only a file of the same type is a newer version. One that goes with a design, such as its
@@ -248,6 +302,28 @@ fn Evidence.output_findings(self, output: Version) -> List<Finding> {
   }
 
   output.label.teeth.flat_map(tooth => @out_of_order(output, tooth) + @withdrawn(output, tooth))
+    + @seen_apart(output)
+}
+
+// A related job can only cast doubt on what this job's own surveys would pass.
+fn Evidence.seen_apart(self, output: Version) -> List<Finding> {
+  require output.origin.view < @history.views.size
+
+  @history.latest().files.filter_map(input => {
+    witness = try @relatives.first_where(relative => output.label.teeth.any(tooth => {
+      feeds(input, output, tooth) and relative.doubts(@history, input, output, tooth, @tolerance)
+    }))
+
+    if not @is_in_order(input, output) { return none }
+    Finding { step: output.label.stage, reason: :seen_apart(input, output, witness.name) }
+  })
+}
+
+fn Evidence.is_in_order(self, input: Version, output: Version) -> Bool {
+  output.label.teeth.all(tooth => {
+    not feeds(input, output, tooth)
+      or order.of(@history.views, input, output, tooth, @tolerance).status is :ready
+  })
 }
 
 fn Evidence.out_of_order(self, output: Version, tooth: Tooth) -> List<Finding> {

@@ -59,15 +59,26 @@ pub fn View.is_vacant(self) -> Bool {
 
 // Whether the file's contents were in the job, for any teeth or none, or may have been.
 pub fn View.may_have(self, file: Version) -> Bool {
-  first_path = file.birth().path
-  is_unread = match @unnamed.first_where(other => other.path == first_path) {
-    some(other) => other.digest is none
-    none => @hides(first_path)
-  }
+  @left_unread(file.birth().path) or @has_contents(file)
+}
 
-  is_unread
-    or @files.any(other => other.label.stage == file.label.stage and other.digest == file.digest)
+// Unlike `hides`, this knows whether a file without a proper name could be read.
+pub fn View.left_unread(self, path: Str) -> Bool {
+  match @unnamed.first_where(other => other.path == path) {
+    some(other) => other.digest is none
+    none => @hides(path)
+  }
+}
+
+pub fn View.has_contents(self, file: Version) -> Bool {
+  @files.any(other => other.label.stage == file.label.stage and other.digest == file.digest)
     or @unnamed.any(other => other.digest == file.digest)
+}
+
+// The same, unless they were only in a note or a picture.
+pub fn View.has_work(self, file: Version) -> Bool {
+  @files.any(other => other.label.stage == file.label.stage and other.digest == file.digest)
+    or @unnamed.any(other => other.digest == file.digest and not labels.is_paperwork(other.path))
 }
 
 // The views are oldest first, after an empty one. A survey that finds nothing different adds none.

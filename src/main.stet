@@ -11,7 +11,8 @@ import ./folders { Survey }
 import ./history { History }
 import ./listing { Listing }
 import ./memory { Memory }
-import ./renames
+import ./related
+import ./renames { Owners }
 import ./report { JobReport, Report }
 import ./teeth { Numbering }
 
@@ -70,13 +71,16 @@ pub fn take_in(edit known: Memory, take found: Survey, tolerance: Tolerance) -> 
   changes = known.record_all(found.jobs)
   proof memory.keeping_carries_over(old known, followed, known)
 
-  jobs =
-    found.jobs.map((name, listing) => job_report(known, name, listing, changes[name], tolerance))
+  owners = related.owners_in(known)
+  jobs = found.jobs.map(
+    (name, listing) => job_report(known, owners, name, listing, changes[name], tolerance)
+  )
   Report { is_first, jobs, loose_files: found.loose_files }
 }
 
 fn job_report(
   known: Memory,
+  owners: Owners,
   name: Text,
   found: Listing,
   changes: [Change],
@@ -87,7 +91,8 @@ fn job_report(
     == Evidence { history: known.history_of(name), gaps: found.gaps, tolerance }.crowns()
 
   job = known.jobs.get(name) else panic("it was just recorded")
-  crowns = Evidence { history: job.history, gaps: found.gaps, tolerance }.crowns()
+  relatives = related.relatives_of(known, owners, name)
+  crowns = Evidence { history: job.history, gaps: found.gaps, tolerance, relatives }.crowns()
   JobReport { name, crowns, changes: copy changes, gaps: found.gaps, skipped: found.skipped }
 }
 

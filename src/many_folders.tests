@@ -1,7 +1,5 @@
 // A lab whose files for one crown go back and forth between three job folders.
-import sha256
 import ./crowns { Crown }
-import ./labels { Stage }
 import ./listing { Contents, Listing }
 import ./memory { Memory }
 import ./report { Report }
@@ -100,10 +98,11 @@ fn check_outdated_files(steps: [Step]) {
   }
 
   // Each set of files that was ever outdated comes back from a backup, in each folder.
-  for files in copy lab.outdated {
+  for files in lab.outdated {
     for folder in Folder.all {
-      lab.folders[folder] = files
-      lab.check()
+      var restored = copy lab
+      restored.folders[folder] = files
+      restored.check()
     }
   }
 }

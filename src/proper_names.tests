@@ -45,6 +45,7 @@ fn mark(crown: Crown) -> Text {
   reasons = crown.findings.map(finding => match finding.reason {
     :out_of_order(how, input, output) => "{how} {input.path} {output.path}"
     :withdrawn(input, output) => "withdrawn {input.path} {output.path}"
+    :seen_apart(input, output, job) => "apart {input.path} {output.path} {job}"
     :missing(tooth) => "missing {finding.step} {tooth}"
     :unread(gap) => "unread {gap.path}"
   })

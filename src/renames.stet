@@ -27,7 +27,7 @@ fn clues_of(found: Undated) -> List<Digest> {
 }
 
 // A scan or a milling file is for one patient's mouth, where a design could be a stock shape.
-fn identifies_job(stage: Stage) -> Bool { stage is :scan | :milling }
+pub fn identifies_job(stage: Stage) -> Bool { stage is :scan | :milling }
 
 // Lets each renamed folder go on from the history of the gone job that fits it best.
 pub fn follow(edit known: Memory, found: Clues) {
@@ -170,7 +170,7 @@ fn best_fit(known: Memory, found: Clues, owners: Owners, name: Text) -> Text? {
 }
 
 // The jobs that have ever had each contents.
-type Owners = Map<Digest, Set<Text>>
+pub type Owners = Map<Digest, Set<Text>>
 
 fn owners_among(known: Memory, names: [Text]) -> Owners {
   claim every digest: Digest {
@@ -186,7 +186,7 @@ fn owners_among(known: Memory, names: [Text]) -> Owners {
   owners
 }
 
-fn add_owner(edit owners: Owners, name: Text, digests: [Digest]) {
+pub fn add_owner(edit owners: Owners, name: Text, digests: [Digest]) {
   claim every digest: Digest {
     every other: Text {
       is_owner(owners, digest, other)
@@ -281,7 +281,7 @@ spec fn has_had(job: Job, digest: Digest) -> Bool {
   }
 }
 
-spec fn is_owner(owners: Owners, digest: Digest, name: Text) -> Bool {
+pub spec fn is_owner(owners: Owners, digest: Digest, name: Text) -> Bool {
   owners.get(digest) is some(names) and names.has(name)
 }
 

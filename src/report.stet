@@ -120,6 +120,8 @@ fn explain(finding: Finding) -> Text {
   match finding.reason {
     :out_of_order(how, input, output) => explain_order(how, input, output)
     :withdrawn(input, output) => "{output.path} may be from {input.path}, which is gone"
+    :seen_apart(input, output, job) =>
+      "{input.path} wasn't there when {output.path} was seen in job {job}"
     :missing(tooth) => "tooth {tooth} has no {finding.step.name} file"
     :unread(gap) => "{if gap.path == "" { "the job's folder" } else { gap.path }} {gap.problem}"
   }

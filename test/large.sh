@@ -1,5 +1,5 @@
 #!/bin/sh
-# Surveys 5,000 jobs, a full mouth with many versions, and a 1 GiB scan, and then renames them.
+# Surveys 5,000 jobs, a full mouth with many versions, and a 1 GiB scan, then renames and copies them.
 set -eu
 
 python3 - <<'PYTHON'
@@ -68,3 +68,24 @@ code=0
 [ "$(grep -c '^  recopied  1-rush/scan-24' out)" = 2000 ]
 [ "$(grep -cE '^  (new|changed|removed) ' out)" = 0 ]
 [ "$(tail -n 1 out)" = '5031 ready, 1 stale, 1 uncertain' ]
+
+# Every job is copied with its dates, into a folder that was seen empty and so follows no old name.
+# Only the stale job's copy is doubted.
+ls jobs | sed 's|.*|jobs/&-copy|' | xargs mkdir
+code=0
+"$PROGRAM" jobs memory > out || code=$?
+[ "$code" = 1 ]
+
+python3 - <<'PYTHON'
+import os, shutil
+
+for job in os.listdir("jobs"):
+    if job.endswith("-rush"):
+        shutil.copytree(f"jobs/{job}", f"jobs/{job}-copy", copy_function=os.link, dirs_exist_ok=True)
+PYTHON
+
+code=0
+"$PROGRAM" jobs memory > out || code=$?
+[ "$code" = 1 ]
+grep -q "^0-rush-copy .* uncertain .* was seen in job 0$" out
+[ "$(tail -n 1 out)" = '10062 ready, 1 stale, 3 uncertain' ]

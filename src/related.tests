@@ -1,0 +1,105 @@
+import file_details
+import io
+import system { FakeDisk, FileTime }
+import ./folders
+import ./main
+
+with Fs, Disk, FileInfo, FileControl = FakeDisk.new()
+
+// Job k's rows after the last of these surveys, each of which finds jobs such as
+// "j scan-14=a; k scan-14=b". "scan-14=" is empty. Scans are dated first and milling files last, so
+// any doubt comes from what the surveys saw.
+fn rows_after(surveys: [Text]) -> Text {
+  var known = Memory {}, rows = ""
+  for survey in surveys {
+    io.remove_tree("jobs")
+    io.make_folders("jobs")
+    jobs = io.Folder.open_to_edit("jobs")
+    for job in survey.split(';') {
+      words = job.words().list()
+      jobs.make_folders(words[0])
+      for file in words[1..] { put(jobs, "{words[0]}/{file}") }
+    }
+
+    var report = main.take_in(edit known, folders.survey(jobs, :fdi), 2s)
+    report.jobs.retain(job => job.name == "k")
+    rows = report.render().cut_text("\n\n").0.lines()[1..].join(" ").words().list().join(" ")
+  }
+
+  rows
+}
+
+fn put(jobs: io.Folder, file: Str) {
+  (path, some(contents)) = file.cut('=') else panic("{file} has no contents")
+  jobs.save(path, contents)
+  age = if contents.starts_with("m") { 1h } else if contents.starts_with("d") { 2h } else { 3h }
+  file_details.set_metadata(jobs, path, modified: FileTime.of(Clock.now() - age))
+}
+
+const work = "design-14=d mill-14=m"
+
+const ready = "k 14 ready"
+
+const doubted = "k 14 uncertain check design scan-14 wasn't there when design-14 was seen in job j"
+
+test "a job is related by a scan or a milling file that's here now, and not by a design" {
+  original = "j scan-14=a scan-24=c {work}"
+  expect rows_after([original, "j; k scan-14=b {work}"]) == doubted
+  expect rows_after([original, "j; k scan-14=b design-14=d mill-14=m2"]) == ready
+  expect rows_after([original, "j; k {work}", "j; k scan-14=b design-14=d mill-14=m2"])
+    == rows_after(["k {work}", "k scan-14=b design-14=d mill-14=m2"])
+  expect rows_after([original, "j scan-14=b; k scan-14=b design-14=d mill-14=m2"]) == doubted
+}
+
+test "a replaced design leaves a doubt about the milling" {
+  redesigned = "scan-14=a design-14=d2 mill-14-final=m"
+  expect rows_after(["j scan-14=a {work}", "j {redesigned}; k {redesigned}"])
+    == "k 14 uncertain check milling design-14 wasn't there when mill-14-final was seen in job j"
+}
+
+test "an input that was beside the work under any name leaves no doubt" {
+  original = "j scan-14=a {each("scan-14-v2", "scan-41", "scan-upper", "jaw")}=b {work}"
+  expect rows_after([original, "j scan-14=a {work}; k scan-14=b {work}"]) == ready
+}
+
+test "it does if it went on to replace a scan there" {
+  original = "j scan-14=a {each("scan-41", "scan-upper", "jaw")}=b {work}"
+  expect rows_after([original, "j scan-14=b {work}; k scan-14=b {work}"]) == doubted
+}
+
+test "work that was seen with no input of the stage and tooth leaves no doubt" {
+  expect rows_after(["j scan-24=a {work}; k scan-14=b {work}"]) == ready
+}
+
+test "the work counts under any name but a note's" {
+  copied = "k scan-14=b {work}"
+  expect rows_after(["j scan-14=a {each("design-41", "crown")}=d nc=m; {copied}"]) == doubted
+  expect rows_after(["j scan-14=a design-14=d mill-14.txt=m; {copied}"]) == ready
+  expect rows_after(["j scan-14=b", "j scan-14=a design-14.txt=d; {copied}"]) == ready
+}
+
+test "a survey that couldn't read the input, by its name in either job, doesn't show it absent" {
+  copied = "k scan-14=b {work}"
+  expect rows_after(["j scan-14-old=a scan-14= {work}; {copied}"]) == ready
+
+  name = each("scan-14-v2", "scan-upper", "jaw")
+  blind = "j scan-14=a {name}= {work}"
+  expect rows_after([blind, "j scan-14=a {name}=b {work}; {copied}"]) == ready
+  expect rows_after([blind, "j scan-14=a {work}", "j {name}=b; {copied}"]) == doubted
+  expect rows_after(["{blind}; {copied}"]) == doubted
+}
+
+test "a bridge's two files get one reason, with the first job for any of their teeth" {
+  bridge = "design-14-15=d mill-14-15=m"
+  expect rows_after(["z scan-14=a {bridge}", "z; j scan-15=a {bridge}; k scan-14-15=b {bridge}"])
+    == "k 14+15 uncertain check design scan-14-15 wasn't there when design-14-15 was seen in job j"
+}
+
+test "a job's former names cast no doubt on it" {
+  // Its own history lets off misnamed work that was first seen beside an unread
+  // scan.
+  drafts = "design-41=d mill-41=m"
+  name = each("j", "k")
+  expect rows_after(["{name} scan-14= {drafts}", "{name} scan-14=a {drafts}", "k scan-14=b {work}"])
+    == ready
+}
