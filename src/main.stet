@@ -49,8 +49,21 @@ pub fn take_in(edit known: Memory, take found: Survey, tolerance: Tolerance) -> 
 
   claim every name, listing in old found.jobs {
     any job in result.jobs {
-      job.name == name and is_report_of(job, known.history_of(name), listing, tolerance)
+      job.name == name and is_report_of(job, known, listing, tolerance)
     }
+  }
+
+  // A job that's gone may be another's relative, so this says what becomes of the rest of the
+  // memory.
+  claim renames.followed(old known, renames.clues_in(old found.jobs)) returns _
+  claim known.has_names_of(renames.followed(old known, renames.clues_in(old found.jobs)))
+  claim every name: Text {
+    (old found.jobs).has(name)
+      or is_recorded_as_gone(
+        renames.followed(old known, renames.clues_in(old found.jobs)),
+        known,
+        name,
+      )
   }
 
   is_first = known.jobs.is_empty()
@@ -60,7 +73,16 @@ pub fn take_in(edit known: Memory, take found: Survey, tolerance: Tolerance) -> 
     identical(followed.history_of(name), inherited(old known, found, name))
   }
 
-  for name in known.departed(found.jobs) {
+  departed = known.departed(found.jobs)
+  for at, name in departed {
+    invariant every other: Text {
+      if departed[..at].has(other) {
+        identical(found.jobs.get(other), some(Listing {}))
+      } else {
+        found.jobs.has(other) == (old found.jobs).has(other)
+      }
+    }
+
     invariant every other, listing in old found.jobs {
       identical(found.jobs.get(other), some(listing))
     }
@@ -86,9 +108,15 @@ fn job_report(
   changes: [Change],
   tolerance: Tolerance,
 ) -> JobReport {
+  proved require related.is_index_of(known, owners)
   claim result.name == name and result.gaps == found.gaps
   claim result.crowns
-    == Evidence { history: known.history_of(name), gaps: found.gaps, tolerance }.crowns()
+    == Evidence {
+      history: known.history_of(name),
+      gaps: found.gaps,
+      tolerance,
+      relatives: related.relatives_of(known, owners, name),
+    }.crowns()
 
   job = known.jobs.get(name) else panic("it was just recorded")
   relatives = related.relatives_of(known, owners, name)
@@ -96,16 +124,23 @@ fn job_report(
   JobReport { name, crowns, changes: copy changes, gaps: found.gaps, skipped: found.skipped }
 }
 
-spec fn is_report_of(
-  job: JobReport,
-  history: History,
-  found: Listing,
-  tolerance: Tolerance,
-) -> Bool {
+spec fn is_report_of(job: JobReport, known: Memory, found: Listing, tolerance: Tolerance) -> Bool {
+  history = known.history_of(job.name)
+  relatives = related.relatives_of(known, related.owners_in(known), job.name)
   history.ends_with(found)
+    and related.are_relatives(known, job.name, relatives)
     and history.has_earliest_origins()
     and job.gaps == found.gaps
-    and job.crowns == Evidence { history, gaps: found.gaps, tolerance }.crowns()
+    and job.crowns == Evidence { history, gaps: found.gaps, tolerance, relatives }.crowns()
+}
+
+spec fn is_recorded_as_gone(before: Memory, after: Memory, name: Text) -> Bool {
+  (earlier, now) = (before.history_of(name), after.history_of(name))
+  if before.had_files(name) {
+    memory.is_recorded(earlier, Listing {}, now)
+  } else {
+    identical(now, earlier)
+  }
 }
 
 spec fn inherited(known: Memory, found: Survey, name: Text) -> History {

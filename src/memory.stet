@@ -19,7 +19,7 @@ pub data Job {
 // Returns what has changed in the job since the last survey.
 pub fn Job.record(edit self, found: Listing) -> List<Change> {
   claim is_recorded(old @history, found, @history)
-  claim @history.includes(old @history)
+  claim @history.includes(old @history) and identical(@other_names, old @other_names)
   claim @history.ends_with(found) and @history.has_earliest_origins()
   claim if (old @history).has_true_origins() { @history.has_true_origins() }
 
@@ -43,6 +43,7 @@ pub fn Memory.record(edit self, name: Str, found: Listing) -> List<Change> {
     other == name or identical(@jobs.get(other), (old @jobs).get(other))
   }
 
+  claim @has_names_of(old self)
   claim is_recorded((old self).history_of(name), found, @history_of(name))
   claim @history_of(name).ends_with(found) and @history_of(name).has_earliest_origins()
   claim if (old self).has_true_origins() { @has_true_origins() }
@@ -60,6 +61,11 @@ pub fn Memory.record_all(edit self, found: Map<Text, Listing>) -> Map<Text, List
       and @history_of(name).has_earliest_origins()
   }
 
+  claim @has_names_of(old self)
+  claim every name: Text {
+    found.has(name) or identical(@history_of(name), (old self).history_of(name))
+  }
+
   var news = Map<Text, List<Change>>()
   for name, listing in found {
     // Each job's record keeps these, and leaves the other jobs alone.
@@ -72,6 +78,11 @@ pub fn Memory.record_all(edit self, found: Map<Text, Listing>) -> Map<Text, List
           and @history_of(other).ends_with(files)
           and @history_of(other).has_earliest_origins()
       }
+    }
+
+    invariant @has_names_of(old self)
+    invariant every other: Text {
+      found.has(other) or identical(@history_of(other), (old self).history_of(other))
     }
 
     spec before = self
@@ -104,7 +115,9 @@ pub fn Memory.note_names(edit self, found: Set<Text>) {
 
 // The jobs that had files at the last survey, read or not, and whose folders aren't found now.
 pub fn Memory.departed(self, found: Map<Text, Listing>) -> List<Text> {
-  claim every name in result { not found.has(name) }
+  claim every name: Text {
+    result.has(name) == (@had_files(name) and not found.has(name))
+  }
 
   @jobs.filter_map((name, job) => {
     had_files = not job.last_read.is_empty() or job.history.latest() != View {}
@@ -118,6 +131,20 @@ pub spec fn is_recorded(before: History, found: Listing, after: History) -> Bool
 
 pub spec fn Memory.history_of(self, name: Text) -> History {
   if @jobs.get(name) is some(job) { job.history } else { History.new() }
+}
+
+pub spec fn Memory.had_files(self, name: Text) -> Bool {
+  @jobs.get(name) is some(job) and (not job.last_read.is_empty() or job.history.latest() != View {})
+}
+
+pub spec fn Memory.was_called(self, name: Text, former_name: Text) -> Bool {
+  @jobs.get(name) is some(job) and job.other_names.has(former_name)
+}
+
+pub spec fn Memory.has_names_of(self, other: Memory) -> Bool {
+  every name: Text {
+    every former: Text { @was_called(name, former) == other.was_called(name, former) }
+  }
 }
 
 pub spec fn Memory.has_true_origins(self) -> Bool {

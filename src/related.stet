@@ -1,4 +1,6 @@
 // What the surveys of other jobs saw of one job's files, which may have been copied or moved.
+part proofs/related
+
 import ./dates { Tolerance }
 import ./history { History, Version, View }
 import ./labels
@@ -12,12 +14,26 @@ pub data Relative { name: Text, history: read History }
 
 // For each contents, the jobs that are related to any other that has them now.
 pub fn owners_in(known: Memory) -> Owners {
+  claim is_index_of(known, result)
+
   var owners = Owners()
-  for name, job in known.jobs { renames.add_owner(edit owners, name, ever_held(job.history)) }
+  for name, job in known.jobs {
+    invariant every digest: Digest {
+      every other: Text {
+        renames.is_owner(owners, digest, other)
+          == (not _rest.has(other) and has_held(known.history_of(other), digest))
+      }
+    }
+
+    renames.add_owner(edit owners, name, ever_held(job.history))
+  }
+
   owners
 }
 
 fn ever_held(history: History) -> List<Digest> {
+  claim every digest: Digest { result.has(digest) == has_held(history, digest) }
+
   history.views.flat_map(view => {
     clues_in(view) + view.unnamed.filter_map(file => {
       if labels.is_paperwork(file.path) { none } else { file.digest }
@@ -26,6 +42,8 @@ fn ever_held(history: History) -> List<Digest> {
 }
 
 fn clues_in(view: View) -> List<Digest> {
+  claim every digest: Digest { result.has(digest) == is_clue(view, digest) }
+
   view.files.filter_map(file => {
     if renames.identifies_job(file.label.stage) { file.digest } else { none }
   })
@@ -35,12 +53,31 @@ fn clues_in(view: View) -> List<Digest> {
 // own former names are left out, since it has all that was seen under them.
 pub fn relatives_of(known: Memory, owners: Owners, name: Text) -> List<Relative> {
   from known
+  proved require is_index_of(known, owners)
+  claim are_relatives(known, name, result)
+
+  related_names(known, owners, name)
+    .map(other => Relative { name: other, history: known.jobs[other].history })
+}
+
+fn related_names(known: Memory, owners: Owners, name: Text) -> List<Text> {
+  proved require is_index_of(known, owners)
+  claim every other: Text { result.has(other) == is_related(known, name, other) }
+  claim result.strictly_sorted((one, other) => one < other)
 
   job = known.jobs[name]
   var names = Set<Text>()
-  for digest in clues_in(job.history.latest()) { names.add_all(owners[digest]) }
+  clues = clues_in(job.history.latest())
+  for at, digest in clues {
+    invariant every other: Text {
+      names.has(other) == any clue in clues[..at] { renames.is_owner(owners, clue, other) }
+    }
+
+    names.add_all(owners[digest])
+  }
+
   names.retain(other => other != name and not job.other_names.has(other))
-  names.keys().sorted().map(other => Relative { name: other, history: known.jobs[other].history })
+  names.keys().sorted()
 }
 
 // Whether this job's surveys cast doubt on two files of a job whose own history is `own`.
@@ -99,4 +136,44 @@ pub fn Relative.found_outdated(
 
 fn is_copy(file: Version, original: Version, tooth: Tooth) -> Bool {
   file.digest == original.digest and file.label.covers(original.label.stage, tooth)
+}
+
+spec fn is_clue(view: View, digest: Digest) -> Bool {
+  any file in view.files {
+    file.digest == digest and file.label.stage is :scan | :milling
+  }
+}
+
+spec fn has_held(history: History, digest: Digest) -> Bool {
+  any view in history.views {
+    is_clue(view, digest)
+      or any file in view.unnamed { file.digest == digest and not labels.is_paperwork(file.path) }
+  }
+}
+
+pub spec fn is_index_of(known: Memory, owners: Owners) -> Bool {
+  every digest: Digest {
+    every name: Text {
+      renames.is_owner(owners, digest, name) == has_held(known.history_of(name), digest)
+    }
+  }
+}
+
+pub spec fn is_related(known: Memory, name: Text, other: Text) -> Bool {
+  other != name
+    and not known.was_called(name, other)
+    and any file in known.history_of(name).latest().files {
+      (file.label.stage is :scan | :milling) and has_held(known.history_of(other), file.digest)
+    }
+}
+
+// These are all the job's relatives, with their histories, in name order.
+pub spec fn are_relatives(known: Memory, name: Text, relatives: [Relative]) -> Bool {
+  relatives.strictly_sorted((one, other) => one.name < other.name)
+    and (every relative in relatives {
+      identical(relative.history, known.history_of(relative.name))
+    })
+    and every other: Text {
+      is_related(known, name, other) == any relative in relatives { relative.name == other }
+    }
 }

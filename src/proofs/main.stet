@@ -31,6 +31,23 @@ pub fn new_dates_change_no_mark(
     memory.new_dates_leave_no_trace(inherited(known, one, name), listing, other.jobs[name])
   }
 
+  prove every name: Text { identical(first.history_of(name), second.history_of(name)) }
+  prove first.has_names_of(second)
+  prove every name, _ in one.jobs {
+    identical(
+      related.relatives_of(first, related.owners_in(first), name),
+      related.relatives_of(second, related.owners_in(second), name),
+    )
+  } by {
+    related.same_relatives(
+      first,
+      second,
+      name,
+      related.relatives_of(first, related.owners_in(first), name),
+      related.relatives_of(second, related.owners_in(second), name),
+    )
+  }
+
   spec is_alike = every name, _ in one.jobs {
     identical(first.history_of(name), second.history_of(name)) and any job in outcome.jobs {
       any twin in redated.jobs {

@@ -1,5 +1,11 @@
 part of renames
 
+// What `follow` makes of a memory, for claims that compare two surveys.
+pub fn followed(take known: Memory, found: Clues) -> Memory {
+  follow(edit known, found)
+  known
+}
+
 pub proof fn dates_give_no_clues(one: Map<Text, Listing>, other: Map<Text, Listing>) {
   require one.keys() == other.keys()
   require every name, listing in one {
