@@ -157,10 +157,14 @@ are followed, and a file that has since got its proper name counts as seen under
   designs follow every scan of theirs, no stage is missing, and no file that may be its own went
   unread.
 - **The memory (7).** What a survey saves has every history that it loaded, with at most something
-  added. One that a renamed job takes the place of is set aside whole.
+  added. One that a renamed job takes the place of is set aside whole. Loading itself rewrites an
+  older history that has notes or pictures as work, and that's only tested.
 - **Renamed folders (8).** A folder goes on from the gone job that shares the most scans and milling
   files with it, if there's one such job, and the name is new or was last that job's. Any other
   folder has its own name's history.
+- **Related jobs (11).** Each folder is judged beside just the jobs that are related to it. A crown
+  isn't ready if the history of one shows that one of today's inputs arrived as a replacement after
+  the crown's milling file or newest design, or shows that work beside another input first.
 - **The exit code.** Unless it's 2, the survey was saved and its whole report printed, and the code
   is 0 just if every crown is ready and nothing is listed as not read.
 
@@ -173,6 +177,11 @@ are followed, and a file that has since got its proper name counts as seen under
 - That a file which gets its proper name is added to the right surveys (9), also against a twin.
 - That contents keep their first date, and outdated work stays so, when they get a proper name or
   are named for other teeth (1, 3), against a lab that copies files between such names.
+- That a history goes on showing a replacement, so that the same files are never ready later (11),
+  against a lab of three folders. And that related jobs change nothing else, and which is named,
+  against a plain version of the rule.
+- That notes and pictures change no mark (10), even if an older memory has them as work, against a
+  twin that has none. Only that such a name is never read as work is proved.
 - Reading names and folders, the list of changes, and laying the report's rows out as text.
 - Writing and reading the memory's file, opening an older one, and saving through kills, power cuts,
   disk errors and surveys that run at once.

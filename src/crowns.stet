@@ -111,6 +111,11 @@ fn Evidence.findings(self, numbers: Teeth) -> List<Finding> {
     }
   }
 
+  // It isn't ready if a related job casts doubt on any of those.
+  claim every output in @history.latest().files {
+    if result.is_empty() and @is_current(output, numbers) { @is_undoubted(output) }
+  }
+
   // It's stale only because of one of its own files.
   claim every finding in result {
     if finding.is_certain() {
@@ -134,28 +139,7 @@ fn Evidence.findings(self, numbers: Teeth) -> List<Finding> {
 
   // A design may be for more teeth than were milled from it, and it depends on all their scans.
   reach = numbers + designs.flat_map(design => copy design.label.teeth)
-  of_designs = designs.flat_map(design => @output_findings(design))
-  of_millings = millings.flat_map(milling => @output_findings(milling))
-  prove every milling in millings {
-    every tooth in numbers { @accounts_for(of_millings, milling, tooth) }
-  }
-
-  prove every design in designs {
-    every tooth in design.label.teeth { @accounts_for(of_designs, design, tooth) }
-  }
-
-  prove every finding in of_designs {
-    if finding.is_certain() {
-      any design in designs { @is_explained(finding, design) }
-    }
-  }
-
-  prove every finding in of_millings {
-    if finding.is_certain() {
-      any milling in millings { @is_explained(finding, milling) }
-    }
-  }
-
+  (of_designs, of_millings) = (@findings_of(designs), @findings_of(millings))
   prove every milling in millings {
     @history.latest().files.has(milling) and @belongs_to(milling, numbers)
   }
@@ -294,9 +278,28 @@ fn feeds(input: Version, output: Version, tooth: Tooth) -> Bool {
   Int(input.label.stage) < Int(output.label.stage) and input.label.teeth.has(tooth)
 }
 
+fn Evidence.findings_of(self, outputs: [Version]) -> List<Finding> {
+  claim every output in outputs {
+    every tooth in output.label.teeth { @accounts_for(result, output, tooth) }
+  }
+
+  claim if result.is_empty() {
+    every output in outputs { @is_undoubted(output) }
+  }
+
+  claim every finding in result {
+    if finding.is_certain() {
+      any output in outputs { @is_explained(finding, output) }
+    }
+  }
+
+  outputs.flat_map(output => @output_findings(output))
+}
+
 fn Evidence.output_findings(self, output: Version) -> List<Finding> {
   require output.origin.view < @history.views.size
   claim every tooth in output.label.teeth { @accounts_for(result, output, tooth) }
+  claim if result.is_empty() { @is_undoubted(output) }
   claim every finding in result {
     if finding.is_certain() { @is_explained(finding, output) }
   }
@@ -308,6 +311,10 @@ fn Evidence.output_findings(self, output: Version) -> List<Finding> {
 // A related job can only cast doubt on what this job's own surveys would pass.
 fn Evidence.seen_apart(self, output: Version) -> List<Finding> {
   require output.origin.view < @history.views.size
+  claim result.is_empty() == @is_undoubted(output)
+  claim every finding in result {
+    finding.step == output.label.stage and not finding.is_certain()
+  }
 
   @history.latest().files.filter_map(input => {
     witness = try @relatives.first_where(relative => output.label.teeth.any(tooth => {
@@ -394,6 +401,25 @@ spec fn Evidence.accounts_for(self, findings: [Finding], output: Version, tooth:
   }
 }
 
+// No related job casts doubt on the output and any input that's in order with it.
+spec fn Evidence.is_undoubted(self, output: Version) -> Bool {
+  opaque
+  every input in @history.latest().files {
+    every relative in @relatives {
+      every tooth in output.label.teeth {
+        is_doubted = relative.had_work_first(@history, input, output, tooth)
+          or relative.saw_replacement(input, output, tooth, @tolerance)
+        if feeds(input, output, tooth) and is_doubted {
+          any other in output.label.teeth {
+            feeds(input, output, other)
+              and order.of(@history.views, input, output, other, @tolerance).status is not :ready
+          }
+        }
+      }
+    }
+  }
+}
+
 // Some file of an earlier stage, for this tooth, surely came after the output.
 pub spec fn Evidence.is_outdated(self, output: Version, tooth: Tooth) -> Bool {
   any input in @history.latest().files {
@@ -423,6 +449,11 @@ spec fn Evidence.belongs_to(self, output: Version, numbers: Teeth) -> Bool {
     }
     :milling => output.label.teeth == numbers
   }
+}
+
+spec fn Evidence.is_current(self, output: Version, numbers: Teeth) -> Bool {
+  (output.label.stage is :milling and output.label.teeth == numbers)
+    or any tooth in numbers { @is_newest_design(output, tooth) }
 }
 
 // No newer design is there, and none was seen where the latest survey couldn't read.

@@ -89,6 +89,10 @@ pub fn Relative.doubts(
   tooth: Tooth,
   tolerance: Tolerance,
 ) -> Bool {
+  claim result
+    == (@had_work_first(own, input, output, tooth)
+      or @saw_replacement(input, output, tooth, tolerance))
+
   // An input that waited beside the work under another name may still have replaced one.
   @saw_apart(own, input, output, tooth)
     or @history.views.any(view => @found_outdated(view, input, output, tooth, tolerance))
@@ -96,6 +100,8 @@ pub fn Relative.doubts(
 
 // Whether the output was seen beside another input, before it ever was beside this one.
 fn Relative.saw_apart(self, own: History, input: Version, output: Version, tooth: Tooth) -> Bool {
+  claim result == @had_work_first(own, input, output, tooth)
+
   for view in @history.views {
     if not view.has_work(output) { continue }
     if view.has_contents(input) { return false }
@@ -176,4 +182,42 @@ pub spec fn are_relatives(known: Memory, name: Text, relatives: [Relative]) -> B
     and every other: Text {
       is_related(known, name, other) == any relative in relatives { relative.name == other }
     }
+}
+
+pub spec fn Relative.had_work_first(
+  self,
+  own: History,
+  input: Version,
+  output: Version,
+  tooth: Tooth,
+) -> Bool {
+  any at, view in @history.views {
+    view.has_work(output)
+      and view.has_stage(input.label.stage, tooth)
+      and not may_have_missed(view, input, own)
+      and not may_have_missed(view, input, @history)
+      and every seen in @history.views[..at + 1] {
+        not (seen.has_work(output) and seen.has_contents(input))
+      }
+  }
+}
+
+pub spec fn Relative.saw_replacement(
+  self,
+  input: Version,
+  output: Version,
+  tooth: Tooth,
+  tolerance: Tolerance,
+) -> Bool {
+  any view in @history.views {
+    any work in view.files {
+      work.digest == output.digest
+        and work.label.covers(output.label.stage, tooth)
+        and any file in view.files {
+          file.digest == input.digest
+            and file.label.covers(input.label.stage, tooth)
+            and order.of(@history.views, file, work, tooth, tolerance) is :replaced
+        }
+    }
+  }
 }

@@ -69,3 +69,31 @@ pub proof fn named_step_is_outdated(evidence: Evidence, crown: Crown) {
     }
   }
 }
+
+// Nor does stale work pass in another folder. If a related job's surveys saw an input outdate this
+// crown's milling file or newest design, or saw that work beside another input first, the crown
+// isn't ready, whatever this folder's own dates and surveys say.
+pub proof fn replaced_input_is_doubted_elsewhere(
+  evidence: Evidence,
+  crown: Crown,
+  input: Version,
+  output: Version,
+  tooth: Tooth,
+  relative: Relative,
+) {
+  spec files = evidence.history.latest().files
+
+  require evidence.crowns().has(crown) and files.has(input) and files.has(output)
+  require evidence.is_current(output, crown.teeth)
+  require output.label.teeth.has(tooth) and feeds(input, output, tooth)
+  require any other in evidence.relatives { identical(other, relative) }
+  require relative.saw_replacement(input, output, tooth, evidence.tolerance)
+    or relative.had_work_first(evidence.history, input, output, tooth)
+
+  claim crown.status() is not :ready
+
+  if crown.findings.is_empty() {
+    prove evidence.is_undoubted(output)
+    prove every other in output.label.teeth { evidence.accounts_for(crown.findings, output, other) }
+  }
+}
