@@ -80,11 +80,6 @@ pub fn Memory.record_all(edit self, found: Map<Text, Listing>) -> Map<Text, List
       }
     }
 
-    invariant @has_names_of(old self)
-    invariant every other: Text {
-      found.has(other) or identical(@history_of(other), (old self).history_of(other))
-    }
-
     spec before = self
     news[name] = @record(name, listing)
     proof keeping_carries_over(old self, before, self)
