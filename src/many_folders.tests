@@ -149,7 +149,18 @@ fn saw_apart(surveys: [Files], today: Files, input: Slot, work: Slot) -> Bool {
     files.get(work) == today[work] and files.get(input) is some(:a | :b | :c)
   })
 
-  is_related and first is some(files) and files[input] != today[input]
+  is_apart = first is some(files) and files[input] != today[input]
+  is_related and (is_apart or went_stale(surveys, today, input, work))
+}
+
+// The two have been there together, but the first input that was read since the work came is
+// another.
+fn went_stale(surveys: [Files], today: Files, input: Slot, work: Slot) -> Bool {
+  born = surveys.find_where(files => files.get(work) == today[work]) else return false
+  first =
+    surveys[born..].first_where(files => files.get(input) is some(:a | :b | :c)) else return false
+  first[input] != today[input]
+    and surveys.any(files => files.get(work) == today[work] and files.get(input) == today[input])
 }
 
 // The row of a crown that its own folder's surveys would pass.
@@ -174,9 +185,7 @@ data Filling { folder: Folder, scan: Data, design: Data, milling: Data }
 
 type Fillings = List<Filling> where it.size <= 12
 
-test "other jobs only put ready crowns in doubt, just as a plain version says" (
-  fillings: Fillings,
-) {
+fn check_against_plain(fillings: [Filling]) {
   // The folders are in the memory in the opposite order to their names.
   var lab = Lab { folders: Map.of(Folder.all.reversed(), folder => (folder, Files())) }
   var seen = Seen(), alone = Map.of(Folder.all, folder => (folder, Memory {}))
@@ -200,4 +209,19 @@ test "other jobs only put ready crowns in doubt, just as a plain version says" (
       }
     }
   }
+}
+
+test "other jobs only put ready crowns in doubt, just as a plain version says" (
+  fillings: Fillings,
+) {
+  check_against_plain(fillings)
+}
+
+test "so they do if a job went stale by a scan that came while the design was away" {
+  check_against_plain([
+    Filling { folder: :x, scan: :unreadable, design: :b, milling: :b },
+    Filling { folder: :x, scan: :a, design: :a, milling: :a },
+    Filling { folder: :z, scan: :b, design: :b, milling: :b },
+    Filling { folder: :x, scan: :b, design: :b, milling: each(Data.a, :b) },
+  ])
 }
