@@ -4,8 +4,8 @@
 - **Should a copy be doubted if its fresh scan once waited beside the work?** Say that incoming.stl
   or scan-41.stl lies beside the design, and then takes scan-14.stl's place, so the job is stale.
   "Under any name" would let a copy be ready, against rule 11. So it's uncertain, as are any two
-  files that a related job's surveys found out of order, even by a scan that was only renamed to
-  cover another tooth.
+  files that a related job's surveys saw arrive in the wrong order, even if a scan was only renamed
+  to cover another tooth.
 - **Is a note still a note if it has the very contents of a work file?** For rule 10, it relates no
   two jobs, and doesn't show that a related job had the work. Otherwise it's remembered like any
   skipped file, and can sway a later mark: mill-14.txt that's renamed mill-14.nc keeps its first

@@ -164,7 +164,8 @@ are followed, and a file that has since got its proper name counts as seen under
   folder has its own name's history.
 - **Related jobs (11).** Each folder is judged beside just the jobs that are related to it. A crown
   isn't ready if the history of one shows that one of today's inputs arrived as a replacement after
-  the crown's milling file or newest design, or shows that work beside another input first.
+  the crown's milling file or newest design, or shows that work beside another input first. Telling
+  whether one of its surveys had a file under another name, or couldn't read it, is only tested.
 - **The exit code.** Unless it's 2, the survey was saved and its whole report printed, and the code
   is 0 just if every crown is ready and nothing is listed as not read.
 
