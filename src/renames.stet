@@ -64,7 +64,9 @@ pub fn follow(edit known: Memory, found: Clues) {
     invariant if (old known).has_true_origins() { known.has_true_origins() }
     invariant every name, _ in found { identical(known.history_of(name), moved.history_of(name)) }
 
+    spec before = known
     _ = known.record(old_name, Listing {})
+    proof memory.keeping_carries_over(old known, before, known)  // This saves a long search.
   }
 
   known.note_names(Set.of(found.keys()))
