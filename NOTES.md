@@ -1,17 +1,8 @@
 # Notes
 
 ## Open questions about the spec
-- **Should a copy be doubted if its fresh scan once waited beside the work?** Say that incoming.stl
-  or scan-41.stl lies beside the design, and then takes scan-14.stl's place, so the job is stale.
-  "Under any name" would let a copy be ready, against rule 11. So it's uncertain, as are any two
-  files that a related job's surveys saw arrive in the wrong order, even if a scan was only renamed
-  to cover another tooth.
-- **Is a note still a note if it has the very contents of a work file?** For rule 10, it relates no
-  two jobs, and doesn't show that a related job had the work. Otherwise it's remembered like any
-  skipped file, and can sway a later mark: mill-14.txt that's renamed mill-14.nc keeps its first
-  date, as rule 9 asks.
-- **Which name should WHY give for a related job that was renamed?** Today it's the first in name
-  order of those that have the sighting, which may be a former one.
+- **Should `ignore old/*` cover a folder there that can't be read?** Patterns don't match folders,
+  so today it's listed as not read, and makes its job uncertain like any other.
 
 ## Rules that must always hold
 1. A crown is never marked ready if its scan or design was replaced after its milling file was
@@ -30,10 +21,15 @@
 10. Adding, changing or removing a note or a picture never changes a mark or the exit code.
 11. A crown that went stale because surveys saw its scan or design replaced is never ready with
     those same files, whichever job folder they're copied or moved to.
+12. With `--names`, a crown is never ready while its job has a file that matches no rule and names
+    no stage, other than notes, pictures and what's passed over silently.
+13. Adding, changing or removing an ignored file never changes the report or the exit code.
+14. A crown whose files are named by rules gets the mark and step that it would get if they had
+    built-in names for the same stages and teeth.
 
 ## Other rules
-- README.md gives the file names that are understood. FDI tooth numbers are the default, and `14-16`
-  includes tooth 15.
+- README.md gives the file names that are understood, and how a names file adds to them. FDI tooth
+  numbers are the default, and `14-16` includes tooth 15.
 - A crown that lacks a step is uncertain, at the missing step, unless something that is there makes
   it stale.
 - Dates within 2 seconds, the coarsest tick of a common disk, are too close to order, unless
@@ -86,6 +82,13 @@
   teeth or with no proper name, but not as another stage.
 - A related job's survey couldn't read an input if it couldn't read a file by any name that the
   input has had in either job.
+- A copy is uncertain if a related job's surveys saw two of its files arrive in the wrong order, even
+  if the fresh scan once waited beside the work, or was only renamed to cover another tooth.
+- WHY gives a related job that was renamed by the first of its names, in name order, that has the
+  sighting. That may be a former one.
+- A note with the very contents of a work file relates no two jobs, and doesn't show that a related
+  job had the work. Otherwise it's remembered like any skipped file, so mill-14.txt that's renamed
+  mill-14.nc keeps its first date.
 - A design that's passed over still leaves a doubt if a related job had all the same designs, by the
   same names, and found that one the newest and its scan replaced.
 - A properly named copy of a file counts as that file getting its proper name, even if the original
@@ -101,7 +104,15 @@
   may be a plain copy of its design.
 - A tooth's first scan or design didn't arrive late if its contents were there for other teeth.
 - A replacement is still one if the job was away, or either file couldn't be read, in between.
-- Every file in a job is read in full at every survey, even one that's listed as skipped, since it
-  may get a proper name later. A second survey with the same MEMORY waits for the first.
+- Every file in a job that isn't ignored is read in full at every survey, even one that's listed as
+  skipped, since it may get a proper name later. A second survey with the same MEMORY waits for the
+  first.
 - A survey that can't be saved prints no report. To recover from a damaged memory, restore
   MEMORY/surveys, or remove it and start again from dates alone.
+- A names file is UTF-8, with or without a byte-order mark. Its kinds and `{teeth}` are in lower
+  case. Tabs count as spaces, and a rule or a comment may be indented.
+- Rules don't apply to what's passed over silently, or to a file that's in no job's folder. They do
+  apply to a link or a pipe, so one that's ignored leaves no doubt.
+- Several runs that fit `{teeth}` leave a file without clear teeth even if they're the same teeth.
+- A file whose stage or teeth change with the rules is listed as a renamed one is: as removed, and
+  then as recopied, new or not read. One that's no longer ignored has only just arrived.
