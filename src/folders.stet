@@ -126,6 +126,8 @@ fn read_item(job: io.Folder, path: Str, item: Item, numbering: Numbering) -> Rea
       return :read(Sighting { path, label, digest: contents.digest, stamp: contents.stamp })
     }
     (:file(_), :unclear | :paperwork | :unrelated) => "has no clear tooth numbers after its stage"
+    (:file(_), :unclear_by_rule) => "has no clear tooth numbers"
+    (:file(_), :unforeseen) => "matches no rule"
   }
 
   unread(path, item, numbering, problem)

@@ -13,9 +13,11 @@ pub fn Label.covers(self, stage: Stage, tooth: Tooth) -> Bool {
 
 pub type Naming =
   | labeled(Label)
-  | unclear    // It names a stage, but its teeth can't be made out, so it may be for any crown.
+  | unclear  // It names a stage, but its teeth can't be made out, so it may be for any crown.
   | paperwork  // It names a stage, but is a note or a picture.
   | unrelated  // It names no stage.
+  | unclear_by_rule  // A rule gives it a stage, but no clear teeth.
+  | unforeseen  // It names no stage and matches no rule, so it may be a fresh scan.
 
 table stage_named(word: Str) -> Stage? {
   "scan" or "scans" or "rescan"       => :scan
@@ -132,6 +134,11 @@ fn teeth_in(words: [Word], numbering: Numbering) -> Teeth? {
   found.sort()
   found.dedup()
   Teeth.of(found)
+}
+
+// Reads numbers alone, such as "14-16", as if they followed a stage.
+pub fn teeth_of(numbers: Str, numbering: Numbering) -> Teeth? {
+  teeth_in(words_of(numbers), numbering)
 }
 
 fn is_left_out(number: Int?, found: [Tooth], numbering: Numbering) -> Bool {

@@ -1,0 +1,89 @@
+// A lab's own rules for naming files, which come before the built-in names.
+import ./labels { Label, Naming, Stage }
+import ./patterns { TeethPattern, Wildcard }
+import ./teeth { Numbering }
+
+pub type Rule = ignore(Wildcard) | work(Stage, TeethPattern)
+
+// How a survey reads paths. It has no rules without a names file, which isn't the same as having an
+// empty one.
+pub data Names { numbering: Numbering, rules: List<Rule>? = none }
+
+// Returns none if the file is ignored.
+pub fn Names.read(self, path: Str) -> Naming? {
+  rules = @rules else return labels.read(path, @numbering)
+  is_paperwork = labels.is_paperwork(path)
+  rule = rules.first_where(rule => rule.matches(path)) else {
+    naming = labels.read(path, @numbering)
+    return if naming is :unrelated and not is_paperwork { :unforeseen } else { naming }
+  }
+
+  match rule {
+    :ignore(_) => none
+    _ if is_paperwork => :paperwork
+    :work(stage, pattern) => {
+      [run] = pattern.fitting_runs(path) else return :unclear_by_rule
+      found = labels.teeth_of(run, @numbering) else return :unclear_by_rule
+      :labeled(Label { stage, teeth: found })
+    }
+  }
+}
+
+fn Rule.matches(self, path: Str) -> Bool {
+  match self {
+    :ignore(pattern) => pattern.matches(path)
+    :work(_, pattern) => not pattern.fitting_runs(path).is_empty()
+  }
+}
+
+table Mistake  | message: LogLine {
+  unknown_kind | "the kind has to be ignore, scan, design or mill"
+  no_pattern   | "there's no pattern"
+  needs_teeth  | "this kind needs \{teeth} exactly once"
+  has_teeth    | "this kind can't have \{teeth}"
+}
+
+pub data BadLine { number: Int, mistake: Mistake }
+
+BadLine is Shown {
+  fn text(self) -> LogLine { "line {@number} of the names file: {@mistake.message}" }
+}
+
+pub fn parse_rules(text: Str) -> List<Rule> {
+  var rules = List<Rule>()
+  for at, line in text.lines() {
+    if line.is_blank() or line.trim().starts_with("#") { continue }
+    rules.push(parse_rule(line.trim()) catch mistake { fail BadLine { number: at + 1, mistake } })
+  }
+
+  rules
+}
+
+const spaces = ascii_set(" \t")
+
+fn parse_rule(line: Str) -> Rule {
+  kind = line[..line.find_in(spaces) else line.size]
+  pattern = line[kind.size..].trim()
+  match kind {
+    "ignore" => :ignore(without_teeth(pattern))
+    "scan" => :work(:scan, with_teeth(pattern))
+    "design" => :work(:design, with_teeth(pattern))
+    "mill" => :work(:milling, with_teeth(pattern))
+    else => fail Mistake.unknown_kind
+  }
+}
+
+fn without_teeth(pattern: Str) -> Wildcard {
+  [whole] = split_at_teeth(pattern) else fail Mistake.has_teeth
+  whole
+}
+
+fn with_teeth(pattern: Str) -> TeethPattern {
+  [before, after] = split_at_teeth(pattern) else fail Mistake.needs_teeth
+  TeethPattern { before, after }
+}
+
+fn split_at_teeth(pattern: Str) -> List<Wildcard> {
+  if pattern == "" { fail Mistake.no_pattern }
+  pattern.split_text(`{teeth}`).map(part => Wildcard(part))
+}
