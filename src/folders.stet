@@ -5,9 +5,9 @@ import io
 import sha256
 import system
 import ./dates { Stamp }
-import ./labels
+import ./labels { Naming }
 import ./listing { Contents, Gap, Listing, Sighting, Skipped }
-import ./teeth { Numbering }
+import ./names { Names }
 
 pub data Survey {
   jobs: Map<Text, Listing>,
@@ -15,17 +15,17 @@ pub data Survey {
 }
 
 // Fails only if the top folder can't be listed. Other trouble becomes a gap in its job.
-pub fn survey(top: io.Folder, numbering: Numbering) -> Survey uses files.read, Clock, tasks {
-  var names = List<Text>(), loose_files = List<Text>()
+pub fn survey(top: io.Folder, names: Names) -> Survey uses files.read, Clock, tasks {
+  var jobs = List<Text>(), loose_files = List<Text>()
   for entry in top.list() {
     if is_housekeeping(entry.name) { continue }
     kind = entry.stat.kind
     is_loose = kind is :file or (kind is not :folder and labels.is_paperwork(entry.name))
-    if is_loose { loose_files.push(entry.name) } else { names.push(entry.name) }
+    if is_loose { loose_files.push(entry.name) } else { jobs.push(entry.name) }
   }
 
   Survey {
-    jobs: Map.of_pairs(cores.map(names, name => (copy name, read_job(top, name, numbering)))),
+    jobs: Map.of_pairs(cores.map(jobs, job => (copy job, read_job(top, job, names)))),
     loose_files,
   }
 }
@@ -34,32 +34,32 @@ fn is_housekeeping(name: Str) -> Bool {
   name.starts_with(".") or name is "Thumbs.db" | "desktop.ini" | "lost+found"
 }
 
-fn read_job(top: io.Folder, name: Str, numbering: Numbering) -> Listing {
-  read_folder(top.subfolder(name), numbering) catch e {
+fn read_job(top: io.Folder, name: Str, names: Names) -> Listing {
+  read_folder(top.subfolder(name), names) catch e {
     Listing { gaps: [Gap { path: "", label: none, problem: problem_of(e) }] }
   }
 }
 
 // The folder is listed before and after its files are read. Whatever is the same in both lists was
 // there at one moment, which later surveys rely on to tell what came first.
-fn read_folder(job: io.Folder, numbering: Numbering) -> Listing {
-  before = inventory(job)
+fn read_folder(job: io.Folder, names: Names) -> Listing {
+  before = inventory(job, names)
   var readings = Map<Text, Reading>(), found = Listing {}
   for path, item in before {
-    readings[path] = read_item(job, path, item, numbering)
+    readings[path] = read_item(job, path, item)
 
     // A file without a proper name may get one later. Until then, trouble with it isn't reported.
-    if item is :file(state) and labels.read(path, numbering) is not :labeled(_) {
+    if item.kind is :file(state) and item.naming is not :labeled(_) {
       found.unnamed[path] = some(read_file(job, path, state)) catch _ { none }
     }
   }
 
-  after = inventory(job)
+  after = inventory(job, names)
   for path in Set.of(before.keys() + after.keys()) {
     if before.get(path) != after.get(path) {
       item = after.get(path) else before.get(path) else panic("the path is from one of them")
-      readings[path] = unread(path, item, numbering, "changed during the survey")
-      if labels.read(path, numbering) is not :labeled(_) { found.unnamed[path] = none }
+      readings[path] = unread(path, item, "changed during the survey")
+      if item.naming is not :labeled(_) { found.unnamed[path] = none }
     }
   }
 
@@ -74,22 +74,25 @@ fn read_folder(job: io.Folder, numbering: Numbering) -> Listing {
   found
 }
 
-type Item = file(FileState) | link | special | closed(problem: Text)
+data Item { kind: Kind, naming: Naming }
+
+type Kind = file(FileState) | link | special | closed(problem: Text)
 
 data FileState { size: Int, inode: Int, modified: system.FileTime, changed: system.FileTime }
 
-// Lists all that's below the folder, apart from the subfolders that could be entered.
-fn inventory(job: io.Folder) -> Map<Text, Item> {
+// Lists all that's below the folder, apart from ignored files and the subfolders that could be
+// entered. No rule applies to a folder.
+fn inventory(job: io.Folder, names: Names) -> Map<Text, Item> {
   var items = Map<Text, Item>()
-  entries = job.walk(
-    enter: path => not is_housekeeping(name_of(path)),
-    on_failure: (path, e) => items[path] = :closed(problem_of(e)),
-  )
+  entries = job.walk(enter: path => not is_housekeeping(name_of(path)), on_failure: (path, e) => {
+    items[path] = Item { kind: :closed(problem_of(e)), naming: labels.read(path, names.numbering) }
+  })
 
   for entry in entries {
     if entry.stat.kind is :folder or is_housekeeping(name_of(entry.name)) { continue }
+    naming = names.read(entry.name) else continue
     found = file_details.metadata_in(job, entry.name) else continue
-    items[entry.name] = match found.kind {
+    kind: Kind = match found.kind {
       :file => :file(FileState {
         size: found.size,
         inode: found.inode,
@@ -99,6 +102,8 @@ fn inventory(job: io.Folder) -> Map<Text, Item> {
       :link => :link
       else => :special
     }
+
+    items[entry.name] = Item { kind, naming }
   }
 
   items
@@ -108,8 +113,8 @@ fn name_of(path: Str) -> Str { path.cut_last('/').1 else path }
 
 type Reading = read(Sighting) | gap(Gap) | skipped(reason: Text)
 
-fn read_item(job: io.Folder, path: Str, item: Item, numbering: Numbering) -> Reading {
-  problem: Text = match (item, labels.read(path, numbering)) {
+fn read_item(job: io.Folder, path: Str, item: Item) -> Reading {
+  problem: Text = match (item.kind, item.naming) {
     (:closed(why), _) => why
     (:link, _) => link_problem
     (:special, _) => "isn't a regular file"
@@ -130,13 +135,13 @@ fn read_item(job: io.Folder, path: Str, item: Item, numbering: Numbering) -> Rea
     (:file(_), :unforeseen) => "matches no rule"
   }
 
-  unread(path, item, numbering, problem)
+  unread(path, item, problem)
 }
 
 // A closed folder can hide any file, whatever its own name, and a link may lead to such a folder.
 // But a link that's named as a note or a picture is taken for one.
-fn unread(path: Str, item: Item, numbering: Numbering, problem: Str) -> Reading {
-  match (item, labels.read(path, numbering)) {
+fn unread(path: Str, item: Item, problem: Str) -> Reading {
+  match (item.kind, item.naming) {
     (:file(_) | :special | :link, :paperwork) => :skipped("is a note or a picture")
     (:file(_) | :special, :unrelated) => :skipped("names no stage")
     (:link, :unrelated) if labels.is_paperwork(path) => :skipped("names no stage")

@@ -5,7 +5,9 @@ with Fs, Disk, FileInfo, FileControl = FakeDisk.new()
 
 fn put(path: Str, contents: Str) { Fs.files["jobs/{path}"] = copy contents.bytes }
 
-fn surveyed() -> Survey { survey(io.Folder.open_to_read("jobs"), :fdi) }
+fn surveyed() -> Survey {
+  survey(io.Folder.open_to_read("jobs"), Names { numbering: :fdi })
+}
 
 fn job(name: Str) -> Listing { surveyed().jobs.get(name) else panic("no such job") }
 
@@ -83,4 +85,42 @@ test "a job whose listing fails is one gap" {
   Fs.denied = ["jobs/a/scan-14.stl"]  // This denies even its size and times.
   expect job("a")
     == Listing { gaps: [Gap { path: "", label: none, problem: "can't be read: access is denied" }] }
+}
+
+fn job_by(rules: Str) -> Listing {
+  top = io.Folder.open_to_read("jobs")
+  survey(top, Names { numbering: :fdi, rules: names.parse_rules(rules) }).jobs["a"]
+}
+
+test "an ignored file isn't there, even if it's empty, locked or a link" {
+  for name in ["scan-14.stl", "scan-upper.stl", "notes.txt", "ct/1.dcm"] {
+    put("a/old/{name}", "one")
+  }
+
+  put("a/old/mill-14.nc", "")
+  file_details.chmod("jobs/a/old/scan-14.stl", 0)
+  file_details.make_symlink("ct", "jobs/a/old/latest")
+  expect job_by("ignore old/*") == Listing {}
+}
+
+test "no rule applies to a folder, or to what's passed over silently" {
+  put("a/old/inbox/scan-14.stl", "one")
+  put("a/._14.nc", "one")
+  put("a/Thumbs.db", "one")
+  file_details.chmod("jobs/a/old/inbox", 0)
+  expect job_by("ignore old/*\n" + `mill *{teeth}.nc`) == Listing {
+    gaps: [Gap { path: "old/inbox", label: none, problem: "can't be read: access is denied" }],
+  }
+}
+
+test "a file that the rules can't place is a gap for every crown, and is still read" {
+  for name in ["a-40.nc", "retake.ply", "notes.txt"] { put("a/{name}", "one") }
+  found = job_by(`mill *-{teeth}.nc`)
+  expect found.gaps == [
+    Gap { path: "a-40.nc", label: none, problem: "has no clear tooth numbers" },
+    Gap { path: "retake.ply", label: none, problem: "matches no rule" },
+  ]
+
+  expect found.skipped == [Skipped { path: "notes.txt", reason: "names no stage" }]
+  expect found.unnamed.count((_, contents) => contents?.digest == sha256.sha256("one")) == 3
 }

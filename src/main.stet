@@ -11,6 +11,7 @@ import ./folders { Survey }
 import ./history { History }
 import ./listing { Listing }
 import ./memory { Memory }
+import ./names { Names }
 import ./related
 import ./renames { Owners }
 import ./report { JobReport, Report }
@@ -22,12 +23,17 @@ import ./teeth { Numbering }
 data Options {
   jobs: cli.File,  // the folder that has a folder for each job
   memory: cli.File,  // a folder for what the surveys have seen, made if it's missing
+  names: cli.File?,  // rules for the names that your equipment gives its files
   numbering: Numbering = :fdi,  // how file names number the teeth
   tolerance: Tolerance = dates.coarsest_tick,  // dates this close can't be ordered
 }
 
 Options is cli.Cli {
-  jobs as "JOBS", memory as "MEMORY", numbering as "--numbering", tolerance as "--tolerance TIME"
+  jobs as "JOBS",
+  memory as "MEMORY",
+  names as "--names FILE",
+  numbering as "--numbering",
+  tolerance as "--tolerance TIME"
 }
 
 // What's saved has all that the memory had when it was loaded, and there's no other way to write.
@@ -152,6 +158,7 @@ fn survey(options: Options) -> Report {
   claim if succeeds { memory.save returned _ }
   claim if succeeds { last take_in returned report and identical(report, result) }
 
+  rules = options.names.map(file => names.parse_rules(io.read_text(file.path())))
   (jobs_path, memory_path) = (options.jobs.path(), options.memory.path())
   top = io.Folder.open_to_read(jobs_path)
   if io.is_within(memory_path, jobs_path) { fail error.other("MEMORY has to be outside JOBS") }
@@ -160,7 +167,7 @@ fn survey(options: Options) -> Report {
   io.make_folders(memory_path)
   _lock = io.lock("{memory_path}/")
   var known = memory.load(memory_path)
-  found = folders.survey(top, options.numbering)
+  found = folders.survey(top, Names { numbering: options.numbering, rules })
   outcome = take_in(edit known, found, options.tolerance)
   memory.save(memory_path, known)
   outcome

@@ -521,3 +521,67 @@ test "a crown that's redone in the middle of a survey isn't remembered as stale"
     expect has_line(surveyed(), "1 14 ready")
   })
 }
+
+fn surveyed_by(rules: [Str]) -> CommandResult {
+  write_file("names", rules.join("\n"))
+  surveyed(" --names names")
+}
+
+const exports: [Str] = [
+  `ignore old/*`,
+  `scan prep {teeth}.ply`,
+  `design *-{teeth}_cad.stl`,
+  `mill *-{teeth}.nc`,
+]
+
+fn put_exports() {
+  put("1/prep 14.ply", "scan", 3h)
+  put("1/00001-14_cad.stl", "design", 2h)
+  put("1/00001-14.nc", "milling", 1h)
+}
+
+test "a crown that's named by rules is ready until a file comes that none foresaw" with scenarios {
+  in_lab(() => {
+    put_exports()
+    put("readme", "in no job", 1h)
+    expect surveyed_by(exports).exit_code == 0
+    put("1/retake.ply", each("a fresh scan", ""), 9h)
+    expect has_line(surveyed_by(exports), "1 14 uncertain check scan retake.ply matches no rule")
+  })
+}
+
+test "work that's moved to an ignored folder has been removed" with scenarios {
+  in_lab(() => {
+    put_exports()
+    put("1/old/.keep", "", 0s)
+    _ = surveyed_by(exports)
+    rename("jobs/1/00001-14.nc", "jobs/1/old/00001-14.nc")
+    result = surveyed_by(exports)
+    expect has_line(result, "1 14 uncertain check milling tooth 14 has no milling file")
+    expect has_line(result, "removed 1/00001-14.nc") and not result.stdout.contains("old/")
+  })
+}
+
+test "files that were skipped get their proper names from the first rules" with scenarios {
+  in_lab(() => {
+    put_exports()
+    _ = if each(false, true) { surveyed_by([]) } else { surveyed() }
+    put("1/prep 14.ply", "scan", 0s)
+    result = surveyed_by(exports)
+    expect has_line(result, "1 14 ready") and has_line(result, "recopied 1/prep 14.ply")
+  })
+}
+
+test "a names file that's missing or wrong is refused, and nothing is saved" with scenarios {
+  in_lab(() => {
+    put_exports()
+    expect surveyed(" --names names")
+      == CommandResult { exit_code: 2, stderr: "crown-survey: \"names\": no such file or folder\n" }
+    expect surveyed_by(["# Ours", "mill *.nc"]) == CommandResult {
+      exit_code: 2,
+      stderr: "crown-survey: line 2 of the names file: this kind needs \{teeth} exactly once\n",
+    }
+
+    main_host().run_function(() => { expect not io.exists("memory") })
+  })
+}

@@ -8,6 +8,7 @@ import ./labels
 import ./listing { Gap, Sighting }
 import ./main
 import ./memory { Memory }
+import ./names { Names }
 
 with Fs, Disk, FileInfo, FileControl = FakeDisk.new()
 
@@ -73,7 +74,9 @@ fn Labs.new() -> Labs {
   Labs {}
 }
 
-fn look(folder: Path) -> Survey { folders.survey(io.Folder.open_to_read(folder), :fdi) }
+fn look(folder: Path) -> Survey {
+  folders.survey(io.Folder.open_to_read(folder), Names { numbering: :fdi })
+}
 
 // Whether the exit code is 0, and each crown's teeth, mark and step.
 fn marks(edit known: Memory, found: Survey) -> (Bool, List<Text>) {

@@ -6,6 +6,7 @@ import ./crowns { Crown }
 import ./folders
 import ./main
 import ./memory { Memory }
+import ./names { Names }
 
 with Fs, Disk, FileInfo, FileControl = FakeDisk.new()
 
@@ -37,7 +38,7 @@ fn Lab.paths(self, part: Part) -> List<Text> {
 
 // Returns each job's crowns, without their dates, which differ by the moments that a survey takes.
 fn Lab.survey(edit self, folder: Path = "jobs") -> Map<Text, List<Text>> {
-  found = folders.survey(io.Folder.open_to_read(folder), :fdi)
+  found = folders.survey(io.Folder.open_to_read(folder), Names { numbering: :fdi })
   Map.of(main.take_in(edit @known, found, 2s).jobs, job => (copy job.name, job.crowns.map(mark)))
 }
 
@@ -123,7 +124,8 @@ fn after(surveys: [Str]) -> (Text, Text) {
       file_details.set_metadata(jobs, "job/{name}", modified: FileTime.of(Clock.now() - age))
     }
 
-    [job] = main.take_in(edit known, folders.survey(jobs, :fdi), 2s).jobs else continue
+    [job] = main.take_in(edit known, folders.survey(jobs, Names { numbering: :fdi }), 2s).jobs
+      else continue
     changes = job.changes.filter(change => change.path.starts_with("scan"))
     outcome = (
       job.crowns.map(crown => "{crown.status()}").join(", "),

@@ -3,6 +3,7 @@ import io
 import system { FakeDisk, FileTime }
 import ./folders
 import ./main
+import ./names { Names }
 
 with Fs, Disk, FileInfo, FileControl = FakeDisk.new()
 
@@ -21,7 +22,7 @@ fn rows_after(surveys: [Text]) -> Text {
       for file in words[1..] { put(jobs, "{words[0]}/{file}") }
     }
 
-    var report = main.take_in(edit known, folders.survey(jobs, :fdi), 2s)
+    var report = main.take_in(edit known, folders.survey(jobs, Names { numbering: :fdi }), 2s)
     report.jobs.retain(job => job.name == "k")
     rows = report.render().cut_text("\n\n").0.lines()[1..].join(" ").words().list().join(" ")
   }
