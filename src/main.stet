@@ -167,8 +167,13 @@ fn survey(options: Options) -> Report {
   io.make_folders(memory_path)
   _lock = io.lock("{memory_path}/")
   var known = memory.load(memory_path)
+  if known.needs_names and rules is none {
+    fail error.other("this MEMORY needs --names, since an earlier survey had it")
+  }
+
   found = folders.survey(top, Names { numbering: options.numbering, rules })
   outcome = take_in(edit known, found, options.tolerance)
+  known.needs_names = rules is not none
   memory.save(memory_path, known)
   outcome
 }

@@ -4,8 +4,8 @@ import sim
 import system { FileTime }
 import tasks
 import server/scenarios {
-  CommandResult, check_all_or_nothing, check_concurrent, main_host, read_file, run_command,
-  write_file,
+  CommandResult, check_all_or_nothing, check_concurrent, main_host, read_file, read_file_bytes,
+  run_command, write_file,
 }
 
 fn in_lab(scene: fn()) { scenarios.run(main, autostart: false, scene) }
@@ -583,5 +583,34 @@ test "a names file that's missing or wrong is refused, and nothing is saved" wit
     }
 
     main_host().run_function(() => { expect not io.exists("memory") })
+  })
+}
+
+test "once a survey with names is saved, the memory needs them, though they may be empty"
+    with scenarios {
+  in_lab(() => {
+    put(each("1/scan-14.stl", ".no-job"), "scan", 1h)
+    expect surveyed_by(["nonsense"]).exit_code == 2
+    expect surveyed().exit_code != 2
+    expect surveyed_by(exports).exit_code != 2
+    put_crown("2", "14", 3h, 2h, 1h)
+    saved = read_file_bytes("memory/surveys")
+    expect surveyed() == CommandResult {
+      exit_code: 2,
+      stderr: "crown-survey: this MEMORY needs --names, since an earlier survey had it\n",
+    }
+
+    expect read_file_bytes("memory/surveys") == saved
+    expect has_line(surveyed_by([]), "2 14 ready")
+    expect surveyed().exit_code == 2
+  })
+}
+
+test "a survey without names comes before one with them, or is refused" with scenarios {
+  set_time_limit(120s)
+  in_lab(() => {
+    put("1/prep 14.ply", "scan", 3h)
+    write_file("names", exports.join("\n"))
+    check_concurrent("jobs memory", "jobs memory --names names", reads: ["jobs memory"])
   })
 }

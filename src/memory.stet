@@ -33,6 +33,7 @@ pub fn Job.record(edit self, found: Listing) -> List<Change> {
 pub data Memory {
   jobs: Map<Text, Job> = Map(),
   set_aside: List<History> = [],  // Each was a name's own, until a renamed job got that name back.
+  needs_names: Bool = false,  // A survey had a names file, so one without would misread the jobs.
 }
 
 pub Memory is Bytes { is_saved = true }
