@@ -7,7 +7,7 @@ import ./labels { Label, Stage }
 import ./listing { Gap }
 import ./order { Order, Status }
 import ./related { Relative }
-import ./teeth { Teeth, Tooth }
+import ./teeth { Jaw, Teeth, Tooth }
 
 pub type Reason =
   | out_of_order(Order, input: Version, output: Version)
@@ -23,7 +23,8 @@ pub fn Finding.is_certain(self) -> Bool {
   @reason is :out_of_order(how, _, _) and how.status is :stale
 }
 
-pub data Crown { teeth: Teeth, findings: List<Finding> }
+// With a `jaw`, it stands for a scan of that jaw in a job that has no crown yet.
+pub data Crown { teeth: Teeth, findings: List<Finding>, jaw: Jaw? = none }
 
 pub fn Crown.status(self) -> Status {
   claim (result is :ready) == @findings.is_empty()
@@ -66,11 +67,21 @@ pub fn Evidence.crowns(self) -> List<Crown> {
 
   claim every crown in result { crown.findings == @findings(crown.teeth) }
 
-  @crown_teeth().map(numbers => Crown { teeth: numbers, findings: @findings(numbers) })
+  crowns = @crown_teeth().map(numbers => Crown { teeth: numbers, findings: @findings(numbers) })
+  if crowns.is_empty() { @scanned_jaws() } else { crowns }
+}
+
+fn Evidence.scanned_jaws(self) -> List<Crown> {
+  known = @labels()
+  Jaw.all.filter_map(jaw => {
+    scan = try known.first_where(label => label.jaw == jaw)
+    Crown { teeth: scan.teeth, findings: @findings(scan.teeth), jaw }
+  })
 }
 
 // Each milling file is a crown, and so is a design or a scan that hasn't got that far. A scan may
-// show more teeth than are worked on, so one later file for any of them is enough.
+// show more teeth than are worked on, so one later file for any of them is enough. A whole jaw may
+// be only the opposing one.
 fn Evidence.crown_teeth(self) -> List<Teeth> {
   claim every file in @history.latest().files {
     if file.label.stage is :milling { result.has(file.label.teeth) }
@@ -80,8 +91,10 @@ fn Evidence.crown_teeth(self) -> List<Teeth> {
   crowns = known.filter(label => match label.stage {
     :milling => true
     :design => not label.teeth.all(tooth => known.any(other => other.covers(:milling, tooth)))
-    :scan =>
-      not known.any(other => other.stage is not :scan and teeth.overlap(other.teeth, label.teeth))
+    :scan => label.jaw is none
+      and not known.any(
+        other => other.stage is not :scan and teeth.overlap(other.teeth, label.teeth)
+      )
   })
 
   Set.of(crowns.map(label => copy label.teeth)).keys().sorted()

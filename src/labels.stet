@@ -1,11 +1,12 @@
 // Reads which stage a file is, and for which teeth, from its path in the job's folder.
 import unicode
-import ./teeth { Numbering, Teeth, Tooth }
+import ./teeth { Jaw, Numbering, Teeth, Tooth }
 
 // In the order that the work is done.
 pub type Stage = scan | design | milling
 
-pub data Label { stage: Stage, teeth: Teeth }
+// Only a rule can name a scan of a whole `jaw`, which is no crown by itself.
+pub data Label { stage: Stage, teeth: Teeth, jaw: Jaw? = none }
 
 pub fn Label.covers(self, stage: Stage, tooth: Tooth) -> Bool {
   @stage == stage and @teeth.has(tooth)

@@ -529,6 +529,8 @@ fn surveyed_by(rules: [Str]) -> CommandResult {
 
 const exports: [Str] = [
   `ignore old/*`,
+  `upper *-UpperJaw.*`,
+  `lower *-LowerJaw.*`,
   `scan prep {teeth}.ply`,
   `design *-{teeth}_cad.stl`,
   `mill *-{teeth}.nc`,
@@ -612,5 +614,50 @@ test "a survey without names comes before one with them, or is refused" with sce
     put("1/prep 14.ply", "scan", 3h)
     write_file("names", exports.join("\n"))
     check_concurrent("jobs memory", "jobs memory --names names", reads: ["jobs memory"])
+  })
+}
+
+fn rows(result: CommandResult) -> List<Text> {
+  table = result.stdout.cut_text("\n\n").0
+  if table.starts_with("JOB") {
+    table.lines()[1..].map(row => row.words().list().join(" "))
+  } else {
+    []
+  }
+}
+
+test "jaws have rows only in a job that has no other" with scenarios {
+  in_lab(() => {
+    put("1/a-LowerJaw.stl", "lower", 3h)
+    put("1/b-UpperJaw.stl", "upper", 3h)
+    put("1/c-UpperJaw.ply", "upper in color", 3h)
+    put("2/a-UpperJaw.stl", "", 3h)
+    empty = "2 upper uncertain check scan a-UpperJaw.stl is empty"
+    expect rows(surveyed_by(exports)) == [
+      "1 upper uncertain check design the upper jaw has no design file",
+      "1 lower uncertain check design the lower jaw has no design file",
+      empty,
+    ]
+
+    put("1/prep 14.ply", "prep", 3h)
+    expect rows(surveyed_by(exports))
+      == ["1 14 uncertain check design tooth 14 has no design file", empty]
+  })
+}
+
+test "a fresh scan of a jaw outdates the crowns of that jaw alone" with scenarios {
+  in_lab(() => {
+    for jaw in ["Upper", "Lower"] { put("1/1-{jaw}Jaw.stl", jaw, 3h) }
+    for tooth in [14, 75] {
+      put("1/design-{tooth}.stl", "design {tooth}", 2h)
+      put("1/mill-{tooth}.nc", "milling {tooth}", 1h)
+    }
+
+    expect rows(surveyed_by(exports)) == ["1 14 ready", "1 75 ready"]
+    put("1/1-LowerJaw.stl", "a fresh scan", 9h)
+    expect rows(surveyed_by(exports)) == [
+      "1 14 ready",
+      "1 75 stale redo design 1-LowerJaw.stl has contents that arrived after design-75.stl",
+    ]
   })
 }

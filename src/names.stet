@@ -1,9 +1,9 @@
 // A lab's own rules for naming files, which come before the built-in names.
 import ./labels { Label, Naming, Stage }
 import ./patterns { TeethPattern, Wildcard }
-import ./teeth { Numbering }
+import ./teeth { Jaw, Numbering }
 
-pub type Rule = ignore(Wildcard) | work(Stage, TeethPattern)
+pub type Rule = ignore(Wildcard) | jaw(Jaw, Wildcard) | work(Stage, TeethPattern)
 
 // How a survey reads paths. It has no rules without a names file, which isn't the same as having an
 // empty one.
@@ -21,6 +21,7 @@ pub fn Names.read(self, path: Str) -> Naming? {
   match rule {
     :ignore(_) => none
     _ if is_paperwork => :paperwork
+    :jaw(jaw, _) => :labeled(Label { stage: :scan, teeth: teeth.of_jaw(@numbering, jaw), jaw })
     :work(stage, pattern) => {
       [run] = pattern.fitting_runs(path) else return :unclear_by_rule
       found = labels.teeth_of(run, @numbering) else return :unclear_by_rule
@@ -31,13 +32,13 @@ pub fn Names.read(self, path: Str) -> Naming? {
 
 fn Rule.matches(self, path: Str) -> Bool {
   match self {
-    :ignore(pattern) => pattern.matches(path)
+    :ignore(pattern) | :jaw(_, pattern) => pattern.matches(path)
     :work(_, pattern) => not pattern.fitting_runs(path).is_empty()
   }
 }
 
 table Mistake  | message: LogLine {
-  unknown_kind | "the kind has to be ignore, scan, design or mill"
+  unknown_kind | "the kind has to be ignore, upper, lower, scan, design or mill"
   no_pattern   | "there's no pattern"
   needs_teeth  | "this kind needs \{teeth} exactly once"
   has_teeth    | "this kind can't have \{teeth}"
@@ -66,6 +67,8 @@ fn parse_rule(line: Str) -> Rule {
   pattern = line[kind.size..].trim()
   match kind {
     "ignore" => :ignore(without_teeth(pattern))
+    "upper" => :jaw(:upper, without_teeth(pattern))
+    "lower" => :jaw(:lower, without_teeth(pattern))
     "scan" => :work(:scan, with_teeth(pattern))
     "design" => :work(:design, with_teeth(pattern))
     "mill" => :work(:milling, with_teeth(pattern))

@@ -27,6 +27,21 @@ test "the first rule that matches decides, and built-in names come last" {
   expect named(exports, "scan-upper.stl") == :unclear
 }
 
+test "a jaw's scan is for all of its teeth, milk teeth too, and for no others" {
+  (jaw, numbering, spans) = each(
+    ("upper", Numbering.fdi, "18-28+55-65"),
+    ("lower", :fdi, "48-38+85-75"),
+    ("upper", :universal, "1-16"),
+    ("lower", :universal, "17-32"),
+  )
+
+  :labeled(scan) = labels.read("scan-{spans}.stl", numbering) else panic("these are teeth")
+  rule = "{jaw} *-{jaw}Jaw.*"
+  expect named(rule, "14-{jaw}jaw.stl", numbering)
+    == :labeled(Label { ..scan, jaw: Jaw.from_name(jaw) })
+  expect named(rule, "14-{jaw}jaw.png", numbering) == :paperwork
+}
+
 test "a run is read as it would be after a stage" {
   between = each("-", "+", "_", " ", ", ", " – ", "-#", " (", " (#", "&")
   run = "{each("3", "03", "14", "40")}{between}{each("5", "16", "21")}"
@@ -68,6 +83,8 @@ test "the first bad line is refused, counting every line" {
     (`scan`, :no_pattern),
     (`mill *.nc`, :needs_teeth),
     (`design {teeth}/{teeth}.stl`, :needs_teeth),
+    (`lower`, :no_pattern),
+    (`upper *-{teeth}.stl`, :has_teeth),
     (`ignore {teeth}.dcm`, :has_teeth),
   )
 

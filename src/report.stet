@@ -6,6 +6,7 @@ import ./crowns { Crown, Finding }
 import ./history { Version }
 import ./listing { Gap, Skipped }
 import ./order { Order, Status }
+import ./teeth { Jaw }
 
 pub data JobReport {
   name: Text,
@@ -96,7 +97,7 @@ fn Report.crown_table(self) -> Text {
 fn crown_rows(job: Str, crown: Crown) -> List<List<Text>> {
   claim result.size > 0 and is_row_of(result[0], job, crown)
 
-  numbers = crown.teeth.map(tooth => "{tooth}").join("+")
+  numbers: Text = crown.jaw?.name else crown.teeth.map(tooth => "{tooth}").join("+")
   status = crown.status()
   step = crown.step() else return [[job, numbers, status.name]]
   next = if status is :stale { "redo {step.name}" } else { "check {step.name}" }
@@ -104,7 +105,10 @@ fn crown_rows(job: Str, crown: Crown) -> List<List<Text>> {
   // Later steps follow from this one, but a doubt about an earlier one is worth settling first.
   deciding = crown.findings.filter(f => f.step == step and f.is_certain() == (status is :stale))
   earlier = crown.findings.filter(finding => Int(finding.step) < Int(step))
-  reasons = Set.of(deciding.map(explain) + earlier.map(f => "check first: {explain(f)}")).keys()
+  reasons = Set.of(
+    deciding.map(f => explain(f, crown.jaw))
+      + earlier.map(f => "check first: {explain(f, crown.jaw)}")
+  ).keys()
 
   var rows = List<List<Text>>()
   for at, reason in reasons {
@@ -116,12 +120,13 @@ fn crown_rows(job: Str, crown: Crown) -> List<List<Text>> {
   rows
 }
 
-fn explain(finding: Finding) -> Text {
+fn explain(finding: Finding, jaw: Jaw?) -> Text {
   match finding.reason {
     :out_of_order(how, input, output) => explain_order(how, input, output)
     :withdrawn(input, output) => "{output.path} may be from {input.path}, which is gone"
     :seen_apart(input, output, job) =>
       "{input.path} wasn't there when {output.path} was seen in job {job}"
+    :missing(_) if jaw is some(whole) => "the {whole.name} jaw has no {finding.step.name} file"
     :missing(tooth) => "tooth {tooth} has no {finding.step.name} file"
     :unread(gap) => "{if gap.path == "" { "the job's folder" } else { gap.path }} {gap.problem}"
   }

@@ -7,7 +7,9 @@ pub type Teeth = List<Tooth> where it.size > 0
 
 pub type Numbering = fdi | universal
 
-// Each arch lists its teeth from one side of the mouth to the other.
+pub type Jaw = upper | lower
+
+// Each arch lists its teeth from one side of the mouth to the other. Upper and lower take turns.
 const fdi_arches: List<List<Tooth>> = [
   [18, 17, 16, 15, 14, 13, 12, 11, 21, 22, 23, 24, 25, 26, 27, 28],
   [48, 47, 46, 45, 44, 43, 42, 41, 31, 32, 33, 34, 35, 36, 37, 38],
@@ -20,14 +22,20 @@ const universal_arches: List<List<Tooth>> = [
   [17, 18, 19, 20, 21, 22, 23, 24, 25, 26, 27, 28, 29, 30, 31, 32],
 ]
 
-// Returns both ends and the teeth between them, or none unless they're teeth of one arch.
-pub fn span(numbering: Numbering, from: Int, to: Int) -> List<Tooth>? {
-  arches = match numbering {
+fn arches(numbering: Numbering) -> [List<Tooth>] {
+  match numbering {
     :fdi => fdi_arches
     :universal => universal_arches
   }
+}
 
-  for arch in arches {
+pub fn of_jaw(numbering: Numbering, jaw: Jaw) -> Teeth {
+  arches(numbering).chunks(2).map(pair => copy pair[Int(jaw)]).join([]).sorted()
+}
+
+// Returns both ends and the teeth between them, or none unless they're teeth of one arch.
+pub fn span(numbering: Numbering, from: Int, to: Int) -> List<Tooth>? {
+  for arch in arches(numbering) {
     first = arch.find_where(tooth => tooth == from) else continue
     last = arch.find_where(tooth => tooth == to) else continue
     return copy arch[min(first, last)..max(first, last) + 1]
