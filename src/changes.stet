@@ -1,4 +1,5 @@
 // Tells changed contents from files that were merely copied again.
+import ./aliases
 import ./history { History }
 import ./listing { Listing, Sighting }
 
@@ -31,7 +32,7 @@ pub fn take_in(
   for now in found.sightings {
     is_known = history.origin_of(now.label, now.digest) is not none
     if kind_of(last_read.get(now.path), now, is_known) is some(kind) {
-      changes.push(Change { kind, path: now.path })
+      changes.push(Change { kind, path: aliases.path_of(now.path) })
     }
 
     last_read[now.path] = now
@@ -41,8 +42,9 @@ pub fn take_in(
   for path in last_read.keys() {
     if present.has(path) or found.gaps.any(gap => listing.is_within(path, gap.path)) { continue }
     _ = last_read.swap_remove(path)
-    changes.push(Change { kind: :removed, path })
+    changes.push(Change { kind: :removed, path: aliases.path_of(path) })
   }
 
-  changes.sorted_by(change => change.path[..])
+  // A file that the rules now read differently is there twice.
+  changes.sorted_by(change => (change.path[..], change.kind is not :removed))
 }

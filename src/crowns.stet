@@ -1,6 +1,7 @@
 // Pairs a job's stages by tooth, and marks each crown. A bridge is a crown with several teeth.
 part proofs/crowns
 
+import ./aliases
 import ./dates { Tolerance }
 import ./history { History, Version, View }
 import ./labels { Label, Stage }
@@ -256,7 +257,9 @@ fn is_same_type(one: Version, other: Version) -> Bool {
     or extension(one.origin.path) == extension(other.origin.path)
 }
 
-fn extension(path: Str) -> Text { (path.cut_last('.').1 else "").lower_ascii() }
+fn extension(path: Str) -> Text {
+  (aliases.path_of(path).cut_last('.').1 else "").lower_ascii()
+}
 
 fn Evidence.unread(self, reach: [Tooth]) -> List<Finding> {
   claim if result.is_empty() {

@@ -4,6 +4,7 @@ import file_details
 import io
 import sha256
 import system
+import ./aliases
 import ./dates { Stamp }
 import ./labels { Naming }
 import ./listing { Contents, Gap, Listing, Sighting, Skipped }
@@ -81,7 +82,7 @@ type Kind = file(FileState) | link | special | closed(problem: Text)
 data FileState { size: Int, inode: Int, modified: system.FileTime, changed: system.FileTime }
 
 // Lists all that's below the folder, apart from ignored files and the subfolders that could be
-// entered. No rule applies to a folder.
+// entered. A file is listed by its alias, if it has one. No rule applies to a folder.
 fn inventory(job: io.Folder, names: Names) -> Map<Text, Item> {
   var items = Map<Text, Item>()
   entries = job.walk(enter: path => not is_housekeeping(name_of(path)), on_failure: (path, e) => {
@@ -103,7 +104,7 @@ fn inventory(job: io.Folder, names: Names) -> Map<Text, Item> {
       else => :special
     }
 
-    items[entry.name] = Item { kind, naming }
+    items[names.alias(entry.name, naming)] = Item { kind, naming }
   }
 
   items
@@ -153,7 +154,8 @@ fn unread(path: Str, item: Item, problem: Str) -> Reading {
 data Unfinished { problem: Text }
 
 // Every file is read at every survey, since an unchanged size and date prove nothing.
-fn read_file(job: io.Folder, path: Str, state: FileState) -> Contents {
+fn read_file(job: io.Folder, alias: Str, state: FileState) -> Contents {
+  path = aliases.path_of(alias)
   is_partial = [".part", ".partial", ".crdownload"].any(ending => path.ends_with(ending))
   if is_partial or job.is_open_for_writing(path) is some(true) {
     fail Unfinished { problem: "is still being written" }

@@ -20,6 +20,10 @@ pub type Naming =
   | unclear_by_rule  // A rule gives it a stage, but no clear teeth.
   | unforeseen  // It names no stage and matches no rule, so it may be a fresh scan.
 
+pub fn Naming.label(self) -> Label? {
+  if self is :labeled(label) { label } else { none }
+}
+
 table stage_named(word: Str) -> Stage? {
   "scan" or "scans" or "rescan"       => :scan
   "design" or "designs" or "redesign" => :design

@@ -1,4 +1,5 @@
-// What one survey found in one job's folder. Paths are relative to that folder.
+// What one survey found in one job's folder. Paths are relative to that folder. Here and in a
+// history, a file's path may be an alias, so use `aliases.path_of` to show it or take it apart.
 import ./dates { Stamp }
 import ./labels { Label }
 

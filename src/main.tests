@@ -661,3 +661,40 @@ test "a fresh scan of a jaw outdates the crowns of that jaw alone" with scenario
     ]
   })
 }
+
+test "a file that a new rule reads differently has been renamed" with scenarios {
+  in_lab(() => {
+    put_crown("1", "14", 3h, 2h, 1h)
+    put("1/scan-14-stock.stl", "a design", 4h)
+    _ = surveyed()
+
+    // The last rule agrees with the built-in name, and so renames nothing.
+    rules = [`design scan-{teeth}-stock.stl`, `mill *{teeth}.nc`]
+    expect surveyed_by(rules).stdout == """
+      JOB  TEETH  MARK   NEXT          WHY
+      1    14     stale  redo milling  scan-14-stock.stl has contents that arrived after mill-14.nc
+                                       check first: scan-14-stock.stl arrived after scan-14.stl, but is dated before it
+
+      Since the last survey:
+        removed   1/scan-14-stock.stl
+        new       1/scan-14-stock.stl
+
+      0 ready, 1 stale, 0 uncertain
+
+      """
+  })
+}
+
+test "a copy of a stale job that's named by rules is doubted" with scenarios {
+  in_lab(() => {
+    put_exports()
+    _ = surveyed_by(exports)
+    put("1/prep 14.ply", "a fresh scan", 3h)
+    _ = surveyed_by(exports)
+    put("2/00002-UpperJaw.ply", "a fresh scan", 3h)
+    put("2/00002-14_cad.stl", "design", 2h)
+    put("2/00002-14.nc", "milling", 1h)
+    why = "00002-UpperJaw.ply wasn't there when 00002-14_cad.stl was seen in job 1"
+    expect has_line(surveyed_by(exports), "2 14 uncertain check design {why}")
+  })
+}

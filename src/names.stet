@@ -1,4 +1,5 @@
 // A lab's own rules for naming files, which come before the built-in names.
+import ./aliases
 import ./labels { Label, Naming, Stage }
 import ./patterns { TeethPattern, Wildcard }
 import ./teeth { Jaw, Numbering }
@@ -28,6 +29,12 @@ pub fn Names.read(self, path: Str) -> Naming? {
       :labeled(Label { stage, teeth: found })
     }
   }
+}
+
+// What the surveys know a file by, given what `read` made of it.
+pub fn Names.alias(self, path: Str, naming: Naming) -> Text {
+  is_built_in = @rules is none or naming.label() == labels.read(path, @numbering).label()
+  if is_built_in { path } else { aliases.of(path, naming.label()) }
 }
 
 fn Rule.matches(self, path: Str) -> Bool {

@@ -1,6 +1,7 @@
 // The report that designers read.
 import printf
 import unicode
+import ./aliases { path_of }
 import ./changes { Change }
 import ./crowns { Crown, Finding }
 import ./history { Version }
@@ -42,7 +43,7 @@ pub fn Report.render(self) -> Text {
 }
 
 fn JobReport.path(self, below: Str) -> Text {
-  if below == "" { @name } else { "{@name}/{below}" }
+  if below == "" { @name } else { "{@name}/{path_of(below)}" }
 }
 
 // File names come from other people, and mustn't be able to forge a line.
@@ -123,17 +124,19 @@ fn crown_rows(job: Str, crown: Crown) -> List<List<Text>> {
 fn explain(finding: Finding, jaw: Jaw?) -> Text {
   match finding.reason {
     :out_of_order(how, input, output) => explain_order(how, input, output)
-    :withdrawn(input, output) => "{output.path} may be from {input.path}, which is gone"
+    :withdrawn(input, output) =>
+      "{path_of(output.path)} may be from {path_of(input.path)}, which is gone"
     :seen_apart(input, output, job) =>
-      "{input.path} wasn't there when {output.path} was seen in job {job}"
+      "{path_of(input.path)} wasn't there when {path_of(output.path)} was seen in job {job}"
     :missing(_) if jaw is some(whole) => "the {whole.name} jaw has no {finding.step.name} file"
     :missing(tooth) => "tooth {tooth} has no {finding.step.name} file"
-    :unread(gap) => "{if gap.path == "" { "the job's folder" } else { gap.path }} {gap.problem}"
+    :unread(gap) =>
+      "{if gap.path == "" { "the job's folder" } else { path_of(gap.path) }} {gap.problem}"
   }
 }
 
 fn explain_order(how: Order, input: Version, output: Version) -> Text {
-  (first, second) = (input.path, output.path)
+  (first, second) = (path_of(input.path), path_of(output.path))
   match how {
     :seen_first | :dated_first => "{first} came before {second}"
     :replaced => "{first} has contents that arrived after {second}"
