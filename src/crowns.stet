@@ -68,6 +68,14 @@ pub fn Evidence.crowns(self) -> List<Crown> {
 
   claim every crown in result { crown.findings == @findings(crown.teeth) }
 
+  // A job with a scan of a jaw has a row, but a jaw has one only where no crown does.
+  claim every file in @history.latest().files {
+    if file.label.jaw is not none { result.size > 0 }
+  }
+
+  claim (every crown in result { crown.jaw is none })
+    or every crown in result { crown.jaw is not none }
+
   crowns = @crown_teeth().map(numbers => Crown { teeth: numbers, findings: @findings(numbers) })
   if crowns.is_empty() { @scanned_jaws() } else { crowns }
 }

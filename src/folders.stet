@@ -77,6 +77,8 @@ fn read_folder(job: io.Folder, names: Names) -> Listing {
 
 data Item { kind: Kind, naming: Naming }
 
+spec fn Item.is_unplaced(self) -> Bool { @naming is :unclear | :unclear_by_rule | :unforeseen }
+
 type Kind = file(FileState) | link | special | closed(problem: Text)
 
 data FileState { size: Int, inode: Int, modified: system.FileTime, changed: system.FileTime }
@@ -115,6 +117,8 @@ fn name_of(path: Str) -> Str { path.cut_last('/').1 else path }
 type Reading = read(Sighting) | gap(Gap) | skipped(reason: Text)
 
 fn read_item(job: io.Folder, path: Str, item: Item) -> Reading {
+  claim if item.is_unplaced() { result is :gap(gap) and gap.label is none }
+
   problem: Text = match (item.kind, item.naming) {
     (:closed(why), _) => why
     (:link, _) => link_problem
@@ -142,6 +146,8 @@ fn read_item(job: io.Folder, path: Str, item: Item) -> Reading {
 // A closed folder can hide any file, whatever its own name, and a link may lead to such a folder.
 // But a link that's named as a note or a picture is taken for one.
 fn unread(path: Str, item: Item, problem: Str) -> Reading {
+  claim if item.is_unplaced() { result is :gap(gap) and gap.label is none }
+
   match (item.kind, item.naming) {
     (:file(_) | :special | :link, :paperwork) => :skipped("is a note or a picture")
     (:file(_) | :special, :unrelated) => :skipped("names no stage")

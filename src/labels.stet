@@ -154,6 +154,7 @@ fn is_left_out(number: Int?, found: [Tooth], numbering: Numbering) -> Bool {
 // follow it.
 pub fn read(path: Str, numbering: Numbering) -> Naming {
   claim if is_paperwork(path) { result is :paperwork | :unrelated }
+  claim if result is :paperwork { is_paperwork(path) }
 
   var later_words = List<Word>()
   names = path.split('/').list()

@@ -158,6 +158,13 @@ fn survey(options: Options) -> Report {
   claim if succeeds { memory.save returned _ }
   claim if succeeds { last take_in returned report and identical(report, result) }
 
+  // Once a survey with names has been saved, none without them is.
+  claim before memory.save(_, now) {
+    now.needs_names == (options.names is not none)
+      and last memory.load(_) returned loaded
+      and if loaded.needs_names { now.needs_names }
+  }
+
   rules = options.names.map(file => names.parse_rules(io.read_text(file.path())))
   (jobs_path, memory_path) = (options.jobs.path(), options.memory.path())
   top = io.Folder.open_to_read(jobs_path)

@@ -12,6 +12,22 @@ pub data Names { numbering: Numbering, rules: List<Rule>? = none }
 
 // Returns none if the file is ignored.
 pub fn Names.read(self, path: Str) -> Naming? {
+  claim if @rules is none { result == labels.read(path, @numbering) }
+
+  // With rules, notes and pictures are the only files that are skipped, and they're never work.
+  claim if @rules is not none and result is some(naming) {
+    (naming is :paperwork | :unrelated) == labels.is_paperwork(path)
+  }
+
+  // A file is ignored just if the first rule that matches it says so.
+  claim if @rules is some(listed) {
+    (result is none) == any at, rule in listed {
+      rule is :ignore(_)
+        and rule.matches(path)
+        and every earlier in listed[..at] { not earlier.matches(path) }
+    }
+  }
+
   rules = @rules else return labels.read(path, @numbering)
   is_paperwork = labels.is_paperwork(path)
   rule = rules.first_where(rule => rule.matches(path)) else {
