@@ -35,8 +35,9 @@ PYTHON
 python3 - <<'PYTHON'
 import os, subprocess
 
+command = [os.environ["PROGRAM"], "jobs", "memory", "--names", "names"]
 with open("out", "w") as out:
-    survey = subprocess.Popen([os.environ["PROGRAM"], "jobs", "memory", "--names", "names"], stdout=out)
+    survey = subprocess.Popen(command, stdout=out)
     while survey.poll() is None:
         slices = [f"jobs/{job}/ct/passing.dcm" for job in range(50)]
         for path in slices:
