@@ -82,8 +82,8 @@
   teeth or with no proper name, but not as another stage.
 - A related job's survey couldn't read an input if it couldn't read a file by any name that the
   input has had in either job.
-- A copy is uncertain if a related job's surveys saw two of its files arrive in the wrong order, even
-  if the fresh scan once waited beside the work, or was only renamed to cover another tooth.
+- A copy is uncertain if a related job's surveys saw two of its files arrive in the wrong order,
+  even if the fresh scan once waited beside the work, or was only renamed to cover another tooth.
 - WHY gives a related job that was renamed by the first of its names, in name order, that has the
   sighting. That may be a former one.
 - A note with the very contents of a work file relates no two jobs, and doesn't show that a related

@@ -5,7 +5,7 @@ design. It goes by contents and by what its earlier surveys saw, and falls back 
 those say nothing. It runs on Linux.
 
     stet build    # writes tmp/main
-    tmp/main JOBS MEMORY [--numbering fdi|universal] [--tolerance 2s]
+    tmp/main JOBS MEMORY [--names FILE] [--numbering fdi|universal] [--tolerance 2s]
 
 JOBS has a folder for each job, and is only read. MEMORY is a folder outside it, where the surveys
 are remembered. Keep one MEMORY for each JOBS, and survey often: the more it has seen, the less it
@@ -57,7 +57,7 @@ A note or a picture is any file that ends in .txt, .log, .pdf, .doc, .docx, .jpg
 .heic, in capitals or not. An older memory's record of one counts as that of a skipped file.
 
 **A skipped file leaves no doubt.** If a fresh scan is named `prep-14.stl`, its crown stays ready
-and the exit code can be 0. So read the list of skipped files.
+and the exit code can be 0. So read the list of skipped files, or use a names file.
 
 When a file like the last three gets a proper name, it's listed as recopied, and judged as if the
 earlier surveys had seen it under that name, with the date that it first had. So it spoils no work
@@ -67,6 +67,61 @@ replacement: it outdates the work that was there, though it too keeps its first 
 and unfinished downloads aren't remembered, and nor is anything that a survey didn't read: an older
 version of this program read only properly named files. A `PrepScan-14.stl` that an older memory has
 as skipped has just got its proper name.
+
+## A names file
+With `--names FILE`, files can keep the names that they're exported with. Each line is a rule, with
+one of six kinds and a pattern:
+
+    # Our exports
+    ignore old/*
+    ignore *.dcm
+    upper  *-UpperJaw.*
+    lower  *-LowerJaw.*
+    scan   prep {teeth}.ply
+    design *-{teeth}-*_cad.stl
+    mill   *-{teeth}.nc
+
+Blank lines, lines that begin with #, Windows line ends and spaces around a pattern don't count. A
+pattern matches a file's whole path inside its job's folder, treating A-Z as a-z, and never matches
+a folder. `*` matches any characters or none, including slashes. The first rule that matches
+decides, and if none does, the built-in names above apply.
+
+| Name | By those rules |
+|-|-|
+| `00012-UpperJaw.stl` | a scan of every upper tooth |
+| `00012-14-crown_cad.stl` | a design for 14 |
+| `00012-14-16.nc` | a milling file for 14, 15 and 16 |
+| `old/00012-14.nc`, `ct/001.dcm` | ignored, so it isn't read, listed or remembered |
+| `00012-UpperJaw.png` | a note or a picture, so it's still skipped |
+| `00012-40.nc` | "has no clear tooth numbers", so the job's crowns are uncertain |
+| `retake.ply`, `14-16.nc` | "matches no rule", so they're uncertain too: it could be a fresh scan |
+
+**`{teeth}`** is in each scan, design and mill rule exactly once, and in no other. It matches a
+whole run of one- or two-digit numbers, and reads it as built-in names do. A letter, dot, slash or
+longer number ends a run. It has these limits:
+- It never matches part of a run, so the last rule doesn't match `14-16.nc` or `v2-14.nc`.
+- A short job number, date or version beside the teeth is part of their run. So `job-12-14.nc` is
+  for 12, 13 and 14.
+- Words don't join teeth, and another run counts for nothing unless it fits too. So
+  `00012-14-to-16.nc` is for 16 alone.
+- If several runs fit, as in `2027-01-04-00012-14-crown_cad.stl`, the file has no clear teeth.
+
+**A jaw's scan** covers every tooth of that jaw, in either numbering, including FDI's milk teeth.
+Universal numbering has letters for those, which aren't read. It has these limits:
+- A fresh one outdates every crown in that jaw, even if only one tooth was scanned again.
+- It counts as each tooth's scan, so a missing scan of the prepared tooth isn't noticed.
+- A fresh scan of the opposing jaw outdates nothing, though the bite may have changed.
+- It makes no crown. A job with no other row gets one for each jaw, as "upper" or "lower". Once the
+  job has another row, a jaw that's still waiting for its design isn't shown.
+
+**An ignored file** is as if it weren't there. So work that's moved to old/, or that a new rule
+ignores, has been removed, and a fresh scan that a rule ignores leaves no doubt.
+
+**Changing the rules** counts as renaming the files that are now read differently. One that earlier
+surveys skipped, or couldn't place, has just got its proper name.
+
+The survey is refused, with exit code 2 and nothing saved, if FILE can't be read or has a bad line.
+Once a survey with `--names` has been saved, that MEMORY needs the option, though FILE may be empty.
 
 ## Renaming a job's folder
 A job is remembered after its folder is gone. A folder whose name no survey has seen goes on from
@@ -128,7 +183,7 @@ judged by the copy's date. There are three more limits:
   mends it looks like a fresh scan with an old date, and the crown is uncertain until it's redone.
 
 ## How sure it is
-The proofs begin with the files that a survey found, and end with the rows of its report and its
+Most proofs begin with the files that a survey found, and end with the rows of its report and its
 exit code. They're about calls that return. A job's history is that of its folder, as far as renames
 are followed, and a file that has since got its proper name counts as seen under that name.
 
@@ -166,6 +221,14 @@ are followed, and a file that has since got its proper name counts as seen under
   isn't ready if the history of one shows that one of today's inputs arrived as a replacement after
   the crown's milling file or newest design, or shows that work beside another input first. Telling
   whether one of its surveys had a file under another name, or couldn't read it, is only tested.
+- **Names (12, 13).** With a names file, a path is read as one to skip just if it's a note or a
+  picture that isn't ignored, and is ignored just if the first rule that matches says so. A file
+  that's read as matching no rule, or as having no clear teeth, counts as unread for every tooth,
+  and then no crown is ready. Matching a pattern, and gathering a folder's files, are only tested.
+- **Jaws.** A job in which a jaw's scan was read has a row, and a jaw never has a row beside a
+  crown's.
+- **Needing names.** A survey with `--names` saves that it had them, and one without saves nothing
+  over such a memory.
 - **The exit code.** Unless it's 2, the survey was saved and its whole report printed, and the code
   is 0 just if every crown is ready and nothing is listed as not read.
 
@@ -183,7 +246,9 @@ are followed, and a file that has since got its proper name counts as seen under
   against a plain version of the rule.
 - That notes and pictures change no mark (10), even if an older memory has them as work, against a
   twin that has none. Only that such a name is never read as work is proved.
-- Reading names and folders, the list of changes, and laying the report's rows out as text.
+- That ignored files change no report (13), that rules give the marks of built-in names (14), and
+  that changing them is a rename, against two twins. Patterns are tested against a plain version.
+- Reading names, names files and folders, the list of changes, and laying the report's rows out as text.
 - Writing and reading the memory's file, opening an older one, and saving through kills, power cuts,
   disk errors and surveys that run at once.
 
