@@ -248,7 +248,8 @@ are followed, and a file that has since got its proper name counts as seen under
   twin that has none. Only that such a name is never read as work is proved.
 - That ignored files change no report (13), that rules give the marks of built-in names (14), and
   that changing them is a rename, against two twins. Patterns are tested against a plain version.
-- Reading names, names files and folders, the list of changes, and laying the report's rows out as text.
+- Reading names, names files and folders, the list of changes, and laying the report's rows out as
+  text.
 - Writing and reading the memory's file, opening an older one, and saving through kills, power cuts,
   disk errors and surveys that run at once.
 
