@@ -1,8 +1,7 @@
 # Notes
 
 ## Open questions about the spec
-- **Should `ignore old/*` cover a folder there that can't be read?** Patterns don't match folders,
-  so today it's listed as not read, and makes its job uncertain like any other.
+None.
 
 ## Rules that must always hold
 1. A crown is never marked ready if its scan or design was replaced after its milling file was
@@ -26,6 +25,9 @@
 13. Adding, changing or removing an ignored file never changes the report or the exit code.
 14. A crown whose files are named by rules gets the mark and step that it would get if they had
     built-in names for the same stages and teeth.
+15. A survey with `--job` reads no file of another job.
+16. A file that has changed in another job is still listed as changed by the next survey that covers
+    that job.
 
 ## Other rules
 - README.md gives the file names that are understood, and how a names file adds to them. FDI tooth
@@ -60,7 +62,8 @@
   .part, .partial or .crdownload, or is open for writing. Linux tells the last only on a local
   disk, to the file's owner or root.
 - A folder that can't be read, or a link whose name gives no teeth, makes the whole job uncertain.
-  But a link that's named as a note or a picture is skipped as one.
+  Such a folder does so even under an ignored path. But a link that's named as a note or a picture
+  is skipped as one.
 - Only the last extension makes a note or a picture, so `scan-14.jpg.part` is an unfinished scan.
 - Hidden files and folders, Thumbs.db, desktop.ini and lost+found are passed over silently.
 - A stage in a file's own name comes before a folder's, so `designs/PrepScan-14.stl` is a scan, and
@@ -104,9 +107,9 @@
   may be a plain copy of its design.
 - A tooth's first scan or design didn't arrive late if its contents were there for other teeth.
 - A replacement is still one if the job was away, or either file couldn't be read, in between.
-- Every file in a job that isn't ignored is read in full at every survey, even one that's listed as
-  skipped, since it may get a proper name later. A second survey with the same MEMORY waits for the
-  first.
+- Every file in a job that isn't ignored is read in full at every survey that covers the job, even
+  one that's listed as skipped, since it may get a proper name later. A second survey with the same
+  MEMORY waits for the first, with or without `--job`.
 - A survey that can't be saved prints no report. To recover from a damaged memory, restore
   MEMORY/surveys, or remove it and start again from dates alone.
 - A names file is UTF-8, with or without a byte-order mark. Its kinds and `{teeth}` are in lower
@@ -116,3 +119,9 @@
 - Several runs that fit `{teeth}` leave a file without clear teeth even if they're the same teeth.
 - A file whose stage or teeth change with the rules is listed as a renamed one is: as removed, and
   then as recopied, new or not read. One that's no longer ignored has only just arrived.
+- `--job` follows its job's rename, and doubts it by what's remembered of related jobs, as a full
+  survey does. A folder that it doesn't open isn't gone, and can still be followed to later.
+- If `--job` follows a rename while an unopened folder could be another part of the same job, the
+  old name keeps its files until that folder is surveyed, and they're never listed as removed from
+  that name. The folder can go on from the old name, but not from the part that it was beside.
+- "No such job" doesn't make a missing MEMORY.
