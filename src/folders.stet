@@ -9,14 +9,44 @@ import ./dates { Stamp }
 import ./labels { Naming }
 import ./listing { Contents, Gap, Listing, Sighting, Skipped }
 import ./names { Names }
+import ./scope { Scope }
 
 pub data Survey {
   jobs: Map<Text, Listing>,
   loose_files: List<Text>,  // These are beside the job folders, and so belong to no job.
+  scope: Scope = :all_jobs,
 }
 
 // Fails only if the top folder can't be listed. Other trouble becomes a gap in its job.
 pub fn survey(top: io.Folder, names: Names) -> Survey uses files.read, Clock, tasks {
+  (jobs, loose_files) = list_top(top)
+  Survey {
+    jobs: Map.of_pairs(cores.map(jobs, job => (copy job, read_job(top, job, names)))),
+    loose_files,
+  }
+}
+
+pub fn survey_job(top: io.Folder, job: Text, names: Names) -> Survey uses files.read, Clock, tasks {
+  scope = find_job(top, job)
+  Survey { jobs: Map.of_pairs([(job, read_job(top, job, names))]), loose_files: [], scope }
+}
+
+pub data NoSuchJob { name: Text }
+
+NoSuchJob is Shown {
+  fn text(self) -> LogLine { "no such job: {@name}" }
+}
+
+// The name is compared with the listed ones, and not opened, so no other spelling or path finds a
+// job.
+pub fn find_job(top: io.Folder, name: Text) -> Scope {
+  (jobs, _) = list_top(top)
+  if not jobs.has(name) { fail NoSuchJob { name } }
+  :one_job(name, jobs.filter(other => other != name))
+}
+
+// Returns the names of the jobs, and those of the loose files.
+fn list_top(top: io.Folder) -> (List<Text>, List<Text>) {
   var jobs = List<Text>(), loose_files = List<Text>()
   for entry in top.list() {
     if is_housekeeping(entry.name) { continue }
@@ -25,10 +55,7 @@ pub fn survey(top: io.Folder, names: Names) -> Survey uses files.read, Clock, ta
     if is_loose { loose_files.push(entry.name) } else { jobs.push(entry.name) }
   }
 
-  Survey {
-    jobs: Map.of_pairs(cores.map(jobs, job => (copy job, read_job(top, job, names)))),
-    loose_files,
-  }
+  (jobs, loose_files)
 }
 
 fn is_housekeeping(name: Str) -> Bool {

@@ -1,3 +1,4 @@
+import sim
 import system { FakeDisk }
 import ./labels { Label }
 
@@ -123,4 +124,36 @@ test "a file that the rules can't place is a gap for every crown, and is still r
 
   expect found.skipped == [Skipped { path: "notes.txt", reason: "names no stage" }]
   expect found.unnamed.count((_, contents) => contents?.digest == sha256.sha256("one")) == 3
+}
+
+fn surveyed_alone(name: Text) -> Survey {
+  survey_job(io.Folder.open_to_read("jobs"), name, Names { numbering: :fdi })
+}
+
+fn put_mixed_top() {
+  for path in ["a/scans/14.stl", "closed/x", ".hidden/x", "lost+found/x", "loose"] {
+    put(path, "one")
+  }
+
+  for link in ["link", "link.txt"] { file_details.make_symlink("a", "jobs/{link}") }
+  file_details.chmod("jobs/closed", 0)
+}
+
+test "one job is read as a full survey reads it, even if it's a link or closed" {
+  sim.set_max_delay(0ms)  // A listing says when its files were read.
+  put_mixed_top()
+  jobs: List<Text> = ["a", "closed", "link"]
+  name = each(jobs)
+  expect surveyed_alone(name) == Survey {
+    jobs: Map.of_pairs([(name, job(name))]),
+    loose_files: [],
+    scope: :one_job(name, jobs.filter(other => other != name)),
+  }
+}
+
+test "only the exact name of a job finds one" {
+  put_mixed_top()
+  not_jobs: List<Text> = [".hidden", "lost+found", "loose", "link.txt", "", ".", ".."]
+  misspelled: List<Text> = ["A", "a ", "close", "a/", "./a", "a/scans", "closed/../a", "*"]
+  expect surveyed_alone(each(not_jobs + misspelled)) fails NoSuchJob { .. }
 }
