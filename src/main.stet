@@ -13,8 +13,9 @@ import ./listing { Listing }
 import ./memory { Memory }
 import ./names { Names }
 import ./related
-import ./renames { Owners }
+import ./renames { Clues, Owners }
 import ./report { JobReport, Report }
+import ./scope { Scope }
 import ./teeth { Numbering }
 
 // Finds milling files that were made from an outdated scan or design.
@@ -23,14 +24,19 @@ import ./teeth { Numbering }
 data Options {
   jobs: cli.File,  // the folder that has a folder for each job
   memory: cli.File,  // a folder for what the surveys have seen, made if it's missing
+  job: AtMostOneJob,  // survey only this job, and exit with 1 if it has no crown
   names: cli.File?,  // rules for the names that your equipment gives its files
   numbering: Numbering = :fdi,  // how file names number the teeth
   tolerance: Tolerance = dates.coarsest_tick,  // dates this close can't be ordered
 }
 
+// An optional would take the last of several.
+type AtMostOneJob = List<cli.AnyText> where it.size <= 1, "can be given only once"
+
 Options is cli.Cli {
   jobs as "JOBS",
   memory as "MEMORY",
+  job as "--job NAME",
   names as "--names FILE",
   numbering as "--numbering",
   tolerance as "--tolerance TIME"
@@ -61,25 +67,26 @@ pub fn take_in(edit known: Memory, take found: Survey, tolerance: Tolerance) -> 
 
   // A job that's gone may be another's relative, so this says what becomes of the rest of the
   // memory.
-  claim renames.followed(old known, renames.clues_in(old found.jobs)) returns _
-  claim known.has_names_of(renames.followed(old known, renames.clues_in(old found.jobs)))
+  claim renames.followed(old known, clues_in(old found), old found.scope) returns _
+  claim known.has_names_of(renames.followed(old known, clues_in(old found), old found.scope))
   claim every name: Text {
     (old found.jobs).has(name)
       or is_recorded_as_gone(
-        renames.followed(old known, renames.clues_in(old found.jobs)),
+        renames.followed(old known, clues_in(old found), old found.scope),
         known,
         name,
+        old found.scope,
       )
   }
 
   is_first = known.jobs.is_empty()
-  renames.follow(edit known, renames.clues_in(found.jobs))
+  renames.follow(edit known, clues_in(found), found.scope)
   spec followed = known
   prove every name, _ in found.jobs {
     identical(followed.history_of(name), inherited(old known, found, name))
   }
 
-  departed = known.departed(found.jobs)
+  departed = known.departed(found.jobs).filter(name => found.scope.covers(name))
   for at, name in departed {
     invariant every other: Text {
       if departed[..at].has(other) {
@@ -103,8 +110,15 @@ pub fn take_in(edit known: Memory, take found: Survey, tolerance: Tolerance) -> 
   jobs = found.jobs.map(
     (name, listing) => job_report(known, owners, name, listing, changes[name], tolerance)
   )
-  Report { is_first, jobs, loose_files: found.loose_files }
+  Report {
+    is_first,
+    jobs,
+    loose_files: found.loose_files,
+    needs_crown: found.scope is :one_job(_, _),
+  }
 }
+
+fn clues_in(found: Survey) -> Clues { renames.clues_in(found.jobs, found.scope.unopened()) }
 
 fn job_report(
   known: Memory,
@@ -140,9 +154,9 @@ spec fn is_report_of(job: JobReport, known: Memory, found: Listing, tolerance: T
     and job.crowns == Evidence { history, gaps: found.gaps, tolerance, relatives }.crowns()
 }
 
-spec fn is_recorded_as_gone(before: Memory, after: Memory, name: Text) -> Bool {
+spec fn is_recorded_as_gone(before: Memory, after: Memory, name: Text, scope: Scope) -> Bool {
   (earlier, now) = (before.history_of(name), after.history_of(name))
-  if before.had_files(name) {
+  if before.had_files(name) and scope.covers(name) {
     memory.is_recorded(earlier, Listing {}, now)
   } else {
     identical(now, earlier)
@@ -150,7 +164,7 @@ spec fn is_recorded_as_gone(before: Memory, after: Memory, name: Text) -> Bool {
 }
 
 spec fn inherited(known: Memory, found: Survey, name: Text) -> History {
-  known.history_of(renames.source_of(known, renames.clues_in(found.jobs), name))
+  known.history_of(renames.source_of(known, clues_in(found), name))
 }
 
 fn survey(options: Options) -> Report {
@@ -170,6 +184,10 @@ fn survey(options: Options) -> Report {
   top = io.Folder.open_to_read(jobs_path)
   if io.is_within(memory_path, jobs_path) { fail error.other("MEMORY has to be outside JOBS") }
 
+  // A wrong name is refused before MEMORY is made.
+  job = options.job.first()?.text()
+  if job is some(name) { _ = folders.find_job(top, name) }
+
   // The lock covers the reading too, so that surveys are remembered in the order that they looked.
   io.make_folders(memory_path)
   _lock = io.lock("{memory_path}/")
@@ -178,7 +196,12 @@ fn survey(options: Options) -> Report {
     fail error.other("this MEMORY needs --names, since an earlier survey had it")
   }
 
-  found = folders.survey(top, Names { numbering: options.numbering, rules })
+  naming = Names { numbering: options.numbering, rules }
+  found = match job {
+    some(name) => folders.survey_job(top, name, naming)
+    none => folders.survey(top, naming)
+  }
+
   outcome = take_in(edit known, found, options.tolerance)
   known.needs_names = rules is not none
   memory.save(memory_path, known)

@@ -4,15 +4,20 @@ part proofs/renames
 import ./labels { Stage }
 import ./listing { Digest, Listing, Undated }
 import ./memory { Job, Memory }
+import ./scope { Scope }
 
 // For each folder that a survey found, the different contents of its scans and milling files. This
 // is all that a job is followed by, so no date has a say in it.
 pub type Clues = Map<Text, List<Digest>>
 
-pub fn clues_in(found: Map<Text, Listing>) -> Clues {
-  claim every name: Text { result.has(name) == found.has(name) }
+// An unopened folder is there, and gives none.
+pub fn clues_in(found: Map<Text, Listing>, unopened: [Text] = []) -> Clues {
+  claim every name: Text { result.has(name) == (found.has(name) or unopened.has(name)) }
 
-  Map.of_pairs(found.map((name, listing) => (copy name, clues_of(listing.undated()))))
+  Map.of_pairs(
+    unopened.map(name => (copy name, List<Digest>()))
+      + found.map((name, listing) => (copy name, clues_of(listing.undated())))
+  )
 }
 
 fn clues_of(found: Undated) -> List<Digest> {
@@ -30,7 +35,7 @@ fn clues_of(found: Undated) -> List<Digest> {
 pub fn identifies_job(stage: Stage) -> Bool { stage is :scan | :milling }
 
 // Lets each renamed folder go on from the history of the gone job that fits it best.
-pub fn follow(edit known: Memory, found: Clues) {
+pub fn follow(edit known: Memory, found: Clues, scope: Scope) {
   claim known.keeps(old known)
   claim if (old known).has_true_origins() { known.has_true_origins() }
 
@@ -69,7 +74,7 @@ pub fn follow(edit known: Memory, found: Clues) {
     proof memory.keeping_carries_over(old known, before, known)  // This saves a long search.
   }
 
-  known.note_names(Set.of(found.keys()))
+  known.note_names(Set.of(found.keys().filter(name => scope.covers(name))))
 }
 
 // The name whose history a folder goes on from, which is its own unless it has been renamed.

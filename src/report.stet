@@ -17,13 +17,23 @@ pub data JobReport {
   skipped: List<Skipped>,
 }
 
-pub data Report { is_first: Bool, jobs: List<JobReport>, loose_files: List<Text> }
+pub data Report {
+  is_first: Bool,
+  jobs: List<JobReport>,
+  loose_files: List<Text>,
+  needs_crown: Bool,  // A job that's checked alone isn't ready while it has nothing to mill.
+}
 
 pub fn Report.is_all_ready(self) -> Bool {
-  claim result == every job in @jobs {
-    job.gaps.is_empty() and every crown in job.crowns { crown.findings.is_empty() }
+  claim if @needs_crown and (every job in @jobs { job.crowns.is_empty() }) {
+    not result
+  } else {
+    result == every job in @jobs {
+      job.gaps.is_empty() and every crown in job.crowns { crown.findings.is_empty() }
+    }
   }
 
+  if @needs_crown and @jobs.all(job => job.crowns.is_empty()) { return false }
   @jobs.all(job => job.gaps.is_empty() and job.crowns.all(crown => crown.status() is :ready))
 }
 

@@ -9,7 +9,7 @@ pub fn new_dates_change_no_mark(
   other: Survey,
   tolerance: Tolerance,
 ) -> ProofOnly<Bool> {
-  proved require one.jobs.keys() == other.jobs.keys()
+  proved require one.jobs.keys() == other.jobs.keys() and one.scope == other.scope
   proved require every name, listing in one.jobs {
     other.jobs.get(name) is some(redated)
       and inherited(known, one, name).differs_in_known_dates(listing, redated)
@@ -20,7 +20,7 @@ pub fn new_dates_change_no_mark(
   var first = copy known, second = copy known
   (outcome, redated) = (take_in(edit first, one, tolerance), take_in(edit second, other, tolerance))
   prove every name, listing in one.jobs { listing.undated() == other.jobs[name].undated() }
-  proof renames.dates_give_no_clues(one.jobs, other.jobs)
+  proof renames.dates_give_no_clues(one.jobs, other.jobs, one.scope.unopened())
   prove every name, _ in one.jobs {
     identical(inherited(known, one, name), inherited(known, other, name))
   }

@@ -1,16 +1,20 @@
 part of renames
 
 // What `follow` makes of a memory, for claims that compare two surveys.
-pub fn followed(take known: Memory, found: Clues) -> Memory {
-  follow(edit known, found)
+pub fn followed(take known: Memory, found: Clues, scope: Scope) -> Memory {
+  follow(edit known, found, scope)
   known
 }
 
-pub proof fn dates_give_no_clues(one: Map<Text, Listing>, other: Map<Text, Listing>) {
+pub proof fn dates_give_no_clues(
+  one: Map<Text, Listing>,
+  other: Map<Text, Listing>,
+  unopened: [Text],
+) {
   require one.keys() == other.keys()
   require every name, listing in one {
     other.get(name) is some(twin) and listing.undated() == twin.undated()
   }
 
-  claim identical(clues_in(one), clues_in(other))
+  claim identical(clues_in(one, unopened), clues_in(other, unopened))
 }
