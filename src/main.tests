@@ -798,3 +798,46 @@ test "surveys of two jobs at once are both remembered" with scenarios {
     check_concurrent("jobs memory --job 1", "jobs memory --job 2", reads: ["jobs memory"])
   })
 }
+
+fn changes_in(result: CommandResult) -> List<Text> {
+  list = result.stdout.cut_text("Since the last survey:\n").1 else return []
+  list.cut_text("\n\n").0.lines().map(line => line.words().list().join(" "))
+}
+
+// Job 1 is split into a and b, b's scan is replaced, and then only a is surveyed.
+fn split_and_survey_one_part() {
+  for tooth in [14, 21] { put("1/scan-{tooth}.stl", "scan {tooth}", 3h) }
+  put("1/mill-21.nc", "milling", 1h)
+  _ = surveyed()
+  rename("jobs/1", "jobs/b")
+  put("a/.keep", "", 0s)
+  rename("jobs/b/scan-14.stl", "jobs/a/scan-14.stl")
+  put("b/scan-21.stl", "a fresh scan", 3h)
+  _ = surveyed(" --job a")
+}
+
+test "surveying one part of a split job hides no change in the other" with scenarios {
+  in_lab(() => {
+    split_and_survey_one_part()
+    expect changes_in(surveyed(each("", " --job b")))
+      == ["removed b/scan-14.stl", "changed b/scan-21.stl"]
+    expect changes_in(surveyed()) == []
+  })
+}
+
+test "a renamed job's files aren't removed from its old name, even if that's used again"
+    with scenarios {
+  in_lab(() => {
+    put_crown("1", "14", 3h, 2h, 1h)
+    _ = surveyed()
+    rename("jobs/1", "jobs/2")
+    put("unopened/.keep", "", 0s)
+    expect changes_in(surveyed(" --job 2")) == []
+    if each(false, true) {
+      put("1/scan-14.stl", "another patient's", 1h)
+      expect changes_in(surveyed(each("", " --job 1"))) == ["new 1/scan-14.stl"]
+    }
+
+    expect changes_in(surveyed()) == []
+  })
+}

@@ -116,10 +116,17 @@ pub fn Memory.departed(self, found: Map<Text, Listing>) -> List<Text> {
   }
 
   @jobs.filter_map((name, job) => {
-    had_files = not job.last_read.is_empty() or job.history.latest() != View {}
-    if had_files and not found.has(name) { copy name } else { none }
+    if job.had_files() and not found.has(name) { copy name } else { none }
   })
 }
+
+// The old names of renamed jobs, where the files are still remembered under those too.
+pub fn Memory.left_behind(self) -> List<Text> {
+  former_names = Set.of(@jobs.keys().flat_map(name => @jobs[name].other_names.keys()))
+  former_names.keys().filter(name => @jobs[name].had_files())
+}
+
+fn Job.had_files(self) -> Bool { not @last_read.is_empty() or @history.latest() != View {} }
 
 pub spec fn is_recorded(before: History, found: Listing, after: History) -> Bool {
   recorded(before, found) returns _ and identical(recorded(before, found), after)

@@ -43,7 +43,9 @@ pub fn follow(edit known: Memory, found: Clues, scope: Scope) {
     identical(known.history_of(name), (old known).history_of(source_of(old known, found, name)))
   }
 
+  // An earlier survey of one job may have left its files under an old name.
   fits = best_fits(known, found)
+  var vacated = known.left_behind().filter(name => scope.covers(name) and not fits.has(name))
   for name, old_name in fits {
     invariant known.keeps(old known)
     invariant if (old known).has_true_origins() { known.has_true_origins() }
@@ -56,6 +58,10 @@ pub fn follow(edit known: Memory, found: Clues, scope: Scope) {
 
     invariant every _, other in fits { known.jobs.has(other) }
 
+    // The old name keeps its files while an unopened folder may be another part of the same job.
+    rivals = scope.unopened().filter(other => may_follow(known, other, old_name))
+    if rivals.is_empty() { vacated.push(old_name) }
+
     var job = copy known.jobs[old_name]
     _ = job.other_names.add(old_name)
     known.put(name, job)
@@ -64,7 +70,7 @@ pub fn follow(edit known: Memory, found: Clues, scope: Scope) {
   // These come last, since one job may have been split into several folders. An old name keeps its
   // history, but its files have moved, and so aren't reported as removed.
   spec moved = known
-  for _, old_name in fits {
+  for old_name in vacated {
     invariant known.keeps(old known)
     invariant if (old known).has_true_origins() { known.has_true_origins() }
     invariant every name, _ in found { identical(known.history_of(name), moved.history_of(name)) }
