@@ -841,3 +841,12 @@ test "a renamed job's files aren't removed from its old name, even if that's use
     expect changes_in(surveyed()) == []
   })
 }
+
+test "one part of a split job isn't taken for the other, once that has gone" with scenarios {
+  in_lab(() => {
+    split_and_survey_one_part()
+    rename("jobs/a", each("archive", "jobs/a-done"))
+    changes = changes_in(surveyed(each("", " --job b")))
+    expect changes.has("changed b/scan-21.stl")
+  })
+}

@@ -9,11 +9,16 @@ import ./history { History, View }
 import ./listing { Listing, Sighting, Undated }
 import ./older_memory
 import ./proper_names
+import ./scope { Scope }
 
 pub data Job {
   history: History,
   last_read: Map<Text, Sighting> = Map(),
   other_names: Set<Text> = Set(),  // Its folder had these, and no survey has found them since.
+
+  // These folders were unopened when a survey of this job alone followed its rename, and none has
+  // covered them since. They may be other parts of the job that it was.
+  rivals: Set<Text> = Set(),
 }
 
 // Returns what has changed in the job since the last survey.
@@ -101,12 +106,15 @@ pub fn Memory.put(edit self, name: Str, take job: Job) {
   if @jobs.put(name, job) is some(own) { @set_aside.push(own.history) }
 }
 
-// A name that's found is no longer another job's to get back.
-pub fn Memory.note_names(edit self, found: Set<Text>) {
+// A name that's surveyed is no longer another job's to get back, nor its rival.
+pub fn Memory.note_names(edit self, found: Set<Text>, scope: Scope) {
   claim @keeps(old self)
   claim every name: Text { identical(@history_of(name), (old self).history_of(name)) }
 
-  for _, edit job in @jobs { job.other_names.retain(name => not found.has(name)) }
+  for _, edit job in @jobs {
+    job.other_names.retain(name => not (found.has(name) and scope.covers(name)))
+    job.rivals.retain(name => not scope.covers(name))
+  }
 }
 
 // The jobs that had files at the last survey, read or not, and whose folders aren't found now.

@@ -64,6 +64,7 @@ pub fn follow(edit known: Memory, found: Clues, scope: Scope) {
 
     var job = copy known.jobs[old_name]
     _ = job.other_names.add(old_name)
+    job.rivals.extend(rivals)
     known.put(name, job)
   }
 
@@ -80,7 +81,7 @@ pub fn follow(edit known: Memory, found: Clues, scope: Scope) {
     proof memory.keeping_carries_over(old known, before, known)  // This saves a long search.
   }
 
-  known.note_names(Set.of(found.keys().filter(name => scope.covers(name))))
+  known.note_names(Set.of(found.keys()), scope)
 }
 
 // The name whose history a folder goes on from, which is its own unless it has been renamed.
@@ -245,9 +246,10 @@ fn count_shared(owners: Owners, clues: [Digest]) -> Map<Text, Int> {
 }
 
 // A name that a survey has seen keeps its own history. So it goes on only from the job that was the
-// last to have it, and took that history along.
+// last to have it, and took that history along. One part of a split job doesn't go on from another.
 fn may_follow(known: Memory, name: Str, old_name: Str) -> Bool {
-  not known.jobs.has(name) or known.jobs[old_name].other_names.has(name)
+  job = known.jobs[old_name]
+  (not known.jobs.has(name) or job.other_names.has(name)) and not job.rivals.has(name)
 }
 
 // A job doesn't tie with itself under its other names.
@@ -278,11 +280,12 @@ spec fn fits_best(known: Memory, found: Clues, name: Text, old_name: Text) -> Bo
 }
 
 // How many of the folder's scans and milling files the job has had. It's 0 unless the job's folder
-// is gone, and the name is new or was last that job's.
+// is gone, and the name is new or was last that job's, and isn't one of its rivals.
 spec fn score(known: Memory, found: Clues, name: Text, old_name: Text) -> Int {
   job = known.jobs.get(old_name) else return 0
   clues = found.get(name) else return 0
   if found.has(old_name) or (known.jobs.has(name) and not job.other_names.has(name)) { return 0 }
+  if job.rivals.has(name) { return 0 }
   clues.count(digest => has_had(job, digest))
 }
 
