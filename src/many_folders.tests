@@ -1,6 +1,9 @@
 // A lab whose files for one crown go back and forth between three job folders.
+import ./changes { Change }
 import ./crowns { Crown }
+import ./folders { Survey }
 import ./listing { Contents, Listing }
+import ./main
 import ./memory { Memory }
 import ./report { Report }
 import ./samples
@@ -81,8 +84,10 @@ fn was_replaced(crown: Crown) -> Bool {
   crown.findings.any(finding => finding.reason is :out_of_order(:replaced, _, _))
 }
 
-fn Lab.check(edit self) {
-  for job in @survey().jobs {
+fn Lab.check(edit self) { @check_report(@survey()) }
+
+fn Lab.check_report(edit self, report: Report) {
+  for job in report.jobs {
     files = @folders.get(Folder.from_name(job.name) else continue) else continue
     if job.crowns.any(was_replaced) { @outdated.push_unique(files) }
     if @outdated.has(files) { expect job.crowns.all(crown => crown.status() is not :ready) }
@@ -224,4 +229,88 @@ test "so they do if a job went stale by a scan that came while the design was aw
     Filling { folder: :z, scan: :b, design: :b, milling: :b },
     Filling { folder: :x, scan: :b, design: :b, milling: each(Data.a, :b) },
   ])
+}
+
+fn Lab.survey_alone(edit self, folder: Folder) -> Report {
+  unopened = @folders.keys().filter(other => other != folder).map(other => copy other.name)
+  found = Survey {
+    jobs: Map.of_pairs([(copy folder.name, listing_of(@folders[folder]))]),
+    loose_files: [],
+    scope: :one_job(folder.name, unopened),
+  }
+
+  main.take_in(edit @known, found, 2s)
+}
+
+// This much of a job's report owes nothing to what related jobs have seen.
+fn news(report: Report, folder: Folder) -> (List<Change>, Bool) {
+  jobs = report.jobs.filter(job => job.name == folder.name)
+  (jobs.flat_map(job => copy job.changes), mark(report, folder) == "stale")
+}
+
+// A twin surveys each folder alone before it surveys them all.
+fn Lab.check_one_by_one(self) {
+  var together = copy self, twin = copy self
+  whole = together.survey()
+  for folder in @folders.keys() {
+    report = twin.survey_alone(folder)
+    twin.check_report(report)
+    expect report.jobs.size == 1 and news(report, folder) == news(whole, folder)
+  }
+
+  rest = twin.survey()
+  for folder in Folder.all {
+    expect news(rest, folder).0 == if @folders.has(folder) { [] } else { news(whole, folder).0 }
+  }
+
+  expect twin.known.jobs == together.known.jobs
+}
+
+type Event = step(Step) | survey_all | survey_alone(Folder)
+
+type Events = List<Event> where it.size <= 25
+
+fn check_surveys_of_one_job(events: [Event]) {
+  var lab = Lab { folders: Map.of_pairs([(Folder.x, finished())]) }
+  lab.check()
+  for event in events {
+    match event {
+      :step(step) => lab.take_step(step)
+      :survey_all => lab.check()
+      :survey_alone(folder) => if lab.folders.has(folder) {
+        var without = copy lab
+        lab.check_report(lab.survey_alone(folder))
+        var after = copy lab
+        (expected, next) = (without.survey(), after.survey())
+        for other in lab.folders.keys() {
+          if other != folder { expect news(next, other) == news(expected, other) }
+        }
+      }
+    }
+
+    lab.check_one_by_one()
+  }
+}
+
+test "surveys of one job see what full ones do, hide no change and pass no outdated files" (
+  events: Events,
+) {
+  check_surveys_of_one_job(events)
+}
+
+const renames_and_splits: List<Event> = [
+  :step(:duplicate(:y, to: :x, is_move: false)),
+  :step(:duplicate(:y, to: :z, is_move: false)),
+  :step(:delete(:y)),
+  :step(:write(:x, :scan, :b)),
+  :step(:write(:z, :scan, :b)),
+  :survey_alone(:x),
+  :survey_alone(:y),
+  :survey_alone(:z),
+]
+
+test "so they do through any four events after a rename" {
+  set_time_limit(120s)
+  renamed: List<Event> = [:step(:duplicate(:x, to: :y, is_move: true))]
+  check_surveys_of_one_job(renamed + List.filled_by(4, _ => each(renames_and_splits)))
 }
