@@ -17,6 +17,13 @@ pub data Survey {
   scope: Scope = :all_jobs,
 }
 
+pub spec fn Survey.is_of_one_job(self, job: Text) -> Bool {
+  @scope is :one_job(name, unopened)
+    and name == job
+    and not unopened.has(job)
+    and every other: Text { @jobs.has(other) == (other == job) }
+}
+
 // Fails only if the top folder can't be listed. Other trouble becomes a gap in its job.
 pub fn survey(top: io.Folder, names: Names) -> Survey uses files.read, Clock, tasks {
   (jobs, loose_files) = list_top(top)
@@ -27,6 +34,11 @@ pub fn survey(top: io.Folder, names: Names) -> Survey uses files.read, Clock, ta
 }
 
 pub fn survey_job(top: io.Folder, job: Text, names: Names) -> Survey uses files.read, Clock, tasks {
+  // Besides listing the top folder, it reads only below this job's.
+  claim never uses files except [io.Folder.list, read_job]
+  claim before read_job(_, name, _) { name == job }
+  claim if succeeds { result.is_of_one_job(job) }
+
   scope = find_job(top, job)
   Survey { jobs: Map.of_pairs([(job, read_job(top, job, names))]), loose_files: [], scope }
 }
@@ -63,6 +75,8 @@ fn is_housekeeping(name: Str) -> Bool {
 }
 
 fn read_job(top: io.Folder, name: Str, names: Names) -> Listing {
+  claim before io.Folder.subfolder(_, path) { path == name }
+
   read_folder(top.subfolder(name), names) catch e {
     Listing { gaps: [Gap { path: "", label: none, problem: problem_of(e) }] }
   }

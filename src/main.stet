@@ -56,7 +56,9 @@ pub fn take_in(edit known: Memory, take found: Survey, tolerance: Tolerance) -> 
 
   // Every folder is reported, from the history that it goes on from and what was found in it.
   claim every name, listing in old found.jobs {
-    memory.is_recorded(inherited(old known, old found, name), listing, known.history_of(name))
+    before = renames.followed(old known, clues_in(old found), old found.scope).history_of(name)
+    renames.inherits(old known, clues_in(old found), old found.scope, name, before)
+      and memory.is_recorded(before, listing, known.history_of(name))
   }
 
   claim every name, listing in old found.jobs {
@@ -79,11 +81,29 @@ pub fn take_in(edit known: Memory, take found: Survey, tolerance: Tolerance) -> 
       )
   }
 
+  // A survey of one job reports no other, and leaves every record as it was, but for its own and
+  // that of the name that it was renamed from. That's never a folder that's still there.
+  claim result.needs_crown == (old found.scope is :one_job(_, _))
+  claim if old found.scope is :one_job(job, unopened) and (old found).is_of_one_job(job) {
+    (every reported in result.jobs { reported.name == job })
+      and (every other in unopened { known.has_same_record(old known, other) })
+      and every other: Text {
+        other == job
+          or other == renames.source_of(old known, clues_in(old found), job)
+          or known.has_same_record(old known, other)
+      }
+  }
+
   is_first = known.jobs.is_empty()
+  prove if found.scope is :one_job(job, unopened) and found.is_of_one_job(job) {
+    renames.are_clues_of(clues_in(found), job)
+      and every other in unopened { clues_in(found).has(other) }
+  }
+
   renames.follow(edit known, clues_in(found), found.scope)
   spec followed = known
   prove every name, _ in found.jobs {
-    identical(followed.history_of(name), inherited(old known, found, name))
+    renames.inherits(old known, clues_in(found), found.scope, name, followed.history_of(name))
   }
 
   departed = known.departed(found.jobs).filter(name => found.scope.covers(name))
@@ -103,22 +123,46 @@ pub fn take_in(edit known: Memory, take found: Survey, tolerance: Tolerance) -> 
     found.jobs[name] = Listing {}
   }
 
+  prove every name, _ in found.jobs { (old found.jobs).has(name) or found.scope.covers(name) }
   changes = known.record_all(found.jobs)
   proof memory.keeping_carries_over(old known, followed, known)
 
-  owners = related.owners_in(known)
-  jobs = found.jobs.map(
-    (name, listing) => job_report(known, owners, name, listing, changes[name], tolerance)
-  )
+  prove every name: Text {
+    found.jobs.has(name) or known.has_same_record(followed, name)
+  }
+
   Report {
     is_first,
-    jobs,
+    jobs: job_reports(known, found.jobs, changes, tolerance),
     loose_files: found.loose_files,
     needs_crown: found.scope is :one_job(_, _),
   }
 }
 
-fn clues_in(found: Survey) -> Clues { renames.clues_in(found.jobs, found.scope.unopened()) }
+fn clues_in(found: Survey) -> Clues {
+  renames.with_unopened(renames.clues_in(found.jobs), found.scope.unopened())
+}
+
+fn job_reports(
+  known: Memory,
+  found: Map<Text, Listing>,
+  changes: Map<Text, List<Change>>,
+  tolerance: Tolerance,
+) -> List<JobReport> {
+  proved require every name, listing in found {
+    known.history_of(name).ends_with(listing) and known.history_of(name).has_earliest_origins()
+  }
+
+  claim every job in result { found.has(job.name) }
+  claim every name, listing in found {
+    any job in result {
+      job.name == name and is_report_of(job, known, listing, tolerance)
+    }
+  }
+
+  owners = related.owners_in(known)
+  found.map((name, listing) => job_report(known, owners, name, listing, changes[name], tolerance))
+}
 
 fn job_report(
   known: Memory,
@@ -178,6 +222,10 @@ fn survey(options: Options) -> Report {
       and last memory.load(_) returned loaded
       and if loaded.needs_names { now.needs_names }
   }
+
+  // With --job, no other job is read.
+  claim before folders.survey(_, _) { options.job.is_empty() }
+  claim before folders.survey_job(_, name, _) { options.job.first()?.text() == name }
 
   rules = options.names.map(file => names.parse_rules(io.read_text(file.path())))
   (jobs_path, memory_path) = (options.jobs.path(), options.memory.path())

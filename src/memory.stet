@@ -69,7 +69,7 @@ pub fn Memory.record_all(edit self, found: Map<Text, Listing>) -> Map<Text, List
 
   claim @has_names_of(old self)
   claim every name: Text {
-    found.has(name) or identical(@history_of(name), (old self).history_of(name))
+    found.has(name) or identical(@jobs.get(name), (old @jobs).get(name))
   }
 
   var news = Map<Text, List<Change>>()
@@ -109,7 +109,7 @@ pub fn Memory.put(edit self, name: Str, take job: Job) {
 // A name that's surveyed is no longer another job's to get back, nor its rival.
 pub fn Memory.note_names(edit self, found: Set<Text>, scope: Scope) {
   claim @keeps(old self)
-  claim every name: Text { identical(@history_of(name), (old self).history_of(name)) }
+  claim every name: Text { @has_same_record(old self, name) }
 
   for _, edit job in @jobs {
     job.other_names.retain(name => not (found.has(name) and scope.covers(name)))
@@ -130,7 +130,18 @@ pub fn Memory.departed(self, found: Map<Text, Listing>) -> List<Text> {
 
 // The old names of renamed jobs, where the files are still remembered under those too.
 pub fn Memory.left_behind(self) -> List<Text> {
-  former_names = Set.of(@jobs.keys().flat_map(name => @jobs[name].other_names.keys()))
+  claim every name: Text { result.has(name) == @was_left(name) }
+
+  var former_names = Set<Text>()
+  for _, job in @jobs {
+    invariant every former: Text {
+      former_names.has(former)
+        == any name, done in @jobs { not _rest.has(name) and done.other_names.has(former) }
+    }
+
+    former_names.add_all(job.other_names)
+  }
+
   former_names.keys().filter(name => @jobs[name].had_files())
 }
 
@@ -150,6 +161,18 @@ pub spec fn Memory.had_files(self, name: Text) -> Bool {
 
 pub spec fn Memory.was_called(self, name: Text, former_name: Text) -> Bool {
   @jobs.get(name) is some(job) and job.other_names.has(former_name)
+}
+
+pub spec fn Memory.was_left(self, name: Text) -> Bool {
+  @had_files(name) and any _, job in @jobs { job.other_names.has(name) }
+}
+
+// The job has the same history in both, and the same files to list its next changes against.
+pub spec fn Memory.has_same_record(self, other: Memory, name: Text) -> Bool {
+  job = @jobs.get(name) else return not other.jobs.has(name)
+  other.jobs.get(name) is some(twin)
+    and identical(job.history, twin.history)
+    and identical(job.last_read, twin.last_read)
 }
 
 pub spec fn Memory.has_names_of(self, other: Memory) -> Bool {

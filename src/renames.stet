@@ -1,6 +1,7 @@
 // Follows a job whose folder has been renamed.
 part proofs/renames
 
+import ./history { History }
 import ./labels { Stage }
 import ./listing { Digest, Listing, Undated }
 import ./memory { Job, Memory }
@@ -10,14 +11,20 @@ import ./scope { Scope }
 // is all that a job is followed by, so no date has a say in it.
 pub type Clues = Map<Text, List<Digest>>
 
-// An unopened folder is there, and gives none.
-pub fn clues_in(found: Map<Text, Listing>, unopened: [Text] = []) -> Clues {
-  claim every name: Text { result.has(name) == (found.has(name) or unopened.has(name)) }
+pub fn clues_in(found: Map<Text, Listing>) -> Clues {
+  claim every name: Text { result.has(name) == found.has(name) }
 
-  Map.of_pairs(
-    unopened.map(name => (copy name, List<Digest>()))
-      + found.map((name, listing) => (copy name, clues_of(listing.undated())))
-  )
+  Map.of_pairs(found.map((name, listing) => (copy name, clues_of(listing.undated()))))
+}
+
+// An unopened folder isn't gone, but gives no clues.
+pub fn with_unopened(take clues: Clues, unopened: [Text]) -> Clues {
+  claim every name: Text {
+    result.get(name) == if unopened.has(name) { some([]) } else { (old clues).get(name) }
+  }
+
+  for name in unopened { clues[name] = [] }
+  clues
 }
 
 fn clues_of(found: Undated) -> List<Digest> {
@@ -40,12 +47,24 @@ pub fn follow(edit known: Memory, found: Clues, scope: Scope) {
   claim if (old known).has_true_origins() { known.has_true_origins() }
 
   claim every name, _ in found {
-    identical(known.history_of(name), (old known).history_of(source_of(old known, found, name)))
+    inherits(old known, found, scope, name, known.history_of(name))
   }
 
-  // An earlier survey of one job may have left its files under an old name.
+  // A survey of one job touches no other name, but the gone one that it follows.
+  claim if scope is :one_job(job, _) and are_clues_of(found, job) {
+    every other: Text {
+      other == job
+        or (other == source_of(old known, found, job) and not found.has(other))
+        or known.has_same_record(old known, other)
+    }
+  }
+
   fits = best_fits(known, found)
-  var vacated = known.left_behind().filter(name => scope.covers(name) and not fits.has(name))
+  prove every name, _ in fits { not found[name].is_empty() }
+
+  // An earlier survey of one job may have left its files under an old name.
+  var vacated =
+    Set.of(known.left_behind().filter(name => scope.covers(name) and not fits.has(name)))
   for name, old_name in fits {
     invariant known.keeps(old known)
     invariant if (old known).has_true_origins() { known.has_true_origins() }
@@ -57,15 +76,34 @@ pub fn follow(edit known: Memory, found: Clues, scope: Scope) {
     }
 
     invariant every _, other in fits { known.jobs.has(other) }
+    invariant every other: Text { fits.has(other) or known.has_same_record(old known, other) }
+    invariant every other in vacated {
+      scope.covers(other) or any _, source in fits { source == other }
+    }
+
+    invariant every other, _ in found {
+      vacated.has(other)
+        == ((old known).was_left(other) and scope.covers(other) and not fits.has(other))
+    }
 
     // The old name keeps its files while an unopened folder may be another part of the same job.
     rivals = scope.unopened().filter(other => may_follow(known, other, old_name))
-    if rivals.is_empty() { vacated.push(old_name) }
+    if rivals.is_empty() { _ = vacated.add(old_name) }
 
     var job = copy known.jobs[old_name]
     _ = job.other_names.add(old_name)
     job.rivals.extend(rivals)
     known.put(name, job)
+  }
+
+  prove if scope is :one_job(job, _) and are_clues_of(found, job) {
+    every name, _ in fits { name == job }
+  }
+
+  prove if scope is :one_job(job, _) and are_clues_of(found, job) {
+    every name in vacated {
+      name == job or (fits.get(job) == name and not found.has(name))
+    }
   }
 
   // These come last, since one job may have been split into several folders. An old name keeps its
@@ -74,14 +112,28 @@ pub fn follow(edit known: Memory, found: Clues, scope: Scope) {
   for old_name in vacated {
     invariant known.keeps(old known)
     invariant if (old known).has_true_origins() { known.has_true_origins() }
-    invariant every name, _ in found { identical(known.history_of(name), moved.history_of(name)) }
+    invariant every name: Text {
+      if vacated.has(name) and not _rest.has(name) {
+        memory.is_recorded(moved.history_of(name), Listing {}, known.history_of(name))
+          and known.history_of(name).includes(moved.history_of(name))
+      } else {
+        identical(known.jobs.get(name), moved.jobs.get(name))
+      }
+    }
 
     spec before = known
     _ = known.record(old_name, Listing {})
     proof memory.keeping_carries_over(old known, before, known)  // This saves a long search.
   }
 
+  prove every name: Text {
+    fits.has(name) or vacated.has(name) or known.has_same_record(old known, name)
+  }
+
   known.note_names(Set.of(found.keys()), scope)
+  prove every name: Text {
+    fits.has(name) or vacated.has(name) or known.has_same_record(old known, name)
+  }
 }
 
 // The name whose history a folder goes on from, which is its own unless it has been renamed.
@@ -266,6 +318,28 @@ fn winner(known: Memory, shared: Map<Text, Int>) -> Text? {
   tied.first_where(owner => {
     tied.all(other => other == owner or known.jobs[owner].other_names.has(other))
   })
+}
+
+// A folder goes on from its source's history. If that's its own name's, and a renamed job had left
+// files there, they're first recorded as gone.
+pub spec fn inherits(
+  known: Memory,
+  found: Clues,
+  scope: Scope,
+  name: Text,
+  history: History,
+) -> Bool {
+  source = source_of(known, found, name)
+  earlier = known.history_of(source)
+  if source == name and scope.covers(name) and known.was_left(name) {
+    memory.is_recorded(earlier, Listing {}, history) and history.includes(earlier)
+  } else {
+    identical(history, earlier)
+  }
+}
+
+pub spec fn are_clues_of(found: Clues, job: Text) -> Bool {
+  every name, clues in found { name == job or clues.is_empty() }
 }
 
 // The job shares something with the folder, and more than any other job does.

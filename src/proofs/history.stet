@@ -27,3 +27,13 @@ pub proof fn known_dates_add_nothing(history: History, one: Listing, other: List
 
   new_dates_are_ignored(history, one, other)
 }
+
+pub proof fn known_dates_stay_known(
+  earlier: History,
+  later: History,
+  one: Listing,
+  other: Listing,
+) {
+  require earlier.differs_in_known_dates(one, other) and later.includes(earlier)
+  claim later.differs_in_known_dates(one, other)
+}

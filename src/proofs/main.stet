@@ -20,25 +20,58 @@ pub fn new_dates_change_no_mark(
   var first = copy known, second = copy known
   (outcome, redated) = (take_in(edit first, one, tolerance), take_in(edit second, other, tolerance))
   prove every name, listing in one.jobs { listing.undated() == other.jobs[name].undated() }
-  proof renames.dates_give_no_clues(one.jobs, other.jobs, one.scope.unopened())
-  prove every name, _ in one.jobs {
-    identical(inherited(known, one, name), inherited(known, other, name))
+  proof renames.dates_give_no_clues(one.jobs, other.jobs)
+  prove identical(clues_in(one), clues_in(other))
+  spec followed = renames.followed(known, clues_in(one), one.scope)
+  prove every name, listing in one.jobs {
+    followed.history_of(name).differs_in_known_dates(listing, other.jobs[name])
+  } by {
+    history.known_dates_stay_known(
+      inherited(known, one, name),
+      followed.history_of(name),
+      listing,
+      other.jobs[name],
+    )
   }
 
   prove every name, listing in one.jobs {
     identical(first.history_of(name), second.history_of(name))
   } by {
-    memory.new_dates_leave_no_trace(inherited(known, one, name), listing, other.jobs[name])
+    memory.new_dates_leave_no_trace(followed.history_of(name), listing, other.jobs[name])
   }
 
   prove every name: Text { identical(first.history_of(name), second.history_of(name)) }
   prove first.has_names_of(second)
+  prove every name, _ in one.jobs {
+    related.are_relatives(first, name, related.relatives_of(first, related.owners_in(first), name))
+  }
+
+  prove every name, _ in other.jobs {
+    related.are_relatives(
+      second,
+      name,
+      related.relatives_of(second, related.owners_in(second), name),
+    )
+  }
+
   prove every name, _ in one.jobs {
     identical(
       related.relatives_of(first, related.owners_in(first), name),
       related.relatives_of(second, related.owners_in(second), name),
     )
   } by {
+    prove other.jobs.has(name)
+    prove every job: Text { first.was_called(name, job) == second.was_called(name, job) }
+    prove related.are_relatives(
+      first,
+      name,
+      related.relatives_of(first, related.owners_in(first), name),
+    )
+    prove related.are_relatives(
+      second,
+      name,
+      related.relatives_of(second, related.owners_in(second), name),
+    )
     related.same_relatives(
       first,
       second,

@@ -6,15 +6,11 @@ pub fn followed(take known: Memory, found: Clues, scope: Scope) -> Memory {
   known
 }
 
-pub proof fn dates_give_no_clues(
-  one: Map<Text, Listing>,
-  other: Map<Text, Listing>,
-  unopened: [Text],
-) {
+pub proof fn dates_give_no_clues(one: Map<Text, Listing>, other: Map<Text, Listing>) {
   require one.keys() == other.keys()
   require every name, listing in one {
     other.get(name) is some(twin) and listing.undated() == twin.undated()
   }
 
-  claim identical(clues_in(one, unopened), clues_in(other, unopened))
+  claim identical(clues_in(one), clues_in(other))
 }
