@@ -43,18 +43,6 @@ pub fn new_dates_change_no_mark(
   prove every name: Text { identical(first.history_of(name), second.history_of(name)) }
   prove first.has_names_of(second)
   prove every name, _ in one.jobs {
-    related.are_relatives(first, name, related.relatives_of(first, related.owners_in(first), name))
-  }
-
-  prove every name, _ in other.jobs {
-    related.are_relatives(
-      second,
-      name,
-      related.relatives_of(second, related.owners_in(second), name),
-    )
-  }
-
-  prove every name, _ in one.jobs {
     identical(
       related.relatives_of(first, related.owners_in(first), name),
       related.relatives_of(second, related.owners_in(second), name),
