@@ -122,6 +122,6 @@ None.
 - `--job` follows its job's rename, and doubts it by what's remembered of related jobs, as a full
   survey does. A folder that it doesn't open isn't gone, and can still be followed to later.
 - If `--job` follows a rename while an unopened folder could be another part of the same job, the
-  old name keeps its files until that folder is surveyed, and they're never listed as removed from
-  that name. The folder can go on from the old name, but not from the part that it was beside.
+  old name keeps its files, at most until a survey covers that name, and they're never listed as
+  removed from it. The folder can go on from the old name, but not from the part that it was beside.
 - "No such job" doesn't make a missing MEMORY.

@@ -5,7 +5,7 @@ design. It goes by contents and by what its earlier surveys saw, and falls back 
 those say nothing. It runs on Linux.
 
     stet build    # writes tmp/main
-    tmp/main JOBS MEMORY [--names FILE] [--numbering fdi|universal] [--tolerance 2s]
+    tmp/main JOBS MEMORY [--job NAME] [--names FILE] [--numbering fdi|universal] [--tolerance 2s]
 
 JOBS has a folder for each job, and is only read. MEMORY is a folder outside it, where the surveys
 are remembered. Keep one MEMORY for each JOBS, and survey often: the more it has seen, the less it
@@ -39,6 +39,26 @@ Since the last survey:
 
 0 ready, 1 stale, 0 uncertain
 ```
+
+## Checking one job before it's milled
+`--job NAME` surveys just that job, and opens no other job's folder. Give it your usual JOBS, MEMORY
+and other options, and start the mill only if it exits 0:
+
+    tmp/main JOBS MEMORY --job '1042 remake' && start-the-mill
+
+| Exit code | Means |
+|-|-|
+| 0 | the job has at least one crown, all are ready, and nothing in it is listed as not read |
+| 1 | it has no row, or something in it is stale, uncertain or not read |
+| 2 | there's no such job, `--job` was given twice, or the survey failed |
+
+NAME is the folder's exact name, with no slash even at its end. If a full survey would find no such
+job, there's no report and nothing is saved.
+
+The report has only that job, with its changes since the last survey that covered it. The survey is
+remembered like any other, and the other jobs' changes wait for the next survey that covers them.
+A rename is followed, and related jobs cast doubt, as described below. But those jobs count only as
+they were last surveyed, so keep up the full surveys too. If one is running, `--job` waits for it.
 
 ## Naming files
 A name gives the stage (`scan`, `design`, or `mill` or `milling`), and then the teeth. In a file's
@@ -138,7 +158,8 @@ only the next section's rule keeps a stale one from being ready:
   name. A file that still lacks its proper name doesn't count. So survey before you replace them
   all.
 - A survey has already seen the new name, even as an empty folder, unless the job was the last to
-  have it.
+  have it. A survey of another job doesn't count as seeing it. But if `--job` followed this job's
+  rename while a folder had that name, that folder can go on only from the job's earlier history.
 - A folder with the old name is still there, as after a copy.
 - Another gone job shares as many contents, when neither is taken, or more, when that one is. This
   can happen with a deleted copy of the folder, or with the other half of a job that was split.
@@ -215,8 +236,8 @@ are followed, and a file that has since got its proper name counts as seen under
   added. One that a renamed job takes the place of is set aside whole. Loading itself rewrites an
   older history that has notes or pictures as work, and that's only tested.
 - **Renamed folders (8).** A folder goes on from the gone job that shares the most scans and milling
-  files with it, if there's one such job, and the name is new or was last that job's. Any other
-  folder has its own name's history.
+  files with it, if there's one such job, and the name is new or was last that job's, and
+  isn't remembered as having been beside it. Any other folder has its own name's history.
 - **Related jobs (11).** Each folder is judged beside just the jobs that are related to it. A crown
   isn't ready if the history of one shows that one of today's inputs arrived as a replacement after
   the crown's milling file or newest design, or shows that work beside another input first. Telling
@@ -229,8 +250,13 @@ are followed, and a file that has since got its proper name counts as seen under
   crown's.
 - **Needing names.** A survey with `--names` saves that it had them, and one without saves nothing
   over such a memory.
+- **One job (15, 16).** With `--job`, the survey lists JOBS, and the only folder there that it goes
+  on to read is the named one. It reports no other job. Every other name keeps the history and the
+  last-read files that were loaded for it, except a gone one that this job was renamed from. That
+  the next survey then lists the changes is only tested.
 - **The exit code.** Unless it's 2, the survey was saved and its whole report printed, and the code
-  is 0 just if every crown is ready and nothing is listed as not read.
+  is 0 just if every crown is ready and nothing is listed as not read, and with `--job`, there's a
+  crown.
 
 **Only tested:**
 - That a good crown is marked ready, that removing an input leaves a doubt, and that the marks match
@@ -248,6 +274,9 @@ are followed, and a file that has since got its proper name counts as seen under
   twin that has none. Only that such a name is never read as work is proved.
 - That ignored files change no report (13), that rules give the marks of built-in names (14), and
   that changing them is a rename, against two twins. Patterns are tested against a plain version.
+- That `--job` lists the changes that a full survey would, hides none in another folder (16), and
+  passes no outdated files (11), against twins of the lab of three folders. Which names find a job,
+  and that Linux sees no other job's folder opened (15).
 - Reading names, names files and folders, the list of changes, and laying the report's rows out as
   text.
 - Writing and reading the memory's file, opening an older one, and saving through kills, power cuts,
