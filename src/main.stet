@@ -4,6 +4,7 @@ part proofs/main
 import cli
 import error
 import io
+import tasks
 import ./changes { Change }
 import ./crowns { Evidence }
 import ./dates { Tolerance }
@@ -256,13 +257,22 @@ fn survey(options: Options) -> Report {
   outcome
 }
 
+// The library's help says of any list that it can be repeated, which --job can't.
+fn read_options() -> Options {
+  cli.read<Options>("crown-survey", prints_help: false) catch e {
+    if e.reason is not :help { fail e }
+    for line in e.help { Console.print("{line}".trim_suffix(" (can be repeated)")) }
+    tasks.quit(0)
+  }
+}
+
 fn main() -> u8 {
   // Unless the code is 2, the survey's report was printed, and the code is 0 just if all is ready.
   claim result == 2 or any survey(_) returned outcome {
     io.printed() == outcome.render().bytes and result == if outcome.is_all_ready() { 0 } else { 1 }
   }
 
-  options = cli.read<Options>("crown-survey") catch e { return cli.report(e) }
+  options = read_options() catch e { return cli.report(e) }
   outcome = survey(options) catch e { return io.report(2, "crown-survey: {e}") }
   io.write_stdout(outcome.render()) catch e {
     return io.report(2, "crown-survey: the report was cut short: {e}")

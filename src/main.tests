@@ -850,3 +850,11 @@ test "one part of a split job isn't taken for the other, once that has gone" wit
     expect changes.has("changed b/scan-21.stl")
   })
 }
+
+test "the help doesn't offer a second --job" with scenarios {
+  in_lab(() => {
+    result = run_command("--help")
+    expect result.exit_code == 0
+    expect has_line(result, "--job NAME survey only this job, and exit with 1 if it has no crown")
+  })
+}
