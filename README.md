@@ -204,61 +204,60 @@ judged by the copy's date. There are three more limits:
   mends it looks like a fresh scan with an old date, and the crown is uncertain until it's redone.
 
 ## How sure it is
-Most proofs begin with the files that a survey found, and end with the rows of its report and its
-exit code. They're about calls that return. A job's history is that of its folder, as far as renames
-are followed, and a file that has since got its proper name counts as seen under that name.
+The proofs cover the judging, from the files that a survey found to each crown's mark and step, and
+the exit code. They don't rule out a crash or a hang. All of them rely on three things that are only
+tested:
+- **Reading:** finding a job's files, with their stages, teeth and dates, and telling whether a
+  survey couldn't read a given file.
+- **Saving:** that the saved memory has the new survey in it, and is loaded as it was saved.
+- **Printing:** the report's text, including TEETH, NEXT and WHY.
+
+Below, *work* is a design or a milling file, and its *inputs* are the scans or designs that it
+should follow. A job's history goes with it through the renames that are followed. A file that has
+since got its proper name counts as seen under that name.
 
 **Proved,** with the rules numbered as in NOTES.md:
-- **Replaced inputs (1, 2).** A crown or bridge is stale, whatever the dates, if any survey saw its
-  milling file beside a scan for any one of its teeth, and saw that one of today's scans of that
-  tooth wasn't there. That's unless today's scan had already been seen with or after the milling
-  file. The same holds for designs. Each survey is proved to keep a true record of when contents
-  were first seen, and a memory that's loaded is taken to have one.
-- **Late inputs (1).** A survey that couldn't read a file by one of the scan's names doesn't show
-  that the scan wasn't there. But work isn't ready if a scan or design was first read after it, and
-  reached the disk over 2 seconds after it, whatever the tolerance.
-- **New dates (3).** A survey gives every folder the same marks and steps, and leaves it the same
-  history, whatever the dates on contents that its history has seen under the same stage and teeth,
-  or that had no proper name and still have none. That includes folders that have been renamed, or
-  renamed back.
-- **Unusable dates (4).** With future or close dates, a file counts as made before or after another
-  only if a survey saw one without the other. It's settled if the input was there both just before
-  the output appeared and when it did.
-- **The step (5).** If a crown's newest design is outdated by a scan of any of its teeth, the step
-  is the design. Of the steps that were found stale, the earliest is named. A crown is stale only if
-  one of its milling files or newest designs is outdated, and the step is that file's, or the design
-  if the tooth has none that can be read.
-- **Ready (6).** Every milling file that was read has a crown, and every crown has a row with its
-  mark. It's ready only if its milling files follow every scan and design of their teeth, its newest
-  designs follow every scan of theirs, no stage is missing, and no file that may be its own went
-  unread.
+- **Replaced inputs (1, 2).** A crown or bridge is stale, whatever the dates, if a survey saw its
+  milling file with another scan of one of its teeth, and without today's. That's unless an earlier
+  survey had seen today's scan, with or after the milling file. The same holds for designs.
+- **Late inputs (1).** Work isn't ready if an input was first read after it, and reached the disk
+  over 2 seconds after it, whatever the tolerance.
+- **New dates (3).** New dates on a job's known contents change no mark, step or history, even if
+  its folder was renamed. Contents are known if they were seen for the same stage and teeth, or had
+  no proper name and still have none.
+- **Unusable dates (4).** With future or close dates, two files are put in order only if a survey
+  saw one without the other. They're in the right order if the input was there both when the work
+  was first seen and at the survey before.
+- **The step (5).** A crown is stale only if one of its milling files or newest designs was found
+  outdated, and the step is the earliest of those. It's the design if the tooth has none that can be
+  read.
+- **Ready (6).** Every milling file that was read has a crown. It's ready only if its milling files
+  and newest designs follow all their inputs, no stage is missing, and no file that may be its own
+  went unread.
 - **The memory (7).** What a survey saves has every history that it loaded, with at most something
-  added. One that a renamed job takes the place of is set aside whole. Loading itself rewrites an
-  older history that has notes or pictures as work, and that's only tested.
-- **Renamed folders (8).** A folder goes on from the gone job that shares the most scans and milling
-  files with it, if there's one such job, and the name is new or was last that job's, and
-  isn't remembered as having been beside it. Any other folder has its own name's history.
+  added.
+- **Renamed folders (8).** A folder goes on from the gone job that shares the most contents with it,
+  within the limits under "Renaming a job's folder". Otherwise it has its own name's history. That
+  the contents compared are the folder's scans and milling files is only tested.
 - **Related jobs (11).** Each folder is judged beside just the jobs that are related to it. A crown
-  isn't ready if the history of one shows that one of today's inputs arrived as a replacement after
-  the crown's milling file or newest design, or shows that work beside another input first. Telling
-  whether one of its surveys had a file under another name, or couldn't read it, is only tested.
-- **Names (12, 13).** With a names file, a path is read as one to skip just if it's a note or a
-  picture that isn't ignored, and is ignored just if the first rule that matches says so. A file
-  that's read as matching no rule, or as having no clear teeth, counts as unread for every tooth,
-  and then no crown is ready. Matching a pattern, and gathering a folder's files, are only tested.
+  isn't ready if one of those is found to have seen its input outdate its work, or that work beside
+  another input first. Finding that in a related job's history is only tested.
+- **Names (12, 13).** With a names file, a file is ignored just if the first rule that matches it
+  says so. Of the rest, only notes and pictures have names that are skipped. A file that's listed
+  as matching no rule, or as having no clear teeth, keeps all its job's crowns from being ready.
+  Matching a pattern is only tested.
 - **Jaws.** A job in which a jaw's scan was read has a row, and a jaw never has a row beside a
   crown's.
 - **Needing names.** A survey with `--names` saves that it had them, and one without saves nothing
   over such a memory.
-- **One job (15, 16).** With `--job`, the survey lists JOBS, and the only folder there that it goes
-  on to read is the named one. It reports no other job. Every other name keeps the history and the
-  last-read files that were loaded for it, except a gone one that this job was renamed from. That
-  the next survey then lists the changes is only tested.
-- **The exit code.** Unless it's 2, the survey was saved and its whole report printed, and the code
-  is 0 just if every crown is ready and nothing is listed as not read, and with `--job`, there's a
-  crown.
+- **One job (16).** A survey of one job reports no other. What was seen of the other jobs stays as
+  it was, except for one that this job is taken to be renamed from.
+- **The exit code.** Unless it's 2, the memory was written and the whole report printed. The code is
+  then 0 just if every crown is ready and nothing is listed as not read. With `--job`, there also
+  has to be a crown.
 
 **Only tested:**
+- That work is stale if it's clearly dated before its input, and no survey says otherwise.
 - That a good crown is marked ready, that removing an input leaves a doubt, and that the marks match
   what files were really made from. Two models of a lab know the truth: one bridge under any clocks,
   and a job of three crowns whose files are kept, moved, removed and locked.
@@ -274,12 +273,12 @@ are followed, and a file that has since got its proper name counts as seen under
   twin that has none. Only that such a name is never read as work is proved.
 - That ignored files change no report (13), that rules give the marks of built-in names (14), and
   that changing them is a rename, against two twins. Patterns are tested against a plain version.
-- That `--job` lists the changes that a full survey would, hides none in another folder (16), and
-  passes no outdated files (11), against twins of the lab of three folders. Which names find a job,
-  and that Linux sees no other job's folder opened (15).
-- Reading names, names files and folders, the list of changes, and laying the report's rows out as
-  text.
-- Writing and reading the memory's file, opening an older one, and saving through kills, power cuts,
-  disk errors and surveys that run at once.
+- Which names find a job, and that `--job` opens no other job's folder (15), as Linux sees it.
+- That `--job` takes no folder that's still there for gone, lists the changes that a full survey
+  would, hides none in another folder (16), and passes no outdated files (11), against twins of the
+  lab of three folders.
+- Reading a names file, and the list of changes.
+- Opening an older memory, which rewrites a history that has notes or pictures as work.
+- Saving through kills, power cuts, disk errors and surveys that run at once.
 
 **Checked at run time:** nothing outside MEMORY can be written, and a damaged memory is refused.
