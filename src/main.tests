@@ -858,3 +858,31 @@ test "the help doesn't offer a second --job" with scenarios {
     expect has_line(result, "--job NAME survey only this job, and exit with 1 if it has no crown")
   })
 }
+
+const arrived_unread = "design-14.stl arrived while mill-14.nc couldn't be read"
+
+test "a design that's replaced while its milling file is being written leaves a doubt"
+    with scenarios {
+  in_lab(() => {
+    put_crown("1", "14", 9h, 8h, 7h)
+    _ = surveyed()
+    (name, contents) = each(("mill-14.nc", ""), ("mill-14.nc.part", "half"))
+    rename("jobs/1/mill-14.nc", "milled")
+    put("1/{name}", contents, 0s)
+    _ = surveyed()
+
+    // Whatever else its date would put in doubt, there's the one reason.
+    put("1/design-14.stl", "a fresh design", each(3h, 1h, -1h, 510m))
+    if each(false, true) { _ = surveyed() }
+    remove("jobs/1/{name}")
+    put("1/mill-14.nc", "milling of the old design", 1h)
+    result = surveyed(" --job 1")
+    expect rows(result) == ["1 14 uncertain check milling {arrived_unread}"]
+    expect result.exit_code == 1
+
+    put("1/design-14.stl", "a third design", 10m)
+    _ = surveyed()
+    put("1/mill-14.nc", "its milling", 0s)
+    expect rows(surveyed()) == ["1 14 ready"]
+  })
+}
