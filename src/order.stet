@@ -143,6 +143,14 @@ pub fn of(
     result.status is :stale
   }
 
+  // Nor is work ready if its input was replaced while the work couldn't be read yet.
+  claim every at in 0..born {
+    if is_replaced(views, at, input, tooth)
+        and every later in at..born { views[later].left_unread(output.birth().path) } {
+      result.status is not :ready
+    }
+  }
+
   // Nor is work ready, at any tolerance, if a fresh input reached the disk after it.
   spec landed_late = input.origin.stamp.landed - output.origin.stamp.landed > 2s
   claim if named > 0 and is_replaced(views, named - 1, input, tooth) and landed_late {
