@@ -28,6 +28,8 @@ None.
 15. A survey with `--job` reads no file of another job.
 16. A file that has changed in another job is still listed as changed by the next survey that covers
     that job.
+17. Work is never ready if surveys show that its input was replaced while the work was there but
+    couldn't be read yet.
 
 ## Other rules
 - README.md gives the file names that are understood, and how a names file adds to them. FDI tooth
@@ -52,6 +54,9 @@ None.
 - Removing a scan or design that later work may be from makes the crown uncertain, unless a newer
   file with the same extension is there, or no survey could ever read the one that's removed. Work
   may be from whatever was there when it was first seen, or while it couldn't be read yet.
+- A survey couldn't read some work if it couldn't read a file by a name that the work had when it
+  was first read, or by that name with .part, .partial or .crdownload after or in place of its
+  extension. One that finds the job away or empty doesn't break a run of such surveys.
 - A date is in the future if it's over 2 seconds later than the survey, or than the file's arrival
   on the disk (its ctime). It isn't trusted later either, once the clock has caught up.
 - Work is uncertain if it arrived after its input but is dated before it, if a tooth's first scan
@@ -87,6 +92,7 @@ None.
   input has had in either job.
 - A copy is uncertain if a related job's surveys saw two of its files arrive in the wrong order,
   even if the fresh scan once waited beside the work, or was only renamed to cover another tooth.
+  So it is if the input arrived there while the work couldn't be read (17).
 - WHY gives a related job that was renamed by the first of its names, in name order, that has the
   sighting. That may be a former one.
 - A note with the very contents of a work file relates no two jobs, and doesn't show that a related

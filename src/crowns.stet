@@ -396,7 +396,7 @@ fn Evidence.out_of_order(self, output: Version, tooth: Tooth) -> List<Finding> {
 // Clearing away an older input is harmless, but removing the newest isn't.
 fn Evidence.withdrawn(self, output: Version, tooth: Tooth) -> List<Finding> {
   latest = @history.latest()
-  first = @history.earliest_view(output.origin)
+  first = history.unread_since(@history.views, output, output.origin)
   gone = @history.files_during(first, output.origin.view, input => {
     feeds(input, output, tooth)
       and not latest.holds(input.label.stage, tooth, input.digest)

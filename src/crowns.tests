@@ -155,7 +155,7 @@ test "so it is if a survey in between couldn't read that scan, or the work" {
   expect marks([locked, found(rest + [scan()]), found(rest)]) == "14 uncertain design"
 
   // Work that couldn't be read yet may be from any scan that was there meanwhile.
-  unfinished = found([old_scan, scan()], ["design-14"])
+  unfinished = found([old_scan, scan()], [each("design-14", "design-14.part")])
   expect marks([unfinished, found(rest)]) == "14 uncertain design"
 
   // A file that could never be read, such as an abandoned download, leaves no doubt behind.
@@ -169,4 +169,28 @@ test "a gap makes its own crowns uncertain, and hides no staleness" {
 
   fresh = found([file("scan-14", "s2", 99h), design(), mill()], ["scan-14-bite"])
   expect marks([finished(), fresh]) == "14 stale design"
+}
+
+test "work that's stale stays so, though its input also arrived while it couldn't be read" {
+  writing = found([scan(), design()], ["mill-14"])
+  expect marks([writing, found([scan(), file("design-14", "d2", 1h), mill()])])
+    == "14 stale milling"
+}
+
+test "only surveys that couldn't read the work, and saw today's input missing, leave that doubt" {
+  (writing, fresh) = (found([scan(), design()], ["mill-14"]), file("design-14", "d2", 8h))
+  done = found([scan(), fresh, mill()])
+  expect marks([writing, done]) == "14 uncertain milling"
+  expect marks([writing, found([scan(), fresh]), done]) == "14 ready"
+  expect marks([found([scan(), design()], ["mill-14-v0"]), done]) == "14 ready"
+  expect marks([found([scan()], ["mill-14"]), done]) == "14 ready"
+  expect marks([
+    found([scan(), file("design-14-v0", "d", 9h - 1m)], ["design-14", "mill-14"]),
+    done,
+  ]) == "14 ready"
+}
+
+test "an older copy of the finished work doesn't lift it" {
+  done = [scan(), file("design-14", "d2", 8h), file("mill-14-copy", "m", 7h + 1m), mill()]
+  expect marks([found([scan(), design()], ["mill-14"]), found(done)]) == "14 uncertain milling"
 }

@@ -203,8 +203,7 @@ data Unfinished { problem: Text }
 // Every file is read at every survey, since an unchanged size and date prove nothing.
 fn read_file(job: io.Folder, alias: Str, state: FileState) -> Contents {
   path = aliases.path_of(alias)
-  is_partial = [".part", ".partial", ".crdownload"].any(ending => path.ends_with(ending))
-  if is_partial or job.is_open_for_writing(path) is some(true) {
+  if listing.finished_name(path) is not none or job.is_open_for_writing(path) is some(true) {
     fail Unfinished { problem: "is still being written" }
   }
 

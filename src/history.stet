@@ -70,6 +70,21 @@ pub fn View.left_unread(self, path: Str) -> Bool {
   }
 }
 
+// The same, or it was an unfinished download on its way to this path.
+pub fn View.awaits(self, path: Str) -> Bool {
+  @left_unread(path)
+    or @unread.any(other => listing.is_partial_of(other, path))
+    or @unnamed.any(other => listing.is_partial_of(other.path, path))
+}
+
+// Where the file's contents were, for any teeth or none.
+fn View.paths_of(self, file: Version) -> List<Text> {
+  named =
+    @files.filter(other => other.digest == file.digest and other.label.stage == file.label.stage)
+  named.map(other => copy other.path)
+    + @unnamed.filter(other => other.digest == file.digest).map(other => copy other.path)
+}
+
 pub fn View.has_contents(self, file: Version) -> Bool {
   @files.any(other => other.label.stage == file.label.stage and other.digest == file.digest)
     or @unnamed.any(other => other.digest == file.digest)
@@ -137,13 +152,20 @@ pub fn History.files_during(
   files
 }
 
-// The first survey at which the contents may have been there, though they couldn't be read yet.
-pub fn History.earliest_view(self, origin: Origin) -> Size {
-  require origin.view < @views.size
+// The start of the unbroken run of surveys that couldn't read the file, just before this origin of
+// it. One that didn't find the job doesn't break the run.
+pub fn unread_since(views: [View], file: Version, origin: Origin) -> Size {
+  require origin.view < views.size
   claim result <= origin.view
+  claim result == 0 or not (views[result - 1].is_vacant() or views[result - 1].awaits(origin.path))
 
-  @views[..origin.view].find_last_where(view => not view.hides(origin.path)).map(at => at + 1)
-    else 0
+  // The origin has the name of only one of several copies.
+  copies = views[origin.view].paths_of(file)
+  last_clear = views[..origin.view].find_last_where(view => {
+    not (view.is_vacant() or view.awaits(origin.path) or copies.any(path => view.awaits(path)))
+  })
+
+  last_clear.map(at => at + 1) else 0
 }
 
 // Looks for the same label first, so that a file's origin stays the same from survey to survey. A

@@ -1,5 +1,6 @@
 // What one survey found in one job's folder. Paths are relative to that folder. Here and in a
 // history, a file's path may be an alias, so use `aliases.path_of` to show it or take it apart.
+import ./aliases
 import ./dates { Stamp }
 import ./labels { Label }
 
@@ -51,3 +52,24 @@ pub fn is_within(path: Str, place: Str) -> Bool {
 
 expect is_within("scans/14.stl", each("", "scans", "scans/14.stl"))
 expect not is_within("scans/14.stl", each("scan", "scans/14", "14.stl"))
+
+const partial_endings = [".part", ".partial", ".crdownload"]
+
+// If the path is that of an unfinished download, this is what comes before its ending.
+pub fn finished_name(path: Str) -> Str? {
+  for ending in partial_endings {
+    if aliases.path_of(path).strip_suffix(ending) is some(name) { return name }
+  }
+
+  none
+}
+
+// Whether `partial` is `path` with such an ending, after its extension or in place of it.
+pub fn is_partial_of(partial: Str, path: Str) -> Bool {
+  name = finished_name(partial) else return false
+  whole = aliases.path_of(path)
+  name == whole or name == whole.cut_last('.').0
+}
+
+expect is_partial_of(each("a.nc.part", "a.partial", aliases.of("a.nc.crdownload", none)), "a.nc")
+expect not is_partial_of(each("a.nc", "a.stl.part", "b/a.nc.part"), "a.nc")

@@ -508,7 +508,7 @@ test "a crown that's redone in the middle of a survey isn't remembered as stale"
     expect surveyed().exit_code == 0
 
     operation = each(1..=100)
-    (_, redone) = sim.pause_at_file_operation(
+    (overtaken, redone) = sim.pause_at_file_operation(
       operation,
       1m,
       () => surveyed(),
@@ -518,7 +518,17 @@ test "a crown that's redone in the middle of a survey isn't remembered as stale"
     )
 
     if operation == 100 { expect redone is none }  // So no operation was left out.
-    expect has_line(surveyed(), "1 14 ready")
+
+    // If it read the old scan while the work changed, that work may have been begun from it.
+    work = paths.first_where(path => has_line(overtaken, "{path} changed during the survey"))
+    row = match work else "" {
+      "1/b-design-14" =>
+        "uncertain check design a-scan-14 arrived while b-design-14 couldn't be read"
+      "1/c-mill-14" => "uncertain check milling a-scan-14 arrived while c-mill-14 couldn't be read"
+      else => "ready"
+    }
+
+    expect has_line(surveyed(), "1 14 {row}")
   })
 }
 
@@ -884,5 +894,30 @@ test "a design that's replaced while its milling file is being written leaves a 
     _ = surveyed()
     put("1/mill-14.nc", "its milling", 0s)
     expect rows(surveyed()) == ["1 14 ready"]
+  })
+}
+
+test "so it does if the finished file is named by a rule, and the unfinished one isn't"
+    with scenarios {
+  in_lab(() => {
+    put_exports()
+    rename("jobs/1/00001-14.nc", "jobs/1/00001-14.nc.part")
+    _ = surveyed_by(exports)
+    put("1/00001-14_cad.stl", "a fresh design", 90m)
+    rename("jobs/1/00001-14.nc.part", "jobs/1/00001-14.nc")
+    why = "00001-14_cad.stl arrived while 00001-14.nc couldn't be read"
+    expect rows(surveyed_by(exports)) == ["1 14 uncertain check milling {why}"]
+  })
+}
+
+test "a bridge's two files get that reason alone, whatever their other teeth show" with scenarios {
+  in_lab(() => {
+    put("1/scan-14.stl", "scan", 3h)
+    put("1/design-14-15.stl", "", 0s)
+    _ = surveyed()
+    put("1/scan-14-15.stl", "a fresh scan", 2h)
+    put("1/design-14-15.stl", "design", 2h)
+    why = "scan-14-15.stl arrived while design-14-15.stl couldn't be read"
+    expect rows(surveyed()) == ["1 14+15 uncertain check design {why}"]
   })
 }

@@ -155,17 +155,20 @@ fn saw_apart(surveys: [Files], today: Files, input: Slot, work: Slot) -> Bool {
   })
 
   is_apart = first is some(files) and files[input] != today[input]
-  is_related and (is_apart or went_stale(surveys, today, input, work))
+  is_related and (is_apart or was_outdated(surveys, today, input, work))
 }
 
-// The two have been there together, but the first input that was read since the work came is
-// another.
-fn went_stale(surveys: [Files], today: Files, input: Slot, work: Slot) -> Bool {
+// The two have been there together, but another input was the first to be read since the work came,
+// or was read while the work couldn't be yet.
+fn was_outdated(surveys: [Files], today: Files, input: Slot, work: Slot) -> Bool {
   born = surveys.find_where(files => files.get(work) == today[work]) else return false
   first =
     surveys[born..].first_where(files => files.get(input) is some(:a | :b | :c)) else return false
-  first[input] != today[input]
-    and surveys.any(files => files.get(work) == today[work] and files.get(input) == today[input])
+  var begun = born
+  while begun > 0 and surveys[begun - 1].get(work) == :unreadable { begun -= 1 }
+  (surveys[begun..born] + [first]).any(
+    files => files[input] is not :unreadable and files[input] != today[input]
+  ) and surveys.any(files => files.get(work) == today[work] and files.get(input) == today[input])
 }
 
 // The row of a crown that its own folder's surveys would pass.

@@ -16,6 +16,7 @@ pub table Order  | status: Status {
   arrived_late   | :uncertain  // The output was seen first, with no input of this stage at all.
   put_back       | :uncertain  // An old input came back between the same two surveys as the output.
   landed_later   | :uncertain  // A fresh or unread input is dated first, but reached the disk last.
+  arrived_unread | :uncertain  // The input replaced another while the output couldn't be read yet.
 }
 
 // What one survey says about an input, for one tooth.
@@ -85,6 +86,21 @@ fn arrival(views: [View], input: Version, output: Version, tooth: Tooth) -> Arri
   if input.birth().view > born { :unseen } else { :together }
 }
 
+// Whether the output may have been begun from another input, before it could be read.
+pub fn arrived_unread(views: [View], input: Version, output: Version, tooth: Tooth) -> Bool {
+  require output.origin.view < views.size
+  claim result
+    == any at in history.unread_since(views, output, output.birth())..output.birth().view {
+      is_replaced(views, at, input, tooth)
+    }
+
+  for at in history.unread_since(views, output, output.birth())..output.birth().view {
+    if presence(views, at, input, tooth) is :displaced { return true }
+  }
+
+  false
+}
+
 table decide(arrival: Arrival, dated: DateOrder, input_landed_last: Bool) -> Order {
   :replacement      | _          | _    => :replaced
   :input_first      | :after     | _    => :dates_disagree
@@ -145,8 +161,9 @@ pub fn of(
 
   // Nor is work ready if its input was replaced while the work couldn't be read yet.
   claim every at in 0..born {
-    if is_replaced(views, at, input, tooth)
-        and every later in at..born { views[later].left_unread(output.birth().path) } {
+    if is_replaced(views, at, input, tooth) and every later in at..born {
+      views[later].awaits(output.birth().path) or views[later].is_vacant()
+    } {
       result.status is not :ready
     }
   }
@@ -180,17 +197,21 @@ pub fn of(
   claim if born > 0
       and (dated is :future | :too_close)
       and not views[born - 1].hides(output.birth().path)
+      and not arrived_unread(views, input, output, tooth)
       and every at in born - 1..named + 1 { views[at].holds(stage, tooth, input.digest) } {
     result.status is :ready
   }
 
   (first, second) = (input.birth(), output.birth())
-  decide(
+  how = decide(
     arrival(views, input, output, tooth),
     dates.compare(first.stamp, second.stamp, tolerance),
     landed_after(input.origin, output.origin, tolerance)
       or (first.view > second.view and landed_after(first, second, tolerance)),
   )
+
+  if how.status is :stale or not arrived_unread(views, input, output, tooth) { return how }
+  :arrived_unread
 }
 
 // The tolerance is for other machines' clocks, and both files landed by this disk's.

@@ -187,3 +187,10 @@ test "an unfinished download or a hidden file wasn't there yet" {
   name = each("scan-upper.stl.part", "jaw.crdownload", ".jaw")
   expect after(["{name}=a {work}", "scan-14=a {work}"]) == ("uncertain", "new scan-14")
 }
+
+test "work that was still being written under an improper name may be from a replaced input" {
+  writing = "scan-14=a design-14=d {each("crown=", "crown.part=m")}"
+  redesigned = "scan-14=a design-14=d2 {each("", "mill-14=m0")}"
+  expect after([writing, "{redesigned} crown=m", "scan-14=a design-14=d2 mill-14=m"]).0
+    == "uncertain"
+}

@@ -123,7 +123,8 @@ fn may_have_missed(blind: View, input: Version, history: History) -> Bool {
   })
 }
 
-// Whether this survey of the job had copies of both, and the input's had arrived as a replacement.
+// Whether this survey of the job had copies of both, and the input's had arrived as a replacement,
+// after the work or while that couldn't be read.
 pub fn Relative.found_outdated(
   self,
   view: View,
@@ -135,7 +136,8 @@ pub fn Relative.found_outdated(
   view.files.any(
     work => is_copy(work, output, tooth) and view.files.any(file => {
       is_copy(file, input, tooth)
-        and order.of(@history.views, file, work, tooth, tolerance) is :replaced
+        and (order.of(@history.views, file, work, tooth, tolerance) is :replaced
+          or order.arrived_unread(@history.views, file, work, tooth))
     })
   )
 }
@@ -216,7 +218,8 @@ pub spec fn Relative.saw_replacement(
         and any file in view.files {
           file.digest == input.digest
             and file.label.covers(input.label.stage, tooth)
-            and order.of(@history.views, file, work, tooth, tolerance) is :replaced
+            and (order.of(@history.views, file, work, tooth, tolerance) is :replaced
+              or order.arrived_unread(@history.views, file, work, tooth))
         }
     }
   }
