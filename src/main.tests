@@ -921,3 +921,18 @@ test "a bridge's two files get that reason alone, whatever their other teeth sho
     expect rows(surveyed()) == ["1 14+15 uncertain check design {why}"]
   })
 }
+
+test "a stale crown isn't ready in a copy whose tooth number is corrected" with scenarios {
+  in_lab(() => {
+    put_crown("1042", "14", 3h, 2h, 1h)
+    _ = surveyed()
+    put_rescanned("1042")
+    expect has_line(surveyed(), "1042 14 {outdated}")
+    put("4/scan-24.stl", "a fresh scan", 150m)
+    put("4/design-24.stl", "design of 1042", 2h)
+    put("4/mill-24.nc", "milling of 1042", 1h)
+    why = "scan-24.stl wasn't there when design-24.stl was seen in job 1042"
+    result = surveyed(" --job 4")
+    expect rows(result) == ["4 24 uncertain check design {why}"] and result.exit_code == 1
+  })
+}
