@@ -29,10 +29,10 @@ fn finished() -> Files {
 }
 
 // The dates are always in order, so only the surveys can show that work is stale.
-fn listing_of(files: Files) -> Listing {
+fn listing_of(files: Files, teeth: Str = "14") -> Listing {
   var found = Listing {}
   for slot, held in files {
-    path = if slot is :incoming { "scan-14" } else { slot.path }
+    path = (if slot is :incoming { "scan-14" } else { slot.path }).replace("14", teeth)
     file = samples.file(path, "{path.cut('-').0} {held}", slot.age)
     if slot is :incoming {
       contents = Contents { digest: file.digest, stamp: file.stamp }
@@ -102,14 +102,27 @@ fn check_outdated_files(steps: [Step]) {
     lab.check()
   }
 
-  // Each set of files that was ever outdated comes back from a backup, in each folder.
+  // Each set of files that was ever outdated comes back from a backup, in each folder, as it was
+  // or named for another tooth.
   for files in lab.outdated {
     for folder in Folder.all {
       var restored = copy lab
       restored.folders[folder] = files
       restored.check()
+      expect mark(lab.survey_with(folder, files, "24"), folder) != "ready"
     }
   }
+}
+
+// What a survey would say if the folder had these files, named for these teeth.
+fn Lab.survey_with(self, folder: Folder, files: Files, teeth: Str) -> Report {
+  var known = copy @known
+  others = @folders.filter((other, _) => other != folder)
+  samples.survey(
+    edit known,
+    others.map((other, own) => (copy other.name, listing_of(own)))
+      + [(copy folder.name, listing_of(files, teeth))],
+  )
 }
 
 test "files that were outdated by a replacement are never ready, in any folder" (steps: Steps) {
@@ -232,6 +245,34 @@ test "so they do if a job went stale by a scan that came while the design was aw
     Filling { folder: :z, scan: :b, design: :b, milling: :b },
     Filling { folder: :x, scan: :b, design: :b, milling: each(Data.a, :b) },
   ])
+}
+
+// Each reason is given by today's names, so those are changed back.
+fn rows_of(report: Report, folder: Folder) -> List<Text> {
+  own = Report { ..report, jobs: report.jobs.filter(job => job.name == folder.name) }
+  rows = own.render().cut_text("\n\n").0.lines()
+  rows.map(row => row.replace("24", "14").words().list().join(" "))
+}
+
+// The copy may be changed before any survey sees it.
+fn check_renumbered_copy(steps: [Step], changes: [(Slot, Data)]) {
+  var lab = Lab { folders: Map.of_pairs([(Folder.x, finished())]) }
+  lab.check()
+  for step in steps {
+    lab.take_step(step)
+    lab.check()
+  }
+
+  var files = copy lab.folders[:x]
+  for (slot, held) in changes { files[slot] = held }
+  expect rows_of(lab.survey_with(:y, files, "24"), :y)
+    == rows_of(lab.survey_with(:y, files, "14"), :y)
+}
+
+test "a copy that's named for another tooth has just the doubts that it would have had" {
+  set_time_limit(120s)
+  changes: List<List<(Slot, Data)>> = [[], [(:scan, :c)], [(:second_scan, :c)], [(:design, :c)]]
+  check_renumbered_copy(List.filled_by(3, _ => each(steps_in_x)), each(changes))
 }
 
 fn Lab.survey_alone(edit self, folder: Folder) -> Report {

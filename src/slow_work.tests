@@ -98,8 +98,13 @@ fn check(steps: [Step]) {
   var lab = Lab()
   for step in steps + [:finish(:design), :finish(:milling)] { lab.take_step(step) }
 
-  // A copy of the job is no better and no worse.
-  expect lab.is_ready([("job", lab.listing(14)), ("copy", lab.listing(14))]) == lab.is_good()
+  // A copy of the job is no better and no worse, whatever tooth it's for. Nor is the job itself.
+  for tooth in [14, 24] {
+    var copied = copy lab, renamed = copy lab
+    expect copied.is_ready([("job", lab.listing(14)), ("copy", lab.listing(tooth))])
+      == lab.is_good()
+    expect renamed.is_ready([("job", lab.listing(tooth))]) == lab.is_good()
+  }
 }
 
 test "however long it takes to write, work is ready just if it's from today's input" (
