@@ -19,7 +19,8 @@ None.
    given with that name from the start.
 10. Adding, changing or removing a note or a picture never changes a mark or the exit code.
 11. A crown that went stale because surveys saw its scan or design replaced is never ready with
-    those same files, whichever job folder they're copied or moved to.
+    those same files, whichever job folder they're copied or moved to, and whatever teeth they're
+    named for.
 12. With `--names`, a crown is never ready while its job has a file that matches no rule and names
     no stage, other than notes, pictures and what's passed over silently.
 13. Adding, changing or removing an ignored file never changes the report or the exit code.
@@ -89,17 +90,23 @@ None.
 - A related job counts as having held a file, or seen the work, if it had those contents for any
   teeth or with no proper name, but not as another stage.
 - A related job's survey couldn't read an input if it couldn't read a file by any name that the
-  input has had in either job.
+  input has had in either job. A renumbered file's old name isn't guessed.
 - A copy is uncertain if a related job's surveys saw two of its files arrive in the wrong order,
   even if the fresh scan once waited beside the work, or was only renamed to cover another tooth.
   So it is if the input arrived there while the work couldn't be read (17).
+- The old numbers of two files are the teeth that a related job has had them both for. If it never
+  had the input properly named, they're the work's, unless this job still has that stage for them.
+- A bridge's scan that was misnamed for another of its teeth, and put right, leaves no doubt in a
+  plain copy. It does once the bridge is renumbered, since those same files were once stale (11).
+- Work that's renumbered in its own job, or in a folder that's followed, is uncertain at best if it
+  was outdated under the old numbers.
 - WHY gives a related job that was renamed by the first of its names, in name order, that has the
   sighting. That may be a former one.
 - A note with the very contents of a work file relates no two jobs, and doesn't show that a related
   job had the work. Otherwise it's remembered like any skipped file, so mill-14.txt that's renamed
   mill-14.nc keeps its first date.
 - A design that's passed over still leaves a doubt if a related job had all the same designs, by the
-  same names, and found that one the newest and its scan replaced.
+  same names or renumbered with the same extensions, and found that one the newest and its scan replaced.
 - A properly named copy of a file counts as that file getting its proper name, even if the original
   stays.
 - What a file held before it was overwritten under its improper name counts under its proper name

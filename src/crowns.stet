@@ -214,12 +214,13 @@ fn Evidence.wrongly_passed_over(self, numbers: Teeth, current: [Version]) -> Lis
     if current.has(design) or @is_newest(design, numbers, designs) { continue }
     for input in files {
       if not design.label.teeth.any(tooth => feeds(input, design, tooth)) { continue }
-      witness = @relatives.first_where(relative => relative.history.views.any(view => {
-        @was_newest(view, design, numbers, designs) and design.label.teeth.any(tooth => {
-          feeds(input, design, tooth)
-            and relative.found_outdated(view, input, design, tooth, @tolerance)
+      witness = @relatives.first_where(relative => {
+        asked = relative.teeth_for(@history, input, design)
+        relative.history.views.any(view => {
+          @was_newest(view, design, numbers, designs)
+            and asked.any(tooth => relative.found_outdated(view, input, design, tooth, @tolerance))
         })
-      })) else continue
+      }) else continue
 
       findings.push(Finding { step: :design, reason: :seen_apart(input, design, witness.name) })
     }
@@ -228,8 +229,8 @@ fn Evidence.wrongly_passed_over(self, numbers: Teeth, current: [Version]) -> Lis
   findings
 }
 
-// Whether another job's survey had all these designs by the same names, and didn't pass this one
-// over.
+// Whether another job's survey had all these designs, by the same names or for other teeth, and
+// didn't pass this one over.
 fn Evidence.was_newest(
   self,
   view: View,
@@ -237,10 +238,16 @@ fn Evidence.was_newest(
   numbers: Teeth,
   designs: [Version],
 ) -> Bool {
-  designs.all(own => view.files.any(file => file.path == own.path and file.digest == own.digest))
-    and view.files.any(
-      file => file.digest == design.digest and @is_newest(file, numbers, view.files)
-    )
+  designs.all(own => view.files.any(file => is_namesake(file, own))) and view.files.any(file => {
+    asked = if file.label == design.label { numbers } else { file.label.teeth }
+    file.digest == design.digest and @is_newest(file, asked, view.files)
+  })
+}
+
+fn is_namesake(file: Version, own: Version) -> Bool {
+  if file.digest != own.digest { return false }
+  is_renumbered = file.label.stage == own.label.stage and file.label.teeth != own.label.teeth
+  file.path == own.path or (is_renumbered and extension(file.path) == extension(own.path))
 }
 
 fn Evidence.is_newest(self, design: Version, numbers: Teeth, others: [Version]) -> Bool {
@@ -330,6 +337,28 @@ fn Evidence.output_findings(self, output: Version) -> List<Finding> {
 
   output.label.teeth.flat_map(tooth => @out_of_order(output, tooth) + @withdrawn(output, tooth))
     + @seen_apart(output)
+    + @renumbered(output)
+}
+
+// Nor do new numbers lift what this job's own surveys saw under the old ones. That matters too if
+// the files were moved to another folder, which goes on from the same history.
+fn Evidence.renumbered(self, output: Version) -> List<Finding> {
+  require output.origin.view < @history.views.size
+  claim every finding in result { not finding.is_certain() }
+
+  if @history.teeth_of(output).all(tooth => output.label.teeth.has(tooth)) { return [] }
+  past = Relative { name: "", history: @history }
+  @history.latest().files.filter_map(input => {
+    if not output.label.teeth.any(tooth => feeds(input, output, tooth)) { return none }
+    tooth = try past.teeth_for(@history, input, output).first_where(tooth => {
+      @history.views.any(view => past.found_outdated(view, input, output, tooth, @tolerance))
+    })
+
+    if not @is_in_order(input, output) { return none }
+    was_unread = order.arrived_unread(@history.views, input, output, tooth)
+    how: Order = if was_unread { :arrived_unread } else { :arrived_late }
+    Finding { step: output.label.stage, reason: :out_of_order(how, input, output) }
+  })
 }
 
 // A related job can only cast doubt on what this job's own surveys would pass.
@@ -341,9 +370,11 @@ fn Evidence.seen_apart(self, output: Version) -> List<Finding> {
   }
 
   @history.latest().files.filter_map(input => {
-    witness = try @relatives.first_where(relative => output.label.teeth.any(tooth => {
-      feeds(input, output, tooth) and relative.doubts(@history, input, output, tooth, @tolerance)
-    }))
+    if not output.label.teeth.any(tooth => feeds(input, output, tooth)) { return none }
+    witness = try @relatives.first_where(relative => {
+      relative.teeth_for(@history, input, output)
+        .any(tooth => { relative.doubts(@history, input, output, tooth, @tolerance) })
+    })
 
     if not @is_in_order(input, output) { return none }
     Finding { step: output.label.stage, reason: :seen_apart(input, output, witness.name) }

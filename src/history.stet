@@ -168,6 +168,23 @@ pub fn unread_since(views: [View], file: Version, origin: Origin) -> Size {
   last_clear.map(at => at + 1) else 0
 }
 
+// All the teeth that the file's contents have been named for, as its stage.
+pub fn History.teeth_of(self, file: Version) -> List<Tooth> {
+  claim every tooth: Tooth {
+    result.has(tooth) == any view in @views { view.holds(file.label.stage, tooth, file.digest) }
+  }
+
+  var found = List<Tooth>()
+  for view in @views {
+    for other in view.files {
+      if other.digest != file.digest or other.label.stage != file.label.stage { continue }
+      for tooth in other.label.teeth { found.push_unique(tooth) }
+    }
+  }
+
+  found
+}
+
 // Looks for the same label first, so that a file's origin stays the same from survey to survey. A
 // file whose name has gained or lost a tooth is still the same work.
 pub fn History.origin_of(self, label: Label, digest: Digest) -> Origin? {

@@ -265,8 +265,14 @@ fn check_renumbered_copy(steps: [Step], changes: [(Slot, Data)]) {
 
   var files = copy lab.folders[:x]
   for (slot, held) in changes { files[slot] = held }
-  expect rows_of(lab.survey_with(:y, files, "24"), :y)
-    == rows_of(lab.survey_with(:y, files, "14"), :y)
+  (renumbered, plain) = (lab.survey_with(:y, files, "24"), lab.survey_with(:y, files, "14"))
+
+  // Only its old name could show that a file which no survey has read is one that couldn't be.
+  if changes.any(((slot, _)) => steps.has(:write(:x, slot, :unreadable))) {
+    expect mark(renumbered, :y) == "uncertain" or mark(plain, :y) == mark(renumbered, :y)
+  } else {
+    expect rows_of(renumbered, :y) == rows_of(plain, :y)
+  }
 }
 
 test "a copy that's named for another tooth has just the doubts that it would have had" {

@@ -80,7 +80,26 @@ fn related_names(known: Memory, owners: Owners, name: Text) -> List<Text> {
   names.keys().sorted()
 }
 
-// Whether this job's surveys cast doubt on two files of a job whose own history is `own`.
+// The teeth to ask this job about, for two files of a job whose own history is `own`. They're those
+// that the two share today, and any that they had before their numbers were changed.
+pub fn Relative.teeth_for(self, own: History, input: Version, output: Version) -> List<Tooth> {
+  shared = output.label.teeth.filter(tooth => input.label.teeth.has(tooth))
+  others = @history.teeth_of(output).filter(tooth => not shared.has(tooth))
+  if others.is_empty() { return shared }
+
+  // An input that was never named here goes with the work, if their job has given up the number.
+  (of_input, left) =
+    (@history.teeth_of(input), others.filter(tooth => not output.label.teeth.has(tooth)))
+  if of_input.is_empty() {
+    return shared + left.filter(tooth => not own.latest().has_stage(input.label.stage, tooth))
+  }
+
+  // Within a bridge, a file may have been misnamed for a while and then put right.
+  if left.is_empty() and teeth.overlap(of_input, shared) { return shared }
+  shared + others.filter(tooth => of_input.has(tooth))
+}
+
+// Whether this job's surveys cast doubt on those two files, for one of those teeth.
 pub fn Relative.doubts(
   self,
   own: History,

@@ -104,3 +104,28 @@ test "a job's former names cast no doubt on it" {
   expect rows_after(["{name} scan-14= {drafts}", "{name} scan-14=a {drafts}", "k scan-14=b {work}"])
     == ready
 }
+
+test "a renumbered bridge is doubted for just the scan that was replaced" {
+  bridge = "design-14-15=d mill-14-15=m"
+  stale = ["j scan-14=a scan-15=c {bridge}", "j scan-14=a scan-15=b {bridge}"]
+  (kept, fresh) = each((24, 25), (15, 16), (15, 14))
+  numbers = "{min(kept, fresh)}+{max(kept, fresh)}"
+  copied = "k scan-{kept}=a scan-{fresh}=b design-{numbers}=d mill-{numbers}=m"
+  why = "scan-{fresh} wasn't there when design-{numbers} was seen in job j"
+  expect rows_after(stale + ["j; {copied}"]) == "k {numbers} uncertain check design {why}"
+  expect rows_after(["j scan-14=a scan-15=b {bridge}; {copied}"]) == "k {numbers} ready"
+}
+
+test "a copy of a bridge whose scan was misnamed for a while is as good as the bridge" {
+  rest = "scan-14=a design-14-15=d mill-14-15=m"
+  expect rows_after([
+    "j scan-15=b {rest}",
+    "j scan-14-15=b {rest}",
+    "j scan-15=b {rest}; k scan-15=b {rest}",
+  ]) == "k 14+15 ready"
+}
+
+test "a stock design for a second tooth hasn't been renumbered" {
+  expect rows_after(["j scan-14=a {work}; k scan-14=a {work} scan-24=b design-24=d mill-24=m2"])
+    == "k 14 ready k 24 ready"
+}
