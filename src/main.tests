@@ -936,3 +936,24 @@ test "a stale crown isn't ready in a copy whose tooth number is corrected" with 
     expect rows(result) == ["4 24 uncertain check design {why}"] and result.exit_code == 1
   })
 }
+
+test "a fresh scan that's named for Mill Street Dental doesn't pass for later work" with scenarios {
+  in_lab(() => {
+    put_crown("1", "14", 3h, 2h, 1h)
+    _ = surveyed()
+    name = each(
+      "Mill Street Dental rescan-14.stl",
+      "Mill Street Dental scans/14.stl",
+      "Smile Design rescan-14.stl",
+    )
+
+    put("1/{name}", "a fresh scan", 0s)
+    result = if each(false, true) { surveyed_by([]) } else { surveyed(" --job 1") }
+    expect rows(result) == ["1 14 uncertain check scan {name} names more than one stage"]
+    expect has_line(result, "1/{name} names more than one stage") and result.exit_code == 1
+
+    rename("jobs/1/{name}", "jobs/1/rescan-14.stl")
+    why = "rescan-14.stl has contents that arrived after design-14.stl"
+    expect rows(surveyed_by([])) == ["1 14 stale redo design {why}"]
+  })
+}
