@@ -145,3 +145,35 @@ test "a note or a picture is known by its last extension, whatever its name or f
     expect read(path, :fdi) == label(:milling, [14])
   }
 }
+
+const stage_words: List<(Text, Stage)> = [
+  ("scan", :scan),
+  ("Scans", :scan),
+  ("rescan", :scan),
+  ("design", :design),
+  ("DESIGNS", :design),
+  ("redesign", :design),
+  ("Mill", :milling),
+  ("milling", :milling),
+  ("remill", :milling),
+]
+
+test "wherever two stage words are in a name, it has a stage only if they agree" {
+  ((first, stage), (second, other)) = (each(stage_words), each(stage_words))
+  path = each(
+    "{first} Street {second}-14.stl",
+    "{first}-14 for {second}.stl",
+    "{first}14_2027_{second}",
+    "scans/{first}-14.{second}",
+    "mill/{first} Street {second}/14.stl",
+  )
+
+  expect read(path, :fdi).label()?.stage == if stage == other { some(stage) } else { none }
+}
+
+test "so it is with a word that ends in scan, after a stage word in a file's own name" {
+  (word, stage) = each(stage_words)
+  path = each("Smile {word} PrepScan-14.stl", "{word}-14 Primescan.stl", "3Dscan {word} 14 3Dscan")
+  expect read(path, :fdi).label()?.stage == if stage is :scan { some(stage) } else { none }
+  expect read(each("Primescan {word}-14.stl", "{word} PrepScan/14.stl"), :fdi) == label(stage, [14])
+}
