@@ -118,7 +118,9 @@ fn read_folder(job: io.Folder, names: Names) -> Listing {
 
 data Item { kind: Kind, naming: Naming }
 
-spec fn Item.is_unplaced(self) -> Bool { @naming is :unclear | :unclear_by_rule | :unforeseen }
+spec fn Item.is_unplaced(self) -> Bool {
+  @naming is :unclear | :ambiguous | :unclear_by_rule | :unforeseen
+}
 
 type Kind = file(FileState) | link | special | closed(problem: Text)
 
@@ -177,6 +179,7 @@ fn read_item(job: io.Folder, path: Str, item: Item) -> Reading {
       return :read(Sighting { path, label, digest: contents.digest, stamp: contents.stamp })
     }
     (:file(_), :unclear | :paperwork | :unrelated) => "has no clear tooth numbers after its stage"
+    (:file(_), :ambiguous) => "names more than one stage"
     (:file(_), :unclear_by_rule) => "has no clear tooth numbers"
     (:file(_), :unforeseen) => "matches no rule"
   }

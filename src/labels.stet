@@ -15,6 +15,7 @@ pub fn Label.covers(self, stage: Stage, tooth: Tooth) -> Bool {
 pub type Naming =
   | labeled(Label)
   | unclear  // It names a stage, but its teeth can't be made out, so it may be for any crown.
+  | ambiguous  // It names more than one stage, so it may be any of them, for any crown.
   | paperwork  // It names a stage, but is a note or a picture.
   | unrelated  // It names no stage.
   | unclear_by_rule  // A rule gives it a stage, but no clear teeth.
@@ -150,6 +151,12 @@ fn is_left_out(number: Int?, found: [Tooth], numbering: Numbering) -> Bool {
   number is some(n) and teeth.span(numbering, n, n) is some([tooth]) and not found.has(tooth)
 }
 
+// Whether a word that comes after this stage's, in the same name, is for another.
+fn Word.contradicts(self, stage: Stage, is_own_name: Bool) -> Bool {
+  if is_own_name and @letters.ends_with("scan") { return stage is not :scan }
+  stage_named(@letters) is some(other) and other != stage
+}
+
 // The stage comes from the file's name, or else from the nearest folder that names one. The teeth
 // follow it.
 pub fn read(path: Str, numbering: Numbering) -> Naming {
@@ -159,10 +166,12 @@ pub fn read(path: Str, numbering: Numbering) -> Naming {
   var later_words = List<Word>()
   names = path.split('/').list()
   for depth, name in reverse names {
-    words = if depth == names.size - 1 { own_words_of(name) } else { words_of(name) }
+    is_own_name = depth == names.size - 1
+    words = if is_own_name { own_words_of(name) } else { words_of(name) }
     for at, word in words {
       stage = stage_named(word.letters) else continue
       if is_paperwork(path) { return :paperwork }
+      if words[at + 1..].any(later => later.contradicts(stage, is_own_name)) { return :ambiguous }
       found = teeth_in(words[at..] + later_words, numbering) else return :unclear
       return :labeled(Label { stage, teeth: found })
     }

@@ -128,9 +128,9 @@ test "a second such word loses no tooth" {
   expect read("PrepScan-14-16scan.stl", :fdi) == :unclear
 }
 
-test "such a word is no stage beside a stage word or in a folder's name, and nor is any other" {
-  expect read(each("Primescan design-14.stl", "design-14 Primescan15.stl"), :fdi)
-    == label(:design, [14])
+test "such a word is no stage before a stage word or in a folder's name, and nor is any other" {
+  expect read("Primescan design-14.stl", :fdi) == label(:design, [14])
+  expect read("design-14 Primescan15.stl", :fdi) == :ambiguous
   expect read(each("Primescan/14.stl", "prep-14.stl", "scanbody-14.stl", "PrepScans-14.stl"), :fdi)
     == :unrelated
 }
@@ -168,12 +168,18 @@ test "wherever two stage words are in a name, it has a stage only if they agree"
     "mill/{first} Street {second}/14.stl",
   )
 
-  expect read(path, :fdi).label()?.stage == if stage == other { some(stage) } else { none }
+  expect read(path, :fdi) == if stage == other { label(stage, [14]) } else { :ambiguous }
 }
 
 test "so it is with a word that ends in scan, after a stage word in a file's own name" {
   (word, stage) = each(stage_words)
   path = each("Smile {word} PrepScan-14.stl", "{word}-14 Primescan.stl", "3Dscan {word} 14 3Dscan")
-  expect read(path, :fdi).label()?.stage == if stage is :scan { some(stage) } else { none }
+  expect read(path, :fdi) == if stage is :scan { label(stage, [14]) } else { :ambiguous }
   expect read(each("Primescan {word}-14.stl", "{word} PrepScan/14.stl"), :fdi) == label(stage, [14])
+}
+
+test "only the name that gives the stage counts, and a note stays a note" {
+  expect read("Mill Street Dental scans/design-14.stl", :fdi) == label(:design, [14])
+  expect read("Mill Street Dental/scans/14.stl", :fdi) == label(:scan, [14])
+  expect read("scan-14 for design.pdf", :fdi) == :paperwork
 }

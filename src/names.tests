@@ -25,6 +25,8 @@ test "the first rule that matches decides, and built-in names come last" {
   expect named(exports, "scan-14.nc") == label(:milling, [14])
   expect named(exports, "scan-14.stl") == label(:scan, [14])
   expect named(exports, "scan-upper.stl") == :unclear
+  expect named(exports, "Smile Design mill-14.nc") == label(:milling, [14])
+  expect named(exports, "Smile Design scan-14.stl") == :ambiguous
 }
 
 test "a jaw's scan is for all of its teeth, milk teeth too, and for no others" {
