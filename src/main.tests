@@ -957,3 +957,20 @@ test "a fresh scan that's named for Mill Street Dental doesn't pass for later wo
     expect rows(surveyed_by([])) == ["1 14 stale redo design {why}"]
   })
 }
+
+test "a fresh scan14v2.stl isn't skipped, and nor is one with an unusual space" with scenarios {
+  in_lab(() => {
+    put_crown("1", "14", 3h, 2h, 1h)
+    _ = surveyed()
+    name = each("scan14v2.stl", "rescan14b.stl", "rescan\u{a0}14.stl", "rescan\u{3000}14.stl")
+    put("1/{name}", "a fresh scan", 0s)
+    row = if name.is_ascii() {
+      "1 14 uncertain check scan {name} has no clear tooth numbers after its stage"
+    } else {
+      "1 14 stale redo design {name} has contents that arrived after design-14.stl"
+    }
+
+    result = surveyed(" --job 1")
+    expect rows(result) == [row] and result.exit_code == 1
+  })
+}
