@@ -183,3 +183,29 @@ test "only the name that gives the stage counts, and a note stays a note" {
   expect read("Mill Street Dental/scans/14.stl", :fdi) == label(:scan, [14])
   expect read("scan-14 for design.pdf", :fdi) == :paperwork
 }
+
+type NamePart = digit | tooth | letter | version | word | stage | dash | space | slash | extension
+
+type NameParts = List<NamePart> where it.size <= 6
+
+fn spelled(parts: [NamePart]) -> Text {
+  texts = ["3", "14", "b", "v2", "prep", "scan", "-", " ", "/", ".stl"]
+  parts.map(part => copy texts[Int(part)]).join("")
+}
+
+test "a stage with a digit straight after it reads as if a dash came between" (rest: NameParts) {
+  word = each("scan", "Rescan", "designs", "MILL", "PrepScan", "3Dscan", "Smile Design PrepScan")
+  (start, numbering) = (each("", "1042 ", "mill/"), each(Numbering.all))
+  ending = "{each("3", "14", "003")}{spelled(rest)}"
+  expect read("{start}{word}{ending}", numbering) == read("{start}{word}-{ending}", numbering)
+}
+
+test "any Unicode space reads as a plain one" {
+  path = each("1042 rescan 14.stl", "scans 14/a", "mill 3 to 5 (2).nc", "Mill Street scan-14.stl")
+  numbering = each(Numbering.all)
+  for code in 0..=0xffff {
+    space = Char.of(u32(code)) else continue
+    if not space.is_space() and code is not 0x200b | 0xfeff { continue }
+    expect read(path.replace(" ", "{space}"), numbering) == read(path, numbering)
+  }
+}
