@@ -74,6 +74,9 @@ None.
 - Hidden files and folders, Thumbs.db, desktop.ini and lost+found are passed over silently.
 - A stage in a file's own name comes before a folder's, so `designs/PrepScan-14.stl` is a scan, and
   `scans/14/UpperJawScan.stl` has no clear teeth.
+- The zero-width spaces U+200B and U+FEFF count as spaces in a name. A rule's pattern still needs the
+  very space that it has.
+- A tooth that's stuck to its stage can end a range, so `scan14-scan16.stl` includes tooth 15.
 - An extension is a word like any other, so `design-14.scan` names more than one stage.
 - In a name, the teeth end at a number of three or more digits, such as a year, at "copy", or at a
   space and a bracket. Any small number between the stage and that end is taken for a tooth, so

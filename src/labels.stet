@@ -42,12 +42,25 @@ pub fn is_paperwork(path: Str) -> Bool {
 // A run of letters and digits, as "tooth14" is, split where its last digits begin.
 data Word { letters: Text, digits: Text, follows_dash: Bool, is_extension: Bool = false }
 
+fn Word.new(text: Str, follows_dash: Bool) -> Word {
+  letters =
+    text.first_bytes(text.bytes.find_last_where(c => not c.is_digit()).map(i => i + 1) else 0)
+  Word { letters, digits: text[letters.size..], follows_dash }
+}
+
 const separators = ascii_set_where(c => not (c is 'a'..='z' | '0'..='9' | '-'))
 
 const dashes = ["‐", "‑", "–", "—", "−", " to ", "-to-", "_to_", " thru ", " through "]
 
-fn words_of(name: Str) -> List<Word> {
-  var plain = name.lower_ascii()
+// The last two have no width.
+fn is_space(c: Char) -> Bool { c.is_space() or c is '\u{200b}' | '\u{feff}' }
+
+fn words_of(name: Str, is_own_name: Bool = false) -> List<Word> {
+  var plain = ""
+  for c in name.chars {
+    plain.push_char(if is_space(c) { ' ' } else { c.lower_ascii() })
+  }
+
   for dash in dashes { plain = plain.replace(dash, "-") }
   for comma in ["+", "&", ","] { plain = plain.replace(comma, " and ") }
 
@@ -64,9 +77,13 @@ fn words_of(name: Str) -> List<Word> {
       if is_tooth_prefix(word) { follows_prefix = true }
       if word == "" or is_tooth_prefix(word) { continue }
 
-      letters =
-        word.first_bytes(word.bytes.find_last_where(c => not c.is_digit()).map(i => i + 1) else 0)
-      words.push(Word { letters, digits: word[letters.size..], follows_dash })
+      if stuck_stage_end(word, is_own_name) is some(end) {
+        words.push(Word(word[..end], follows_dash))
+        words.push(Word(word[end..], follows_dash: true))
+      } else {
+        words.push(Word(word, follows_dash))
+      }
+
       (follows_dash, follows_prefix) = (false, false)
     }
   }
@@ -74,10 +91,26 @@ fn words_of(name: Str) -> List<Word> {
   words
 }
 
+// Where the stage ends in a word such as "scan14v2". One with just a tooth after it is left whole,
+// so that a range reaches that tooth, as in "scan14-scan16".
+fn stuck_stage_end(word: Str, is_own_name: Bool) -> Size? {
+  for end, c in word.bytes {
+    if not c.is_digit() { continue }
+    if stage_named(word[..end]) is none and not (is_own_name and word[..end].ends_with("scan")) {
+      continue
+    }
+
+    is_tooth = word.size - end <= 2 and word[end..].to_int() is not none
+    return if is_tooth { none } else { end }
+  }
+
+  none
+}
+
 // A file's own name is read like a folder's, but may have an extension. And if it has no stage
 // word, one such as "PrepScan" counts as "scan".
 fn own_words_of(name: Str) -> List<Word> {
-  var words = words_of(name)
+  var words = words_of(name, is_own_name: true)
   if edit words.last() is some(last) {
     last.is_extension = name.lower_ascii().ends_with(".{last.letters}{last.digits}")
   }

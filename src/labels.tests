@@ -195,6 +195,9 @@ fn spelled(parts: [NamePart]) -> Text {
 
 test "a stage with a digit straight after it reads as if a dash came between" (rest: NameParts) {
   word = each("scan", "Rescan", "designs", "MILL", "PrepScan", "3Dscan", "Smile Design PrepScan")
+  is_stage = stage_named(word.lower_ascii()) is not none or not rest.has(:slash)
+  if not is_stage { return }  // A word that only ends in scan is none in a folder's name.
+
   (start, numbering) = (each("", "1042 ", "mill/"), each(Numbering.all))
   ending = "{each("3", "14", "003")}{spelled(rest)}"
   expect read("{start}{word}{ending}", numbering) == read("{start}{word}-{ending}", numbering)
@@ -208,4 +211,9 @@ test "any Unicode space reads as a plain one" {
     if not space.is_space() and code is not 0x200b | 0xfeff { continue }
     expect read(path.replace(" ", "{space}"), numbering) == read(path, numbering)
   }
+}
+
+test "a range still reaches a tooth that's stuck to its stage" {
+  expect read(each("scan14-scan16.stl", "PrepScan14-BiteScan16.stl"), :fdi)
+    == label(:scan, [14, 15, 16])
 }
