@@ -974,3 +974,18 @@ test "a fresh scan14v2.stl isn't skipped, and nor is one with an unusual space" 
     expect rows(result) == [row] and result.exit_code == 1
   })
 }
+
+test "a fresh scan of three teeth leaves none of them ready, however it's named" with scenarios {
+  in_lab(() => {
+    for tooth in 14..=16 { put_crown("1", "{tooth}", 3h, 2h, 1h) }
+    _ = surveyed()
+    (name, totals) = each(
+      ("rescan-14-thru-16.stl", "0 ready, 3 stale, 0 uncertain"),
+      ("rescan 14 to16.stl", "0 ready, 0 stale, 3 uncertain"),
+      ("rescan-14-prep15.stl", "0 ready, 0 stale, 3 uncertain"),
+    )
+
+    put("1/{name}", "a fresh scan", 0s)
+    expect has_line(surveyed(), totals)
+  })
+}
