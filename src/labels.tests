@@ -217,3 +217,36 @@ test "a range still reaches a tooth that's stuck to its stage" {
   expect read(each("scan14-scan16.stl", "PrepScan14-BiteScan16.stl"), :fdi)
     == label(:scan, [14, 15, 16])
 }
+
+test "to, thru and through make a range with any spaces, dashes or underscores around them" {
+  numbering = each(Numbering.all)
+  (first, last) = bridge_ends(numbering)
+  gaps = [" ", "-", "_", " - ", "__", "–", "\u{a0}"]
+  range = "{first}{each(gaps)}{each("to", "Thru", "THROUGH")}{each(gaps)}{each("", "#", "t")}{last}"
+  expect read("scan-{range}.stl", numbering) == label(:scan, [first, first + 1, last])
+}
+
+test "whatever is stuck to another tooth, the name has that tooth or no clear teeth" {
+  numbering = each(Numbering.all)
+  (first, last) = bridge_ends(numbering)
+  before = each("prep", "to", "and", "ok", "Präp", "t", "tooth", "teeth", "scan", "2nd", "BiteScan")
+  after = each("", "b", "v2")
+  path = each(
+    "scan-{first}-{before}{last}{after}.stl",
+    "PrepScan-{first}+{before}{last}{after}.stl",
+    "scan-{before}{last}{after} {first}",
+    "scan-{first} (2) {before}{last}{after}.stl",
+    "scans/{first}/{before}{last}{after}/top.stl",
+  )
+
+  naming = read(path, numbering)
+  expect naming == :unclear
+    or (naming is :labeled(found) and found.teeth.any(tooth => tooth == last))
+}
+
+test "a version, a shade, a measure, a long number or an extension is still no tooth" {
+  ending =
+    each("-v12.stl", "_V3b.stl", " A2.stl", "-B1v2.stl", "-98x16mm.stl", "-img012.stl", ".mp4")
+  expect read("scan-14{ending}", each(Numbering.all)) == label(:scan, [14])
+  expect read(each("scan-14-prep14.stl", "scan-prep14-14.stl"), :fdi) == label(:scan, [14])
+}
