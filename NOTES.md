@@ -82,9 +82,12 @@ None.
   space and a bracket. Any small number between the stage and that end is taken for a tooth, so
   write a version as `-v2`.
 - A name has no clear teeth if another tooth follows a bracket or "copy", as in `14 (15) 16`, other
-  than as the copy's number, or has letters stuck to it, as in `14-16b`, `3-5b` or `3-5v2`. So with
-  universal numbers, `scan-14-3d.stl` has none. `12mm` is no tooth, and nor is one digit with
-  several letters, as in `3mf`, or the extension `.7z`.
+  than as the copy's number, or has letters stuck to it, as in `14-16b`, `3-5b`, `3-5v2` or `3to 5`.
+  So with universal numbers, `scan-14-3d.stl` has none. `12mm` is no tooth, and nor is one digit with
+  several letters after it, as in `3mf`, or the extension `.7z`.
+- Letters before a tooth count too, as in `14-prep15`, `14-t15b` or `scans/14/slice15.dcm`, unless
+  they're just a stage, "t", "tooth" or "teeth". `v12`, one letter and one digit as in `A2`, and
+  the extension `.mp4` are no teeth. Only "v" makes a version, so `14-rev12` has no clear teeth.
 - "Recopied" covers anything that touched a file and left its contents, such as a change of owner,
   and known contents under a new name. For wholly other teeth, or another stage, they're "new".
 - A job that has had several names doesn't tie with itself: the latest of them is taken.

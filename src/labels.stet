@@ -50,7 +50,11 @@ fn Word.new(text: Str, follows_dash: Bool) -> Word {
 
 const separators = ascii_set_where(c => not (c is 'a'..='z' | '0'..='9' | '-'))
 
-const dashes = ["‐", "‑", "–", "—", "−", " to ", "-to-", "_to_", " thru ", " through "]
+const dashes = ["‐", "‑", "–", "—", "−"]
+
+const range_words = ["to", "thru", "through"]
+
+const around_range_word = [" ", "-", "_", "#"]
 
 // The last two have no width.
 fn is_space(c: Char) -> Bool { c.is_space() or c is '\u{200b}' | '\u{feff}' }
@@ -62,6 +66,13 @@ fn words_of(name: Str, is_own_name: Bool = false) -> List<Word> {
   }
 
   for dash in dashes { plain = plain.replace(dash, "-") }
+  for word in range_words {
+    if not plain.contains(word) { continue }
+    for before in around_range_word {
+      for after in around_range_word { plain = plain.replace("{before}{word}{after}", "-") }
+    }
+  }
+
   for comma in ["+", "&", ","] { plain = plain.replace(comma, " and ") }
 
   // File managers number their copies, as in "scan-14 (2).stl", and that number isn't a tooth. One
@@ -118,7 +129,9 @@ fn own_words_of(name: Str) -> List<Word> {
   if words.any(word => stage_named(word.letters) is not none) { return words }
   first = words.find_where(word => word.letters.ends_with("scan")) else return words
   for at, edit word in words {
-    may_be_tooth = at > first and word.stuck_number() is not none
+    hides_number =
+      word.stuck_number() is not none or not numbers_after_letters(word.letters).is_empty()
+    may_be_tooth = at > first and hides_number
     if word.letters.ends_with("scan") and not may_be_tooth { word.letters = "scan" }
   }
 
@@ -132,15 +145,33 @@ fn Word.tooth_number(self) -> Int? {
   if is_prefix { @digits.to_int() } else { none }
 }
 
-// A number with letters stuck to it, as in "16b", "5b" or "5v2". Those of "12mm", "3mf" and the
-// extension ".7z" are no teeth.
+// A number with letters stuck to it, as in "16b", "5b", "5v2" or "3to". Those of "12mm", "3mf" and
+// the extension ".7z" are no teeth.
 fn Word.stuck_number(self) -> Int? {
   size = try @letters.bytes.find_where(c => not c.is_digit())
   rest = @letters[size..]
   is_stuck = rest == "v"
+    or range_words.has(rest)
     or (size == 2 and rest != "mm")
     or (size == 1 and is_one_letter(rest) and not @is_extension)
   if is_stuck { @letters[..size].to_int() } else { none }
+}
+
+// The small numbers that come straight after letters, as in "prep15" or "t5b". Those of "v12", "A2"
+// and "98x14mm" are no teeth.
+fn numbers_after_letters(text: Str) -> List<Int> {
+  runs = text.bytes.chunks_by(c => c.is_digit())
+  var numbers = List<Int>()
+  for at, run in runs {
+    if at == 0 or run.size > 2 { continue }
+    number = run.to_int() else continue
+    letters = runs[at - 1].utf8_lossy()
+    is_shade = run.size == 1 and is_one_letter(letters) and not is_tooth_prefix(letters)
+    is_measure = runs.get(at + 1) is some(unit) and unit == "mm".bytes
+    if not (letters == "v" or is_shade or is_measure) { numbers.push(number) }
+  }
+
+  numbers
 }
 
 fn is_one_letter(text: Str) -> Bool {
@@ -152,6 +183,7 @@ fn is_one_letter(text: Str) -> Bool {
 // scan.
 fn teeth_in(words: [Word], numbering: Numbering) -> Teeth? {
   var found = List<Tooth>(), previous: Int? = none, has_ended = false
+  var passed_over = List<Int>()
   for at, word in words {
     is_date_or_order = word.letters == "" and word.digits.size > 2
     if is_date_or_order { break }
@@ -159,6 +191,10 @@ fn teeth_in(words: [Word], numbering: Numbering) -> Teeth? {
     if is_left_out(word.stuck_number(), found, numbering) { return none }
 
     number = word.tooth_number()
+    if number is none and not word.is_extension {
+      passed_over.append(numbers_after_letters(word.letters + word.digits))
+    }
+
     if has_ended {
       is_copy_number = word.letters == "" and words[at - 1].letters == "copy"
       if not is_copy_number and is_left_out(number, found, numbering) { return none }
@@ -170,6 +206,7 @@ fn teeth_in(words: [Word], numbering: Numbering) -> Teeth? {
     previous = number
   }
 
+  if passed_over.any(number => is_left_out(number, found, numbering)) { return none }
   found.sort()
   found.dedup()
   Teeth.of(found)

@@ -125,7 +125,7 @@ test "in a name with no stage word, any word that ends in scan reads as scan doe
 
 test "a second such word loses no tooth" {
   expect read("PrepScan14+BiteScan16.stl", :fdi) == label(:scan, [14, 16])
-  expect read("PrepScan-14-16scan.stl", :fdi) == :unclear
+  expect read("PrepScan-14-{each("", "prep")}16scan.stl", :fdi) == :unclear
 }
 
 test "such a word is no stage before a stage word or in a folder's name, and nor is any other" {
@@ -249,4 +249,9 @@ test "a version, a shade, a measure, a long number or an extension is still no t
     each("-v12.stl", "_V3b.stl", " A2.stl", "-B1v2.stl", "-98x16mm.stl", "-img012.stl", ".mp4")
   expect read("scan-14{ending}", each(Numbering.all)) == label(:scan, [14])
   expect read(each("scan-14-prep14.stl", "scan-prep14-14.stl"), :fdi) == label(:scan, [14])
+}
+
+test "a range word that's stuck to either end leaves the teeth unclear" {
+  word = each("to", "thru", "through")
+  expect read(each("scan-3{word} 5", "scan-3 {word}5", "scan-1+3{word}5"), :universal) == :unclear
 }
