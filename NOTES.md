@@ -139,6 +139,8 @@ None.
 - Several runs that fit `{teeth}` leave a file without clear teeth even if they're the same teeth.
 - A file whose stage or teeth change with the rules is listed as a renamed one is: as removed, and
   then as recopied, new or not read. One that's no longer ignored has only just arrived.
+- So is a file that an older memory read differently. That's worked out once for all its jobs, by
+  the `--numbering` of the first survey that opens it.
 - `--job` follows its job's rename, and doubts it by what's remembered of related jobs, as a full
   survey does. A folder that it doesn't open isn't gone, and can still be followed to later.
 - If `--job` follows a rename while an unopened folder could be another part of the same job, the

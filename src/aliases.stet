@@ -2,6 +2,7 @@
 // label isn't the one that its built-in name gives is known by an alias, which is its path and then
 // that label. Listings and histories have the alias in place of the path, and so see a rename.
 import ./labels { Label }
+import ./teeth { Numbering }
 
 // No path has this in it.
 const separator = '\u{0}'
@@ -15,6 +16,11 @@ pub fn of(path: Str, label: Label?) -> Text {
   }
 
   "{path}{separator}{reading}"
+}
+
+// What the surveys know a file by, if it's read as having this label.
+pub fn if_needed(path: Str, label: Label?, numbering: Numbering) -> Text {
+  if label == labels.read(path, numbering).label() { path } else { of(path, label) }
 }
 
 // A path that has no alias is returned as it is.

@@ -295,6 +295,28 @@ fn History.add(edit self, take view: View, unnamed: [Contents]) {
   }
 }
 
+// Replaces each path that's a key of `renames` by its value, wherever a survey has it.
+pub fn History.respell(edit self, renames: Map<Text, Text>) {
+  @views = @views.map(view => view.respelled(renames))
+}
+
+fn View.respelled(self, renames: Map<Text, Text>) -> View {
+  View {
+    files: @files.map(file => Version {
+      ..file,
+      path: renames.get(file.path) else file.path,
+      origin: file.origin.respelled(renames),
+      misnamed: file.misnamed.map(origin => origin.respelled(renames)),
+    }),
+    unread: @unread.map(path => copy (renames.get(path) else path)),
+    unnamed: @unnamed.map(file => Unnamed { ..file, path: renames.get(file.path) else file.path }),
+  }
+}
+
+fn Origin.respelled(self, renames: Map<Text, Text>) -> Origin {
+  Origin { ..self, path: renames.get(@path) else @path }
+}
+
 // What an earlier survey would have recorded of a file, if that had had its proper name.
 pub data Hindsight { view: Size, path: Text, version: Version? }
 

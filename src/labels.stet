@@ -2,6 +2,9 @@
 import unicode
 import ./teeth { Jaw, Numbering, Teeth, Tooth }
 
+// Raise this whenever a built-in name is read differently, so that older memories see a rename.
+pub const edition = 1
+
 // In the order that the work is done.
 pub type Stage = scan | design | milling
 

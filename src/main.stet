@@ -45,7 +45,7 @@ Options is cli.Cli {
 
 // What's saved has all that the memory had when it was loaded, and there's no other way to write.
 claim before memory.save(folder, now) {
-  last memory.load(from) returned loaded and from == folder and now.keeps(loaded)
+  last memory.load(from, _) returned loaded and from == folder and now.keeps(loaded)
 }
 
 claim never uses files except [files.read, io.make_folders, io.lock, memory.save]
@@ -220,7 +220,7 @@ fn survey(options: Options) -> Report {
   // Once a survey with names has been saved, none without them is.
   claim before memory.save(_, now) {
     now.needs_names == (options.names is not none)
-      and last memory.load(_) returned loaded
+      and last memory.load(_, _) returned loaded
       and if loaded.needs_names { now.needs_names }
   }
 
@@ -240,7 +240,7 @@ fn survey(options: Options) -> Report {
   // The lock covers the reading too, so that surveys are remembered in the order that they looked.
   io.make_folders(memory_path)
   _lock = io.lock("{memory_path}/")
-  var known = memory.load(memory_path)
+  var known = memory.load(memory_path, options.numbering)
   if known.needs_names and rules is none {
     fail error.other("this MEMORY needs --names, since an earlier survey had it")
   }

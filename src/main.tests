@@ -989,3 +989,49 @@ test "a fresh scan of three teeth leaves none of them ready, however it's named"
     expect has_line(surveyed(), totals)
   })
 }
+
+// An earlier release saved this of these files, and had every crown ready. The fresh scans of jobs
+// 1 and 3 came a survey after the rest.
+const misread_names: [u8] = embed "golden/misread-names.surveys"
+
+test "a file that an older memory read differently has been renamed" with scenarios {
+  in_lab(() => {
+    write_file("memory/surveys", misread_names)
+    for job in ["1", "3", "4"] { put_crown(job, "14", 3h, 2h, 1h) }
+    put_crown("2", "14-thru-16", 0s, 0s, 0s)
+    (misread, spaced) = ("Mill Street Dental rescan-14.stl", "rescan\u{a0}14.stl")
+    put("1/{misread}", "a fresh scan", 0s)
+    put("3/{spaced}", "a fresh scan of 3", 3h)
+    put("4/{spaced}", "bite of 4", 0s)
+
+    // The other jobs' renames wait for a survey that covers them.
+    expect rows(surveyed(" --job 4")) == ["4 14 ready"]
+    result = surveyed()
+    expect rows(result) == [
+      "1 14 uncertain check scan {misread} names more than one stage",
+      "2 14+15+16 ready",
+      "3 14 stale redo design {spaced} has contents that arrived after design-14.stl",
+      "4 14 ready",
+    ]
+
+    bridge = ["design-14-thru-16.stl", "mill-14-thru-16.nc", "scan-14-thru-16.stl"]
+    expect changes_in(result).filter(change => not change.starts_with("recopied"))
+      == [copy "removed 1/{misread}"] + bridge.map(name => "removed 2/{name}")
+    expect bridge.all(name => has_line(result, "recopied 2/{name}"))
+    expect changes_in(surveyed()) == []
+  })
+}
+
+// An earlier release saved this of these files and rules.
+const misread_names_with_rules: [u8] = embed "golden/misread-names-with-rules.surveys"
+
+test "one that a rule reads as before hasn't, whatever its built-in name now gives" with scenarios {
+  in_lab(() => {
+    write_file("memory/surveys", misread_names_with_rules)
+    put("1/rescan\u{a0}14.ply", "scan", 3h)
+    put("1/design-14.stl", "design", 2h)
+    put("1/Mill Street scan-14.nc", "milling", 1h)
+    result = surveyed_by([`scan *{teeth}.ply`, `mill *-{teeth}.nc`])
+    expect result.exit_code == 0 and not result.stdout.contains("removed")
+  })
+}

@@ -6,10 +6,12 @@ import io
 import sha256
 import ./changes { Change }
 import ./history { History, View }
+import ./labels
 import ./listing { Listing, Sighting, Undated }
 import ./older_memory
 import ./proper_names
 import ./scope { Scope }
+import ./teeth { Numbering }
 
 pub data Job {
   history: History,
@@ -39,6 +41,7 @@ pub data Memory {
   jobs: Map<Text, Job> = Map(),
   set_aside: List<History> = [],  // Each was a name's own, until a renamed job got that name back.
   needs_names: Bool = false,  // A survey had a names file, so one without would misread the jobs.
+  edition: Int = 0,  // That of the built-in names by which its files have their aliases.
 }
 
 pub Memory is Bytes { is_saved = true }
@@ -217,10 +220,19 @@ fn decode(saved: [u8]) -> Memory? {
 }
 
 // Starting afresh after damage would let stale work pass as ready, so that's left to a person.
-pub fn load(folder: Path) -> Memory {
-  saved = io.read("{folder}/surveys") catch io.Error { reason: :missing, .. } { return Memory {} }
+pub fn load(folder: Path, numbering: Numbering) -> Memory {
+  saved = io.read("{folder}/surveys") catch io.Error { reason: :missing, .. } {
+    return Memory { edition: labels.edition }
+  }
+
   var memory = decode(saved) else fail Damaged {}
-  for _, edit job in memory.jobs { older_memory.skip_paperwork(edit job) }
+  if memory.edition == labels.edition { return memory }
+  for _, edit job in memory.jobs {
+    older_memory.skip_paperwork(edit job)
+    older_memory.renew_aliases(edit job, numbering)
+  }
+
+  memory.edition = labels.edition
   memory
 }
 

@@ -49,8 +49,7 @@ pub fn Names.read(self, path: Str) -> Naming? {
 
 // What the surveys know a file by, given what `read` made of it.
 pub fn Names.alias(self, path: Str, naming: Naming) -> Text {
-  is_built_in = @rules is none or naming.label() == labels.read(path, @numbering).label()
-  if is_built_in { path } else { aliases.of(path, naming.label()) }
+  if @rules is none { path } else { aliases.if_needed(path, naming.label(), @numbering) }
 }
 
 fn Rule.matches(self, path: Str) -> Bool {

@@ -1,11 +1,34 @@
-// Earlier versions of this program took a note or a picture for work, if its name gave a stage.
+// Earlier versions of this program read some names differently.
+import ./aliases
 import ./history { History, View }
-import ./labels
+import ./labels { Label }
 import ./listing { Contents, Gap, Listing, Sighting }
 import ./memory { Job }
+import ./teeth { Numbering }
 
-// If the job has such a record, its surveys are taken in anew with those files skipped. Dropping
-// them wouldn't do, since one may have been renamed to real work, which then dates from it.
+// Gives each file the alias that it would have today, if a rule read it as it was last read. So a
+// file that's now read differently has been renamed, and one that a rule still reads alike hasn't.
+pub fn renew_aliases(edit job: Job, numbering: Numbering) {
+  var readings = Map<Text, Label?>()
+  for view in job.history.views {
+    for file in view.unnamed { readings[file.path] = none }
+    for file in view.files { readings[file.path] = file.label }
+  }
+
+  renames = Map.of_pairs(readings.filter_map((was, label) => {
+    now = aliases.if_needed(aliases.path_of(was), label, numbering)
+    if now == was { none } else { (copy was, now) }
+  }))
+
+  if renames.is_empty() { return }
+  job.history.respell(renames)
+  files = job.last_read.map((path, file) => Sighting { ..file, path: renames.get(path) else path })
+  job.last_read = Map.of(files, file => (copy file.path, copy file))
+}
+
+// If a note or a picture was taken for work, the job's surveys are taken in anew with those files
+// skipped. Dropping them wouldn't do, since one may have been renamed to real work, which then
+// dates from it.
 pub fn skip_paperwork(edit job: Job) {
   views = job.history.views
   if not views.any(view => view.files.any(file => labels.is_paperwork(file.path))) { return }

@@ -151,6 +151,6 @@ test "nor does one that an older memory has as work" (earlier: Steps, later: Ste
   }
 
   memory.save(".", labs.papered)
-  labs.papered = memory.load(".")
+  labs.papered = memory.load(".", :fdi)
   labs.check(later)
 }
