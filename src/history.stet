@@ -77,6 +77,10 @@ pub fn View.awaits(self, path: Str) -> Bool {
     or @unnamed.any(other => listing.is_partial_of(other.path, path))
 }
 
+fn View.is_all_read(self) -> Bool {
+  @unread.is_empty() and @unnamed.all(file => file.digest is not none)
+}
+
 // Where the file's contents were, for any teeth or none.
 fn View.paths_of(self, file: Version) -> List<Text> {
   named =
@@ -159,10 +163,11 @@ pub fn unread_since(views: [View], file: Version, origin: Origin) -> Size {
   claim result <= origin.view
   claim result == 0 or not (views[result - 1].is_vacant() or views[result - 1].awaits(origin.path))
 
-  // The origin has the name of only one of several copies.
-  copies = views[origin.view].paths_of(file)
   last_clear = views[..origin.view].find_last_where(view => {
-    not (view.is_vacant() or view.awaits(origin.path) or copies.any(path => view.awaits(path)))
+    if view.is_vacant() or view.awaits(origin.path) { return false }
+
+    // The origin has the name of only one of several copies.
+    view.is_all_read() or not views[origin.view].paths_of(file).any(path => view.awaits(path))
   })
 
   last_clear.map(at => at + 1) else 0
