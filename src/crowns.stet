@@ -213,7 +213,7 @@ fn Evidence.wrongly_passed_over(self, numbers: Teeth, current: [Version]) -> Lis
   for design in designs {
     if current.has(design) or @is_newest(design, numbers, designs) { continue }
     for input in files {
-      if not design.label.teeth.any(tooth => feeds(input, design, tooth)) { continue }
+      if not is_input_of(input, design) { continue }
       witness = @relatives.first_where(relative => {
         asked = relative.teeth_for(@history, input, design)
         relative.history.views.any(view => {
@@ -309,6 +309,10 @@ fn feeds(input: Version, output: Version, tooth: Tooth) -> Bool {
   Int(input.label.stage) < Int(output.label.stage) and input.label.teeth.has(tooth)
 }
 
+fn is_input_of(input: Version, output: Version) -> Bool {
+  output.label.teeth.any(tooth => feeds(input, output, tooth))
+}
+
 fn Evidence.findings_of(self, outputs: [Version]) -> List<Finding> {
   claim every output in outputs {
     every tooth in output.label.teeth { @accounts_for(result, output, tooth) }
@@ -349,10 +353,9 @@ fn Evidence.renumbered(self, output: Version) -> List<Finding> {
   if @history.teeth_of(output).all(tooth => output.label.teeth.has(tooth)) { return [] }
   past = Relative { name: "", history: @history }
   @history.latest().files.filter_map(input => {
-    if not output.label.teeth.any(tooth => feeds(input, output, tooth)) { return none }
-    tooth = try past.teeth_for(@history, input, output).first_where(tooth => {
-      @history.views.any(view => past.found_outdated(view, input, output, tooth, @tolerance))
-    })
+    if not is_input_of(input, output) { return none }
+    tooth = try past.teeth_for(@history, input, output)
+      .first_where(tooth => { past.ever_found_outdated(input, output, tooth, @tolerance) })
 
     if not @is_in_order(input, output) { return none }
     was_unread = order.arrived_unread(@history.views, input, output, tooth)
@@ -370,12 +373,8 @@ fn Evidence.seen_apart(self, output: Version) -> List<Finding> {
   }
 
   @history.latest().files.filter_map(input => {
-    if not output.label.teeth.any(tooth => feeds(input, output, tooth)) { return none }
-    witness = try @relatives.first_where(relative => {
-      relative.teeth_for(@history, input, output)
-        .any(tooth => { relative.doubts(@history, input, output, tooth, @tolerance) })
-    })
-
+    if not is_input_of(input, output) { return none }
+    witness = try @relatives.first_where(other => other.doubts(@history, input, output, @tolerance))
     if not @is_in_order(input, output) { return none }
     Finding { step: output.label.stage, reason: :seen_apart(input, output, witness.name) }
   })
@@ -461,14 +460,10 @@ spec fn Evidence.is_undoubted(self, output: Version) -> Bool {
   opaque
   every input in @history.latest().files {
     every relative in @relatives {
-      every tooth in output.label.teeth {
-        is_doubted = relative.had_work_first(@history, input, output, tooth)
-          or relative.saw_replacement(input, output, tooth, @tolerance)
-        if feeds(input, output, tooth) and is_doubted {
-          any other in output.label.teeth {
-            feeds(input, output, other)
-              and order.of(@history.views, input, output, other, @tolerance).status is not :ready
-          }
+      if is_input_of(input, output) and relative.is_witness(@history, input, output, @tolerance) {
+        any tooth in output.label.teeth {
+          feeds(input, output, tooth)
+            and order.of(@history.views, input, output, tooth, @tolerance).status is not :ready
         }
       }
     }

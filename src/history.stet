@@ -28,6 +28,11 @@ pub fn Version.birth(self) -> read Origin {
   if @misnamed is some(earlier) and earlier.view < @origin.view { earlier } else { @origin }
 }
 
+// It may be for other teeth.
+fn Version.is_copy_of(self, file: Version) -> Bool {
+  @digest == file.digest and @label.stage == file.label.stage
+}
+
 // A file that had no proper name. It has no digest if it couldn't be read.
 pub data Unnamed { path: Text, digest: Digest? }
 
@@ -81,22 +86,19 @@ fn View.is_all_read(self) -> Bool {
   @unread.is_empty() and @unnamed.all(file => file.digest is not none)
 }
 
-// Where the file's contents were, for any teeth or none.
-fn View.paths_of(self, file: Version) -> List<Text> {
-  named =
-    @files.filter(other => other.digest == file.digest and other.label.stage == file.label.stage)
-  named.map(other => copy other.path)
-    + @unnamed.filter(other => other.digest == file.digest).map(other => copy other.path)
+// Whether it awaits any path at which a later survey had the file's contents.
+fn View.awaits_copy(self, later: View, file: Version) -> Bool {
+  later.files.any(other => other.is_copy_of(file) and @awaits(other.path))
+    or later.unnamed.any(other => other.digest == file.digest and @awaits(other.path))
 }
 
 pub fn View.has_contents(self, file: Version) -> Bool {
-  @files.any(other => other.label.stage == file.label.stage and other.digest == file.digest)
-    or @unnamed.any(other => other.digest == file.digest)
+  @files.any(other => other.is_copy_of(file)) or @unnamed.any(other => other.digest == file.digest)
 }
 
 // The same, unless they were only in a note or a picture.
 pub fn View.has_work(self, file: Version) -> Bool {
-  @files.any(other => other.label.stage == file.label.stage and other.digest == file.digest)
+  @files.any(other => other.is_copy_of(file))
     or @unnamed.any(other => other.digest == file.digest and not labels.is_paperwork(other.path))
 }
 
@@ -167,7 +169,7 @@ pub fn unread_since(views: [View], file: Version, origin: Origin) -> Size {
     if view.is_vacant() or view.awaits(origin.path) { return false }
 
     // The origin has the name of only one of several copies.
-    view.is_all_read() or not views[origin.view].paths_of(file).any(path => view.awaits(path))
+    view.is_all_read() or not view.awaits_copy(views[origin.view], file)
   })
 
   last_clear.map(at => at + 1) else 0
@@ -179,15 +181,8 @@ pub fn History.teeth_of(self, file: Version) -> List<Tooth> {
     result.has(tooth) == any view in @views { view.holds(file.label.stage, tooth, file.digest) }
   }
 
-  var found = List<Tooth>()
-  for view in @views {
-    for other in view.files {
-      if other.digest != file.digest or other.label.stage != file.label.stage { continue }
-      for tooth in other.label.teeth { found.push_unique(tooth) }
-    }
-  }
-
-  found
+  copies = @views.flat_map(view => view.files.filter(other => other.is_copy_of(file)))
+  Set.of(copies.flat_map(other => copy other.label.teeth)).keys()
 }
 
 // Looks for the same label first, so that a file's origin stays the same from survey to survey. A

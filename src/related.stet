@@ -83,6 +83,16 @@ fn related_names(known: Memory, owners: Owners, name: Text) -> List<Text> {
 // The teeth to ask this job about, for two files of a job whose own history is `own`. They're those
 // that the two share today, and any that they had before their numbers were changed.
 pub fn Relative.teeth_for(self, own: History, input: Version, output: Version) -> List<Tooth> {
+  claim every tooth in output.label.teeth {
+    if input.label.teeth.has(tooth) { result.has(tooth) }
+  }
+
+  claim every tooth: Tooth {
+    if @had(input, tooth) and @had(output, tooth) and not output.label.teeth.has(tooth) {
+      result.has(tooth)
+    }
+  }
+
   shared = output.label.teeth.filter(tooth => input.label.teeth.has(tooth))
   others = @history.teeth_of(output).filter(tooth => not shared.has(tooth))
   if others.is_empty() { return shared }
@@ -99,22 +109,32 @@ pub fn Relative.teeth_for(self, own: History, input: Version, output: Version) -
   shared + others.filter(tooth => of_input.has(tooth))
 }
 
-// Whether this job's surveys cast doubt on those two files, for one of those teeth.
+// Whether this job's surveys cast doubt on those two files, for any of those teeth.
 pub fn Relative.doubts(
   self,
   own: History,
   input: Version,
   output: Version,
+  tolerance: Tolerance,
+) -> Bool {
+  claim result == @is_witness(own, input, output, tolerance)
+
+  // An input that waited beside the work under another name may still have replaced one.
+  @teeth_for(own, input, output).any(tooth => {
+    @saw_apart(own, input, output, tooth) or @ever_found_outdated(input, output, tooth, tolerance)
+  })
+}
+
+pub fn Relative.ever_found_outdated(
+  self,
+  input: Version,
+  output: Version,
   tooth: Tooth,
   tolerance: Tolerance,
 ) -> Bool {
-  claim result
-    == (@had_work_first(own, input, output, tooth)
-      or @saw_replacement(input, output, tooth, tolerance))
+  claim result == @saw_replacement(input, output, tooth, tolerance)
 
-  // An input that waited beside the work under another name may still have replaced one.
-  @saw_apart(own, input, output, tooth)
-    or @history.views.any(view => @found_outdated(view, input, output, tooth, tolerance))
+  @history.views.any(view => @found_outdated(view, input, output, tooth, tolerance))
 }
 
 // Whether the output was seen beside another input, before it ever was beside this one.
@@ -203,6 +223,26 @@ pub spec fn are_relatives(known: Memory, name: Text, relatives: [Relative]) -> B
     and every other: Text {
       is_related(known, name, other) == any relative in relatives { relative.name == other }
     }
+}
+
+pub spec fn Relative.is_witness(
+  self,
+  own: History,
+  input: Version,
+  output: Version,
+  tolerance: Tolerance,
+) -> Bool {
+  opaque
+  if @teeth_for(own, input, output) returns asked {
+    any tooth in asked {
+      @had_work_first(own, input, output, tooth)
+        or @saw_replacement(input, output, tooth, tolerance)
+    }
+  }
+}
+
+pub spec fn Relative.had(self, file: Version, tooth: Tooth) -> Bool {
+  any view in @history.views { view.holds(file.label.stage, tooth, file.digest) }
 }
 
 pub spec fn Relative.had_work_first(

@@ -92,8 +92,66 @@ pub proof fn replaced_input_is_doubted_elsewhere(
 
   claim crown.status() is not :ready
 
+  prove relative.is_witness(evidence.history, input, output, evidence.tolerance)
   if crown.findings.is_empty() {
     prove evidence.is_undoubted(output)
     prove every other in output.label.teeth { evidence.accounts_for(crown.findings, output, other) }
   }
+}
+
+// The same holds if the work has since been renumbered, so that the related job had both files for
+// some other tooth.
+pub proof fn replaced_input_is_doubted_for_other_teeth(
+  evidence: Evidence,
+  crown: Crown,
+  input: Version,
+  output: Version,
+  tooth: Tooth,
+  old_tooth: Tooth,
+  relative: Relative,
+) {
+  spec files = evidence.history.latest().files
+
+  require evidence.crowns().has(crown) and files.has(input) and files.has(output)
+  require evidence.is_current(output, crown.teeth)
+  require output.label.teeth.has(tooth) and feeds(input, output, tooth)
+  require any other in evidence.relatives { identical(other, relative) }
+  require not output.label.teeth.has(old_tooth)
+  require relative.saw_replacement(input, output, old_tooth, evidence.tolerance)
+
+  claim crown.status() is not :ready
+
+  prove relative.had(input, old_tooth) and relative.had(output, old_tooth)
+  prove relative.is_witness(evidence.history, input, output, evidence.tolerance)
+  if crown.findings.is_empty() {
+    prove evidence.is_undoubted(output)
+    prove every other in output.label.teeth { evidence.accounts_for(crown.findings, output, other) }
+  }
+}
+
+// No crown is ready if a survey saw another input in place of today's, and from then until the
+// crown's milling file or newest design was first read, that work couldn't be read.
+pub proof fn input_replaced_under_unread_work_is_doubted(
+  evidence: Evidence,
+  crown: Crown,
+  input: Version,
+  output: Version,
+  tooth: Tooth,
+  witness: Size,
+) {
+  spec views = evidence.history.views
+  spec files = evidence.history.latest().files
+
+  require evidence.crowns().has(crown) and files.has(input) and files.has(output)
+  require evidence.is_current(output, crown.teeth)
+  require output.label.teeth.has(tooth) and feeds(input, output, tooth)
+  require witness < output.birth().view and order.is_replaced(views, witness, input, tooth)
+  require every at in witness..output.birth().view {
+    views[at].awaits(output.birth().path) or views[at].is_vacant()
+  }
+
+  claim crown.status() is not :ready
+
+  prove order.of(views, input, output, tooth, evidence.tolerance).status is not :ready
+  prove evidence.accounts_for(crown.findings, output, tooth)
 }
