@@ -344,8 +344,8 @@ fn Evidence.output_findings(self, output: Version) -> List<Finding> {
     + @renumbered(output)
 }
 
-// Nor do new numbers lift what this job's own surveys saw under the old ones. That matters too if
-// the files were moved to another folder, which goes on from the same history.
+// New tooth numbers don't lift what this job's own surveys saw under the old ones. That covers a
+// move to another folder too, which goes on from the same history.
 fn Evidence.renumbered(self, output: Version) -> List<Finding> {
   require output.origin.view < @history.views.size
   claim every finding in result { not finding.is_certain() }
@@ -355,7 +355,7 @@ fn Evidence.renumbered(self, output: Version) -> List<Finding> {
   @history.latest().files.filter_map(input => {
     if not is_input_of(input, output) { return none }
     tooth = try past.teeth_for(@history, input, output)
-      .first_where(tooth => { past.ever_found_outdated(input, output, tooth, @tolerance) })
+      .first_where(tooth => past.ever_found_outdated(input, output, tooth, @tolerance))
 
     if not @is_in_order(input, output) { return none }
     was_unread = order.arrived_unread(@history.views, input, output, tooth)

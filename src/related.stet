@@ -98,8 +98,8 @@ pub fn Relative.teeth_for(self, own: History, input: Version, output: Version) -
   if others.is_empty() { return shared }
 
   // An input that was never named here goes with the work, if their job has given up the number.
-  (of_input, left) =
-    (@history.teeth_of(input), others.filter(tooth => not output.label.teeth.has(tooth)))
+  of_input = @history.teeth_of(input)
+  left = others.filter(tooth => not output.label.teeth.has(tooth))
   if of_input.is_empty() {
     return shared + left.filter(tooth => not own.latest().has_stage(input.label.stage, tooth))
   }
