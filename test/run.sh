@@ -43,6 +43,19 @@ import fcntl, os
 fcntl.fcntl(os.open("copy", os.O_RDONLY), fcntl.F_SETLEASE, fcntl.F_RDLCK)' 2> /dev/null; then
   survey 1
   says '1042 14+15+16 uncertain check scan scan-15.stl is still being written'
+
+  # A design is replaced while its milling file is open.
+  put 7/scan-14.stl 'scan of 7' '3 hours ago'
+  put 7/design-14.stl 'design of 7' '2 hours ago'
+  exec 4> jobs/7/mill-14.nc
+  echo half >&4
+  survey 1
+  put 7/design-14.stl 'second design of 7' '1 hour ago'
+  echo rest >&4
+  exec 4>&-
+  survey 1
+  says "7 14 uncertain check milling design-14.stl arrived while mill-14.nc couldn't be read"
+  rm -r jobs/7
 fi
 exec 3>&-
 
