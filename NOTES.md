@@ -1,7 +1,10 @@
 # Notes
 
 ## Open questions about the spec
-None.
+- Should a crown whose scan was misnamed for another tooth of its bridge, and put right, be doubted
+  in a copy? Rule 11 says that files which once went stale are never ready elsewhere, whatever their
+  teeth, yet a copy of good work should get no new doubt. For now a plain copy is as good as the
+  original, and one whose work is renumbered is uncertain.
 
 ## Rules that must always hold
 1. A crown is never marked ready if its scan or design was replaced after its milling file was
@@ -74,8 +77,8 @@ None.
 - Hidden files and folders, Thumbs.db, desktop.ini and lost+found are passed over silently.
 - A stage in a file's own name comes before a folder's, so `designs/PrepScan-14.stl` is a scan, and
   `scans/14/UpperJawScan.stl` has no clear teeth.
-- The zero-width spaces U+200B and U+FEFF count as spaces in a name. A rule's pattern still needs the
-  very space that it has.
+- The zero-width spaces U+200B and U+FEFF count as spaces in a name. A rule's pattern still needs
+  the very space that it has.
 - A tooth that's stuck to its stage can end a range, so `scan14-scan16.stl` includes tooth 15.
 - An extension is a word like any other, so `design-14.scan` names more than one stage.
 - In a name, the teeth end at a number of three or more digits, such as a year, at "copy", or at a
@@ -83,8 +86,8 @@ None.
   write a version as `-v2`.
 - A name has no clear teeth if another tooth follows a bracket or "copy", as in `14 (15) 16`, other
   than as the copy's number, or has letters stuck to it, as in `14-16b`, `3-5b`, `3-5v2` or `3to 5`.
-  So with universal numbers, `scan-14-3d.stl` has none. `12mm` is no tooth, and nor is one digit with
-  several letters after it, as in `3mf`, or the extension `.7z`.
+  So with universal numbers, `scan-14-3d.stl` has none. `12mm` is no tooth, and nor is one digit
+  with several letters after it, as in `3mf`, or the extension `.7z`.
 - Letters before a tooth count too, as in `14-prep15`, `14-t15b` or `scans/14/slice15.dcm`, unless
   they're just a stage, "t", "tooth" or "teeth". `v12`, one letter and one digit as in `A2`, and
   the extension `.mp4` are no teeth. Only "v" makes a version, so `14-rev12` has no clear teeth.
@@ -103,8 +106,6 @@ None.
   So it is if the input arrived there while the work couldn't be read (17).
 - The old numbers of two files are the teeth that a related job has had them both for. If it never
   had the input properly named, they're the work's, unless this job still has that stage for them.
-- A bridge's scan that was misnamed for another of its teeth, and put right, leaves no doubt in a
-  plain copy. It does once the bridge is renumbered, since those same files were once stale (11).
 - Work that's renumbered in its own job, or in a folder that's followed, is uncertain at best if it
   was outdated under the old numbers.
 - WHY gives a related job that was renamed by the first of its names, in name order, that has the
@@ -113,7 +114,8 @@ None.
   job had the work. Otherwise it's remembered like any skipped file, so mill-14.txt that's renamed
   mill-14.nc keeps its first date.
 - A design that's passed over still leaves a doubt if a related job had all the same designs, by the
-  same names or renumbered with the same extensions, and found that one the newest and its scan replaced.
+  same names or renumbered with the same extensions, and found that one the newest and its scan
+  replaced.
 - A properly named copy of a file counts as that file getting its proper name, even if the original
   stays.
 - What a file held before it was overwritten under its improper name counts under its proper name

@@ -62,16 +62,27 @@ they were last surveyed, so keep up the full surveys too. If one is running, `--
 
 ## Naming files
 A name gives the stage (`scan`, `design`, or `mill` or `milling`), and then the teeth. In a file's
-own name that has no stage word, a word that ends in "scan" counts as `scan`.
+own name that has no stage word, a word that ends in "scan" counts as `scan`. A stage needs no dash
+before a digit, and any Unicode space counts as a plain one.
 
 | Name | Means |
 |-|-|
 | `scan-14.stl`, `1042 Rescan #14 (2).ply`, `scans/14.stl`, `PrepScan-14.stl` | a scan of tooth 14 |
-| `design-14-16.stl`, `design #14 to #16.stl` | a design for 14, 15 and 16 |
+| `design-14-16.stl`, `design #14 to #16.stl`, `design_14_thru_16.stl` | a design for 14, 15 and 16 |
 | `mill-14+16.nc`, `mill_14_16.nc` | a milling file for 14 and 16 only |
 | `scan-upper.stl`, `UpperJawScan.stl` | no teeth, so the job's crowns are uncertain until it's renamed |
+| `scan14v2.stl`, `scan 14 to16.stl`, `scan-14-prep15.stl` | no clear teeth, with the same doubt |
+| `Smile Design rescan-14.stl`, `Mill Street scans/14.stl` | more than one stage, with the same doubt |
 | `prep-14.stl`, `notes.txt` | no stage, so it's listed as skipped |
 | `design-14-notes.txt`, `scans/14.JPG` | a note or a picture, so it's listed as skipped |
+
+A file "names more than one stage" if the name that gives it its stage, its own or a folder's, has
+words for two. In its own name, a word that ends in "scan" counts for this after a stage word, so
+`design-14 Primescan.stl` does, and `Primescan design-14.stl` is a design.
+
+**A lone stage word is always taken for the stage.** A fresh scan that's named
+`Mill Street Dental 14.stl` is read as a milling file, and its crown stays ready. So keep such words
+out of names, or use a names file.
 
 A note or a picture is any file that ends in .txt, .log, .pdf, .doc, .docx, .jpg, .jpeg, .png or
 .heic, in capitals or not. An older memory's record of one counts as that of a skipped file.
@@ -79,14 +90,15 @@ A note or a picture is any file that ends in .txt, .log, .pdf, .doc, .docx, .jpg
 **A skipped file leaves no doubt.** If a fresh scan is named `prep-14.stl`, its crown stays ready
 and the exit code can be 0. So read the list of skipped files, or use a names file.
 
-When a file like the last three gets a proper name, it's listed as recopied, and judged as if the
-earlier surveys had seen it under that name, with the date that it first had. So it spoils no work
-that came after it, and still outdates work that came before it. But if it takes the place of a
-properly named file of the same stage and tooth, which is gone at that same survey, it's a
+When a file like those in the last five rows gets a proper name, it's listed as recopied, and judged
+as if the earlier surveys had seen it under that name, with the date that it first had. So it spoils
+no work that came after it, and still outdates work that came before it. But if it takes the place
+of a properly named file of the same stage and tooth, which is gone at that same survey, it's a
 replacement: it outdates the work that was there, though it too keeps its first date. Hidden files
 and unfinished downloads aren't remembered, and nor is anything that a survey didn't read: an older
 version of this program read only properly named files. A `PrepScan-14.stl` that an older memory has
-as skipped has just got its proper name.
+as skipped has just got its proper name. Any other file that an older version read differently
+counts as renamed, as it does when a names file changes.
 
 ## A names file
 With `--names FILE`, files can keep the names that they're exported with. Each line is a rule, with
@@ -173,11 +185,12 @@ crown is uncertain, NEXT is to check the work's step, and WHY gives the first su
 
     scan-14.stl wasn't there when design-14.stl was seen in job 1042
 
-A job that's only renamed, and followed, isn't doubted by its own former names. The rule has limits:
+Changing the tooth numbers doesn't lift that doubt, and WHY then has today's names. A job that's
+only renamed, and followed, isn't doubted by its own former names. The rule has limits:
 - It needs a survey, with the same MEMORY, that read the work and the other input together. One
   that couldn't read a file by this input's name doesn't show that it was absent.
 - It carries no dates. A crown that's stale only by its dates, or is only uncertain, may be ready in
-  a copy.
+  a copy. The next section's doubt is carried, once the other job's work has been read.
 - A shared design relates no jobs, since it may be a stock shape. So an outdated design can pass in
   a folder whose scans and milling files are all new, and a relative's relatives don't count.
 - It can't tell the copy from the original, or which input the work was really made from. If a fresh
@@ -185,12 +198,26 @@ A job that's only renamed, and followed, isn't doubted by its own former names. 
 - Deleting the other job doesn't lift the doubt. Redoing the work does.
 - Jobs that share a scan are all compared with each other, which takes seconds if thousands do.
 
+## Work that couldn't be read yet
+A design or a milling file may be unread for a while: still being written, a .part file, empty or
+denied. Take the unbroken run of surveys that couldn't read it, just before its contents were first
+read. If one of them saw another input of the same stage and tooth, and that today's wasn't there,
+the work is uncertain until it's redone, unless it's stale anyway. NEXT is to check its step:
+
+    design-14.stl arrived while mill-14.nc couldn't be read
+
+- **This can doubt good work too.** A survey can't tell work that was finished from the old input
+  from work that was begun again from the new one. So remove an abandoned file, and survey, before
+  you redo it. Work that gives exactly the same bytes again keeps the doubt.
+- It goes by the name that the work is first read under, with or without an ending such as .part.
+  Work that's written under another name, and renamed before any survey reads it, isn't followed.
+
 ## The marks
 - **Stale:** a scan or design arrived after the work that should follow from it, or is clearly
   dated after it. NEXT is the earliest step that surely needs redoing.
 - **Uncertain:** dates are in the future or too close, and no earlier survey settles the order; or
-  the dates and the surveys disagree; or a related job casts doubt; or a file is missing or can't be
-  read.
+  the dates and the surveys disagree; or a related job casts doubt; or an input arrived while its
+  work couldn't be read; or a file is missing or can't be read.
 - **Ready:** every tooth has a scan, a design and a milling file, in that order.
 
 The survey sees when contents appeared, and not what a designer had open. Contents keep the date
@@ -222,12 +249,16 @@ since got its proper name counts as seen under that name.
   survey had seen today's scan, with or after the milling file. The same holds for designs.
 - **Late inputs (1).** Work isn't ready if an input was first read after it, and reached the disk
   over 2 seconds after it, whatever the tolerance.
+- **Unread work (17).** A crown isn't ready if a survey saw another input without today's, and every
+  survey from that one until its milling file or newest design was first read either couldn't read
+  that work or didn't find the job. That's for today's teeth, and for only one of the work's names
+  if several copies were first read together.
 - **New dates (3).** New dates on a job's known contents change no mark, step or history, even if
   its folder was renamed. Contents are known if they were seen for the same stage and teeth, or had
   no proper name and still have none.
 - **Unusable dates (4).** With future or close dates, two files are put in order only if a survey
   saw one without the other. They're in the right order if the input was there both when the work
-  was first seen and at the survey before.
+  was first seen and at the survey before, unless it arrived while the work couldn't be read.
 - **The step (5).** A crown is stale only if one of its milling files or newest designs was found
   outdated, and the step is the earliest of those. It's the design if the tooth has none that can be
   read.
@@ -240,12 +271,14 @@ since got its proper name counts as seen under that name.
   within the limits under "Renaming a job's folder". Otherwise it has its own name's history. That
   the contents compared are the folder's scans and milling files is only tested.
 - **Related jobs (11).** Each folder is judged beside just the jobs that are related to it. A crown
-  isn't ready if one of those is found to have seen its input outdate its work, or that work beside
-  another input first. Finding that in a related job's history is only tested.
+  isn't ready if one of those is found to have seen its input outdate its work, or arrive while that
+  couldn't be read, for today's teeth or for one that the work no longer has. Nor is it if one saw
+  that work beside another input first, for today's teeth. Finding that in a related job's history
+  is only tested.
 - **Names (12, 13).** With a names file, a file is ignored just if the first rule that matches it
   says so. Of the rest, only notes and pictures have names that are skipped. A file that's listed
-  as matching no rule, or as having no clear teeth, keeps all its job's crowns from being ready.
-  Matching a pattern is only tested.
+  as matching no rule, as having no clear teeth or as naming more than one stage keeps all its job's
+  crowns from being ready. Matching a pattern is only tested.
 - **Jaws.** A job in which a jaw's scan was read has a row, and a jaw never has a row beside a
   crown's.
 - **Needing names.** A survey with `--names` saves that it had them, and one without saves nothing
@@ -261,6 +294,10 @@ since got its proper name counts as seen under that name.
 - That a good crown is marked ready, that removing an input leaves a doubt, and that the marks match
   what files were really made from. Two models of a lab know the truth: one bridge under any clocks,
   and a job of three crowns whose files are kept, moved, removed and locked.
+- That work which takes a while to write is ready just if it was begun from today's input (17), also
+  in a copy or for another tooth, against a lab that knows what each file was begun from.
+- That a renumbered copy has the doubts of a plain one, against a twin, and that outdated work isn't
+  ready once it's renumbered in its own job (11).
 - That a survey repeats the last one's marks when files were only copied or the folder renamed, and
   that a job keeps track of the names that it had (3, 8), against a twin that's never renamed.
 - That a file which gets its proper name is added to the right surveys (9), also against a twin.
@@ -278,7 +315,8 @@ since got its proper name counts as seen under that name.
   would, hides none in another folder (16), and passes no outdated files (11), against twins of the
   lab of three folders.
 - Reading a names file, and the list of changes.
-- Opening an older memory, which rewrites a history that has notes or pictures as work.
+- Opening an older memory, which rewrites a history that has notes or pictures as work, or names
+  that are now read differently.
 - Saving through kills, power cuts, disk errors and surveys that run at once.
 
 **Checked at run time:** nothing outside MEMORY can be written, and a damaged memory is refused.
