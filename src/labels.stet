@@ -91,13 +91,13 @@ fn words_of(name: Str, is_own_name: Bool = false) -> List<Word> {
       if is_tooth_prefix(word) { follows_prefix = true }
       if word == "" or is_tooth_prefix(word) { continue }
 
-      if stuck_stage_end(word, is_own_name) is some(end) {
-        words.push(Word(word[..end], follows_dash))
-        words.push(Word(word[end..], follows_dash: true))
-      } else {
-        words.push(Word(word, follows_dash))
+      var rest = word
+      while stuck_stage_end(rest, is_own_name) is some(end) {
+        words.push(Word(rest[..end], follows_dash))
+        (rest, follows_dash) = (rest[end..], true)
       }
 
+      words.push(Word(rest, follows_dash))
       (follows_dash, follows_prefix) = (false, false)
     }
   }

@@ -203,6 +203,10 @@ test "a stage with a digit straight after it reads as if a dash came between" (r
   expect read("{start}{word}{ending}", numbering) == read("{start}{word}-{ending}", numbering)
 }
 
+test "so does a second stage in the same word" {
+  expect read("designs3scan14b", :fdi) == :ambiguous
+}
+
 test "any Unicode space reads as a plain one" {
   path = each("1042 rescan 14.stl", "scans 14/a", "mill 3 to 5 (2).nc", "Mill Street scan-14.stl")
   numbering = each(Numbering.all)
