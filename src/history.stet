@@ -30,7 +30,7 @@ pub fn Version.birth(self) -> read Origin {
 
 // It may be for other teeth.
 fn Version.is_copy_of(self, file: Version) -> Bool {
-  @digest == file.digest and @label.stage == file.label.stage
+  @label.stage == file.label.stage and @digest == file.digest
 }
 
 // A file that had no proper name. It has no digest if it couldn't be read.
