@@ -1,11 +1,5 @@
 # Notes
 
-## Open questions about the spec
-- Should a crown whose scan was misnamed for another tooth of its bridge, and put right, be doubted
-  in a copy? Rule 11 says that files which once went stale are never ready elsewhere, whatever their
-  teeth, yet a copy of good work should get no new doubt. For now a plain copy is as good as the
-  original, and one whose work is renumbered is uncertain.
-
 ## Rules that must always hold
 1. A crown is never marked ready if its scan or design was replaced after its milling file was
    seen, whatever the dates say.
@@ -106,6 +100,8 @@
   So it is if the input arrived there while the work couldn't be read (17).
 - The old numbers of two files are the teeth that a related job has had them both for. If it never
   had the input properly named, they're the work's, unless this job still has that stage for them.
+- A bridge whose scan was misnamed for another of its teeth, and put right, is as good as the
+  original in a plain copy, and uncertain in a renumbered one.
 - Work that's renumbered in its own job, or in a folder that's followed, is uncertain at best if it
   was outdated under the old numbers.
 - WHY gives a related job that was renamed by the first of its names, in name order, that has the
