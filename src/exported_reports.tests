@@ -1,19 +1,6 @@
 // Whole reports on files that are named as a lab's equipment exports them.
-import tasks
-import server/scenarios { CommandResult, run_command, write_file }
-import ./main
-
-fn in_lab(scene: fn()) { scenarios.run(main.main, autostart: false, scene) }
-
-fn survey_later(options: Str = "") -> CommandResult {
-  result = run_command("jobs memory{options}")
-  _ = tasks.sleep(10ms)
-  result
-}
-
-fn is_refused(result: CommandResult, words: Str) -> Bool {
-  result.exit_code == 2 and result.stdout == "" and result.stderr.contains(words)
-}
+import server/scenarios { CommandResult, write_file }
+import ./end_to_end/helpers { in_lab, is_refused, survey_and_wait }
 
 const rules = [
   `# Our exports`,
@@ -37,7 +24,7 @@ test "exported files are followed from the jaws to a fresh scan" with scenarios 
     write_file("jobs/12/ct/001.dcm", "slice\n")
     write_file("jobs/13/2027-01-04_00013-003-lowerjaw.STL", "lower 13\n")
     write_file("jobs/14/prep 21.ply", "prep 14\n")
-    expect survey_later(" --names names.txt") == CommandResult {
+    expect survey_and_wait(" --names names.txt") == CommandResult {
       exit_code: 1,
       stdout: """
         JOB  TEETH  MARK       NEXT          WHY
@@ -59,7 +46,7 @@ test "exported files are followed from the jaws to a fresh scan" with scenarios 
     write_file("jobs/12/00012-14-crown_cad.stl", "design 12\n")
     write_file("jobs/13/2027-01-04_00013-003-35-37-bridge_cad.stl", "design 13\n")
     write_file("jobs/14/design-21.stl", "design 14\n")
-    expect survey_later(" --names names.txt") == CommandResult {
+    expect survey_and_wait(" --names names.txt") == CommandResult {
       exit_code: 1,
       stdout: """
         JOB  TEETH     MARK       NEXT           WHY
@@ -87,7 +74,7 @@ test "exported files are followed from the jaws to a fresh scan" with scenarios 
     write_file("jobs/12/old/00012-UpperJaw.stl", "another upper\n")
     write_file("jobs/13/2027-01-04_00013-003-35-37.nc", "mill 13\n")
     write_file("jobs/14/00014-21.nc", "mill 14\n")
-    expect survey_later(" --names names.txt") == CommandResult {
+    expect survey_and_wait(" --names names.txt") == CommandResult {
       exit_code: 0,
       stdout: """
         JOB  TEETH     MARK   NEXT  WHY
@@ -109,14 +96,14 @@ test "exported files are followed from the jaws to a fresh scan" with scenarios 
     }
 
     write_file("jobs/12/00012-LowerJaw.stl", "fresh lower 12\n")
-    expect is_refused(survey_later(), "needs --names")
+    expect is_refused(survey_and_wait(), "needs --names")
 
     write_file("bad.txt", "# Our exports\n\nignore old/*\nmill *.nc\nbite *-TotalJaw.stl\n")
-    expect is_refused(survey_later(" --names bad.txt"), "line 4")
+    expect is_refused(survey_and_wait(" --names bad.txt"), "line 4")
 
     write_file("jobs/13/2027-01-04_00013-003-lowerjaw.STL", "fresh lower 13\n")
     write_file("jobs/14/retake.ply", "fresh prep 14\n")
-    expect survey_later(" --names names.txt") == CommandResult {
+    expect survey_and_wait(" --names names.txt") == CommandResult {
       exit_code: 1,
       stdout: """
         JOB  TEETH     MARK       NEXT         WHY
@@ -146,7 +133,7 @@ test "a memory from before the rules goes on under them" with scenarios {
     write_file("jobs/1/00001-UpperJaw.stl", "upper 1\n")
     write_file("jobs/2/scan-30.stl", "scan 2\n")
     write_file("jobs/2/old/mill-30.nc", "old mill 2\n")
-    expect survey_later(" --numbering universal") == CommandResult {
+    expect survey_and_wait(" --numbering universal") == CommandResult {
       exit_code: 1,
       stdout: """
         JOB  TEETH  MARK       NEXT          WHY
@@ -168,7 +155,7 @@ test "a memory from before the rules goes on under them" with scenarios {
     write_file("jobs/3/00003-40.nc", "mill 3\n")
     write_file("jobs/4/14-16.nc", "mill 4\n")
     write_file("jobs/4/notes.txt", "due Friday\n")
-    expect survey_later(" --names names.txt --numbering universal") == CommandResult {
+    expect survey_and_wait(" --names names.txt --numbering universal") == CommandResult {
       exit_code: 1,
       stdout: """
         JOB  TEETH  MARK       NEXT           WHY

@@ -1,36 +1,13 @@
 // These tests run the real main on a simulated machine.
 import file_details
 import sim
-import system { FileTime }
 import tasks
 import server/scenarios {
   CommandResult, check_all_or_nothing, check_concurrent, main_host, read_file, read_file_bytes,
   run_command, write_file,
 }
-
-fn in_lab(scene: fn()) { scenarios.run(main, autostart: false, scene) }
-
-// Writes a file that's dated `age` ago.
-fn put(path: Str, contents: Str, age: Duration) {
-  write_file("jobs/{path}", contents)
-  date = FileTime.of(Clock.now() - age)
-  main_host().run_function(() => {
-    jobs = io.Folder.open_to_edit("jobs")
-    file_details.set_metadata(jobs, path, modified: date)
-    jobs.sync(path)  // Or else a simulated power cut would undo the date.
-  })
-}
-
-fn put_crown(job: Str, teeth: Str, scan: Duration, design: Duration, mill: Duration) {
-  put("{job}/scan-{teeth}.stl", "scan of {job}", scan)
-  put("{job}/design-{teeth}.stl", "design of {job}", design)
-  put("{job}/mill-{teeth}.nc", "milling of {job}", mill)
-}
-
-fn surveyed(options: Str = "") -> CommandResult { run_command("jobs memory{options}") }
-
-fn has_line(result: CommandResult, words: Str) -> Bool {
-  result.stdout.lines().any(line => line.words().list().join(" ") == words)
+import ./end_to_end/helpers {
+  changes_in, has_line, in_lab, put, put_crown, remove, rename, rows, surveyed, surveyed_by,
 }
 
 test "a first survey marks each crown by its dates" with scenarios {
@@ -190,10 +167,6 @@ test "stale work stays stale when its job's folder is renamed" with scenarios {
   })
 }
 
-fn rename(from: Str, to: Str) {
-  main_host().run_function(() => io.Folder.open_to_edit(".").rename(from, to))
-}
-
 const outdated = "stale redo design scan-14.stl has contents that arrived after design-14.stl"
 
 test "a fresh scan is noticed though its job's folder is renamed too" with scenarios {
@@ -223,10 +196,6 @@ fn put_rescanned(job: Str) {
   put("{job}/scan-14.stl", "a fresh scan", 150m)
   put("{job}/design-14.stl", "design of 1042", 2h)
   put("{job}/mill-14.nc", "milling of 1042", 1h)
-}
-
-fn remove(path: Str) {
-  main_host().run_function(() => io.Folder.open_to_edit(".").remove_tree(path))
 }
 
 type Route = copied | moved_to_empty | renamed_after_copy | given_used_name
@@ -532,11 +501,6 @@ test "a crown that's redone in the middle of a survey isn't remembered as stale"
   })
 }
 
-fn surveyed_by(rules: [Str]) -> CommandResult {
-  write_file("names", rules.join("\n"))
-  surveyed(" --names names")
-}
-
 const exports: [Str] = [
   `ignore old/*`,
   `upper *-UpperJaw.*`,
@@ -625,15 +589,6 @@ test "a survey without names comes before one with them, or is refused" with sce
     write_file("names", exports.join("\n"))
     check_concurrent("jobs memory", "jobs memory --names names", reads: ["jobs memory"])
   })
-}
-
-fn rows(result: CommandResult) -> List<Text> {
-  table = result.stdout.cut_text("\n\n").0
-  if table.starts_with("JOB") {
-    table.lines()[1..].map(row => row.words().list().join(" "))
-  } else {
-    []
-  }
 }
 
 test "jaws have rows only in a job that has no other" with scenarios {
@@ -807,11 +762,6 @@ test "surveys of two jobs at once are both remembered" with scenarios {
     for job in ["1", "2"] { put("{job}/scan-14.stl", "scan of {job}", 1h) }
     check_concurrent("jobs memory --job 1", "jobs memory --job 2", reads: ["jobs memory"])
   })
-}
-
-fn changes_in(result: CommandResult) -> List<Text> {
-  list = result.stdout.cut_text("Since the last survey:\n").1 else return []
-  list.cut_text("\n\n").0.lines().map(line => line.words().list().join(" "))
 }
 
 // Job 1 is split into a and b, b's scan is replaced, and then only a is surveyed.

@@ -1,16 +1,7 @@
 // Whole reports on names that are easily misread. The files that are written together are too close
 // in time to order.
-import tasks
-import server/scenarios { CommandResult, run_command, write_file }
-import ./main
-
-fn in_lab(scene: fn()) { scenarios.run(main.main, autostart: false, scene) }
-
-fn survey_later(jobs: Str, options: Str = "") -> CommandResult {
-  result = run_command("{jobs} memory{options}")
-  _ = tasks.sleep(10ms)
-  result
-}
+import server/scenarios { CommandResult, write_file }
+import ./end_to_end/helpers { in_lab, survey_and_wait }
 
 test "a bridge named 3-5b has no clear teeth" with scenarios {
   in_lab(() => {
@@ -18,7 +9,7 @@ test "a bridge named 3-5b has no clear teeth" with scenarios {
     write_file("jobs/1/mill-3-5b.nc", "mill 1\n")
     write_file("jobs/2/scan-14.3mf", "scan 2\n")
     write_file("jobs/3/scan-14.7z", "scan 3\n")
-    expect survey_later("jobs", " --numbering universal") == CommandResult {
+    expect survey_and_wait(" --numbering universal") == CommandResult {
       exit_code: 1,
       stdout: """
         JOB  TEETH  MARK       NEXT          WHY
@@ -51,7 +42,7 @@ test "a PrepScan is a scan, and notes and pictures are skipped" with scenarios {
     write_file("jobs/4/prep-14.stl", "prep 4\n")
     write_file("jobs/4/scanbody-14.stl", "body 4\n")
     write_file("jobs/5/UpperJawScan.stl", "arch 5\n")
-    expect survey_later("jobs") == CommandResult {
+    expect survey_and_wait() == CommandResult {
       exit_code: 1,
       stdout: """
         JOB  TEETH  MARK       NEXT          WHY
@@ -81,7 +72,7 @@ test "a PrepScan is a scan, and notes and pictures are skipped" with scenarios {
     write_file("jobs/2/scans/upper.png", "preview\n")
     write_file("jobs/3/design-14.stl", "design 3\n")
     write_file("jobs/3/mill-14-instructions.txt", "use zirconia\n")
-    expect survey_later("jobs") == CommandResult {
+    expect survey_and_wait() == CommandResult {
       exit_code: 1,
       stdout: """
         JOB  TEETH  MARK       NEXT           WHY

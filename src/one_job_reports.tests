@@ -1,22 +1,13 @@
 // Whole reports on one job at a time.
-import tasks
-import server/scenarios { CommandResult, run_command, write_file }
-import ./main
-
-fn in_lab(scene: fn()) { scenarios.run(main.main, autostart: false, scene) }
-
-fn survey_later(options: Str = "") -> CommandResult {
-  result = run_command("jobs memory{options}")
-  _ = tasks.sleep(10ms)
-  result
-}
+import server/scenarios { CommandResult, write_file }
+import ./end_to_end/helpers { in_lab, survey_and_wait }
 
 test "one job is checked between full surveys, which miss no change" with scenarios {
   in_lab(() => {
     write_file("jobs/104/scan-14.stl", "scan a\n")
     write_file("jobs/1042/scan-21.stl", "scan b\n")
     write_file("jobs/prices.txt", "prices\n")
-    expect survey_later(" --job 104") == CommandResult {
+    expect survey_and_wait(" --job 104") == CommandResult {
       exit_code: 1,
       stdout: """
         JOB  TEETH  MARK       NEXT          WHY
@@ -30,7 +21,7 @@ test "one job is checked between full surveys, which miss no change" with scenar
     }
 
     write_file("jobs/104/design-14.stl", "design a\n")
-    expect survey_later() == CommandResult {
+    expect survey_and_wait() == CommandResult {
       exit_code: 1,
       stdout: """
         JOB   TEETH  MARK       NEXT           WHY
@@ -53,7 +44,7 @@ test "one job is checked between full surveys, which miss no change" with scenar
     write_file("jobs/104/notes.txt", "shade A2\n")
     write_file("jobs/1042/scan-21.stl", "fresh scan b\n")
     write_file("jobs/7/scan-upper.stl", "scan c\n")
-    expect survey_later(" --job 104") == CommandResult {
+    expect survey_and_wait(" --job 104") == CommandResult {
       exit_code: 0,
       stdout: """
         JOB  TEETH  MARK   NEXT  WHY
@@ -71,13 +62,13 @@ test "one job is checked between full surveys, which miss no change" with scenar
     }
 
     write_file("jobs/104/scan-14.stl", "fresh scan a\n")
-    expect survey_later(" --job 10")
+    expect survey_and_wait(" --job 10")
       == CommandResult { exit_code: 2, stderr: "crown-survey: no such job: 10\n" }
 
-    expect survey_later(" --job 1042/../104")
+    expect survey_and_wait(" --job 1042/../104")
       == CommandResult { exit_code: 2, stderr: "crown-survey: no such job: 1042/../104\n" }
 
-    expect survey_later(" --job 104") == CommandResult {
+    expect survey_and_wait(" --job 104") == CommandResult {
       exit_code: 1,
       stdout: """
         JOB  TEETH  MARK   NEXT         WHY
@@ -94,7 +85,7 @@ test "one job is checked between full surveys, which miss no change" with scenar
         """,
     }
 
-    expect survey_later() == CommandResult {
+    expect survey_and_wait() == CommandResult {
       exit_code: 1,
       stdout: """
         JOB   TEETH  MARK       NEXT          WHY
@@ -124,7 +115,7 @@ test "a job with no row isn't ready to mill" with scenarios {
     write_file("jobs/12 remake/old/00012-14.nc", "old mill\n")
     write_file("jobs/12 remake/order.pdf", "order\n")
     write_file("jobs/13/00013-21.nc", "mill 13\n")
-    expect survey_later(" --names names.txt --job '12 remake'") == CommandResult {
+    expect survey_and_wait(" --names names.txt --job '12 remake'") == CommandResult {
       exit_code: 1,
       stdout: """
         This is the first survey, so it goes by dates alone.

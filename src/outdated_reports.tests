@@ -1,16 +1,7 @@
 // Whole reports on outdated work that's easily taken for ready. The files that are written together
 // are too close in time to order.
-import tasks
-import server/scenarios { CommandResult, run_command, write_file }
-import ./main
-
-fn in_lab(scene: fn()) { scenarios.run(main.main, autostart: false, scene) }
-
-fn survey_later(options: Str = "") -> CommandResult {
-  result = run_command("jobs memory{options}")
-  _ = tasks.sleep(10ms)
-  result
-}
+import server/scenarios { CommandResult, write_file }
+import ./end_to_end/helpers { in_lab, survey_and_wait }
 
 test "work whose input arrived while it couldn't be read is doubted, and so is a renumbered copy"
     with scenarios {
@@ -21,7 +12,7 @@ test "work whose input arrived while it couldn't be read is doubted, and so is a
     write_file("jobs/3/design-14.stl", "design 3\n")
     write_file("jobs/3/mill-14.nc", "mill 3\n")
     write_file("jobs/5/scan-14.stl", "scan 5\n")
-    expect survey_later() == CommandResult {
+    expect survey_and_wait() == CommandResult {
       exit_code: 1,
       stdout: """
         JOB  TEETH  MARK       NEXT          WHY
@@ -42,7 +33,7 @@ test "work whose input arrived while it couldn't be read is doubted, and so is a
     write_file("jobs/3/scan-14.stl", "fresh scan 3\n")
     write_file("jobs/4/scan-24.stl", "fresh scan 3\n")
     write_file("jobs/5/design-14.stl", "design 5\n")
-    expect survey_later() == CommandResult {
+    expect survey_and_wait() == CommandResult {
       exit_code: 1,
       stdout: """
         JOB  TEETH  MARK       NEXT           WHY
@@ -70,7 +61,7 @@ test "work whose input arrived while it couldn't be read is doubted, and so is a
     write_file("jobs/2/scan-14.stl", "fresh scan 2\n")
     write_file("jobs/4/design-24.stl", "design 3\n")
     write_file("jobs/5/mill-14.nc", "")
-    expect survey_later() == CommandResult {
+    expect survey_and_wait() == CommandResult {
       exit_code: 1,
       stdout: """
         JOB  TEETH  MARK       NEXT           WHY
@@ -98,7 +89,7 @@ test "work whose input arrived while it couldn't be read is doubted, and so is a
     write_file("jobs/2/design-14.stl", "design 2\n")
     write_file("jobs/4/mill-24.nc", "mill 3\n")
     write_file("jobs/5/mill-14.nc", "mill 5\n")
-    expect survey_later() == CommandResult {
+    expect survey_and_wait() == CommandResult {
       exit_code: 1,
       stdout: """
         JOB  TEETH  MARK       NEXT           WHY
@@ -123,7 +114,7 @@ test "work whose input arrived while it couldn't be read is doubted, and so is a
     }
 
     write_file("jobs/1/mill-14.nc", "mill 1\n")
-    expect survey_later(" --job 1") == CommandResult {
+    expect survey_and_wait(" --job 1") == CommandResult {
       exit_code: 1,
       stdout: """
         JOB  TEETH  MARK       NEXT           WHY
@@ -140,7 +131,7 @@ test "work whose input arrived while it couldn't be read is doubted, and so is a
     write_file("jobs/1/mill-14.nc", "redone mill 1\n")
     write_file("jobs/2/mill-14.nc", "mill 2\n")
     write_file("jobs/5/Mill Street Dental rescan-14.stl", "fresh scan 5\n")
-    expect survey_later() == CommandResult {
+    expect survey_and_wait() == CommandResult {
       exit_code: 1,
       stdout: """
         JOB  TEETH  MARK       NEXT          WHY
@@ -177,7 +168,7 @@ test "names with two stages, stuck digits, odd spaces and range words lose no sc
     write_file("jobs/6/rescan 14 to16.stl", "j\n")
     write_file("jobs/6/rescan-14-prep15.stl", "k\n")
     write_file("jobs/7/designs/scan-14 rescan.stl", "e\n")
-    expect survey_later() == CommandResult {
+    expect survey_and_wait() == CommandResult {
       exit_code: 1,
       stdout: """
         JOB  TEETH     MARK       NEXT          WHY
@@ -214,7 +205,7 @@ test "so it is with universal numbers" with scenarios {
     write_file("jobs/2/scan-14-A2-v12.stl", "b\n")
     write_file("jobs/3/scan-3-to5.stl", "c\n")
     write_file("jobs/4/scan\u{3000}14.mp4", "d\n")
-    expect survey_later(" --numbering universal") == CommandResult {
+    expect survey_and_wait(" --numbering universal") == CommandResult {
       exit_code: 1,
       stdout: """
         JOB  TEETH  MARK       NEXT          WHY

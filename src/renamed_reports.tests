@@ -1,16 +1,7 @@
 // Whole reports, where a rename is shown by surveying a second JOBS with the same MEMORY. The files
 // that are written together are too close in time to order.
-import tasks
-import server/scenarios { CommandResult, run_command, write_file }
-import ./main
-
-fn in_lab(scene: fn()) { scenarios.run(main.main, autostart: false, scene) }
-
-fn survey_later(jobs: Str) -> CommandResult {
-  result = run_command("{jobs} memory")
-  _ = tasks.sleep(10ms)
-  result
-}
+import server/scenarios { CommandResult, write_file }
+import ./end_to_end/helpers { in_lab, survey_and_wait }
 
 test "reports follow jobs that are renamed, go away and come back" with scenarios {
   in_lab(() => {
@@ -20,7 +11,7 @@ test "reports follow jobs that are renamed, go away and come back" with scenario
     write_file("mon/1043/scan-14.stl", "scan b\n")
     write_file("mon/1043/design-14.stl", "design b\n")
     write_file("mon/1043/mill-14.nc", "mill b\n")
-    expect survey_later("mon") == CommandResult {
+    expect survey_and_wait(jobs: "mon") == CommandResult {
       exit_code: 1,
       stdout: """
         JOB   TEETH  MARK       NEXT          WHY
@@ -37,7 +28,7 @@ test "reports follow jobs that are renamed, go away and come back" with scenario
     write_file("tue/1042-rush/scan-14.stl", "fresh scan a\n")
     write_file("tue/1042-rush/design-14.stl", "design a\n")
     write_file("tue/1042-rush/mill-14.nc", "mill a\n")
-    expect survey_later("tue") == CommandResult {
+    expect survey_and_wait(jobs: "tue") == CommandResult {
       exit_code: 1,
       stdout: """
         JOB        TEETH  MARK   NEXT         WHY
@@ -59,7 +50,7 @@ test "reports follow jobs that are renamed, go away and come back" with scenario
     write_file("tue/1043-redo/scan-14.stl", "fresh scan b\n")
     write_file("tue/1043-redo/design-14.stl", "design b\n")
     write_file("tue/1043-redo/mill-14.nc", "mill b\n")
-    expect survey_later("tue") == CommandResult {
+    expect survey_and_wait(jobs: "tue") == CommandResult {
       exit_code: 1,
       stdout: """
         JOB        TEETH  MARK   NEXT         WHY
@@ -79,7 +70,7 @@ test "reports follow jobs that are renamed, go away and come back" with scenario
     write_file("tue/1043/scan-14.stl", "third scan b\n")
     write_file("tue/1043/design-14.stl", "design b\n")
     write_file("tue/1043/mill-14.nc", "mill b\n")
-    expect survey_later("tue") == CommandResult {
+    expect survey_and_wait(jobs: "tue") == CommandResult {
       exit_code: 1,
       stdout: """
         JOB        TEETH  MARK   NEXT         WHY
@@ -108,7 +99,7 @@ test "reports follow files that get their proper names" with scenarios {
     write_file("mon/4/scan-14.stl", "prep 4\n")
     write_file("mon/5/scan-14.stl", "prep 5\n")
     write_file("mon/5/incoming.stl", "fresh 5\n")
-    expect survey_later("mon") == CommandResult {
+    expect survey_and_wait(jobs: "mon") == CommandResult {
       exit_code: 1,
       stdout: """
         JOB  TEETH  MARK       NEXT          WHY
@@ -136,7 +127,7 @@ test "reports follow files that get their proper names" with scenarios {
     write_file("mon/3/design-14.stl", "design 3\n")
     write_file("mon/4/design-14.stl", "design 4\n")
     write_file("mon/5/design-14.stl", "design 5\n")
-    expect survey_later("mon") == CommandResult {
+    expect survey_and_wait(jobs: "mon") == CommandResult {
       exit_code: 1,
       stdout: """
         JOB  TEETH  MARK       NEXT           WHY
@@ -172,7 +163,7 @@ test "reports follow files that get their proper names" with scenarios {
     write_file("mon/4/mill-14.nc", "mill 4\n")
     write_file("mon/5/mill-14.nc", "mill 5\n")
     write_file("mon/4/scan-upper.stl", "arch 4\n")
-    expect survey_later("mon") == CommandResult {
+    expect survey_and_wait(jobs: "mon") == CommandResult {
       exit_code: 1,
       stdout: """
         JOB  TEETH  MARK       NEXT        WHY
@@ -220,7 +211,7 @@ test "reports follow files that get their proper names" with scenarios {
     write_file("tue/5/design-14.stl", "design 5\n")
     write_file("tue/5/mill-14.nc", "mill 5\n")
     write_file("tue/5/scan-14.stl", "fresh 5\n")
-    expect survey_later("tue") == CommandResult {
+    expect survey_and_wait(jobs: "tue") == CommandResult {
       exit_code: 1,
       stdout: """
         JOB  TEETH  MARK   NEXT         WHY
@@ -262,7 +253,7 @@ test "reports doubt work that a related job saw beside another scan" with scenar
     write_file("mon/1042/design-14.stl", "stock design\n")
     write_file("mon/1042/mill-14.nc", "mill a\n")
     write_file("mon/1043/scan-14.stl", "scan b\n")
-    expect survey_later("mon") == CommandResult {
+    expect survey_and_wait(jobs: "mon") == CommandResult {
       exit_code: 1,
       stdout: """
         JOB   TEETH  MARK       NEXT          WHY
@@ -280,7 +271,7 @@ test "reports doubt work that a related job saw beside another scan" with scenar
     write_file("mon/1042-redo/scan-14.stl", "fresh scan a\n")
     write_file("mon/1042-rush/scan-14.stl", "fresh scan a\n")
     write_file("mon/1043/design-14.stl", "stock design\n")
-    expect survey_later("mon") == CommandResult {
+    expect survey_and_wait(jobs: "mon") == CommandResult {
       exit_code: 1,
       stdout: """
         JOB        TEETH  MARK       NEXT           WHY
@@ -303,7 +294,7 @@ test "reports doubt work that a related job saw beside another scan" with scenar
     write_file("mon/1042-redo/design-14.stl", "fresh design a\n")
     write_file("mon/1042-rush/design-14.stl", "stock design\n")
     write_file("mon/1043/mill-14.nc", "mill b\n")
-    expect survey_later("mon") == CommandResult {
+    expect survey_and_wait(jobs: "mon") == CommandResult {
       exit_code: 1,
       stdout: """
         JOB        TEETH  MARK       NEXT           WHY
@@ -327,7 +318,7 @@ test "reports doubt work that a related job saw beside another scan" with scenar
     write_file("mon/1043-copy/scan-14.stl", "fresh scan b\n")
     write_file("mon/1043-copy/design-14.stl", "stock design\n")
     write_file("mon/1043-copy/mill-14.nc", "mill b\n")
-    expect survey_later("mon") == CommandResult {
+    expect survey_and_wait(jobs: "mon") == CommandResult {
       exit_code: 1,
       stdout: """
         JOB        TEETH  MARK       NEXT          WHY
@@ -355,7 +346,7 @@ test "reports doubt work that a related job saw beside another scan" with scenar
     write_file("tue/1042-rush/scan-14.stl", "fresh scan a\n")
     write_file("tue/1042-rush/design-14.stl", "stock design\n")
     write_file("tue/1042-rush/mill-14.nc", "mill a\n")
-    expect survey_later("tue") == CommandResult {
+    expect survey_and_wait(jobs: "tue") == CommandResult {
       exit_code: 1,
       stdout: """
         JOB        TEETH  MARK       NEXT          WHY
