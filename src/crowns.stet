@@ -114,7 +114,7 @@ fn Evidence.labels(self) -> List<Label> {
   claim every file in @history.latest().files { result.has(file.label) }
 
   latest = @history.latest()
-  hidden = @history.views.flat_map(view => view.files.filter(file => latest.hides(file.path)))
+  hidden = @history.views.flat_map(view => view.files.filter(file => latest.has_gap_at(file.path)))
   (latest.files + hidden).map(file => copy file.label) + @gaps.filter_map(gap => copy gap.label)
 }
 
@@ -291,16 +291,18 @@ fn Evidence.unread(self, reach: [Tooth]) -> List<Finding> {
 fn Evidence.missing(self, tooth: Tooth) -> List<Finding> {
   claim if result.is_empty() {
     every stage: Stage {
-      @history.latest().has_stage(stage, tooth) or @may_hide(stage, tooth)
+      @history.latest().has_stage(stage, tooth) or @has_gap_for(stage, tooth)
     }
   }
 
   Stage.all
-    .filter(stage => not @history.latest().has_stage(stage, tooth) and not @may_hide(stage, tooth))
+    .filter(
+      stage => not @history.latest().has_stage(stage, tooth) and not @has_gap_for(stage, tooth)
+    )
     .map(stage => Finding { step: stage, reason: :missing(tooth) })
 }
 
-fn Evidence.may_hide(self, stage: Stage, tooth: Tooth) -> Bool {
+fn Evidence.has_gap_for(self, stage: Stage, tooth: Tooth) -> Bool {
   @gaps.any(gap => gap.label.map(label => label.covers(stage, tooth)) else true)
 }
 
@@ -430,7 +432,7 @@ fn Evidence.withdrawn(self, output: Version, tooth: Tooth) -> List<Finding> {
   gone = @history.files_during(first, output.origin.view, input => {
     feeds(input, output, tooth)
       and not latest.holds(input.label.stage, tooth, input.digest)
-      and not @may_hide(input.label.stage, tooth)
+      and not @has_gap_for(input.label.stage, tooth)
       and not @is_superseded(input, tooth, latest.files)
   })
 
@@ -511,7 +513,7 @@ pub spec fn Evidence.is_newest_design(self, design: Version, tooth: Tooth) -> Bo
   latest = @history.latest()
   design.label.covers(:design, tooth) and every view in @history.views {
     every other in view.files {
-      if latest.files.has(other) or latest.hides(other.path) {
+      if latest.files.has(other) or latest.has_gap_at(other.path) {
         not @is_newer_design(other, design, tooth)
       }
     }

@@ -1,6 +1,6 @@
 // What the surveys of one job have seen. It holds only facts, and crowns are judged from it afresh
 // each time.
-part proofs/history
+part unread, proofs/history
 
 import bytes { Bytes }
 import ./dates { Stamp }
@@ -28,7 +28,7 @@ pub fn Version.birth(self) -> read Origin {
   if @misnamed is some(earlier) and earlier.view < @origin.view { earlier } else { @origin }
 }
 
-// It may be for other teeth.
+// A copy has the same stage and contents, but may be for other teeth.
 fn Version.is_copy_of(self, file: Version) -> Bool {
   @label.stage == file.label.stage and @digest == file.digest
 }
@@ -52,9 +52,6 @@ pub fn View.has_stage(self, stage: Stage, tooth: Tooth) -> Bool {
   @files.any(file => file.label.covers(stage, tooth))
 }
 
-// Whether a file could have been at this path without being read.
-pub fn View.hides(self, path: Str) -> Bool { @unread.any(place => listing.is_within(path, place)) }
-
 // Whether the survey found no job, or nothing in it but notes and pictures.
 pub fn View.is_vacant(self) -> Bool {
   @files.is_empty()
@@ -62,42 +59,14 @@ pub fn View.is_vacant(self) -> Bool {
     and @unnamed.all(file => labels.is_paperwork(file.path))
 }
 
-// Whether the file's contents were in the job, for any teeth or none, or may have been.
-pub fn View.may_have(self, file: Version) -> Bool {
-  @left_unread(file.birth().path) or @has_contents(file)
-}
-
-// Unlike `hides`, this knows whether a file without a proper name could be read.
-pub fn View.left_unread(self, path: Str) -> Bool {
-  match @unnamed.first_where(other => other.path == path) {
-    some(other) => other.digest is none
-    none => @hides(path)
-  }
-}
-
-// The same, or it was an unfinished download on its way to this path.
-pub fn View.awaits(self, path: Str) -> Bool {
-  @left_unread(path)
-    or @unread.any(other => listing.is_partial_of(other, path))
-    or @unnamed.any(other => listing.is_partial_of(other.path, path))
-}
-
-fn View.is_all_read(self) -> Bool {
-  @unread.is_empty() and @unnamed.all(file => file.digest is not none)
-}
-
-// Whether it awaits any path at which a later survey had the file's contents.
-fn View.awaits_copy(self, later: View, file: Version) -> Bool {
-  later.files.any(other => other.is_copy_of(file) and @awaits(other.path))
-    or later.unnamed.any(other => other.digest == file.digest and @awaits(other.path))
-}
-
+// Whether the job had the file's contents, as its stage for any teeth, or with no proper name.
 pub fn View.has_contents(self, file: Version) -> Bool {
   @files.any(other => other.is_copy_of(file)) or @unnamed.any(other => other.digest == file.digest)
 }
 
-// The same, unless they were only in a note or a picture.
-pub fn View.has_work(self, file: Version) -> Bool {
+// Whether the job had the file's contents, as its stage for any teeth, or with no proper name in
+// something other than a note or a picture.
+pub fn View.has_contents_outside_notes(self, file: Version) -> Bool {
   @files.any(other => other.is_copy_of(file))
     or @unnamed.any(other => other.digest == file.digest and not labels.is_paperwork(other.path))
 }
@@ -139,7 +108,7 @@ pub fn History.files_during(
     matches(file)
       and (any view in @views { view.files.has(file) })
       and if first == last {
-        @views[last].files.has(file) or @views[last].hides(file.path)
+        @views[last].files.has(file) or @views[last].has_gap_at(file.path)
       }
   }
 
@@ -151,28 +120,11 @@ pub fn History.files_during(
 
     between = if at < first { @views[at + 1..first + 1] } else { @views[min(last, at)..at] }
     files.append(view.files.filter(file => {
-      matches(file) and between.all(other => other.hides(file.path))
+      matches(file) and between.all(other => other.has_gap_at(file.path))
     }))
   }
 
   files
-}
-
-// The start of the unbroken run of surveys that couldn't read the file, just before this origin of
-// it. One that didn't find the job doesn't break the run.
-pub fn unread_since(views: [View], file: Version, origin: Origin) -> Size {
-  require origin.view < views.size
-  claim result <= origin.view
-  claim result == 0 or not (views[result - 1].is_vacant() or views[result - 1].awaits(origin.path))
-
-  last_clear = views[..origin.view].find_last_where(view => {
-    if view.is_vacant() or view.awaits(origin.path) { return false }
-
-    // The origin has the name of only one of several copies.
-    view.is_all_read() or not view.awaits_copy(views[origin.view], file)
-  })
-
-  last_clear.map(at => at + 1) else 0
 }
 
 // All the teeth that the file's contents have been named for, as its stage.

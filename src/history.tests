@@ -37,3 +37,28 @@ test "copies that are first seen together share the oldest date" {
   seen = history_of([found([file("scan-14 (2)", "a", 1h), file("scan-14", "a", 5h)])])
   expect dates(seen) == [now - 5h, now - 5h]
 }
+
+test "the three ways to ask about an unread path differ as the table in unread.stet says" {
+  view = View {
+    unread: ["scan-14", "closed", "scan-upper", "mill-14.part"],
+    unnamed: [
+      Unnamed { path: "scan-upper", digest: file("scan-14", "a", 0s).digest },
+      Unnamed { path: "jaw", digest: none },
+    ],
+  }
+
+  (path, answers) = each(
+    ("scan-14", [true, true, true]),
+    ("closed/scan-14", [true, true, true]),
+    ("scan-upper", [true, false, false]),
+    ("jaw", [false, true, true]),
+    ("mill-14", [false, false, true]),
+    ("design-14", [false, false, false]),
+  )
+
+  expect [
+    view.has_gap_at(path),
+    view.failed_to_read(path),
+    view.failed_to_read_or_has_partial(path),
+  ] == answers
+}

@@ -24,18 +24,8 @@ type Presence = present | hidden | displaced | absent
 
 fn presence(views: [View], at: Size, input: Version, tooth: Tooth) -> Presence {
   if views[at].holds(input.label.stage, tooth, input.digest) { return :present }
-  if is_hidden(views, at, input) { return :hidden }
+  if history.has_gap_at_any_name(views, at, input) { return :hidden }
   if views[at].has_stage(input.label.stage, tooth) { :displaced } else { :absent }
-}
-
-// Contents may be unread under their first name, or once they're known, under any that they've had.
-fn is_hidden(views: [View], at: Size, input: Version) -> Bool {
-  blind = views[at]
-  if blind.unread.is_empty() { return false }
-  if blind.hides(input.origin.path) { return true }
-  input.origin.view <= at and views.any(view => {
-    view.files.any(file => file.digest == input.digest and blind.hides(file.path))
-  })
 }
 
 // What all the surveys say about the order in which the two arrived.
@@ -54,7 +44,7 @@ fn arrival(views: [View], input: Version, output: Version, tooth: Tooth) -> Arri
   // The output may have been seen under another name, before the input was in the job at all.
   (born, named) = (output.birth().view, output.origin.view)
   var was_absent = false
-  if born < named and not views[born].may_have(input) {
+  if born < named and views[born].rules_out(input) {
     match presence(views, born, input, tooth) {
       :displaced => return :replacement
       :absent => was_absent = true
@@ -67,7 +57,7 @@ fn arrival(views: [View], input: Version, output: Version, tooth: Tooth) -> Arri
     match presence(views, at, input, tooth) {
       :present => break
       :displaced => return :replacement
-      :absent => if not views[at].may_have(input) { was_absent = true }
+      :absent => if views[at].rules_out(input) { was_absent = true }
       :hidden => {}
     }
   }
@@ -77,7 +67,9 @@ fn arrival(views: [View], input: Version, output: Version, tooth: Tooth) -> Arri
   // Back from there, until a survey saw the input or another in its place.
   for at in reverse 0..named {
     match presence(views, at, input, tooth) {
-      :present => if at < born and not views[at].hides(output.birth().path) { return :input_first }
+      :present => if at < born and not views[at].has_gap_at(output.birth().path) {
+        return :input_first
+      }
       :displaced => return if input.origin.view < at { :returned } else { :fresh }
       :absent | :hidden => {}
     }
@@ -120,10 +112,12 @@ pub spec fn is_replaced(views: [View], at: Size, input: Version, tooth: Tooth) -
   view = views[at]
   view.has_stage(input.label.stage, tooth)
     and not view.holds(input.label.stage, tooth, input.digest)
-    and not view.hides(input.origin.path)
+    and not view.has_gap_at(input.origin.path)
     and every other in views {
       every file in other.files {
-        if input.origin.view <= at and file.digest == input.digest { not view.hides(file.path) }
+        if input.origin.view <= at and file.digest == input.digest {
+          not view.has_gap_at(file.path)
+        }
       }
     }
 }
@@ -155,14 +149,14 @@ pub fn of(
   }
 
   // Nor if the work had another name then, and the input wasn't in the job under any.
-  claim if is_replaced(views, born, input, tooth) and not views[born].may_have(input) {
+  claim if is_replaced(views, born, input, tooth) and views[born].rules_out(input) {
     result.status is :stale
   }
 
   // Nor is work ready if its input was replaced while the work couldn't be read yet.
   claim every at in 0..born {
     if is_replaced(views, at, input, tooth) and every later in at..born {
-      views[later].awaits(output.birth().path) or views[later].is_vacant()
+      views[later].failed_to_read_or_has_partial(output.birth().path) or views[later].is_vacant()
     } {
       result.status is not :ready
     }
@@ -184,7 +178,7 @@ pub fn of(
   // Without usable dates, only a survey that saw the input and not the output makes work ready,
   claim if result.status is :ready and dated is not :before {
     any at in 0..born {
-      views[at].holds(stage, tooth, input.digest) and not views[at].hides(output.birth().path)
+      views[at].holds(stage, tooth, input.digest) and not views[at].has_gap_at(output.birth().path)
     }
   }
 
@@ -196,7 +190,7 @@ pub fn of(
   // An earlier survey does settle future and close dates.
   claim if born > 0
       and (dated is :future | :too_close)
-      and not views[born - 1].hides(output.birth().path)
+      and not views[born - 1].has_gap_at(output.birth().path)
       and not arrived_unread(views, input, output, tooth)
       and every at in born - 1..named + 1 { views[at].holds(stage, tooth, input.digest) } {
     result.status is :ready

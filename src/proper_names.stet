@@ -29,7 +29,7 @@ fn is_replacement(views: [View], file: UndatedFile, found: Undated) -> Bool {
     for earlier in view.files {
       if not displaces(file, earlier, found) { continue }
       is_recent = views[at + 1..].all(later => {
-        later.is_vacant() or later.hides(earlier.path) or later.hides(file.path)
+        later.is_vacant() or later.has_gap_at(earlier.path) or later.has_gap_at(file.path)
       })
 
       if is_recent { return true }
@@ -86,7 +86,7 @@ fn traces_of(views: [View], file: UndatedFile, found: Undated) -> List<Trace> {
       }
 
       traces.push(Trace { view: at, label, digest: other.digest })
-    } else if names.any(name => view.hides(name)) {
+    } else if names.any(name => view.has_gap_at(name)) {
       traces.push(Trace { view: at, label, digest: none })
     }
   }

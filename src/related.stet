@@ -142,24 +142,16 @@ fn Relative.saw_apart(self, own: History, input: Version, output: Version, tooth
   claim result == @had_work_first(own, input, output, tooth)
 
   for view in @history.views {
-    if not view.has_work(output) { continue }
+    if not view.has_contents_outside_notes(output) { continue }
     if view.has_contents(input) { return false }
     if view.has_stage(input.label.stage, tooth)
-        and not may_have_missed(view, input, own)
-        and not may_have_missed(view, input, @history) {
+        and not view.failed_to_read_any_name(input, own)
+        and not view.failed_to_read_any_name(input, @history) {
       return true
     }
   }
 
   false
-}
-
-// Whether the survey couldn't read a file by one of the names that the input has in this history.
-fn may_have_missed(blind: View, input: Version, history: History) -> Bool {
-  history.views.any(view => {
-    view.files.any(file => file.digest == input.digest and blind.left_unread(file.path))
-      or view.unnamed.any(file => file.digest == input.digest and blind.left_unread(file.path))
-  })
 }
 
 // Whether this survey of the job had copies of both, and the input's had arrived as a replacement,
@@ -253,12 +245,12 @@ pub spec fn Relative.had_work_first(
   tooth: Tooth,
 ) -> Bool {
   any at, view in @history.views {
-    view.has_work(output)
+    view.has_contents_outside_notes(output)
       and view.has_stage(input.label.stage, tooth)
-      and not may_have_missed(view, input, own)
-      and not may_have_missed(view, input, @history)
+      and not view.failed_to_read_any_name(input, own)
+      and not view.failed_to_read_any_name(input, @history)
       and every seen in @history.views[..at + 1] {
-        not (seen.has_work(output) and seen.has_contents(input))
+        not (seen.has_contents_outside_notes(output) and seen.has_contents(input))
       }
   }
 }

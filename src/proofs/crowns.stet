@@ -147,7 +147,7 @@ pub proof fn input_replaced_under_unread_work_is_doubted(
   require output.label.teeth.has(tooth) and feeds(input, output, tooth)
   require witness < output.birth().view and order.is_replaced(views, witness, input, tooth)
   require every at in witness..output.birth().view {
-    views[at].awaits(output.birth().path) or views[at].is_vacant()
+    views[at].failed_to_read_or_has_partial(output.birth().path) or views[at].is_vacant()
   }
 
   claim crown.status() is not :ready
