@@ -269,7 +269,7 @@ fn Evidence.is_superseded(self, file: Version, tooth: Tooth, others: [Version]) 
 // The first names count too, so that an old design may be set aside as design-14.bak.
 fn is_same_type(one: Version, other: Version) -> Bool {
   extension(one.path) == extension(other.path)
-    or extension(one.origin.path) == extension(other.origin.path)
+    or extension(one.first_labeled.path) == extension(other.first_labeled.path)
 }
 
 fn extension(path: Str) -> Text {
@@ -334,7 +334,7 @@ fn Evidence.findings_of(self, outputs: [Version]) -> List<Finding> {
 }
 
 fn Evidence.output_findings(self, output: Version) -> List<Finding> {
-  require output.origin.view < @history.views.size
+  require output.first_labeled.view < @history.views.size
   claim every tooth in output.label.teeth { @accounts_for(result, output, tooth) }
   claim if result.is_empty() { @is_undoubted(output) }
   claim every finding in result {
@@ -349,7 +349,7 @@ fn Evidence.output_findings(self, output: Version) -> List<Finding> {
 // New tooth numbers don't lift what this job's own surveys saw under the old ones. That covers a
 // move to another folder too, which goes on from the same history.
 fn Evidence.renumbered(self, output: Version) -> List<Finding> {
-  require output.origin.view < @history.views.size
+  require output.first_labeled.view < @history.views.size
   claim every finding in result { not finding.is_certain() }
 
   if @history.teeth_of(output).all(tooth => output.label.teeth.has(tooth)) { return [] }
@@ -368,7 +368,7 @@ fn Evidence.renumbered(self, output: Version) -> List<Finding> {
 
 // A related job can only cast doubt on what this job's own surveys would pass.
 fn Evidence.seen_apart(self, output: Version) -> List<Finding> {
-  require output.origin.view < @history.views.size
+  require output.first_labeled.view < @history.views.size
   claim result.is_empty() == @is_undoubted(output)
   claim every finding in result {
     finding.step == output.label.stage and not finding.is_certain()
@@ -390,7 +390,7 @@ fn Evidence.is_in_order(self, input: Version, output: Version) -> Bool {
 }
 
 fn Evidence.out_of_order(self, output: Version, tooth: Tooth) -> List<Finding> {
-  require output.origin.view < @history.views.size
+  require output.first_labeled.view < @history.views.size
   claim @accounts_for(result, output, tooth)
   claim every finding in result {
     finding.step == @step_for(output, tooth)
@@ -428,8 +428,8 @@ fn Evidence.out_of_order(self, output: Version, tooth: Tooth) -> List<Finding> {
 // Clearing away an older input is harmless, but removing the newest isn't.
 fn Evidence.withdrawn(self, output: Version, tooth: Tooth) -> List<Finding> {
   latest = @history.latest()
-  first = history.unread_since(@history.views, output, output.origin)
-  gone = @history.files_during(first, output.origin.view, input => {
+  first = history.unread_since(@history.views, output, output.first_labeled)
+  gone = @history.files_during(first, output.first_labeled.view, input => {
     feeds(input, output, tooth)
       and not latest.holds(input.label.stage, tooth, input.digest)
       and not @has_gap_for(input.label.stage, tooth)

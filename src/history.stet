@@ -8,24 +8,43 @@ import ./labels { Label, Stage }
 import ./listing { Contents, Digest, Listing, Sighting }
 import ./teeth { Tooth }
 
-// Where and when some contents were first seen. `view` is a position in the history.
+// A survey that read some contents, and their path and dates then. `view` is its position in the
+// history.
 pub data Origin { view: Size, path: Text, stamp: Stamp }
 
-// It has only the dates that its contents came with, so copying or touching a file can't change
-// what's known of it.
+// A properly named file. It has only the dates that its contents came with, so copying or touching
+// it can't change what's known of it.
+//
+// Say that survey 1 read some contents as mill-41.nc, and survey 3 read them as mill-14.nc. Then
+// mill-14.nc was `first_labeled` at 3, and its `before_labeled` and `first_seen()` are at 1.
 pub data Version {
   path: Text,
   label: Label,
   digest: Digest,
-  origin: Origin,            // When the contents took up this stage, for these teeth.
-  misnamed: Origin? = none,  // When they were seen before that, for other teeth or none.
+
+  // When the contents took up this stage, for these teeth.
+  first_labeled: Origin,
+
+  // When they were first seen, if that was earlier, for other teeth or with no proper name. Call
+  // `first_seen` to use it.
+  before_labeled: Origin? = none,
 }
 
-// When the contents were first seen, which is what dates the work.
-pub fn Version.birth(self) -> read Origin {
-  claim result.view <= @origin.view
+// Memories have these fields under their older names.
+pub Version is Bytes {
+  first_labeled as "origin"
+  before_labeled as "misnamed"
+}
 
-  if @misnamed is some(earlier) and earlier.view < @origin.view { earlier } else { @origin }
+// When the contents were first seen, with this label or before it. This is what dates the work.
+pub fn Version.first_seen(self) -> read Origin {
+  claim result.view <= @first_labeled.view
+
+  if @before_labeled is some(earlier) and earlier.view < @first_labeled.view {
+    earlier
+  } else {
+    @first_labeled
+  }
 }
 
 // A copy has the same stage and contents, but may be for other teeth.
@@ -78,7 +97,7 @@ pub type History {
 }
   claim @views.size > 0
   claim every at, view in @views {
-    every file in view.files { file.origin.view <= at }
+    every file in view.files { file.first_labeled.view <= at }
   }
 
 pub History is Bytes
@@ -137,8 +156,9 @@ pub fn History.teeth_of(self, file: Version) -> List<Tooth> {
   Set.of(copies.flat_map(other => copy other.label.teeth)).keys()
 }
 
-// Looks for the same label first, so that a file's origin stays the same from survey to survey. A
-// file whose name has gained or lost a tooth is still the same work.
+// When these contents were first labeled so, if they have been. It looks for the same label first,
+// so that the answer stays the same from survey to survey. A file whose name has gained or lost a
+// tooth is still the same work.
 pub fn History.origin_of(self, label: Label, digest: Digest) -> Origin? {
   claim every at, view in @views {
     if view.shows(label, digest) { result is some(origin) and origin.view <= at }
@@ -155,7 +175,7 @@ pub fn History.origin_of(self, label: Label, digest: Digest) -> Origin? {
 fn History.first_origin(self, digest: Digest, matches: fn(Label) -> Bool) -> Origin? {
   for view in @views {
     for file in view.files {
-      if file.digest == digest and matches(file.label) { return file.origin }
+      if file.digest == digest and matches(file.label) { return file.first_labeled }
     }
   }
 
@@ -176,8 +196,9 @@ fn History.version_of(self, sighting: Sighting, found: Listing) -> Version {
   @version(sighting.path, sighting.label, sighting.digest, origin)
 }
 
-pub fn History.version(self, path: Str, label: Label, digest: Digest, origin: Origin) -> Version {
-  Version { path, label, digest, origin, misnamed: @seen_before(origin.view, label.stage, digest) }
+pub fn History.version(self, path: Str, label: Label, digest: Digest, labeled: Origin) -> Version {
+  before_labeled = @seen_before(labeled.view, label.stage, digest)
+  Version { path, label, digest, first_labeled: labeled, before_labeled }
 }
 
 // Another stage doesn't count, since a milling file may be a plain copy of its design.
@@ -185,7 +206,7 @@ fn History.seen_before(self, end: Size, stage: Stage, digest: Digest) -> Origin?
   unnamed_stamp = @unnamed_stamps.get(digest)
   for at, view in @views[..end] {
     for file in view.files {
-      if file.digest == digest and file.label.stage == stage { return file.birth() }
+      if file.digest == digest and file.label.stage == stage { return file.first_seen() }
     }
 
     stamp = unnamed_stamp else continue
@@ -220,7 +241,7 @@ pub fn History.record(edit self, found: Listing) {
   claim @latest() == (old self).view_of(found)
   claim every digest, stamp in old @unnamed_stamps { @unnamed_stamps.get(digest) == stamp }
 
-  // Each file's origin is the survey that first saw it.
+  // Each file's `first_labeled` is the first survey to see it with its label.
   claim if (old self).has_true_origins() { @has_true_origins() }
   claim @has_earliest_origins()
   claim @ends_with(found)
@@ -235,7 +256,7 @@ fn History.newly_unnamed(self, found: Listing) -> List<Contents> {
 }
 
 fn History.add(edit self, take view: View, unnamed: [Contents]) {
-  proved require every file in view.files { file.origin.view <= @views.size }
+  proved require every file in view.files { file.first_labeled.view <= @views.size }
 
   if view != @latest() { @views.push(view) }
 
@@ -257,8 +278,8 @@ fn View.respelled(self, renames: Map<Text, Text>) -> View {
     files: @files.map(file => Version {
       ..file,
       path: renames.get(file.path) else file.path,
-      origin: file.origin.respelled(renames),
-      misnamed: file.misnamed.map(origin => origin.respelled(renames)),
+      first_labeled: file.first_labeled.respelled(renames),
+      before_labeled: file.before_labeled.map(origin => origin.respelled(renames)),
     }),
     unread: @unread.map(path => copy (renames.get(path) else path)),
     unnamed: @unnamed.map(file => Unnamed { ..file, path: renames.get(file.path) else file.path }),
@@ -296,7 +317,7 @@ pub fn History.amend_all(edit self, hindsights: [Hindsight]) {
 
 fn History.amend(edit self, hindsight: Hindsight) {
   require hindsight.view < @views.size
-  require if hindsight.version is some(file) { file.origin.view <= hindsight.view }
+  require if hindsight.version is some(file) { file.first_labeled.view <= hindsight.view }
 
   // It only adds to what the survey saw.
   claim @views.size == (old @views).size
@@ -381,20 +402,21 @@ pub spec fn History.saw(self, at: Size, stage: Stage, digest: Digest) -> Bool {
     and any file in @views[at].files { file.label.stage == stage and file.digest == digest }
 }
 
-// The survey that a file's origin names did see its contents. This isn't a claim on the type, since
-// that would be tested for every file of every view, each time that the memory is read.
+// The survey that a file's `first_labeled` names did see its contents. This isn't a claim on the
+// type, since that would be tested for every file of every view, each time that the memory is read.
 pub spec fn History.has_true_origins(self) -> Bool {
   every view in @views {
-    every file in view.files { @saw(file.origin.view, file.label.stage, file.digest) }
+    every file in view.files { @saw(file.first_labeled.view, file.label.stage, file.digest) }
   }
 }
 
-// The origins of these files will be true too, once they've all been added.
+// The `first_labeled` of these files will be true too, once they've all been added.
 pub spec fn History.backs(self, hindsights: [Hindsight]) -> Bool {
   every hindsight in hindsights {
     if hindsight.version is some(file) {
-      @saw(file.origin.view, file.label.stage, file.digest)
-        or any other in hindsights { other.adds(file.origin.view, file.label.stage, file.digest) }
+      @saw(file.first_labeled.view, file.label.stage, file.digest) or any other in hindsights {
+        other.adds(file.first_labeled.view, file.label.stage, file.digest)
+      }
     }
   }
 }
@@ -403,11 +425,11 @@ pub spec fn Hindsight.adds(self, at: Size, stage: Stage, digest: Digest) -> Bool
   @view == at and @version is some(file) and file.label.stage == stage and file.digest == digest
 }
 
-// No survey saw one of today's files, under the same stage and teeth, before its origin.
+// No survey saw one of today's files, under the same stage and teeth, before `first_labeled`.
 pub spec fn History.has_earliest_origins(self) -> Bool {
   every file in @latest().files {
     every at, view in @views {
-      if view.shows(file.label, file.digest) { file.origin.view <= at }
+      if view.shows(file.label, file.digest) { file.first_labeled.view <= at }
     }
   }
 }

@@ -1,6 +1,8 @@
 import ./samples { file, found, history_of, now }
 
-fn dates(seen: History) -> List<Moment> { seen.latest().files.map(f => f.origin.stamp.modified) }
+fn dates(seen: History) -> List<Moment> {
+  seen.latest().files.map(f => f.first_labeled.stamp.modified)
+}
 
 test "a new date on unchanged contents leaves the history as it was" {
   first = found([file("scan-14", "a", 5h)])
@@ -29,7 +31,7 @@ test "but for another tooth, they're still dated from when they were first seen"
   for (path, age) in [("scan-15", 5h), ("design-14", 1h)] {
     [later] =
       history_of([first, found([file(path, "a", 1h)])]).latest().files else panic("one file")
-    expect later.birth().stamp.modified == now - age
+    expect later.first_seen().stamp.modified == now - age
   }
 }
 

@@ -48,7 +48,7 @@ fn listing_of(view: View, history: History) -> Listing {
   }
 
   for file in view.files {
-    (path, digest, stamp) = (file.path, file.digest, file.origin.stamp)
+    (path, digest, stamp) = (file.path, file.digest, file.first_labeled.stamp)
     if not labels.is_paperwork(path) {
       found.sightings.push(Sighting { path, label: file.label, digest, stamp })
     } else if not found.unnamed.has(path) {

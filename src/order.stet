@@ -39,13 +39,13 @@ type Arrival =
   | together
 
 fn arrival(views: [View], input: Version, output: Version, tooth: Tooth) -> Arrival {
-  require output.origin.view < views.size
+  require output.first_labeled.view < views.size
 
   // The output may have been seen under another name, before the input was in the job at all.
-  (born, named) = (output.birth().view, output.origin.view)
+  (seen_at, labeled_at) = (output.first_seen().view, output.first_labeled.view)
   var was_absent = false
-  if born < named and views[born].rules_out(input) {
-    match presence(views, born, input, tooth) {
+  if seen_at < labeled_at and views[seen_at].rules_out(input) {
+    match presence(views, seen_at, input, tooth) {
       :displaced => return :replacement
       :absent => was_absent = true
       :present | :hidden => {}
@@ -53,7 +53,7 @@ fn arrival(views: [View], input: Version, output: Version, tooth: Tooth) -> Arri
   }
 
   // From the survey that first saw the output in its place, until one saw the input too.
-  for at in named..views.size {
+  for at in labeled_at..views.size {
     match presence(views, at, input, tooth) {
       :present => break
       :displaced => return :replacement
@@ -65,28 +65,30 @@ fn arrival(views: [View], input: Version, output: Version, tooth: Tooth) -> Arri
   if was_absent { return :late }
 
   // Back from there, until a survey saw the input or another in its place.
-  for at in reverse 0..named {
+  for at in reverse 0..labeled_at {
     match presence(views, at, input, tooth) {
-      :present => if at < born and not views[at].has_gap_at(output.birth().path) {
+      :present => if at < seen_at and not views[at].has_gap_at(output.first_seen().path) {
         return :input_first
       }
-      :displaced => return if input.origin.view < at { :returned } else { :fresh }
+      :displaced => return if input.first_labeled.view < at { :returned } else { :fresh }
       :absent | :hidden => {}
     }
   }
 
-  if input.birth().view > born { :unseen } else { :together }
+  if input.first_seen().view > seen_at { :unseen } else { :together }
 }
 
 // Whether the output may have been begun from another input, before it could be read.
 pub fn arrived_unread(views: [View], input: Version, output: Version, tooth: Tooth) -> Bool {
-  require output.origin.view < views.size
-  claim result
-    == any at in history.unread_since(views, output, output.birth())..output.birth().view {
-      is_replaced(views, at, input, tooth)
-    }
+  require output.first_labeled.view < views.size
 
-  for at in history.unread_since(views, output, output.birth())..output.birth().view {
+  spec seen = output.first_seen()
+  claim result == any at in history.unread_since(views, output, seen)..seen.view {
+    is_replaced(views, at, input, tooth)
+  }
+
+  origin = output.first_seen()
+  for at in history.unread_since(views, output, origin)..origin.view {
     if presence(views, at, input, tooth) is :displaced { return true }
   }
 
@@ -112,10 +114,10 @@ pub spec fn is_replaced(views: [View], at: Size, input: Version, tooth: Tooth) -
   view = views[at]
   view.has_stage(input.label.stage, tooth)
     and not view.holds(input.label.stage, tooth, input.digest)
-    and not view.has_gap_at(input.origin.path)
+    and not view.has_gap_at(input.first_labeled.path)
     and every other in views {
       every file in other.files {
-        if input.origin.view <= at and file.digest == input.digest {
+        if input.first_labeled.view <= at and file.digest == input.digest {
           not view.has_gap_at(file.path)
         }
       }
@@ -130,77 +132,80 @@ pub fn of(
   tooth: Tooth,
   tolerance: Tolerance,
 ) -> Order {
-  require output.origin.view < views.size
+  require output.first_labeled.view < views.size
 
-  spec born = output.birth().view
-  spec named = output.origin.view
+  spec seen_at = output.first_seen().view
+  spec labeled_at = output.first_labeled.view
   spec stage = input.label.stage
-  spec dated = dates.compare(input.birth().stamp, output.birth().stamp, tolerance)
+  spec dated = dates.compare(input.first_seen().stamp, output.first_seen().stamp, tolerance)
 
   // No date can save work whose input was replaced.
-  claim if is_replaced(views, named, input, tooth) { result.status is :stale }
+  claim if is_replaced(views, labeled_at, input, tooth) { result.status is :stale }
 
   // Nor if the survey that first saw the work couldn't tell, and a later one could.
-  claim every at in named..views.size {
-    if is_replaced(views, at, input, tooth)
-        and every earlier in named..at { not views[earlier].holds(stage, tooth, input.digest) } {
+  claim every at in labeled_at..views.size {
+    if is_replaced(views, at, input, tooth) and every earlier in labeled_at..at {
+      not views[earlier].holds(stage, tooth, input.digest)
+    } {
       result.status is :stale
     }
   }
 
   // Nor if the work had another name then, and the input wasn't in the job under any.
-  claim if is_replaced(views, born, input, tooth) and views[born].rules_out(input) {
+  claim if is_replaced(views, seen_at, input, tooth) and views[seen_at].rules_out(input) {
     result.status is :stale
   }
 
   // Nor is work ready if its input was replaced while the work couldn't be read yet.
-  claim every at in 0..born {
-    if is_replaced(views, at, input, tooth) and every later in at..born {
-      views[later].failed_to_read_or_has_partial(output.birth().path) or views[later].is_vacant()
+  claim every at in 0..seen_at {
+    if is_replaced(views, at, input, tooth) and every later in at..seen_at {
+      views[later].failed_to_read_or_has_partial(output.first_seen().path)
+        or views[later].is_vacant()
     } {
       result.status is not :ready
     }
   }
 
   // Nor is work ready, at any tolerance, if a fresh input reached the disk after it.
-  spec landed_late = input.origin.stamp.landed - output.origin.stamp.landed > 2s
-  claim if named > 0 and is_replaced(views, named - 1, input, tooth) and landed_late {
+  spec landed_late = input.first_labeled.stamp.landed - output.first_labeled.stamp.landed > 2s
+  claim if labeled_at > 0 and is_replaced(views, labeled_at - 1, input, tooth) and landed_late {
     result.status is not :ready
   }
 
   // Nor if no survey had read the input by then, and it reached the disk after the work.
-  claim if input.birth().view > born
-      and input.birth().stamp.landed - output.birth().stamp.landed > 2s
-      and every view in views[..born] { not view.holds(stage, tooth, input.digest) } {
+  claim if input.first_seen().view > seen_at
+      and input.first_seen().stamp.landed - output.first_seen().stamp.landed > 2s
+      and every view in views[..seen_at] { not view.holds(stage, tooth, input.digest) } {
     result.status is not :ready
   }
 
   // Without usable dates, only a survey that saw the input and not the output makes work ready,
   claim if result.status is :ready and dated is not :before {
-    any at in 0..born {
-      views[at].holds(stage, tooth, input.digest) and not views[at].has_gap_at(output.birth().path)
+    any at in 0..seen_at {
+      views[at].holds(stage, tooth, input.digest)
+        and not views[at].has_gap_at(output.first_seen().path)
     }
   }
 
   // and only one that saw the output and not the input makes it stale.
   claim if result.status is :stale and dated is not :after {
-    any at in born..views.size { is_replaced(views, at, input, tooth) }
+    any at in seen_at..views.size { is_replaced(views, at, input, tooth) }
   }
 
   // An earlier survey does settle future and close dates.
-  claim if born > 0
+  claim if seen_at > 0
       and (dated is :future | :too_close)
-      and not views[born - 1].has_gap_at(output.birth().path)
+      and not views[seen_at - 1].has_gap_at(output.first_seen().path)
       and not arrived_unread(views, input, output, tooth)
-      and every at in born - 1..named + 1 { views[at].holds(stage, tooth, input.digest) } {
+      and every at in seen_at - 1..labeled_at + 1 { views[at].holds(stage, tooth, input.digest) } {
     result.status is :ready
   }
 
-  (first, second) = (input.birth(), output.birth())
+  (first, second) = (input.first_seen(), output.first_seen())
   how = decide(
     arrival(views, input, output, tooth),
     dates.compare(first.stamp, second.stamp, tolerance),
-    landed_after(input.origin, output.origin, tolerance)
+    landed_after(input.first_labeled, output.first_labeled, tolerance)
       or (first.view > second.view and landed_after(first, second, tolerance)),
   )
 
@@ -216,13 +221,13 @@ fn landed_after(one: Origin, other: Origin, tolerance: Tolerance) -> Bool {
 // Whether `newer` is surely the later of two files of one stage. No chain of these is a circle.
 pub fn supersedes(newer: Version, older: Version, tolerance: Tolerance) -> Bool {
   // Neither the surveys nor the dates say otherwise, and one of them says so.
-  spec by_date = dates.compare(older.birth().stamp, newer.birth().stamp, tolerance)
+  spec by_date = dates.compare(older.first_seen().stamp, newer.first_seen().stamp, tolerance)
   claim result
-    == (older.birth().view <= newer.birth().view
+    == (older.first_seen().view <= newer.first_seen().view
       and by_date is not :after
-      and (older.birth().view < newer.birth().view or by_date is :before))
+      and (older.first_seen().view < newer.first_seen().view or by_date is :before))
 
-  dated = dates.compare(older.birth().stamp, newer.birth().stamp, tolerance)
-  if older.birth().view == newer.birth().view { return dated is :before }
-  older.birth().view < newer.birth().view and dated is not :after
+  dated = dates.compare(older.first_seen().stamp, newer.first_seen().stamp, tolerance)
+  if older.first_seen().view == newer.first_seen().view { return dated is :before }
+  older.first_seen().view < newer.first_seen().view and dated is not :after
 }

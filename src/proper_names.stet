@@ -115,9 +115,10 @@ fn hindsight_of(history: History, file: UndatedFile, trace: Trace, traces: [Trac
   }
 
   claim if result.version is some(version) and history.has_true_origins() and traces.has(trace) {
-    history.saw(version.origin.view, file.label.stage, version.digest) or any first in traces {
-      first.view == version.origin.view and first.digest == version.digest
-    }
+    history.saw(version.first_labeled.view, file.label.stage, version.digest)
+      or any first in traces {
+        first.view == version.first_labeled.view and first.digest == version.digest
+      }
   }
 
   version = trace.digest.map(digest => {

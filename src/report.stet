@@ -179,7 +179,7 @@ fn explain_order(how: Order, input: Version, output: Version) -> Text {
     :replaced => "{first} has contents that arrived after {second}"
     :dated_later => "{second} is older than {first}"
     :future =>
-      "{if input.birth().stamp.is_future() { first } else { second }} came with a future date"
+      "{if input.first_seen().stamp.is_future() { first } else { second }} came with a future date"
     :too_close => "{first} and {second} are too close in time to order"
     :dates_disagree => "{second} arrived after {first}, but is dated before it"
     :arrived_late => "{first} wasn't there when {second} was first seen"

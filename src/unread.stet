@@ -39,8 +39,8 @@ pub fn View.failed_to_read_or_has_partial(self, path: Str) -> Bool {
 pub fn has_gap_at_any_name(views: [View], at: Size, file: Version) -> Bool {
   survey = views[at]
   if survey.unread.is_empty() { return false }
-  if survey.has_gap_at(file.origin.path) { return true }
-  file.origin.view <= at and views.any(view => {
+  if survey.has_gap_at(file.first_labeled.path) { return true }
+  file.first_labeled.view <= at and views.any(view => {
     view.files.any(other => other.digest == file.digest and survey.has_gap_at(other.path))
   })
 }
@@ -57,11 +57,11 @@ pub fn View.failed_to_read_any_name(self, file: Version, history: History) -> Bo
 // Whether the survey shows that the file's contents weren't in the job, for any teeth or none. It
 // doesn't if it failed to read the name that they were first seen by.
 pub fn View.rules_out(self, file: Version) -> Bool {
-  not @failed_to_read(file.birth().path) and not @has_contents(file)
+  not @failed_to_read(file.first_seen().path) and not @has_contents(file)
 }
 
-// The start of the unbroken run of surveys that couldn't read the file, just before this origin of
-// it. One that didn't find the job doesn't break the run.
+// The start of the unbroken run of surveys that couldn't read the file, just before `origin`, which
+// is its `first_labeled` or its `first_seen()`. One that didn't find the job doesn't break the run.
 pub fn unread_since(views: [View], file: Version, origin: Origin) -> Size {
   require origin.view < views.size
   claim result <= origin.view

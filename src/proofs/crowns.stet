@@ -11,15 +11,15 @@ pub proof fn replaced_input_is_reported(
   require evidence.history.latest().files.has(milling) and milling.label.stage is :milling
   require evidence.history.latest().files.has(input) and input.label.stage is :scan | :design
   require milling.label.teeth.has(tooth) and input.label.teeth.has(tooth)
-  require order.is_replaced(evidence.history.views, milling.origin.view, input, tooth)
+  require order.is_replaced(evidence.history.views, milling.first_labeled.view, input, tooth)
 
   claim any crown in evidence.crowns() {
     crown.teeth == milling.label.teeth and crown.status() is :stale
   }
 }
 
-// The same, with no origin taken on trust: any survey that saw the milling file will do, unless
-// today's input had been seen since the milling file first was.
+// A crown is stale if any survey saw its milling file beside another input, unless today's input
+// had been seen since the milling file first was. This doesn't take `first_labeled` on trust.
 pub proof fn any_survey_shows_replacement(
   evidence: Evidence,
   milling: Version,
@@ -145,9 +145,9 @@ pub proof fn input_replaced_under_unread_work_is_doubted(
   require evidence.crowns().has(crown) and files.has(input) and files.has(output)
   require evidence.is_current(output, crown.teeth)
   require output.label.teeth.has(tooth) and feeds(input, output, tooth)
-  require witness < output.birth().view and order.is_replaced(views, witness, input, tooth)
-  require every at in witness..output.birth().view {
-    views[at].failed_to_read_or_has_partial(output.birth().path) or views[at].is_vacant()
+  require witness < output.first_seen().view and order.is_replaced(views, witness, input, tooth)
+  require every at in witness..output.first_seen().view {
+    views[at].failed_to_read_or_has_partial(output.first_seen().path) or views[at].is_vacant()
   }
 
   claim crown.status() is not :ready
