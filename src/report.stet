@@ -3,7 +3,8 @@ import printf
 import unicode
 import ./aliases { path_of }
 import ./changes { Change }
-import ./crowns { Crown, Finding }
+import ./crowns { Crown }
+import ./findings { Finding }
 import ./history { Version }
 import ./listing { Gap, Skipped }
 import ./order { Order, Status }
