@@ -3,8 +3,9 @@ part crowns/designs, crowns/doubts, crowns/inputs, proofs/crowns
 
 import ./aliases
 import ./dates { Tolerance }
-import ./findings { Finding }
+import ./findings { Finding, Reason }
 import ./history { History, Version, View }
+import ./inquiry { Inquiry }
 import ./labels { Label, Stage }
 import ./listing { Gap }
 import ./order { Order, Status }

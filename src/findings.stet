@@ -9,6 +9,7 @@ pub type Reason =
   | out_of_order(Order, input: Version, output: Version)
   | withdrawn(input: Version, output: Version)  // The output may be from an input that's now gone.
   | seen_apart(input: Version, output: Version, job: Text)  // That job had the output first.
+  | renumbered(input: Version, output: Version)  // It was outdated under its old tooth numbers.
   | missing(Tooth)
   | unread(Gap)
 

@@ -47,6 +47,7 @@ fn mark(crown: Crown) -> Text {
     :out_of_order(how, input, output) => "{how} {input.path} {output.path}"
     :withdrawn(input, output) => "withdrawn {input.path} {output.path}"
     :seen_apart(input, output, job) => "apart {input.path} {output.path} {job}"
+    :renumbered(input, output) => "renumbered {input.path} {output.path}"
     :missing(tooth) => "missing {finding.step} {tooth}"
     :unread(gap) => "unread {gap.path}"
   })

@@ -145,8 +145,10 @@ fn overriding_reasons(crown: Crown) -> Overriding {
 
 fn paths_in(finding: Finding) -> (Text, Text)? {
   match finding.reason {
-    :out_of_order(_, input, output) | :withdrawn(input, output) | :seen_apart(input, output, _) =>
-      (copy path_of(input.path), copy path_of(output.path))
+    :out_of_order(_, input, output)
+      | :withdrawn(input, output)
+      | :seen_apart(input, output, _)
+      | :renumbered(input, output) => (copy path_of(input.path), copy path_of(output.path))
     :missing(_) | :unread(_) => none
   }
 }
@@ -166,6 +168,8 @@ fn explain(finding: Finding, jaw: Jaw?) -> Text {
       "{path_of(output.path)} may be from {path_of(input.path)}, which is gone"
     :seen_apart(input, output, job) =>
       "{path_of(input.path)} wasn't there when {path_of(output.path)} was seen in job {job}"
+    :renumbered(input, output) =>
+      "{path_of(input.path)} wasn't there when {path_of(output.path)} was first seen"
     :missing(_) if jaw is some(whole) => "the {whole.name} jaw has no {finding.step.name} file"
     :missing(tooth) => "tooth {tooth} has no {finding.step.name} file"
     :unread(gap) =>

@@ -1,7 +1,20 @@
-// Doubts about work that today's names and this job's own surveys would pass.
+// Doubts about work that would pass by today's names and this job's own surveys. Each comes from an
+// inquiry into the work and one of its inputs, and none makes a crown stale.
 part of crowns
 
-// A related job can only cast doubt on what this job's own surveys would pass.
+// A finding for each of the output's inputs that `reason_for` has a doubt about.
+fn Evidence.doubts(self, output: Version, reason_for: fn(Version) -> Reason?) -> List<Finding> {
+  @history.latest().files.filter_map(input => {
+    if not is_input_of(input, output) { return none }
+    Finding { step: output.label.stage, reason: try reason_for(input) }
+  })
+}
+
+fn Evidence.ask(self, witness: History, input: Version, output: Version) -> Inquiry {
+  Inquiry { witness, own: @history, input, output, tolerance: @tolerance }
+}
+
+// A related job saw the output beside another input first, or saw this one outdate it.
 fn Evidence.seen_apart(self, output: Version) -> List<Finding> {
   require output.first_labeled.view < @history.views.size
   claim result.is_empty() == @is_undoubted(output)
@@ -9,59 +22,48 @@ fn Evidence.seen_apart(self, output: Version) -> List<Finding> {
     finding.step == output.label.stage and not finding.is_certain()
   }
 
-  @history.latest().files.filter_map(input => {
-    if not is_input_of(input, output) { return none }
-    witness = try @relatives.first_where(other => other.doubts(@history, input, output, @tolerance))
-    if not @is_in_order(input, output) { return none }
-    Finding { step: output.label.stage, reason: :seen_apart(input, output, witness.name) }
+  @doubts(output, input => {
+    job = try @relatives.first_where(job => @ask(job.history, input, output).casts_doubt())
+    if @is_in_order(input, output) { :seen_apart(input, output, job.name) } else { none }
   })
 }
 
-// New tooth numbers don't lift what this job's own surveys saw under the old ones. That covers a
-// move to another folder too, which goes on from the same history.
+// This job's own surveys saw an input outdate the output, under their old tooth numbers. That
+// covers a move to another folder too, which goes on from the same history.
 fn Evidence.renumbered(self, output: Version) -> List<Finding> {
   require output.first_labeled.view < @history.views.size
   claim every finding in result { not finding.is_certain() }
 
   if @history.teeth_of(output).all(tooth => output.label.teeth.has(tooth)) { return [] }
-  past = Relative { name: "", history: @history }
-  @history.latest().files.filter_map(input => {
-    if not is_input_of(input, output) { return none }
-    tooth = try past.teeth_for(@history, input, output)
-      .first_where(tooth => past.ever_found_outdated(input, output, tooth, @tolerance))
-
+  @doubts(output, input => {
+    old_tooth = try @ask(@history, input, output).outdated_tooth()
     if not @is_in_order(input, output) { return none }
-    was_unread = order.arrived_unread(@history.views, input, output, tooth)
-    how: Order = if was_unread { :arrived_unread } else { :arrived_late }
-    Finding { step: output.label.stage, reason: :out_of_order(how, input, output) }
+    if order.arrived_unread(@history.views, input, output, old_tooth) {
+      :out_of_order(:arrived_unread, input, output)
+    } else {
+      :renumbered(input, output)
+    }
   })
 }
 
-// A copy has only dates to tell its newest design by, where the original had its surveys.
+// A related job had a design that's passed over here as its newest, and as outdated. A copy has
+// only dates to tell its newest design by, where the original had its surveys.
 fn Evidence.wrongly_passed_over(self, numbers: Teeth, current: [Version]) -> List<Finding> {
   claim every finding in result { not finding.is_certain() }
 
   if @relatives.is_empty() { return [] }
-  files = @history.latest().files
-  designs = files.filter(file => numbers.any(tooth => file.label.covers(:design, tooth)))
-  var findings = List<Finding>()
-  for design in designs {
-    if current.has(design) or @is_newest(design, numbers, designs) { continue }
-    for input in files {
-      if not is_input_of(input, design) { continue }
-      witness = @relatives.first_where(relative => {
-        asked = relative.teeth_for(@history, input, design)
-        relative.history.views.any(view => {
-          @was_newest(view, design, numbers, designs)
-            and asked.any(tooth => relative.found_outdated(view, input, design, tooth, @tolerance))
-        })
-      }) else continue
+  designs =
+    @history.latest().files.filter(file => numbers.any(tooth => file.label.covers(:design, tooth)))
+  passed_over =
+    designs.filter(design => not current.has(design) and not @is_newest(design, numbers, designs))
+  passed_over.flat_map(design => @doubts(design, input => {
+    job = try @relatives.first_where(job => {
+      @ask(job.history, input, design)
+        .was_outdated_at(view => @was_newest(view, design, numbers, designs))
+    })
 
-      findings.push(Finding { step: :design, reason: :seen_apart(input, design, witness.name) })
-    }
-  }
-
-  findings
+    :seen_apart(input, design, job.name)
+  }))
 }
 
 fn Evidence.is_in_order(self, input: Version, output: Version) -> Bool {
@@ -97,7 +99,7 @@ spec fn Evidence.is_undoubted(self, output: Version) -> Bool {
   opaque
   every input in @history.latest().files {
     every relative in @relatives {
-      if is_input_of(input, output) and relative.is_witness(@history, input, output, @tolerance) {
+      if is_input_of(input, output) and @ask(relative.history, input, output).has_grounds() {
         any tooth in output.label.teeth {
           feeds(input, output, tooth)
             and order.of(@history.views, input, output, tooth, @tolerance).status is not :ready

@@ -82,17 +82,23 @@ pub proof fn replaced_input_is_doubted_elsewhere(
   relative: Relative,
 ) {
   spec files = evidence.history.latest().files
+  spec asked = Inquiry {
+    witness: relative.history,
+    own: evidence.history,
+    input,
+    output,
+    tolerance: evidence.tolerance,
+  }
 
   require evidence.crowns().has(crown) and files.has(input) and files.has(output)
   require evidence.is_current(output, crown.teeth)
   require output.label.teeth.has(tooth) and feeds(input, output, tooth)
   require any other in evidence.relatives { identical(other, relative) }
-  require relative.saw_replacement(input, output, tooth, evidence.tolerance)
-    or relative.had_work_first(evidence.history, input, output, tooth)
+  require asked.saw_replacement(tooth) or asked.had_work_first(tooth)
 
   claim crown.status() is not :ready
 
-  prove relative.is_witness(evidence.history, input, output, evidence.tolerance)
+  prove asked.has_grounds()
   if crown.findings.is_empty() {
     prove evidence.is_undoubted(output)
     prove every other in output.label.teeth { evidence.accounts_for(crown.findings, output, other) }
@@ -111,18 +117,25 @@ pub proof fn replaced_input_is_doubted_for_other_teeth(
   relative: Relative,
 ) {
   spec files = evidence.history.latest().files
+  spec asked = Inquiry {
+    witness: relative.history,
+    own: evidence.history,
+    input,
+    output,
+    tolerance: evidence.tolerance,
+  }
 
   require evidence.crowns().has(crown) and files.has(input) and files.has(output)
   require evidence.is_current(output, crown.teeth)
   require output.label.teeth.has(tooth) and feeds(input, output, tooth)
   require any other in evidence.relatives { identical(other, relative) }
   require not output.label.teeth.has(old_tooth)
-  require relative.saw_replacement(input, output, old_tooth, evidence.tolerance)
+  require asked.saw_replacement(old_tooth)
 
   claim crown.status() is not :ready
 
-  prove relative.had(input, old_tooth) and relative.had(output, old_tooth)
-  prove relative.is_witness(evidence.history, input, output, evidence.tolerance)
+  prove asked.had(input, old_tooth) and asked.had(output, old_tooth)
+  prove asked.has_grounds()
   if crown.findings.is_empty() {
     prove evidence.is_undoubted(output)
     prove every other in output.label.teeth { evidence.accounts_for(crown.findings, output, other) }
