@@ -3,7 +3,7 @@ part crowns/designs, crowns/doubts, crowns/inputs, proofs/crowns
 
 import ./aliases
 import ./dates { Tolerance }
-import ./findings { Finding, Reason }
+import ./findings { Finding, Reason, with_sole_doubts }
 import ./history { History, Version, View }
 import ./inquiry { Inquiry }
 import ./labels { Label, Stage }

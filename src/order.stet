@@ -41,6 +41,16 @@ type Arrival =
 fn arrival(views: [View], input: Version, output: Version, tooth: Tooth) -> Arrival {
   require output.first_labeled.view < views.size
 
+  // The input came first if it was there just before the output was seen, and stayed.
+  spec seen = output.first_seen()
+  claim if seen.view > 0
+      and not views[seen.view - 1].has_gap_at(seen.path)
+      and every at in seen.view - 1..output.first_labeled.view + 1 {
+        views[at].holds(input.label.stage, tooth, input.digest)
+      } {
+    result is :input_first
+  }
+
   // The output may have been seen under another name, before the input was in the job at all.
   (seen_at, labeled_at) = (output.first_seen().view, output.first_labeled.view)
   var was_absent = false
@@ -95,18 +105,34 @@ pub fn arrived_unread(views: [View], input: Version, output: Version, tooth: Too
   false
 }
 
-table decide(arrival: Arrival, dated: DateOrder, input_landed_last: Bool) -> Order {
-  :replacement      | _          | _    => :replaced
-  :input_first      | :after     | _    => :dates_disagree
-  :input_first      | _          | _    => :seen_first
-  _                 | :after     | _    => :dated_later
-  :late             | _          | _    => :arrived_late
-  :returned         | _          | _    => :put_back
-  _                 | :future    | _    => :future
-  _                 | :too_close | _    => :too_close
-  :fresh or :unseen | :before    | true => :landed_later
-  _                 | :before    | _    => :dated_first
+// This comes first. Only work that it gives no order goes on to `other_order`.
+table stale_order(arrival: Arrival, dated: DateOrder) -> Order? {
+  :replacement | _      => :replaced
+  :input_first | _      => none
+  _            | :after => :dated_later
+  _            | _      => none
 }
+
+// The first row that matches decides, so unread work outranks every other doubt.
+table other_order(
+  while_unread: Bool,
+  arrival: Arrival,
+  dated: DateOrder,
+  landed_last: Bool,
+) -> Order {
+  true | _                 | _          | _    => :arrived_unread
+  _    | :input_first      | :after     | _    => :dates_disagree
+  _    | :input_first      | _          | _    => :seen_first
+  _    | :late             | _          | _    => :arrived_late
+  _    | :returned         | _          | _    => :put_back
+  _    | _                 | :future    | _    => :future
+  _    | _                 | :too_close | _    => :too_close
+  _    | :fresh or :unseen | _          | true => :landed_later
+  _    | _                 | _          | _    => :dated_first
+}
+
+// Whether this is the one reason to give, in place of any other doubt about the same two files.
+pub fn Order.is_sole_doubt(self) -> Bool { self is :arrived_unread }
 
 // The survey saw other contents for the input's stage and tooth, and saw that the input wasn't
 // there, under its first name or, if it had been seen by then, under any other.
@@ -139,10 +165,8 @@ pub fn of(
   spec stage = input.label.stage
   spec dated = dates.compare(input.first_seen().stamp, output.first_seen().stamp, tolerance)
 
-  // No date can save work whose input was replaced.
-  claim if is_replaced(views, labeled_at, input, tooth) { result.status is :stale }
-
-  // Nor if the survey that first saw the work couldn't tell, and a later one could.
+  // No date can save work whose input was replaced, as seen by the survey that first labeled the
+  // work, or by a later one if that couldn't tell.
   claim every at in labeled_at..views.size {
     if is_replaced(views, at, input, tooth) and every earlier in labeled_at..at {
       not views[earlier].holds(stage, tooth, input.digest)
@@ -201,16 +225,22 @@ pub fn of(
     result.status is :ready
   }
 
-  (first, second) = (input.first_seen(), output.first_seen())
-  how = decide(
-    arrival(views, input, output, tooth),
-    dates.compare(first.stamp, second.stamp, tolerance),
-    landed_after(input.first_labeled, output.first_labeled, tolerance)
-      or (first.view > second.view and landed_after(first, second, tolerance)),
+  arrived = arrival(views, input, output, tooth)
+  by_date = dates.compare(input.first_seen().stamp, output.first_seen().stamp, tolerance)
+  stale_order(arrived, by_date) else other_order(
+    arrived_unread(views, input, output, tooth),
+    arrived,
+    by_date,
+    landed_last(input, output, tolerance),
   )
+}
 
-  if how.status is :stale or not arrived_unread(views, input, output, tooth) { return how }
-  :arrived_unread
+// Whether the input reached the disk after the output, under their labels or when they were first
+// read.
+fn landed_last(input: Version, output: Version, tolerance: Tolerance) -> Bool {
+  (first, second) = (input.first_seen(), output.first_seen())
+  landed_after(input.first_labeled, output.first_labeled, tolerance)
+    or (first.view > second.view and landed_after(first, second, tolerance))
 }
 
 // The tolerance is for other machines' clocks, and both files landed by this disk's.

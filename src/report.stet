@@ -117,10 +117,9 @@ fn crown_rows(job: Str, crown: Crown) -> List<List<Text>> {
   // Later steps follow from this one, but a doubt about an earlier one is worth settling first.
   deciding = crown.findings.filter(f => f.step == step and f.is_certain() == (status is :stale))
   earlier = crown.findings.filter(finding => Int(finding.step) < Int(step))
-  overriding = overriding_reasons(crown)
   reasons = Set.of(
-    deciding.map(f => why(f, overriding, crown.jaw))
-      + earlier.map(f => "check first: {why(f, overriding, crown.jaw)}")
+    deciding.map(f => explain(f, crown.jaw))
+      + earlier.map(f => "check first: {explain(f, crown.jaw)}")
   ).keys()
 
   var rows = List<List<Text>>()
@@ -131,34 +130,6 @@ fn crown_rows(job: Str, crown: Crown) -> List<List<Text>> {
   }
 
   rows
-}
-
-// By the paths of an input and its work, the reason that's given for every doubt about those two.
-type Overriding = Map<(Text, Text), Text>
-
-fn overriding_reasons(crown: Crown) -> Overriding {
-  Map.of_pairs(crown.findings.filter_map(finding => {
-    :out_of_order(:arrived_unread, _, _) = finding.reason else return none
-    (try paths_in(finding), explain(finding, crown.jaw))
-  }))
-}
-
-fn paths_in(finding: Finding) -> (Text, Text)? {
-  match finding.reason {
-    :out_of_order(_, input, output)
-      | :withdrawn(input, output)
-      | :seen_apart(input, output, _)
-      | :renumbered(input, output) => (copy path_of(input.path), copy path_of(output.path))
-    :missing(_) | :unread(_) => none
-  }
-}
-
-fn why(finding: Finding, overriding: Overriding, jaw: Jaw?) -> Text {
-  if not finding.is_certain() and paths_in(finding) is some(paths) and overriding.has(paths) {
-    return overriding[paths]
-  }
-
-  explain(finding, jaw)
 }
 
 fn explain(finding: Finding, jaw: Jaw?) -> Text {

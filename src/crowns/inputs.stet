@@ -36,9 +36,13 @@ fn Evidence.output_findings(self, output: Version) -> List<Finding> {
     if finding.is_certain() { @is_explained(finding, output) }
   }
 
-  output.label.teeth.flat_map(tooth => @out_of_order(output, tooth) + @withdrawn(output, tooth))
-    + @seen_apart(output)
-    + @renumbered(output)
+  by_tooth =
+    output.label.teeth.flat_map(tooth => @out_of_order(output, tooth) + @withdrawn(output, tooth))
+  findings = by_tooth + @seen_apart(output) + @renumbered(output)
+
+  // This saves a long search.
+  prove every tooth in output.label.teeth { @accounts_for(findings, output, tooth) }
+  with_sole_doubts(findings)
 }
 
 fn Evidence.out_of_order(self, output: Version, tooth: Tooth) -> List<Finding> {
