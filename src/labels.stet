@@ -1,7 +1,9 @@
-// Reads which stage a file is, and for which teeth, from its path in the job's folder.
+// Reads which stage a file is, and for which teeth, from its path in the job's folder. The rules
+// for the stage are here. words.stet splits a name, and named_teeth.stet reads its teeth.
 import ./named_teeth
+import ./stuck_numbers
 import ./teeth { Jaw, Numbering, Teeth, Tooth }
-import ./words { Token }
+import ./words { Token, Word }
 
 // Raise this whenever a built-in name is read differently, so that older memories see a rename.
 pub const edition = 1
@@ -52,10 +54,7 @@ fn split_own_name(name: Str) -> List<Token> {
     stage_named(letters)
   })
 
-  if edit tokens.last() is some(:word(last)) {
-    last.is_extension = name.lower_ascii().ends_with(".{last.letters}{last.digits}")
-  }
-
+  words.mark_extension(edit tokens, name)
   first = tokens.find_where(token => token.stage() is not none) else return tokens
   stage_word =
     tokens.find_where(token => token is :word(word) and stage_named(word.letters) is not none)
@@ -68,7 +67,8 @@ fn split_own_name(name: Str) -> List<Token> {
       some((place, stage)) => at > place and stage != :scan
 
       // The first gives the stage. A later one mustn't hide a tooth, as "16scan" would.
-      none => at == first or not named_teeth.has_stuck_number(word.letters)
+      none => at == first
+        or stuck_numbers.in_word(Word { ..word, digits: "", is_extension: false }).is_empty()
     }
 
     if not is_scan { word.stage = none }

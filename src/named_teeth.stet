@@ -1,5 +1,5 @@
 // Reads the teeth that follow the stage in a name.
-import unicode
+import ./stuck_numbers
 import ./teeth { Numbering, Teeth, Tooth }
 import ./words { Token, Word }
 
@@ -18,14 +18,15 @@ pub fn read(tokens: [Token], numbering: Numbering) -> Teeth? {
 
     is_date_or_order = word.letters == "" and word.digits.size > 2
     if is_date_or_order { break }
-    if word.stage is none
-        and is_left_out(stuck_number(word.letters, word.is_extension), found, numbering) {
-      return none
-    }
 
+    // A tooth with letters after it has to have been given already. One with letters before it may
+    // be given later too.
     number = tooth_number(word)
-    if number is none and word.stage is none and not word.is_extension {
-      passed_over.append(numbers_after_letters(word.letters + word.digits))
+    if number is none and word.stage is none {
+      for stuck in stuck_numbers.in_word(word) {
+        if stuck.begins_word and is_left_out(stuck.value, found, numbering) { return none }
+        passed_over.push(stuck.value)
+      }
     }
 
     if has_ended {
@@ -60,41 +61,4 @@ fn tooth_number(word: Word) -> Int? {
 
 fn is_left_out(number: Int?, found: [Tooth], numbering: Numbering) -> Bool {
   number is some(n) and teeth.span(numbering, n, n) is some([tooth]) and not found.has(tooth)
-}
-
-pub fn has_stuck_number(letters: Str) -> Bool {
-  stuck_number(letters, false) is not none or not numbers_after_letters(letters).is_empty()
-}
-
-// A number with letters stuck to it, as in "16b", "5b", "5v2" or "3to". Those of "12mm", "3mf" and
-// the extension ".7z" are no teeth.
-fn stuck_number(letters: Str, is_extension: Bool) -> Int? {
-  size = try letters.bytes.find_where(c => not c.is_digit())
-  rest = letters[size..]
-  is_stuck = rest == "v"
-    or words.range_words.has(rest)
-    or (size == 2 and rest != "mm")
-    or (size == 1 and is_one_letter(rest) and not is_extension)
-  if is_stuck { letters[..size].to_int() } else { none }
-}
-
-// The small numbers that come straight after letters, as in "prep15" or "t5b". Those of "v12", "A2"
-// and "98x14mm" are no teeth.
-fn numbers_after_letters(text: Str) -> List<Int> {
-  runs = text.bytes.chunks_by(c => c.is_digit())
-  var numbers = List<Int>()
-  for at, run in runs {
-    if at == 0 or run.size > 2 { continue }
-    number = run.to_int() else continue
-    letters = runs[at - 1].utf8_lossy()
-    is_shade = run.size == 1 and is_one_letter(letters) and not words.is_tooth_prefix(letters)
-    is_measure = runs.get(at + 1) is some(unit) and unit == "mm".bytes
-    if not (letters == "v" or is_shade or is_measure) { numbers.push(number) }
-  }
-
-  numbers
-}
-
-fn is_one_letter(text: Str) -> Bool {
-  unicode.grapheme_count(text) == 1 and text.chars.any(unicode.is_letter)
 }

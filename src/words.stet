@@ -78,6 +78,12 @@ pub fn split(name: Str, stage_of: fn(Str) -> Stage?) -> List<Token> {
   tokens
 }
 
+pub fn mark_extension(edit tokens: List<Token>, name: Str) {
+  if edit tokens.last() is some(:word(last)) {
+    last.is_extension = name.lower_ascii().ends_with(".{last.letters}{last.digits}")
+  }
+}
+
 fn sign_at(name: [u8], at: Size) -> Token? {
   if is_comma(name[at]) { return :comma }
   is_set_apart = at > 0 and (name[at - 1] == ' ' or is_comma(name[at - 1]))
