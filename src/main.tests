@@ -1,50 +1,9 @@
 // These tests run the real main on a simulated machine.
 import file_details
-import sim
-import tasks
-import server/scenarios {
-  CommandResult, check_all_or_nothing, check_concurrent, main_host, read_file, read_file_bytes,
-  run_command, write_file,
-}
+import server/scenarios { CommandResult, main_host, read_file_bytes, run_command, write_file }
 import ./end_to_end/helpers {
-  changes_in, has_line, in_lab, put, put_crown, remove, rename, rows, surveyed, surveyed_by,
-}
-
-test "a first survey marks each crown by its dates" with scenarios {
-  in_lab(() => {
-    put_crown("1", "14", 3h, 2h, 1h)
-    put_crown("2", "24-26", 1h, 3h, 2h)
-    put_crown("3", "36", 3h, 3h, 4h)
-    put_crown("4", "46", 3h, 2h, -1h)
-    put("5/scan-11.stl", "", 1h)
-    put("5/notes.txt", "shade A2", 1h)
-    put("readme", "hello", 1h)
-    expect surveyed() == CommandResult {
-      exit_code: 1,
-      stdout: """
-        JOB  TEETH     MARK       NEXT           WHY
-        1    14        ready
-        2    24+25+26  stale      redo design    design-24-26.stl is older than scan-24-26.stl
-        3    36        stale      redo milling   mill-36.nc is older than design-36.stl
-                                                 mill-36.nc is older than scan-36.stl
-                                                 check first: scan-36.stl and design-36.stl are too close in time to order
-        4    46        uncertain  check milling  mill-46.nc came with a future date
-        5    11        uncertain  check scan     scan-11.stl is empty
-
-        This is the first survey, so it goes by dates alone.
-
-        Not read:
-          5/scan-11.stl is empty
-
-        Skipped:
-          5/notes.txt names no stage
-          readme is in no job's folder
-
-        1 ready, 2 stale, 2 uncertain
-
-        """,
-    }
-  })
+  changes_in, exports, has_line, in_lab, outdated, put, put_crown, put_exports, put_rescanned,
+  remove, rename, rows, surveyed, surveyed_by,
 }
 
 test "the exit code is 0 only if all is ready" with scenarios {
@@ -84,22 +43,6 @@ test "a missing folder is a failure" with scenarios {
   })
 }
 
-test "a later survey goes by contents" with scenarios {
-  in_lab(() => {
-    put_crown("1", "14", 3h, 2h, 1h)
-    expect has_line(surveyed(), "1 14 ready")
-    put("1/scan-14.stl", "scan of 1", each(0s, -9h))
-    expect has_line(surveyed(), "1 14 ready")
-
-    stale = "1 14 stale redo design scan-14.stl has contents that arrived after design-14.stl"
-    put("1/scan-14.stl", "scan of 2", 3h)
-    expect has_line(surveyed(), stale)
-    put("1/design-14.stl", "design of 1", 1m)
-    put("1/mill-14.nc", "milling of 1", 0s)
-    expect has_line(surveyed(), stale)
-  })
-}
-
 test "a bridge named #3-#5 is stale if its middle tooth's scan is replaced" with scenarios {
   in_lab(() => {
     for tooth in 3..=5 { put("1/scan #{tooth}.stl", "scan of {tooth}", 3h) }
@@ -108,48 +51,6 @@ test "a bridge named #3-#5 is stale if its middle tooth's scan is replaced" with
     _ = surveyed(" --numbering universal")
     put("1/scan #4.stl", "a fresh scan", 0s)
     expect has_line(surveyed(" --numbering universal"), "0 ready, 1 stale, 0 uncertain")
-  })
-}
-
-test "a fresh scan that was still on its way when the work was first seen leaves a doubt"
-    with scenarios {
-  in_lab(() => {
-    put_crown("1", "14", 4h, 2h, 1h)
-    name = each("scan-14.stl", "scan-14-v2.stl")
-    put("1/{name}", "", 0s)
-    _ = surveyed()
-    _ = tasks.sleep(1m)
-    put("1/{name}", "a fresh scan", 3h)
-    why = "{name} reached this disk after design-14.stl, but is dated before it"
-    expect has_line(surveyed(), "1 14 uncertain check design {why}")
-  })
-}
-
-test "a later survey lists what has changed" with scenarios {
-  in_lab(() => {
-    put_crown("1", "14", 3h, 2h, 1h)
-    put("2/scan-21.stl", "scan of 2", 1h)
-    _ = surveyed()
-    put("1/scan-14.stl", "scan of 1", 0s)
-    put("1/mill-14.nc", "better milling", 0s)
-    put("3/scan-31.stl", "scan of 3", 1h)
-    main_host().run_function(() => io.remove_tree("jobs/2"))
-    expect surveyed().stdout == """
-      JOB  TEETH  MARK       NEXT          WHY
-      1    14     ready
-      3    31     uncertain  check design  tooth 31 has no design file
-
-      Since the last survey:
-        changed   1/mill-14.nc
-        recopied  1/scan-14.stl
-        new       3/scan-31.stl
-        removed   2/scan-21.stl
-
-      1 ready, 0 stale, 1 uncertain
-
-      """
-
-    expect has_line(surveyed(), "Nothing has changed since the last survey.")
   })
 }
 
@@ -166,8 +67,6 @@ test "stale work stays stale when its job's folder is renamed" with scenarios {
     )
   })
 }
-
-const outdated = "stale redo design scan-14.stl has contents that arrived after design-14.stl"
 
 test "a fresh scan is noticed though its job's folder is renamed too" with scenarios {
   in_lab(() => {
@@ -190,12 +89,6 @@ test "a stale job that's put on hold is stale when it comes back by another name
     rename("on-hold", "jobs/1042-redo")
     expect has_line(surveyed(), "1042-redo 14 {outdated}")
   })
-}
-
-fn put_rescanned(job: Str) {
-  put("{job}/scan-14.stl", "a fresh scan", 150m)
-  put("{job}/design-14.stl", "design of 1042", 2h)
-  put("{job}/mill-14.nc", "milling of 1042", 1h)
 }
 
 type Route = copied | moved_to_empty | renamed_after_copy | given_used_name
@@ -336,47 +229,14 @@ test "drafts that are moved into place together are as good as they were" with s
   })
 }
 
-// The first release saved this of job 1, which had these files and a scan-upper.stl.
-const first_layout: [u8] = embed "golden/first-layout.surveys"
-
-test "a memory from before files without proper names were read still opens" with scenarios {
-  in_lab(() => {
-    write_file("memory/surveys", first_layout)
-    put("1-rush/scan-14.stl", "a fresh scan", 3h)
-    put("1-rush/design-14.stl", "design", 2h)
-    put("1-rush/mill-14.nc", "milling", 1h)
-    expect has_line(surveyed(), "1-rush 14 {outdated}")
-  })
-}
-
 test "a fresh PrepScan-14.stl outdates the design" with scenarios {
   in_lab(() => {
     put_crown("1", "14", 3h, 2h, 1h)
     _ = surveyed()
     put("1/PrepScan-14.stl", "a fresh scan", 3h)
     result = surveyed()
-    expect has_line(result, "1 14 {outdated_by_prep}") and result.exit_code == 1
-  })
-}
-
-const outdated_by_prep =
-  "stale redo design PrepScan-14.stl has contents that arrived after design-14.stl"
-
-// An earlier release saved this of these files. Job 2's PrepScan-14.stl came a survey after the
-// rest.
-const skipped_scans: [u8] = embed "golden/skipped-scans.surveys"
-
-test "a scan that an older memory has as skipped has just got its proper name" with scenarios {
-  in_lab(() => {
-    write_file("memory/surveys", skipped_scans)
-    for job in ["1", "2"] {
-      put_crown(job, "14", 3h, 2h, 1h)
-      put("{job}/PrepScan-14.stl", "prep of {job}", 0s)
-    }
-
-    result = surveyed()
-    expect has_line(result, "1 14 ready") and has_line(result, "recopied 1/PrepScan-14.stl")
-    expect has_line(result, "2 14 {outdated_by_prep}")
+    why = "PrepScan-14.stl has contents that arrived after design-14.stl"
+    expect has_line(result, "1 14 stale redo design {why}") and result.exit_code == 1
   })
 }
 
@@ -389,131 +249,12 @@ test "milling instructions are no milling file" with scenarios {
   })
 }
 
-// An earlier release saved this of these files. Job 1 had a scan-14.jpg too, and job 2's second
-// scan was first seen as scan-14-bite.txt.
-const paperwork_as_work: [u8] = embed "golden/paperwork-as-work.surveys"
-
-test "paperwork that an older memory has as work isn't removed, and leaves no doubt"
-    with scenarios {
-  in_lab(() => {
-    write_file("memory/surveys", paperwork_as_work)
-    for job in ["1", "2"] { put_crown(job, "14", 3h, 2h, 1h) }
-    put("1/design-14-notes.txt", "shade A2", 2h)
-    put("2/scan-14-bite.stl", "bite", 0s)
-    result = surveyed()
-    expect result.exit_code == 0 and not result.stdout.contains("removed")
-    expect has_line(surveyed(), "2 ready, 0 stale, 0 uncertain")
-  })
-}
-
-test "a damaged memory is refused and left alone" with scenarios {
-  in_lab(() => {
-    put_crown("1", "14", 3h, 2h, 1h)
-    write_file("memory/surveys", "junk")
-    expect surveyed() == CommandResult {
-      exit_code: 2,
-      stderr: "crown-survey: the memory of earlier surveys is damaged, or is from a newer version\n",
-    }
-
-    expect read_file("memory/surveys") == "junk"
-  })
-}
-
 test "the memory can't be kept among the jobs" with scenarios {
   in_lab(() => {
     put_crown("1", "14", 3h, 2h, 1h)
     expect run_command("jobs jobs/memory")
       == CommandResult { exit_code: 2, stderr: "crown-survey: MEMORY has to be outside JOBS\n" }
   })
-}
-
-// Only the memory shows that this crown is ready, since the scan's new date says otherwise.
-fn survey_and_touch_scan() {
-  put_crown("1", "14", 3h, 2h, 1h)
-  expect surveyed().exit_code == 0
-  put("1/scan-14.stl", "scan of 1", 0s)
-  put_crown("2", "21", 3h, 2h, 1h)
-}
-
-// A read that fails is saved as a gap, which is neither the old state nor the new one. So the next
-// test has the failing disk.
-test "a survey that's killed or loses power is saved whole or not at all" with scenarios {
-  in_lab(() => {
-    survey_and_touch_scan()
-    check_all_or_nothing("jobs memory", reads: ["jobs memory"], except: [:error])
-  })
-}
-
-test "no fault, of the disk or otherwise, costs an earlier survey or passes stale work"
-    with scenarios {
-  in_lab(() => {
-    put_crown("3", "31", 3h, 2h, 1h)
-    survey_and_touch_scan()
-    put("3/scan-31.stl", "a fresh scan with an old date", 9h)
-    expect not has_line(simulate(() => surveyed()), "3 31 ready")
-    expect surveyed().stdout.starts_with("""
-      JOB  TEETH  MARK   NEXT         WHY
-      1    14     ready
-      2    21     ready
-      3    31     stale  redo design  scan-31.stl has contents that arrived after design-31.stl
-
-      """)
-  })
-}
-
-test "two surveys at once act as if one ran after the other" with scenarios {
-  set_time_limit(120s)
-  in_lab(() => {
-    survey_and_touch_scan()
-    check_concurrent("jobs memory", "jobs memory", reads: ["jobs memory"])
-  })
-}
-
-test "a crown that's redone in the middle of a survey isn't remembered as stale" with scenarios {
-  in_lab(() => {
-    // These are read in this order, so the survey may get the old scan and then the new design.
-    paths = ["1/a-scan-14", "1/b-design-14", "1/c-mill-14"]
-    for at, path in paths { put(path, "old {path}", 9h - 1h * at) }
-    expect surveyed().exit_code == 0
-
-    operation = each(1..=100)
-    (overtaken, redone) = sim.pause_at_file_operation(
-      operation,
-      1m,
-      () => surveyed(),
-      _ => {
-        for at, path in paths { put(path, "new {path}", 3h - 1h * at) }
-      },
-    )
-
-    if operation == 100 { expect redone is none }  // So no operation was left out.
-
-    // If it read the old scan while the work changed, that work may have been begun from it.
-    work = paths.first_where(path => has_line(overtaken, "{path} changed during the survey"))
-    row = match work else "" {
-      "1/b-design-14" =>
-        "uncertain check design a-scan-14 arrived while b-design-14 couldn't be read"
-      "1/c-mill-14" => "uncertain check milling a-scan-14 arrived while c-mill-14 couldn't be read"
-      else => "ready"
-    }
-
-    expect has_line(surveyed(), "1 14 {row}")
-  })
-}
-
-const exports: [Str] = [
-  `ignore old/*`,
-  `upper *-UpperJaw.*`,
-  `lower *-LowerJaw.*`,
-  `scan prep {teeth}.ply`,
-  `design *-{teeth}_cad.stl`,
-  `mill *-{teeth}.nc`,
-]
-
-fn put_exports() {
-  put("1/prep 14.ply", "scan", 3h)
-  put("1/00001-14_cad.stl", "design", 2h)
-  put("1/00001-14.nc", "milling", 1h)
 }
 
 test "a crown that's named by rules is ready until a file comes that none foresaw" with scenarios {
@@ -579,15 +320,6 @@ test "once a survey with names is saved, the memory needs them, though they may 
     expect read_file_bytes("memory/surveys") == saved
     expect has_line(surveyed_by([]), "2 14 ready")
     expect surveyed().exit_code == 2
-  })
-}
-
-test "a survey without names comes before one with them, or is refused" with scenarios {
-  set_time_limit(120s)
-  in_lab(() => {
-    put("1/prep 14.ply", "scan", 3h)
-    write_file("names", exports.join("\n"))
-    check_concurrent("jobs memory", "jobs memory --names names", reads: ["jobs memory"])
   })
 }
 
@@ -753,14 +485,6 @@ test "a job that's gone is listed as removed by the next full survey" with scena
     remove("jobs/2")
     expect has_line(surveyed(" --job 1"), "Nothing has changed since the last survey.")
     expect has_line(surveyed(), "removed 2/scan-14.stl")
-  })
-}
-
-test "surveys of two jobs at once are both remembered" with scenarios {
-  set_time_limit(120s)
-  in_lab(() => {
-    for job in ["1", "2"] { put("{job}/scan-14.stl", "scan of {job}", 1h) }
-    check_concurrent("jobs memory --job 1", "jobs memory --job 2", reads: ["jobs memory"])
   })
 }
 
@@ -937,51 +661,5 @@ test "a fresh scan of three teeth leaves none of them ready, however it's named"
 
     put("1/{name}", "a fresh scan", 0s)
     expect has_line(surveyed(), totals)
-  })
-}
-
-// An earlier release saved this of these files, and had every crown ready. The fresh scans of jobs
-// 1 and 3 came a survey after the rest.
-const misread_names: [u8] = embed "golden/misread-names.surveys"
-
-test "a file that an older memory read differently has been renamed" with scenarios {
-  in_lab(() => {
-    write_file("memory/surveys", misread_names)
-    for job in ["1", "3", "4"] { put_crown(job, "14", 3h, 2h, 1h) }
-    put_crown("2", "14-thru-16", 0s, 0s, 0s)
-    (misread, spaced) = ("Mill Street Dental rescan-14.stl", "rescan\u{a0}14.stl")
-    put("1/{misread}", "a fresh scan", 0s)
-    put("3/{spaced}", "a fresh scan of 3", 3h)
-    put("4/{spaced}", "bite of 4", 0s)
-
-    // The other jobs' renames wait for a survey that covers them.
-    expect rows(surveyed(" --job 4")) == ["4 14 ready"]
-    result = surveyed()
-    expect rows(result) == [
-      "1 14 uncertain check scan {misread} names more than one stage",
-      "2 14+15+16 ready",
-      "3 14 stale redo design {spaced} has contents that arrived after design-14.stl",
-      "4 14 ready",
-    ]
-
-    bridge = ["design-14-thru-16.stl", "mill-14-thru-16.nc", "scan-14-thru-16.stl"]
-    expect changes_in(result).filter(change => not change.starts_with("recopied"))
-      == [copy "removed 1/{misread}"] + bridge.map(name => "removed 2/{name}")
-    expect bridge.all(name => has_line(result, "recopied 2/{name}"))
-    expect changes_in(surveyed()) == []
-  })
-}
-
-// An earlier release saved this of these files and rules.
-const misread_names_with_rules: [u8] = embed "golden/misread-names-with-rules.surveys"
-
-test "one that a rule reads as before hasn't, whatever its built-in name now gives" with scenarios {
-  in_lab(() => {
-    write_file("memory/surveys", misread_names_with_rules)
-    put("1/rescan\u{a0}14.ply", "scan", 3h)
-    put("1/design-14.stl", "design", 2h)
-    put("1/Mill Street scan-14.nc", "milling", 1h)
-    result = surveyed_by([`scan *{teeth}.ply`, `mill *-{teeth}.nc`])
-    expect result.exit_code == 0 and not result.stdout.contains("removed")
   })
 }

@@ -71,3 +71,26 @@ pub fn changes_in(result: CommandResult) -> List<Text> {
 pub fn is_refused(result: CommandResult, words: Str) -> Bool {
   result.exit_code == 2 and result.stdout == "" and result.stderr.contains(words)
 }
+
+pub const outdated = "stale redo design scan-14.stl has contents that arrived after design-14.stl"
+
+pub fn put_rescanned(job: Str) {
+  put("{job}/scan-14.stl", "a fresh scan", 150m)
+  put("{job}/design-14.stl", "design of 1042", 2h)
+  put("{job}/mill-14.nc", "milling of 1042", 1h)
+}
+
+pub const exports: [Str] = [
+  `ignore old/*`,
+  `upper *-UpperJaw.*`,
+  `lower *-LowerJaw.*`,
+  `scan prep {teeth}.ply`,
+  `design *-{teeth}_cad.stl`,
+  `mill *-{teeth}.nc`,
+]
+
+pub fn put_exports() {
+  put("1/prep 14.ply", "scan", 3h)
+  put("1/00001-14_cad.stl", "design", 2h)
+  put("1/00001-14.nc", "milling", 1h)
+}
