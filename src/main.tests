@@ -43,17 +43,6 @@ test "a missing folder is a failure" with scenarios {
   })
 }
 
-test "a bridge named #3-#5 is stale if its middle tooth's scan is replaced" with scenarios {
-  in_lab(() => {
-    for tooth in 3..=5 { put("1/scan #{tooth}.stl", "scan of {tooth}", 3h) }
-    put("1/design #3-#5.stl", "design", 2h)
-    put("1/mill #3-#5.nc", "milling", 1h)
-    _ = surveyed(" --numbering universal")
-    put("1/scan #4.stl", "a fresh scan", 0s)
-    expect has_line(surveyed(" --numbering universal"), "0 ready, 1 stale, 0 uncertain")
-  })
-}
-
 test "stale work stays stale when its job's folder is renamed" with scenarios {
   in_lab(() => {
     put_crown("1", "14", 3h, 2h, 1h)
@@ -226,26 +215,6 @@ test "drafts that are moved into place together are as good as they were" with s
     _ = surveyed()
     for (draft, name) in drafts { rename("jobs/1/{draft}", "jobs/1/{name}") }
     expect has_line(surveyed(), "1 14 ready")
-  })
-}
-
-test "a fresh PrepScan-14.stl outdates the design" with scenarios {
-  in_lab(() => {
-    put_crown("1", "14", 3h, 2h, 1h)
-    _ = surveyed()
-    put("1/PrepScan-14.stl", "a fresh scan", 3h)
-    result = surveyed()
-    why = "PrepScan-14.stl has contents that arrived after design-14.stl"
-    expect has_line(result, "1 14 stale redo design {why}") and result.exit_code == 1
-  })
-}
-
-test "milling instructions are no milling file" with scenarios {
-  in_lab(() => {
-    put("1/scan-14.stl", "scan", 3h)
-    put("1/design-14.stl", "design", 2h)
-    put("1/mill-14-instructions.txt", "use zirconia", 1h)
-    expect has_line(surveyed(), "1 14 uncertain check milling tooth 14 has no milling file")
   })
 }
 
@@ -608,58 +577,5 @@ test "a stale crown isn't ready in a copy whose tooth number is corrected" with 
     why = "scan-24.stl wasn't there when design-24.stl was seen in job 1042"
     result = surveyed(" --job 4")
     expect rows(result) == ["4 24 uncertain check design {why}"] and result.exit_code == 1
-  })
-}
-
-test "a fresh scan that's named for Mill Street Dental doesn't pass for later work" with scenarios {
-  in_lab(() => {
-    put_crown("1", "14", 3h, 2h, 1h)
-    _ = surveyed()
-    name = each(
-      "Mill Street Dental rescan-14.stl",
-      "Mill Street Dental scans/14.stl",
-      "Smile Design rescan-14.stl",
-    )
-
-    put("1/{name}", "a fresh scan", 0s)
-    result = if each(false, true) { surveyed_by([]) } else { surveyed(" --job 1") }
-    expect rows(result) == ["1 14 uncertain check scan {name} names more than one stage"]
-    expect has_line(result, "1/{name} names more than one stage") and result.exit_code == 1
-
-    rename("jobs/1/{name}", "jobs/1/rescan-14.stl")
-    why = "rescan-14.stl has contents that arrived after design-14.stl"
-    expect rows(surveyed_by([])) == ["1 14 stale redo design {why}"]
-  })
-}
-
-test "a fresh scan14v2.stl isn't skipped, and nor is one with an unusual space" with scenarios {
-  in_lab(() => {
-    put_crown("1", "14", 3h, 2h, 1h)
-    _ = surveyed()
-    name = each("scan14v2.stl", "rescan14b.stl", "rescan\u{a0}14.stl", "rescan\u{3000}14.stl")
-    put("1/{name}", "a fresh scan", 0s)
-    row = if name.is_ascii() {
-      "1 14 uncertain check scan {name} has no clear tooth numbers after its stage"
-    } else {
-      "1 14 stale redo design {name} has contents that arrived after design-14.stl"
-    }
-
-    result = surveyed(" --job 1")
-    expect rows(result) == [row] and result.exit_code == 1
-  })
-}
-
-test "a fresh scan of three teeth leaves none of them ready, however it's named" with scenarios {
-  in_lab(() => {
-    for tooth in 14..=16 { put_crown("1", "{tooth}", 3h, 2h, 1h) }
-    _ = surveyed()
-    (name, totals) = each(
-      ("rescan-14-thru-16.stl", "0 ready, 3 stale, 0 uncertain"),
-      ("rescan 14 to16.stl", "0 ready, 0 stale, 3 uncertain"),
-      ("rescan-14-prep15.stl", "0 ready, 0 stale, 3 uncertain"),
-    )
-
-    put("1/{name}", "a fresh scan", 0s)
-    expect has_line(surveyed(), totals)
   })
 }

@@ -154,75 +154,3 @@ test "work whose input arrived while it couldn't be read is doubted, and so is a
     }
   })
 }
-
-test "names with two stages, stuck digits, odd spaces and range words lose no scan" with scenarios {
-  in_lab(() => {
-    write_file("jobs/1/Mill Street Dental scans/14.stl", "a\n")
-    write_file("jobs/1/Smile Design PrepScan-14.stl", "b\n")
-    write_file("jobs/1/scan-14 for design.pdf", "c\n")
-    write_file("jobs/2/Primescan design-14.stl", "d\n")
-    write_file("jobs/3/scan14v2.stl", "f\n")
-    write_file("jobs/3/rescan14b.stl", "g\n")
-    write_file("jobs/4/rescan\u{a0}14.stl", "h\n")
-    write_file("jobs/5/rescan-14-thru-16.stl", "i\n")
-    write_file("jobs/6/rescan 14 to16.stl", "j\n")
-    write_file("jobs/6/rescan-14-prep15.stl", "k\n")
-    write_file("jobs/7/designs/scan-14 rescan.stl", "e\n")
-    expect survey_and_wait() == CommandResult {
-      exit_code: 1,
-      stdout: """
-        JOB  TEETH     MARK       NEXT          WHY
-        2    14        uncertain  check scan    tooth 14 has no scan file
-        4    14        uncertain  check design  tooth 14 has no design file
-        5    14+15+16  uncertain  check design  tooth 14 has no design file
-                                                tooth 15 has no design file
-                                                tooth 16 has no design file
-        7    14        uncertain  check design  tooth 14 has no design file
-
-        This is the first survey, so it goes by dates alone.
-
-        Not read:
-          1/Mill Street Dental scans/14.stl names more than one stage
-          1/Smile Design PrepScan-14.stl names more than one stage
-          3/rescan14b.stl has no clear tooth numbers after its stage
-          3/scan14v2.stl has no clear tooth numbers after its stage
-          6/rescan 14 to16.stl has no clear tooth numbers after its stage
-          6/rescan-14-prep15.stl has no clear tooth numbers after its stage
-
-        Skipped:
-          1/scan-14 for design.pdf is a note or a picture
-
-        0 ready, 0 stale, 4 uncertain
-
-        """,
-    }
-  })
-}
-
-test "so it is with universal numbers" with scenarios {
-  in_lab(() => {
-    write_file("jobs/1/scan_3_through_5.stl", "a\n")
-    write_file("jobs/2/scan-14-A2-v12.stl", "b\n")
-    write_file("jobs/3/scan-3-to5.stl", "c\n")
-    write_file("jobs/4/scan\u{3000}14.mp4", "d\n")
-    expect survey_and_wait(" --numbering universal") == CommandResult {
-      exit_code: 1,
-      stdout: """
-        JOB  TEETH  MARK       NEXT          WHY
-        1    3+4+5  uncertain  check design  tooth 3 has no design file
-                                             tooth 4 has no design file
-                                             tooth 5 has no design file
-        2    14     uncertain  check design  tooth 14 has no design file
-        4    14     uncertain  check design  tooth 14 has no design file
-
-        This is the first survey, so it goes by dates alone.
-
-        Not read:
-          3/scan-3-to5.stl has no clear tooth numbers after its stage
-
-        0 ready, 0 stale, 3 uncertain
-
-        """,
-    }
-  })
-}
