@@ -1,8 +1,137 @@
-// Whole reports on files that are named as a lab's equipment exports them.
-import server/scenarios { CommandResult, write_file }
-import ./end_to_end/helpers { in_lab, is_refused, survey_and_wait }
+// A lab's own rules for names, given by --names.
+import io
+import server/scenarios { CommandResult, main_host, read_file_bytes, write_file }
+import ./helpers {
+  exports, has_line, in_lab, is_refused, put, put_crown, put_exports, rename, rows, survey_and_wait,
+  surveyed, surveyed_by,
+}
 
-const rules = [
+test "a crown that's named by rules is ready until a file comes that none foresaw" with scenarios {
+  in_lab(() => {
+    put_exports()
+    put("readme", "in no job", 1h)
+    expect surveyed_by(exports).exit_code == 0
+    put("1/retake.ply", each("a fresh scan", ""), 9h)
+    expect has_line(surveyed_by(exports), "1 14 uncertain check scan retake.ply matches no rule")
+  })
+}
+
+test "work that's moved to an ignored folder has been removed" with scenarios {
+  in_lab(() => {
+    put_exports()
+    put("1/old/.keep", "", 0s)
+    _ = surveyed_by(exports)
+    rename("jobs/1/00001-14.nc", "jobs/1/old/00001-14.nc")
+    result = surveyed_by(exports)
+    expect has_line(result, "1 14 uncertain check milling tooth 14 has no milling file")
+    expect has_line(result, "removed 1/00001-14.nc") and not result.stdout.contains("old/")
+  })
+}
+
+test "files that were skipped get their proper names from the first rules" with scenarios {
+  in_lab(() => {
+    put_exports()
+    _ = if each(false, true) { surveyed_by([]) } else { surveyed() }
+    put("1/prep 14.ply", "scan", 0s)
+    result = surveyed_by(exports)
+    expect has_line(result, "1 14 ready") and has_line(result, "recopied 1/prep 14.ply")
+  })
+}
+
+test "a names file that's missing or wrong is refused, and nothing is saved" with scenarios {
+  in_lab(() => {
+    put_exports()
+    expect surveyed(" --names names")
+      == CommandResult { exit_code: 2, stderr: "crown-survey: \"names\": no such file or folder\n" }
+    expect surveyed_by(["# Ours", "mill *.nc"]) == CommandResult {
+      exit_code: 2,
+      stderr: "crown-survey: line 2 of the names file: this kind needs \{teeth} exactly once\n",
+    }
+
+    main_host().run_function(() => { expect not io.exists("memory") })
+  })
+}
+
+test "once a survey with names is saved, the memory needs them, though they may be empty"
+    with scenarios {
+  in_lab(() => {
+    put(each("1/scan-14.stl", ".no-job"), "scan", 1h)
+    expect surveyed_by(["nonsense"]).exit_code == 2
+    expect surveyed().exit_code != 2
+    expect surveyed_by(exports).exit_code != 2
+    put_crown("2", "14", 3h, 2h, 1h)
+    saved = read_file_bytes("memory/surveys")
+    expect surveyed() == CommandResult {
+      exit_code: 2,
+      stderr: "crown-survey: this MEMORY needs --names, since an earlier survey had it\n",
+    }
+
+    expect read_file_bytes("memory/surveys") == saved
+    expect has_line(surveyed_by([]), "2 14 ready")
+    expect surveyed().exit_code == 2
+  })
+}
+
+test "jaws have rows only in a job that has no other" with scenarios {
+  in_lab(() => {
+    put("1/a-LowerJaw.stl", "lower", 3h)
+    put("1/b-UpperJaw.stl", "upper", 3h)
+    put("1/c-UpperJaw.ply", "upper in color", 3h)
+    put("2/a-UpperJaw.stl", "", 3h)
+    empty = "2 upper uncertain check scan a-UpperJaw.stl is empty"
+    expect rows(surveyed_by(exports)) == [
+      "1 upper uncertain check design the upper jaw has no design file",
+      "1 lower uncertain check design the lower jaw has no design file",
+      empty,
+    ]
+
+    put("1/prep 14.ply", "prep", 3h)
+    expect rows(surveyed_by(exports))
+      == ["1 14 uncertain check design tooth 14 has no design file", empty]
+  })
+}
+
+test "a fresh scan of a jaw outdates the crowns of that jaw alone" with scenarios {
+  in_lab(() => {
+    for jaw in ["Upper", "Lower"] { put("1/1-{jaw}Jaw.stl", jaw, 3h) }
+    for tooth in [14, 75] {
+      put("1/design-{tooth}.stl", "design {tooth}", 2h)
+      put("1/mill-{tooth}.nc", "milling {tooth}", 1h)
+    }
+
+    expect rows(surveyed_by(exports)) == ["1 14 ready", "1 75 ready"]
+    put("1/1-LowerJaw.stl", "a fresh scan", 9h)
+    expect rows(surveyed_by(exports)) == [
+      "1 14 ready",
+      "1 75 stale redo design 1-LowerJaw.stl has contents that arrived after design-75.stl",
+    ]
+  })
+}
+
+test "a file that a new rule reads differently has been renamed" with scenarios {
+  in_lab(() => {
+    put_crown("1", "14", 3h, 2h, 1h)
+    put("1/scan-14-stock.stl", "a design", 4h)
+    _ = surveyed()
+
+    // The last rule agrees with the built-in name, and so renames nothing.
+    rules = [`design scan-{teeth}-stock.stl`, `mill *{teeth}.nc`]
+    expect surveyed_by(rules).stdout == """
+      JOB  TEETH  MARK   NEXT          WHY
+      1    14     stale  redo milling  scan-14-stock.stl has contents that arrived after mill-14.nc
+                                       check first: scan-14-stock.stl arrived after scan-14.stl, but is dated before it
+
+      Since the last survey:
+        removed   1/scan-14-stock.stl
+        new       1/scan-14-stock.stl
+
+      0 ready, 1 stale, 0 uncertain
+
+      """
+  })
+}
+
+const sample_rules = [
   `# Our exports`,
   `ignore old/*`,
   `ignore *.dcm`,
@@ -17,7 +146,7 @@ const rules = [
 
 test "exported files are followed from the jaws to a fresh scan" with scenarios {
   in_lab(() => {
-    write_file("names.txt", rules.join("\r\n"))
+    write_file("names.txt", sample_rules.join("\r\n"))
     write_file("jobs/12/00012-UpperJaw.stl", "upper 12\n")
     write_file("jobs/12/00012-LowerJaw.stl", "lower 12\n")
     write_file("jobs/12/00012-UpperJaw.png", "preview\n")
@@ -150,7 +279,7 @@ test "a memory from before the rules goes on under them" with scenarios {
         """,
     }
 
-    write_file("names.txt", rules.join("\n"))
+    write_file("names.txt", sample_rules.join("\n"))
     write_file("jobs/1/00001-3-crown_cad.stl", "design 1\n")
     write_file("jobs/3/00003-40.nc", "mill 3\n")
     write_file("jobs/4/14-16.nc", "mill 4\n")
