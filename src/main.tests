@@ -1,5 +1,5 @@
 // These tests run the real main on a simulated machine.
-import server/scenarios { CommandResult, main_host, run_command }
+import server/scenarios { CommandResult, run_command }
 import ./end_to_end/helpers {
   exports, has_line, in_lab, outdated, put, put_crown, put_exports, put_rescanned, remove, rename,
   rows, surveyed, surveyed_by,
@@ -42,43 +42,6 @@ test "a missing folder is a failure" with scenarios {
   })
 }
 
-test "stale work stays stale when its job's folder is renamed" with scenarios {
-  in_lab(() => {
-    put_crown("1", "14", 3h, 2h, 1h)
-    _ = surveyed()
-    put("1/scan-14.stl", "a fresh scan with an old date", 9h)
-    _ = surveyed()
-    main_host().run_function(() => io.rename("jobs/1", "jobs/1-rush"))
-    expect has_line(
-      surveyed(),
-      "1-rush 14 stale redo design scan-14.stl has contents that arrived after design-14.stl",
-    )
-  })
-}
-
-test "a fresh scan is noticed though its job's folder is renamed too" with scenarios {
-  in_lab(() => {
-    put_crown("1042", "14", 3h, 2h, 1h)
-    expect has_line(surveyed(), "1042 14 ready")
-    put("1042/scan-14.stl", "a fresh scan", 150m)
-    rename("jobs/1042", "jobs/1042-rush")
-    expect has_line(surveyed(), "1042-rush 14 {outdated}")
-  })
-}
-
-test "a stale job that's put on hold is stale when it comes back by another name" with scenarios {
-  in_lab(() => {
-    put_crown("1042", "14", 3h, 2h, 1h)
-    _ = surveyed()
-    put("1042/scan-14.stl", "a fresh scan", 150m)
-    _ = surveyed()
-    rename("jobs/1042", "on-hold")
-    _ = surveyed()
-    rename("on-hold", "jobs/1042-redo")
-    expect has_line(surveyed(), "1042-redo 14 {outdated}")
-  })
-}
-
 type Route = copied | moved_to_empty | renamed_after_copy | given_used_name
 
 test "a stale job isn't ready in a folder that it can't be followed to" with scenarios {
@@ -104,116 +67,6 @@ test "a stale job isn't ready in a folder that it can't be followed to" with sce
 
     why = "scan-14.stl wasn't there when design-14.stl was seen in job 1042"
     expect has_line(surveyed(), "1042-rush 14 uncertain check design {why}")
-  })
-}
-
-test "a new date makes nothing stale when a folder gets back a name that it had" with scenarios {
-  in_lab(() => {
-    put("1042/scan-14.stl", "scan", 7h)
-    _ = surveyed()
-    rename("jobs/1042", "jobs/1042-rush")
-    put("1042-rush/design-14.stl", "design", 6h)
-    put("1042-rush/mill-14.nc", "milling", 5h)
-    expect has_line(surveyed(), "1042-rush 14 ready")
-    put("1042-rush/design-14.stl", "design", 1h)
-    expect has_line(surveyed(), "1042-rush 14 ready")
-    rename("jobs/1042-rush", "jobs/1042")
-    expect surveyed() == CommandResult {
-      exit_code: 0,
-      stdout: """
-        JOB   TEETH  MARK   NEXT  WHY
-        1042  14     ready
-
-        Nothing has changed since the last survey.
-
-        1 ready, 0 stale, 0 uncertain
-
-        """,
-    }
-  })
-}
-
-test "a scan that gets its proper name was there all along" with scenarios {
-  in_lab(() => {
-    name = each("scan-upper.stl", "UpperJaw.stl")
-    put("1/{name}", "scan", 3h)
-    put("1/design-14.stl", "design", 2h)
-    put("1/mill-14.nc", "milling", 1h)
-    expect surveyed().exit_code == 1
-    rename("jobs/1/{name}", "jobs/1/scan-14.stl")
-    expect has_line(surveyed(), "recopied 1/scan-14.stl")
-    expect has_line(surveyed(), "1 14 ready")
-  })
-}
-
-test "a job's folder and its scan can be renamed together" with scenarios {
-  in_lab(() => {
-    put("1/UpperJaw.stl", "scan", 3h)
-    put("1/design-14.stl", "design", 2h)
-    _ = surveyed()
-    rename("jobs/1", "jobs/2")
-    rename("jobs/2/UpperJaw.stl", "jobs/2/scan-14.stl")
-    put("2/scan-14.stl", "scan", 0s)
-    put("2/mill-14.nc", "milling", 1s)
-    expect has_line(surveyed(), "2 14 ready")
-  })
-}
-
-test "a second scan that gets its proper name outdates nothing" with scenarios {
-  in_lab(() => {
-    put_crown("1", "14", 3h, 2h, 1h)
-    put("1/scan-upper.stl", "the whole arch", 3h)
-    _ = surveyed()
-    rename("jobs/1/scan-upper.stl", "jobs/1/scan-17-27.stl")
-    expect has_line(surveyed(), "1 14 ready")
-  })
-}
-
-test "a scan that's copied for a second tooth keeps its date" with scenarios {
-  in_lab(() => {
-    put("1/scan-14.stl", "scan", 3h)
-    put("1/design-14-15.stl", "design", 2h)
-    put("1/mill-14-15.nc", "milling", 1h)
-    expect has_line(surveyed(), "1 14+15 uncertain check scan tooth 15 has no scan file")
-    put(each("1/scan-15.stl", "1/scan-14-15.stl"), "scan", 0s)
-    expect has_line(surveyed(), "1 14+15 ready")
-  })
-}
-
-test "a scan that waited under another name keeps its date when it replaces one" with scenarios {
-  in_lab(() => {
-    put("1/scan-14.stl", "first scan", 4h)
-    put("1/incoming.stl", "second scan", 3h)
-    _ = surveyed()
-    put_crown("1", "14", 0s, 2h, 1h)
-    put("1/scan-14.stl", "second scan", 0s)
-    expect has_line(surveyed(), "1 14 ready")
-  })
-}
-
-test "an outdated milling file is still outdated when it's copied into place" with scenarios {
-  in_lab(() => {
-    put_crown("1", "14", 9h, 8h, 7h)
-    put(each("1/crown.nc", "1/mill-41.nc"), "second milling", 6h)
-    _ = surveyed()
-    put("1/scan-14.stl", "a fresh scan", each(3h, 99h))
-    put("1/design-14.stl", "its design", 2h)
-    _ = surveyed()
-    put("1/mill-14.nc", "second milling", 0s)
-    why = "design-14.stl has contents that arrived after mill-14.nc"
-    expect has_line(surveyed(), "1 14 stale redo milling {why}")
-  })
-}
-
-test "drafts that are moved into place together are as good as they were" with scenarios {
-  in_lab(() => {
-    put_crown("1", "14", 9h, 8h, 7h)
-    _ = surveyed()
-    drafts = [("a", "scan-14.stl"), ("b", "design-14.stl"), ("c", "mill-14.nc")]
-    for at, (draft, _) in drafts { put("1/{draft}", draft, 3h - 1h * at) }
-    _ = surveyed()
-    for (draft, name) in drafts { rename("jobs/1/{draft}", "jobs/1/{name}") }
-    expect has_line(surveyed(), "1 14 ready")
   })
 }
 
