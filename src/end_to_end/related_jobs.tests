@@ -1,7 +1,66 @@
-// Whole reports, where a rename is shown by surveying a second JOBS with the same MEMORY. The files
-// that are written together are too close in time to order.
+// Work that's copied or moved to another job's folder.
 import server/scenarios { CommandResult, write_file }
-import ./end_to_end/helpers { in_lab, survey_and_wait }
+import ./helpers {
+  exports, has_line, in_lab, outdated, put, put_crown, put_exports, put_rescanned, remove, rename,
+  rows, survey_and_wait, surveyed, surveyed_by,
+}
+
+type Route = copied | moved_to_empty | renamed_after_copy | given_used_name
+
+test "a stale job isn't ready in a folder that it can't be followed to" with scenarios {
+  in_lab(() => {
+    route = each(Route.all)
+    put_crown("1042", "14", 3h, 2h, 1h)
+    _ = surveyed()
+    put_rescanned("1042")
+    match route {
+      :copied => {}
+      :moved_to_empty => put("1042-rush/.keep", "", 0s)
+      :renamed_after_copy => put_rescanned("1042-copy")
+      :given_used_name => put_crown("1042-rush", "14", 9h, 8h, 7h)
+    }
+
+    expect has_line(surveyed(), "1042 14 {outdated}")
+    for job in ["1042-copy", "1042-rush"] { remove("jobs/{job}") }
+    if route is :copied {
+      put_rescanned("1042-rush")
+    } else {
+      rename("jobs/1042", "jobs/1042-rush")
+    }
+
+    why = "scan-14.stl wasn't there when design-14.stl was seen in job 1042"
+    expect has_line(surveyed(), "1042-rush 14 uncertain check design {why}")
+  })
+}
+
+test "a copy of a stale job that's named by rules is doubted" with scenarios {
+  in_lab(() => {
+    put_exports()
+    _ = surveyed_by(exports)
+    put("1/prep 14.ply", "a fresh scan", 3h)
+    _ = surveyed_by(exports)
+    put("2/00002-UpperJaw.ply", "a fresh scan", 3h)
+    put("2/00002-14_cad.stl", "design", 2h)
+    put("2/00002-14.nc", "milling", 1h)
+    why = "00002-UpperJaw.ply wasn't there when 00002-14_cad.stl was seen in job 1"
+    expect has_line(surveyed_by(exports), "2 14 uncertain check design {why}")
+  })
+}
+
+test "a stale crown isn't ready in a copy whose tooth number is corrected" with scenarios {
+  in_lab(() => {
+    put_crown("1042", "14", 3h, 2h, 1h)
+    _ = surveyed()
+    put_rescanned("1042")
+    expect has_line(surveyed(), "1042 14 {outdated}")
+    put("4/scan-24.stl", "a fresh scan", 150m)
+    put("4/design-24.stl", "design of 1042", 2h)
+    put("4/mill-24.nc", "milling of 1042", 1h)
+    why = "scan-24.stl wasn't there when design-24.stl was seen in job 1042"
+    result = surveyed(" --job 4")
+    expect rows(result) == ["4 24 uncertain check design {why}"] and result.exit_code == 1
+  })
+}
 
 test "reports doubt work that a related job saw beside another scan" with scenarios {
   in_lab(() => {

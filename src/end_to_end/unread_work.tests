@@ -1,7 +1,62 @@
-// Whole reports on outdated work that's easily taken for ready. The files that are written together
-// are too close in time to order.
+// Inputs that are replaced while their work can't be read yet.
 import server/scenarios { CommandResult, write_file }
-import ./end_to_end/helpers { in_lab, survey_and_wait }
+import ./helpers {
+  exports, in_lab, put, put_crown, put_exports, remove, rename, rows, survey_and_wait, surveyed,
+  surveyed_by,
+}
+
+const arrived_unread = "design-14.stl arrived while mill-14.nc couldn't be read"
+
+test "a design that's replaced while its milling file is being written leaves a doubt"
+    with scenarios {
+  in_lab(() => {
+    put_crown("1", "14", 9h, 8h, 7h)
+    _ = surveyed()
+    (name, contents) = each(("mill-14.nc", ""), ("mill-14.nc.part", "half"))
+    rename("jobs/1/mill-14.nc", "milled")
+    put("1/{name}", contents, 0s)
+    _ = surveyed()
+
+    // Whatever else its date would put in doubt, there's the one reason.
+    put("1/design-14.stl", "a fresh design", each(3h, 1h, -1h, 510m))
+    if each(false, true) { _ = surveyed() }
+    remove("jobs/1/{name}")
+    put("1/mill-14.nc", "milling of the old design", 1h)
+    result = surveyed(" --job 1")
+    expect rows(result) == ["1 14 uncertain check milling {arrived_unread}"]
+    expect result.exit_code == 1
+
+    put("1/design-14.stl", "a third design", 10m)
+    _ = surveyed()
+    put("1/mill-14.nc", "its milling", 0s)
+    expect rows(surveyed()) == ["1 14 ready"]
+  })
+}
+
+test "so it does if the finished file is named by a rule, and the unfinished one isn't"
+    with scenarios {
+  in_lab(() => {
+    put_exports()
+    rename("jobs/1/00001-14.nc", "jobs/1/00001-14.nc.part")
+    _ = surveyed_by(exports)
+    put("1/00001-14_cad.stl", "a fresh design", 90m)
+    rename("jobs/1/00001-14.nc.part", "jobs/1/00001-14.nc")
+    why = "00001-14_cad.stl arrived while 00001-14.nc couldn't be read"
+    expect rows(surveyed_by(exports)) == ["1 14 uncertain check milling {why}"]
+  })
+}
+
+test "a bridge's two files get that reason alone, whatever their other teeth show" with scenarios {
+  in_lab(() => {
+    put("1/scan-14.stl", "scan", 3h)
+    put("1/design-14-15.stl", "", 0s)
+    _ = surveyed()
+    put("1/scan-14-15.stl", "a fresh scan", 2h)
+    put("1/design-14-15.stl", "design", 2h)
+    why = "scan-14-15.stl arrived while design-14-15.stl couldn't be read"
+    expect rows(surveyed()) == ["1 14+15 uncertain check design {why}"]
+  })
+}
 
 test "work whose input arrived while it couldn't be read is doubted, and so is a renumbered copy"
     with scenarios {
