@@ -5,11 +5,11 @@ import file_details
 import io
 import system { FakeDisk, FileTime }
 import tasks
-import ./folders
-import ./main
-import ./memory { Memory }
-import ./names { Names, Rule }
-import ./report { Report }
+import ../folders
+import ../main
+import ../memory { Memory }
+import ../names { Names, Rule }
+import ../report { Report }
 
 with Fs, Disk, FileInfo, FileControl = FakeDisk.new()
 

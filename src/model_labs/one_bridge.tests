@@ -1,12 +1,12 @@
 // A model of a lab that works on one bridge. It knows what each file was really made from, which
 // the survey has to work out.
-import ./crowns { Evidence }
-import ./dates { Stamp }
-import ./history { History }
-import ./listing { Listing }
-import ./memory { Memory }
-import ./report { JobReport, Report }
-import ./samples
+import ../crowns { Evidence }
+import ../dates { Stamp }
+import ../history { History }
+import ../listing { Listing }
+import ../memory { Memory }
+import ../report { JobReport, Report }
+import ../samples
 
 type Part = scan_14 | scan_15 | design | milling
 

@@ -1,11 +1,11 @@
 // A lab whose files are copied and moved between names: the right one, one for another tooth, and
 // one that gives no teeth. It's surveyed after each step.
 import sha256
-import ./dates { Stamp }
-import ./labels { Stage }
-import ./listing { Contents, Listing }
-import ./memory { Memory }
-import ./samples
+import ../dates { Stamp }
+import ../labels { Stage }
+import ../listing { Contents, Listing }
+import ../memory { Memory }
+import ../samples
 
 type Name = right | beside | other_tooth | improper
 

@@ -1,11 +1,11 @@
 // A model of a lab whose one job has a bridge, and two crowns that are milled from one design. It
 // keeps old files beside new ones, moves, removes and locks them, and knows what each was made
 // from.
-import ./dates { Stamp }
-import ./labels { Stage }
-import ./listing { Listing }
-import ./memory { Memory }
-import ./samples
+import ../dates { Stamp }
+import ../labels { Stage }
+import ../listing { Listing }
+import ../memory { Memory }
+import ../samples
 
 table Part       | stage: Stage | teeth: List<Int> {
   scan_14        | :scan        | [14]

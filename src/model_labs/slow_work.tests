@@ -1,9 +1,9 @@
 // A lab whose work takes a while to write. Each file is made from the input that was there when it
 // was begun, and there's a survey after each step.
-import ./labels { Stage }
-import ./listing { Listing }
-import ./memory { Memory }
-import ./samples
+import ../labels { Stage }
+import ../listing { Listing }
+import ../memory { Memory }
+import ../samples
 
 type Work = design | milling
 

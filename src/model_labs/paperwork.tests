@@ -3,12 +3,12 @@ import file_details
 import io
 import system { FakeDisk, FileTime }
 import tasks
-import ./folders { Survey }
-import ./labels
-import ./listing { Gap, Sighting }
-import ./main
-import ./memory { Memory }
-import ./names { Names }
+import ../folders { Survey }
+import ../labels
+import ../listing { Gap, Sighting }
+import ../main
+import ../memory { Memory }
+import ../names { Names }
 
 with Fs, Disk, FileInfo, FileControl = FakeDisk.new()
 

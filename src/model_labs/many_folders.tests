@@ -1,12 +1,12 @@
 // A lab whose files for one crown go back and forth between three job folders.
-import ./changes { Change }
-import ./crowns { Crown }
-import ./folders { Survey }
-import ./listing { Contents, Listing }
-import ./main
-import ./memory { Memory }
-import ./report { Report }
-import ./samples
+import ../changes { Change }
+import ../crowns { Crown }
+import ../folders { Survey }
+import ../listing { Contents, Listing }
+import ../main
+import ../memory { Memory }
+import ../report { Report }
+import ../samples
 
 type Folder = x | y | z
 
