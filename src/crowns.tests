@@ -1,16 +1,11 @@
 import ./listing { Listing, Sighting }
-import ./samples { file, found, history_of }
+import ./samples { file, found, history_of, row_of }
 
 // Each crown's teeth, mark and step, after these surveys.
 fn marks(surveys: [Listing]) -> Text {
   gaps = surveys.last()?.gaps else panic("no survey")
   crowns = Evidence { history: history_of(surveys), gaps, tolerance: 2s }.crowns()
-  lines = crowns.map(crown => {
-    numbers = crown.teeth.map(tooth => "{tooth}").join("+")
-    if crown.step() is some(step) { "{numbers} {crown.status()} {step}" } else { "{numbers} ready" }
-  })
-
-  lines.join(", ")
+  crowns.map(row_of).join(", ")
 }
 
 fn scan() -> Sighting { file("scan-14", "s", 9h) }

@@ -1,4 +1,4 @@
-fn label(stage: Stage, numbers: Teeth) -> Naming { :labeled(Label { stage, teeth: numbers }) }
+import ./samples { label }
 
 test "each stage is recognized" {
   expect read("scan-14.stl", :fdi) == label(:scan, [14])

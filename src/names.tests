@@ -1,10 +1,8 @@
-import ./teeth { Teeth }
+import ./samples { label }
 
 fn named(rules: Str, path: Str, numbering: Numbering = :fdi) -> Naming? {
   Names { numbering, rules: parse_rules(rules) }.read(path)
 }
-
-fn label(stage: Stage, numbers: Teeth) -> Naming { :labeled(Label { stage, teeth: numbers }) }
 
 const exports = [
   `ignore old/*`,

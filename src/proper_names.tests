@@ -7,6 +7,7 @@ import ./folders
 import ./main
 import ./memory { Memory }
 import ./names { Names }
+import ./samples { Date }
 
 with Fs, Disk, FileInfo, FileControl = FakeDisk.new()
 
@@ -19,12 +20,6 @@ table Part | proper: Str        | improper: Str {
 
 // With so few, old contents are often put back.
 type Contents = a | b | c | empty
-
-table Date | age: Duration {
-  now      | 0s
-  old      | 900h
-  future   | -900h
-}
 
 type Step = write(Part, Contents, Date) | remove(Part) | rename(Part) | survey | hold
 
@@ -52,7 +47,7 @@ fn mark(crown: Crown) -> Text {
     :unread(gap) => "unread {gap.path}"
   })
 
-  "{crown.teeth} {crown.status()} {crown.step()?.name else ""} {reasons.sorted()}"
+  "{samples.row_of(crown)} {reasons.sorted()}"
 }
 
 fn Lab.take_step(edit self, step: Step) {

@@ -5,7 +5,7 @@ import ../dates { Stamp }
 import ../labels { Stage }
 import ../listing { Listing }
 import ../memory { Memory }
-import ../samples
+import ../samples { Timing }
 
 table Part       | stage: Stage | teeth: List<Int> {
   scan_14        | :scan        | [14]
@@ -32,13 +32,6 @@ fn Name.path(self) -> Text {
 }
 
 fn joined(teeth: [Int]) -> Text { teeth.map(tooth => "{tooth}").join("+") }
-
-// What the clock of the machine that writes a file says.
-table Timing | error: Duration {
-  right      | 0s
-  ahead      | 100_000h
-  behind     | -100_000h
-}
 
 // One of the files that are there, counting from the newest, which matter most.
 type Pick = Int where 0 <= it <= 9
@@ -129,8 +122,7 @@ fn Lab.take_step(edit self, step: Step) {
       found = @listing()
       crowns = samples.survey(edit @known, [(copy @folder.name, found)]).jobs[0].crowns
       @marks = Map.of(crowns, crown => {
-        mark = "{crown.status()} {crown.step()?.name else ""}"
-        (joined(crown.teeth.map(tooth => Int(tooth))), copy mark.trim())
+        (joined(crown.teeth.map(tooth => Int(tooth))), samples.mark_of(crown))
       })
     }
   }

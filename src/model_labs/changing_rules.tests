@@ -10,6 +10,7 @@ import ../main
 import ../memory { Memory }
 import ../names { Names, Rule }
 import ../report { Report }
+import ../samples { Date }
 
 with Fs, Disk, FileInfo, FileControl = FakeDisk.new()
 
@@ -35,12 +36,6 @@ table Reading | kind: Str | pattern: Str    | built_in: Str {
 }
 
 type Contents = first | second | empty
-
-table Date | age: Duration {
-  now      | 0s
-  old      | 900h
-  future   | -900h
-}
 
 type Step = write(Slot, Contents, Date) | remove(Slot) | read_as(Slot, Reading) | survey
 
@@ -122,7 +117,7 @@ fn Labs.survey(edit self, lab: Lab) -> Report {
 fn outline(report: Report) -> List<Text> {
   job = report.jobs[0]
   crowns = job.crowns.filter(crown => crown.teeth.size <= 2)
-  crowns.map(crown => "{crown.teeth} {crown.status()} {crown.step()?.name else ""}")
+  crowns.map(samples.row_of)
     + job.changes.map(change => "{change.kind} {change.path[..1]}").sorted()
     + job.gaps.map(gap => "unread {gap.path[..1]}")
 }

@@ -5,7 +5,7 @@ import ../dates { Stamp }
 import ../labels { Stage }
 import ../listing { Contents, Listing }
 import ../memory { Memory }
-import ../samples
+import ../samples { Timing }
 
 type Name = right | beside | other_tooth | improper
 
@@ -18,13 +18,6 @@ fn Place.path(self) -> Text {
     :other_tooth => "{@stage}-41"
     :improper => "{Int(@stage)}"
   }
-}
-
-// What the clock of the machine that writes a file says.
-table Timing | error: Duration {
-  right      | 0s
-  ahead      | 100_000h
-  behind     | -100_000h
 }
 
 type Step = make(Place, Timing) | duplicate(Place, to: Name, is_move: Bool, Timing)
@@ -68,7 +61,7 @@ fn Lab.take_step(edit self, step: Step) -> List<Text> {
   }
 
   crowns = samples.survey(edit @known, [("job", @listing(now))]).jobs[0].crowns
-  crowns.map(crown => "{crown.teeth} {crown.status()} {crown.step()?.name else ""}")
+  crowns.map(samples.row_of)
 }
 
 fn Lab.listing(self, now: Moment) -> Listing {
@@ -102,7 +95,7 @@ fn check_dates(steps: [Step]) {
 fn check_order(steps: [Step]) {
   var lab = Lab(false)
   for step in steps {
-    if not lab.take_step(step).has("[14] ready ") { continue }
+    if not lab.take_step(step).has("14 ready") { continue }
     for input in lab.made([:scan, :design]) {
       expect lab.made([:milling]).all(milling => input < milling)
     }

@@ -6,16 +6,9 @@ import ../history { History }
 import ../listing { Listing }
 import ../memory { Memory }
 import ../report { JobReport, Report }
-import ../samples
+import ../samples { Timing }
 
 type Part = scan_14 | scan_15 | design | milling
-
-// What the clock of the machine that writes a file says.
-table Timing | error: Duration {
-  right      | 0s
-  ahead      | 100_000h
-  behind     | -100_000h
-}
 
 type Step = make(Part, Timing) | copy_again(Part, Timing) | survey
 
@@ -74,7 +67,7 @@ fn Lab.truth(self) -> Text {
 
 fn Lab.mark(self) -> Text {
   [crown] = Evidence { history: @history, gaps: [], tolerance: 2s }.crowns() else panic("one crown")
-  if crown.step() is some(step) { "{crown.status()} {step}" } else { "{crown.status()}" }
+  samples.mark_of(crown)
 }
 
 // Copying a file that no survey has seen destroys the only record of when it was made.

@@ -9,6 +9,7 @@ import ../listing { Gap, Sighting }
 import ../main
 import ../memory { Memory }
 import ../names { Names }
+import ../samples
 
 with Fs, Disk, FileInfo, FileControl = FakeDisk.new()
 
@@ -82,7 +83,7 @@ fn look(folder: Path) -> Survey {
 fn marks(edit known: Memory, found: Survey) -> (Bool, List<Text>) {
   report = main.take_in(edit known, found, 2s)
   crowns = report.jobs[0].crowns
-  rows = crowns.map(crown => "{crown.teeth} {crown.status()} {crown.step()?.name else ""}")
+  rows = crowns.map(samples.row_of)
   (report.is_all_ready(), rows)
 }
 
