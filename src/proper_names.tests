@@ -1,12 +1,10 @@
-import file_details
 import io
-import system { FakeDisk, FileTime }
+import system { FakeDisk }
 import tasks
 import ./crowns { Crown }
-import ./folders
+import ./fake_disk
 import ./main
 import ./memory { Memory }
-import ./names { Names }
 import ./samples { Date }
 
 with Fs, Disk, FileInfo, FileControl = FakeDisk.new()
@@ -33,7 +31,7 @@ fn Lab.paths(self, part: Part) -> List<Text> {
 
 // Returns each job's crowns, without their dates, which differ by the moments that a survey takes.
 fn Lab.survey(edit self, folder: Path = "jobs") -> Map<Text, List<Text>> {
-  found = folders.survey(io.Folder.open_to_read(folder), Names { numbering: :fdi })
+  found = fake_disk.look(folder)
   Map.of(main.take_in(edit @known, found, 2s).jobs, job => (copy job.name, job.crowns.map(mark)))
 }
 
@@ -55,8 +53,8 @@ fn Lab.take_step(edit self, step: Step) {
   jobs = io.Folder.open_to_edit("jobs")
   match step {
     :write(part, contents, date) => for path in @paths(part) {
-      jobs.save(path, if contents is :empty { "" } else { "{part} {contents}" }, durable: false)
-      file_details.set_metadata(jobs, path, modified: FileTime.of(Clock.now() - date.age))
+      text: Text = if contents is :empty { "" } else { "{part} {contents}" }
+      fake_disk.save("jobs/{path}", text, Clock.now() - date.age)
     }
     :remove(part) => for path in @paths(part) { jobs.remove(path, durable: false) }
     :survey => _ = @survey()
@@ -103,33 +101,16 @@ test "files that get their proper names give the marks that those names would ha
   }
 }
 
-// The crowns and the changes after the last of these surveys, each of which finds one job with
-// files such as "scan-14=a". "scan-14=" is empty, and "" is a survey without the job. Scans are
-// dated first and milling files last, so any doubt comes from what the surveys saw.
+// The marks, and the changes to scans, after these surveys of one job. Each is written as for
+// `fake_disk.report_after`, but without the job's name.
 fn after(surveys: [Str]) -> (Text, Text) {
-  var known = Memory {}, outcome: (Text, Text) = ("", "")
-  for files in surveys {
-    io.remove_tree("jobs")
-    io.make_folders("jobs")
-    jobs = io.Folder.open_to_edit("jobs")
-    for file in files.words() {
-      (name, some(contents)) = file.cut('=') else panic("{file} has no contents")
-      jobs.make_folders("job")
-      jobs.save("job/{name}", contents)
-      age = if contents.starts_with("m") { 1h } else if contents.starts_with("d") { 2h } else { 3h }
-      file_details.set_metadata(jobs, "job/{name}", modified: FileTime.of(Clock.now() - age))
-    }
-
-    [job] = main.take_in(edit known, folders.survey(jobs, Names { numbering: :fdi }), 2s).jobs
-      else continue
-    changes = job.changes.filter(change => change.path.starts_with("scan"))
-    outcome = (
-      job.crowns.map(crown => "{crown.status()}").join(", "),
-      changes.map(change => "{change.kind} {change.path}").join(", "),
-    )
-  }
-
-  outcome
+  named: List<Text> = surveys.map(files => if files == "" { "" } else { "job {files}" })
+  [job] = fake_disk.report_after(named).jobs else panic("one job")
+  changes = job.changes.filter(change => change.path.starts_with("scan"))
+  (
+    job.crowns.map(crown => "{crown.status()}").join(", "),
+    changes.map(change => "{change.kind} {change.path}").join(", "),
+  )
 }
 
 const work = "design-14=d mill-14=m"

@@ -1,40 +1,13 @@
-import file_details
-import io
-import system { FakeDisk, FileTime }
-import ./folders
-import ./main
-import ./names { Names }
+import system { FakeDisk }
+import ./fake_disk
 
 with Fs, Disk, FileInfo, FileControl = FakeDisk.new()
 
-// Job k's rows after the last of these surveys, each of which finds jobs such as
-// "j scan-14=a; k scan-14=b". "scan-14=" is empty. Scans are dated first and milling files last, so
-// any doubt comes from what the surveys saw.
+// Job k's rows after these surveys, which are written as for `fake_disk.report_after`.
 fn rows_after(surveys: [Text]) -> Text {
-  var known = Memory {}, rows = ""
-  for survey in surveys {
-    io.remove_tree("jobs")
-    io.make_folders("jobs")
-    jobs = io.Folder.open_to_edit("jobs")
-    for job in survey.split(';') {
-      words = job.words().list()
-      jobs.make_folders(words[0])
-      for file in words[1..] { put(jobs, "{words[0]}/{file}") }
-    }
-
-    var report = main.take_in(edit known, folders.survey(jobs, Names { numbering: :fdi }), 2s)
-    report.jobs.retain(job => job.name == "k")
-    rows = report.render().cut_text("\n\n").0.lines()[1..].join(" ").words().list().join(" ")
-  }
-
-  rows
-}
-
-fn put(jobs: io.Folder, file: Str) {
-  (path, some(contents)) = file.cut('=') else panic("{file} has no contents")
-  jobs.save(path, contents)
-  age = if contents.starts_with("m") { 1h } else if contents.starts_with("d") { 2h } else { 3h }
-  file_details.set_metadata(jobs, path, modified: FileTime.of(Clock.now() - age))
+  var report = fake_disk.report_after(surveys)
+  report.jobs.retain(job => job.name == "k")
+  report.render().cut_text("\n\n").0.lines()[1..].join(" ").words().list().join(" ")
 }
 
 const work = "design-14=d mill-14=m"

@@ -1,14 +1,13 @@
 // Three labs do the same work on one disk. In "ruled", the files keep their names and the rules
 // change. "tidy" is the same, but has no ignored file. "renamed" has no rules, and gives each file
 // a built-in name for what the rules make of it.
-import file_details
 import io
-import system { FakeDisk, FileTime }
+import system { FakeDisk }
 import tasks
-import ../folders
+import ../fake_disk
 import ../main
 import ../memory { Memory }
-import ../names { Names, Rule }
+import ../names { Rule }
 import ../report { Report }
 import ../samples { Date }
 
@@ -76,9 +75,7 @@ fn Labs.set(edit self, slot: Slot, reading: Reading, take file: File?) {
   _ = @files.swap_remove(slot)
   kept = file else return
   for lab in Lab.all {
-    path = @path(lab, slot) else continue
-    disk.save(path, kept.contents, durable: false)
-    file_details.set_metadata(disk, path, modified: FileTime.of(kept.date))
+    fake_disk.save(@path(lab, slot) else continue, kept.contents, kept.date)
   }
 
   @files[slot] = kept
@@ -108,7 +105,7 @@ fn Labs.rules(self) -> List<Rule> {
 
 fn Labs.survey(edit self, lab: Lab) -> Report {
   rules = if lab is :renamed { none } else { some(@rules()) }
-  found = folders.survey(io.Folder.open_to_read("./{lab.name}"), Names { numbering: :fdi, rules })
+  found = fake_disk.look("./{lab.name}", rules)
   main.take_in(edit @memories.get_or_insert(lab, Memory {}), found, 2s)
 }
 

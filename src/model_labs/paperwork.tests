@@ -1,14 +1,14 @@
 // Two labs do the same work on one disk, and one of them has notes and pictures too.
 import file_details
 import io
-import system { FakeDisk, FileTime }
+import system { FakeDisk }
 import tasks
+import ../fake_disk { look }
 import ../folders { Survey }
 import ../labels
 import ../listing { Gap, Sighting }
 import ../main
 import ../memory { Memory }
-import ../names { Names }
 import ../samples
 
 with Fs, Disk, FileInfo, FileControl = FakeDisk.new()
@@ -44,11 +44,9 @@ data Labs { plain: Memory = Memory {}, papered: Memory = Memory {} }
 const jobs = ["plain/job", "papered/job"]
 
 fn put(path: Str, contents: Contents?, age: Duration) {
-  disk = io.Folder.open_to_edit(".")
-  chosen = contents else return disk.remove(path, durable: false)
+  chosen = contents else return io.Folder.open_to_edit(".").remove(path, durable: false)
   name = path.cut_last('/').1 else path
-  disk.save(path, if chosen is :empty { "" } else { "{name} {chosen}" }, durable: false)
-  file_details.set_metadata(disk, path, modified: FileTime.of(Clock.now() - age))
+  fake_disk.save(path, if chosen is :empty { "" } else { "{name} {chosen}" }, Clock.now() - age)
 }
 
 // The dates are always in order, so only the surveys can show that work is stale.
@@ -73,10 +71,6 @@ fn Labs.new() -> Labs {
   for job in jobs { io.Folder.open_to_edit(".").make_folders(job) }
   for work in Work.all { take_step(:work(work, :a)) }
   Labs {}
-}
-
-fn look(folder: Path) -> Survey {
-  folders.survey(io.Folder.open_to_read(folder), Names { numbering: :fdi })
 }
 
 // Whether the exit code is 0, and each crown's teeth, mark and step.
