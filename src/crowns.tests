@@ -142,7 +142,7 @@ test "work is in doubt once the newest scan that it may be from is removed" {
     == "14 uncertain design"
 }
 
-test "so it is if a survey in between couldn't read that scan, or the work" {
+test "a removed scan leaves a doubt even if a survey couldn't read it, or the work" {
   old_scan = file("scan-14-v0", "old", 20h)
   rest = [old_scan, design(), mill()]
   locked = found(rest, ["scan-14"])
@@ -172,7 +172,7 @@ test "work that's stale stays so, though its input also arrived while it couldn'
     == "14 stale milling"
 }
 
-test "only surveys that couldn't read the work, and saw today's input missing, leave that doubt" {
+test "unread work is doubted only by a survey that saw today's input missing meanwhile" {
   (writing, fresh) = (found([scan(), design()], ["mill-14"]), file("design-14", "d2", 8h))
   done = found([scan(), fresh, mill()])
   expect marks([writing, done]) == "14 uncertain milling"
@@ -185,7 +185,7 @@ test "only surveys that couldn't read the work, and saw today's input missing, l
   ]) == "14 ready"
 }
 
-test "an older copy of the finished work doesn't lift it" {
+test "an older copy of the finished work doesn't lift the doubt about unread work" {
   done = [scan(), file("design-14", "d2", 8h), file("mill-14-copy", "m", 7h + 1m), mill()]
   expect marks([found([scan(), design()], ["mill-14"]), found(done)]) == "14 uncertain milling"
 }

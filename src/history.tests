@@ -26,7 +26,7 @@ test "the same contents for another tooth or stage are new" {
   expect dates(history_of([found([file("scan-14", "a", 5h)]), other])) == [now - 1h]
 }
 
-test "but for another tooth, they're still dated from when they were first seen" {
+test "contents that are named for another tooth keep their first date" {
   first = found([file("scan-14", "a", 5h)])
   for (path, age) in [("scan-15", 5h), ("design-14", 1h)] {
     [later] =

@@ -32,7 +32,7 @@ test "a dash between teeth includes those in between" {
   expect read("mill-3-5.nc", :universal) == label(:milling, [3, 4, 5])
 }
 
-test "other separators list teeth" {
+test "separators other than a dash list teeth" {
   path = each("scan-14+16.stl", "scan_16_14.stl", "scan 14, 16.stl", "scan-14-and-16.stl")
   expect read(path, :fdi) == label(:scan, [14, 16])
 }
@@ -123,12 +123,12 @@ test "in a name with no stage word, any word that ends in scan reads as scan doe
   expect read("{start}{word}{rest}", numbering) == read("{start}scan{rest}", numbering)
 }
 
-test "a second such word loses no tooth" {
+test "a second word that ends in scan loses no tooth" {
   expect read("PrepScan14+BiteScan16.stl", :fdi) == label(:scan, [14, 16])
   expect read("PrepScan-14-{each("", "prep")}16scan.stl", :fdi) == :unclear
 }
 
-test "such a word is no stage before a stage word or in a folder's name, and nor is any other" {
+test "a word that ends in scan is no stage before a stage word, or in a folder's name" {
   expect read("Primescan design-14.stl", :fdi) == label(:design, [14])
   expect read("design-14 Primescan15.stl", :fdi) == :ambiguous
   expect read(each("Primescan/14.stl", "prep-14.stl", "scanbody-14.stl", "PrepScans-14.stl"), :fdi)
@@ -171,7 +171,7 @@ test "wherever two stage words are in a name, it has a stage only if they agree"
   expect read(path, :fdi) == if stage == other { label(stage, [14]) } else { :ambiguous }
 }
 
-test "so it is with a word that ends in scan, after a stage word in a file's own name" {
+test "in a file's own name, a word that ends in scan has to agree with an earlier stage word" {
   (word, stage) = each(stage_words)
   path = each("Smile {word} PrepScan-14.stl", "{word}-14 Primescan.stl", "3Dscan {word} 14 3Dscan")
   expect read(path, :fdi) == if stage is :scan { label(stage, [14]) } else { :ambiguous }
@@ -203,7 +203,7 @@ test "a stage with a digit straight after it reads as if a dash came between" (r
   expect read("{start}{word}{ending}", numbering) == read("{start}{word}-{ending}", numbering)
 }
 
-test "so does a second stage in the same word" {
+test "a second stage in the same word makes a name ambiguous" {
   expect read("designs3scan14b", :fdi) == :ambiguous
 }
 
@@ -248,7 +248,7 @@ test "whatever is stuck to another tooth, the name has that tooth or no clear te
     or (naming is :labeled(found) and found.teeth.any(tooth => tooth == last))
 }
 
-test "a version, a shade, a measure, a long number or an extension is still no tooth" {
+test "a version, a shade, a measure, a long number or an extension is no tooth" {
   ending =
     each("-v12.stl", "_V3b.stl", " A2.stl", "-B1v2.stl", "-98x16mm.stl", "-img012.stl", ".mp4")
   expect read("scan-14{ending}", each(Numbering.all)) == label(:scan, [14])

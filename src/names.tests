@@ -63,7 +63,7 @@ test "a note or a picture never becomes work" {
   expect named(exports, "notes.txt") == :unrelated
 }
 
-test "any other name that gives no stage is unforeseen, but only with a names file" {
+test "a name that gives no stage and matches no rule is unforeseen, but only with a names file" {
   path = each("retake.ply", "14-16.nc", "00012-14.nc.part")
   expect named(each("", exports), path) == :unforeseen
   expect Names { numbering: :fdi }.read(path) == :unrelated

@@ -44,7 +44,7 @@ test "a replaced scan is later than the design, whatever its date" {
   expect after([found([scan("a", 2h), design(1h)]), fresh]) == :replaced
 }
 
-test "so is a scan that's added beside the old one" {
+test "a scan that's added beside the old one is later than the design, whatever its date" {
   both = found([file("scan-14-v2", "b", 9h), design(1h), scan("a", 2h)])
   expect after([found([scan("a", 2h), design(1h)]), both]) == :replaced
 }
@@ -71,7 +71,7 @@ test "a scan that was only unreadable didn't arrive late" {
   expect after([blind, found([scan("a", 2h), design(1h)])]) == :dated_first
 }
 
-test "nor did one that was unreadable under a new name" {
+test "a scan that was unreadable under a new name didn't arrive late" {
   (bite, moved) = (file("scan-14-bite", "b", 3h), file("scan-14-prep", "a", 2h))
   blind = found([bite, design(1h)], ["scan-14-prep"])
   expect after([
@@ -91,7 +91,7 @@ test "a fresh scan that reached the disk after the new design is in doubt" {
   expect after([found([fresh, made])]) == :dated_first
 }
 
-test "allowing more for other machines' clocks doesn't lift that doubt" {
+test "a wider tolerance doesn't pass a fresh scan that reached the disk after the design" {
   var made = design(1h)
   made.stamp.landed -= 5m
   expect after([found([scan("a", 3h)]), found([scan("b", 2h), made])], 10m) == :landed_later

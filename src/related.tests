@@ -36,7 +36,7 @@ test "an input that was beside the work under any name leaves no doubt" {
   expect rows_after([original, "j scan-14=a {work}; k scan-14=b {work}"]) == ready
 }
 
-test "it does if it went on to replace a scan there" {
+test "an input that waited beside the work leaves a doubt if it went on to replace a scan" {
   original = "j scan-14=a {each("scan-41", "scan-upper", "jaw")}=b {work}"
   expect rows_after([original, "j scan-14=b {work}; k scan-14=b {work}"]) == doubted
 }
@@ -45,7 +45,7 @@ test "work that was seen with no input of the stage and tooth leaves no doubt" {
   expect rows_after(["j scan-24=a {work}; k scan-14=b {work}"]) == ready
 }
 
-test "the work counts under any name but a note's" {
+test "a related job has seen the work under any name but a note's" {
   copied = "k scan-14=b {work}"
   expect rows_after(["j scan-14=a {each("design-41", "crown")}=d nc=m; {copied}"]) == doubted
   expect rows_after(["j scan-14=a design-14=d mill-14.txt=m; {copied}"]) == ready
@@ -70,8 +70,7 @@ test "a bridge's two files get one reason, with the first job for any of their t
 }
 
 test "a job's former names cast no doubt on it" {
-  // Its own history lets off misnamed work that was first seen beside an unread
-  // scan.
+  // Its own history lets off misnamed work that was first seen beside an unread scan.
   drafts = "design-41=d mill-41=m"
   name = each("j", "k")
   expect rows_after(["{name} scan-14= {drafts}", "{name} scan-14=a {drafts}", "k scan-14=b {work}"])

@@ -234,7 +234,7 @@ test "names with two stages, stuck digits, odd spaces and range words lose no sc
   })
 }
 
-test "so it is with universal numbers" with scenarios {
+test "with universal numbers, range words, shades and odd spaces lose no scan" with scenarios {
   in_lab(() => {
     write_file("jobs/1/scan_3_through_5.stl", "a\n")
     write_file("jobs/2/scan-14-A2-v12.stl", "b\n")

@@ -72,8 +72,10 @@ pub fn is_refused(result: CommandResult, words: Str) -> Bool {
   result.exit_code == 2 and result.stdout == "" and result.stderr.contains(words)
 }
 
+// The end of the row for tooth 14, once its scan has been replaced.
 pub const outdated = "stale redo design scan-14.stl has contents that arrived after design-14.stl"
 
+// Job 1042's crown, as `put_crown` wrote it, but with a fresh scan that's dated before the design.
 pub fn put_rescanned(job: Str) {
   put("{job}/scan-14.stl", "a fresh scan", 150m)
   put("{job}/design-14.stl", "design of 1042", 2h)
@@ -89,6 +91,7 @@ pub const exports: [Str] = [
   `mill *-{teeth}.nc`,
 ]
 
+// A finished crown in job 1, named as the rules in `exports` expect.
 pub fn put_exports() {
   put("1/prep 14.ply", "scan", 3h)
   put("1/00001-14_cad.stl", "design", 2h)

@@ -88,7 +88,8 @@ test "a file that an older memory read differently has been renamed" with scenar
 // An earlier release saved this of these files and rules.
 const misread_names_with_rules: [u8] = embed "../golden/misread-names-with-rules.surveys"
 
-test "one that a rule reads as before hasn't, whatever its built-in name now gives" with scenarios {
+test "a file that a rule reads as before isn't renamed, whatever its built-in name now gives"
+    with scenarios {
   in_lab(() => {
     write_file("memory/surveys", misread_names_with_rules)
     put("1/rescan\u{a0}14.ply", "scan", 3h)

@@ -33,7 +33,7 @@ test "a design that's replaced while its milling file is being written leaves a 
   })
 }
 
-test "so it does if the finished file is named by a rule, and the unfinished one isn't"
+test "unread work is doubted if its finished file is named by a rule, and its .part file isn't"
     with scenarios {
   in_lab(() => {
     put_exports()
@@ -46,7 +46,8 @@ test "so it does if the finished file is named by a rule, and the unfinished one
   })
 }
 
-test "a bridge's two files get that reason alone, whatever their other teeth show" with scenarios {
+test "unread work is the one reason for a bridge's two files, whatever their other teeth show"
+    with scenarios {
   in_lab(() => {
     put("1/scan-14.stl", "scan", 3h)
     put("1/design-14-15.stl", "", 0s)

@@ -224,7 +224,7 @@ test "with true dates and a survey after each step, every crown gets its true ma
   }
 }
 
-test "so it does with occasional surveys, until a removal leaves a doubt" (steps: Steps) {
+test "occasional surveys give the true mark, until a removal leaves a doubt" (steps: Steps) {
   var lab = Lab(), has_removed = false
   for step in steps + [:survey] {
     if step is :lock(_) | :lock_folder { continue }
@@ -315,13 +315,13 @@ const bridge_steps: List<Step> = [
   :remove(2),
 ]
 
-test "nor do they in any four steps on the bridge" {
+test "unread files pass no bad work and spoil no good work in any four steps on the bridge" {
   set_time_limit(120s)
   var lab = Lab()
   for _ in 0..4 { lab.check_unread(each(bridge_steps)) }
 }
 
-test "nor if the files are moved after the first of those steps" {
+test "unread files pass no bad work and spoil no good work if the files are moved meanwhile" {
   set_time_limit(120s)
   var lab = Lab()
   lab.check_unread(each(bridge_steps))

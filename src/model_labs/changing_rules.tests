@@ -128,7 +128,7 @@ test "rules mark as built-in names do, changing them renames, and ignored files 
 }
 
 // Drawn steps seldom fall on the same file.
-test "so it is if a scan is overwritten between any two changes of its rule" {
+test "rules mark as built-in names do if a scan is overwritten between two changes of its rule" {
   set_time_limit(120s)
   var labs = Labs()
   labs.take_step(:read_as(:b, each(Reading.all)))

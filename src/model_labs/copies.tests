@@ -111,7 +111,7 @@ test "whatever names they had, no milling file is ready if it's older than an in
 }
 
 // Drawn steps seldom fall on the same few files.
-test "both hold when a file waits under another name while the rest are redone" {
+test "a file that waits under another name keeps its date, and passes no outdated work" {
   waiting = Place { stage: each(Stage.all), name: each(Name.other_tooth, :improper) }
   timing = each(Timing.all)
   var steps: List<Step> = [:make(waiting, each(Timing.all))]

@@ -142,12 +142,12 @@ const steps_in_x: List<Step> = [
   :write(:x, :milling, :b),
 ]
 
-test "nor are they after any four steps in one folder" {
+test "outdated files are never ready again after any four steps in one folder" {
   set_time_limit(120s)
   check_outdated_files([each(steps_in_x), each(steps_in_x), each(steps_in_x), each(steps_in_x)])
 }
 
-test "nor if the outdated design is the newest, but is dated before another" {
+test "an outdated newest design is never ready elsewhere, though it's dated before another" {
   check_outdated_files([
     :write(:x, :second_design, :b),
     :write(:x, :scan, :b),
@@ -238,7 +238,7 @@ test "other jobs only put ready crowns in doubt, just as a plain version says" (
   check_against_plain(fillings)
 }
 
-test "so they do if a job went stale by a scan that came while the design was away" {
+test "a scan that came while the design was away casts the doubts that a plain version says" {
   check_against_plain([
     Filling { folder: :x, scan: :unreadable, design: :b, milling: :b },
     Filling { folder: :x, scan: :a, design: :a, milling: :a },
@@ -359,7 +359,7 @@ const renames_and_splits: List<Event> = [
   :survey_alone(:z),
 ]
 
-test "so they do through any four events after a rename" {
+test "surveys of one job see what full ones do, through any four events after a rename" {
   set_time_limit(120s)
   renamed: List<Event> = [:step(:duplicate(:x, to: :y, is_move: true))]
   check_surveys_of_one_job(renamed + List.filled_by(4, _ => each(renames_and_splits)))

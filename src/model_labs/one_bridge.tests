@@ -97,7 +97,9 @@ test "with true dates on new work, occasional surveys give the true mark" (steps
   }
 }
 
-test "with future dates too, stale work is never ready, nor good work stale" (steps: List<Step>) {
+test "with true or future dates, stale work is never ready, nor good work stale" (
+  steps: List<Step>,
+) {
   var lab = Lab()
   for step in steps + [:survey] {
     if lab.is_unseen_copy(step) or step is :make(_, :behind) { continue }

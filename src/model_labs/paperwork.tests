@@ -99,7 +99,7 @@ test "no note or picture changes a mark or the exit code" (steps: Steps) {
   labs.check(steps)
 }
 
-test "nor does one that stays behind while the work is away and its scan is replaced" {
+test "a note that stays behind while the work is away and its scan is replaced changes no mark" {
   var labs = Labs()
   labs.check([:paper(each(Paper.all), each(Contents.all)), :clear_work])
   for work in Work.all { take_step(:work(work, :a)) }
@@ -107,7 +107,7 @@ test "nor does one that stays behind while the work is away and its scan is repl
   labs.compare()
 }
 
-test "nor does one that's locked or a link, in a job or beside it" {
+test "a note that's locked or a link, in a job or beside it, changes no mark" {
   var labs = Labs()
   take_step(:paper(:notes, :a))
   file_details.chmod("papered/job/design-14-notes.txt", 0)
@@ -136,7 +136,7 @@ fn look_as_before(folder: Path) -> Survey {
   found
 }
 
-test "nor does one that an older memory has as work" (earlier: Steps, later: Steps) {
+test "a note that an older memory has as work changes no mark" (earlier: Steps, later: Steps) {
   set_time_limit(120s)
   var labs = Labs()
   for step in earlier {

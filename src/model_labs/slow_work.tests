@@ -114,7 +114,7 @@ test "however long it takes to write, work is ready just if it's from today's in
 }
 
 // Drawn steps seldom leave just one thing wrong.
-test "so it is whatever happens while one file is written" {
+test "whatever happens while one file is written, it's ready just if it's from today's input" {
   way = each(Way.all)
   redesign: List<Step> = [:begin(:design, each(Way.all)), :finish(:design)]
   remill: List<Step> = [:begin(:milling, :in_place), :finish(:milling)]
