@@ -1,21 +1,12 @@
 #!/bin/sh
 # Surveys 5,000 jobs, a full mouth with many versions, and a 1 GiB scan, then renames and copies them.
 set -eu
+export PYTHONPATH="$(dirname "$0")" PYTHONDONTWRITEBYTECODE=1
 
 python3 - <<'PYTHON'
-import os, time
+from lab import put, put_crowns
 
-def put(path, hours_ago):
-    os.makedirs(os.path.dirname(path), exist_ok=True)
-    with open(path, "w") as file:
-        file.write(path)
-    date = time.time() - hours_ago * 3600
-    os.utime(path, (date, date))
-
-for job in range(5000):
-    for name, hours_ago in [("scan-14.stl", 3), ("design-14.stl", 2), ("mill-14.nc", 1)]:
-        put(f"jobs/{job}/{name}", hours_ago)
-
+put_crowns(range(5000))
 for tooth in [quadrant * 10 + place for quadrant in range(1, 5) for place in range(1, 9)]:
     for version in range(10):
         put(f"jobs/mouth/scan-{tooth}-v{version}.stl", 90 - version)
@@ -39,13 +30,10 @@ code=0
 
 # Every folder is renamed, and 2,000 scans that were seen in one job get their proper names.
 python3 - <<'PYTHON'
-import os, time
+from lab import put
 
-date = time.time() - 100 * 3600
 for number in range(2000):
-    with open(f"jobs/1/jaw{number}.stl", "w") as file:
-        file.write(f"jaw {number}")
-    os.utime(file.name, (date, date))
+    put(f"jobs/1/jaw{number}.stl", 100)
 PYTHON
 
 code=0

@@ -1,16 +1,10 @@
 #!/bin/sh
 # Surveys 5,000 exported jobs and 50,000 ignored CT slices by 200 rules, and then changes the rules.
 set -eu
+export PYTHONPATH="$(dirname "$0")" PYTHONDONTWRITEBYTECODE=1
 
 python3 - <<'PYTHON'
-import os, time
-
-def put(path, hours_ago):
-    os.makedirs(os.path.dirname(path), exist_ok=True)
-    with open(path, "w") as file:
-        file.write(path)
-    date = time.time() - hours_ago * 3600
-    os.utime(path, (date, date))
+from lab import put
 
 files = [("UpperJaw.stl", 3), ("LowerJaw.stl", 3), ("14-16-bridge_cad.stl", 2), ("14-16.nc", 1)]
 for job in range(5000):

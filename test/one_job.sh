@@ -1,21 +1,11 @@
 #!/bin/sh
 # Checks one job of 5,000 on a real disk, while Linux reports each folder that's opened.
 set -eu
+export PYTHONPATH="$(dirname "$0")" PYTHONDONTWRITEBYTECODE=1
 
 python3 - <<'PYTHON'
-import ctypes, os, struct, subprocess, time
-
-def put(path, contents, hours_ago):
-    os.makedirs(os.path.dirname(path), exist_ok=True)
-    with open(path, "w") as file:
-        file.write(contents)
-    date = time.time() - hours_ago * 3600
-    os.utime(path, (date, date))
-
-def put_jobs(jobs):
-    for job in jobs:
-        for name, hours_ago in [("scan-14.stl", 3), ("design-14.stl", 2), ("mill-14.nc", 1)]:
-            put(f"jobs/{job}/{name}", f"{name} of {job}", hours_ago)
+import ctypes, os, struct, subprocess
+from lab import put, put_crowns
 
 def survey(*options):
     command = [os.environ["PROGRAM"], "jobs", "memory", *options]
@@ -38,11 +28,11 @@ def survey_alone(job):
     assert opened == {"", job}, opened  # "" is JOBS itself.
     return code, lines[-1]
 
-put_jobs(range(4000))
+put_crowns(range(4000))
 assert survey()[0] == 0
-put_jobs(range(4000, 5000))
+put_crowns(range(4000, 5000))
 for job in [7, 8]:
-    put(f"jobs/{job}/scan-14.stl", f"a fresh scan of {job}", 3)
+    put(f"jobs/{job}/scan-14.stl", 3, f"a fresh scan of {job}")
 assert survey_alone("70") == (0, "1 ready, 0 stale, 0 uncertain")
 
 # The new name isn't UTF-8.
