@@ -13,8 +13,9 @@ import ./history { History }
 import ./listing { Listing }
 import ./memory { Memory }
 import ./names { Names }
+import ./ownership { Owners }
 import ./related
-import ./renames { Clues, Owners }
+import ./renames { Clues }
 import ./report { JobReport, Report }
 import ./scope { Scope }
 import ./teeth { Numbering }

@@ -1,12 +1,10 @@
 // Finds the other jobs that have held one job's files, which may have been copied or moved.
 part proofs/related
 
-import ./history { History, Version, View }
-import ./labels
+import ./history { History }
 import ./listing { Digest }
 import ./memory { Memory }
-import ./order
-import ./renames { Owners }
+import ./ownership { Owners, had_without_notes, is_owner }
 
 pub data Relative { name: Text, history: read History }
 
@@ -18,33 +16,15 @@ pub fn owners_in(known: Memory) -> Owners {
   for name, job in known.jobs {
     invariant every digest: Digest {
       every other: Text {
-        renames.is_owner(owners, digest, other)
-          == (not _rest.has(other) and has_held(known.history_of(other), digest))
+        is_owner(owners, digest, other)
+          == (not _rest.has(other) and had_without_notes(known.history_of(other), digest))
       }
     }
 
-    renames.add_owner(edit owners, name, ever_held(job.history))
+    ownership.add_owner(edit owners, name, ownership.contents_without_notes(job.history))
   }
 
   owners
-}
-
-fn ever_held(history: History) -> List<Digest> {
-  claim every digest: Digest { result.has(digest) == has_held(history, digest) }
-
-  history.views.flat_map(view => {
-    clues_in(view) + view.unnamed.filter_map(file => {
-      if labels.is_paperwork(file.path) { none } else { file.digest }
-    })
-  })
-}
-
-fn clues_in(view: View) -> List<Digest> {
-  claim every digest: Digest { result.has(digest) == is_clue(view, digest) }
-
-  view.files.filter_map(file => {
-    if renames.identifies_job(file.label.stage) { file.digest } else { none }
-  })
 }
 
 // The other jobs that have ever held one of this one's present scans or milling files, by name. Its
@@ -65,10 +45,10 @@ fn related_names(known: Memory, owners: Owners, name: Text) -> List<Text> {
 
   job = known.jobs[name]
   var names = Set<Text>()
-  clues = clues_in(job.history.latest())
+  clues = ownership.scans_and_millings(job.history.latest())
   for at, digest in clues {
     invariant every other: Text {
-      names.has(other) == any clue in clues[..at] { renames.is_owner(owners, clue, other) }
+      names.has(other) == any clue in clues[..at] { is_owner(owners, clue, other) }
     }
 
     names.add_all(owners[digest])
@@ -78,23 +58,10 @@ fn related_names(known: Memory, owners: Owners, name: Text) -> List<Text> {
   names.keys().sorted()
 }
 
-spec fn is_clue(view: View, digest: Digest) -> Bool {
-  any file in view.files {
-    file.digest == digest and file.label.stage is :scan | :milling
-  }
-}
-
-spec fn has_held(history: History, digest: Digest) -> Bool {
-  any view in history.views {
-    is_clue(view, digest)
-      or any file in view.unnamed { file.digest == digest and not labels.is_paperwork(file.path) }
-  }
-}
-
 pub spec fn is_index_of(known: Memory, owners: Owners) -> Bool {
   every digest: Digest {
     every name: Text {
-      renames.is_owner(owners, digest, name) == has_held(known.history_of(name), digest)
+      is_owner(owners, digest, name) == had_without_notes(known.history_of(name), digest)
     }
   }
 }
@@ -103,7 +70,8 @@ pub spec fn is_related(known: Memory, name: Text, other: Text) -> Bool {
   other != name
     and not known.was_called(name, other)
     and any file in known.history_of(name).latest().files {
-      (file.label.stage is :scan | :milling) and has_held(known.history_of(other), file.digest)
+      (file.label.stage is :scan | :milling)
+        and had_without_notes(known.history_of(other), file.digest)
     }
 }
 

@@ -2,9 +2,9 @@
 part proofs/renames
 
 import ./history { History }
-import ./labels { Stage }
 import ./listing { Digest, Listing, Undated }
-import ./memory { Job, Memory }
+import ./memory { Memory }
+import ./ownership { Owners, add_owner, had_with_notes, identifies_job, is_owner }
 import ./scope { Scope }
 
 // For each folder that a survey found, the different contents of its scans and milling files. This
@@ -37,9 +37,6 @@ fn clues_of(found: Undated) -> List<Digest> {
   files = found.files.filter(file => identifies_job(file.label.stage))
   Set.of(files.map(file => file.digest)).keys()
 }
-
-// A scan or a milling file is for one patient's mouth, where a design could be a stock shape.
-pub fn identifies_job(stage: Stage) -> Bool { stage is :scan | :milling }
 
 // Lets each renamed folder go on from the history of the gone job that fits it best.
 pub fn follow(edit known: Memory, found: Clues, scope: Scope) {
@@ -195,7 +192,9 @@ fn best_fit(known: Memory, found: Clues, owners: Owners, name: Text) -> Text? {
   proved require every digest: Digest {
     every owner: Text {
       is_owner(owners, digest, owner)
-        == (not found.has(owner) and known.jobs.get(owner) is some(job) and has_had(job, digest))
+        == (not found.has(owner)
+          and known.jobs.get(owner) is some(job)
+          and had_with_notes(job.history, digest))
     }
   }
 
@@ -210,13 +209,15 @@ fn best_fit(known: Memory, found: Clues, owners: Owners, name: Text) -> Text? {
   prove every owner: Text {
     (counts.get(owner) else 0)
       == if known.jobs.get(owner) is some(job) and not found.has(owner) {
-        clues.count(digest => has_had(job, digest))
+        clues.count(digest => had_with_notes(job.history, digest))
       } else {
         0
       }
   } by {
     if known.jobs.get(owner) is some(job) and not found.has(owner) {
-      prove every digest in clues { is_owner(owners, digest, owner) == has_had(job, digest) }
+      prove every digest in clues {
+        is_owner(owners, digest, owner) == had_with_notes(job.history, digest)
+      }
     } else {
       prove every digest in clues { not is_owner(owners, digest, owner) }
     }
@@ -235,50 +236,22 @@ fn best_fit(known: Memory, found: Clues, owners: Owners, name: Text) -> Text? {
   winner(known, shared)
 }
 
-// The jobs that have ever had each contents.
-pub type Owners = Map<Digest, Set<Text>>
-
 fn owners_among(known: Memory, names: [Text]) -> Owners {
   claim every digest: Digest {
     every name: Text {
       is_owner(result, digest, name)
-        == (names.has(name) and known.jobs.get(name) is some(job) and has_had(job, digest))
+        == (names.has(name)
+          and known.jobs.get(name) is some(job)
+          and had_with_notes(job.history, digest))
     }
   }
 
   var owners = Owners()
-  for name in names { add_owner(edit owners, name, ever_seen(known.jobs[name])) }
+  for name in names {
+    add_owner(edit owners, name, ownership.contents_with_notes(known.jobs[name].history))
+  }
 
   owners
-}
-
-pub fn add_owner(edit owners: Owners, name: Text, digests: [Digest]) {
-  claim every digest: Digest {
-    every other: Text {
-      is_owner(owners, digest, other)
-        == (is_owner(old owners, digest, other) or (other == name and digests.has(digest)))
-    }
-  }
-
-  for at, seen in digests {
-    invariant every digest: Digest {
-      every other: Text {
-        is_owner(owners, digest, other)
-          == (is_owner(old owners, digest, other) or (other == name and digests[..at].has(digest)))
-      }
-    }
-
-    _ = owners.get_or_insert(seen, Set()).add(name)
-  }
-}
-
-fn ever_seen(job: Job) -> List<Digest> {
-  claim every digest: Digest { result.has(digest) == has_had(job, digest) }
-
-  job.history.unnamed_stamps.keys()
-    + job.history.views.flat_map(view => view.files.filter_map(file => {
-      if identifies_job(file.label.stage) { file.digest } else { none }
-    }))
 }
 
 // How many of these contents each job has had, if any.
@@ -360,19 +333,7 @@ spec fn score(known: Memory, found: Clues, name: Text, old_name: Text) -> Int {
   clues = found.get(name) else return 0
   if found.has(old_name) or (known.jobs.has(name) and not job.other_names.has(name)) { return 0 }
   if job.rivals.has(name) { return 0 }
-  clues.count(digest => has_had(job, digest))
-}
-
-spec fn has_had(job: Job, digest: Digest) -> Bool {
-  job.history.unnamed_stamps.has(digest) or any view in job.history.views {
-    any file in view.files {
-      file.digest == digest and file.label.stage is :scan | :milling
-    }
-  }
-}
-
-pub spec fn is_owner(owners: Owners, digest: Digest, name: Text) -> Bool {
-  owners.get(digest) is some(names) and names.has(name)
+  clues.count(digest => had_with_notes(job.history, digest))
 }
 
 spec fn wins(known: Memory, shared: Map<Text, Int>, name: Text) -> Bool {
