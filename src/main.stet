@@ -53,13 +53,15 @@ claim never uses files except [files.read, io.make_folders, io.lock, memory.save
 
 // Adds a survey to the memory, and judges each job by all that's now known of it.
 pub fn take_in(edit known: Memory, take found: Survey, tolerance: Tolerance) -> Report {
+  spec clues = Clues((old found).jobs, (old found).scope)
+
   claim known.keeps(old known)
   claim if (old known).has_true_origins() { known.has_true_origins() }
 
   // Every folder is reported, from the history that it goes on from and what was found in it.
   claim every name, listing in old found.jobs {
-    before = renames.followed(old known, clues_in(old found), old found.scope).history_of(name)
-    renames.inherits(old known, clues_in(old found), old found.scope, name, before)
+    before = renames.followed(old known, clues).history_of(name)
+    renames.inherits(old known, clues, name, before)
       and memory.is_recorded(before, listing, known.history_of(name))
   }
 
@@ -71,16 +73,11 @@ pub fn take_in(edit known: Memory, take found: Survey, tolerance: Tolerance) -> 
 
   // A job that's gone may be another's relative, so this says what becomes of the rest of the
   // memory.
-  claim renames.followed(old known, clues_in(old found), old found.scope) returns _
-  claim known.has_names_of(renames.followed(old known, clues_in(old found), old found.scope))
+  claim renames.followed(old known, clues) returns _
+  claim known.has_names_of(renames.followed(old known, clues))
   claim every name: Text {
     (old found.jobs).has(name)
-      or is_recorded_as_gone(
-        renames.followed(old known, clues_in(old found), old found.scope),
-        known,
-        name,
-        old found.scope,
-      )
+      or is_recorded_as_gone(renames.followed(old known, clues), known, name, old found.scope)
   }
 
   // A survey of one job reports no other, and leaves every record as it was, but for its own and
@@ -91,21 +88,16 @@ pub fn take_in(edit known: Memory, take found: Survey, tolerance: Tolerance) -> 
       and (every other in unopened { known.has_same_record(old known, other) })
       and every other: Text {
         other == job
-          or other == renames.source_of(old known, clues_in(old found), job)
+          or other == renames.source_of(old known, clues, job)
           or known.has_same_record(old known, other)
       }
   }
 
   is_first = known.jobs.is_empty()
-  prove if found.scope is :one_job(job, unopened) and found.is_of_one_job(job) {
-    renames.are_clues_of(clues_in(found), job)
-      and every other in unopened { clues_in(found).has(other) }
-  }
-
-  renames.follow(edit known, clues_in(found), found.scope)
+  renames.follow(edit known, Clues(found.jobs, found.scope))
   spec followed = known
   prove every name, _ in found.jobs {
-    renames.inherits(old known, clues_in(found), found.scope, name, followed.history_of(name))
+    renames.inherits(old known, clues, name, followed.history_of(name))
   }
 
   departed = known.departed(found.jobs).filter(name => found.scope.covers(name))
@@ -139,10 +131,6 @@ pub fn take_in(edit known: Memory, take found: Survey, tolerance: Tolerance) -> 
     loose_files: found.loose_files,
     needs_crown: found.scope is :one_job(_, _),
   }
-}
-
-fn clues_in(found: Survey) -> Clues {
-  renames.with_unopened(renames.clues_in(found.jobs), found.scope.unopened())
 }
 
 fn job_reports(
@@ -210,7 +198,7 @@ spec fn is_recorded_as_gone(before: Memory, after: Memory, name: Text, scope: Sc
 }
 
 spec fn inherited(known: Memory, found: Survey, name: Text) -> History {
-  known.history_of(renames.source_of(known, clues_in(found), name))
+  known.history_of(renames.source_of(known, Clues(found.jobs, found.scope), name))
 }
 
 fn survey(options: Options) -> Report {

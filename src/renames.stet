@@ -7,27 +7,19 @@ import ./memory { Memory }
 import ./ownership { Owners, add_owner, had_with_notes, identifies_job, is_owner }
 import ./scope { Scope }
 
-// For each folder that a survey found, the different contents of its scans and milling files. This
-// is all that a job is followed by, so no date has a say in it.
-pub type Clues = Map<Text, List<Digest>>
+// All that a job is followed by, so no date has a say in it. For each folder that the survey
+// opened, `opened` has the different contents of its scans and milling files.
+pub data Clues { opened: Map<Text, List<Digest>>, scope: Scope }
 
-pub fn clues_in(found: Map<Text, Listing>) -> Clues {
-  claim every name: Text { result.has(name) == found.has(name) }
+pub fn Clues.new(found: Map<Text, Listing>, scope: Scope = :all_jobs) -> Clues {
+  claim every name: Text { result.opened.has(name) == found.has(name) }
+  claim result.scope == scope
 
-  Map.of_pairs(found.map((name, listing) => (copy name, clues_of(listing.undated()))))
+  opened = Map.of_pairs(found.map((name, listing) => (copy name, contents_of(listing.undated()))))
+  Clues { opened, scope }
 }
 
-// An unopened folder isn't gone, but gives no clues.
-pub fn with_unopened(take clues: Clues, unopened: [Text]) -> Clues {
-  claim every name: Text {
-    result.get(name) == if unopened.has(name) { some([]) } else { (old clues).get(name) }
-  }
-
-  for name in unopened { clues[name] = [] }
-  clues
-}
-
-fn clues_of(found: Undated) -> List<Digest> {
+fn contents_of(found: Undated) -> List<Digest> {
   claim every digest: Digest {
     result.has(digest) == any file in found.files {
       file.digest == digest and file.label.stage is :scan | :milling
@@ -39,29 +31,26 @@ fn clues_of(found: Undated) -> List<Digest> {
 }
 
 // Lets each renamed folder go on from the history of the gone job that fits it best.
-pub fn follow(edit known: Memory, found: Clues, scope: Scope) {
+pub fn follow(edit known: Memory, clues: Clues) {
   claim known.keeps(old known)
   claim if (old known).has_true_origins() { known.has_true_origins() }
 
-  claim every name, _ in found {
-    inherits(old known, found, scope, name, known.history_of(name))
-  }
+  claim every name, _ in clues.opened { inherits(old known, clues, name, known.history_of(name)) }
 
   // A survey of one job touches no other name, but the gone one that it follows.
-  claim if scope is :one_job(job, _) and are_clues_of(found, job) {
+  claim if clues.scope is :one_job(job, _) and clues.has_only(job) {
     every other: Text {
       other == job
-        or (other == source_of(old known, found, job) and not found.has(other))
+        or (other == source_of(old known, clues, job) and clues.is_gone(other))
         or known.has_same_record(old known, other)
     }
   }
 
-  fits = best_fits(known, found)
-  prove every name, _ in fits { not found[name].is_empty() }
+  fits = best_fits(known, clues)
 
   // An earlier survey of one job may have left its files under an old name.
   var vacated =
-    Set.of(known.left_behind().filter(name => scope.covers(name) and not fits.has(name)))
+    Set.of(known.left_behind().filter(name => clues.scope.covers(name) and not fits.has(name)))
   for name, old_name in fits {
     invariant known.keeps(old known)
     invariant if (old known).has_true_origins() { known.has_true_origins() }
@@ -75,16 +64,16 @@ pub fn follow(edit known: Memory, found: Clues, scope: Scope) {
     invariant every _, other in fits { known.jobs.has(other) }
     invariant every other: Text { fits.has(other) or known.has_same_record(old known, other) }
     invariant every other in vacated {
-      scope.covers(other) or any _, source in fits { source == other }
+      clues.scope.covers(other) or any _, source in fits { source == other }
     }
 
-    invariant every other, _ in found {
+    invariant every other, _ in clues.opened {
       vacated.has(other)
-        == ((old known).was_left(other) and scope.covers(other) and not fits.has(other))
+        == ((old known).was_left(other) and clues.scope.covers(other) and not fits.has(other))
     }
 
     // The old name keeps its files while an unopened folder may be another part of the same job.
-    rivals = scope.unopened().filter(other => may_follow(known, other, old_name))
+    rivals = clues.scope.unopened().filter(other => may_follow(known, other, old_name))
     if rivals.is_empty() { _ = vacated.add(old_name) }
 
     var job = copy known.jobs[old_name]
@@ -93,13 +82,13 @@ pub fn follow(edit known: Memory, found: Clues, scope: Scope) {
     known.put(name, job)
   }
 
-  prove if scope is :one_job(job, _) and are_clues_of(found, job) {
+  prove if clues.scope is :one_job(job, _) and clues.has_only(job) {
     every name, _ in fits { name == job }
   }
 
-  prove if scope is :one_job(job, _) and are_clues_of(found, job) {
+  prove if clues.scope is :one_job(job, _) and clues.has_only(job) {
     every name in vacated {
-      name == job or (fits.get(job) == name and not found.has(name))
+      name == job or (fits.get(job) == name and clues.is_gone(name))
     }
   }
 
@@ -127,31 +116,32 @@ pub fn follow(edit known: Memory, found: Clues, scope: Scope) {
     fits.has(name) or vacated.has(name) or known.has_same_record(old known, name)
   }
 
-  known.note_names(Set.of(found.keys()), scope)
+  known.note_names(Set.of(clues.opened.keys()), clues.scope)
   prove every name: Text {
     fits.has(name) or vacated.has(name) or known.has_same_record(old known, name)
   }
 }
 
 // The name whose history a folder goes on from, which is its own unless it has been renamed.
-pub fn source_of(known: Memory, found: Clues, name: Text) -> Text {
-  best_fits(known, found).get(name) else name
+pub fn source_of(known: Memory, clues: Clues, name: Text) -> Text {
+  best_fits(known, clues).get(name) else name
 }
 
 // For each folder that may have been renamed, the name of the gone job that fits it best, if any.
-fn best_fits(known: Memory, found: Clues) -> Map<Text, Text> {
+fn best_fits(known: Memory, clues: Clues) -> Map<Text, Text> {
   claim every name, old_name in result {
-    found.has(name) and fits_best(known, found, name, old_name)
+    clues.opened.has(name) and fits_best(known, clues, name, old_name)
   }
 
-  claim every name, _ in found {
+  claim every name, _ in clues.opened {
     every old_name, _ in known.jobs {
-      if fits_best(known, found, name, old_name) { result.has(name) }
+      if fits_best(known, clues, name, old_name) { result.has(name) }
     }
   }
 
-  gone = known.jobs.keys().filter(name => not found.has(name))
-  arrived = arrivals(known, found, gone)
+  unopened = Set.of(clues.scope.unopened())
+  gone = known.jobs.keys().filter(name => not clues.opened.has(name) and not unopened.has(name))
+  arrived = arrivals(known, clues, gone)
   var fits = Map<Text, Text>()
   if arrived.is_empty() { return fits }
 
@@ -159,78 +149,81 @@ fn best_fits(known: Memory, found: Clues) -> Map<Text, Text> {
   for at, name in arrived {
     // The two claims hold of the folders so far.
     invariant every other, old_name in fits {
-      found.has(other) and fits_best(known, found, other, old_name)
+      clues.opened.has(other) and fits_best(known, clues, other, old_name)
     }
 
     invariant every other in arrived[..at] {
       every old_name, _ in known.jobs {
-        if fits_best(known, found, other, old_name) { fits.has(other) }
+        if fits_best(known, clues, other, old_name) { fits.has(other) }
       }
     }
 
-    if best_fit(known, found, owners, name) is some(owner) { fits[name] = owner }
+    if best_fit(known, clues, owners, name) is some(owner) { fits[name] = owner }
   }
 
   fits
 }
 
 // The folders whose names are new, or were last those of jobs that are gone.
-fn arrivals(known: Memory, found: Clues, gone: [Text]) -> List<Text> {
-  proved require every name, _ in known.jobs { found.has(name) or gone.has(name) }
-  claim every name in result { found.has(name) }
-  claim every name, _ in found {
+fn arrivals(known: Memory, clues: Clues, gone: [Text]) -> List<Text> {
+  proved require every name, _ in known.jobs {
+    if clues.is_gone(name) { gone.has(name) }
+  }
+
+  claim every name in result { clues.opened.has(name) }
+  claim every name, _ in clues.opened {
     every old_name, _ in known.jobs {
-      if fits_best(known, found, name, old_name) { result.has(name) }
+      if fits_best(known, clues, name, old_name) { result.has(name) }
     }
   }
 
   former_names = Set.of(gone.flat_map(name => known.jobs[name].other_names.keys()))
-  found.keys().filter(name => not known.jobs.has(name) or former_names.has(name))
+  clues.opened.keys().filter(name => not known.jobs.has(name) or former_names.has(name))
 }
 
-fn best_fit(known: Memory, found: Clues, owners: Owners, name: Text) -> Text? {
+fn best_fit(known: Memory, clues: Clues, owners: Owners, name: Text) -> Text? {
   proved require every digest: Digest {
     every owner: Text {
       is_owner(owners, digest, owner)
-        == (not found.has(owner)
+        == (clues.is_gone(owner)
           and known.jobs.get(owner) is some(job)
           and had_with_notes(job.history, digest))
     }
   }
 
   claim if result is some(old_name) {
-    fits_best(known, found, name, old_name)
+    fits_best(known, clues, name, old_name)
   } else {
-    every old_name, _ in known.jobs { not fits_best(known, found, name, old_name) }
+    every old_name, _ in known.jobs { not fits_best(known, clues, name, old_name) }
   }
 
-  clues = found[name]
-  counts = count_shared(owners, clues)
+  digests = clues.opened[name]
+  counts = count_shared(owners, digests)
   prove every owner: Text {
     (counts.get(owner) else 0)
-      == if known.jobs.get(owner) is some(job) and not found.has(owner) {
-        clues.count(digest => had_with_notes(job.history, digest))
+      == if known.jobs.get(owner) is some(job) and clues.is_gone(owner) {
+        digests.count(digest => had_with_notes(job.history, digest))
       } else {
         0
       }
   } by {
-    if known.jobs.get(owner) is some(job) and not found.has(owner) {
-      prove every digest in clues {
+    if known.jobs.get(owner) is some(job) and clues.is_gone(owner) {
+      prove every digest in digests {
         is_owner(owners, digest, owner) == had_with_notes(job.history, digest)
       }
     } else {
-      prove every digest in clues { not is_owner(owners, digest, owner) }
+      prove every digest in digests { not is_owner(owners, digest, owner) }
     }
   }
 
   shared = counts.filter((owner, _) => may_follow(known, name, owner))
   prove every owner: Text {
-    (shared.get(owner) else 0) == score(known, found, name, owner)
+    (shared.get(owner) else 0) == score(known, clues, name, owner)
   }
 
   prove every _, count in shared { count > 0 }
   prove every owner: Text {
-    wins(known, shared, owner) == fits_best(known, found, name, owner)
+    wins(known, shared, owner) == fits_best(known, clues, name, owner)
   }
 
   winner(known, shared)
@@ -255,15 +248,15 @@ fn owners_among(known: Memory, names: [Text]) -> Owners {
 }
 
 // How many of these contents each job has had, if any.
-fn count_shared(owners: Owners, clues: [Digest]) -> Map<Text, Int> {
+fn count_shared(owners: Owners, digests: [Digest]) -> Map<Text, Int> {
   claim every name: Text {
-    (result.get(name) else 0) == clues.count(digest => is_owner(owners, digest, name))
+    (result.get(name) else 0) == digests.count(digest => is_owner(owners, digest, name))
   }
 
   claim every _, count in result { count > 0 }
 
   var shared = Map<Text, Int>()
-  for digest in clues {
+  for digest in digests {
     for owner in owners.get(digest) else continue { shared.increment(owner) }
   }
 
@@ -295,45 +288,47 @@ fn winner(known: Memory, shared: Map<Text, Int>) -> Text? {
 
 // A folder goes on from its source's history. If that's its own name's, and a renamed job had left
 // files there, they're first recorded as gone.
-pub spec fn inherits(
-  known: Memory,
-  found: Clues,
-  scope: Scope,
-  name: Text,
-  history: History,
-) -> Bool {
-  source = source_of(known, found, name)
+pub spec fn inherits(known: Memory, clues: Clues, name: Text, history: History) -> Bool {
+  source = source_of(known, clues, name)
   earlier = known.history_of(source)
-  if source == name and scope.covers(name) and known.was_left(name) {
+  if source == name and clues.scope.covers(name) and known.was_left(name) {
     memory.is_recorded(earlier, Listing {}, history) and history.includes(earlier)
   } else {
     identical(history, earlier)
   }
 }
 
-pub spec fn are_clues_of(found: Clues, job: Text) -> Bool {
-  every name, clues in found { name == job or clues.is_empty() }
+// An unopened folder gives no clues, but it isn't gone.
+pub spec fn Clues.is_gone(self, name: Text) -> Bool {
+  not @opened.has(name) and not @scope.unopened().has(name)
+}
+
+pub spec fn Clues.has_only(self, job: Text) -> Bool {
+  every name, _ in @opened { name == job }
 }
 
 // The job shares something with the folder, and more than any other job does.
-spec fn fits_best(known: Memory, found: Clues, name: Text, old_name: Text) -> Bool {
+spec fn fits_best(known: Memory, clues: Clues, name: Text, old_name: Text) -> Bool {
   job = known.jobs.get(old_name) else return false
-  best = score(known, found, name, old_name)
+  best = score(known, clues, name, old_name)
   best > 0 and every other, _ in known.jobs {
-    score(known, found, name, other) < best
-      or (score(known, found, name, other) == best
+    score(known, clues, name, other) < best
+      or (score(known, clues, name, other) == best
         and (other == old_name or job.other_names.has(other)))
   }
 }
 
 // How many of the folder's scans and milling files the job has had. It's 0 unless the job's folder
 // is gone, and the name is new or was last that job's, and isn't one of its rivals.
-spec fn score(known: Memory, found: Clues, name: Text, old_name: Text) -> Int {
+spec fn score(known: Memory, clues: Clues, name: Text, old_name: Text) -> Int {
   job = known.jobs.get(old_name) else return 0
-  clues = found.get(name) else return 0
-  if found.has(old_name) or (known.jobs.has(name) and not job.other_names.has(name)) { return 0 }
+  digests = clues.opened.get(name) else return 0
+  if not clues.is_gone(old_name) or (known.jobs.has(name) and not job.other_names.has(name)) {
+    return 0
+  }
+
   if job.rivals.has(name) { return 0 }
-  clues.count(digest => had_with_notes(job.history, digest))
+  digests.count(digest => had_with_notes(job.history, digest))
 }
 
 spec fn wins(known: Memory, shared: Map<Text, Int>, name: Text) -> Bool {

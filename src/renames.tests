@@ -21,7 +21,7 @@ fn after(surveys: [Folders]) -> Memory {
 
 // The job that a new folder with these files goes on from.
 fn fit(surveys: [Folders], files: [Sighting]) -> Text? {
-  best_fits(after(surveys), clues_in(Map.of_pairs([("new", found(files))]))).get("new")
+  best_fits(after(surveys), Clues(Map.of_pairs([("new", found(files))]))).get("new")
 }
 
 test "a job is known by any scan or milling file that it ever had, and not by a design" {
@@ -86,7 +86,7 @@ test "a name has only its own history while the renamed job is there, or has bee
 test "a deleted copy doesn't keep a job from getting its name back" {
   (one, copied): (Folders, Folders) = ([("1", [scan("a")])], [("copy", [scan("a")])])
   known = after([one + copied, copied + [("2", [scan("a")])]])
-  expect best_fits(known, clues_in(Map.of_pairs([("1", found([scan("a")]))]))).get("1") == "2"
+  expect best_fits(known, Clues(Map.of_pairs([("1", found([scan("a")]))]))).get("1") == "2"
 }
 
 // Whether some history in the memory still begins with all of these views.

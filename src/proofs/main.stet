@@ -20,9 +20,10 @@ pub fn new_dates_change_no_mark(
   var first = copy known, second = copy known
   (outcome, redated) = (take_in(edit first, one, tolerance), take_in(edit second, other, tolerance))
   prove every name, listing in one.jobs { listing.undated() == other.jobs[name].undated() }
-  proof renames.dates_give_no_clues(one.jobs, other.jobs)
-  prove identical(clues_in(one), clues_in(other))
-  spec followed = renames.followed(known, clues_in(one), one.scope)
+  proof renames.dates_give_no_clues(one.jobs, other.jobs, one.scope)
+  spec clues = Clues(one.jobs, one.scope)
+  prove identical(clues, Clues(other.jobs, other.scope))
+  spec followed = renames.followed(known, clues)
   prove every name, listing in one.jobs {
     followed.history_of(name).differs_in_known_dates(listing, other.jobs[name])
   } by {

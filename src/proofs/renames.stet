@@ -1,16 +1,16 @@
 part of renames
 
 // What `follow` makes of a memory, for claims that compare two surveys.
-pub fn followed(take known: Memory, found: Clues, scope: Scope) -> Memory {
-  follow(edit known, found, scope)
+pub fn followed(take known: Memory, clues: Clues) -> Memory {
+  follow(edit known, clues)
   known
 }
 
-pub proof fn dates_give_no_clues(one: Map<Text, Listing>, other: Map<Text, Listing>) {
+pub proof fn dates_give_no_clues(one: Map<Text, Listing>, other: Map<Text, Listing>, scope: Scope) {
   require one.keys() == other.keys()
   require every name, listing in one {
     other.get(name) is some(twin) and listing.undated() == twin.undated()
   }
 
-  claim identical(clues_in(one), clues_in(other))
+  claim identical(Clues(one, scope), Clues(other, scope))
 }
