@@ -95,41 +95,41 @@ pub fn take_in(edit known: Memory, take found: Survey, tolerance: Tolerance) -> 
 
   is_first = known.jobs.is_empty()
   renames.follow(edit known, Clues(found.jobs, found.scope))
-  spec followed = known
-  prove every name, _ in found.jobs {
-    renames.inherits(old known, clues, name, followed.history_of(name))
-  }
-
-  departed = known.departed(found.jobs).filter(name => found.scope.covers(name))
-  for at, name in departed {
-    invariant every other: Text {
-      if departed[..at].has(other) {
-        identical(found.jobs.get(other), some(Listing {}))
-      } else {
-        found.jobs.has(other) == (old found.jobs).has(other)
-      }
-    }
-
-    invariant every other, listing in old found.jobs {
-      identical(found.jobs.get(other), some(listing))
-    }
-
-    found.jobs[name] = Listing {}
-  }
-
-  prove every name, _ in found.jobs { (old found.jobs).has(name) or found.scope.covers(name) }
+  add_departed(edit found.jobs, known, found.scope)
   changes = known.record_all(found.jobs)
-  proof memory.keeping_carries_over(old known, followed, known)
-
-  prove every name: Text {
-    found.jobs.has(name) or known.has_same_record(followed, name)
-  }
-
   Report {
     is_first,
     jobs: job_reports(known, found.jobs, changes, tolerance),
     loose_files: found.loose_files,
     needs_crown: found.scope is :one_job(_, _),
+  }
+}
+
+// A job that the survey covers, and whose folder has gone, is found to be empty.
+fn add_departed(edit jobs: Map<Text, Listing>, known: Memory, scope: Scope) {
+  claim every name, listing in old jobs { identical(jobs.get(name), some(listing)) }
+  claim every name: Text {
+    (old jobs).has(name)
+      or if known.had_files(name) and scope.covers(name) {
+        identical(jobs.get(name), some(Listing {}))
+      } else {
+        not jobs.has(name)
+      }
+  }
+
+  departed = known.departed(jobs).filter(name => scope.covers(name))
+  for at, name in departed {
+    invariant every other: Text {
+      if departed[..at].has(other) {
+        identical(jobs.get(other), some(Listing {}))
+      } else {
+        jobs.has(other) == (old jobs).has(other)
+      }
+    }
+
+    invariant every other, listing in old jobs { identical(jobs.get(other), some(listing)) }
+
+    jobs[name] = Listing {}
   }
 }
 

@@ -20,8 +20,11 @@ pub data Job {
 
   // These folders were unopened when a survey of this job alone followed its rename, and none has
   // covered them since. They may be other parts of the job that it was.
-  rivals: Set<Text> = Set(),
+  possible_siblings: Set<Text> = Set(),
 }
+
+// Memories have this field under its older name.
+pub Job is Bytes { possible_siblings as "rivals" }
 
 // Returns what has changed in the job since the last survey.
 pub fn Job.record(edit self, found: Listing) -> List<Change> {
@@ -54,6 +57,7 @@ pub fn Memory.record(edit self, name: Str, found: Listing) -> List<Change> {
 
   claim @has_names_of(old self)
   claim is_recorded((old self).history_of(name), found, @history_of(name))
+  claim @history_of(name).includes((old self).history_of(name))
   claim @history_of(name).ends_with(found) and @history_of(name).has_earliest_origins()
   claim if (old self).has_true_origins() { @has_true_origins() }
 
@@ -66,6 +70,7 @@ pub fn Memory.record_all(edit self, found: Map<Text, Listing>) -> Map<Text, List
   claim if (old self).has_true_origins() { @has_true_origins() }
   claim every name, listing in found {
     is_recorded((old self).history_of(name), listing, @history_of(name))
+      and @history_of(name).includes((old self).history_of(name))
       and @history_of(name).ends_with(listing)
       and @history_of(name).has_earliest_origins()
   }
@@ -84,6 +89,7 @@ pub fn Memory.record_all(edit self, found: Map<Text, Listing>) -> Map<Text, List
         identical(@history_of(other), (old self).history_of(other))
       } else {
         is_recorded((old self).history_of(other), files, @history_of(other))
+          and @history_of(other).includes((old self).history_of(other))
           and @history_of(other).ends_with(files)
           and @history_of(other).has_earliest_origins()
       }
@@ -109,14 +115,14 @@ pub fn Memory.put(edit self, name: Str, take job: Job) {
   if @jobs.put(name, job) is some(own) { @set_aside.push(own.history) }
 }
 
-// A name that's surveyed is no longer another job's to get back, nor its rival.
+// A name that's surveyed is no longer another job's to get back, nor its possible sibling.
 pub fn Memory.note_names(edit self, found: Set<Text>, scope: Scope) {
   claim @keeps(old self)
   claim every name: Text { @has_same_record(old self, name) }
 
   for _, edit job in @jobs {
     job.other_names.retain(name => not (found.has(name) and scope.covers(name)))
-    job.rivals.retain(name => not scope.covers(name))
+    job.possible_siblings.retain(name => not scope.covers(name))
   }
 }
 
@@ -131,9 +137,9 @@ pub fn Memory.departed(self, found: Map<Text, Listing>) -> List<Text> {
   })
 }
 
-// The old names of renamed jobs, where the files are still remembered under those too.
-pub fn Memory.left_behind(self) -> List<Text> {
-  claim every name: Text { result.has(name) == @was_left(name) }
+// The old names of renamed jobs that still have their files, as a survey of one job may leave them.
+pub fn Memory.uncleared_names(self) -> List<Text> {
+  claim every name: Text { result.has(name) == @is_uncleared(name) }
 
   var former_names = Set<Text>()
   for _, job in @jobs {
@@ -166,7 +172,7 @@ pub spec fn Memory.was_called(self, name: Text, former_name: Text) -> Bool {
   @jobs.get(name) is some(job) and job.other_names.has(former_name)
 }
 
-pub spec fn Memory.was_left(self, name: Text) -> Bool {
+pub spec fn Memory.is_uncleared(self, name: Text) -> Bool {
   @had_files(name) and any _, job in @jobs { job.other_names.has(name) }
 }
 

@@ -47,10 +47,26 @@ pub fn follow(edit known: Memory, clues: Clues) {
   }
 
   fits = best_fits(known, clues)
+  old_names = names_to_clear(known, fits, clues.scope)
+  hand_over(edit known, fits, clues.scope)
 
-  // An earlier survey of one job may have left its files under an old name.
-  var vacated =
-    Set.of(known.left_behind().filter(name => clues.scope.covers(name) and not fits.has(name)))
+  // An old name keeps its history, but its files have moved, and so aren't reported as removed.
+  // This comes after every folder has its history, since one job may have been split into several.
+  _ = known.record_all(Map.of(old_names, name => (copy name, Listing {})))
+  known.note_names(Set.of(clues.opened.keys()), clues.scope)
+}
+
+// Gives each renamed folder a copy of all that's known of its old name.
+fn hand_over(edit known: Memory, fits: Map<Text, Text>, scope: Scope) {
+  proved require every _, old_name in fits { known.jobs.has(old_name) and not fits.has(old_name) }
+  claim known.keeps(old known)
+  claim if (old known).has_true_origins() { known.has_true_origins() }
+  claim every name: Text {
+    identical(known.history_of(name), (old known).history_of(fits.get(name) else name))
+  }
+
+  claim every name: Text { fits.has(name) or known.has_same_record(old known, name) }
+
   for name, old_name in fits {
     invariant known.keeps(old known)
     invariant if (old known).has_true_origins() { known.has_true_origins() }
@@ -63,63 +79,34 @@ pub fn follow(edit known: Memory, clues: Clues) {
 
     invariant every _, other in fits { known.jobs.has(other) }
     invariant every other: Text { fits.has(other) or known.has_same_record(old known, other) }
-    invariant every other in vacated {
-      clues.scope.covers(other) or any _, source in fits { source == other }
-    }
-
-    invariant every other, _ in clues.opened {
-      vacated.has(other)
-        == ((old known).was_left(other) and clues.scope.covers(other) and not fits.has(other))
-    }
-
-    // The old name keeps its files while an unopened folder may be another part of the same job.
-    rivals = clues.scope.unopened().filter(other => may_follow(known, other, old_name))
-    if rivals.is_empty() { _ = vacated.add(old_name) }
 
     var job = copy known.jobs[old_name]
     _ = job.other_names.add(old_name)
-    job.rivals.extend(rivals)
+    job.possible_siblings.extend(unopened_heirs(known, old_name, scope))
     known.put(name, job)
   }
+}
 
-  prove if clues.scope is :one_job(job, _) and clues.has_only(job) {
-    every name, _ in fits { name == job }
+// The old names whose files are to be recorded as gone. A full survey clears them all. A survey of
+// one job leaves its old name to a later survey, if an unopened folder may still go on from that.
+fn names_to_clear(known: Memory, fits: Map<Text, Text>, scope: Scope) -> List<Text> {
+  claim every name in result {
+    scope.covers(name) or any _, old_name in fits { old_name == name }
   }
 
-  prove if clues.scope is :one_job(job, _) and clues.has_only(job) {
-    every name in vacated {
-      name == job or (fits.get(job) == name and clues.is_gone(name))
-    }
+  claim every name: Text {
+    (any _, old_name in fits { old_name == name })
+      or result.has(name)
+        == (known.is_uncleared(name) and scope.covers(name) and not fits.has(name))
   }
 
-  // These come last, since one job may have been split into several folders. An old name keeps its
-  // history, but its files have moved, and so aren't reported as removed.
-  spec moved = known
-  for old_name in vacated {
-    invariant known.keeps(old known)
-    invariant if (old known).has_true_origins() { known.has_true_origins() }
-    invariant every name: Text {
-      if vacated.has(name) and not _rest.has(name) {
-        memory.is_recorded(moved.history_of(name), Listing {}, known.history_of(name))
-          and known.history_of(name).includes(moved.history_of(name))
-      } else {
-        identical(known.jobs.get(name), moved.jobs.get(name))
-      }
-    }
+  from_earlier = known.uncleared_names().filter(name => scope.covers(name) and not fits.has(name))
+  from_earlier + fits.values().filter(name => unopened_heirs(known, name, scope).is_empty())
+}
 
-    spec before = known
-    _ = known.record(old_name, Listing {})
-    proof memory.keeping_carries_over(old known, before, known)  // This saves a long search.
-  }
-
-  prove every name: Text {
-    fits.has(name) or vacated.has(name) or known.has_same_record(old known, name)
-  }
-
-  known.note_names(Set.of(clues.opened.keys()), clues.scope)
-  prove every name: Text {
-    fits.has(name) or vacated.has(name) or known.has_same_record(old known, name)
-  }
+// The folders that the survey didn't open, and that may turn out to be parts of this gone job.
+fn unopened_heirs(known: Memory, old_name: Text, scope: Scope) -> List<Text> {
+  scope.unopened().filter(name => may_follow(known, name, old_name))
 }
 
 // The name whose history a folder goes on from, which is its own unless it has been renamed.
@@ -267,7 +254,7 @@ fn count_shared(owners: Owners, digests: [Digest]) -> Map<Text, Int> {
 // last to have it, and took that history along. One part of a split job doesn't go on from another.
 fn may_follow(known: Memory, name: Str, old_name: Str) -> Bool {
   job = known.jobs[old_name]
-  (not known.jobs.has(name) or job.other_names.has(name)) and not job.rivals.has(name)
+  (not known.jobs.has(name) or job.other_names.has(name)) and not job.possible_siblings.has(name)
 }
 
 // A job doesn't tie with itself under its other names.
@@ -291,7 +278,7 @@ fn winner(known: Memory, shared: Map<Text, Int>) -> Text? {
 pub spec fn inherits(known: Memory, clues: Clues, name: Text, history: History) -> Bool {
   source = source_of(known, clues, name)
   earlier = known.history_of(source)
-  if source == name and clues.scope.covers(name) and known.was_left(name) {
+  if source == name and clues.scope.covers(name) and known.is_uncleared(name) {
     memory.is_recorded(earlier, Listing {}, history) and history.includes(earlier)
   } else {
     identical(history, earlier)
@@ -319,7 +306,7 @@ spec fn fits_best(known: Memory, clues: Clues, name: Text, old_name: Text) -> Bo
 }
 
 // How many of the folder's scans and milling files the job has had. It's 0 unless the job's folder
-// is gone, and the name is new or was last that job's, and isn't one of its rivals.
+// is gone, and the name is new or was last that job's, and isn't one of its possible siblings.
 spec fn score(known: Memory, clues: Clues, name: Text, old_name: Text) -> Int {
   job = known.jobs.get(old_name) else return 0
   digests = clues.opened.get(name) else return 0
@@ -327,7 +314,7 @@ spec fn score(known: Memory, clues: Clues, name: Text, old_name: Text) -> Int {
     return 0
   }
 
-  if job.rivals.has(name) { return 0 }
+  if job.possible_siblings.has(name) { return 0 }
   digests.count(digest => had_with_notes(job.history, digest))
 }
 

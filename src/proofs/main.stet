@@ -49,25 +49,12 @@ pub fn new_dates_change_no_mark(
       related.relatives_of(second, related.owners_in(second), name),
     )
   } by {
+    spec these = related.relatives_of(first, related.owners_in(first), name)
+    spec those = related.relatives_of(second, related.owners_in(second), name)
     prove other.jobs.has(name)
-    prove every job: Text { first.was_called(name, job) == second.was_called(name, job) }
-    prove related.are_relatives(
-      first,
-      name,
-      related.relatives_of(first, related.owners_in(first), name),
-    )
-    prove related.are_relatives(
-      second,
-      name,
-      related.relatives_of(second, related.owners_in(second), name),
-    )
-    related.same_relatives(
-      first,
-      second,
-      name,
-      related.relatives_of(first, related.owners_in(first), name),
-      related.relatives_of(second, related.owners_in(second), name),
-    )
+    prove related.are_relatives(first, name, these)
+    prove related.are_relatives(second, name, those)
+    related.same_relatives(first, second, name, these, those)
   }
 
   spec is_alike = every name, _ in one.jobs {

@@ -8,11 +8,8 @@ pub proof fn same_relatives(
   these: [Relative],
   those: [Relative],
 ) {
-  require every job: Text {
-    identical(one.history_of(job), other.history_of(job))
-      and one.was_called(name, job) == other.was_called(name, job)
-  }
-
+  require every job: Text { identical(one.history_of(job), other.history_of(job)) }
+  require every job: Text { one.was_called(name, job) == other.was_called(name, job) }
   require are_relatives(one, name, these) and are_relatives(other, name, those)
   claim identical(these, those)
 
