@@ -14,7 +14,7 @@ import ./listing { Listing }
 import ./memory { Memory }
 import ./names { Names }
 import ./ownership { Owners }
-import ./related
+import ./related { Relative }
 import ./renames { Clues }
 import ./report { JobReport, Report }
 import ./scope { Scope }
@@ -180,12 +180,13 @@ fn job_report(
 
 spec fn is_report_of(job: JobReport, known: Memory, found: Listing, tolerance: Tolerance) -> Bool {
   history = known.history_of(job.name)
-  relatives = related.relatives_of(known, related.owners_in(known), job.name)
   history.ends_with(found)
-    and related.are_relatives(known, job.name, relatives)
     and history.has_earliest_origins()
     and job.gaps == found.gaps
-    and job.crowns == Evidence { history, gaps: found.gaps, tolerance, relatives }.crowns()
+    and any relatives: List<Relative> {
+      related.are_relatives(known, job.name, relatives)
+        and job.crowns == Evidence { history, gaps: found.gaps, tolerance, relatives }.crowns()
+    }
 }
 
 spec fn is_recorded_as_gone(before: Memory, after: Memory, name: Text, scope: Scope) -> Bool {

@@ -43,17 +43,16 @@ pub fn new_dates_change_no_mark(
 
   prove every name: Text { identical(first.history_of(name), second.history_of(name)) }
   prove first.has_names_of(second)
-  prove every name, _ in one.jobs {
-    identical(
-      related.relatives_of(first, related.owners_in(first), name),
-      related.relatives_of(second, related.owners_in(second), name),
-    )
+  prove every name: Text {
+    every these: List<Relative> {
+      every those: List<Relative> {
+        if related.are_relatives(first, name, these)
+            and related.are_relatives(second, name, those) {
+          identical(these, those)
+        }
+      }
+    }
   } by {
-    spec these = related.relatives_of(first, related.owners_in(first), name)
-    spec those = related.relatives_of(second, related.owners_in(second), name)
-    prove other.jobs.has(name)
-    prove related.are_relatives(first, name, these)
-    prove related.are_relatives(second, name, those)
     related.same_relatives(first, second, name, these, those)
   }
 
