@@ -6,7 +6,7 @@ import sha256
 import system
 import ./aliases
 import ./dates { Stamp }
-import ./labels { Naming }
+import ./labels { Label, Naming }
 import ./listing { Contents, Gap, Listing, Sighting, Skipped }
 import ./names { Names }
 import ./scope { Scope }
@@ -100,7 +100,7 @@ fn read_folder(job: io.Folder, names: Names) -> Listing {
   for path in Set.of(before.keys() + after.keys()) {
     if before.get(path) != after.get(path) {
       item = after.get(path) else before.get(path) else panic("the path is from one of them")
-      readings[path] = unread(path, item, "changed during the survey")
+      readings[path] = changed_item(path, item)
       if item.naming is not :labeled(_) { found.unnamed[path] = none }
     }
   }
@@ -159,14 +159,36 @@ fn name_of(path: Str) -> Str { path.cut_last('/').1 else path }
 
 type Reading = read(Sighting) | gap(Gap) | skipped(reason: Text)
 
+// What's done with an item, by its kind and its name.
+type Treatment = read(FileState, Label) | gap(Label?, problem: Text) | skip(reason: Text)
+
+fn treatment_of(path: Str, item: Item) -> Treatment {
+  match (item.kind, item.naming) {
+    // A closed folder can hide any file, whatever its own name.
+    (:closed(problem), _) => :gap(none, problem)
+
+    // A link may lead to such a folder, but one that's named as a note or a picture is taken for
+    // one.
+    (_, :paperwork) => :skip("is a note or a picture")
+    (:file(_) | :special, :unrelated) => :skip("names no stage")
+    (:link, :unrelated) if labels.is_paperwork(path) => :skip("names no stage")
+    (:link, naming) => :gap(naming.label(), link_problem)
+    (:special, naming) => :gap(naming.label(), "isn't a regular file")
+    (:file(state), :labeled(label)) => :read(state, label)
+    (:file(_), :unclear) => :gap(none, "has no clear tooth numbers after its stage")
+    (:file(_), :ambiguous) => :gap(none, "names more than one stage")
+    (:file(_), :unclear_by_rule) => :gap(none, "has no clear tooth numbers")
+    (:file(_), :unforeseen) => :gap(none, "matches no rule")
+  }
+}
+
 fn read_item(job: io.Folder, path: Str, item: Item) -> Reading {
   claim if item.is_unplaced() { result is :gap(gap) and gap.label is none }
 
-  problem: Text = match (item.kind, item.naming) {
-    (:closed(why), _) => why
-    (:link, _) => link_problem
-    (:special, _) => "isn't a regular file"
-    (:file(state), :labeled(label)) => {
+  match treatment_of(path, item) {
+    :skip(reason) => :skipped(reason)
+    :gap(label, problem) => :gap(Gap { path, label, problem })
+    :read(state, label) => {
       contents = read_file(job, path, state) catch e {
         problem: Text = match e {
           Unfinished(why) => why.problem
@@ -176,28 +198,20 @@ fn read_item(job: io.Folder, path: Str, item: Item) -> Reading {
         return :gap(Gap { path, label, problem })
       }
 
-      return :read(Sighting { path, label, digest: contents.digest, stamp: contents.stamp })
+      :read(Sighting { path, label, digest: contents.digest, stamp: contents.stamp })
     }
-    (:file(_), :unclear | :paperwork | :unrelated) => "has no clear tooth numbers after its stage"
-    (:file(_), :ambiguous) => "names more than one stage"
-    (:file(_), :unclear_by_rule) => "has no clear tooth numbers"
-    (:file(_), :unforeseen) => "matches no rule"
   }
-
-  unread(path, item, problem)
 }
 
-// A closed folder can hide any file, whatever its own name, and a link may lead to such a folder.
-// But a link that's named as a note or a picture is taken for one.
-fn unread(path: Str, item: Item, problem: Str) -> Reading {
+// An item that changed during the survey is a gap, unless it's skipped anyway.
+fn changed_item(path: Str, item: Item) -> Reading {
   claim if item.is_unplaced() { result is :gap(gap) and gap.label is none }
 
-  match (item.kind, item.naming) {
-    (:file(_) | :special | :link, :paperwork) => :skipped("is a note or a picture")
-    (:file(_) | :special, :unrelated) => :skipped("names no stage")
-    (:link, :unrelated) if labels.is_paperwork(path) => :skipped("names no stage")
-    (:file(_) | :special | :link, :labeled(label)) => :gap(Gap { path, label, problem })
-    else => :gap(Gap { path, label: none, problem })
+  problem = "changed during the survey"
+  match treatment_of(path, item) {
+    :skip(reason) => :skipped(reason)
+    :gap(label, _) => :gap(Gap { path, label, problem })
+    :read(_, label) => :gap(Gap { path, label, problem })
   }
 }
 

@@ -1,6 +1,5 @@
 import sim
 import system { FakeDisk }
-import ./labels { Label }
 
 with Fs, Disk, FileInfo, FileControl = FakeDisk.new()
 
