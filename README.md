@@ -1,18 +1,33 @@
 # crown-survey
 
-Surveys a dental lab's job folders, and finds milling files that were made from an outdated scan or
-design. It goes by contents and by what its earlier surveys saw, and falls back on dates only where
-those say nothing. It runs on Linux.
+A dental crown goes from a scan to a design to a milling file, and a dentist may send a fresh scan
+at any point. This Linux program surveys a lab's job folders and finds the milling files that were
+made from an outdated scan or design. File dates are unreliable, so it goes by contents and by what
+its earlier surveys saw, and falls back on dates only where those say nothing.
+
+## The three marks
+Each crown or bridge gets a mark. The report's NEXT column names a step, and WHY gives the reason.
+
+| Mark | What it means | What to do |
+|-|-|-|
+| **ready** | Every tooth has a scan, a design and a milling file, made in that order. | Mill it, but know the [limits](#limits). |
+| **stale** | A scan or design arrived after the work that should follow from it, or is clearly dated after it. | Redo the step in NEXT, which is the earliest that surely needs it, and the steps after it. Remove any old milling file. |
+| **uncertain** | A file is missing or can't be read, or the order is in doubt, as when dates are too close or in the future. | Check the step in NEXT. Add, finish or rename the file, or redo the work if you can't tell what it was made from. |
+
+You can't vouch for a crown. Its mark changes only when files' contents or names do.
+
+## Running a survey
 
     stet build    # writes tmp/main
     tmp/main JOBS MEMORY [--job NAME] [--names FILE] [--numbering fdi|universal] [--tolerance 2s]
 
 JOBS has a folder for each job, and is only read. MEMORY is a folder outside it, where the surveys
 are remembered. Keep one MEMORY for each JOBS, and survey often: the more it has seen, the less it
-depends on dates. The exit code is 0 if every crown is ready, 1 if something is stale, uncertain or
-unread, and 2 if the survey failed.
+depends on dates. Teeth have FDI numbers by default, and dates within `--tolerance` of each other
+are too close to order. The exit code is 0 if every crown is ready, 1 if something is stale,
+uncertain or not read, and 2 if the survey failed.
 
-## An example
+To try it, make a job with a bridge for teeth 14 and 15, and survey it:
 
     mkdir -p tmp/jobs/1042
     put() { echo "$2" > "tmp/jobs/1042/$1"; touch -d "$3" "tmp/jobs/1042/$1"; }
@@ -22,8 +37,7 @@ unread, and 2 if the survey failed.
     put mill-14-15.nc d '1 hour ago'
     tmp/main tmp/jobs tmp/memory
 
-The bridge is ready. Now one scan is only copied again, and the other is replaced by a fresh one
-with an old date:
+The bridge is ready. Now copy one scan again, and replace the other by a fresh one with an old date:
 
     put scan-14.stl a now
     put scan-15.stl fresh yesterday
@@ -40,69 +54,27 @@ Since the last survey:
 0 ready, 1 stale, 0 uncertain
 ```
 
-## Checking one job before it's milled
-`--job NAME` surveys just that job, and opens no other job's folder. Give it your usual JOBS, MEMORY
-and other options, and start the mill only if it exits 0:
+To check one job just before it's milled, add `--job` and its folder's exact name to your usual
+command. It exits with 0 only if the job has a crown, all are ready and nothing is listed as not
+read. It opens no other job's folder, so keep up the full surveys too.
 
     tmp/main JOBS MEMORY --job '1042 remake' && start-the-mill
 
-| Exit code | Means |
-|-|-|
-| 0 | the job has at least one crown, all are ready, and nothing in it is listed as not read |
-| 1 | it has no row, or something in it is stale, uncertain or not read |
-| 2 | there's no such job, `--job` was given twice, or the survey failed |
-
-NAME is the folder's exact name, with no slash even at its end. If a full survey would find no such
-job, there's no report and nothing is saved.
-
-The report has only that job, with its changes since the last survey that covered it. The survey is
-remembered like any other, and the other jobs' changes wait for the next survey that covers them.
-A rename is followed, and related jobs cast doubt, as described below. But those jobs count only as
-they were last surveyed, so keep up the full surveys too. If one is running, `--job` waits for it.
-
 ## Naming files
-A name gives the stage (`scan`, `design`, or `mill` or `milling`), and then the teeth. In a file's
-own name that has no stage word, a word that ends in "scan" counts as `scan`. A stage needs no dash
-before a digit, and any Unicode space counts as a plain one.
+A name gives the stage (`scan`, `design`, or `mill` or `milling`), and then the teeth.
 
-| Name | Means |
+| Name | How it's read |
 |-|-|
-| `scan-14.stl`, `1042 Rescan #14 (2).ply`, `scans/14.stl`, `PrepScan-14.stl` | a scan of tooth 14 |
-| `design-14-16.stl`, `design #14 to #16.stl`, `design_14_thru_16.stl` | a design for 14, 15 and 16 |
-| `mill-14+16.nc`, `mill_14_16.nc` | a milling file for 14 and 16 only |
-| `scan-upper.stl`, `UpperJawScan.stl` | no teeth, so the job's crowns are uncertain until it's renamed |
-| `scan14v2.stl`, `scan 14 to16.stl`, `scan-14-prep15.stl` | no clear teeth, with the same doubt |
-| `Smile Design rescan-14.stl`, `Mill Street scans/14.stl` | more than one stage, with the same doubt |
-| `prep-14.stl`, `notes.txt` | no stage, so it's listed as skipped |
-| `design-14-notes.txt`, `scans/14.JPG` | a note or a picture, so it's listed as skipped |
+| `scan-14.stl`, `1042 Rescan #14 (2).ply`, `scans/14.stl`, `PrepScan-14.stl` | It's a scan of tooth 14. |
+| `design-14-16.stl`, `design #14 to #16.stl`, `design_14_thru_16.stl` | It's a design for 14, 15 and 16. |
+| `mill-14+16.nc`, `mill_14_16.nc` | It's a milling file for 14 and 16 only. |
+| `scan-upper.stl`, `scan14v2.stl`, `scan-14-prep15.stl` | It has no clear teeth, so the job's crowns are uncertain until it's renamed. |
+| `Smile Design rescan-14.stl`, `Mill Street scans/14.stl` | It names more than one stage, which leaves the same doubt. |
+| `prep-14.stl`, `notes.txt` | It names no stage, so it's listed as skipped. |
+| `design-14-notes.txt`, `scans/14.JPG` | It's a note or a picture, so it's listed as skipped. |
 
-A file "names more than one stage" if the name that gives it its stage, its own or a folder's, has
-words for two. In its own name, a word that ends in "scan" counts for this after a stage word, so
-`design-14 Primescan.stl` does, and `Primescan design-14.stl` is a design.
-
-**A lone stage word is always taken for the stage.** A fresh scan that's named
-`Mill Street Dental 14.stl` is read as a milling file, and its crown stays ready. So keep such words
-out of names, or use a names file.
-
-A note or a picture is any file that ends in .txt, .log, .pdf, .doc, .docx, .jpg, .jpeg, .png or
-.heic, in capitals or not. An older memory's record of one counts as that of a skipped file.
-
-**A skipped file leaves no doubt.** If a fresh scan is named `prep-14.stl`, its crown stays ready
-and the exit code can be 0. So read the list of skipped files, or use a names file.
-
-When a file like those in the last five rows gets a proper name, it's listed as recopied, and judged
-as if the earlier surveys had seen it under that name, with the date that it first had. So it spoils
-no work that came after it, and still outdates work that came before it. But if it takes the place
-of a properly named file of the same stage and tooth, which is gone at that same survey, it's a
-replacement: it outdates the work that was there, though it too keeps its first date. Hidden files
-and unfinished downloads aren't remembered, and nor is anything that a survey didn't read: an older
-version of this program read only properly named files. A `PrepScan-14.stl` that an older memory has
-as skipped has just got its proper name. Any other file that an older version read differently
-counts as renamed, as it does when a names file changes.
-
-## A names file
-With `--names FILE`, files can keep the names that they're exported with. Each line is a rule, with
-one of six kinds and a pattern:
+With `--names FILE`, files can keep the names that your equipment gives them. Each line of FILE is a
+rule, with one of six kinds and a pattern:
 
     # Our exports
     ignore old/*
@@ -113,143 +85,126 @@ one of six kinds and a pattern:
     design *-{teeth}-*_cad.stl
     mill   *-{teeth}.nc
 
-Blank lines, lines that begin with #, Windows line ends and spaces around a pattern don't count. A
-pattern matches a file's whole path inside its job's folder, treating A-Z as a-z, and never matches
-a folder. `*` matches any characters or none, including slashes. The first rule that matches
-decides, and if none does, the built-in names above apply.
+A pattern matches a file's whole path inside its job's folder. `*` matches anything, and `{teeth}`
+matches a run of tooth numbers, so `00012-14-16.nc` is a milling file for 14, 15 and 16. An `upper`
+or `lower` file is a scan of every tooth in that jaw, and an ignored file is as if it weren't there.
+The first rule that matches decides, and the built-in names come last. A file that fits neither
+makes its job's crowns uncertain, unless it's a note or a picture. Once a survey with `--names` has
+been saved, that MEMORY always needs the option, though FILE may be empty.
 
-| Name | By those rules |
-|-|-|
-| `00012-UpperJaw.stl` | a scan of every upper tooth |
-| `00012-14-crown_cad.stl` | a design for 14 |
-| `00012-14-16.nc` | a milling file for 14, 15 and 16 |
-| `old/00012-14.nc`, `ct/001.dcm` | ignored, so it isn't read, listed or remembered |
-| `00012-UpperJaw.png` | a note or a picture, so it's still skipped |
-| `00012-40.nc` | "has no clear tooth numbers", so the job's crowns are uncertain |
-| `retake.ply`, `14-16.nc` | "matches no rule", so they're uncertain too: it could be a fresh scan |
+## Renaming, copying and unfinished work
+- You can give a file its proper name later. It's judged as if it had always had that name.
+- You can rename a job's folder. The survey follows it by the contents of its scans and milling
+  files, and it keeps its history.
+- Work that the surveys saw outdated isn't ready in a copy of the job either. Jobs that have shared
+  a scan or a milling file are *related*, and work is uncertain if a related job saw it beside
+  another scan or design first.
+- Work is uncertain if its scan or design was replaced while it was still being written.
 
-**`{teeth}`** is in each scan, design and mill rule exactly once, and in no other. It matches a
-whole run of one- or two-digit numbers, and reads it as built-in names do. A letter, dot, slash or
-longer number ends a run. It has these limits:
-- It never matches part of a run, so the last rule doesn't match `14-16.nc` or `v2-14.nc`.
-- A short job number, date or version beside the teeth is part of their run. So `job-12-14.nc` is
-  for 12, 13 and 14.
-- Words don't join teeth, and another run counts for nothing unless it fits too. So
-  `00012-14-to-16.nc` is for 16 alone.
-- If several runs fit, as in `2027-01-04-00012-14-crown_cad.stl`, the file has no clear teeth.
+[NOTES.md](NOTES.md) has the exact rules for all of these, and for names.
 
-**A jaw's scan** covers every tooth of that jaw, in either numbering, including FDI's milk teeth.
-Universal numbering has letters for those, which aren't read. It has these limits:
-- A fresh one outdates every crown in that jaw, even if only one tooth was scanned again.
-- It counts as each tooth's scan, so a missing scan of the prepared tooth isn't noticed.
-- A fresh scan of the opposing jaw outdates nothing, though the bite may have changed.
-- It makes no crown. A job with no other row gets one for each jaw, as "upper" or "lower". Once the
-  job has another row, a jaw that's still waiting for its design isn't shown.
+## What is proved, and what is only tested
+The judging is proved, from the files that a survey found to each crown's mark and the exit code. A
+crown is stale, whatever the dates, if a survey saw its milling file beside an old scan or design,
+and saw that today's hadn't come yet. It's never ready while a stage is missing or one of its files
+is listed as not read. A new date on a file that the surveys already know changes no mark. The step
+to redo is the earliest that was found outdated, and a survey saves all that the earlier ones saw.
 
-**An ignored file** is as if it weren't there. So work that's moved to old/, or that a new rule
-ignores, has been removed, and a fresh scan that a rule ignores leaves no doubt.
+Reading the folders, the names and the dates is only tested, and so are the memory's file and the
+report's text. So is that good work is marked ready. The proofs don't rule out a crash or a hang.
+[The exact conditions](#the-exact-conditions) come last on this page.
 
-**Changing the rules** counts as renaming the files that are now read differently. One that earlier
-surveys skipped, or couldn't place, has just got its proper name.
+## Limits
+A survey sees when contents appeared, and not what a designer had open.
 
-The survey is refused, with exit code 2 and nothing saved, if FILE can't be read or has a bad line.
-Once a survey with `--names` has been saved, that MEMORY needs the option, though FILE may be empty.
+### Bad work can be ready, with exit code 0
+A fresh scan can go unnoticed:
+- A skipped file leaves no doubt, so a scan named `prep-14.stl`, `rescans/14.stl`, `ScanTooth14.stl`
+  or `ScanUpper.stl` outdates nothing. Read the list of skipped files, or use a names file.
+- A lone stage word is always taken for the stage, so a scan named `Mill Street Dental 14.stl` is a
+  milling file.
+- A scan leaves no doubt if a rule ignores it, as `ignore *.dcm` would, if it's still arriving under
+  a hidden name, as with rsync, or if its failed upload is cleared away.
+- A scan that waits in a folder outside JOBS looks old, if that folder is moved into the job before
+  a survey has seen the work.
+- A sync or a restored backup that puts the old scan back makes the old work ready again.
+- If the real scan is deleted, a newer `scan-14-bite.stl` is taken for its successor.
+- A jaw's scan stands in for a missing scan of the prepared tooth, and a fresh scan of the opposing
+  jaw outdates nothing, though the bite may have changed.
+- With `--job`, the old folder is judged if the job's whole folder is swapped while it's being read.
+  This is a bug.
 
-## Renaming a job's folder
-A job is remembered after its folder is gone. A folder whose name no survey has seen goes on from
-the history of a gone job, however long ago it went, if it holds a scan or a milling file whose
-contents were ever seen in that job. Designs don't count. If several jobs fit, the one that shares
-the most such contents is taken. Changes are listed as if the folder had kept its old name.
+The wrong file can pass for good work:
+- Any new contents count as redone, even a milling file that's cut short or is another patient's.
+- Any file with a milling file's name is one, even `mill-14.nc.filepart` or `mill/14/Desktop.ini`.
+- An outdated milling file that was misnamed `design-14.nc` is new work once it's `mill-14.nc`.
+- Only a tooth's newest design of each extension is checked, so a redone `design-14-abutment.stl`
+  hides an outdated `design-14-crown.stl`.
+- A milling file passes for the older design's, if it was made from a newer design that's deleted
+  before the next survey.
+- Unfinished work isn't followed if it's written under another name, and renamed before any survey
+  reads it.
+- In a `{teeth}` pattern, words don't join teeth, so `00012-14-to-16.nc` is for 16 alone.
 
-A job that comes back under its own name still has its own history. If it was renamed in between,
-it's followed back in the same way, so that history includes what was seen under the other names.
-
-A renamed job is **not** followed in these cases. Its dates may then make a good crown stale, and
-only the next section's rule keeps a stale one from being ready:
-- None of its scans and milling files is both known and readable at the first survey of the new
-  name. A file that still lacks its proper name doesn't count. So survey before you replace them
-  all.
-- A survey has already seen the new name, even as an empty folder, unless the job was the last to
-  have it. A survey of another job doesn't count as seeing it. But if `--job` followed this job's
-  rename while a folder had that name, that folder can go on only from the job's earlier history.
-- A folder with the old name is still there, as after a copy.
-- Another gone job shares as many contents, when neither is taken, or more, when that one is. This
-  can happen with a deleted copy of the folder, or with the other half of a job that was split.
-
-## Copying or moving a job's files
-Another job, present or gone, is *related* to this one if it ever held one of this one's present
-scans or milling files. A scan or design and the work that follows it may seem to be in order, and
-yet a related job's surveys saw that work beside another input of the same stage and tooth, before
-ever seeing it beside this one under any name. Or they saw this very input outdate it. Then the
-crown is uncertain, NEXT is to check the work's step, and WHY gives the first such job by name:
-
-    scan-14.stl wasn't there when design-14.stl was seen in job 1042
-
-Changing the tooth numbers doesn't lift that doubt, and WHY then has today's names. A job that's
-only renamed, and followed, isn't doubted by its own former names. The rule has limits:
-- It needs a survey, with the same MEMORY, that read the work and the other input together. One
-  that couldn't read a file by this input's name doesn't show that it was absent.
-- It carries no dates. A crown that's stale only by its dates, or is only uncertain, may be ready in
-  a copy. The next section's doubt is carried, once the other job's work has been read.
+A job's history can be missed:
+- A file that's copied again before any survey has seen it is judged by the copy's date.
+- A copy of a job stays ready when only the original gets a fresh scan. It may also be ready if the
+  original is stale only by its dates, or is only uncertain.
 - A shared design relates no jobs, since it may be a stock shape. So an outdated design can pass in
-  a folder whose scans and milling files are all new, and a relative's relatives don't count.
-- It can't tell the copy from the original, or which input the work was really made from. If a fresh
-  scan goes only into a copy, before any survey of that copy, the original is doubted too.
-- Deleting the other job doesn't lift the doubt. Redoing the work does.
-- Jobs that share a scan are all compared with each other, which takes seconds if thousands do.
+  a folder whose scans and milling files are all new.
+- A renamed job isn't always followed, and then one that's stale only by its dates may be ready.
+  The first survey of the new name has to read a known, properly named scan or milling file there.
+  The name has to be one that no survey has seen, unless this job had it last. The old folder has to
+  be gone, and no other gone job may share as many contents.
+- Jobs that are grouped, as in 2027/1042 and 2027/1043, count as one, so one patient's scan serves
+  for another's design.
 
-## Work that couldn't be read yet
-A design or a milling file may be unread for a while: still being written, a .part file, empty or
-denied. Take the unbroken run of surveys that couldn't read it, just before its contents were first
-read. If one of them saw another input of the same stage and tooth, and that today's wasn't there,
-the work is uncertain until it's redone, unless it's stale anyway. NEXT is to check its step:
+A wrong command can pass too:
+- A mistyped MEMORY starts afresh, and goes by dates alone.
+- With JOBS and MEMORY swapped, a full survey finds no crown, and writes `surveys` among the jobs.
+- If `--names` is given twice, the first file is dropped without a word.
 
-    design-14.stl arrived while mill-14.nc couldn't be read
+### A mark can be wrong, with exit code 1
+- A number can be taken for the wrong tooth, and the right one stays ready.
+  `scans/12-11-2026/14.stl` is read as teeth 11 and 12, and with `{teeth}`, `job-12-14.nc` is for
+  12, 13 and 14. By a bug, `UpperJawScan (2).stl` is for tooth 2 in universal numbering.
+- A stray file such as `scan-14.stl:Zone.Identifier`, `scans/14/thumbs.db` or `scan-14-notes.txt~`
+  counts as a fresh scan. A `mill-14.cfg` that's the same in two jobs puts both in doubt, or makes
+  one pass for the other's rename.
+- A scan can outdate good work if it was away at the survey that first saw the design, or is renamed
+  to cover another tooth. A fresh scan of a jaw outdates every crown in that jaw.
+- If a scan can't be read until after its design has been, the chmod that mends it looks like a
+  fresh scan, and the crown is uncertain until it's redone.
+- Work that was begun again from a fresh scan or design is doubted if a survey saw the abandoned
+  file. So remove that file, and survey, before you redo it.
+- A copy can't be told from its original, so a fresh scan that goes into a copy, before any survey
+  of it, puts the original in doubt too. A renamed job that isn't followed may be stale by its
+  dates.
+- By a bug, a note in a gone job can change another job's mark, if it has the very contents of that
+  job's scan or milling file. This breaks rule 10 in NOTES.md.
 
-- **This can doubt good work too.** A survey can't tell work that was finished from the old input
-  from work that was begun again from the new one. So remove an abandoned file, and survey, before
-  you redo it. Work that gives exactly the same bytes again keeps the doubt.
-- It goes by the name that the work is first read under, with or without an ending such as .part.
-  Work that's written under another name, and renamed before any survey reads it, isn't followed.
+### The list of changes, and speed
+- If the report can't be written, the survey is still saved, and its changes are never listed.
+- By a bug, a changed file can be listed as new, if its job was away or renamed while `--job`
+  checked a new job with a copy of its scan. The mark is right, but this breaks rule 16.
+- By two bugs, a job with thousands of CT slices and many surveys behind it makes a survey take
+  minutes, if the job is copied or a folder of slices gets its proper name.
+- Thousands of jobs that share one scan take seconds to compare.
+- Each change to a note saves its job's whole list of files again, so MEMORY can grow large.
 
-## The marks
-- **Stale:** a scan or design arrived after the work that should follow from it, or is clearly
-  dated after it. NEXT is the earliest step that surely needs redoing.
-- **Uncertain:** dates are in the future or too close, and no earlier survey settles the order; or
-  the dates and the surveys disagree; or a related job casts doubt; or an input arrived while its
-  work couldn't be read; or a file is missing or can't be read.
-- **Ready:** every tooth has a scan, a design and a milling file, in that order.
+## The exact conditions
+Here *work* is a design or a milling file, and its *inputs* are the scans or designs that it should
+follow. The numbers are those of the rules in NOTES.md. A job's history goes with it through the
+renames that are followed, and a file that got its proper name counts as seen under that name.
 
-The survey sees when contents appeared, and not what a designer had open. Contents keep the date
-that they were first seen with, so a file that's copied again *before* any survey has seen it is
-judged by the copy's date. There are three more limits:
-- Contents aren't followed to another stage. An outdated milling file that was misnamed
-  `design-14.nc` is new work, and may be ready, once it's `mill-14.nc`.
-- A scan that's renamed to cover another tooth, as from `scan-14.stl` to `scan-14-15.stl`, can
-  outdate that tooth's work.
-- A chmod can leave a doubt. If a scan can't be read until after its design has been, the chmod that
-  mends it looks like a fresh scan with an old date, and the crown is uncertain until it's redone.
-
-## How sure it is
-The proofs cover the judging, from the files that a survey found to each crown's mark and step, and
-the exit code. They don't rule out a crash or a hang. All of them rely on three things that are only
-tested:
-- **Reading:** finding a job's files, with their stages, teeth and dates, and telling whether a
-  survey couldn't read a given file.
-- **Saving:** that the saved memory has the new survey in it, and is loaded as it was saved.
-- **Printing:** the report's text, including TEETH, NEXT and WHY.
-
-Below, *work* is a design or a milling file, and its *inputs* are the scans or designs that it
-should follow. A job's history goes with it through the renames that are followed. A file that has
-since got its proper name counts as seen under that name.
-
-**Proved,** with the rules numbered as in NOTES.md:
-- **Replaced inputs (1, 2).** A crown or bridge is stale, whatever the dates, if a survey saw its
-  milling file with another scan of one of its teeth, and without today's. That's unless an earlier
-  survey had seen today's scan, with or after the milling file. The same holds for designs.
+**These are proved.** They all rely on reading, saving and printing, which are only tested. Reading
+includes telling whether a survey couldn't read a given file.
+- **Replaced inputs (1, 2).** A crown or bridge is stale if a survey saw its milling file with
+  another input for one of its teeth, and without today's. That's unless an earlier survey had seen
+  today's, with or after the milling file.
 - **Late inputs (1).** Work isn't ready if an input was first read after it, and reached the disk
   over 2 seconds after it, whatever the tolerance.
-- **Unread work (17).** A crown isn't ready if a survey saw another input without today's, and every
+- **Unread work (1).** A crown isn't ready if a survey saw another input without today's, and every
   survey from that one until its milling file or newest design was first read either couldn't read
   that work or didn't find the job. That's for today's teeth, and for only one of the work's names
   if several copies were first read together.
@@ -257,8 +212,9 @@ since got its proper name counts as seen under that name.
   its folder was renamed. Contents are known if they were seen for the same stage and teeth, or had
   no proper name and still have none.
 - **Unusable dates (4).** With future or close dates, two files are put in order only if a survey
-  saw one without the other. They're in the right order if the input was there both when the work
-  was first seen and at the survey before, unless it arrived while the work couldn't be read.
+  saw one without the other. They're in the right order if the input was there from the survey
+  before the work was first seen until the work had its proper name. That's unless the first of
+  those surveys couldn't read the work, or the input arrived while it couldn't be read.
 - **The step (5).** A crown is stale only if one of its milling files or newest designs was found
   outdated, and the step is the earliest of those. It's the design if the tooth has none that can be
   read.
@@ -266,57 +222,37 @@ since got its proper name counts as seen under that name.
   and newest designs follow all their inputs, no stage is missing, and no file that may be its own
   went unread.
 - **The memory (7).** What a survey saves has every history that it loaded, with at most something
-  added.
+  added. A survey without `--names` saves nothing over the memory of one that had them.
 - **Renamed folders (8).** A folder goes on from the gone job that shares the most contents with it,
-  within the limits under "Renaming a job's folder". Otherwise it has its own name's history. That
-  the contents compared are the folder's scans and milling files is only tested.
+  within the limits above. Otherwise it has its own name's history. That the contents compared are
+  the folder's scans and milling files is only tested.
 - **Related jobs (11).** Each folder is judged beside just the jobs that are related to it. A crown
   isn't ready if one of those is found to have seen its input outdate its work, or arrive while that
   couldn't be read, for today's teeth or for one that the work no longer has. Nor is it if one saw
   that work beside another input first, for today's teeth. Finding that in a related job's history
   is only tested.
-- **Names (12, 13).** With a names file, a file is ignored just if the first rule that matches it
-  says so. Of the rest, only notes and pictures have names that are skipped. A file that's listed
-  as matching no rule, as having no clear teeth or as naming more than one stage keeps all its job's
-  crowns from being ready. Matching a pattern is only tested.
-- **Jaws.** A job in which a jaw's scan was read has a row, and a jaw never has a row beside a
+- **Names (10, 12, 13).** A note or a picture is never read as work. With a names file, a file is
+  ignored just if the first rule that matches it says so, and of the rest only notes and pictures
+  have names that are skipped. A file that matches no rule, has no clear teeth or names two stages
+  keeps all its job's crowns from being ready. Matching a pattern is only tested.
+- **Jaws.** A job in which a jaw's scan was read has a row, and a jaw never has one beside a
   crown's.
-- **Needing names.** A survey with `--names` saves that it had them, and one without saves nothing
-  over such a memory.
 - **One job (16).** A survey of one job reports no other. What was seen of the other jobs stays as
   it was, except for one that this job is taken to be renamed from.
 - **The exit code.** Unless it's 2, the memory was written and the whole report printed. The code is
   then 0 just if every crown is ready and nothing is listed as not read. With `--job`, there also
   has to be a crown.
 
-**Only tested:**
-- That work is stale if it's clearly dated before its input, and no survey says otherwise.
-- That a good crown is marked ready, that removing an input leaves a doubt, and that the marks match
-  what files were really made from. Two models of a lab know the truth: one bridge under any clocks,
-  and a job of three crowns whose files are kept, moved, removed and locked.
-- That work which takes a while to write is ready just if it was begun from today's input (17), also
-  in a copy or for another tooth, against a lab that knows what each file was begun from.
-- That a renumbered copy has the doubts of a plain one, against a twin, and that outdated work isn't
-  ready once it's renumbered in its own job (11).
-- That a survey repeats the last one's marks when files were only copied or the folder renamed, and
-  that a job keeps track of the names that it had (3, 8), against a twin that's never renamed.
-- That a file which gets its proper name is added to the right surveys (9), also against a twin.
-- That contents keep their first date, and outdated work stays so, when they get a proper name or
-  are named for other teeth (1, 3), against a lab that copies files between such names.
-- That a history goes on showing a replacement, so that the same files are never ready later (11),
-  against a lab of three folders. And that related jobs change nothing else, and which is named,
-  against a plain version of the rule.
-- That notes and pictures change no mark (10), even if an older memory has them as work, against a
-  twin that has none. Only that such a name is never read as work is proved.
-- That ignored files change no report (13), that rules give the marks of built-in names (14), and
-  that changing them is a rename, against two twins. Patterns are tested against a plain version.
-- Which names find a job, and that `--job` opens no other job's folder (15), as Linux sees it.
-- That `--job` takes no folder that's still there for gone, lists the changes that a full survey
-  would, hides none in another folder (16), and passes no outdated files (11), against twins of the
-  lab of three folders.
-- Reading a names file, and the list of changes.
-- Opening an older memory, which rewrites a history that has notes or pictures as work, or names
-  that are now read differently.
-- Saving through kills, power cuts, disk errors and surveys that run at once.
+**These are only tested:**
+- Model labs, which know what each file was really made from, test that the marks match the truth
+  under any clocks, and as files are kept, copied, moved, removed, locked or slowly written (1 to
+  6). They also test that outdated files are never ready in another folder or for other teeth (11).
+- Twin labs test that nothing else changes with a renamed folder (8), a late proper name (9), notes
+  and pictures (10), a renumbered copy (11), ignored files (13), rules (14) or `--job` (16).
+- Plain versions of the rules test the patterns, and which related job casts a doubt.
+- Simulations test saving through kills, power cuts, disk errors and surveys that run at once (7).
+- Examples test that work is stale if it's clearly dated before its input, the list of changes,
+  opening an older memory, and that `--job` opens no other job's folder (15).
 
-**Checked at run time:** nothing outside MEMORY can be written, and a damaged memory is refused.
+**These are checked at run time:** nothing outside MEMORY can be written, and a damaged memory is
+refused.
