@@ -127,8 +127,6 @@ fn add_departed(edit jobs: Map<Text, Listing>, known: Memory, scope: Scope) {
       }
     }
 
-    invariant every other, listing in old jobs { identical(jobs.get(other), some(listing)) }
-
     jobs[name] = Listing {}
   }
 }

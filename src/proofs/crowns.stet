@@ -70,7 +70,7 @@ pub proof fn named_step_is_outdated(evidence: Evidence, crown: Crown) {
   }
 }
 
-// Nor does stale work pass in another folder. If a related job's surveys saw an input outdate this
+// Stale work doesn't pass in another folder. If a related job's surveys saw an input outdate this
 // crown's milling file or newest design, or saw that work beside another input first, the crown
 // isn't ready, whatever this folder's own dates and surveys say.
 pub proof fn replaced_input_is_doubted_elsewhere(
@@ -105,8 +105,8 @@ pub proof fn replaced_input_is_doubted_elsewhere(
   }
 }
 
-// The same holds if the work has since been renumbered, so that the related job had both files for
-// some other tooth.
+// Stale work doesn't pass in another folder once it's renumbered, so that the related job had both
+// files for some other tooth.
 pub proof fn replaced_input_is_doubted_for_other_teeth(
   evidence: Evidence,
   crown: Crown,
@@ -165,6 +165,7 @@ pub proof fn input_replaced_under_unread_work_is_doubted(
 
   claim crown.status() is not :ready
 
+  // The two files are out of order, and the findings are at least as bad as that.
   prove order.of(views, input, output, tooth, evidence.tolerance).status is not :ready
   prove evidence.accounts_for(crown.findings, output, tooth)
 }

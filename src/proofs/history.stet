@@ -17,7 +17,7 @@ pub proof fn new_dates_are_ignored(history: History, one: Listing, other: Listin
   }
 }
 
-// The same holds of files that have no proper name.
+// New dates on known contents add nothing to a history, even if those have no proper name.
 pub proof fn known_dates_add_nothing(history: History, one: Listing, other: Listing) {
   require history.differs_in_known_dates(one, other)
   claim history.view_of(one) == history.view_of(other)
