@@ -152,8 +152,14 @@ pub fn History.teeth_of(self, file: Version) -> List<Tooth> {
     result.has(tooth) == any view in @views { view.holds(file.label.stage, tooth, file.digest) }
   }
 
-  copies = @views.flat_map(view => view.files.filter(other => other.is_copy_of(file)))
-  Set.of(copies.flat_map(other => copy other.label.teeth)).keys()
+  var found = Set<Tooth>()
+  for view in @views {
+    for other in view.files {
+      if other.is_copy_of(file) { found.extend(other.label.teeth) }
+    }
+  }
+
+  found.keys()
 }
 
 // When these contents were first labeled so, if they have been. It looks for the same label first,
